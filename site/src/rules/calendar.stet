@@ -42,7 +42,7 @@ pub fn Span.runs_where(self, holds: fn(Int) -> Bool) -> List<Span> {
   runs
 }
 
-pub fn time_of(hour: Int, minute: Int = 0) -> Int { hour * 60 + minute }
+pub fn time_of(hour: Int, minute: Int) -> Int { hour * 60 + minute }
 
 pub fn time_text(minute: Int) -> Text { "{(minute / 60).zero_pad(2)}:{(minute % 60).zero_pad(2)}" }
 

@@ -1,0 +1,63 @@
+// A forecast of waves and wind for the whole week.
+import ./calendar { Day, Span }
+
+pub const hours_per_week = 168
+
+// The significant wave height is in centimetres, and the wind at hub height in tenths of a metre
+// per second.
+pub data Weather { waves: u16, wind: u16 }
+
+// There's a reading for each hour from Monday's midnight, and one more to close the week.
+pub data Forecast { source: Text, hours_early: Size = 0, readings: List<Weather> }
+  where readings.size == hours_per_week + 1
+
+pub fn Forecast.label(self) -> Text {
+  if @hours_early == 0 { @source } else { "{@source}, {@hours_early} h early" }
+}
+
+// Past either end of the week, the weather stays as it was there.
+fn Forecast.at_hour(self, hour: Int) -> Weather { @readings[hour.clamp(0, hours_per_week)] }
+
+pub fn Forecast.waves(self, day: Day, minute: Int) -> Int {
+  hour = day.minute_of_week(minute) / 60
+  blend(@at_hour(hour).waves, @at_hour(hour + 1).waves, minute % 60)
+}
+
+pub fn Forecast.wind(self, day: Day, minute: Int) -> Int {
+  hour = day.minute_of_week(minute) / 60
+  blend(@at_hour(hour).wind, @at_hour(hour + 1).wind, minute % 60)
+}
+
+// The weather changes in a straight line between readings, just as it's drawn.
+fn blend(earlier: Int, later: Int, minutes_past: Int) -> Int {
+  (earlier * (60 - minutes_past) + later * minutes_past) / 60
+}
+
+// A peak counts both ends of its span, since a transfer has to be safe until it's over.
+fn peak(span: Span, level: fn(Int) -> Int) -> Int {
+  var highest = level(span.from)
+  for minute in span.from..=span.to { highest = max(highest, level(minute)) }
+  highest
+}
+
+pub fn Forecast.peak_waves(self, day: Day, span: Span) -> Int {
+  claim every minute in span.from..=span.to { @waves(day, minute) <= result }
+
+  peak(span, minute => @waves(day, minute))
+}
+
+pub fn Forecast.peak_wind(self, day: Day, span: Span) -> Int {
+  claim every minute in span.from..=span.to { @wind(day, minute) <= result }
+
+  peak(span, minute => @wind(day, minute))
+}
+
+// The same weather, arriving this many hours sooner.
+pub fn Forecast.earlier(self, hours: Size) -> Forecast {
+  readings = List.filled_by(hours_per_week + 1, hour => @at_hour(hour + hours))
+  Forecast { source: @source, hours_early: @hours_early + hours, readings }
+}
+
+pub fn waves_text(centimetres: Int) -> Text { "{(F64(centimetres) / 100.0).to_fixed(2)} m" }
+
+pub fn wind_text(tenths: Int) -> Text { "{(F64(tenths) / 10.0).to_fixed(1)} m/s" }
