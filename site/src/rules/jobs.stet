@@ -1,0 +1,91 @@
+// The work that the farm needs, and the visits in which it's done.
+import ./calendar { Day, Span, step, time_of }
+import ./crew { Skill, Team }
+import ./farm { Boat, Turbine }
+
+pub const earliest_start = time_of(7, 0)
+pub const latest_finish = time_of(19, 0)
+pub const shortest_visit = 30
+
+// What a turbine loses for as long as a job on it is unfinished.
+pub table Fault | label: Str   | percent_lost: Int {
+  stopped       | "Stopped"    | 100
+  derated       | "Half power" | 50
+  running       | "Running"    | 0
+}
+
+// The strongest wind for each kind of work, in tenths of a metre per second.
+pub table wind_limit(skill: Skill) -> Int {
+  :rope_access            => 100
+  :hydraulics             => 120
+  :mechanical or :gearbox => 150
+  :high_voltage           => 180
+}
+
+pub type WorkMinutes = Size where it >= shortest_visit and it % step == 0
+
+pub data Job {
+  key id: Int,
+  title: Text,
+  turbine: Turbine,
+  skill: Skill,
+  minutes: WorkMinutes,
+  fault: Fault,
+}
+
+pub fn Job.label(self) -> Text { "{@turbine.label} {@title}" }
+
+// When a team is at work. Its drop-off comes just before, and its pickup is due just after.
+pub data Hours { from: Int, to: Int }
+  where earliest_start <= from < to <= latest_finish
+    and to - from >= shortest_visit
+    and from % step == 0
+    and to % step == 0
+
+pub fn Hours.minutes(self) -> Int { @to - @from }
+
+pub fn Hours.span(self) -> Span { Span { from: @from, to: @to } }
+
+// The nearest step to `minute` that's from `least` to `most`.
+fn snap(minute: Int, least: Int, most: Int) -> Int {
+  (minute.clamp(least, most) + step / 2) / step * step
+}
+
+// These three stop at the ends of the working day, and at the shortest visit.
+pub fn Hours.moved_to(self, start: Int) -> Hours {
+  claim result.minutes() == @minutes()
+
+  from = snap(start, earliest_start, latest_finish - @minutes())
+  Hours { from, to: from + @minutes() }
+}
+
+pub fn Hours.starting_at(self, start: Int) -> Hours {
+  Hours { from: snap(start, earliest_start, @to - shortest_visit), to: @to }
+}
+
+pub fn Hours.finishing_at(self, finish: Int) -> Hours {
+  Hours { from: @from, to: snap(finish, @from + shortest_visit, latest_finish) }
+}
+
+pub fn Hours.can_split(self) -> Bool { @minutes() >= 2 * shortest_visit }
+
+// Both halves start when the whole did, since they're for different days.
+pub fn Hours.halves(self) -> (Hours, Hours) {
+  require @can_split()
+  claim result.0.minutes() + result.1.minutes() == @minutes()
+
+  shorter = @minutes() / 2 / step * step
+  (Hours { from: @from, to: @to - shorter }, Hours { from: @from, to: @from + shorter })
+}
+
+// One bar on the timeline. A job never changes, so a visit holds the job itself, and can be
+// understood without the rest of the plan. If no boat is to pick the team up, it's stranded.
+pub data Visit {
+  key id: Int,
+  job: Job,
+  day: Day,
+  hours: Hours,
+  team: Team,
+  drop_boat: Boat,
+  pickup_boat: Boat?,
+}

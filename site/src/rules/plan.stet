@@ -1,0 +1,60 @@
+// Everything that the coordinator has placed. A plan may have any number of clashes, since finding
+// them is the point.
+import ./calendar { Day }
+import ./crew { Roster, Team, Technician }
+import ./jobs { Job, Visit }
+
+pub data Plan { jobs: List<Job>, visits: List<Visit>, rosters: List<Roster> }
+  where rosters.size == Day.all.size
+
+// All that decides how one day goes, apart from the weather.
+pub data DayPlan { day: Day, visits: List<Visit>, roster: Roster }
+
+pub fn Plan.new(take jobs: List<Job>) -> Plan {
+  Plan { jobs, visits: [], rosters: List.filled(Day.all.size, Roster.usual()) }
+}
+
+pub fn Plan.day(self, day: Day) -> DayPlan {
+  DayPlan { day, visits: @visits.filter(visit => visit.day == day), roster: @rosters[Int(day)] }
+}
+
+pub fn Plan.visit(self, id: Int) -> Visit? { @visits.first_where(visit => visit.id == id) }
+
+pub fn Plan.visits_for(self, job: Job) -> List<Visit> {
+  @visits.filter(visit => visit.job.id == job.id)
+}
+
+pub fn Plan.planned_minutes(self, job: Job) -> Int {
+  @visits_for(job).sum(visit => visit.hours.minutes())
+}
+
+pub fn Plan.unplanned_minutes(self, job: Job) -> Int { max(0, job.minutes - @planned_minutes(job)) }
+
+// Gives the visit an id of its own, and returns that.
+pub fn Plan.add_visit(edit self, visit: Visit) -> Int {
+  claim every other in old @visits { other.id != result }
+
+  id = (@visits.map(other => other.id).max() else 0) + 1
+  @visits.push(Visit { ..visit, id })
+  id
+}
+
+// Replaces the visit that has this one's id, unless it has been removed.
+pub fn Plan.revise(edit self, revised: Visit) {
+  if edit @visits.first_where(visit => visit.id == revised.id) is some(visit) { visit = revised }
+}
+
+pub fn Plan.remove_visit(edit self, id: Int) { @visits.retain(visit => visit.id != id) }
+
+// Moves half of a visit's work to another day, unless the visit is too short to split.
+pub fn Plan.split(edit self, id: Int, day: Day) {
+  visit = @visit(id) else return
+  if day == visit.day or not visit.hours.can_split() { return }
+  (kept, moved) = visit.hours.halves()
+  @revise(Visit { ..visit, hours: kept })
+  _ = @add_visit(Visit { ..visit, day, hours: moved })
+}
+
+pub fn Plan.assign(edit self, day: Day, person: Technician, team: Team?) {
+  @rosters[Int(day)].assign(person, team)
+}

@@ -1,0 +1,27 @@
+import ./helpers { plan_of, visit }
+
+test "a split moves half the work to another day, and loses none" {
+  var plan = plan_of([visit(:alpha, :a1, "08:00", "11:00")])
+  plan.split(1, :thursday)
+  expect plan.day(:monday).visits.map(it => it.hours.span().label()) == ["08:00–09:30"]
+  expect plan.day(:thursday).visits.map(it => (it.id, it.hours.minutes())) == [(2, 90)]
+  expect plan.unplanned_minutes(plan.jobs[0]) == 60
+}
+
+test "a visit isn't split if it's too short, gone, or already on that day" {
+  before = plan_of([visit(:alpha, :a1, "08:00", "08:55"), visit(:bravo, :a2, "09:00", "12:00")])
+  var plan = copy before
+  plan.split(1, :friday)
+  plan.split(2, :monday)
+  plan.split(9, :friday)
+  expect plan == before
+}
+
+test "a visit that has been removed isn't brought back by a revision" {
+  var plan = plan_of([visit(:alpha, :a1, "08:00", "11:00"), visit(:bravo, :a2, "09:00", "12:00")])
+  (first, second) = (plan.visits[0], plan.visits[1])
+  plan.remove_visit(1)
+  plan.revise(Visit { ..first, team: :delta })
+  plan.revise(Visit { ..second, team: :charlie })
+  expect plan.visits.map(it => it.team) == [:charlie]
+}
