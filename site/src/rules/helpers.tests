@@ -35,3 +35,25 @@ pub fn plan_of(visits: [Visit]) -> Plan {
 }
 
 pub fn monday(visits: [Visit]) -> DayPlan { plan_of(visits).day(:monday) }
+
+type Quarter = Int where 0 <= it <= 30
+type Quarters = Int where 2 <= it <= 18
+
+// A visit for tests to generate, in quarter hours so that calls often fall together.
+pub data Sketch {
+  team: Team,
+  turbine: Turbine,
+  start: Quarter,
+  length: Quarters,
+  drop_boat: Boat,
+  pickup_boat: Boat?,
+}
+
+pub fn Sketch.visit(self) -> Visit {
+  from = at("07:00") + @start * 15
+  Visit {
+    ..visit(@team, @turbine, "07:00", "08:00", boat: @drop_boat),
+    hours: Hours { from, to: from + @length * 15 },
+    pickup_boat: @pickup_boat,
+  }
+}
