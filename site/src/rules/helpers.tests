@@ -3,6 +3,7 @@ import ./crew { Roster, Skill, Team }
 import ./farm { Boat, Turbine }
 import ./jobs { Hours, Job, Visit }
 import ./plan { DayPlan, Plan }
+import ./weather { Forecast, Weather }
 
 // Reads a time such as "08:30".
 pub fn at(time: Str) -> Int {
@@ -56,4 +57,15 @@ pub fn Sketch.visit(self) -> Visit {
     hours: Hours { from, to: from + @length * 15 },
     pickup_boat: @pickup_boat,
   }
+}
+
+pub fn steady(waves: u16 = 50, wind: u16 = 60) -> Forecast {
+  Forecast { source: "Steady", readings: List.filled(169, Weather { waves, wind }) }
+}
+
+// Calm until this hour of the week, and a gale from an hour later.
+pub fn gale_after(calm_until: Int) -> Forecast {
+  (calm, gale) = (Weather { waves: 50, wind: 60 }, Weather { waves: 350, wind: 140 })
+  readings = List.filled_by(169, hour => if hour <= calm_until { calm } else { gale })
+  Forecast { source: "Gale", readings }
 }

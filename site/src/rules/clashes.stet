@@ -1,0 +1,116 @@
+// Finds everything that's wrong with a day.
+import ./calendar { Day, Span }
+import ./crew { Roster, Team, min_team_size }
+import ./farm { Turbine, is_within, rescue_metres }
+import ./jobs { Visit, wind_limit }
+import ./plan { DayPlan }
+import ./route { Route, routes_of }
+import ./sailing { Sailing, Stop, Transfer }
+import ./weather { Forecast }
+import ./whereabouts { stranding }
+
+// A team may be kept this many minutes on a turbine after its job has ended.
+pub const longest_wait = 45
+
+pub const longest_trip = 12 * 60
+
+pub type Cause =
+  | boat_in_two_places(Stop)
+  | team_in_two_places
+  | rough_water(stop: Stop, waves: Int)
+  | high_wind(wind: Int)
+  | missing_skill
+  | short_handed
+  | out_of_reach
+  | long_trip(stop: Stop, minutes: Int)
+
+pub data Clash { visit: Visit, span: Span, cause: Cause }
+
+// How a day goes. `stranded` has the drop-off of each team that doesn't end ashore.
+pub data Review { sailing: Sailing, clashes: List<Clash>, stranded: List<Stop> }
+
+pub fn review(plan: DayPlan, forecast: Forecast) -> Review {
+  sailing = Sailing(plan.visits)
+  routes = routes_of(sailing)
+  clashes = plan.visits.flat_map(visit => crew_clashes(visit, plan.roster))
+    + plan.visits.flat_map(visit => clashes_aloft(visit, sailing, routes, forecast))
+    + sailing.stops.flat_map(stop => transfer_clashes(stop, plan.day, forecast))
+    + routes.filter_map(route => trip_clash(route, sailing))
+  stranded = Team.all.filter_map(team => stranding(sailing, team))
+  Review { sailing, clashes: clashes.sorted_by(clash => clash.span.from), stranded }
+}
+
+pub fn Review.is_sound(self) -> Bool { @clashes.is_empty() and @stranded.is_empty() }
+
+fn crew_clashes(visit: Visit, roster: Roster) -> List<Clash> {
+  var found = List<Clash>()
+  span = visit.hours.span()
+  if roster.members(visit.team).size < min_team_size {
+    found.push(Clash { visit, span, cause: :short_handed })
+  }
+
+  if not roster.has_skill(visit.team, visit.job.skill) {
+    found.push(Clash { visit, span, cause: :missing_skill })
+  }
+
+  found
+}
+
+// From the start of the drop-off to the end of the pickup, or of the job if there's no pickup.
+pub fn time_aloft(sailing: Sailing, visit: Visit) -> Span? {
+  drop_off = try sailing.stop_for(visit, :drop_off)
+  Span { from: drop_off.at, to: sailing.stop_for(visit, :pickup)?.end() else visit.hours.to }
+}
+
+fn clashes_aloft(
+  visit: Visit,
+  sailing: Sailing,
+  routes: [Route],
+  forecast: Forecast,
+) -> List<Clash> {
+  span = time_aloft(sailing, visit)
+    else return [Clash { visit, span: visit.hours.span(), cause: :team_in_two_places }]
+
+  gaps = span.runs_where(minute => not is_in_reach(routes, visit.job.turbine, minute))
+  var found = gaps.map(gap => Clash { visit, span: gap, cause: :out_of_reach })
+  wind = forecast.peak_wind(visit.day, span)
+  if wind > wind_limit(visit.job.skill) {
+    found.push(Clash { visit, span, cause: :high_wind(wind) })
+  }
+
+  found
+}
+
+// In an emergency the nearest boat goes, whichever one the team came on.
+fn is_in_reach(routes: [Route], turbine: Turbine, minute: Int) -> Bool {
+  routes.any(route => is_within(route.position(minute), turbine.point(), rescue_metres))
+}
+
+// A job has to start when it's shown to, but a team can wait a while to be fetched.
+table minutes_of_grace(transfer: Transfer) -> Int {
+  :drop_off => 0
+  :pickup   => longest_wait
+}
+
+fn transfer_clashes(stop: Stop, day: Day, forecast: Forecast) -> List<Clash> {
+  var found = List<Clash>()
+  visit = stop.call.visit
+  if stop.minutes_late() > minutes_of_grace(stop.call.transfer) {
+    span = Span { from: stop.call.due(), to: stop.end() }
+    found.push(Clash { visit, span, cause: :boat_in_two_places(stop) })
+  }
+
+  waves = forecast.peak_waves(day, stop.span())
+  if waves > stop.call.boat.wave_limit {
+    found.push(Clash { visit, span: stop.span(), cause: :rough_water(stop, waves) })
+  }
+
+  found
+}
+
+fn trip_clash(route: Route, sailing: Sailing) -> Clash? {
+  trip = try route.trip()
+  if trip.minutes() <= longest_trip { return none }
+  last = try sailing.stops.last_where(stop => stop.call.boat == route.boat)
+  Clash { visit: last.call.visit, span: last.span(), cause: :long_trip(last, trip.minutes()) }
+}

@@ -1,0 +1,98 @@
+import ./helpers { gale_after, monday, steady, visit }
+
+fn kind(cause: Cause) -> Str {
+  match cause {
+    :boat_in_two_places(_) => "boat"
+    :team_in_two_places => "team"
+    :rough_water(_, _) => "waves"
+    :high_wind(_) => "wind"
+    :missing_skill => "skill"
+    :short_handed => "hands"
+    :out_of_reach => "reach"
+    :long_trip(_, _) => "trip"
+  }
+}
+
+fn clashes_of(plan: DayPlan, forecast: Forecast) -> List<Text> {
+  review(plan, forecast).clashes
+    .map(it => "{kind(it.cause)} {it.visit.job.turbine.label} {it.span.label()}")
+}
+
+fn in_calm(visits: [Visit]) -> List<Text> { clashes_of(monday(visits), steady()) }
+
+test "a drop-off may not be late at all" {
+  alpha = visit(:alpha, :a1, "08:00", "12:00")
+  expect in_calm([alpha, visit(:bravo, :a2, "08:20", "13:00")]) == []
+  expect in_calm([alpha, visit(:bravo, :a2, "08:15", "13:00")]) == ["boat A2 08:00–08:20"]
+}
+
+test "a pickup may be 45 minutes late, and no more" {
+  others: List<Visit> = [visit(:alpha, :a1, "08:00", "12:00"), visit(:bravo, :b1, "09:00", "12:00")]
+  expect in_calm(others + [visit(:delta, :a2, "10:00", "12:05")]) == []
+  expect in_calm(others + [visit(:delta, :a2, "10:00", "12:00")]) == ["boat A2 12:00–13:05"]
+}
+
+test "each boat has its own wave limit, which it may reach" {
+  kittiwake = monday([visit(:alpha, :a1, "08:00", "12:00")])
+  fulmar = monday([visit(:alpha, :a1, "08:00", "12:00", boat: :fulmar)])
+  expect clashes_of(kittiwake, steady(waves: 150)) == []
+  expect clashes_of(kittiwake, steady(waves: 151))
+    == ["waves A1 07:45–08:00", "waves A1 12:00–12:15"]
+  expect clashes_of(fulmar, steady(waves: 175)) == []
+  expect clashes_of(fulmar, steady(waves: 176)).size == 2
+}
+
+test "a pickup is judged when it happens, and not when it was due" {
+  bravo = visit(:bravo, :a2, "09:00", "12:00")
+  expect clashes_of(monday([bravo]), gale_after(12)) == []
+  expect clashes_of(monday([visit(:alpha, :a1, "08:00", "12:00"), bravo]), gale_after(12))
+    == ["waves A2 12:20–12:35"]
+}
+
+test "the wind limit depends on the work" {
+  ropes = monday([visit(:charlie, :a1, "08:00", "12:00", skill: :rope_access)])
+  expect clashes_of(ropes, steady(wind: 100)) == []
+  expect clashes_of(ropes, steady(wind: 101)) == ["wind A1 07:45–12:15"]
+  expect clashes_of(monday([visit(:charlie, :a1, "08:00", "12:00")]), steady(wind: 101)) == []
+}
+
+test "a team needs the skill, and two people" {
+  var plan = monday([visit(:alpha, :a1, "08:00", "12:00", skill: :gearbox)])
+  expect clashes_of(plan, steady()) == []
+  plan.roster.assign(:ingrid, :bravo)
+  expect clashes_of(plan, steady()) == ["skill A1 08:00–12:00"]
+  plan.roster.assign(:femi, none)
+  expect clashes_of(plan, steady()) == ["hands A1 08:00–12:00", "skill A1 08:00–12:00"]
+}
+
+test "a team is out of reach while the only boat is on the far string" {
+  (near, far) = (visit(:alpha, :a1, "08:00", "12:00"), visit(:bravo, :c1, "09:00", "11:00"))
+
+  // The boat leaves A1 at 08:25 and C1 at 11:40. It covers the 7.6 km in 20 minutes, and is over
+  // 6 km from A1 for the outer 4 of them.
+  expect in_calm([near, far]) == ["reach A1 08:41–11:45"]
+  expect in_calm([near, far, visit(:delta, :b2, "08:00", "12:00", boat: :fulmar)]) == []
+}
+
+test "a team can't do two jobs at once" {
+  first = visit(:alpha, :a1, "08:00", "12:00")
+  expect in_calm([first, visit(:alpha, :a2, "11:00", "13:00")]) == ["team A2 11:00–13:00"]
+  expect in_calm([first, visit(:alpha, :a2, "12:35", "14:00")]) == []
+}
+
+test "a boat may be out for twelve hours" {
+  expect in_calm([visit(:alpha, :a1, "07:00", "17:00")]) == []
+  expect in_calm([visit(:alpha, :a1, "07:00", "17:05")]) == ["trip A1 17:05–17:20"]
+}
+
+test "a day with no clashes isn't sound if it leaves someone out there" {
+  found = review(
+    monday([
+      Visit { ..visit(:alpha, :a1, "08:00", "12:00"), pickup_boat: none },
+      visit(:bravo, :a2, "09:00", "13:00"),
+    ]),
+    steady(),
+  )
+  expect found.clashes.is_empty() and not found.is_sound()
+  expect found.stranded.map(stop => stop.call.team()) == [:alpha]
+}
