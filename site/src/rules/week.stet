@@ -1,0 +1,99 @@
+// A plan, its forecast, and which of its days have been issued.
+import json { Json }
+import ./calendar { Day }
+import ./clashes { review }
+import ./plan { DayPlan, Plan }
+import ./weather { Forecast }
+
+// An approval is for a day exactly as it was issued. It lapses if the day is changed, and applies
+// again if the change is undone. Once a forecast has withdrawn it, it never applies again.
+pub data Approval { plan: DayPlan, revision: Int, withdrawn_by: Text? = none }
+
+fn Approval.holds_in(self, forecast: Forecast) -> Bool {
+  @withdrawn_by is not none or review(@plan, forecast).is_sound()
+}
+
+fn rechecked(given: Approval?, forecast: Forecast) -> Approval? {
+  approval = try given
+  if approval.holds_in(forecast) { return approval }
+  Approval { ..approval, withdrawn_by: forecast.label() }
+}
+
+// Each day's latest approval, if it has ever had one.
+pub type Approvals = List<Approval?> where it.size == Day.all.size
+
+pub type Status =
+  | draft
+  | issued(revision: Int)
+  | changed(revision: Int)
+  | withdrawn(revision: Int, forecast: Text)
+
+pub type Week { pub readonly plan: Plan, pub readonly forecast: Forecast, approvals: Approvals }
+  claim every given in @approvals {
+    if given is some(approval) { approval.holds_in(@forecast) }
+  }
+
+pub fn Week.new(take plan: Plan, take forecast: Forecast) -> Week {
+  Week { plan, forecast, approvals: List.filled(Day.all.size, none) }
+}
+
+pub fn Week.can_issue(self, day: Day) -> Bool { review(@plan.day(day), @forecast).is_sound() }
+
+pub fn Week.status(self, day: Day) -> Status {
+  // Whatever has happened since, a day that shows as issued could be issued now.
+  claim if result is :issued(_) { @can_issue(day) }
+
+  approval = @approvals[Int(day)] else return :draft
+  if approval.withdrawn_by is some(forecast) { return :withdrawn(approval.revision, forecast) }
+  if approval.plan == @plan.day(day) {
+    :issued(approval.revision)
+  } else {
+    :changed(approval.revision)
+  }
+}
+
+pub fn Week.is_issued(self, day: Day) -> Bool { @status(day) is :issued(_) }
+
+// Returns false if the day is refused. Issuing it twice doesn't make a new revision.
+pub fn Week.issue(edit self, day: Day) -> Bool {
+  spec found = review(old @plan.day(day), old @forecast)
+  claim result == (found.clashes.is_empty() and found.stranded.is_empty())
+  claim if result { @is_issued(day) } else { identical(self, old self) }
+  claim @plan == old @plan and @forecast == old @forecast
+
+  if not @can_issue(day) { return false }
+  if not @is_issued(day) {
+    revision = (@approvals[Int(day)]?.revision else 0) + 1
+    @approvals[Int(day)] = Approval { plan: @plan.day(day), revision }
+  }
+
+  true
+}
+
+pub fn Week.change_plan(edit self, take plan: Plan) { @plan = plan }
+
+pub fn Week.change_forecast(edit self, forecast: Forecast) {
+  claim identical(@plan, old @plan) and @forecast == forecast
+  claim every day: Day {
+    @is_issued(day) == ((old self).is_issued(day) and @can_issue(day))
+  }
+
+  @approvals = @approvals.map(approval => rechecked(approval, forecast))
+  @forecast = forecast
+}
+
+pub data SavedWeek { plan: Plan, forecast: Forecast, approvals: Approvals }
+pub SavedWeek is Json
+
+// A saved approval is checked again as it's loaded, since it may have been edited by hand, or given
+// under limits that have been tightened since.
+pub Week is StandIn {
+  fn stand_in(self) -> SavedWeek {
+    SavedWeek { plan: @plan, forecast: @forecast, approvals: @approvals }
+  }
+
+  fn from_stand_in(take saved: SavedWeek) -> Week? {
+    approvals = saved.approvals.map(approval => rechecked(approval, saved.forecast))
+    Week { plan: saved.plan, forecast: saved.forecast, approvals }
+  }
+}
