@@ -28,9 +28,13 @@ pub fn Span.minutes(self) -> Int { @to - @from }
 pub fn Span.label(self) -> Text { "{time_text(@from)}–{time_text(@to)}" }
 
 // Returns each unbroken run of minutes in which `holds` is true.
-pub fn Span.runs_where(self, holds: fn(Int) -> Bool) -> List<Span> {
+pub fn Span.runs_where(self, holds: pure fn(Int) -> Bool) -> List<Span> {
+  claim result.is_empty() == every minute in @from..@to { not holds(minute) }
+
   var runs = List<Span>()
   for minute in @from..@to {
+    invariant runs.is_empty() == every earlier in @from..minute { not holds(earlier) }
+
     if not holds(minute) { continue }
     if edit runs.last() is some(run) and run.to == minute {
       run.to += 1

@@ -5,6 +5,7 @@ import ./farm { Turbine, is_within, rescue_metres }
 import ./jobs { Visit, wind_limit }
 import ./plan { DayPlan }
 import ./route { Route, routes_of }
+import ./safety
 import ./sailing { Sailing, Stop, Transfer }
 import ./weather { Forecast }
 import ./whereabouts { stranding }
@@ -27,22 +28,64 @@ pub type Cause =
 pub data Clash { visit: Visit, span: Span, cause: Cause }
 
 // How a day goes. `stranded` has the drop-off of each team that doesn't end ashore.
-pub data Review { sailing: Sailing, clashes: List<Clash>, stranded: List<Stop> }
+pub data Review {
+  sailing: Sailing,
+  routes: List<Route>,
+  clashes: List<Clash>,
+  stranded: List<Stop>,
+}
 
 pub fn review(plan: DayPlan, forecast: Forecast) -> Review {
+  claim if result.clashes.is_empty() {
+    every visit in plan.visits {
+      safety.is_well_crewed(visit, plan.roster)
+        and safety.is_safe_aloft(visit, result.sailing, result.routes, forecast)
+    }
+  }
+
+  claim if result.clashes.is_empty() {
+    every stop in result.sailing.stops {
+      safety.is_on_time(stop) and safety.is_in_calm_water(stop, plan.day, forecast)
+    }
+  }
+
+  claim if result.is_sound() {
+    every visit in plan.visits { result.sailing.stop_for(visit, :pickup) is not none }
+  }
+
   sailing = Sailing(plan.visits)
   routes = routes_of(sailing)
   clashes = plan.visits.flat_map(visit => crew_clashes(visit, plan.roster))
     + plan.visits.flat_map(visit => clashes_aloft(visit, sailing, routes, forecast))
     + sailing.stops.flat_map(stop => transfer_clashes(stop, plan.day, forecast))
     + routes.filter_map(route => trip_clash(route, sailing))
-  stranded = Team.all.filter_map(team => stranding(sailing, team))
-  Review { sailing, clashes: clashes.sorted_by(clash => clash.span.from), stranded }
+  stranded = strandings(sailing)
+  Review { sailing, routes, clashes: clashes.sorted_by(clash => clash.span.from), stranded }
 }
 
 pub fn Review.is_sound(self) -> Bool { @clashes.is_empty() and @stranded.is_empty() }
 
+fn strandings(sailing: Sailing) -> List<Stop> {
+  claim if result.is_empty() {
+    every visit: Visit {
+      sailing.stop_for(visit, :drop_off) is none or sailing.stop_for(visit, :pickup) is not none
+    }
+  }
+
+  prove every visit: Visit {
+    stranding(sailing, visit.team) is not none
+      or sailing.stop_for(visit, :drop_off) is none
+      or sailing.stop_for(visit, :pickup) is not none
+  } by {
+    safety.is_fetched_from_each_job(sailing, visit)
+  }
+
+  Team.all.filter_map(team => stranding(sailing, team))
+}
+
 fn crew_clashes(visit: Visit, roster: Roster) -> List<Clash> {
+  claim result.is_empty() == safety.is_well_crewed(visit, roster)
+
   var found = List<Clash>()
   span = visit.hours.span()
   if roster.members(visit.team).size < min_team_size {
@@ -68,6 +111,8 @@ fn clashes_aloft(
   routes: [Route],
   forecast: Forecast,
 ) -> List<Clash> {
+  claim if result.is_empty() { safety.is_safe_aloft(visit, sailing, routes, forecast) }
+
   span = time_aloft(sailing, visit)
     else return [Clash { visit, span: visit.hours.span(), cause: :team_in_two_places }]
 
@@ -93,6 +138,10 @@ table minutes_of_grace(transfer: Transfer) -> Int {
 }
 
 fn transfer_clashes(stop: Stop, day: Day, forecast: Forecast) -> List<Clash> {
+  claim if result.is_empty() {
+    safety.is_on_time(stop) and safety.is_in_calm_water(stop, day, forecast)
+  }
+
   var found = List<Clash>()
   visit = stop.call.visit
   if stop.minutes_late() > minutes_of_grace(stop.call.transfer) {

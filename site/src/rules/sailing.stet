@@ -77,12 +77,15 @@ fn calls_in_order(visits: [Visit]) -> List<Call> {
 // A team sails from the harbour on the boat that first drops it off, and can only change boats by
 // way of a turbine.
 fn is_team_there(made: [Stop], call: Call) -> Bool {
-  last =
-    made.last_where(stop => stop.call.team() == call.team()) else return call.transfer == :drop_off
+  last = last_stop(made, call.team()) else return call.transfer == :drop_off
   match call.transfer {
     :drop_off => last.call.transfer == :pickup and last.call.boat == call.boat
     :pickup => last.call.transfer == :drop_off and last.call.visit == call.visit
   }
+}
+
+pub fn last_stop(stops: [Stop], team: Team) -> Stop? {
+  stops.last_where(stop => stop.call.team() == team)
 }
 
 fn soonest(made: [Stop], call: Call) -> Int {

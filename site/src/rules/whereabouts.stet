@@ -3,7 +3,7 @@ import ./calendar { Span, step }
 import ./crew { Roster, Team, Technician }
 import ./farm { Boat, Turbine, harbour, passage_minutes }
 import ./route { Route }
-import ./sailing { Sailing, Stop }
+import ./sailing { Sailing, Stop, last_stop }
 
 pub type Place = ashore | aboard(Boat) | on_turbine(Turbine)
 
@@ -48,7 +48,7 @@ pub fn people_at(sailing: Sailing, roster: Roster, place: Place, minute: Int) ->
 
 // The drop-off after which no boat comes back for this team, if there is one.
 pub fn stranding(sailing: Sailing, team: Team) -> Stop? {
-  last = try sailing.stops.last_where(stop => stop.call.team() == team)
+  last = try last_stop(sailing.stops, team)
   if last.call.transfer == :drop_off { last } else { none }
 }
 
