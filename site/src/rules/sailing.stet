@@ -7,7 +7,10 @@ import ./farm { Boat, Turbine, passage_minutes, transfer_minutes }
 import ./jobs { Visit }
 
 // If two calls are due together, the pickup goes first.
-pub type Transfer = pickup | drop_off
+pub table Transfer | label: Str {
+  pickup           | "Pickup"
+  drop_off         | "Drop-off"
+}
 
 pub data Call { visit: Visit, transfer: Transfer, boat: Boat }
 

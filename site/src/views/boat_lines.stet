@@ -1,0 +1,28 @@
+// Each boat is a line from the harbour, through its stops, and home again.
+import ../rules/calendar { time_text }
+import ../rules/route { Route }
+import ./scale { Drawing, percent_across, row_height, row_top, rows_height }
+
+// A line runs along the foot of a row, under the bars. Each boat has a level of its own there, so
+// that neither hides the other.
+fn points(route: Route) -> Text {
+  foot = row_height - 6 + 3 * Int(route.boat)
+  route.waypoints.map(waypoint => "{waypoint.minute},{row_top(waypoint.turbine) + foot}").join(" ")
+}
+
+pub view BoatLines(routes: [Route]) {
+  <Drawing height={rows_height} class="lines" aria-label="The boats' routes">
+    for route in routes {
+      <polyline class="route {route.boat.name}" points={points(route)}/>
+    }
+  </Drawing>
+  for route in routes {
+    trip = route.trip() else continue
+    <span class="quay sails {route.boat.name}" style.left="{percent_across(trip.from)}%">
+      "{route.boat.label} sails {time_text(trip.from)}"
+    </span>
+    <span class="quay home {route.boat.name}" style.left="{min(100.0, percent_across(trip.to))}%">
+      "home {time_text(trip.to)}"
+    </span>
+  }
+}

@@ -1,0 +1,38 @@
+// The timeline's geometry. Its drawings count minutes across and pixels down.
+import ../rules/calendar { Span, time_of }
+import ../rules/farm { Turbine }
+
+pub const shown_hours = Span { from: time_of(5, 0), to: time_of(21, 0) }
+
+pub const row_height = 33
+
+// The harbour has the first row, above the turbines.
+pub const rows_height = (Turbine.all.size + 1) * row_height
+
+pub fn row_top(turbine: Turbine?) -> Int { (Int(turbine else return 0) + 1) * row_height }
+
+pub fn percent_across(minute: Int) -> F64 {
+  F64(minute - shown_hours.from) * 100.0 / F64(shown_hours.minutes())
+}
+
+// A box that covers a span of time.
+pub view Strip(span: Span, children: view(), ...div) {
+  left = percent_across(span.from)
+  width = percent_across(span.to) - left
+  <div style.position="absolute" style.left="{left}%" style.width="{width}%" ...>children()</div>
+}
+
+// A drawing that's stretched over all the hours shown.
+pub view Drawing(height: Int, children: view(), ...svg) {
+  <svg
+    viewBox="{shown_hours.from} 0 {shown_hours.minutes()} {height}"
+    preserveAspectRatio="none"
+    style.display="block"
+    style.width="100%"
+    style.height="{height}px"
+    role="img"
+    ...
+  >
+    children()
+  </svg>
+}

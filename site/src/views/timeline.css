@@ -1,0 +1,31 @@
+.scroller {
+  overflow-x: auto;
+  border: 1px solid var(--border);
+  border-radius: var(--radius);
+  background: var(--card);
+}
+
+.timeline {
+  --label-width: 116px;
+  position: relative;
+  min-width: 860px;
+  font-size: 12px;
+  user-select: none;
+}
+
+.timeline .axis { height: 24px; background: none; }
+
+.hour {
+  position: absolute;
+  translate: -50% 0;
+  color: var(--muted-foreground);
+  font-size: 11px;
+  line-height: 24px;
+}
+
+.label { display: flex; align-items: center; gap: 6px; }
+.label small { color: var(--muted-foreground); font-size: 11px; }
+
+.lane { border-top: 1px solid var(--hairline); }
+.lane.first-of-string { border-color: var(--border); }
+.lane.harbour { border: 0; background: var(--muted); }

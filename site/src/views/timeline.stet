@@ -1,0 +1,49 @@
+// One day, hour by hour.
+import ../rules/calendar { time_text }
+import ../rules/farm { Turbine, harbour_name }
+import ../state/desk
+import ./band { Band }
+import ./boat_lines { BoatLines }
+import ./scale { percent_across, row_height, shown_hours }
+import ./visit_bar { VisitBar }
+
+pub view Timeline() {
+  <div class="scroller">
+    <div class="timeline">
+      <HourAxis/>
+      <TurbineRows/>
+    </div>
+  </div>
+}
+
+view HourAxis() {
+  <Band class="axis">
+    view labels() {}
+    for minute in shown_hours.from + 60..shown_hours.to by 60 {
+      <span class="hour" style.left="{percent_across(minute)}%">{time_text(minute)}</span>
+    }
+  </Band>
+}
+
+view TurbineRows() {
+  <Band id="rows">
+    view labels() {
+      <div class="label" style.height="{row_height}px">
+        <b>{harbour_name}</b><small>"harbour"</small>
+      </div>
+      for turbine in Turbine.all {
+        <div class="label" style.height="{row_height}px"><b>{turbine.label}</b></div>
+      }
+    }
+    <div class="lane harbour" style.height="{row_height}px"></div>
+    for turbine in Turbine.all {
+      <div
+        class="lane"
+        class.first-of-string={Int(turbine) % 4 == 0}
+        style.height="{row_height}px"
+      ></div>
+    }
+    <BoatLines routes={desk.review.routes}/>
+    for visit in desk.day_plan.visits { <VisitBar visit={visit}/> }
+  </Band>
+}

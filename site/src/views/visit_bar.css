@@ -1,0 +1,49 @@
+.visit { position: absolute; inset-inline: 0; }
+
+.work, .transfer, .wait, .wait-note, .stranded { top: 3px; height: 22px; line-height: 22px; }
+
+.work { z-index: 1; container-type: inline-size; }
+
+.bar {
+  position: relative;
+  display: flex;
+  align-items: center;
+  gap: 6px;
+  width: 100%;
+  height: 100%;
+  min-height: 0;
+  padding: 0 9px;
+  border: 1px solid var(--input);
+  border-radius: 0;
+  background: var(--secondary);
+  font-size: 12px;
+  white-space: nowrap;
+}
+
+.bar.clashing { border-color: var(--destructive); background: var(--destructive-soft); }
+.bar.missed { border-style: dashed; color: var(--destructive); }
+
+.words { flex: 1; overflow: hidden; text-align: start; text-overflow: ellipsis; }
+.hours { color: var(--muted-foreground); font-size: 11px; }
+
+@container (width < 240px) {
+  .hours { display: none; }
+}
+
+.transfer {
+  display: flex;
+  align-items: center;
+  justify-content: center;
+  height: 24px;
+  overflow: hidden;
+  background: var(--boat);
+  color: var(--card);
+}
+
+.transfer.fulmar { height: 27px; }
+
+.wait { background: var(--waiting-hatch); }
+
+.wait-note, .stranded { padding-left: 6px; font-size: 11px; font-weight: 600; white-space: nowrap; pointer-events: none; }
+.wait-note { color: var(--warning); }
+.stranded { background: var(--danger-hatch); color: var(--destructive); }
