@@ -52,6 +52,11 @@ pub fn Forecast.peak_wind(self, day: Day, span: Span) -> Int {
   peak(span, minute => @wind(day, minute))
 }
 
+// The parts of `hours` in which the sea is higher than `limit`.
+pub fn Forecast.hours_over(self, limit: Int, day: Day, hours: Span) -> List<Span> {
+  hours.runs_where(minute => @waves(day, minute) > limit)
+}
+
 // The same weather, arriving this many hours sooner.
 pub fn Forecast.earlier(self, hours: Size) -> Forecast {
   readings = List.filled_by(hours_per_week + 1, hour => @at_hour(hour + hours))

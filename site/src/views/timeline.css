@@ -6,7 +6,7 @@
 }
 
 .timeline {
-  --label-width: 116px;
+  --label-width: 122px;
   position: relative;
   min-width: 860px;
   font-size: 12px;

@@ -5,13 +5,18 @@ import ../state/desk
 import ./band { Band }
 import ./boat_lines { BoatLines }
 import ./scale { percent_across, row_height, shown_hours }
+import ./team_lanes { TeamLanes }
 import ./visit_bar { VisitBar }
+import ./weather_bands { WaveBand, WindBand }
 
 pub view Timeline() {
   <div class="scroller">
     <div class="timeline">
       <HourAxis/>
+      <WaveBand/>
+      <WindBand/>
       <TurbineRows/>
+      <TeamLanes/>
     </div>
   </div>
 }
