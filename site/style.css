@@ -7,6 +7,7 @@
   --radius: 4px;
   --font-size: 14px;
   --spacing: 3.5px;
+  --gutter: clamp(10px, 2vw, 20px);
   --font-heading: "Iowan Old Style", Charter, Georgia, "Liberation Serif", serif;
   --hairline: color-mix(in srgb, var(--border) 50%, transparent);
   --waiting-hatch: repeating-linear-gradient(135deg, var(--warning-mark) 0 1.5px, var(--warning-soft) 0 5px);
@@ -20,3 +21,37 @@
 @media screen {
   html, body { background: var(--sidebar); }
 }
+
+@media print {
+  .screen-only { display: none !important; }
+}
+
+h1 { margin: 0; font-size: 22px; letter-spacing: 0; }
+
+h2 {
+  margin: 0;
+  color: var(--muted-foreground);
+  font-family: var(--font-sans);
+  font-size: 11px;
+  font-weight: 600;
+  letter-spacing: 0.08em;
+  text-transform: uppercase;
+}
+
+/* A heading, with a hint or some buttons at the other end of its row. */
+.title-row { display: flex; flex-wrap: wrap; align-items: center; justify-content: space-between; gap: 4px 16px; }
+.title-row p { margin: 0; color: var(--muted-foreground); font-size: 13px; }
+
+.panel {
+  display: grid;
+  grid-template-columns: minmax(0, 1fr);
+  align-content: start;
+  gap: 9px;
+  padding: 12px 14px 14px;
+  border: 1px solid var(--border);
+  border-radius: var(--radius);
+  background: var(--card);
+  font-size: 13px;
+}
+
+.panel p { margin: 0; }

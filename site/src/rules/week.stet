@@ -54,6 +54,12 @@ pub fn Week.status(self, day: Day) -> Status {
 
 pub fn Week.is_issued(self, day: Day) -> Bool { @status(day) is :issued(_) }
 
+// The first day that has work and hasn't been issued, or else Monday.
+pub fn Week.next_to_issue(self) -> Day {
+  Day.all.first_where(day => not @is_issued(day) and not @plan.day(day).visits.is_empty())
+    else :monday
+}
+
 // Returns false if the day is refused. Issuing it twice doesn't make a new revision.
 pub fn Week.issue(edit self, day: Day) -> Bool {
   spec found = review(old @plan.day(day), old @forecast)

@@ -46,4 +46,8 @@
 
 .wait-note, .stranded { padding-left: 6px; font-size: 11px; font-weight: 600; white-space: nowrap; pointer-events: none; }
 .wait-note { color: var(--warning); }
-.stranded { background: var(--danger-hatch); color: var(--destructive); }
+.stranded { background: var(--danger-hatch), var(--card); color: var(--destructive); }
+
+.ring, .unreached { z-index: 2; pointer-events: none; }
+.ring { top: 3px; height: 24px; outline: 2px solid var(--destructive); outline-offset: 1px; }
+.unreached { top: 3px; height: 22px; border-bottom: 3px solid var(--destructive); background: var(--danger-hatch); }

@@ -5,6 +5,7 @@ import ../rules/jobs { Visit }
 import ../rules/sailing { Stop }
 import ../state/desk
 import ./scale { Strip, row_top, shown_hours }
+import ../rules/clashes
 
 pub view VisitBar(visit: Visit) {
   live drop_off = desk.review.sailing.stop_for(visit, :drop_off)
@@ -21,6 +22,9 @@ pub view VisitBar(visit: Visit) {
       </Strip>
     }
     <Work visit={visit} is_missed={@drop_off is none}/>
+    for i, clash in desk.review.clashes key i {
+      if clash.visit.id == visit.id { <ClashMark clash={clash}/> }
+    }
   </div>
 }
 
@@ -56,4 +60,21 @@ view Wait(pickup: Stop) {
   <Strip class="wait-note" span={Span { from: pickup.end(), to: shown_hours.to }}>
     "waits {duration_text(pickup.minutes_late())}"
   </Strip>
+}
+
+// A clash that's about the whole visit needs no mark of its own, since the bar turns red.
+view ClashMark(clash: clashes.Clash) {
+  match clash.cause {
+    :out_of_reach => <Strip class="unreached" span={clash.span}/>
+    :boat_in_two_places(_) | :long_trip(_, _) => <Strip class="ring" span={clash.span}/>
+    :rough_water(stop, _) => {
+      if stop.call.transfer == :pickup {
+        <Strip class="stranded" span={Span { from: stop.end(), to: shown_hours.to }}>
+          "Could be stranded"
+        </Strip>
+      }
+      <Strip class="ring" span={clash.span}/>
+    }
+    :team_in_two_places | :high_wind(_) | :missing_skill | :short_handed => {}
+  }
 }

@@ -1,0 +1,18 @@
+.approval { font-weight: 600; }
+
+.checks { display: flex; flex-wrap: wrap; gap: 2px 16px; margin: 0; padding: 0; list-style: none; }
+
+.problem {
+  display: grid;
+  gap: 1px;
+  padding: 7px 10px;
+  border-left: 2px solid var(--destructive);
+  border-radius: 0;
+  background: var(--destructive-soft);
+  font-size: 13px;
+  line-height: 1.35;
+  text-align: start;
+  white-space: normal;
+}
+
+.problem b { color: var(--destructive); }

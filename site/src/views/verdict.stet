@@ -1,0 +1,63 @@
+// Whether the day can be issued, and all that stands in its way.
+import widgets/toasts
+import ../rules/wording { Problem, problems }
+import ../state/desk
+import ../state/store
+
+pub view Verdict() {
+  live found = problems(desk.review)
+
+  <section class="panel" id="verdict">
+    <h2>"Before it sails"</h2>
+    <Approval/>
+    <ul class="checks">
+      <Check
+        is_met={desk.review.clashes.is_empty()}
+        met="No clashes"
+        unmet={desk.review.clashes.size.with_noun("clash", "clashes")}
+      />
+      <Check
+        is_met={desk.review.stranded.is_empty()}
+        met="Everyone ends ashore"
+        unmet="Not everyone ends ashore"
+      />
+    </ul>
+    for i, problem in @found key i { <ProblemCard problem={problem}/> }
+    if not store.week.is_issued(desk.day) {
+      <button class="primary" disabled={not desk.review.is_sound()} on.click={issue()}>
+        "Issue {desk.day.label}"
+      </button>
+    }
+  </section>
+}
+
+fn issue() {
+  if not store.issue(desk.day) {
+    toasts.show("{desk.day.label} has just changed, and can't be issued.", kind: :error)
+  }
+}
+
+view Approval() {
+  match store.week.status(desk.day) {
+    :draft => {}
+    :issued(revision) => <p class="approval success" role="status">
+      "Issued as revision {revision}."
+    </p>
+    :changed(revision) => <p class="approval warning" role="status">
+      "Changed since revision {revision}, so it's no longer approved."
+    </p>
+    :withdrawn(revision, forecast) => <p class="approval danger" role="status">
+      "Revision {revision} was withdrawn by the {forecast}."
+    </p>
+  }
+}
+
+view Check(is_met: Bool, met: Str, unmet: Str) {
+  <li class="status" class.success={is_met} class.danger={not is_met}>
+    if is_met { {met} } else { {unmet} }
+  </li>
+}
+
+pub view ProblemCard(problem: Problem) {
+  <div class="problem"><b>{problem.headline}</b><span>{problem.detail}</span></div>
+}
