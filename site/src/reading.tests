@@ -1,5 +1,6 @@
-// Reads the page's drawings back as times and places.
+// Works the timeline, and reads its drawings back, by times and places.
 import test_tabs { BrowserTab, css }
+import ./rules/helpers { at }
 
 fn clock(minute: Int) -> Text { "{(minute / 60).zero_pad(2)}:{(minute % 60).zero_pad(2)}" }
 
@@ -33,4 +34,19 @@ pub fn line_of(tab: BrowserTab, selector: Str) -> Text {
   }
 
   corners.join(", ")
+}
+
+// Puts the pointer on a row of the timeline, at a time of day.
+pub fn point_at(tab: BrowserTab, row: Str, time: Str) {
+  width = tab.bounding_box(css("#rows")).width
+  down = (row_names.find(row) else panic("there's no such row")) * 33 + 14
+  tab.point_at(css("#rows"), F64(at(time) - 300) * width / 960.0, F64(down))
+}
+
+// Presses on a row and moves along it, without letting go.
+pub fn pull(tab: BrowserTab, row: Str, from: Str, to: Str) {
+  tab.resize(1440, 900)
+  point_at(tab, row, from)
+  tab.pointer_down()
+  point_at(tab, row, to)
 }

@@ -1,11 +1,26 @@
 // What the coordinator is looking at. None of it is saved.
 import ../rules/calendar { Day }
 import ../rules/clashes
+import ../rules/week { Week }
+import ./drag
 import ./store
 
 pub var day = store.week.next_to_issue()
 
-pub live day_plan = store.week.plan.day(@day)
-pub live review = clashes.review(@day_plan, store.week.forecast)
+// Views read this week and not the store's, so that everything follows a drag.
+pub live week = with_drag(store.week)
+pub live forecast = store.week.forecast
+pub live day_plan = @week.plan.day(@day)
+pub live review = clashes.review(@day_plan, @forecast)
 
-pub fn open_day(chosen: Day) { @day = chosen }
+fn with_drag(take shown: Week) -> Week {
+  var plan = shown.plan
+  drag.apply_to(edit plan)
+  shown.change_plan(plan)
+  shown
+}
+
+pub fn open_day(chosen: Day) {
+  drag.cancel()
+  @day = chosen
+}

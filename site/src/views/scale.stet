@@ -15,6 +15,13 @@ pub fn percent_across(minute: Int) -> F64 {
   F64(minute - shown_hours.from) * 100.0 / F64(shown_hours.minutes())
 }
 
+// For an event on an element that's as wide as the hours shown.
+pub fn minute_under(pointer: PointerEvent) -> Int {
+  width = shown_hours.minutes()
+  across = pointer.x / max(pointer.width, 1.0)
+  shown_hours.from + (across * F64(width)).round().to_int_clamped(-width, 2 * width)
+}
+
 // A box that covers a span of time.
 pub view Strip(span: Span, children: view(), ...div) {
   left = percent_across(span.from)

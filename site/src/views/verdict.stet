@@ -23,7 +23,7 @@ pub view Verdict() {
       />
     </ul>
     for i, problem in @found key i { <ProblemCard problem={problem}/> }
-    if not store.week.is_issued(desk.day) {
+    if not desk.week.is_issued(desk.day) {
       <button class="primary" disabled={not desk.review.is_sound()} on.click={issue()}>
         "Issue {desk.day.label}"
       </button>
@@ -38,7 +38,7 @@ fn issue() {
 }
 
 view Approval() {
-  match store.week.status(desk.day) {
+  match desk.week.status(desk.day) {
     :draft => {}
     :issued(revision) => <p class="approval success" role="status">
       "Issued as revision {revision}."

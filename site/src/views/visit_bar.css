@@ -18,8 +18,16 @@
   background: var(--secondary);
   font-size: 12px;
   white-space: nowrap;
+  cursor: grab;
+  touch-action: pan-y;
 }
 
+/* These give the ends of a bar their own cursor. */
+.bar::before, .bar::after { content: ""; position: absolute; inset-block: 0; width: 7px; cursor: ew-resize; }
+.bar::before { left: 0; }
+.bar::after { right: 0; }
+
+.bar:hover { border-color: var(--foreground); }
 .bar.clashing { border-color: var(--destructive); background: var(--destructive-soft); }
 .bar.missed { border-style: dashed; color: var(--destructive); }
 
@@ -38,15 +46,17 @@
   overflow: hidden;
   background: var(--boat);
   color: var(--card);
+  cursor: ew-resize;
+  touch-action: pan-y;
 }
 
 .transfer.fulmar { height: 27px; }
 
-.wait { background: var(--waiting-hatch); }
+.wait { background: var(--waiting-hatch); pointer-events: none; }
 
 .wait-note, .stranded { padding-left: 6px; font-size: 11px; font-weight: 600; white-space: nowrap; pointer-events: none; }
 .wait-note { color: var(--warning); }
-.stranded { background: var(--danger-hatch), var(--card); color: var(--destructive); }
+.stranded { background: var(--danger-hatch); color: var(--destructive); }
 
 .ring, .unreached { z-index: 2; pointer-events: none; }
 .ring { top: 3px; height: 24px; outline: 2px solid var(--destructive); outline-offset: 1px; }

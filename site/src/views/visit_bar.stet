@@ -1,40 +1,82 @@
 // A visit on its turbine's row: the drop-off, the work, any wait, and the pickup.
 import icons { Icon }
-import ../rules/calendar { Span, duration_text, time_text }
+import ../rules/calendar { Span, duration_text, step, time_text }
 import ../rules/jobs { Visit }
 import ../rules/sailing { Stop }
 import ../state/desk
-import ./scale { Strip, row_top, shown_hours }
-import ../rules/clashes
+import ../state/drag { Grip }
+import ../state/store
+import ./scale { Strip, minute_under, row_top, shown_hours }
+import ../rules/clashes { Clash }
 
+// The drag is followed here and not by the part that's held, since a drop-off or a pickup vanishes
+// when it's dragged to where it can't be made.
 pub view VisitBar(visit: Visit) {
+  var grip = Grip.middle
   live drop_off = desk.review.sailing.stop_for(visit, :drop_off)
   live pickup = desk.review.sailing.stop_for(visit, :pickup)
 
-  <div class="visit" data-visit={visit.id} style.top="{row_top(visit.job.turbine)}px">
-    if @drop_off is some(stop) { <TransferMark stop={stop}/> }
+  <div
+    class="visit"
+    data-visit={visit.id}
+    style.top="{row_top(visit.job.turbine)}px"
+    on.pointerdown={grab(visit, @grip, event)}
+    on.pointermove={drag.move(event.id, minute_under(event))}
+    on.pointerup={drag.release(event.id)}
+    on.pointercancel={drag.cancel()}
+  >
+    if @drop_off is some(stop) { <TransferMark stop={stop} on.press={@grip = :start}/> }
     if @pickup is some(stop) {
       <Wait pickup={stop}/>
-      <TransferMark stop={stop}/>
+      <TransferMark stop={stop} on.press={@grip = :finish}/>
     } else if @drop_off is not none {
       <Strip class="stranded" span={Span { from: visit.hours.to, to: shown_hours.to }}>
         "Stranded: no pickup"
       </Strip>
     }
-    <Work visit={visit} is_missed={@drop_off is none}/>
+    <Work visit={visit} is_missed={@drop_off is none} on.press={@grip = value}/>
     for i, clash in desk.review.clashes key i {
       if clash.visit.id == visit.id { <ClashMark clash={clash}/> }
     }
   </div>
 }
 
-view Work(visit: Visit, is_missed: Bool) {
+fn grab(visit: Visit, grip: Grip, pointer: PointerEvent) {
+  if pointer.button != 0 { return }
+  drag.grab(visit, grip, pointer.id, minute_under(pointer))
+}
+
+// A press this many pixels from either end of a bar stretches it.
+const edge_width = 8.0
+
+fn grip_at(pointer: PointerEvent) -> Grip {
+  if pointer.x < edge_width { return :start }
+  if pointer.x > pointer.width - edge_width { :finish } else { :middle }
+}
+
+fn nudge(visit: Visit, press: KeyEvent) {
+  if press.alt or press.ctrl or press.meta or drag.is_active { return }
+  minutes = match press.key {
+    "ArrowLeft" => -step
+    "ArrowRight" => step
+    else => return
+  }
+
+  press.prevent_default()
+  hours = drag.shifted(visit.hours, if press.shift { :finish } else { :middle }, minutes)
+  store.change_plan(plan => plan.revise(Visit { ..visit, hours }))
+}
+
+view Work(visit: Visit, is_missed: Bool, on.press: Grip) {
   <Strip class="work" span={visit.hours.span()}>
     <button
       class="plain bar"
+      id="bar-{visit.id}"
       class.clashing={desk.review.clashes.any(clash => clash.visit.id == visit.id)}
       class.missed={is_missed}
       aria-label="{visit.job.label()}, {visit.team.label}, {visit.hours.span().label()}"
+      on.pointerdown={on.press(grip_at(event))}
+      on.keydown={nudge(visit, event)}
     >
       <span class="words"><b>{visit.team.label}</b>" {visit.job.title}"</span>
       <span class="hours">{visit.hours.span().label()}</span>
@@ -42,13 +84,14 @@ view Work(visit: Visit, is_missed: Bool) {
   </Strip>
 }
 
-view TransferMark(stop: Stop) {
+view TransferMark(stop: Stop, on.press) {
   call = stop.call
 
   <Strip
     class="transfer {call.boat.name}"
     span={stop.span()}
     data-tip="{call.transfer.label} by {call.boat.label} at {time_text(stop.at)}"
+    on.pointerdown={on.press()}
   >
     <Icon name={if call.transfer == :drop_off { icons.chevron_up } else { icons.chevron_down }}/>
   </Strip>
@@ -63,7 +106,7 @@ view Wait(pickup: Stop) {
 }
 
 // A clash that's about the whole visit needs no mark of its own, since the bar turns red.
-view ClashMark(clash: clashes.Clash) {
+view ClashMark(clash: Clash) {
   match clash.cause {
     :out_of_reach => <Strip class="unreached" span={clash.span}/>
     :boat_in_two_places(_) | :long_trip(_, _) => <Strip class="ring" span={clash.span}/>

@@ -49,7 +49,7 @@ pub view WaveBand() {
 }
 
 view RoughHours(boat: Boat) {
-  live spans = store.week.forecast.hours_over(boat.wave_limit, desk.day, shown_hours)
+  live spans = desk.forecast.hours_over(boat.wave_limit, desk.day, shown_hours)
 
   for i, span in @spans key i {
     <Strip
@@ -85,7 +85,7 @@ view Title(gauge: Gauge) {
 }
 
 view Curve(gauge: Gauge) {
-  live readings = gauge.readings(store.week.forecast, desk.day)
+  live readings = gauge.readings(desk.forecast, desk.day)
   live points = gauge.points(@readings)
 
   <Drawing height={gauge.height} aria-label="{gauge.label} forecast">

@@ -13,8 +13,8 @@ pub view WeekStrip() {
 }
 
 view DayCard(day: Day) {
-  live plan = store.week.plan.day(day)
-  live found = review(@plan, store.week.forecast)
+  live plan = desk.week.plan.day(day)
+  live found = review(@plan, desk.forecast)
 
   <button
     class="plain day"
@@ -27,7 +27,7 @@ view DayCard(day: Day) {
       <small>{@plan.visits.size.with_noun("visit", "visits")}</small>
     </span>
     <span class="standing">
-      <Standing status={store.week.status(day)} found={@found}/>
+      <Standing status={desk.week.status(day)} found={@found}/>
     </span>
     <Swell day={day} found={@found}/>
   </button>
@@ -57,7 +57,7 @@ fn wave_points(forecast: Forecast, day: Day) -> Text {
 
 // Each boat's trip is drawn at the height of its wave limit, so a sea that swamps it can be seen.
 view Swell(day: Day, found: Review) {
-  live points = wave_points(store.week.forecast, day)
+  live points = wave_points(desk.forecast, day)
 
   <svg viewBox="0 0 {minutes_per_day} {sky}" preserveAspectRatio="none" aria-hidden="true">
     <polygon points="0,{sky} {@points} {minutes_per_day},{sky}"/>

@@ -1,0 +1,75 @@
+import test_tabs { css, open_tab }
+import ../reading { hours_of, line_of, point_at, pull }
+
+with test_tabs
+
+const gearbox = "[data-visit='5'] .work"
+
+test "stretching a bar bends its boat's line, as one step to undo" {
+  tab = open_tab("/")
+  pull(tab, "B3", "12:26", "13:00")
+  point_at(tab, "B3", "13:26")
+  expect line_of(tab, ".route.kittiwake").ends_with("13:45 B3, 13:55 A3, 14:10 A3, 14:55 port")
+  expect tab.texts(css("[data-visit='4'] .wait-note")) == ["waits 20 min"]
+  expect hours_of(tab, "[data-team=charlie] .waiting") == "13:35–13:55"
+  tab.pointer_up()
+  expect hours_of(tab, gearbox) == "08:30–13:30"
+  tab.click("Undo")
+  expect hours_of(tab, gearbox) == "08:30–12:30" and tab.is_disabled("Undo")
+  tab.click("Redo")
+  tab.reload()
+  expect hours_of(tab, gearbox) == "08:30–13:30"
+}
+
+test "a bar moves by its middle, and stretches by its drop-off or its pickup" {
+  tab = open_tab("/")
+  for (from, to, hours) in [
+    ("10:00", "10:30", "09:00–13:00"), ("08:52", "09:52", "10:00–13:00"),
+    ("13:07", "06:00", "10:00–10:30"),
+  ] {
+    pull(tab, "B3", from, to)
+    tab.pointer_up()
+    expect hours_of(tab, gearbox) == hours
+  }
+}
+
+test "Escape cancels a drag, and a press that goes nowhere is no step" {
+  tab = open_tab("/")
+  pull(tab, "B3", "10:00", "12:00")
+  tab.press("escape")
+  point_at(tab, "B3", "13:00")
+  tab.pointer_up()
+  pull(tab, "B3", "10:00", "10:01")
+  tab.pointer_up()
+  expect hours_of(tab, gearbox) == "08:30–12:30" and tab.is_disabled("Undo")
+}
+
+test "a drag goes on when the drop-off that's held vanishes" {
+  tab = open_tab("/")
+  pull(tab, "C3", "13:07", "11:07")
+  expect tab.is_visible("Team needed in two places")
+  point_at(tab, "C3", "14:07")
+  tab.pointer_up()
+  tab.reload()
+  expect hours_of(tab, "[data-visit='8'] .work") == "14:15–17:45"
+}
+
+test "the arrow keys move a bar, and stretch it with Shift" {
+  tab = open_tab("/")
+  for press in ["right", "right", "shift+left"] { tab.press_in(css("#bar-5"), press) }
+  expect tab.name_of(css("#bar-5")) == "B3 Gearbox inspection, Alpha, 08:40–12:35"
+  tab.press("ctrl+z")
+  expect tab.name_of(css("#bar-5")) == "B3 Gearbox inspection, Alpha, 08:40–12:40"
+}
+
+test "two tabs keep each other's changes, and neither can undo the other's" {
+  (first, second) = (open_tab("/"), open_tab("/"))
+  first.press_in(css("#bar-5"), "right")
+  second.press_in(css("#bar-6"), "left")
+  for tab in [first, second] {
+    expect tab.name_of(css("#bar-5")).ends_with("08:35–12:35")
+    expect tab.name_of(css("#bar-6")).ends_with("08:25–11:55")
+  }
+
+  expect first.is_disabled("Undo") and second.is_enabled("Undo")
+}
