@@ -1,12 +1,13 @@
 // What the keyboard can do from anywhere on the page.
 import widgets/shortcuts
 import ./drag
+import ./selection
 import ./store
 
-pub table Command | label: Str      | keys: Str {
-  undo            | "Undo"          | "mod+z"
-  redo            | "Redo"          | "mod+shift+z"
-  let_go          | "Cancel a drag" | "escape"
+pub table Command | label: Str                          | keys: Str {
+  undo            | "Undo"                              | "mod+z"
+  redo            | "Redo"                              | "mod+shift+z"
+  let_go          | "Cancel a drag, or close the visit" | "escape"
 }
 
 // While a bar is held, the plan mustn't change under it.
@@ -18,6 +19,6 @@ pub fn run(command: Command) {
   match command {
     :undo => store.undo()
     :redo => store.redo()
-    :let_go => drag.cancel()
+    :let_go => if drag.is_active { drag.cancel() } else { selection.clear() }
   }
 }

@@ -8,6 +8,8 @@ polyline {
   vector-effect: non-scaling-stroke;
 }
 
+.earlier { stroke-width: 1.25; stroke-dasharray: 2 3; opacity: 0.7; }
+
 .quay {
   position: absolute;
   top: 2px;

@@ -10,8 +10,12 @@ fn points(route: Route) -> Text {
   route.waypoints.map(waypoint => "{waypoint.minute},{row_top(waypoint.turbine) + foot}").join(" ")
 }
 
-pub view BoatLines(routes: [Route]) {
+// The `earlier` routes are dotted in underneath, to show how far a change has bent each line.
+pub view BoatLines(routes: [Route], earlier: [Route]) {
   <Drawing height={rows_height} class="lines" aria-label="The boats' routes">
+    for route in earlier {
+      <polyline class="earlier {route.boat.name}" points={points(route)}/>
+    }
     for route in routes {
       <polyline class="route {route.boat.name}" points={points(route)}/>
     }

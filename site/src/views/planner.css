@@ -1,6 +1,6 @@
 .planner {
   display: grid;
-  grid-template-columns: minmax(0, 1fr) 310px;
+  grid-template-columns: minmax(0, 1fr) 336px;
   align-items: start;
   gap: 18px;
 }

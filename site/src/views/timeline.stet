@@ -1,7 +1,9 @@
 // One day, hour by hour.
 import ../rules/calendar { time_text }
 import ../rules/farm { Turbine, harbour_name }
+import ../rules/route { routes_of }
 import ../state/desk
+import ../state/selection
 import ./band { Band }
 import ./boat_lines { BoatLines }
 import ./scale { percent_across, row_height, shown_hours }
@@ -48,7 +50,7 @@ view TurbineRows() {
         style.height="{row_height}px"
       ></div>
     }
-    <BoatLines routes={desk.review.routes}/>
+    <BoatLines routes={desk.review.routes} earlier={selection.sailing_then.map(routes_of) else []}/>
     for visit in desk.day_plan.visits { <VisitBar visit={visit}/> }
   </Band>
 }

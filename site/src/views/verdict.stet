@@ -2,6 +2,7 @@
 import widgets/toasts
 import ../rules/wording { Problem, problems }
 import ../state/desk
+import ../state/selection
 import ../state/store
 
 pub view Verdict() {
@@ -22,7 +23,7 @@ pub view Verdict() {
         unmet="Not everyone ends ashore"
       />
     </ul>
-    for i, problem in @found key i { <ProblemCard problem={problem}/> }
+    <Problems found={@found}/>
     if not desk.week.is_issued(desk.day) {
       <button class="primary" disabled={not desk.review.is_sound()} on.click={issue()}>
         "Issue {desk.day.label}"
@@ -58,6 +59,16 @@ view Check(is_met: Bool, met: Str, unmet: Str) {
   </li>
 }
 
-pub view ProblemCard(problem: Problem) {
-  <div class="problem"><b>{problem.headline}</b><span>{problem.detail}</span></div>
+pub view Problems(found: [Problem], ...div) {
+  if found.is_empty() { return }
+  <div class="problems" ...>
+    for i, problem in found key i { <ProblemCard problem={problem}/> }
+  </div>
+}
+
+view ProblemCard(problem: Problem) {
+  <button class="plain problem" on.click={selection.select(problem.visit.id)}>
+    <b>{problem.headline}</b>
+    <span>{problem.detail}</span>
+  </button>
 }

@@ -28,6 +28,7 @@
 .bar::after { right: 0; }
 
 .bar:hover { border-color: var(--foreground); }
+.bar[aria-pressed="true"] { border-color: var(--foreground); box-shadow: inset 0 0 0 1px var(--foreground); }
 .bar.clashing { border-color: var(--destructive); background: var(--destructive-soft); }
 .bar.missed { border-style: dashed; color: var(--destructive); }
 

@@ -1,13 +1,14 @@
 // A visit on its turbine's row: the drop-off, the work, any wait, and the pickup.
 import icons { Icon }
 import ../rules/calendar { Span, duration_text, step, time_text }
+import ../rules/clashes { Clash }
 import ../rules/jobs { Visit }
 import ../rules/sailing { Stop }
 import ../state/desk
 import ../state/drag { Grip }
+import ../state/selection
 import ../state/store
 import ./scale { Strip, minute_under, row_top, shown_hours }
-import ../rules/clashes { Clash }
 
 // The drag is followed here and not by the part that's held, since a drop-off or a pickup vanishes
 // when it's dragged to where it can't be made.
@@ -43,6 +44,7 @@ pub view VisitBar(visit: Visit) {
 
 fn grab(visit: Visit, grip: Grip, pointer: PointerEvent) {
   if pointer.button != 0 { return }
+  selection.select(visit.id)
   drag.grab(visit, grip, pointer.id, minute_under(pointer))
 }
 
@@ -54,17 +56,19 @@ fn grip_at(pointer: PointerEvent) -> Grip {
   if pointer.x > pointer.width - edge_width { :finish } else { :middle }
 }
 
-fn nudge(visit: Visit, press: KeyEvent) {
+fn press_key(visit: Visit, press: KeyEvent) {
   if press.alt or press.ctrl or press.meta or drag.is_active { return }
   minutes = match press.key {
     "ArrowLeft" => -step
     "ArrowRight" => step
+    "Delete" | "Backspace" => return selection.remove(visit.id)
     else => return
   }
 
   press.prevent_default()
   hours = drag.shifted(visit.hours, if press.shift { :finish } else { :middle }, minutes)
-  store.change_plan(plan => plan.revise(Visit { ..visit, hours }))
+  selection.select(visit.id)
+  selection.revise(Visit { ..visit, hours })
 }
 
 view Work(visit: Visit, is_missed: Bool, on.press: Grip) {
@@ -75,8 +79,10 @@ view Work(visit: Visit, is_missed: Bool, on.press: Grip) {
       class.clashing={desk.review.clashes.any(clash => clash.visit.id == visit.id)}
       class.missed={is_missed}
       aria-label="{visit.job.label()}, {visit.team.label}, {visit.hours.span().label()}"
+      aria-pressed={selection.visit?.id == visit.id}
       on.pointerdown={on.press(grip_at(event))}
-      on.keydown={nudge(visit, event)}
+      on.click={selection.select(visit.id)}
+      on.keydown={press_key(visit, event)}
     >
       <span class="words"><b>{visit.team.label}</b>" {visit.job.title}"</span>
       <span class="hours">{visit.hours.span().label()}</span>

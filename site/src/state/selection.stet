@@ -1,0 +1,36 @@
+// The visit that's being worked on, and how the plan stood when it was picked.
+import ../rules/jobs { Visit }
+import ../rules/plan { Plan }
+import ../rules/sailing { Sailing }
+import ./desk
+import ./store
+
+data Pick { id: Int, plan_then: Plan }
+
+var picked: Pick? = none
+
+// It's none once the visit has been removed, or while another day is open.
+pub live visit: Visit? = desk.day_plan.visits.first_where(placed => placed.id == @picked?.id)
+
+pub live sailing_then: Sailing? = if @visit is not none and @picked is some(pick) {
+  Sailing(pick.plan_then.day(desk.day).visits)
+} else {
+  none
+}
+
+pub fn select(id: Int) {
+  if @visit?.id != id { @picked = Pick { id, plan_then: store.week.plan } }
+}
+
+pub fn clear() { @picked = none }
+
+// The page follows a visit that's moved to another day.
+pub fn revise(revised: Visit) {
+  store.change_plan(plan => plan.revise(revised))
+  desk.open_day(revised.day)
+}
+
+pub fn remove(id: Int) {
+  store.change_plan(plan => plan.remove_visit(id))
+  clear()
+}
