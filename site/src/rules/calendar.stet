@@ -20,6 +20,12 @@ pub fn Day.full_date(self) -> Text { "{@label} {@date} April 2027" }
 // Counts from the midnight that begins Monday.
 pub fn Day.minute_of_week(self, minute: Int) -> Int { Int(self) * minutes_per_day + minute }
 
+pub fn days_text(days: [Day]) -> Text {
+  var names = days.map(day => day.label)
+  last = names.pop() else return ""
+  if names.is_empty() { last } else { "{names.join(", ")} and {last}" }
+}
+
 // The minutes from `from` up to, but not including, `to`.
 pub data Span { from: Int, to: Int }
 

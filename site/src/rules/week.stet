@@ -88,6 +88,12 @@ pub fn Week.change_forecast(edit self, forecast: Forecast) {
   @forecast = forecast
 }
 
+pub fn Week.days_withdrawn_by(self, forecast: Forecast) -> List<Day> {
+  var after = copy self
+  after.change_forecast(forecast)
+  Day.all.filter(day => @is_issued(day) and not after.is_issued(day))
+}
+
 pub data SavedWeek { plan: Plan, forecast: Forecast, approvals: Approvals }
 pub SavedWeek is Json
 

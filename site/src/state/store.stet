@@ -5,6 +5,7 @@ import extra/undo { History }
 import ../rules/calendar { Day }
 import ../rules/example { example_week }
 import ../rules/plan { Plan }
+import ../rules/weather { Forecast }
 
 var history = History<Plan>.new(max_steps: 200)
 
@@ -40,3 +41,12 @@ fn save(plan: Plan) { @slot.change(saved => saved.change_plan(plan)) }
 
 // Returns false if the day is refused.
 pub fn issue(day: Day) -> Bool { @slot.change(saved => saved.issue(day)) }
+
+// Returns the days that were issued, and no longer are.
+pub fn change_forecast(forecast: Forecast) -> List<Day> {
+  @slot.change(saved => {
+    withdrawn = saved.days_withdrawn_by(forecast)
+    saved.change_forecast(forecast)
+    withdrawn
+  })
+}

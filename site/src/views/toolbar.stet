@@ -1,9 +1,23 @@
 // The buttons at the end of the masthead.
 import icons { Icon }
 import ../state/store
+import ./forecast_dialog { ForecastDialog }
 
 pub view Toolbar() {
+  var is_choosing_forecast = false
+
+  if @is_choosing_forecast { <ForecastDialog on.close={@is_choosing_forecast = false}/> }
   <div class="toolbar">
+    <button
+      class="ghost"
+      id="forecast"
+      data-tip="Change the forecast"
+      on.click={@is_choosing_forecast = true}
+    >
+      <Icon name={icons.waves}/>
+      {store.week.forecast.label()}
+      <Icon name={icons.chevron_down}/>
+    </button>
     <button
       class="ghost icon"
       aria-label="Undo"

@@ -1,0 +1,67 @@
+// Choosing the forecast that the week is judged by.
+import widgets/dialog
+import widgets/toasts
+import ../rules/bulletins { Bulletin }
+import ../rules/calendar { days_text }
+import ../rules/weather { Forecast }
+import ../state/store
+
+pub view ForecastDialog(on.close) {
+  <dialog.Dialog aria-label="Change the forecast" on.close={on.close()}>
+    <div class="stack">
+      <h3>"Change the forecast"</h3>
+      <p class="muted">
+        "Nothing that you've placed will move. A day that the new forecast breaks loses its approval."
+      </p>
+      <ul class="list">
+        for bulletin in Bulletin.all { <Choice bulletin={bulletin} on.adopt={on.close()}/> }
+      </ul>
+      <div class="row">
+        <button class="ghost end" autofocus on.click={on.close()}>"Close"</button>
+      </div>
+    </div>
+  </dialog.Dialog>
+}
+
+view Choice(bulletin: Bulletin, on.adopt) {
+  live forecast = bulletin.forecast()
+
+  <li>
+    <div>
+      <b>{bulletin.label}</b>
+      <small>{bulletin.outlook}</small>
+      <Withdrawals forecast={@forecast}/>
+    </div>
+    if @forecast.label() == store.week.forecast.label() {
+      <span class="badge">"In use"</span>
+    } else {
+      <button
+        aria-label="Use the {bulletin.label}"
+        on.click={
+          adopt(@forecast)
+          on.adopt()
+        }
+      >
+        "Use"
+      </button>
+    }
+  </li>
+}
+
+// Warns of the approvals that a forecast would withdraw, since that can't be undone.
+pub view Withdrawals(forecast: Forecast) {
+  live days = store.week.days_withdrawn_by(forecast)
+
+  if not @days.is_empty() {
+    <small><span class="danger">"This would withdraw {days_text(@days)}."</span></small>
+  }
+}
+
+pub fn adopt(forecast: Forecast) {
+  withdrawn = store.change_forecast(forecast)
+  if withdrawn.is_empty() {
+    toasts.show("The forecast has changed. No issued day was withdrawn.")
+  } else {
+    toasts.show("Approval is withdrawn from {days_text(withdrawn)}.", kind: :warning)
+  }
+}

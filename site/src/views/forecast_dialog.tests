@@ -1,0 +1,35 @@
+import test_tabs { css, open_tab }
+import ../reading { line_of }
+
+with test_tabs
+
+test "a new forecast moves nothing, and withdraws the day that it warned of" {
+  tab = open_tab("/")
+  tab.click(css("#day-thursday"))
+  tab.click("Issue Thursday")
+  tab.click(css("#day-monday"))
+  drawn = (tab.texts(css(".bar")), line_of(tab, ".route.kittiwake"))
+  tab.click(css("#forecast"))
+  expect tab.texts(css("dialog .danger"))
+    == ["This would withdraw Thursday.", "This would withdraw Monday."]
+  tab.click("Use the Sunday 18:00 bulletin")
+  expect tab.is_visible("Approval is withdrawn from Monday.")
+  expect tab.is_visible("Revision 1 was withdrawn by the Sunday 18:00 bulletin.")
+  expect (tab.texts(css(".bar")), line_of(tab, ".route.kittiwake")) == drawn
+  expect tab.texts(css(".week .status"))[..4]
+    == ["Withdrawn", "Ready to issue", "No sailing", "Issued"]
+  expect tab.is_disabled("Issue Monday") and tab.is_disabled("Undo")
+}
+
+test "going back to the old forecast doesn't give an approval back" {
+  tab = open_tab("/")
+  for time in ["18:00", "06:00"] {
+    tab.click(css("#forecast"))
+    tab.click("Use the Sunday {time} bulletin")
+  }
+
+  tab.reload()
+  expect tab.texts(css("#day-monday .status")) == ["Issue again"]
+  tab.click("Issue Monday")
+  expect tab.is_visible("Issued as revision 2.")
+}
