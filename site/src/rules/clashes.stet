@@ -25,6 +25,8 @@ pub type Cause =
   | out_of_reach
   | long_trip(stop: Stop, minutes: Int)
 
+pub fn Cause.is_weather(self) -> Bool { self is :rough_water(_, _) | :high_wind(_) }
+
 pub data Clash { visit: Visit, span: Span, cause: Cause }
 
 // How a day goes. `stranded` has the drop-off of each team that doesn't end ashore.

@@ -1,8 +1,10 @@
 // The main screen: the day's timeline, with its verdict beside it.
 import ../state/desk
 import ../state/selection
+import ../state/trial
 import ./inspector { Inspector }
 import ./timeline { Timeline }
+import ./trial_panel { TrialPanel, TrialSlider }
 import ./verdict { Verdict }
 
 pub view Planner() {
@@ -10,13 +12,14 @@ pub view Planner() {
     <section class="day">
       <header class="title-row">
         <h1>{desk.day.full_date()}</h1>
-        <p>"Drag a job to move it, or pull an end to stretch it."</p>
+        <TrialSlider/>
       </header>
       <Timeline/>
     </section>
     <aside>
       <Verdict/>
       if selection.visit is some(visit) { <Inspector key={visit.id} visit={visit}/> }
+      if trial.is_on { <TrialPanel/> }
     </aside>
   </div>
 }

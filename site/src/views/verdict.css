@@ -8,13 +8,13 @@
   display: grid;
   gap: 1px;
   padding: 7px 10px;
-  border-left: 2px solid var(--destructive);
+  border-left: 2px solid var(--problem, var(--destructive));
   border-radius: 0;
-  background: var(--destructive-soft);
+  background: var(--problem-soft, var(--destructive-soft));
   font-size: 13px;
   line-height: 1.35;
   text-align: start;
   white-space: normal;
 }
 
-.problem b { color: var(--destructive); }
+.problem b { color: var(--problem, var(--destructive)); }

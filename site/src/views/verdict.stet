@@ -59,9 +59,9 @@ view Check(is_met: Bool, met: Str, unmet: Str) {
   </li>
 }
 
-pub view Problems(found: [Problem], ...div) {
+pub view Problems(found: [Problem]) {
   if found.is_empty() { return }
-  <div class="problems" ...>
+  <div class="problems">
     for i, problem in found key i { <ProblemCard problem={problem}/> }
   </div>
 }

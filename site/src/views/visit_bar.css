@@ -61,4 +61,5 @@
 
 .ring, .unreached { z-index: 2; pointer-events: none; }
 .ring { top: 3px; height: 24px; outline: 2px solid var(--destructive); outline-offset: 1px; }
+.ring.early { outline: 2px dashed var(--warning-mark); outline-offset: 3px; }
 .unreached { top: 3px; height: 22px; border-bottom: 3px solid var(--destructive); background: var(--danger-hatch); }

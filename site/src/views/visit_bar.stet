@@ -8,6 +8,7 @@ import ../state/desk
 import ../state/drag { Grip }
 import ../state/selection
 import ../state/store
+import ../state/trial
 import ./scale { Strip, minute_under, row_top, shown_hours }
 
 // The drag is followed here and not by the part that's held, since a drop-off or a pickup vanishes
@@ -38,6 +39,9 @@ pub view VisitBar(visit: Visit) {
     <Work visit={visit} is_missed={@drop_off is none} on.press={@grip = value}/>
     for i, clash in desk.review.clashes key i {
       if clash.visit.id == visit.id { <ClashMark clash={clash}/> }
+    }
+    for i, clash in trial.clashes key i {
+      if clash.visit.id == visit.id { <Strip class="ring early" span={clash.span}/> }
     }
   </div>
 }

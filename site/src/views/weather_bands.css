@@ -11,6 +11,8 @@ polyline {
   vector-effect: non-scaling-stroke;
 }
 
+.early { stroke: var(--warning-mark); stroke-width: 2; stroke-dasharray: 6 3; }
+
 .limit {
   position: absolute;
   inset-inline: 0;
@@ -21,11 +23,11 @@ polyline {
 .reading {
   position: absolute;
   z-index: 1;
-  translate: -50% -100%;
+  top: 2px;
+  translate: -50% 0;
   color: var(--muted-foreground);
   font-size: 10px;
   line-height: 13px;
-  text-shadow: 0 0 2px var(--card), 0 0 2px var(--card), 0 0 2px var(--card);
 }
 
 .rough {

@@ -5,6 +5,7 @@ import ../rules/jobs { wind_limit }
 import ../rules/weather { Forecast, waves_text }
 import ../state/desk
 import ../state/store
+import ../state/trial
 import ./band { Band }
 import ./scale { Drawing, Strip, percent_across, shown_hours }
 
@@ -91,13 +92,12 @@ view Curve(gauge: Gauge) {
   <Drawing height={gauge.height} aria-label="{gauge.label} forecast">
     <polygon points="{shown_hours.from},{gauge.height} {@points} {shown_hours.to},{gauge.height}"/>
     <polyline class="forecast" points={@points}/>
+    if trial.is_on {
+      <polyline class="early" points={gauge.points(gauge.readings(trial.forecast, desk.day))}/>
+    }
   </Drawing>
   for reading in @readings[1..@readings.size - 1] {
-    <span
-      class="reading"
-      style.left="{percent_across(reading.minute)}%"
-      style.top="{gauge.y(reading.level)}px"
-    >
+    <span class="reading" style.left="{percent_across(reading.minute)}%">
       {(F64(reading.level) / gauge.per_unit).to_fixed(1)}
     </span>
   }

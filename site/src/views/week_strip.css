@@ -8,6 +8,7 @@
 }
 
 .day {
+  position: relative;
   display: flex;
   flex-direction: column;
   align-items: stretch;
@@ -33,6 +34,7 @@
 
 small { color: var(--muted-foreground); font-size: 11px; }
 .status { font-size: 12px; }
+.would-break { position: absolute; right: 8px; bottom: 3px; font-size: 11px; font-weight: 600; }
 
 svg { display: block; width: 100%; height: 28px; margin-top: auto; }
 polygon { fill: var(--primary-text); opacity: 0.13; }

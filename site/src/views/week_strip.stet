@@ -5,6 +5,7 @@ import ../rules/weather { Forecast }
 import ../rules/week { Status }
 import ../state/desk
 import ../state/store
+import ../state/trial
 
 pub view WeekStrip() {
   <nav class="week" aria-label="Days">
@@ -15,6 +16,8 @@ pub view WeekStrip() {
 view DayCard(day: Day) {
   live plan = desk.week.plan.day(day)
   live found = review(@plan, desk.forecast)
+  live would_break =
+    trial.is_on and @found.is_sound() and not review(@plan, trial.forecast).is_sound()
 
   <button
     class="plain day"
@@ -28,6 +31,7 @@ view DayCard(day: Day) {
     </span>
     <span class="standing">
       <Standing status={desk.week.status(day)} found={@found}/>
+      if @would_break { <span class="warning would-break">"Breaks if early"</span> }
     </span>
     <Swell day={day} found={@found}/>
   </button>

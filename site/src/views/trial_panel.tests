@@ -1,0 +1,40 @@
+import test_tabs { BrowserTab, css, open_tab }
+
+with test_tabs
+
+// Tuesday's last pickups end at 13:50 for Kittiwake and 15:15 for Fulmar. The sea passes their
+// limits at 15:33 and 17:39.
+fn issue_tuesday() -> BrowserTab {
+  tab = open_tab("/")
+  tab.click(css("#bar-8"))
+  tab.type("Finishes", "15:00")
+  tab.click("Issue Tuesday")
+  tab
+}
+
+test "a trial shows which pickups would be caught, and withdraws nothing" {
+  tab = issue_tuesday()
+  tab.type("Try the weather early", "1")
+  expect tab.is_visible("Tuesday would be within every weather limit.")
+  expect not tab.is_visible("Breaks if early")
+  tab.type("Try the weather early", "2")
+  expect tab.texts(css("#trial .problem span"))
+    == ["Charlie would cross at A3 at 13:35 in 1.54 m waves. Kittiwake's limit is 1.50 m."]
+  expect tab.attribute(css("#waves .early"), "points")?.contains("900,37.75") == true
+  tab.type("Try the weather early", "3")
+  expect tab.texts(css("#trial .problem span")).map(text => "{text.cut(' ').0}")
+    == ["Alpha", "Charlie", "Delta"]
+  expect tab.count(css(".ring.early")) == 3
+  expect tab.texts(css("#day-tuesday .standing span")) == ["Issued", "Breaks if early"]
+  tab.click("End the trial")
+  expect tab.count(css(".early")) == 0 and tab.is_visible("Issued as revision 1.")
+}
+
+test "a trial that's made the forecast withdraws the day, and isn't applied twice" {
+  tab = issue_tuesday()
+  tab.type("Try the weather early", "2")
+  expect tab.is_visible("This would withdraw Tuesday.")
+  tab.click("Make it the forecast")
+  expect tab.is_visible("Revision 1 was withdrawn by the Sunday 06:00 bulletin, 2 h early.")
+  expect tab.is_visible("on time") and tab.texts(css(".checks li"))[0] == "1 clash"
+}
