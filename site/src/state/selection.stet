@@ -1,5 +1,6 @@
 // The visit that's being worked on, and how the plan stood when it was picked.
-import ../rules/jobs { Visit }
+import ../rules/jobs { Job, Visit }
+import ../rules/placing { suggest }
 import ../rules/plan { Plan }
 import ../rules/sailing { Sailing }
 import ./desk
@@ -23,6 +24,15 @@ pub fn select(id: Int) {
 }
 
 pub fn clear() { @picked = none }
+
+// Puts what's left of a job on the open day, and selects it.
+pub fn place(job: Job) {
+  store.change_plan(plan => {
+    suggestion = suggest(plan.day(desk.day), desk.forecast, job, plan.unplanned_minutes(job))
+    id = plan.add_visit(suggestion)
+    @picked = Pick { id, plan_then: plan }
+  })
+}
 
 // The page follows a visit that's moved to another day.
 pub fn revise(revised: Visit) {

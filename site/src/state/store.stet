@@ -17,8 +17,11 @@ pub live can_undo = @history.can_undo()
 pub live can_redo = @history.can_redo()
 
 pub fn change_plan(make_change: fn(edit Plan)) {
-  var plan = latest_plan()
-  @history.change(edit plan, make_change)
+  before = latest_plan()
+  var plan = copy before
+  make_change(edit plan)
+  if plan == before { return }
+  @history.record(before)
   save(plan)
 }
 

@@ -2,6 +2,7 @@
 import ../state/desk
 import ../state/selection
 import ../state/trial
+import ./backlog { Backlog }
 import ./inspector { Inspector }
 import ./timeline { Timeline }
 import ./trial_panel { TrialPanel, TrialSlider }
@@ -20,6 +21,7 @@ pub view Planner() {
       <Verdict/>
       if selection.visit is some(visit) { <Inspector key={visit.id} visit={visit}/> }
       if trial.is_on { <TrialPanel/> }
+      <Backlog/>
     </aside>
   </div>
 }

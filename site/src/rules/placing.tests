@@ -1,0 +1,19 @@
+import ./helpers { monday, steady, visit }
+
+const blade = visit(:charlie, :a2, "08:00", "09:00", skill: :rope_access).job
+
+fn summary(found: Visit) -> Text {
+  "{found.team.label} {found.drop_boat.label} {found.hours.span().label()}"
+}
+
+test "a suggestion has the skill, a boat that can take the sea, and at most six hours" {
+  expect summary(suggest(monday([]), steady(), blade, 600)) == "Charlie Kittiwake 08:00–14:00"
+  expect summary(suggest(monday([]), steady(waves: 160), blade, 5)) == "Charlie Fulmar 08:00–08:30"
+}
+
+test "a suggestion waits for a busy team, even in a gale" {
+  busy = monday([visit(:charlie, :a1, "08:00", "12:00")])
+  for forecast in [steady(), steady(waves: 300, wind: 200)] {
+    expect summary(suggest(busy, forecast, blade, 120)) == "Charlie Kittiwake 13:00–15:00"
+  }
+}
