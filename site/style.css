@@ -55,3 +55,6 @@ h2 {
 }
 
 .panel p { margin: 0; }
+
+/* A screen's parts, one above another. None of them can make it wider than the window. */
+.pile { display: grid; grid-template-columns: minmax(0, 1fr); align-content: start; gap: 10px; }

@@ -12,6 +12,9 @@
 .name b { font-family: var(--font-heading); font-size: 19px; }
 .name span { color: var(--muted-foreground); font-size: 13px; }
 
+.screens { align-self: stretch; max-width: 100%; margin: 0; border: 0; box-shadow: none; }
+.screen { margin: 0; padding: 0; }
+
 @media screen {
   main {
     display: grid;

@@ -1,8 +1,11 @@
 import widgets/shortcuts
+import widgets/tabs
 import widgets/toasts
 import widgets/tooltips
 import ./rules/farm { farm_name }
 import ./state/commands
+import ./state/desk { Screen }
+import ./views/crews { Crews }
 import ./views/planner { Planner }
 import ./views/toolbar { Toolbar }
 import ./views/week_strip { WeekStrip }
@@ -17,11 +20,26 @@ view Page() {
   >
     <header class="masthead screen-only">
       <p class="name"><b>{farm_name}</b><span>"Offshore Crew Day Planner"</span></p>
+      <tabs.Tabs
+        id="screens"
+        class="screens"
+        aria-label="Screens"
+        items={Screen.all}
+        selected={desk.screen}
+        on.select={desk.open_screen(value)}
+      >
+        view label(screen) { {screen.label} }
+      </tabs.Tabs>
       <Toolbar/>
     </header>
     <main>
       <div class="screen-only"><WeekStrip/></div>
-      <Planner/>
+      <tabs.Panel id="screens" class="screen">
+        match desk.screen {
+          :planner => <Planner/>
+          :crews => <Crews/>
+        }
+      </tabs.Panel>
     </main>
     <toasts.ToastList/>
     <tooltips.Tooltips/>

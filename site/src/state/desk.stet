@@ -5,6 +5,12 @@ import ../rules/week { Week }
 import ./drag
 import ./store
 
+pub table Screen | label: Str {
+  planner        | "Planner"
+  crews          | "Crews"
+}
+
+pub var screen = Screen.planner
 pub var day = store.week.next_to_issue()
 
 // Views read this week and not the store's, so that everything follows a drag.
@@ -23,4 +29,9 @@ fn with_drag(take shown: Week) -> Week {
 pub fn open_day(chosen: Day) {
   drag.cancel()
   @day = chosen
+}
+
+pub fn open_screen(chosen: Screen) {
+  drag.cancel()
+  @screen = chosen
 }

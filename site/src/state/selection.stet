@@ -23,6 +23,14 @@ pub fn select(id: Int) {
   if @visit?.id != id { @picked = Pick { id, plan_then: store.week.plan } }
 }
 
+// Goes to a visit on the timeline, from any screen.
+pub fn show(wanted: Visit) {
+  desk.open_screen(:planner)
+  desk.open_day(wanted.day)
+  select(wanted.id)
+  Window.focus("bar-{wanted.id}")
+}
+
 pub fn clear() { @picked = none }
 
 // Puts what's left of a job on the open day, and selects it.

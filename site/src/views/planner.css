@@ -5,8 +5,6 @@
   gap: 18px;
 }
 
-.day, aside { display: grid; grid-template-columns: minmax(0, 1fr); gap: 10px; }
-
 @media (width < 1100px) {
   .planner { grid-template-columns: minmax(0, 1fr); }
   aside { grid-template-columns: repeat(auto-fit, minmax(280px, 1fr)); align-items: start; }

@@ -10,14 +10,14 @@ import ./verdict { Verdict }
 
 pub view Planner() {
   <div class="planner">
-    <section class="day">
+    <section class="pile">
       <header class="title-row">
         <h1>{desk.day.full_date()}</h1>
         <TrialSlider/>
       </header>
       <Timeline/>
     </section>
-    <aside>
+    <aside class="pile">
       <Verdict/>
       if selection.visit is some(visit) { <Inspector key={visit.id} visit={visit}/> }
       if trial.is_on { <TrialPanel/> }

@@ -67,7 +67,7 @@ pub view Problems(found: [Problem]) {
 }
 
 view ProblemCard(problem: Problem) {
-  <button class="plain problem" on.click={selection.select(problem.visit.id)}>
+  <button class="plain problem" on.click={selection.show(problem.visit)}>
     <b>{problem.headline}</b>
     <span>{problem.detail}</span>
   </button>
