@@ -58,3 +58,5 @@ h2 {
 
 /* A screen's parts, one above another. None of them can make it wider than the window. */
 .pile { display: grid; grid-template-columns: minmax(0, 1fr); align-content: start; gap: 10px; }
+
+.boxed { border: 1px solid var(--border); border-radius: var(--radius); background: var(--card); }

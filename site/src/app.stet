@@ -6,6 +6,7 @@ import ./rules/farm { farm_name }
 import ./state/commands
 import ./state/desk { Screen }
 import ./views/crews { Crews }
+import ./views/job_table { JobTable }
 import ./views/planner { Planner }
 import ./views/toolbar { Toolbar }
 import ./views/week_strip { WeekStrip }
@@ -37,6 +38,7 @@ view Page() {
       <tabs.Panel id="screens" class="screen">
         match desk.screen {
           :planner => <Planner/>
+          :jobs => <JobTable/>
           :crews => <Crews/>
         }
       </tabs.Panel>

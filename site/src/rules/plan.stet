@@ -55,6 +55,16 @@ pub fn Plan.split(edit self, id: Int, day: Day) {
   _ = @add_visit(Visit { ..visit, day, hours: moved })
 }
 
+// Gives the job an id of its own.
+pub fn Plan.add_job(edit self, job: Job) {
+  @jobs.push(Job { ..job, id: (@jobs.map(other => other.id).max() else 0) + 1 })
+}
+
+pub fn Plan.remove_job(edit self, id: Int) {
+  @jobs.retain(job => job.id != id)
+  @visits.retain(visit => visit.job.id != id)
+}
+
 pub fn Plan.assign(edit self, day: Day, person: Technician, team: Team?) {
   @rosters[Int(day)].assign(person, team)
 }

@@ -7,6 +7,7 @@ import ./store
 
 pub table Screen | label: Str {
   planner        | "Planner"
+  jobs           | "Jobs"
   crews          | "Crews"
 }
 

@@ -1,4 +1,5 @@
 // The visit that's being worked on, and how the plan stood when it was picked.
+import ../rules/calendar { Day }
 import ../rules/jobs { Job, Visit }
 import ../rules/placing { suggest }
 import ../rules/plan { Plan }
@@ -33,10 +34,11 @@ pub fn show(wanted: Visit) {
 
 pub fn clear() { @picked = none }
 
-// Puts what's left of a job on the open day, and selects it.
-pub fn place(job: Job) {
+// Puts what's left of a job on a day, and selects it.
+pub fn place(job: Job, day: Day) {
+  desk.open_day(day)
   store.change_plan(plan => {
-    suggestion = suggest(plan.day(desk.day), desk.forecast, job, plan.unplanned_minutes(job))
+    suggestion = suggest(plan.day(day), desk.forecast, job, plan.unplanned_minutes(job))
     id = plan.add_visit(suggestion)
     @picked = Pick { id, plan_then: plan }
   })

@@ -32,7 +32,7 @@ view PlaceButton(job: Job) {
   <button
     class="small"
     aria-label="Place {job.label()} on {desk.day.label}"
-    on.click={if event.click_count < 2 { selection.place(job) }}
+    on.click={if event.click_count < 2 { selection.place(job, desk.day) }}
   >
     <Icon name={icons.plus}/>
     {desk.day.short}

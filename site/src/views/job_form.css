@@ -1,0 +1,1 @@
+.pairs { display: grid; grid-template-columns: 1fr 1fr; gap: 12px; }

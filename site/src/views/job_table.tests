@@ -1,0 +1,44 @@
+import test_tabs { css, open_tab }
+
+with test_tabs
+
+test "a job's row has its share of each day, which leads to that visit" {
+  tab = open_tab("/")
+  tab.click("Jobs")
+  expect tab.texts(css("td"))[2 * 13..2 * 13 + 8]
+    == ["A3 Annual service", "Mechanical", "Running", "11 h", "–", "5 h 10 min", "5 h 50 min", ""]
+  tab.click("5 h 10 min")
+  expect tab.texts(css("h1, #inspector h3")) == ["Monday 12 April 2027", "A3 Annual service"]
+}
+
+test "a new job is spread over two days, and takes its visits with it when deleted" {
+  tab = open_tab("/")
+  tab.click("Jobs")
+  tab.click("New job")
+  tab.type("What needs doing", "  ")
+  expect tab.is_disabled("Add the job")
+  tab.type("What needs doing", " Anode survey ")
+  tab.type("Skill needed", "Rope access")
+  tab.type("Its state until then", "Stopped")
+  tab.type("Time needed", "8 h")
+  tab.click("Add the job")
+  tab.click("Place A1 Anode survey on Friday")
+  expect tab.texts(css("td"))[..5] == ["A1 Anode survey", "Rope access", "Stopped", "8 h", "2 h"]
+  tab.click("Place A1 Anode survey on Sunday")
+  expect tab.texts(css("td"))[9..12] == ["6 h", "", "2 h"]
+  tab.click("Delete A1 Anode survey")
+  expect tab.texts(css("#day-friday small")) == ["0 visits"]
+  tab.click("Undo")
+  expect tab.texts(css("#day-friday small")) == ["1 visit"]
+}
+
+test "a form that's cancelled half filled adds nothing, and starts afresh" {
+  tab = open_tab("/")
+  tab.click("Jobs")
+  tab.click("New job")
+  tab.type("What needs doing", "Paint")
+  tab.click("Cancel")
+  expect tab.count(css("td .name")) == 12
+  tab.click("New job")
+  expect tab.value("What needs doing") == ""
+}
