@@ -1,0 +1,46 @@
+import ./helpers { gale_after, plan_of, steady, visit }
+import ./jobs { Fault, Visit }
+
+// Each of these is for the same four-hour job.
+fn repair(fault: Fault, day: Day, from: Str, to: Str) -> Visit {
+  plain = visit(:alpha, :a2, from, to)
+  Visit { ..plain, day, job: Job { ..plain.job, fault } }
+}
+
+// At full power, a stopped turbine loses 8 MWh an hour.
+fn lost(visits: [Visit]) -> Text {
+  energy_text(losses(plan_of(visits), steady(wind: 120)).total())
+}
+
+expect [29, 60, 120, 250, 251].map(megawatts) == [0.0, 1.0, 8.0, 8.0, 0.0]
+
+test "a turbine loses while it's worked on, and from a fault until the job is done" {
+  expect lost([repair(:running, :monday, "08:00", "12:00")]) == "32.0 MWh"
+  expect lost([repair(:derated, :monday, "08:00", "12:00")]) == "64.0 MWh"
+  expect lost([repair(:stopped, :monday, "08:00", "12:00")]) == "96.0 MWh"
+  expect lost([repair(:stopped, :monday, "08:00", "11:55")]) == "1344.0 MWh"
+}
+
+test "a split job is done when its later part is, in whatever order they were placed" {
+  later = repair(:stopped, :tuesday, "08:00", "10:00")
+  expect lost([later, repair(:stopped, :monday, "08:00", "10:00")]) == "272.0 MWh"
+}
+
+test "hours that overlap count once" {
+  half = repair(:stopped, :monday, "08:00", "10:00")
+  expect lost([half, half]) == "1344.0 MWh"
+}
+
+test "two faults on a turbine lose no more than the worse" {
+  job = repair(:derated, :monday, "08:00", "10:00").job
+  found = losses(Plan([job, Job { ..job, id: 7 }]), steady(wind: 120))
+  expect energy_text(found.by_turbine[1]) == "672.0 MWh"
+}
+
+test "the same work costs more on a windy day" {
+  costs = [Day.monday, :tuesday].map(
+    day => losses(plan_of([repair(:running, day, "08:00", "12:00")]), gale_after(20))
+  )
+  expect costs.map(cost => energy_text(cost.total())) == ["4.0 MWh", "32.0 MWh"]
+  expect costs[1].by_hour[31..33].map(energy_text) == ["0.0 MWh", "8.0 MWh"]
+}
