@@ -1,3 +1,4 @@
+import widgets/dialog
 import widgets/shortcuts
 import widgets/tabs
 import widgets/toasts
@@ -7,6 +8,7 @@ import ./state/commands
 import ./state/desk { Screen }
 import ./views/crews { Crews }
 import ./views/job_table { JobTable }
+import ./views/losses { LostGeneration }
 import ./views/planner { Planner }
 import ./views/toolbar { Toolbar }
 import ./views/week_strip { WeekStrip }
@@ -40,9 +42,11 @@ view Page() {
           :planner => <Planner/>
           :jobs => <JobTable/>
           :crews => <Crews/>
+          :generation => <LostGeneration/>
         }
       </tabs.Panel>
     </main>
+    <dialog.ConfirmDialog/>
     <toasts.ToastList/>
     <tooltips.Tooltips/>
   </div>

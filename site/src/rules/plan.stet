@@ -65,6 +65,11 @@ pub fn Plan.remove_job(edit self, id: Int) {
   @visits.retain(visit => visit.job.id != id)
 }
 
+// The same arrangements for another list of jobs, without the visits for any that aren't on it.
+pub fn Plan.with_jobs(self, jobs: [Job]) -> Plan {
+  Plan { jobs, visits: @visits.filter(visit => jobs.has(visit.job)), rosters: @rosters }
+}
+
 pub fn Plan.assign(edit self, day: Day, person: Technician, team: Team?) {
   @rosters[Int(day)].assign(person, team)
 }

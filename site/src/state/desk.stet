@@ -9,6 +9,7 @@ pub table Screen | label: Str {
   planner        | "Planner"
   jobs           | "Jobs"
   crews          | "Crews"
+  generation     | "Lost generation"
 }
 
 pub var screen = Screen.planner

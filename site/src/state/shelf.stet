@@ -1,0 +1,30 @@
+// The copies of the plan that have been kept for comparison.
+import json { Json }
+import storage
+import ../rules/comparison { KeptPlan }
+import ./store
+
+data Shelf { plans: List<KeptPlan> = [], last_number: Int = 0 }
+Shelf is Json
+
+live slot = storage.slot("kept-plans", Shelf {})
+
+pub live plans = @slot.value.plans
+pub live has_current = @plans.any(kept => kept.plan == store.week.plan)
+
+pub fn keep() {
+  plan = store.week.plan
+  @slot.change(shelf => {
+    shelf.last_number += 1
+    shelf.plans.push(KeptPlan { number: shelf.last_number, plan })
+  })
+}
+
+pub fn switch_to(number: Int) {
+  kept = @plans.first_where(it => it.number == number) else return
+  store.change_plan(plan => plan = kept.plan.with_jobs(plan.jobs))
+}
+
+pub fn discard(number: Int) {
+  @slot.change(shelf => shelf.plans.retain(kept => kept.number != number))
+}

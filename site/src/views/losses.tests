@@ -1,0 +1,47 @@
+// The figures here were worked out separately, from the bulletin's formula and the example's times.
+import test_tabs { BrowserTab, css, open_tab }
+
+with test_tabs
+
+fn cells(tab: BrowserTab, row: Int) -> List<Text> { tab.texts(css("td"))[row * 5..row * 5 + 4] }
+
+test "the example's losses are shown in all, by turbine, and against doing nothing" {
+  tab = open_tab("/")
+  tab.click("Lost generation")
+  expect cells(tab, 0) == ["This plan", "1107.4 MWh", "", "Tuesday"]
+  expect cells(tab, 1) == ["No work at all", "2311.8 MWh", "1204.4 MWh more", "None"]
+  expect tab.texts(css(".figure")).join(" ")
+    == "0.0 18.1 20.4 1.3 16.8 462.4 234.0 0.0 4.7 232.7 54.9 62.1"
+  expect tab.attribute(css("polyline.current"), "points")?.ends_with(" 168,52.10") == true
+}
+
+test "a kept plan is compared with a changed one, and can be brought back" {
+  tab = open_tab("/")
+  tab.click(css("#bar-5"))
+  tab.click("Lost generation")
+  tab.click("Keep this plan to compare")
+  expect tab.is_disabled("Keep this plan to compare") and cells(tab, 1)[2] == "The same"
+  tab.click("Planner")
+  tab.type("Finishes", "13:30")
+  tab.reload()
+  tab.click("Lost generation")
+  expect cells(tab, 0)[1] == "909.5 MWh"
+  expect cells(tab, 1) == ["Kept plan 1", "1107.4 MWh", "197.9 MWh more", "Tuesday"]
+  tab.click("Keep this plan to compare")
+  tab.click("Switch to kept plan 1")
+  tab.click("Discard kept plan 1")
+  tab.click("Discard it")
+  expect cells(tab, 1) == ["Kept plan 2", "909.5 MWh", "197.9 MWh less", "Tuesday"]
+}
+
+test "a kept plan neither counts nor revives a job that has been deleted" {
+  tab = open_tab("/")
+  tab.click("Lost generation")
+  tab.click("Keep this plan to compare")
+  tab.click("Jobs")
+  tab.click("Delete C3 Cooling pump swap")
+  tab.click("Lost generation")
+  expect cells(tab, 1) == ["Kept plan 1", "1052.5 MWh", "The same", "None"]
+  tab.click("Switch to kept plan 1")
+  expect tab.texts(css("#day-tuesday small")) == ["4 visits"]
+}
