@@ -22,10 +22,6 @@
   html, body { background: var(--sidebar); }
 }
 
-@media print {
-  .screen-only { display: none !important; }
-}
-
 h1 { margin: 0; font-size: 22px; letter-spacing: 0; }
 
 h2 {
@@ -60,3 +56,17 @@ h2 {
 .pile { display: grid; grid-template-columns: minmax(0, 1fr); align-content: start; gap: 10px; }
 
 .boxed { border: 1px solid var(--border); border-radius: var(--radius); background: var(--card); }
+
+.with-aside { display: grid; grid-template-columns: minmax(0, 1fr) 336px; align-items: start; gap: 18px; }
+
+@media (width < 1240px) {
+  .with-aside { grid-template-columns: minmax(0, 1fr); gap: 10px; }
+  aside.pile { grid-template-columns: repeat(auto-fit, minmax(300px, 1fr)); align-items: start; }
+}
+
+@page { margin: 16mm; }
+
+@media print {
+  .screen-only { display: none !important; }
+  .pile, .with-aside { display: block; }
+}

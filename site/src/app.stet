@@ -10,6 +10,7 @@ import ./views/crews { Crews }
 import ./views/job_table { JobTable }
 import ./views/losses { LostGeneration }
 import ./views/planner { Planner }
+import ./views/sailing_sheets { SailingSheets }
 import ./views/toolbar { Toolbar }
 import ./views/week_strip { WeekStrip }
 
@@ -43,6 +44,7 @@ view Page() {
           :jobs => <JobTable/>
           :crews => <Crews/>
           :generation => <LostGeneration/>
+          :sheets => <SailingSheets/>
         }
       </tabs.Panel>
     </main>

@@ -33,6 +33,8 @@ pub table Technician | label: Str     | usual_team: Team | skills: [Skill] {
   yusuf              | "Yusuf Kaya"   | :delta           | [:mechanical]
 }
 
+pub fn Technician.skills_text(self) -> Text { @skills.map(skill => skill.label).join(", ") }
+
 // There's one entry for each technician, so nobody can be in two teams. Someone who has no team
 // stays ashore.
 pub data Roster { teams: List<Team?> } where teams.size == Technician.all.size

@@ -10,6 +10,7 @@ pub table Screen | label: Str {
   jobs           | "Jobs"
   crews          | "Crews"
   generation     | "Lost generation"
+  sheets         | "Sailing sheets"
 }
 
 pub var screen = Screen.planner

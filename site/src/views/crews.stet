@@ -42,7 +42,7 @@ fn move(made: sortable.Move<Technician>) {
 view Person(person: Technician) {
   <span class="person">
     <b>{person.label}</b>
-    <small>{person.skills.map(skill => skill.label).join(", ")}</small>
+    <small>{person.skills_text()}</small>
   </span>
 }
 

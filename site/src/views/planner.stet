@@ -9,7 +9,7 @@ import ./trial_panel { TrialPanel, TrialSlider }
 import ./verdict { Verdict }
 
 pub view Planner() {
-  <div class="planner">
+  <div class="with-aside">
     <section class="pile">
       <header class="title-row">
         <h1>{desk.day.full_date()}</h1>

@@ -1,0 +1,103 @@
+// What goes on one boat's sailing sheet.
+import fields
+import ./calendar { Span, duration_text }
+import ./crew { Team }
+import ./farm { Boat, harbour_name }
+import ./plan { DayPlan }
+import ./route { Route }
+import ./sailing { Sailing, Stop }
+import ./weather { Forecast }
+import ./whereabouts { people_at, stranding }
+
+// `aboard` counts the technicians once the movement is over, and the weather is the worst in it.
+pub data Movement {
+  minute: Int,
+  place: Text,
+  order: Text,
+  note: Text,
+  aboard: Int,
+  waves: Int,
+  wind: Int,
+}
+
+pub Movement is fields.Fields
+
+pub data Passenger { name: Text, team: Text, skills: Text, outward: Text, homeward: Text }
+pub Passenger is fields.Fields
+
+pub data Sheet {
+  key boat: Boat,
+  trip: Span,
+  movements: List<Movement>,
+  passengers: List<Passenger>,
+}
+
+// A boat that stays in the harbour has no sheet.
+pub fn sheets_for(plan: DayPlan, forecast: Forecast) -> List<Sheet> {
+  writer = Writer { plan, forecast, sailing: Sailing(plan.visits) }
+  Boat.all.filter_map(boat => writer.sheet(boat))
+}
+
+type Writer { plan: DayPlan, forecast: Forecast, sailing: Sailing }
+
+fn Writer.sheet(self, boat: Boat) -> Sheet? {
+  trip = try Route(@sailing, boat).trip()
+  stops = @sailing.stops_of_boat(boat)
+  var movements = stops.map(stop => @transfer(stop))
+  movements.insert(
+    0,
+    @movement(boat, Span { from: trip.from, to: trip.from }, harbour_name, "Sail"),
+  )
+  movements.push(
+    @movement(boat, Span { from: trip.to, to: trip.to }, harbour_name, "Berth, and land all aboard")
+  )
+
+  teams = Team.all.filter(team => stops.any(stop => stop.call.team() == team))
+  Sheet { boat, trip, movements, passengers: teams.flat_map(team => @passengers(team)) }
+}
+
+fn Writer.transfer(self, stop: Stop) -> Movement {
+  call = stop.call
+  (order, note) = match call.transfer {
+    :drop_off =>
+      ("Drop off {call.team().label}", "{call.visit.job.title}, {call.visit.hours.span().label()}")
+    :pickup => ("Pick up {call.team().label}", wait_note(stop.minutes_late()))
+  }
+
+  @movement(call.boat, stop.span(), call.turbine().label, order, note: note)
+}
+
+fn wait_note(minutes: Int) -> Text {
+  if minutes > 0 { "After a wait of {duration_text(minutes)}" } else { "" }
+}
+
+fn Writer.movement(
+  self,
+  boat: Boat,
+  span: Span,
+  place: Str,
+  order: Str,
+  note: Str = "",
+) -> Movement {
+  Movement {
+    minute: span.from,
+    place,
+    order,
+    note,
+    aboard: people_at(@sailing, @plan.roster, :aboard(boat), span.to).size,
+    waves: @forecast.peak_waves(@plan.day, span),
+    wind: @forecast.peak_wind(@plan.day, span),
+  }
+}
+
+fn Writer.passengers(self, team: Team) -> List<Passenger> {
+  boats = @sailing.stops_of_team(team).map(stop => stop.call.boat)
+  homeward = if stranding(@sailing, team) is none { boats[boats.size - 1].label } else { "No boat" }
+  @plan.roster.members(team).map(person => Passenger {
+    name: person.label,
+    team: team.label,
+    skills: person.skills_text(),
+    outward: boats[0].label,
+    homeward,
+  })
+}

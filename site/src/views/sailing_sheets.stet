@@ -1,0 +1,81 @@
+// The open day's sailing sheets, one to a boat and one to a printed page.
+import icons { Icon }
+import ../rules/calendar { duration_text, time_text }
+import ../rules/clashes { longest_trip }
+import ../rules/farm { Boat, farm_name, rescue_minutes }
+import ../rules/sheets { Sheet, sheets_for }
+import ../rules/weather { waves_text }
+import ../state/desk
+import ./sheet_tables { Manifest, Movements }
+import ./verdict { Verdict }
+
+pub view SailingSheets() {
+  live papers = sheets_for(desk.day_plan, desk.forecast)
+
+  <div class="with-aside">
+    <section class="pile">
+      <header class="title-row screen-only">
+        <h1>"Sailing sheets for {desk.day.label}"</h1>
+        <button disabled={@papers.is_empty()} on.click={Window.print()}>
+          <Icon name={icons.printer}/>
+          if desk.week.is_issued(desk.day) { "Print the sheets" } else { "Print a draft" }
+        </button>
+      </header>
+      if @papers.is_empty() {
+        <p class="empty boxed">"No boat sails on {desk.day.label}, so there are no sheets."</p>
+      }
+      for sheet in @papers { <Paper sheet={sheet}/> }
+    </section>
+    <aside class="screen-only"><Verdict/></aside>
+  </div>
+}
+
+view Paper(sheet: Sheet) {
+  boat = sheet.boat
+
+  <article class="paper {boat.name}">
+    <header>
+      <div>
+        <h2>"{farm_name} Marine Coordination · Sailing sheet"</h2>
+        <h3>{boat.label}</h3>
+        <p>{desk.day.full_date()}</p>
+      </div>
+      <Stamp/>
+    </header>
+    <dl>
+      <div><dt>"Master"</dt><dd>{boat.master}</dd></div>
+      <div><dt>"Call sign"</dt><dd>{boat.call_sign}</dd></div>
+      <div><dt>"Sails"</dt><dd>{time_text(sheet.trip.from)}</dd></div>
+      <div><dt>"Home"</dt><dd>{time_text(sheet.trip.to)}</dd></div>
+      <div><dt>"Forecast"</dt><dd>{desk.forecast.label()}</dd></div>
+    </dl>
+    <section class="movements"><h2>"1. Movements"</h2><Movements rows={sheet.movements}/></section>
+    <section class="manifest">
+      <h2>"2. Technicians carried"</h2><Manifest rows={sheet.passengers}/>
+    </section>
+    <StandingOrders boat={boat}/>
+    <footer>
+      <span>"Marine coordinator"</span><span>"Master"</span><span>"Date and time"</span>
+    </footer>
+  </article>
+}
+
+view Stamp() {
+  match desk.week.status(desk.day) {
+    :issued(revision) => <p class="stamp"><b>"Issued"</b>" Revision {revision}"</p>
+    :withdrawn(_, _) => <p class="stamp danger"><b>"Withdrawn"</b>" Not for sailing"</p>
+    :draft | :changed(_) => <p class="stamp danger"><b>"Draft"</b>" Not for sailing"</p>
+  }
+}
+
+view StandingOrders(boat: Boat) {
+  <section>
+    <h2>"3. Standing orders"</h2>
+    <p class="orders">
+      "Make no transfer in waves above {waves_text(boat.wave_limit)}. "
+      "One boat must be within {rescue_minutes} minutes of every team aloft. "
+      "Be home within {duration_text(longest_trip)} of sailing. "
+      "Report the number aboard after each movement. The master may refuse any transfer."
+    </p>
+  </section>
+}

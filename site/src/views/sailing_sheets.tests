@@ -1,0 +1,50 @@
+import test_tabs { BrowserTab, css, open_tab }
+
+with test_tabs
+
+fn column(tab: BrowserTab, within: Str, number: Int) -> Text {
+  tab.texts(css("{within} td:nth-child({number})")).join(" | ")
+}
+
+test "a sheet has each movement, with the count aboard and the weather" {
+  tab = open_tab("/")
+  tab.click("Sailing sheets")
+  movements = ".paper.kittiwake .movements"
+  expect column(tab, movements, 1) == "06:45 | 07:30 | 08:15 | 12:30 | 13:35 | 14:35"
+  expect column(tab, movements, 2) == "Saltby | A3 | B3 | B3 | A3 | Saltby"
+  expect column(tab, movements, 3)
+    .contains("Drop off Alpha Gearbox inspection, 08:30–12:30 | Pick up Alpha |")
+  expect column(tab, movements, 4) == "6 | 3 | 0 | 3 | 6 | 0"
+  expect column(tab, movements, 5) == "0.76 m | 0.76 m | 0.78 m | 1.14 m | 1.27 m | 1.38 m"
+  expect column(tab, movements, 6) == "6.0 m/s | 6.3 m/s | 6.4 m/s | 7.7 m/s | 8.8 m/s | 9.5 m/s"
+  expect column(tab, ".paper.fulmar .manifest", 1)
+    == "Priya Nair | Tomasz Wrona | Erin Doyle | Hana Sato | Lars Bech | Yusuf Kaya"
+}
+
+test "a team that changes boats is on both sheets" {
+  tab = open_tab("/")
+  tab.click(css("#day-monday"))
+  tab.click(css("#bar-1"))
+  tab.type("Pickup by", "Fulmar")
+  tab.click("Sailing sheets")
+  expect column(tab, ".paper.kittiwake .movements", 4) == "6 | 3 | 0 | 3 | 0"
+  expect column(tab, ".paper.fulmar .movements", 4) == "3 | 0 | 3 | 6 | 0"
+  for boat in ["kittiwake", "fulmar"] {
+    expect tab.texts(css(".paper.{boat} .manifest td"))[..5]
+      == ["Priya Nair", "Bravo", "High voltage", "Kittiwake", "Fulmar"]
+  }
+}
+
+test "a sheet is stamped for sailing only while its day is issued" {
+  tab = open_tab("/")
+  tab.click("Sailing sheets")
+  tab.click(css("#day-thursday"))
+  expect tab.texts(css(".stamp")) == ["Draft Not for sailing", "Draft Not for sailing"]
+  tab.click("Issue Thursday")
+  expect tab.texts(css(".stamp"))[0] == "Issued Revision 1" and tab.is_enabled("Print the sheets")
+  tab.click(css("#forecast"))
+  tab.click("Use the Sunday 15:00 bulletin")
+  expect tab.texts(css(".stamp"))[0] == "Withdrawn Not for sailing"
+  tab.click(css("#day-wednesday"))
+  expect tab.is_visible("No boat sails on Wednesday, so there are no sheets.")
+}
