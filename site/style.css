@@ -55,7 +55,8 @@ h2 {
 /* A screen's parts, one above another. None of them can make it wider than the window. */
 .pile { display: grid; grid-template-columns: minmax(0, 1fr); align-content: start; gap: 10px; }
 
-.boxed { border: 1px solid var(--border); border-radius: var(--radius); background: var(--card); }
+.panel.tabular { --background: var(--card); padding-block: 4px; }
+.panel.tabular tr:last-child td { border-bottom: 0; }
 
 .with-aside { display: grid; grid-template-columns: minmax(0, 1fr) 336px; align-items: start; gap: 18px; }
 

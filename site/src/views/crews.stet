@@ -23,6 +23,9 @@ pub view Crews() {
       for index, team in columns key index {
         <section class="panel" data-team={team?.name else "ashore"}>
           <h2>{title(team)}</h2>
+          if @lists[index].is_empty() {
+            <p class="muted nobody">"Nobody yet. Drop someone here."</p>
+          }
           <sortable.Column class="people" board={@board} index={index} label={title(team)}>
             view row(person) { <Person person={person}/> }
           </sortable.Column>

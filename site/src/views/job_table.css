@@ -1,5 +1,3 @@
-.name { overflow-wrap: anywhere; }
-
 .share {
   display: block;
   width: fit-content;

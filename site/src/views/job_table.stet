@@ -20,40 +20,37 @@ fn rows(plan: Plan) -> List<Row> {
 
 fn columns() -> List<Column> {
   about: List<Column> = [
-    column("name", "Job", cell_class: "wrap"),
+    column("name", "Job"),
     column("job.skill", "Skill"),
     column("job.fault", "Until done"),
     column("job.minutes", "Work"),
     column("left", "To place"),
   ]
 
-  days = Day.all.map(day => column(day.name, day.short, has_data: false))
+  days = Day.all.map(day => column(day.name, day.short, width: 92, has_data: false))
   about + days + [data_table.actions_column("Delete")]
 }
 
 pub view JobTable() {
   var is_adding = false
-  live table = data_table.table(
-    rows(desk.week.plan),
-    row => "{row.job.id}",
-    columns(),
-    default_sort: "name",
-    is_paged: false,
-  )
+  live table =
+    data_table.table(rows(desk.week.plan), row => "{row.job.id}", columns(), default_sort: "name")
 
   <div class="pile">
     <header class="title-row">
       <h1>"The week's jobs"</h1>
       <button class="primary" on.click={@is_adding = true}>"New job"</button>
     </header>
-    <data_table.Table
-      table={@table}
-      label="Jobs"
-      class="boxed"
-      empty="There are no jobs. Add one with New job."
-    >
-      view cell(row, field) { <Cell row={row} field={field}/> }
-    </data_table.Table>
+    <div class="panel tabular">
+      <data_table.Table
+        table={@table}
+        label="Jobs"
+        empty="There are no jobs. Add one with New job."
+      >
+        view cell(row, field) { <Cell row={row} field={field}/> }
+      </data_table.Table>
+      if @table.page_count > 1 { <data_table.Footer table={@table}/> }
+    </div>
     if @is_adding { <JobForm on.close={@is_adding = false}/> }
   </div>
 }

@@ -36,7 +36,7 @@ pub view RunningTotals(outcomes: [Outcome]) {
   live most = max(1.0, outcomes.map(outcome => outcome.losses.total()).max() else 0.0)
 
   <section class="panel">
-    <h2>"Running total, MWh"</h2>
+    <h2>"Running total, in megawatt hours"</h2>
     <div class="totals">
       <svg
         viewBox="0 0 {hours_per_week} 100"
@@ -64,7 +64,7 @@ pub view TurbineBars(planned: Losses, untouched: Losses) {
   live most = max(1.0, (planned.by_turbine + untouched.by_turbine).max() else 0.0)
 
   <section class="panel">
-    <h2>"By turbine, MWh"</h2>
+    <h2>"By turbine, in megawatt hours"</h2>
     for turbine in Turbine.all {
       (lost, if_left) = (planned.by_turbine[Int(turbine)], untouched.by_turbine[Int(turbine)])
       <div class="turbine">

@@ -59,18 +59,21 @@ view PlanTable(outcomes: [Outcome]) {
     column("unsound", "Days that can't be issued", sortable: false, cell_class: "wrap"),
     data_table.actions_column("Actions", width: 170),
   ]
-  live table = data_table.table(rows(outcomes), row => row.name, @columns, is_paged: false)
+  live table = data_table.table(rows(outcomes), row => row.name, @columns)
 
-  <data_table.Table table={@table} label="Plans" class="boxed">
-    view cell(row, field) {
-      match field {
-        "lost" => <b>{energy_text(row.lost)}</b>
-        "extra" => if row.choice != :current { <Difference extra={row.extra}/> }
-        "actions" => if row.choice is :kept(number) { <KeptButtons number={number}/> }
-        else => "{@table.cell_text(row, field)}"
+  <div class="panel tabular">
+    <data_table.Table table={@table} label="Plans">
+      view cell(row, field) {
+        match field {
+          "lost" => <b>{energy_text(row.lost)}</b>
+          "extra" => if row.choice != :current { <Difference extra={row.extra}/> }
+          "actions" => if row.choice is :kept(number) { <KeptButtons number={number}/> }
+          else => "{@table.cell_text(row, field)}"
+        }
       }
-    }
-  </data_table.Table>
+    </data_table.Table>
+    if @table.page_count > 1 { <data_table.Footer table={@table}/> }
+  </div>
 }
 
 view Difference(extra: F64) {

@@ -22,7 +22,7 @@ pub view SailingSheets() {
         </button>
       </header>
       if @papers.is_empty() {
-        <p class="empty boxed">"No boat sails on {desk.day.label}, so there are no sheets."</p>
+        <p class="empty panel">"No boat sails on {desk.day.label}, so there are no sheets."</p>
       }
       for sheet in @papers { <Paper sheet={sheet}/> }
     </section>

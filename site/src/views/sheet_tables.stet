@@ -1,21 +1,24 @@
 // A sailing sheet's two tables. Their order is part of the document, so they can't be sorted.
-import extra/data_table { Column }
+import extra/data_table { Column, Query }
 import ../rules/calendar { time_text }
 import ../rules/sheets { Movement, Passenger }
 import ../rules/weather { waves_text, wind_text }
 
 fn fixed(field: Str, label: Str) -> Column { data_table.column(field, label, sortable: false) }
 
+// A table that isn't paged draws only the rows in view, and a sheet needs them all.
+fn one_page(rows: Int) -> Query { Query { page_size: max(1, rows) } }
+
 pub view Movements(rows: List<Movement>) {
   live columns = [
     fixed("minute", "Time"),
     fixed("place", "Place"),
     Column { ..fixed("order", "Movement"), cell_class: "wrap" },
-    fixed("aboard", "Then aboard"),
+    fixed("aboard", "Technicians aboard"),
     fixed("waves", "Waves"),
     fixed("wind", "Wind"),
   ]
-  live table = data_table.table(rows, row => "{row.minute}", @columns, is_paged: false)
+  live table = data_table.table(rows, row => "{row.minute}", @columns, one_page(rows.size))
 
   <data_table.Table table={@table} label="Movements" cards={false} class="ruled">
     view cell(row, field) {
@@ -38,7 +41,7 @@ pub view Manifest(rows: List<Passenger>) {
     fixed("outward", "Sails on"),
     fixed("homeward", "Home on"),
   ]
-  live table = data_table.table(rows, row => row.name, @columns, is_paged: false)
+  live table = data_table.table(rows, row => row.name, @columns, one_page(rows.size))
 
   <data_table.Table table={@table} label="Technicians carried" cards={false} class="ruled"/>
 }
