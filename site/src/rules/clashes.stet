@@ -129,7 +129,7 @@ fn clashes_aloft(
 }
 
 // In an emergency the nearest boat goes, whichever one the team came on.
-fn is_in_reach(routes: [Route], turbine: Turbine, minute: Int) -> Bool {
+pub fn is_in_reach(routes: [Route], turbine: Turbine, minute: Int) -> Bool {
   routes.any(route => is_within(route.position(minute), turbine.point(), rescue_metres))
 }
 

@@ -33,6 +33,8 @@ pub table Technician | label: Str     | usual_team: Team | skills: [Skill] {
   yusuf              | "Yusuf Kaya"   | :delta           | [:mechanical]
 }
 
+pub fn Technician.first_name(self) -> Text { @label.cut(' ').0 }
+
 pub fn Technician.skills_text(self) -> Text { @skills.map(skill => skill.label).join(", ") }
 
 // There's one entry for each technician, so nobody can be in two teams. Someone who has no team

@@ -22,3 +22,5 @@
   isolation: isolate;
   background: linear-gradient(to left, var(--hairline) 1px, transparent 0) 0 0 / calc(100% / 16) 100%;
 }
+
+.cursor { position: absolute; inset-block: 0; border-left: 1px solid var(--input); opacity: 0.6; }

@@ -4,6 +4,7 @@ import ../state/selection
 import ../state/trial
 import ./backlog { Backlog }
 import ./inspector { Inspector }
+import ./roll_call { RollCall }
 import ./timeline { Timeline }
 import ./trial_panel { TrialPanel, TrialSlider }
 import ./verdict { Verdict }
@@ -21,6 +22,7 @@ pub view Planner() {
       <Verdict/>
       if selection.visit is some(visit) { <Inspector key={visit.id} visit={visit}/> }
       if trial.is_on { <TrialPanel/> }
+      <RollCall/>
       <Backlog/>
     </aside>
   </div>

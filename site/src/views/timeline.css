@@ -23,6 +23,15 @@
   line-height: 24px;
 }
 
+.hour.now {
+  top: 4px;
+  padding-inline: 5px;
+  background: var(--foreground);
+  box-shadow: 0 0 4px 4px var(--card);
+  color: var(--card);
+  line-height: 16px;
+}
+
 .label { display: flex; align-items: center; gap: 6px; }
 .label small { color: var(--muted-foreground); font-size: 11px; }
 

@@ -2,6 +2,7 @@
 import ../rules/calendar { time_text }
 import ../rules/farm { Turbine, harbour_name }
 import ../rules/route { routes_of }
+import ../state/cursor
 import ../state/desk
 import ../state/selection
 import ./band { Band }
@@ -29,6 +30,12 @@ view HourAxis() {
     for minute in shown_hours.from + 60..shown_hours.to by 60 {
       <span class="hour" style.left="{percent_across(minute)}%">{time_text(minute)}</span>
     }
+    <span
+      class="hour now screen-only"
+      style.left="{percent_across(cursor.minute).clamp(2.5, 97.5)}%"
+    >
+      {time_text(cursor.minute)}
+    </span>
   </Band>
 }
 

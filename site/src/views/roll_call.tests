@@ -1,0 +1,36 @@
+import test_tabs { css, open_tab }
+import ../reading { hours_of, point_at }
+
+with test_tabs
+
+test "the roll call and the chart follow the pointer along the timeline" {
+  tab = open_tab("/")
+  tab.resize(1440, 900)
+  point_at(tab, "A1", "12:22")
+  expect tab.texts(css("#roll-call dt")) == ["On A3", "On B3", "On C4", "Aboard Fulmar"]
+  expect tab.texts(css("#roll-call dd"))
+    == ["Sanne, Mateo, Owen", "Ingrid, Callum, Femi", "Hana, Lars, Yusuf", "Priya, Tomasz, Erin"]
+  expect tab.count(css(".manned")) == 3 and tab.count(css(".alone")) == 0
+
+  // At 12:20 Fulmar is just leaving C1, which is 23.6 km out.
+  expect tab.attribute(css(".reach.fulmar"), "cx") == "472"
+  tab.type("Time of the roll call", "1200")
+  expect tab.texts(css("#roll-call dt")) == ["Ashore"] and tab.count(css(".hull")) == 0
+}
+
+test "a team that the boats have left behind is marked on its bar and on the chart" {
+  tab = open_tab("/")
+  tab.click(css("#day-thursday"))
+  tab.click(css("#bar-9"))
+  tab.type("Pickup by", "Fulmar")
+  tab.type("Time of the roll call", "600")
+  expect tab.texts(css(".alone text")) == ["A4"]
+
+  // Kittiwake is 6 km off 16 minutes after it leaves. Fulmar sets out from C2, 7.3 km away, at
+  // 11:40, and is within 6 km 4 minutes later.
+  expect tab.is_visible("Alpha is on A4 with no boat within 15 min, 09:16–11:44.")
+  expect hours_of(tab, "[data-visit='9'] .unreached") == "09:16–11:44"
+
+  // Fetching Alpha leaves Charlie in the same way, until Fulmar starts back at 14:10.
+  expect hours_of(tab, "[data-visit='10'] .unreached") == "11:57–14:14"
+}
