@@ -6,6 +6,7 @@ import widgets/tooltips
 import ./rules/farm { farm_name }
 import ./state/commands
 import ./state/desk { Screen }
+import ./state/store
 import ./views/crews { Crews }
 import ./views/job_table { JobTable }
 import ./views/losses { LostGeneration }
@@ -13,6 +14,9 @@ import ./views/planner { Planner }
 import ./views/sailing_sheets { SailingSheets }
 import ./views/toolbar { Toolbar }
 import ./views/week_strip { WeekStrip }
+
+// Starting over can't be undone, so it never happens without a yes.
+claim before store.start_over() { dialog.confirm returned true }
 
 view Page() {
   var keys = shortcuts.Listener()
@@ -37,6 +41,9 @@ view Page() {
       <Toolbar/>
     </header>
     <main>
+      if store.is_unreadable {
+        <p class="alert warning">"The saved week couldn't be read, so this is the example."</p>
+      }
       <div class="screen-only"><WeekStrip/></div>
       <tabs.Panel id="screens" class="screen">
         match desk.screen {

@@ -13,6 +13,7 @@ var history = History<Plan>.new(max_steps: 200)
 live slot = storage.slot("week", example_week(), on.outside_change: @history.clear())
 
 pub live week = @slot.value
+pub live is_unreadable = @slot.is_unreadable
 pub live can_undo = @history.can_undo()
 pub live can_redo = @history.can_redo()
 
@@ -52,4 +53,9 @@ pub fn change_forecast(forecast: Forecast) -> List<Day> {
     saved.change_forecast(forecast)
     withdrawn
   })
+}
+
+pub fn start_over() {
+  @slot.set(example_week())
+  @history.clear()
 }

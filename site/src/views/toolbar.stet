@@ -2,11 +2,14 @@
 import icons { Icon }
 import ../state/store
 import ./forecast_dialog { ForecastDialog }
+import ./help { Help }
 
 pub view Toolbar() {
   var is_choosing_forecast = false
+  var is_helping = false
 
   if @is_choosing_forecast { <ForecastDialog on.close={@is_choosing_forecast = false}/> }
+  if @is_helping { <Help on.close={@is_helping = false}/> }
   <div class="toolbar">
     <button
       class="ghost"
@@ -35,6 +38,14 @@ pub view Toolbar() {
       on.click={store.redo()}
     >
       <Icon name={icons.redo_2}/>
+    </button>
+    <button
+      class="ghost icon"
+      aria-label="Help"
+      data-tip="Limits and keys"
+      on.click={@is_helping = true}
+    >
+      <Icon name={icons.info}/>
     </button>
   </div>
 }

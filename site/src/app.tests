@@ -1,0 +1,55 @@
+import test_tabs { css, open_blank_tab, open_tab }
+
+with test_tabs
+
+test "starting over asks first, and then brings the example back" {
+  tab = open_tab("/")
+  tab.press_in(css("#bar-5"), "delete")
+  for (answer, bars) in [("Cancel", 4), ("Replace my week", 5)] {
+    tab.click("Help")
+    tab.click("Start over")
+    tab.click(answer)
+    expect tab.count(css(".bar")) == bars
+  }
+
+  expect tab.is_disabled("Undo")
+}
+
+test "a saved week that can't be read is owned up to" {
+  tab = open_tab("/")
+  notice = "The saved week couldn't be read, so this is the example."
+  expect not tab.is_visible(notice)
+  tab.store(:local, "week", "not a week")
+  tab.reload()
+  expect tab.is_visible(notice)
+}
+
+test "every screen copes with a week that has no jobs" {
+  tab = open_tab("/")
+  tab.click("Jobs")
+  for name in tab.texts(css("td .name")) { tab.click("Delete {name}") }
+  expect tab.is_visible("There are no jobs. Add one with New job.")
+  tab.click("Lost generation")
+  expect tab.texts(css("td b")) == ["0.0 MWh", "0.0 MWh"]
+  tab.click("Planner")
+  expect tab.texts(css("#roll-call dt")) == ["Ashore"] and tab.is_enabled("Issue Tuesday")
+}
+
+test "every screen fits a phone" {
+  tab = open_tab("/")
+  tab.resize(390, 800)
+  for screen in Screen.all {
+    tab.click(screen.label)
+    expect not tab.overflows_horizontally(css("html"))
+  }
+}
+
+test "random use never breaks the page" {
+  set_time_limit(120s)
+  tab = open_tab("/")
+  for screen in Screen.all {
+    tab.reload()
+    tab.click(screen.label)
+    tab.run_random_steps(60)
+  }
+}

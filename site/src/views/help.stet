@@ -1,0 +1,72 @@
+// The limits that a day is held to, the keys, and a way to start again.
+import widgets/dialog
+import widgets/shortcuts
+import ../rules/calendar { duration_text }
+import ../rules/clashes { longest_trip, longest_wait }
+import ../rules/crew { Skill, min_team_size }
+import ../rules/farm { Boat, rescue_minutes, transfer_minutes }
+import ../rules/jobs { wind_limit }
+import ../rules/weather { waves_text }
+import ../state/commands
+import ../state/desk
+import ../state/selection
+import ../state/store
+import ../state/trial
+
+pub view Help(on.close) {
+  <dialog.Dialog aria-label="Limits and keys" on.close={on.close()}>
+    <div class="stack">
+      <h3>"Limits and keys"</h3>
+      <Limits/>
+      <h2>"Keys"</h2>
+      <p>"On a bar, ← and → move it, Shift with them stretches it, and Delete removes it."</p>
+      <shortcuts.Sheet commands={commands.available}/>
+      <div class="row">
+        <button
+          class="ghost"
+          on.click={
+            on.close()
+            start_over()
+          }
+        >
+          "Start over"
+        </button>
+        <button class="end" autofocus on.click={on.close()}>"Close"</button>
+      </div>
+    </div>
+  </dialog.Dialog>
+}
+
+view Limits() {
+  seas = Boat.all.map(boat => "{waves_text(boat.wave_limit)} for {boat.label}")
+  winds = Skill.all.map(skill => "{skill.label.lower_ascii()} {wind_limit(skill) / 10}")
+
+  <ul>
+    <li>"A boat makes its calls in the order they're due. Each takes {transfer_minutes} min."</li>
+    <li>"A drop-off must be on time. A pickup may be {longest_wait} min late."</li>
+    <li>"Nobody crosses in waves above {seas.join(", or ")}."</li>
+    <li>"The wind limits aloft, in m/s, are {winds.join(", ")}."</li>
+    <li>"A team needs {min_team_size} people, and one of them must have the job's skill."</li>
+    <li>
+      "Some boat must be within {rescue_minutes} min of anyone aloft. That covers its own string of turbines and the next."
+    </li>
+    <li>"A boat makes one trip a day, of at most {duration_text(longest_trip)}."</li>
+  </ul>
+}
+
+action start_over() {
+  skip if running
+
+  detail = "The example week replaces your plan, forecast and approvals. Kept plans stay."
+  if await dialog.confirm(
+    "Start over?",
+    detail: detail,
+    accept: "Replace my week",
+    is_destructive: true,
+  ) {
+    store.start_over()
+    selection.clear()
+    trial.set_hours(0)
+    desk.open_day(store.week.next_to_issue())
+  }
+}
