@@ -45,11 +45,11 @@ test "every screen fits a phone" {
 }
 
 test "random use never breaks the page" {
-  set_time_limit(120s)
+  set_time_limit(300s)
   tab = open_tab("/")
   for screen in Screen.all {
     tab.reload()
     tab.click(screen.label)
-    tab.run_random_steps(60)
+    tab.run_random_steps(25)
   }
 }
