@@ -31,16 +31,16 @@ fn output_by_slot(forecast: Forecast) -> List<F64> {
   output
 }
 
-// Two teams on a job at once finish it no sooner than one.
-fn slots_worked(plan: Plan, job: Job) -> List<Bool> {
-  var worked = List.filled(slot_count, false)
+// A job's time is in team hours, so two teams at once get through it twice as fast.
+fn teams_by_slot(plan: Plan, job: Job) -> List<Int> {
+  var teams = List.filled(slot_count, 0)
   for visit in plan.visits_for(job) {
     for minute in visit.hours.from..visit.hours.to by step {
-      worked[visit.day.minute_of_week(minute) / step] = true
+      teams[visit.day.minute_of_week(minute) / step] += 1
     }
   }
 
-  worked
+  teams
 }
 
 // If a turbine has several faults, only the worst counts.
@@ -48,10 +48,10 @@ fn percent_lost_by_slot(plan: Plan, turbine: Turbine) -> List<Int> {
   var lost = List.filled(slot_count, 0)
   for job in plan.jobs.filter(it => it.turbine == turbine) {
     var minutes_left: Int = job.minutes
-    for slot, is_worked in slots_worked(plan, job) {
-      if is_worked {
+    for slot, teams in teams_by_slot(plan, job) {
+      if teams > 0 {
         lost[slot] = 100
-        minutes_left -= step
+        minutes_left -= teams * step
       } else if minutes_left > 0 {
         lost[slot] = max(lost[slot], job.fault.percent_lost)
       }

@@ -26,9 +26,11 @@ test "a split job is done when its later part is, in whatever order they were pl
   expect lost([later, repair(:stopped, :monday, "08:00", "10:00")]) == "272.0 MWh"
 }
 
-test "hours that overlap count once" {
+test "a job that has nothing left to place gets finished, even by two teams at once" {
   half = repair(:stopped, :monday, "08:00", "10:00")
-  expect lost([half, half]) == "1344.0 MWh"
+  both = [half, Visit { ..half, team: :bravo }]
+  expect plan_of(both).unplanned_minutes(half.job) == 0
+  expect lost(both) == "80.0 MWh"
 }
 
 test "two faults on a turbine lose no more than the worse" {
