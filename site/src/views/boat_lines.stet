@@ -1,23 +1,26 @@
 // Each boat is a line from the harbour, through its stops, and home again.
 import ../rules/calendar { time_text }
 import ../rules/route { Route }
-import ./scale { Drawing, percent_across, row_height, row_top, rows_height }
+import ./row_layout { RowLayout }
+import ./scale { Drawing, percent_across }
 
 // A line runs along the foot of a row, under the bars. Each boat has a level of its own there, so
 // that neither hides the other.
-fn points(route: Route) -> Text {
-  foot = row_height - 6 + 3 * Int(route.boat)
-  route.waypoints.map(waypoint => "{waypoint.minute},{row_top(waypoint.turbine) + foot}").join(" ")
+fn points(route: Route, layout: RowLayout) -> Text {
+  lift = 6 - 3 * Int(route.boat)
+  route.waypoints
+    .map(waypoint => "{waypoint.minute},{layout.bottom(waypoint.turbine) - lift}")
+    .join(" ")
 }
 
 // The `earlier` routes are dotted in underneath, to show how far a change has bent each line.
-pub view BoatLines(routes: [Route], earlier: [Route]) {
-  <Drawing height={rows_height} class="lines" aria-label="The boats' routes">
+pub view BoatLines(routes: [Route], earlier: [Route], layout: RowLayout) {
+  <Drawing height={layout.total_height()} class="lines" aria-label="The boats' routes">
     for route in earlier {
-      <polyline class="earlier {route.boat.name}" points={points(route)}/>
+      <polyline class="earlier {route.boat.name}" points={points(route, layout)}/>
     }
     for route in routes {
-      <polyline class="route {route.boat.name}" points={points(route)}/>
+      <polyline class="route {route.boat.name}" points={points(route, layout)}/>
     }
   </Drawing>
   for route in routes {

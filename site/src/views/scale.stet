@@ -1,15 +1,7 @@
 // The timeline's geometry. Its drawings count minutes across and pixels down.
 import ../rules/calendar { Span, time_of }
-import ../rules/farm { Turbine }
 
 pub const shown_hours = Span { from: time_of(5, 0), to: time_of(21, 0) }
-
-pub const row_height = 33
-
-// The harbour has the first row, above the turbines.
-pub const rows_height = (Turbine.all.size + 1) * row_height
-
-pub fn row_top(turbine: Turbine?) -> Int { (Int(turbine else return 0) + 1) * row_height }
 
 pub fn percent_across(minute: Int) -> F64 {
   F64(minute - shown_hours.from) * 100.0 / F64(shown_hours.minutes())

@@ -1,13 +1,14 @@
 // One day, hour by hour.
 import ../rules/calendar { time_text }
 import ../rules/farm { Turbine, harbour_name }
-import ../rules/route { routes_of }
+import ../rules/route { Route, routes_of }
 import ../state/cursor
 import ../state/desk
 import ../state/selection
 import ./band { Band }
 import ./boat_lines { BoatLines }
-import ./scale { percent_across, row_height, shown_hours }
+import ./row_layout { RowLayout, row_height }
+import ./scale { percent_across, shown_hours }
 import ./team_lanes { TeamLanes }
 import ./visit_bar { VisitBar }
 import ./weather_bands { WaveBand, WindBand }
@@ -40,13 +41,18 @@ view HourAxis() {
 }
 
 view TurbineRows() {
+  live layout = RowLayout(desk.day_plan.visits)
+  live earlier: List<Route> = selection.sailing_then.map(routes_of) else []
+
   <Band id="rows">
     view labels() {
       <div class="label" style.height="{row_height}px">
-        <b>{harbour_name}</b><small>"harbour"</small>
+        <b>{harbour_name}</b><small class="wide-only">"harbour"</small>
       </div>
       for turbine in Turbine.all {
-        <div class="label" style.height="{row_height}px"><b>{turbine.label}</b></div>
+        <div class="label" style.height="{@layout.height(turbine)}px">
+          <b>{turbine.label}</b>
+        </div>
       }
     }
     <div class="lane harbour" style.height="{row_height}px"></div>
@@ -54,10 +60,10 @@ view TurbineRows() {
       <div
         class="lane"
         class.first-of-string={Int(turbine) % 4 == 0}
-        style.height="{row_height}px"
+        style.height="{@layout.height(turbine)}px"
       ></div>
     }
-    <BoatLines routes={desk.review.routes} earlier={selection.sailing_then.map(routes_of) else []}/>
-    for visit in desk.day_plan.visits { <VisitBar visit={visit}/> }
+    <BoatLines routes={desk.review.routes} earlier={@earlier} layout={@layout}/>
+    for visit in desk.day_plan.visits { <VisitBar visit={visit} top={@layout.top_of(visit)}/> }
   </Band>
 }

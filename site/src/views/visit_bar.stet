@@ -9,11 +9,11 @@ import ../state/drag { Grip }
 import ../state/selection
 import ../state/store
 import ../state/trial
-import ./scale { Strip, minute_under, row_top, shown_hours }
+import ./scale { Strip, minute_under, shown_hours }
 
 // The drag is followed here and not by the part that's held, since a drop-off or a pickup vanishes
 // when it's dragged to where it can't be made.
-pub view VisitBar(visit: Visit) {
+pub view VisitBar(visit: Visit, top: Int) {
   var grip = Grip.middle
   live drop_off = desk.review.sailing.stop_for(visit, :drop_off)
   live pickup = desk.review.sailing.stop_for(visit, :pickup)
@@ -21,7 +21,7 @@ pub view VisitBar(visit: Visit) {
   <div
     class="visit"
     data-visit={visit.id}
-    style.top="{row_top(visit.job.turbine)}px"
+    style.top="{top}px"
     on.pointerdown={grab(visit, @grip, event)}
     on.pointermove={drag.move(event.id, minute_under(event))}
     on.pointerup={drag.release(event.id)}
