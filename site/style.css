@@ -24,6 +24,8 @@
 
 h1 { margin: 0; font-size: 22px; letter-spacing: 0; }
 
+dialog h3 { font-family: var(--font-heading); font-size: 20px; }
+
 h2 {
   margin: 0;
   color: var(--muted-foreground);
@@ -35,7 +37,14 @@ h2 {
 }
 
 /* A heading, with a hint or some buttons at the other end of its row. */
-.title-row { display: flex; flex-wrap: wrap; align-items: center; justify-content: space-between; gap: 4px 16px; }
+.title-row {
+  display: flex;
+  flex-wrap: wrap;
+  align-items: center;
+  justify-content: space-between;
+  gap: 4px 16px;
+}
+
 .title-row p { margin: 0; color: var(--muted-foreground); font-size: 13px; }
 
 .panel {
@@ -55,10 +64,16 @@ h2 {
 /* A screen's parts, one above another. None of them can make it wider than the window. */
 .pile { display: grid; grid-template-columns: minmax(0, 1fr); align-content: start; gap: 10px; }
 
-.panel.tabular { --background: var(--card); padding-block: 4px; }
+.panel.tabular { --row-background: var(--card); padding-block: 4px; }
+.panel.tabular :is(table, th) { background: var(--card); }
 .panel.tabular tr:last-child td { border-bottom: 0; }
 
-.with-aside { display: grid; grid-template-columns: minmax(0, 1fr) 336px; align-items: start; gap: 18px; }
+.with-aside {
+  display: grid;
+  grid-template-columns: minmax(0, 1fr) 336px;
+  align-items: start;
+  gap: 18px;
+}
 
 @media (width < 1240px) {
   .with-aside { grid-template-columns: minmax(0, 1fr); gap: 10px; }
@@ -68,6 +83,7 @@ h2 {
 @page { margin: 16mm; }
 
 @media print {
+  :root { --background: white; }
   .screen-only { display: none !important; }
   .pile, .with-aside { display: block; }
 }

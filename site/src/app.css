@@ -23,3 +23,12 @@
     padding: 14px max(var(--gutter), (100% - 1640px) / 2) 48px;
   }
 }
+
+@media (640px <= width < 1180px) {
+  .name span { display: none; }
+}
+
+@media (width < 640px) {
+  .screens { flex: 1 0 100%; order: 1; justify-content: space-between; gap: 8px; }
+  .screens :global([role="tab"]) { font-size: 13px; }
+}

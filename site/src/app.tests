@@ -38,6 +38,7 @@ test "every screen copes with a week that has no jobs" {
 test "every screen fits a phone" {
   tab = open_tab("/")
   tab.resize(390, 800)
+  expect not tab.overflows_horizontally(css("[role=tablist]"))
   for screen in Screen.all {
     tab.click(screen.label)
     expect not tab.overflows_horizontally(css("html"))

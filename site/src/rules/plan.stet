@@ -2,7 +2,8 @@
 // them is the point.
 import ./calendar { Day }
 import ./crew { Roster, Team, Technician }
-import ./jobs { Job, Visit }
+import ./farm { Turbine }
+import ./jobs { Fault, Job, Visit }
 
 pub data Plan { jobs: List<Job>, visits: List<Visit>, rosters: List<Roster> }
   where rosters.size == Day.all.size
@@ -29,6 +30,16 @@ pub fn Plan.planned_minutes(self, job: Job) -> Int {
 }
 
 pub fn Plan.unplanned_minutes(self, job: Job) -> Int { max(0, job.minutes - @planned_minutes(job)) }
+
+// The worst fault that the earlier days' work has left on a turbine.
+pub fn Plan.fault_at_dawn(self, turbine: Turbine, day: Day) -> Fault {
+  open = @jobs.filter(job => job.turbine == turbine and @minutes_before(job, day) < job.minutes)
+  open.max_by(job => job.fault.percent_lost)?.fault else :running
+}
+
+fn Plan.minutes_before(self, job: Job, day: Day) -> Int {
+  @visits_for(job).filter(visit => Int(visit.day) < Int(day)).sum(visit => visit.hours.minutes())
+}
 
 // Gives the visit an id of its own, and returns that.
 pub fn Plan.add_visit(edit self, visit: Visit) -> Int {

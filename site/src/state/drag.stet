@@ -13,6 +13,13 @@ var new_hours: Hours? = none
 
 pub live is_active = @hold is not none
 
+// A bar that has been removed, or moved to another day, never hears that it's let go.
+task drop_removed_bar {
+  run while @hold is some(hold) and store.week.plan.visit(hold.visit.id)?.day != hold.visit.day
+
+  cancel()
+}
+
 pub fn shifted(hours: Hours, grip: Grip, minutes: Int) -> Hours {
   match grip {
     :start => hours.starting_at(hours.from + minutes)

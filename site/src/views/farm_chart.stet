@@ -26,8 +26,8 @@ pub view FarmChart() {
     for turbine in Turbine.all { <TurbineMark turbine={turbine}/> }
     for route in @at_sea { <BoatMark route={route}/> }
     <text x="246" y="-58">"← {harbour_name}"</text>
-    <text x="246" y="71">"A circle is {rescue_minutes} minutes from its boat."</text>
   </svg>
+  <small>"A boat can reach anyone in its circle within {rescue_minutes} min."</small>
 }
 
 view TurbineMark(turbine: Turbine) {

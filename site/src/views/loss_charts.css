@@ -14,14 +14,34 @@
 }
 
 svg { display: block; width: 100%; height: 100%; overflow: visible; }
-polyline { fill: none; stroke: currentColor; stroke-width: 1.25; vector-effect: non-scaling-stroke; }
+
+polyline {
+  fill: none;
+  stroke: currentColor;
+  stroke-width: 1.25;
+  vector-effect: non-scaling-stroke;
+}
+
 polyline.current { stroke-width: 2.25; }
 polyline.no_work { stroke-dasharray: 4 3; }
 
 .name { position: absolute; left: 100%; translate: 6px -50%; font-size: 12px; white-space: nowrap; }
-.days { display: grid; grid-template-columns: repeat(7, 1fr); color: var(--muted-foreground); font-size: 11px; text-align: center; }
 
-.turbine { display: grid; grid-template-columns: 28px 1fr 48px; align-items: center; line-height: 18px; }
+.days {
+  display: grid;
+  grid-template-columns: repeat(7, 1fr);
+  color: var(--muted-foreground);
+  font-size: 11px;
+  text-align: center;
+}
+
+.turbine {
+  display: grid;
+  grid-template-columns: 28px 1fr 48px;
+  align-items: center;
+  line-height: 18px;
+}
+
 .figure { text-align: end; }
 .track { display: grid; align-items: center; }
 .track span { grid-area: 1 / 1; }

@@ -1,4 +1,11 @@
-.paper { display: grid; grid-template-columns: minmax(0, 1fr); gap: 22px; margin: 0; font-size: 13px; }
+.paper {
+  display: grid;
+  grid-template-columns: minmax(0, 1fr);
+  gap: 22px;
+  margin: 0;
+  font-size: 13px;
+}
+
 .paper p { margin: 0; }
 
 .paper header {
@@ -23,7 +30,13 @@ dt { color: var(--muted-foreground); font-size: 11px; }
 dd { margin: 0; font-weight: 600; }
 
 footer { display: grid; grid-template-columns: repeat(3, 1fr); gap: 24px; margin-top: 28px; }
-footer span { padding-top: 4px; border-top: 1px solid var(--foreground); color: var(--muted-foreground); font-size: 11px; }
+
+footer span {
+  padding-top: 4px;
+  border-top: 1px solid var(--foreground);
+  color: var(--muted-foreground);
+  font-size: 11px;
+}
 
 @media screen {
   .paper {

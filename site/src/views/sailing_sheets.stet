@@ -73,8 +73,9 @@ view StandingOrders(boat: Boat) {
     <h2>"3. Standing orders"</h2>
     <p class="orders">
       "Make no transfer in waves above {waves_text(boat.wave_limit)}. "
+      "Stand by at each turbine until it's time to leave for the next. "
       "One boat must be within {rescue_minutes} minutes of every team aloft. "
-      "Be home within {duration_text(longest_trip)} of sailing. "
+      "Be home within {longest_trip / 60} hours of sailing. "
       "Report the number aboard after each movement. The master may refuse any transfer."
     </p>
   </section>

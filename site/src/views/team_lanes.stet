@@ -13,7 +13,7 @@ pub view TeamLanes() {
         members = desk.day_plan.roster.members(team)
         <div class="label" data-tip={members.map(person => person.label).join(", ")}>
           <b>{team.label}</b>
-          <small>{members.size.with_noun("person", "people")}</small>
+          <small class="wide-only">{members.size.with_noun("person", "people")}</small>
         </div>
       }
     }

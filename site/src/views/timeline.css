@@ -23,11 +23,12 @@
   line-height: 24px;
 }
 
+.hour.covered { visibility: hidden; }
+
 .hour.now {
   top: 4px;
   padding-inline: 5px;
   background: var(--foreground);
-  box-shadow: 0 0 4px 4px var(--card);
   color: var(--card);
   line-height: 16px;
 }
@@ -38,3 +39,7 @@
 .lane { border-top: 1px solid var(--hairline); }
 .lane.first-of-string { border-color: var(--border); }
 .lane.harbour { border: 0; background: var(--muted); }
+
+@media (width < 640px) {
+  .timeline { --label-width: 64px; min-width: 760px; }
+}

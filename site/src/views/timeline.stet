@@ -29,7 +29,13 @@ view HourAxis() {
   <Band class="axis">
     view labels() {}
     for minute in shown_hours.from + 60..shown_hours.to by 60 {
-      <span class="hour" style.left="{percent_across(minute)}%">{time_text(minute)}</span>
+      <span
+        class="hour"
+        class.covered={(minute - cursor.minute).abs() < 40}
+        style.left="{percent_across(minute)}%"
+      >
+        {time_text(minute)}
+      </span>
     }
     <span
       class="hour now screen-only"
@@ -50,8 +56,12 @@ view TurbineRows() {
         <b>{harbour_name}</b><small class="wide-only">"harbour"</small>
       </div>
       for turbine in Turbine.all {
+        fault = desk.week.plan.fault_at_dawn(turbine, desk.day)
         <div class="label" style.height="{@layout.height(turbine)}px">
           <b>{turbine.label}</b>
+          if fault != :running {
+            <small class="fault wide-only">{fault.label.lower_ascii()}</small>
+          }
         </div>
       }
     }

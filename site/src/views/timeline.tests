@@ -33,3 +33,11 @@ test "a team's lane follows it from the shore to each job and back" {
     "19:05–21:00",
   ]
 }
+
+test "a turbine's row says what's still wrong with it that morning" {
+  tab = open_tab("/")
+  expect tab.texts(css(".label:has(.fault) b")) == ["B2", "B3", "C2", "C3", "C4"]
+  tab.click(css("#day-wednesday"))
+  expect tab.texts(css(".fault")) == ["stopped", "half power", "half power"]
+  expect tab.is_visible("Nothing is placed on this day yet.")
+}

@@ -2,7 +2,13 @@
 
 .checks { display: flex; flex-wrap: wrap; gap: 2px 16px; margin: 0; padding: 0; list-style: none; }
 
-.problems { display: grid; grid-auto-rows: max-content; gap: 6px; max-height: 250px; overflow-y: auto; }
+.problems {
+  display: grid;
+  grid-auto-rows: max-content;
+  gap: 6px;
+  max-height: 250px;
+  overflow-y: auto;
+}
 
 .problem {
   display: grid;

@@ -28,6 +28,8 @@ pub view Verdict() {
       <button class="primary" disabled={not desk.review.is_sound()} on.click={issue()}>
         "Issue {desk.day.label}"
       </button>
+    } else if desk.screen != :sheets {
+      <button on.click={desk.open_screen(:sheets)}>"See its sailing sheets"</button>
     }
   </section>
 }

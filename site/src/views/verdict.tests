@@ -20,6 +20,8 @@ test "a sound day is issued, and stays so after a reload" {
   tab.click(css("#day-thursday"))
   tab.click("Issue Thursday")
   expect tab.is_visible("Issued as revision 1.") and not tab.is_visible("Issue Thursday")
+  tab.click("See its sailing sheets")
+  expect tab.texts(css("h1")) == ["Sailing sheets for Thursday"]
   tab.reload()
   expect tab.texts(css(".week .status"))[..4] == ["Issued", "1 clash", "No sailing", "Issued"]
 }

@@ -23,12 +23,24 @@
 }
 
 /* These give the ends of a bar their own cursor. */
-.bar::before, .bar::after { content: ""; position: absolute; inset-block: 0; width: 7px; cursor: ew-resize; }
+.bar::before, .bar::after {
+  content: "";
+  position: absolute;
+  inset-block: 0;
+  width: 7px;
+  cursor: ew-resize;
+}
+
 .bar::before { left: 0; }
 .bar::after { right: 0; }
 
 .bar:hover { border-color: var(--foreground); }
-.bar[aria-pressed="true"] { border-color: var(--foreground); box-shadow: inset 0 0 0 1px var(--foreground); }
+
+.bar[aria-pressed="true"] {
+  border-color: var(--foreground);
+  box-shadow: inset 0 0 0 1px var(--foreground);
+}
+
 .bar.clashing { border-color: var(--destructive); background: var(--destructive-soft); }
 .bar.missed { border-style: dashed; color: var(--destructive); }
 
@@ -55,11 +67,33 @@
 
 .wait { background: var(--waiting-hatch); pointer-events: none; }
 
-.wait-note, .stranded { padding-left: 6px; font-size: 11px; font-weight: 600; white-space: nowrap; pointer-events: none; }
+.wait-note, .stranded {
+  padding-left: 6px;
+  font-size: 11px;
+  font-weight: 600;
+  white-space: nowrap;
+  pointer-events: none;
+}
+
 .wait-note { color: var(--warning); }
 .stranded { background: var(--danger-hatch); color: var(--destructive); }
 
 .ring, .unreached { z-index: 2; pointer-events: none; }
 .ring { top: 3px; height: 24px; outline: 2px solid var(--destructive); outline-offset: 1px; }
+
+.ring.unmet {
+  background: var(--destructive-soft);
+  color: var(--destructive);
+  font-weight: 700;
+  line-height: 24px;
+  text-align: center;
+}
+
 .ring.early { outline: 2px dashed var(--warning-mark); outline-offset: 3px; }
-.unreached { top: 3px; height: 22px; border-bottom: 3px solid var(--destructive); background: var(--danger-hatch); }
+
+.unreached {
+  top: 3px;
+  height: 22px;
+  border-bottom: 3px solid var(--destructive);
+  background: var(--danger-hatch);
+}

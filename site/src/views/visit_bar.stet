@@ -2,6 +2,7 @@
 import icons { Icon }
 import ../rules/calendar { Span, duration_text, step, time_text }
 import ../rules/clashes { Clash }
+import ../rules/farm { transfer_minutes }
 import ../rules/jobs { Visit }
 import ../rules/sailing { Stop }
 import ../state/desk
@@ -75,14 +76,20 @@ fn press_key(visit: Visit, press: KeyEvent) {
   selection.revise(Visit { ..visit, hours })
 }
 
+// A bar that's shorter than this has no room for its words, so it gets a tooltip.
+const roomy_minutes = 180
+
 view Work(visit: Visit, is_missed: Bool, on.press: Grip) {
+  summary = "{visit.job.label()}, {visit.team.label}, {visit.hours.span().label()}"
+
   <Strip class="work" span={visit.hours.span()}>
     <button
       class="plain bar"
       id="bar-{visit.id}"
       class.clashing={desk.review.clashes.any(clash => clash.visit.id == visit.id)}
       class.missed={is_missed}
-      aria-label="{visit.job.label()}, {visit.team.label}, {visit.hours.span().label()}"
+      aria-label={summary}
+      data-tip={if visit.hours.minutes() < roomy_minutes { summary } else { none }}
       aria-pressed={selection.visit?.id == visit.id}
       on.pointerdown={on.press(grip_at(event))}
       on.click={selection.select(visit.id)}
@@ -119,7 +126,11 @@ view Wait(pickup: Stop) {
 view ClashMark(clash: Clash) {
   match clash.cause {
     :out_of_reach => <Strip class="unreached" span={clash.span}/>
-    :boat_in_two_places(_) | :long_trip(_, _) => <Strip class="ring" span={clash.span}/>
+    :boat_in_two_places(stop) => {
+      due = stop.call.due()
+      <Strip class="ring unmet" span={Span { from: due, to: due + transfer_minutes }}>"!"</Strip>
+    }
+    :long_trip(_, _) => <Strip class="ring" span={clash.span}/>
     :rough_water(stop, _) => {
       if stop.call.transfer == :pickup {
         <Strip class="stranded" span={Span { from: stop.end(), to: shown_hours.to }}>

@@ -1,4 +1,4 @@
-import test_tabs { css, open_tab }
+import test_tabs { becomes_true, css, open_blank_tab, open_tab }
 import ../reading { hours_of, line_of, point_at, pull }
 
 with test_tabs
@@ -72,4 +72,26 @@ test "two tabs keep each other's changes, and neither can undo the other's" {
   }
 
   expect first.is_disabled("Undo") and second.is_enabled("Undo")
+}
+
+test "a touch that the browser takes over leaves the bar where it was" {
+  tab = open_blank_tab()
+  tab.add_touch_screen()
+  tab.resize(1440, 900)
+  tab.visit("/")
+  tab.finger_down(css("#rows"), 300.0, 245.0)
+  tab.finger_move(css("#rows"), 400.0, 245.0)
+  expect hours_of(tab, gearbox) != "08:30–12:30"
+  tab.cancel_touch()
+  expect hours_of(tab, gearbox) == "08:30–12:30" and tab.is_disabled("Undo")
+}
+
+test "the keys still work after another tab removes a bar that's held" {
+  (first, second) = (open_tab("/"), open_tab("/"))
+  pull(first, "B3", "10:00", "11:00")
+  second.press_in(css("#bar-5"), "delete")
+  expect becomes_true(5s, () => first.count(css(".bar")) == 4)
+  first.pointer_up()
+  first.press_in(css("#bar-6"), "left")
+  expect first.name_of(css("#bar-6")).ends_with("08:25–11:55")
 }

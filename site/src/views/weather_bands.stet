@@ -38,7 +38,9 @@ pub view WaveBand() {
     view labels() {
       <Title gauge={:waves}/>
       for boat in reverse Boat.all {
-        <div class="key {boat.name}">"{boat.label} {waves_text(boat.wave_limit)}"</div>
+        <div class="key {boat.name}">
+          <span class="wide-only">"{boat.label} "</span>{waves_text(boat.wave_limit)}
+        </div>
       }
     }
     for boat in Boat.all { <RoughHours boat={boat}/> }
@@ -71,7 +73,9 @@ pub view WindBand() {
     view labels() {
       <Title gauge={:wind}/>
       if @strictest is some(skill) {
-        <div class="key">"{skill.label} {wind_limit(skill) / 10} m/s"</div>
+        <div class="key">
+          <span class="wide-only">"{skill.label} "</span>"{wind_limit(skill) / 10} m/s"
+        </div>
       }
     }
     <Curve gauge={:wind}/>
@@ -82,7 +86,7 @@ pub view WindBand() {
 }
 
 view Title(gauge: Gauge) {
-  <div class="title"><b>{gauge.label}</b>" "<small>{gauge.unit}</small></div>
+  <div class="title"><b>{gauge.label}</b>" "<small class="wide-only">{gauge.unit}</small></div>
 }
 
 view Curve(gauge: Gauge) {

@@ -21,7 +21,11 @@
 .day + .day { border-left: 1px solid var(--border); }
 .day:hover { background: var(--muted); }
 .day:focus-visible { outline-offset: -2px; }
-.day[aria-pressed="true"] { background: var(--selected); box-shadow: inset 0 2px var(--foreground); }
+
+.day[aria-pressed="true"] {
+  background: var(--selected);
+  box-shadow: inset 0 2px var(--foreground);
+}
 
 .heading, .standing {
   display: flex;
