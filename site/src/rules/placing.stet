@@ -17,8 +17,11 @@ pub fn suggest(plan: DayPlan, forecast: Forecast, job: Job, minutes_left: Int) -
   options = candidates(plan, job, minutes_left.clamp(shortest_visit, longest_suggestion))
   already = trouble(plan, forecast)
   var best = options[0], least = Int.max_value()
+  var tried = copy plan
   for option in options {
-    count = trouble(DayPlan { ..plan, visits: plan.visits + [option] }, forecast)
+    tried.visits.push(option)
+    count = trouble(tried, forecast)
+    tried.visits.pop()
     if count <= already { return option }
     if count < least { (best, least) = (option, count) }
   }

@@ -6,6 +6,8 @@ test "a team loses a skill when its technician stays ashore, for that day alone"
   tab = open_tab("/")
   tab.resize(1440, 900)
   tab.click("Crews")
+  expect tab.texts(css("[data-team=delta] .duties small"))
+    == ["09:00–12:30 · Hydraulics", "13:15–17:45 · Mechanical"]
   tab.drag(css("b", text: "Ingrid Moe"), css("[data-team=ashore] ul"))
   expect tab.texts(css("[data-team=ashore] .person b")) == ["Ingrid Moe"]
   expect tab.texts(css("[data-team=alpha] .problem span"))

@@ -45,3 +45,17 @@ test "a kept plan neither counts nor revives a job that has been deleted" {
   tab.click("Switch to kept plan 1")
   expect tab.texts(css("#day-tuesday small")) == ["4 visits"]
 }
+
+test "the bars are to scale, and the figures follow a trial of the weather" {
+  tab = open_tab("/")
+  tab.click("Lost generation")
+
+  // B2 is stopped all week, and B1 would lose half as much if it were left.
+  narrow = tab.bounding_boxes(css(".turbine:nth-of-type(n+5) .current"))
+  wide = tab.bounding_boxes(css(".turbine:nth-of-type(n+5) .no_work"))
+  expect (wide[0].width / wide[1].width).to_fixed(2) == "0.50"
+  expect (narrow[0].width / wide[1].width).to_fixed(3) == (16.8 / 462.4).to_fixed(3)
+  tab.type("Try the weather early", "6")
+  expect tab.texts(css("h1")) == ["Lost generation, if the weather is 6 h early"]
+  expect cells(tab, 0)[1] == "1250.9 MWh"
+}

@@ -48,3 +48,17 @@ test "a sheet is stamped for sailing only while its day is issued" {
   tab.click(css("#day-wednesday"))
   expect tab.is_visible("No boat sails on Wednesday, so there are no sheets.")
 }
+
+test "a late pickup is on the sheet at its real time, with the real forecast during a trial" {
+  tab = open_tab("/")
+  tab.click(css("#bar-5"))
+  tab.type("Finishes", "13:30")
+  tab.type("Try the weather early", "8")
+  tab.click("Sailing sheets")
+  row = tab.texts(css(".paper.kittiwake .movements td"))[24..27]
+  expect row == ["13:55", "A3", "Pick up Charlie After a wait of 20 min"]
+  expect column(tab, ".paper.kittiwake .movements", 5).starts_with("0.76 m")
+  expect tab.texts(css(".paper.kittiwake dd"))
+    == ["Moira Flett", "MKW4", "06:45", "14:55", "Sunday 06:00 bulletin"]
+  expect tab.has_text(css(".paper.fulmar .orders"), "waves above 1.75 m")
+}

@@ -41,3 +41,18 @@ test "a turbine's row says what's still wrong with it that morning" {
   expect tab.texts(css(".fault")) == ["stopped", "half power", "half power"]
   expect tab.is_visible("Nothing is placed on this day yet.")
 }
+
+test "the limits are drawn on the same scales as the weather" {
+  tab = open_tab("/")
+  expect tab.attribute(css("#waves .limit.kittiwake"), "style") == "top: 42.5px;"
+  expect tab.attribute(css("#wind .limit"), "style") == "top: 27.04px;"
+}
+
+test "a day's card shows its own sea, and each boat's trip at its wave limit" {
+  tab = open_tab("/")
+  tab.click(css("#day-monday"))
+  expect tab.attribute(css("#day-tuesday polygon"), "points")?.contains(" 1020,{300 - 169} ")
+    == true
+  trip = ["x1", "x2", "y1"].filter_map(name => tab.attribute(css("#day-tuesday line.fulmar"), name))
+  expect trip == ["{7 * 60 + 15}", "{19 * 60 + 5}", "{300 - 175}"]
+}
