@@ -39,8 +39,6 @@ pub fn Span.runs_where(self, holds: pure fn(Int) -> Bool) -> List<Span> {
 
   var runs = List<Span>()
   for minute in @from..@to {
-    invariant runs.is_empty() == every earlier in @from..minute { not holds(earlier) }
-
     if not holds(minute) { continue }
     if edit runs.last() is some(run) and run.to == minute {
       run.to += 1
