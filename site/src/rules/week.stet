@@ -32,8 +32,48 @@ pub type Week { pub readonly plan: Plan, pub readonly forecast: Forecast, approv
   claim every given in @approvals {
     if given is some(approval) { approval.holds_in(@forecast) }
   }
+  claim every method { keeps_its_word(old self, self) }
+
+// A revision number never goes back, or comes to stand for another plan. Once it's withdrawn, it
+// stays so.
+spec fn keeps_its_word(earlier: Week, later: Week) -> Bool {
+  every day: Day {
+    may_follow(earlier.approvals[Int(day)], later.approvals[Int(day)])
+  }
+}
+
+spec fn may_follow(earlier: Approval?, later: Approval?) -> Bool {
+  was = earlier else return true
+  now = later else return false
+  if now.revision != was.revision { return now.revision > was.revision }
+  now.plan == was.plan and (was.withdrawn_by is none or now.withdrawn_by == was.withdrawn_by)
+}
+
+// What holds of each change holds of any run of them.
+pub proof fn word_is_kept_throughout(first: Week, second: Week, third: Week) {
+  require keeps_its_word(first, second) and keeps_its_word(second, third)
+  claim keeps_its_word(first, third)
+}
+
+// A master who was told to tear up a sheet never finds that it, or an older one, is valid again.
+pub proof fn withdrawn_never_returns(earlier: Week, later: Week, day: Day) {
+  require keeps_its_word(earlier, later)
+  claim if earlier.status(day) is :withdrawn(torn_up, _) and later.status(day) is :issued(valid) {
+    valid > torn_up
+  }
+}
+
+// Two sheets for a day that bear the same revision have the same visits and teams.
+pub proof fn revision_names_one_plan(earlier: Week, later: Week, day: Day) {
+  require keeps_its_word(earlier, later)
+  claim if earlier.is_issued(day) and later.status(day) == earlier.status(day) {
+    later.plan.day(day) == earlier.plan.day(day)
+  }
+}
 
 pub fn Week.new(take plan: Plan, take forecast: Forecast) -> Week {
+  claim every day: Day { result.status(day) == :draft }
+
   Week { plan, forecast, approvals: List.filled(Day.all.size, none) }
 }
 
@@ -60,12 +100,27 @@ pub fn Week.next_to_issue(self) -> Day {
     else :monday
 }
 
+spec fn revision_to_issue(status: Status) -> Int {
+  match status {
+    :draft => 1
+    :issued(revision) => revision
+    :changed(revision) | :withdrawn(revision, _) => revision + 1
+  }
+}
+
 // Returns false if the day is refused. Issuing it twice doesn't make a new revision.
 pub fn Week.issue(edit self, day: Day) -> Bool {
   spec found = review(old @plan.day(day), old @forecast)
   claim result == (found.clashes.is_empty() and found.stranded.is_empty())
   claim if result { @is_issued(day) } else { identical(self, old self) }
   claim @plan == old @plan and @forecast == old @forecast
+  claim if result {
+    @status(day) is :issued(revision) and revision == revision_to_issue((old self).status(day))
+  }
+
+  claim every other: Day {
+    if other != day { @approvals[Int(other)] == old @approvals[Int(other)] }
+  }
 
   if not @can_issue(day) { return false }
   if not @is_issued(day) {
@@ -76,7 +131,11 @@ pub fn Week.issue(edit self, day: Day) -> Bool {
   true
 }
 
-pub fn Week.change_plan(edit self, take plan: Plan) { @plan = plan }
+pub fn Week.change_plan(edit self, take plan: Plan) {
+  claim @plan == plan and @forecast == old @forecast and @approvals == old @approvals
+
+  @plan = plan
+}
 
 pub fn Week.change_forecast(edit self, forecast: Forecast) {
   claim identical(@plan, old @plan) and @forecast == forecast
@@ -89,6 +148,10 @@ pub fn Week.change_forecast(edit self, forecast: Forecast) {
 }
 
 pub fn Week.days_withdrawn_by(self, forecast: Forecast) -> List<Day> {
+  claim every day: Day {
+    result.has(day) == (@is_issued(day) and not review(@plan.day(day), forecast).is_sound())
+  }
+
   var after = copy self
   after.change_forecast(forecast)
   Day.all.filter(day => @is_issued(day) and not after.is_issued(day))
@@ -105,7 +168,13 @@ pub Week is StandIn {
   }
 
   fn from_stand_in(take saved: SavedWeek) -> Week? {
+    claim result is some(week) and week.plan == saved.plan and every day: Day {
+      may_follow(saved.approvals[Int(day)], week.approvals[Int(day)])
+    }
+
     approvals = saved.approvals.map(approval => rechecked(approval, saved.forecast))
     Week { plan: saved.plan, forecast: saved.forecast, approvals }
   }
 }
+
+pub proof fn loads_as_it_was_saved(week: Week) { claim Week.from_stand_in(week.stand_in()) == week }

@@ -46,3 +46,73 @@ test "a saved week reads back, but loses an approval that its forecast doesn't a
   expect doctored.status(:monday) == :withdrawn(1, "Steady")
   expect doctored.plan == issued_week().plan
 }
+
+// Each of three days has one visit, which finishes at noon or at four. A gale that starts at 14:00
+// on a day breaks that day's long visit, and any visit on a later day.
+type Busy = Size where it < 3
+type Step = issue(Busy) | stretch_or_shrink(Busy) | gale_from(Busy) | calm | reload
+
+type Ledger {
+  is_long: Bool = false,
+  revision: Int = 0,
+  was_long: Bool = false,
+  is_void: Bool = false,
+}
+
+fn Ledger.status(self) -> Status {
+  if @revision == 0 { return :draft }
+  if @is_void { return :withdrawn(@revision, "Gale") }
+  if @is_long == @was_long { :issued(@revision) } else { :changed(@revision) }
+}
+
+fn plan_for(ledgers: [Ledger]) -> Plan {
+  plan_of(List.filled_by(ledgers.size, day => Visit {
+    ..visit(:alpha, :a1, "08:00", if ledgers[day].is_long { "16:00" } else { "12:00" }),
+    day: Day.all[day],
+  }))
+}
+
+fn is_broken(day: Int, is_long: Bool, gale_day: Int) -> Bool {
+  day > gale_day or (day == gale_day and is_long)
+}
+
+test "approvals agree with a plain ledger, through edits, forecasts and reloads" (
+  steps: List<Step>,
+) {
+  var ledgers = List.filled(3, Ledger {}), gale_day = 7
+  var week = Week(plan_for(ledgers), steady())
+  for step in steps {
+    match step {
+      :issue(day) => {
+        was = copy ledgers[day]
+        is_safe = not is_broken(day, was.is_long, gale_day)
+        expect week.issue(Day.all[day]) == is_safe
+        if is_safe and was.status() is not :issued(_) {
+          ledgers[day] = Ledger {
+            is_long: was.is_long,
+            revision: was.revision + 1,
+            was_long: was.is_long,
+          }
+        }
+      }
+      :stretch_or_shrink(day) => {
+        ledgers[day].is_long = not ledgers[day].is_long
+        week.change_plan(plan_for(ledgers))
+      }
+      :gale_from(first) => {
+        gale_day = first
+        week.change_forecast(gale_after(first * 24 + 14))
+        for day in 0..3 {
+          if is_broken(day, ledgers[day].was_long, gale_day) { ledgers[day].is_void = true }
+        }
+      }
+      :calm => {
+        gale_day = 7
+        week.change_forecast(steady())
+      }
+      :reload => week = json.decode<Week>(json.encode(week))
+    }
+
+    expect Day.all[..3].map(day => week.status(day)) == ledgers.map(ledger => ledger.status())
+  }
+}

@@ -33,3 +33,27 @@ test "going back to the old forecast doesn't give an approval back" {
   tab.click("Issue Monday")
   expect tab.is_visible("Issued as revision 2.")
 }
+
+test "a tab that missed a withdrawal can't undo it by editing, or by issuing the day" {
+  tab = open_tab("/")
+  tab.click(css("#day-thursday"))
+  other = open_tab("/", browser: "elsewhere")
+  other.click(css("#day-thursday"))
+  other.click("Issue Thursday")
+  other.click(css("#forecast"))
+  other.click("Use the Sunday 15:00 bulletin")
+  tab.store(:local, "week", other.stored(:local, "week"), is_heard: false)
+  expect tab.is_enabled("Issue Thursday")
+
+  if each(true, false) {
+    tab.click("Issue Thursday")
+    expect tab.is_visible("Thursday has just changed, and can't be issued.")
+  } else {
+    tab.press_in(css("#bar-9"), "right")
+    tab.click("Undo")
+  }
+
+  tab.reload()
+  tab.click(css("#day-thursday"))
+  expect tab.is_visible("Revision 1 was withdrawn by the Sunday 15:00 bulletin.")
+}
