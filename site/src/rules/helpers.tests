@@ -26,12 +26,13 @@ pub fn visit(
 }
 
 pub fn plan_of(visits: [Visit]) -> Plan {
-  var built = Plan([])
+  var jobs = List<Job>()
   for placed in visits {
-    if not built.jobs.has(placed.job) { built.jobs.push(placed.job) }
-    _ = built.add_visit(placed)
+    if not jobs.has(placed.job) { jobs.push(placed.job) }
   }
 
+  var built = Plan(jobs)
+  for placed in visits { _ = built.add_visit(placed) }
   built
 }
 

@@ -1,12 +1,23 @@
 // Everything that the coordinator has placed. A plan may have any number of clashes, since finding
 // them is the point.
+import json { Json }
 import ./calendar { Day }
 import ./crew { Roster, Team, Technician }
 import ./farm { Turbine }
 import ./jobs { Fault, Job, Visit }
 
-pub data Plan { jobs: List<Job>, visits: List<Visit>, rosters: List<Roster> }
-  where rosters.size == Day.all.size
+pub type Plan {
+  pub readonly jobs: List<Job>,
+  pub readonly visits: List<Visit>,
+  pub readonly rosters: List<Roster>,
+} where rosters.size == Day.all.size
+  // Every edit finds its visit by id, so it would reach the wrong one if two shared an id.
+  // allow(slow-guard): four teams make some dozens of visits in a week.
+  claim every later in 0..@visits.size {
+    every earlier in 0..later { @visits[earlier].id != @visits[later].id }
+  }
+
+pub Plan is Json
 
 // All that decides how one day goes, apart from the weather.
 pub data DayPlan { day: Day, visits: List<Visit>, roster: Roster }
@@ -16,6 +27,11 @@ pub fn Plan.new(take jobs: List<Job>) -> Plan {
 }
 
 pub fn Plan.day(self, day: Day) -> DayPlan {
+  claim result.day == day and result.roster == @rosters[Int(day)]
+  claim every visit: Visit {
+    result.visits.has(visit) == (@visits.has(visit) and visit.day == day)
+  }
+
   DayPlan { day, visits: @visits.filter(visit => visit.day == day), roster: @rosters[Int(day)] }
 }
 
@@ -25,7 +41,13 @@ pub fn Plan.visits_for(self, job: Job) -> List<Visit> {
   @visits.filter(visit => visit.job.id == job.id)
 }
 
+spec fn placed_minutes(visits: [Visit], job: Job) -> Int {
+  visits.sum(visit => if visit.job.id == job.id { visit.hours.to - visit.hours.from } else { 0 })
+}
+
 pub fn Plan.planned_minutes(self, job: Job) -> Int {
+  claim result == placed_minutes(@visits, job)
+
   @visits_for(job).sum(visit => visit.hours.minutes())
 }
 
@@ -44,6 +66,8 @@ fn Plan.minutes_before(self, job: Job, day: Day) -> Int {
 // Gives the visit an id of its own, and returns that.
 pub fn Plan.add_visit(edit self, visit: Visit) -> Int {
   claim every other in old @visits { other.id != result }
+  claim @visits == old @visits + [Visit { ..visit, id: result }]
+  claim @jobs == old @jobs and @rosters == old @rosters
 
   id = (@visits.map(other => other.id).max() else 0) + 1
   @visits.push(Visit { ..visit, id })
@@ -52,18 +76,54 @@ pub fn Plan.add_visit(edit self, visit: Visit) -> Int {
 
 // Replaces the visit that has this one's id, unless it has been removed.
 pub fn Plan.revise(edit self, revised: Visit) {
+  claim @jobs == old @jobs and @rosters == old @rosters and @visits.size == old @visits.size
+  claim every i, was in old @visits {
+    @visits[i] == if was.id == revised.id { revised } else { was }
+  }
+
   if edit @visits.first_where(visit => visit.id == revised.id) is some(visit) { visit = revised }
 }
 
-pub fn Plan.remove_visit(edit self, id: Int) { @visits.retain(visit => visit.id != id) }
+pub fn Plan.remove_visit(edit self, id: Int) {
+  claim every visit: Visit {
+    @visits.has(visit) == (old @visits.has(visit) and visit.id != id)
+  }
+
+  @visits.retain(visit => visit.id != id)
+}
 
 // Moves half of a visit's work to another day, unless the visit is too short to split.
 pub fn Plan.split(edit self, id: Int, day: Day) {
+  // No job gains or loses a minute, and nothing else changes.
+  claim every job: Job {
+    placed_minutes(@visits, job) == placed_minutes(old @visits, job)
+  }
+
+  claim every i, other in old @visits { other.id == id or @visits.get(i) == other }
+  claim @jobs == old @jobs and @rosters == old @rosters
+  claim if (old self).visit(id) is some(whole)
+      and whole.day != day
+      and whole.hours.minutes() >= 60 {
+    @visits.size == old @visits.size + 1
+      and @visit(id) is some(kept)
+      and is_half_of(whole, kept, whole.day)
+      and is_half_of(whole, @visits[@visits.size - 1], day)
+  } else {
+    identical(self, old self)
+  }
+
   visit = @visit(id) else return
   if day == visit.day or not visit.hours.can_split() { return }
   (kept, moved) = visit.hours.halves()
   @revise(Visit { ..visit, hours: kept })
   _ = @add_visit(Visit { ..visit, day, hours: moved })
+}
+
+// Give or take an odd five minutes. It has the same job, team, boats and start.
+spec fn is_half_of(whole: Visit, half: Visit, day: Day) -> Bool {
+  half == Visit { ..whole, id: half.id, day, hours: half.hours }
+    and half.hours.from == whole.hours.from
+    and -5 <= 2 * half.hours.minutes() - whole.hours.minutes() <= 5
 }
 
 // Gives the job an id of its own.

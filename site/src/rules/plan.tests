@@ -1,4 +1,5 @@
-import ./helpers { plan_of, visit }
+import json
+import ./helpers { at, plan_of, visit }
 
 test "a split moves half the work to another day, and loses none" {
   var plan = plan_of([visit(:alpha, :a1, "08:00", "11:00")])
@@ -24,4 +25,25 @@ test "a visit that has been removed isn't brought back by a revision" {
   plan.revise(Visit { ..first, team: :delta })
   plan.revise(Visit { ..second, team: :charlie })
   expect plan.visits.map(it => it.team) == [:charlie]
+}
+
+test "a split leaves the job's other visits alone, even on the day that it moves work to" {
+  whole = Visit { ..visit(:bravo, :a1, "09:00", "10:05", boat: :fulmar), pickup_boat: none }
+  before = plan_of([Visit { ..visit(:alpha, :a1, "08:00", "10:00"), day: :friday }, whole])
+  var plan = copy before
+  plan.split(2, :friday)
+  expect plan.visits == [
+    before.visits[0],
+    Visit { ..whole, id: 2, hours: whole.hours.finishing_at(at("09:35")) },
+    Visit { ..whole, id: 3, day: :friday, hours: whole.hours.finishing_at(at("09:30")) },
+  ]
+  expect plan.planned_minutes(whole.job) == 185
+}
+
+// The review would take the first one's drop-off for the second's, and find no clash.
+test "a saved plan is refused if it has the same visit twice" {
+  morning = visit(:alpha, :a1, "08:00", "12:00")
+  saved = json.encode(plan_of([morning, morning]))
+  expect json.try_decode<Plan>(saved) == plan_of([morning, morning])
+  expect json.try_decode<Plan>(saved.replace(`"id":2`, `"id":1`)) is none
 }
