@@ -47,12 +47,22 @@ fn squared_distance(a: Point, b: Point) -> Int {
   east * east + south * south
 }
 
+pub spec fn are_near(a: Point, b: Point, metres: Int) -> Bool {
+  (a.east - b.east) * (a.east - b.east) + (a.south - b.south) * (a.south - b.south)
+    <= metres * metres
+}
+
 pub fn is_within(a: Point, b: Point, metres: Int) -> Bool {
+  claim result == are_near(a, b, metres)
+
   squared_distance(a, b) <= metres * metres
 }
 
 // Rounds up to a whole step, so a boat is never promised sooner than it can come.
 pub fn passage_minutes(from: Point, to: Point) -> Size {
+  claim result % 5 == 0 and are_near(from, to, result * 400)
+  claim result == 0 or not are_near(from, to, (result - 5) * 400)
+
   var minutes = 0
   while not is_within(from, to, minutes * metres_per_minute) { minutes += step }
   minutes

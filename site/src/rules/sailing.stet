@@ -36,6 +36,8 @@ pub fn Stop.minutes_late(self) -> Int { @at - @call.due() }
 
 // The stops of both boats. However tangled the plan is, these could really be made.
 pub type Sailing { pub readonly stops: List<Stop> }
+  // Each transfer is made by the boat that the coordinator chose for it.
+  claim every stop in @stops { is_by_chosen_boat(stop.call) }
   // Nobody is taken off a job before it ends.
   claim every stop in @stops { stop.at >= stop.call.due() }
   // A team begins each transfer where its last one left it.
@@ -46,6 +48,13 @@ pub type Sailing { pub readonly stops: List<Stop> }
       leaves_time(@stops[earlier], @stops[later].call, @stops[later].at)
     }
   }
+
+spec fn is_by_chosen_boat(call: Call) -> Bool {
+  match call.transfer {
+    :drop_off => call.visit.drop_boat == call.boat
+    :pickup => call.visit.pickup_boat == call.boat
+  }
+}
 
 spec fn leaves_time(earlier: Stop, call: Call, at: Int) -> Bool {
   end = earlier.at + transfer_minutes
@@ -58,16 +67,22 @@ spec fn leaves_time(earlier: Stop, call: Call, at: Int) -> Bool {
 
 // A call is left out if its team is somewhere else.
 pub fn Sailing.new(visits: [Visit]) -> Sailing {
+  claim every stop in result.stops { visits.has(stop.call.visit) }
+
   var sailing = Sailing { stops: [] }
   for call in calls_in_order(visits) { sailing.try_call(call) }
   sailing
 }
 
 fn Sailing.try_call(edit self, call: Call) {
+  proved require is_by_chosen_boat(call)
+
   if is_team_there(@stops, call) { @stops.push(Stop { call, at: soonest(@stops, call) }) }
 }
 
 fn calls_in_order(visits: [Visit]) -> List<Call> {
+  claim every call in result { visits.has(call.visit) and is_by_chosen_boat(call) }
+
   var calls = List<Call>()
   for visit in visits {
     calls.push(Call { visit, transfer: :drop_off, boat: visit.drop_boat })
