@@ -4,7 +4,7 @@ import ./crew { Roster, Team, min_team_size }
 import ./farm { Turbine, is_within, rescue_metres }
 import ./jobs { Visit, wind_limit }
 import ./plan { DayPlan }
-import ./route { Route, routes_of }
+import ./route { Route, are_routes_of, routes_of }
 import ./safety
 import ./sailing { Sailing, Stop, Transfer }
 import ./weather { Forecast }
@@ -38,10 +38,11 @@ pub data Review {
 }
 
 pub fn review(plan: DayPlan, forecast: Forecast) -> Review {
+  claim result.sailing == Sailing(plan.visits) and are_routes_of(result.routes, result.sailing)
   claim if result.clashes.is_empty() {
     every visit in plan.visits {
       safety.is_well_crewed(visit, plan.roster)
-        and safety.is_safe_aloft(visit, result.sailing, result.routes, forecast)
+        and safety.is_safe_aloft(visit, result.sailing, forecast)
     }
   }
 
@@ -113,7 +114,8 @@ fn clashes_aloft(
   routes: [Route],
   forecast: Forecast,
 ) -> List<Clash> {
-  claim if result.is_empty() { safety.is_safe_aloft(visit, sailing, routes, forecast) }
+  proved require are_routes_of(routes, sailing)
+  claim if result.is_empty() { safety.is_safe_aloft(visit, sailing, forecast) }
 
   span = time_aloft(sailing, visit)
     else return [Clash { visit, span: visit.hours.span(), cause: :team_in_two_places }]
@@ -130,6 +132,10 @@ fn clashes_aloft(
 
 // In an emergency the nearest boat goes, whichever one the team came on.
 pub fn is_in_reach(routes: [Route], turbine: Turbine, minute: Int) -> Bool {
+  claim every sailing: Sailing {
+    if are_routes_of(routes, sailing) { result == safety.has_boat_near(sailing, turbine, minute) }
+  }
+
   routes.any(route => is_within(route.position(minute), turbine.point(), rescue_metres))
 }
 

@@ -14,8 +14,9 @@ pub const transfer_minutes = 15
 pub const rescue_minutes = 15
 pub const rescue_metres = rescue_minutes * metres_per_minute
 
-// In metres from the harbour.
-pub data Point { east: Int, south: Int }
+// In metres from the harbour. The range is far wider than the farm, and rules out overflow.
+pub type Offset = Int where -1_000_000 <= it <= 1_000_000
+pub data Point { east: Offset, south: Offset }
 
 pub const harbour = Point { east: 0, south: 0 }
 
@@ -62,8 +63,16 @@ pub fn is_within(a: Point, b: Point, metres: Int) -> Bool {
 pub fn passage_minutes(from: Point, to: Point) -> Size {
   claim result % 5 == 0 and are_near(from, to, result * 400)
   claim result == 0 or not are_near(from, to, (result - 5) * 400)
+  claim never panics
+  claim terminates
 
   var minutes = 0
-  while not is_within(from, to, minutes * metres_per_minute) { minutes += step }
+  while not is_within(from, to, minutes * metres_per_minute) {
+    invariant 0 <= minutes <= 10_000 and minutes % 5 == 0
+    decreases 10_000 - minutes
+
+    minutes += step
+  }
+
   minutes
 }

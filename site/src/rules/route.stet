@@ -1,8 +1,11 @@
 // Where a boat is through the day. It makes one trip, and after each transfer it stands by at that
 // turbine until it has to leave for the next.
 import ./calendar { Span }
+import ./course
 import ./farm { Boat, Point, Turbine, harbour, passage_minutes }
-import ./sailing { Sailing }
+import ./sailing { Sailing, Stop }
+
+part proofs/route
 
 // A waypoint with no turbine is the harbour.
 pub data Waypoint { minute: Int, turbine: Turbine? }
@@ -12,9 +15,34 @@ pub fn Waypoint.point(self) -> Point { @turbine?.point() else harbour }
 // A boat that has no calls has no waypoints.
 pub data Route { key boat: Boat, waypoints: List<Waypoint> }
 
+// The route sails and comes home when the stops say, and is where they put it at every minute.
+pub spec fn follows(route: Route, stops: [Stop]) -> Bool {
+  has_trip = match route.trip() {
+    some(trip) => not stops.is_empty()
+      and trip.from == course.leaves_at(stops, 0)
+      and trip.to == course.home_at(stops)
+    none => stops.is_empty()
+  }
+
+  has_trip and every minute: Int { agrees_at(route, stops, minute) }
+}
+
+pub spec fn agrees_at(route: Route, stops: [Stop], minute: Int) -> Bool {
+  if route.position(minute) returns point {
+    (point.east, point.south) == course.position(stops, minute)
+  }
+}
+
 pub fn Route.new(sailing: Sailing, boat: Boat) -> Route {
+  spec stops = course.stops_of(sailing, boat)
+  claim result.boat == boat and follows(result, stops)
+
   var waypoints = List<Waypoint>(), here: Turbine? = none
-  for stop in sailing.stops_of_boat(boat) {
+  for leg, stop in sailing.stops_of_boat(boat) {
+    invariant waypoints.size == 3 * leg
+      and (here?.point() else harbour) == course.start_of(stops, leg)
+    invariant every done in 0..leg { has_leg(waypoints, stops, done) }
+
     next = stop.call.turbine()
     passage = passage_minutes(here?.point() else harbour, next.point())
     waypoints.push(Waypoint { minute: stop.at - passage, turbine: here })
@@ -30,10 +58,24 @@ pub fn Route.new(sailing: Sailing, boat: Boat) -> Route {
     })
   }
 
-  Route { boat, waypoints }
+  route = Route { boat, waypoints }
+  proof stops_are_paced(sailing, boat)
+  proof threaded_route_follows(route, stops)
+  route
 }
 
-pub fn routes_of(sailing: Sailing) -> List<Route> { Boat.all.map(boat => Route(sailing, boat)) }
+pub spec fn are_routes_of(routes: [Route], sailing: Sailing) -> Bool {
+  opaque
+  routes.size == Boat.all.size and every boat: Boat {
+    routes[Int(boat)].boat == boat and follows(routes[Int(boat)], course.stops_of(sailing, boat))
+  }
+}
+
+pub fn routes_of(sailing: Sailing) -> List<Route> {
+  claim are_routes_of(result, sailing)
+
+  Boat.all.map(boat => Route(sailing, boat))
+}
 
 // From leaving the harbour until coming back to it.
 pub fn Route.trip(self) -> Span? {

@@ -2,10 +2,10 @@
 // the limits written out, so that it doesn't share the mistakes of the code that finds clashes.
 // Nothing here is ever run.
 import ./calendar { Day }
+import ./course
 import ./crew { Roster, Technician }
-import ./farm { is_within }
+import ./farm { Boat, Turbine }
 import ./jobs { Visit, wind_limit }
-import ./route { Route }
 import ./sailing { Sailing, Stop, last_stop }
 import ./weather { Forecast }
 
@@ -28,19 +28,25 @@ pub spec fn is_in_calm_water(stop: Stop, day: Day, forecast: Forecast) -> Bool {
 }
 
 // The team gets to the job, and until it's off again, a boat is near and the wind is low enough.
-pub spec fn is_safe_aloft(
-  visit: Visit,
-  sailing: Sailing,
-  routes: [Route],
-  forecast: Forecast,
-) -> Bool {
+pub spec fn is_safe_aloft(visit: Visit, sailing: Sailing, forecast: Forecast) -> Bool {
   drop_off = sailing.stop_for(visit, :drop_off) else return false
   until = sailing.stop_for(visit, :pickup)?.end() else visit.hours.to
   every minute in drop_off.at..until {
-    forecast.wind(visit.day, minute) <= wind_limit(visit.job.skill) and any route in routes {
-      is_within(route.position(minute), visit.job.turbine.point(), 6000)
-    }
+    forecast.wind(visit.day, minute) <= wind_limit(visit.job.skill)
+      and has_boat_near(sailing, visit.job.turbine, minute)
   }
+}
+
+pub spec fn has_boat_near(sailing: Sailing, turbine: Turbine, minute: Int) -> Bool {
+  opaque
+  any boat: Boat {
+    is_near(course.position(course.stops_of(sailing, boat), minute), turbine)
+  }
+}
+
+pub spec fn is_near(position: (Int, Int), turbine: Turbine) -> Bool {
+  (east, south) = (position.0 - turbine.east, position.1 - turbine.south)
+  east * east + south * south <= 6000 * 6000
 }
 
 // If a team's last transfer is a pickup, it was fetched from every job that it was taken to.
