@@ -59,7 +59,7 @@ pub fn Route.new(sailing: Sailing, boat: Boat) -> Route {
   }
 
   route = Route { boat, waypoints }
-  proof stops_are_paced(sailing, boat)
+  proof course.stops_are_paced(sailing, boat)
   proof threaded_route_follows(route, stops)
   route
 }

@@ -18,26 +18,8 @@ spec fn threads(waypoints: [Waypoint], stops: [Stop]) -> Bool {
     and every leg in 0..stops.size { has_leg(waypoints, stops, leg) }
 }
 
-spec fn is_paced(stops: [Stop]) -> Bool {
-  every later in 0..stops.size {
-    every earlier in 0..later {
-      stops[earlier].at
-          + 15
-          + passage_minutes(
-            stops[earlier].call.turbine().point(),
-            stops[later].call.turbine().point(),
-          )
-        <= stops[later].at
-    }
-  }
-}
-
-proof fn stops_are_paced(sailing: Sailing, boat: Boat) {
-  claim is_paced(course.stops_of(sailing, boat))
-}
-
 proof fn earlier_legs_are_over(waypoints: [Waypoint], stops: [Stop], leg: Size) {
-  require threads(waypoints, stops) and is_paced(stops) and 0 < leg <= stops.size
+  require threads(waypoints, stops) and course.is_paced(stops) and 0 < leg <= stops.size
   claim every i in 0..3 * leg { waypoints[i].minute <= stops[leg - 1].at + 15 }
 
   prove has_leg(waypoints, stops, leg - 1)
@@ -46,7 +28,7 @@ proof fn earlier_legs_are_over(waypoints: [Waypoint], stops: [Stop], leg: Size) 
 }
 
 proof fn is_on_course(route: Route, stops: [Stop], minute: Int) {
-  require threads(route.waypoints, stops) and is_paced(stops)
+  require threads(route.waypoints, stops) and course.is_paced(stops)
   claim agrees_at(route, stops, minute)
 
   leg = stops.find_where(stop => minute < stop.at + 15) else stops.size
@@ -59,7 +41,7 @@ proof fn is_on_course(route: Route, stops: [Stop], minute: Int) {
 }
 
 proof fn threaded_route_follows(route: Route, stops: [Stop]) {
-  require threads(route.waypoints, stops) and is_paced(stops)
+  require threads(route.waypoints, stops) and course.is_paced(stops)
   claim follows(route, stops)
 
   if not stops.is_empty() { prove has_leg(route.waypoints, stops, 0) }
