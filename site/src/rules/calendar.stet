@@ -36,6 +36,7 @@ pub fn Span.label(self) -> Text { "{time_text(@from)}–{time_text(@to)}" }
 // Returns each unbroken run of minutes in which `holds` is true.
 pub fn Span.runs_where(self, holds: pure fn(Int) -> Bool) -> List<Span> {
   claim result.is_empty() == every minute in @from..@to { not holds(minute) }
+  claim every run in result { @from <= run.from < @to and holds(run.from) }
 
   var runs = List<Span>()
   for minute in @from..@to {

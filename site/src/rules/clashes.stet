@@ -1,14 +1,15 @@
 // Finds everything that's wrong with a day.
 import ./calendar { Day, Span }
+import ./course
 import ./crew { Roster, Team, min_team_size }
-import ./farm { Turbine, is_within, rescue_metres }
+import ./farm { Boat, Turbine, is_within, rescue_metres }
 import ./jobs { Visit, wind_limit }
 import ./plan { DayPlan }
-import ./route { Route, are_routes_of, routes_of }
+import ./route { Route, are_routes_of, follows, routes_of }
 import ./safety
 import ./sailing { Sailing, Stop, Transfer }
 import ./weather { Forecast }
-import ./whereabouts { stranding }
+import ./whereabouts { place_by_stops, stranding }
 
 // A team may be kept this many minutes on a turbine after its job has ended.
 pub const longest_wait = 45
@@ -39,19 +40,10 @@ pub data Review {
 
 pub fn review(plan: DayPlan, forecast: Forecast) -> Review {
   claim result.sailing == Sailing(plan.visits) and are_routes_of(result.routes, result.sailing)
-  claim if result.clashes.is_empty() {
-    every visit in plan.visits {
-      safety.is_well_crewed(visit, plan.roster)
-        and safety.is_safe_aloft(visit, result.sailing, forecast)
-    }
-  }
 
-  claim if result.clashes.is_empty() {
-    every stop in result.sailing.stops {
-      safety.is_on_time(stop) and safety.is_in_calm_water(stop, plan.day, forecast)
-    }
-  }
-
+  // Nothing unsafe is missed, and nothing safe is refused.
+  claim result.clashes.is_empty() == safety.is_clear_of_clashes(plan, result.sailing, forecast)
+  claim result.is_sound() == safety.is_safe_day(plan, result.sailing, forecast)
   claim if result.is_sound() {
     every visit in plan.visits { result.sailing.stop_for(visit, :pickup) is not none }
   }
@@ -63,12 +55,48 @@ pub fn review(plan: DayPlan, forecast: Forecast) -> Review {
     + sailing.stops.flat_map(stop => transfer_clashes(stop, plan.day, forecast))
     + routes.filter_map(route => trip_clash(route, sailing))
   stranded = strandings(sailing)
+  prove are_routes_of(routes, sailing)
+  prove every visit in plan.visits { clashes_aloft(visit, sailing, routes, forecast) returns _ }
+  prove every visit in plan.visits {
+    clashes_aloft(visit, sailing, routes, forecast).is_empty()
+      == safety.is_safe_aloft(visit, sailing, forecast)
+  }
+
+  prove every boat: Boat {
+    (trip_clash(routes[Int(boat)], sailing) is none) == safety.is_short_trip(sailing, boat)
+  }
+
+  prove if clashes.is_empty() {
+    every visit in plan.visits { safety.is_well_crewed(visit, plan.roster) }
+  }
+
+  prove if clashes.is_empty() {
+    every visit in plan.visits { safety.is_safe_aloft(visit, sailing, forecast) }
+  }
+
+  prove if clashes.is_empty() {
+    every stop in sailing.stops {
+      safety.is_on_time(stop) and safety.is_in_calm_water(stop, plan.day, forecast)
+    }
+  }
+
+  prove if clashes.is_empty() {
+    every boat: Boat { safety.is_short_trip(sailing, boat) }
+  }
+
+  prove clashes.is_empty() == safety.is_clear_of_clashes(plan, sailing, forecast)
+  proof safety.punctual_boats_are_home_by_nightfall(sailing)
   Review { sailing, routes, clashes: clashes.sorted_by(clash => clash.span.from), stranded }
 }
 
 pub fn Review.is_sound(self) -> Bool { @clashes.is_empty() and @stranded.is_empty() }
 
 fn strandings(sailing: Sailing) -> List<Stop> {
+  claim if course.are_all_home(sailing, safety.nightfall) {
+    result.is_empty()
+      == every team: Team { place_by_stops(sailing, team, safety.nightfall) == :ashore }
+  }
+
   claim if result.is_empty() {
     every visit: Visit {
       sailing.stop_for(visit, :drop_off) is none or sailing.stop_for(visit, :pickup) is not none
@@ -114,13 +142,18 @@ fn clashes_aloft(
   routes: [Route],
   forecast: Forecast,
 ) -> List<Clash> {
-  proved require are_routes_of(routes, sailing)
-  claim if result.is_empty() { safety.is_safe_aloft(visit, sailing, forecast) }
+  claim if are_routes_of(routes, sailing) {
+    result.is_empty() == safety.is_safe_aloft(visit, sailing, forecast)
+  }
 
   span = time_aloft(sailing, visit)
     else return [Clash { visit, span: visit.hours.span(), cause: :team_in_two_places }]
 
   gaps = span.runs_where(minute => not is_in_reach(routes, visit.job.turbine, minute))
+  prove if are_routes_of(routes, sailing) {
+    gaps.is_empty() or not safety.has_boat_near(sailing, visit.job.turbine, gaps[0].from)
+  }
+
   var found = gaps.map(gap => Clash { visit, span: gap, cause: :out_of_reach })
   wind = forecast.peak_wind(visit.day, span)
   if wind > wind_limit(visit.job.skill) {
@@ -146,9 +179,8 @@ table minutes_of_grace(transfer: Transfer) -> Int {
 }
 
 fn transfer_clashes(stop: Stop, day: Day, forecast: Forecast) -> List<Clash> {
-  claim if result.is_empty() {
-    safety.is_on_time(stop) and safety.is_in_calm_water(stop, day, forecast)
-  }
+  claim result.is_empty()
+    == (safety.is_on_time(stop) and safety.is_in_calm_water(stop, day, forecast))
 
   var found = List<Clash>()
   visit = stop.call.visit
@@ -166,6 +198,10 @@ fn transfer_clashes(stop: Stop, day: Day, forecast: Forecast) -> List<Clash> {
 }
 
 fn trip_clash(route: Route, sailing: Sailing) -> Clash? {
+  claim if follows(route, course.stops_of(sailing, route.boat)) {
+    (result is none) == safety.is_short_trip(sailing, route.boat)
+  }
+
   trip = try route.trip()
   if trip.minutes() <= longest_trip { return none }
   last = try sailing.stops.last_where(stop => stop.call.boat == route.boat)

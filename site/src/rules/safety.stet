@@ -3,13 +3,39 @@
 // Nothing here is ever run.
 import ./calendar { Day }
 import ./course
-import ./crew { Roster, Technician }
+import ./crew { Roster, Team, Technician }
 import ./farm { Boat, Turbine }
 import ./jobs { Visit, wind_limit }
+import ./plan { DayPlan }
 import ./sailing { Sailing, Stop, last_stop }
 import ./weather { Forecast }
+import ./whereabouts { is_on_its_turbine_while_it_works, place_by_stops, true_place }
+
+// Work ends by 19:00. The longest wait, a transfer and the longest run home bring that to 21:05.
+pub const nightfall = 21 * 60 + 5
+
+pub spec fn is_safe_day(plan: DayPlan, sailing: Sailing, forecast: Forecast) -> Bool {
+  is_clear_of_clashes(plan, sailing, forecast)
+    and every team: Team { place_by_stops(sailing, team, nightfall) == :ashore }
+}
+
+pub spec fn is_clear_of_clashes(plan: DayPlan, sailing: Sailing, forecast: Forecast) -> Bool {
+  (every visit in plan.visits { is_well_crewed(visit, plan.roster) })
+    and (every visit in plan.visits { is_safe_aloft(visit, sailing, forecast) })
+    and (every stop in sailing.stops {
+      is_on_time(stop) and is_in_calm_water(stop, plan.day, forecast)
+    })
+    and (every boat: Boat { is_short_trip(sailing, boat) })
+}
+
+pub spec fn is_short_trip(sailing: Sailing, boat: Boat) -> Bool {
+  opaque
+  stops = course.stops_of(sailing, boat)
+  stops.is_empty() or course.home_at(stops) - course.leaves_at(stops, 0) <= 12 * 60
+}
 
 pub spec fn is_well_crewed(visit: Visit, roster: Roster) -> Bool {
+  opaque
   roster.members(visit.team).size >= 2 and any person: Technician {
     roster.team_of(person) == visit.team and person.skills.has(visit.job.skill)
   }
@@ -24,17 +50,19 @@ pub spec fn is_on_time(stop: Stop) -> Bool {
 }
 
 pub spec fn is_in_calm_water(stop: Stop, day: Day, forecast: Forecast) -> Bool {
+  opaque
   every minute in stop.at..=stop.end() { forecast.waves(day, minute) <= stop.call.boat.wave_limit }
 }
 
 // The team gets to the job, and until it's off again, a boat is near and the wind is low enough.
 pub spec fn is_safe_aloft(visit: Visit, sailing: Sailing, forecast: Forecast) -> Bool {
+  opaque
   drop_off = sailing.stop_for(visit, :drop_off) else return false
   until = sailing.stop_for(visit, :pickup)?.end() else visit.hours.to
-  every minute in drop_off.at..until {
-    forecast.wind(visit.day, minute) <= wind_limit(visit.job.skill)
-      and has_boat_near(sailing, visit.job.turbine, minute)
-  }
+  limit = wind_limit(visit.job.skill)
+  forecast.wind(visit.day, drop_off.at) <= limit
+    and (every minute in drop_off.at..=until { forecast.wind(visit.day, minute) <= limit })
+    and (every minute in drop_off.at..until { has_boat_near(sailing, visit.job.turbine, minute) })
 }
 
 pub spec fn has_boat_near(sailing: Sailing, turbine: Turbine, minute: Int) -> Bool {
@@ -47,6 +75,57 @@ pub spec fn has_boat_near(sailing: Sailing, turbine: Turbine, minute: Int) -> Bo
 pub spec fn is_near(position: (Int, Int), turbine: Turbine) -> Bool {
   (east, south) = (position.0 - turbine.east, position.1 - turbine.south)
   east * east + south * south <= 6000 * 6000
+}
+
+// On a safe day, the roll call has each job's technicians on its turbine for all its hours.
+pub proof fn is_at_work_on_a_safe_day(
+  plan: DayPlan,
+  sailing: Sailing,
+  forecast: Forecast,
+  visit: Visit,
+  person: Technician,
+  minute: Int,
+) {
+  require is_safe_day(plan, sailing, forecast) and plan.visits.has(visit)
+  require plan.roster.team_of(person) == visit.team and visit.hours.from <= minute < visit.hours.to
+  claim true_place(sailing, plan.roster, person, minute) == :on_turbine(visit.job.turbine)
+
+  if sailing.stop_for(visit, :drop_off) is some(drop_off) {
+    is_on_its_turbine_while_it_works(sailing, drop_off, minute)
+  }
+}
+
+pub proof fn ends_ashore_on_a_safe_day(
+  plan: DayPlan,
+  sailing: Sailing,
+  forecast: Forecast,
+  person: Technician,
+  minute: Int,
+) {
+  require is_safe_day(plan, sailing, forecast) and minute >= nightfall
+  claim true_place(sailing, plan.roster, person, minute) == :ashore
+
+  punctual_boats_are_home_by_nightfall(sailing)
+  if plan.roster.team_of(person) is some(team) {
+    whereabouts.last_stop_decides(sailing, team, nightfall)
+    whereabouts.last_stop_decides(sailing, team, minute)
+  }
+}
+
+pub proof fn punctual_boats_are_home_by_nightfall(sailing: Sailing) {
+  claim if every stop in sailing.stops { is_on_time(stop) } {
+    course.are_all_home(sailing, nightfall)
+  }
+
+  if every stop in sailing.stops { is_on_time(stop) } {
+    prove every stop in sailing.stops {
+      course.home_at(course.stops_of(sailing, stop.call.boat)) <= nightfall
+    } by {
+      spec stops = course.stops_of(sailing, stop.call.boat)
+      prove stops.has(stop) and sailing.stops.has(stops[stops.size - 1])
+      course.run_home_is_short(stops[stops.size - 1].call.turbine())
+    }
+  }
 }
 
 // If a team's last transfer is a pickup, it was fetched from every job that it was taken to.

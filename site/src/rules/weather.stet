@@ -42,12 +42,14 @@ fn peak(span: Span, level: fn(Int) -> Int) -> Int {
 
 pub fn Forecast.peak_waves(self, day: Day, span: Span) -> Int {
   claim every minute in span.from..=span.to { @waves(day, minute) <= result }
+  claim any minute in span.from..=max(span.from, span.to) { @waves(day, minute) == result }
 
   peak(span, minute => @waves(day, minute))
 }
 
 pub fn Forecast.peak_wind(self, day: Day, span: Span) -> Int {
   claim every minute in span.from..=span.to { @wind(day, minute) <= result }
+  claim any minute in span.from..=max(span.from, span.to) { @wind(day, minute) == result }
 
   peak(span, minute => @wind(day, minute))
 }

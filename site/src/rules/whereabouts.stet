@@ -145,6 +145,16 @@ pub fn stranding(sailing: Sailing, team: Team) -> Stop? {
   if last.call.transfer == :drop_off { last } else { none }
 }
 
+pub proof fn last_stop_decides(sailing: Sailing, team: Team, minute: Int) {
+  require course.are_all_home(sailing, minute)
+  claim (place_by_stops(sailing, team, minute) == :ashore)
+    == (last_stop(sailing.stops, team)?.call.transfer != :drop_off)
+
+  boats_are_out_for_their_stops(sailing)
+  prove every stop in sailing.stops { stop.at + 15 <= minute }
+  prove latest_stop(sailing.stops, team, minute) == last_stop(sailing.stops, team)
+}
+
 pub data Stay { place: Place, span: Span }
 
 // Divides `hours` by where the team is.

@@ -66,13 +66,3 @@ proof fn nothing_changes_before_the_next(sailing: Sailing, team: Team, from: Int
 
   transfers_are_in_order(sailing, team)
 }
-
-proof fn last_stop_decides(sailing: Sailing, team: Team, minute: Int) {
-  require course.are_all_home(sailing, minute)
-  claim (place_by_stops(sailing, team, minute) == :ashore)
-    == (last_stop(sailing.stops, team)?.call.transfer != :drop_off)
-
-  boats_are_out_for_their_stops(sailing)
-  prove every stop in sailing.stops { stop.at + 15 <= minute }
-  prove latest_stop(sailing.stops, team, minute) == last_stop(sailing.stops, team)
-}
