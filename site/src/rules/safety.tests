@@ -1,11 +1,30 @@
-// The proofs say that a sound day is safe. This model checks the other direction too, so that no
-// safe day is refused. It plays the day through, and shares no logic with the real code.
+// A second opinion on which days are safe. It plays the day through with its own limits, and shares
+// no logic with the real code or with its claims.
+import random
 import ./clashes { review }
-import ./crew { Team }
-import ./farm { Boat, Point }
+import ./crew { Skill }
+import ./farm { Point }
 import ./helpers { Sketch, gale_after, monday }
+import ./inventing { invent_forecast, invent_roster, invent_visit, staffed_plan }
+import ./weather { Weather }
+import ./week { Week }
+
+type Ending =
+  | safe
+  | team_elsewhere
+  | late_drop_off
+  | late_pickup
+  | stranded
+  | waves
+  | wind
+  | skill
+  | hands
+  | reach
+  | trip
 
 type Log {
+  plan: DayPlan,
+  forecast: Forecast,
   fixes: Map<Boat, List<(Int, Point)>> = Map(),
   aboard: Map<Team, Boat> = Map(),
   aloft: Set<Team> = Set(),
@@ -29,21 +48,56 @@ fn Log.send(edit self, boat: Boat, to: Point, due: Int) -> Int {
   begins
 }
 
-fn Log.drop_off(edit self, visit: Visit, forecast: Forecast) -> Bool {
-  boat = visit.drop_boat
-  if @aloft.has(visit.team) or (@aboard.get(visit.team) else boat) != boat { return false }
-  @aloft.add(visit.team)
-  begins = @send(boat, visit.job.turbine.point(), visit.hours.from - 15)
-  begins + 15 == visit.hours.from and forecast.waves(:monday, begins + 15) <= boat.wave_limit
+// The highest level from one minute of the day to another, counting both.
+fn Log.worst(self, from: Int, to: Int, level: fn(Weather) -> Int) -> Int {
+  var worst = 0
+  for minute in from..=to {
+    hour = Int(@plan.day) * 24 + minute / 60
+    (was, next) = (level(@forecast.readings[hour]), level(@forecast.readings[hour + 1]))
+    worst = max(worst, was + ((next - was) * (minute % 60)).floor_div(60))
+  }
+
+  worst
 }
 
-fn Log.pick_up(edit self, visit: Visit, forecast: Forecast) -> Bool {
-  boat = visit.pickup_boat else return false
+fn Log.is_too_rough(self, boat: Boat, begins: Int) -> Bool {
+  @worst(begins, begins + 15, it => Int(it.waves)) > if boat == :fulmar { 175 } else { 150 }
+}
+
+table strongest_wind(skill: Skill) -> Int {
+  :mechanical   => 150
+  :gearbox      => 150
+  :hydraulics   => 120
+  :high_voltage => 180
+  :rope_access  => 100
+}
+
+fn Log.drop_off(edit self, visit: Visit) {
+  boat = visit.drop_boat
+  if @aloft.has(visit.team) or (@aboard.get(visit.team) else boat) != boat {
+    fail Ending.team_elsewhere
+  }
+
+  @aloft.add(visit.team)
+  begins = @send(boat, visit.job.turbine.point(), visit.hours.from - 15)
+  if begins + 15 != visit.hours.from { fail Ending.late_drop_off }
+  if @is_too_rough(boat, begins) { fail Ending.waves }
+
+  people = Technician.all.filter(person => @plan.roster.teams[Int(person)] == visit.team)
+  if not people.any(person => person.skills.has(visit.job.skill)) { fail Ending.skill }
+  if people.size < 2 { fail Ending.hands }
+}
+
+fn Log.pick_up(edit self, visit: Visit) {
+  boat = visit.pickup_boat else fail Ending.stranded
   begins = @send(boat, visit.job.turbine.point(), visit.hours.to)
+  (from, to) = (visit.hours.from - 15, begins + 15)
   @aloft.swap_remove(visit.team)
   @aboard[visit.team] = boat
-  @watches.push((visit.job.turbine.point(), visit.hours.from - 15, begins + 15))
-  begins - visit.hours.to <= 45 and forecast.waves(:monday, begins + 15) <= boat.wave_limit
+  @watches.push((visit.job.turbine.point(), from, to))
+  if begins - visit.hours.to > 45 { fail Ending.late_pickup }
+  if @is_too_rough(boat, begins) { fail Ending.waves }
+  if @worst(from, to, it => Int(it.wind)) > strongest_wind(visit.job.skill) { fail Ending.wind }
 }
 
 fn Log.has_boat_near(self, point: Point, minute: Int) -> Bool {
@@ -60,31 +114,35 @@ fn Log.has_boat_near(self, point: Point, minute: Int) -> Bool {
   false
 }
 
-// It's only for weather that never eases, and for work that any usual team can do in it.
-fn goes_well(visits: [Visit], forecast: Forecast) -> Bool {
-  var log = Log {}
-  for minute in 0..1440 by 15 {
+// Fails with the first thing that goes wrong.
+fn Log.play(edit self) {
+  visits = copy @plan.visits
+  for minute in 0..1440 by 5 {
     for visit in visits {
-      if visit.hours.to == minute and not log.pick_up(visit, forecast) { return false }
+      if visit.hours.to == minute { @pick_up(visit) }
     }
 
     for visit in visits {
-      if visit.hours.from - 15 == minute and not log.drop_off(visit, forecast) { return false }
+      if visit.hours.from - 15 == minute { @drop_off(visit) }
     }
   }
 
-  for boat in log.fixes.keys() {
-    home = log.send(boat, quay, 0)
-    if home - log.fixes[boat][0].0 > 720 { return false }
+  for boat in @fixes.keys() {
+    home = @send(boat, quay, 0)
+    if home - @fixes[boat][0].0 > 720 { fail Ending.trip }
   }
 
-  for (point, from, to) in log.watches {
+  for (point, from, to) in @watches {
     for minute in from..to {
-      if not log.has_boat_near(point, minute) { return false }
+      if not @has_boat_near(point, minute) { fail Ending.reach }
     }
   }
+}
 
-  true
+fn ending_of(plan: DayPlan, forecast: Forecast) -> Ending {
+  var log = Log { plan, forecast }
+  log.play() catch ending { return ending }
+  :safe
 }
 
 // Visits that spoil the day are left out again, so that busy sound days are reached as well.
@@ -94,7 +152,42 @@ test "a day is sound exactly when it goes well" (sketches: List<Sketch>, calm_ho
   for sketch in sketches {
     day = monday(kept + [sketch.visit()])
     is_sound = review(day, forecast).is_sound()
-    expect is_sound == goes_well(day.visits, forecast)
+    expect is_sound == (ending_of(day, forecast) == :safe)
     if is_sound { kept.push(sketch.visit()) }
   }
+}
+
+type Trial { plan: DayPlan, ending: Ending, was_issued: Bool, sits_out_a_squall: Bool }
+
+// Builds up a day in the same way, but on any weekday, with any teams, work and weather.
+fn trials(seed: Int) -> List<Trial> {
+  var rng = random.new(seed), kept = List<Visit>(), found = List<Trial>()
+  day = Day.all[rng.below(7)]
+  (roster, forecast) = (invent_roster(edit rng), invent_forecast(edit rng))
+  for _ in 0..30 {
+    visit = invent_visit(edit rng, day, kept)
+    var week = Week(staffed_plan(kept + [visit], day, roster), forecast)
+    log = Log { plan: DayPlan { day, visits: kept + [visit], roster }, forecast }
+    ending = ending_of(log.plan, forecast)
+    sits_out_a_squall = log.worst(visit.hours.from, visit.hours.to, it => Int(it.waves)) > 175
+    found.push(Trial { plan: log.plan, ending, was_issued: week.issue(day), sits_out_a_squall })
+    if ending == :safe { kept.push(visit) }
+  }
+
+  found
+}
+
+test "any day is issued exactly when it goes well" (seed: Int) {
+  for trial in trials(seed) { expect trial.was_issued == (trial.ending == :safe) }
+}
+
+test "the invented days meet every limit, and many are busy or sit out a squall" {
+  all = List.filled_by(100, trials).flat_map(it => it)
+  safe = all.filter(trial => trial.ending == :safe)
+  expect all.all(trial => trial.was_issued == (trial.ending == :safe))
+  expect Ending.all.filter(ending => all.count(trial => trial.ending == ending) < 3) == []
+  expect Day.all.all(day => safe.any(trial => trial.plan.day == day))
+  expect Skill.all.all(skill => safe.any(trial => trial.plan.visits[0].job.skill == skill))
+  expect safe.count(trial => trial.plan.visits.size >= 4) >= 50
+  expect safe.count(trial => trial.sits_out_a_squall) >= 10
 }
