@@ -1,6 +1,7 @@
 // What goes on one boat's sailing sheet.
 import fields
 import ./calendar { Span, duration_text }
+import ./course
 import ./crew { Team }
 import ./farm { Boat, harbour_name }
 import ./plan { DayPlan }
@@ -32,8 +33,26 @@ pub data Sheet {
   passengers: List<Passenger>,
 }
 
+// Between sailing and berthing there's a line for each stop, with its time and its turbine.
+spec fn lists_each_stop(sheet: Sheet, stops: [Stop]) -> Bool {
+  lines = sheet.movements
+  not stops.is_empty()
+    and lines.size == stops.size + 2
+    and lines[0].minute == sheet.trip.from == course.leaves_at(stops, 0)
+    and lines[stops.size + 1].minute == sheet.trip.to == course.home_at(stops)
+    and every i, stop in stops {
+      lines[i + 1].minute == stop.at and lines[i + 1].place == stop.call.visit.job.turbine.label
+    }
+}
+
 // A boat that stays in the harbour has no sheet.
 pub fn sheets_for(plan: DayPlan, forecast: Forecast) -> List<Sheet> {
+  spec sailing = Sailing(plan.visits)
+  claim every sheet in result { lists_each_stop(sheet, course.stops_of(sailing, sheet.boat)) }
+  claim every boat: Boat {
+    course.stops_of(sailing, boat).is_empty() or any sheet in result { sheet.boat == boat }
+  }
+
   writer = Writer { plan, forecast, sailing: Sailing(plan.visits) }
   Boat.all.filter_map(boat => writer.sheet(boat))
 }
@@ -41,6 +60,11 @@ pub fn sheets_for(plan: DayPlan, forecast: Forecast) -> List<Sheet> {
 type Writer { plan: DayPlan, forecast: Forecast, sailing: Sailing }
 
 fn Writer.sheet(self, boat: Boat) -> Sheet? {
+  claim match result {
+    some(sheet) => sheet.boat == boat and lists_each_stop(sheet, course.stops_of(@sailing, boat))
+    none => course.stops_of(@sailing, boat).is_empty()
+  }
+
   trip = try Route(@sailing, boat).trip()
   stops = @sailing.stops_of_boat(boat)
   var movements = stops.map(stop => @transfer(stop))
