@@ -1,4 +1,4 @@
-.paper {
+.paper, .contents {
   display: grid;
   grid-template-columns: minmax(0, 1fr);
   gap: 22px;
@@ -48,4 +48,12 @@ footer span {
 
 @media print {
   .paper + .paper { break-before: page; }
+
+  /* A table's head is repeated, so no page of a long sheet is without its boat, day and stamp. */
+  .paper { display: table; width: 100%; table-layout: fixed; }
+  .letterhead { display: table-header-group; break-inside: avoid; }
+  .paper header { margin-bottom: 12px; }
+  .contents { gap: 12px; }
+  .standing-orders, footer { break-inside: avoid; }
+  footer { break-before: avoid; }
 }

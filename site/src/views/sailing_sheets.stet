@@ -1,4 +1,4 @@
-// The open day's sailing sheets, one to a boat and one to a printed page.
+// The open day's sailing sheets, one to a boat. Each starts a printed page.
 import icons { Icon }
 import ../rules/calendar { duration_text, time_text }
 import ../rules/clashes { longest_trip }
@@ -34,29 +34,35 @@ view Paper(sheet: Sheet) {
   boat = sheet.boat
 
   <article class="paper {boat.name}">
-    <header>
-      <div>
-        <h2>"{farm_name} Marine Coordination · Sailing sheet"</h2>
-        <h3>{boat.label}</h3>
-        <p>{desk.day.full_date()}</p>
-      </div>
-      <Stamp/>
-    </header>
-    <dl>
-      <div><dt>"Master"</dt><dd>{boat.master}</dd></div>
-      <div><dt>"Call sign"</dt><dd>{boat.call_sign}</dd></div>
-      <div><dt>"Sails"</dt><dd>{time_text(sheet.trip.from)}</dd></div>
-      <div><dt>"Home"</dt><dd>{time_text(sheet.trip.to)}</dd></div>
-      <div><dt>"Forecast"</dt><dd>{desk.forecast.label()}</dd></div>
-    </dl>
-    <section class="movements"><h2>"1. Movements"</h2><Movements rows={sheet.movements}/></section>
-    <section class="manifest">
-      <h2>"2. Technicians carried"</h2><Manifest rows={sheet.passengers}/>
-    </section>
-    <StandingOrders boat={boat}/>
-    <footer>
-      <span>"Marine coordinator"</span><span>"Master"</span><span>"Date and time"</span>
-    </footer>
+    <div class="letterhead">
+      <header>
+        <div>
+          <h2>"{farm_name} Marine Coordination · Sailing sheet"</h2>
+          <h3>{boat.label}</h3>
+          <p>{desk.day.full_date()}</p>
+        </div>
+        <Stamp/>
+      </header>
+    </div>
+    <div class="contents">
+      <dl>
+        <div><dt>"Master"</dt><dd>{boat.master}</dd></div>
+        <div><dt>"Call sign"</dt><dd>{boat.call_sign}</dd></div>
+        <div><dt>"Sails"</dt><dd>{time_text(sheet.trip.from)}</dd></div>
+        <div><dt>"Home"</dt><dd>{time_text(sheet.trip.to)}</dd></div>
+        <div><dt>"Forecast"</dt><dd>{desk.forecast.label()}</dd></div>
+      </dl>
+      <section class="movements">
+        <h2>"1. Movements"</h2><Movements rows={sheet.movements}/>
+      </section>
+      <section class="manifest">
+        <h2>"2. Technicians carried"</h2><Manifest rows={sheet.passengers}/>
+      </section>
+      <StandingOrders boat={boat}/>
+      <footer>
+        <span>"Marine coordinator"</span><span>"Master"</span><span>"Date and time"</span>
+      </footer>
+    </div>
   </article>
 }
 
@@ -69,7 +75,7 @@ view Stamp() {
 }
 
 view StandingOrders(boat: Boat) {
-  <section>
+  <section class="standing-orders">
     <h2>"3. Standing orders"</h2>
     <p class="orders">
       "Make no transfer in waves above {waves_text(boat.wave_limit)}. "

@@ -62,3 +62,17 @@ test "a late pickup is on the sheet at its real time, with the real forecast dur
     == ["Moira Flett", "MKW4", "06:45", "14:55", "Sunday 06:00 bulletin"]
   expect tab.has_text(css(".paper.fulmar .orders"), "waves above 1.75 m")
 }
+
+test "a long job title pushes no column off the paper" {
+  tab = open_tab("/")
+  tab.press_in(css("#bar-5"), "left")
+  title = each("Gearbox borescope inspection, oil sample and filter change", "W".repeat(60))
+  tab.store(:local, "week", tab.stored(:local, "week")?.replace("Gearbox inspection", title))
+  tab.click("Sailing sheets")
+
+  // That's the width of A4, less its margins.
+  tab.resize(672, 1000)
+  tab.set_printing(true)
+  expect tab.has_text(css(".paper.kittiwake .movements"), title)
+  expect tab.bounding_boxes(css(".paper td")).all(box => box.x + box.width <= 672.0)
+}

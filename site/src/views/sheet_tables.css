@@ -12,4 +12,8 @@
 .ruled :global(tr > :first-child) { text-align: start; }
 .ruled :global(tr > :last-child) { padding-right: 0; }
 
-.muted { margin-left: 6px; }
+.muted { margin-left: 6px; overflow-wrap: anywhere; }
+
+@media print {
+  .ruled :global(th), .ruled :global(td) { padding-block: 2px; }
+}
