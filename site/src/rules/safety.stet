@@ -1,4 +1,4 @@
-// What a technician can count on in a day that has no clashes. It's worded from their side, with
+// What a technician can count on in a day that can be issued. It's worded from their side, with
 // the limits written out, so that it doesn't share the mistakes of the code that finds clashes.
 // Nothing here is ever run.
 import ./calendar { Day }
@@ -36,7 +36,8 @@ pub spec fn is_short_trip(sailing: Sailing, boat: Boat) -> Bool {
 
 pub spec fn is_well_crewed(visit: Visit, roster: Roster) -> Bool {
   opaque
-  roster.members(visit.team).size >= 2 and any person: Technician {
+  hands = Technician.all.count(person => roster.team_of(person) == visit.team)
+  hands >= 2 and any person: Technician {
     roster.team_of(person) == visit.team and person.skills.has(visit.job.skill)
   }
 }

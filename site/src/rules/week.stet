@@ -143,6 +143,10 @@ pub fn Week.change_forecast(edit self, forecast: Forecast) {
     @is_issued(day) == ((old self).is_issued(day) and @can_issue(day))
   }
 
+  claim every day: Day {
+    @approvals[Int(day)]?.revision == old @approvals[Int(day)]?.revision
+  }
+
   @approvals = @approvals.map(approval => rechecked(approval, forecast))
   @forecast = forecast
 }
