@@ -55,6 +55,8 @@ pub fn review(plan: DayPlan, forecast: Forecast) -> Review {
     + sailing.stops.flat_map(stop => transfer_clashes(stop, plan.day, forecast))
     + routes.filter_map(route => trip_clash(route, sailing))
   stranded = strandings(sailing)
+
+  // Each of those four searches answers for one part of a safe day.
   prove are_routes_of(routes, sailing)
   prove every visit in plan.visits { clashes_aloft(visit, sailing, routes, forecast) returns _ }
   prove every visit in plan.visits {

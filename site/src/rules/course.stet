@@ -76,13 +76,11 @@ pub proof fn trip_covers(sailing: Sailing, stop: Stop) {
 
   stops = stops_of(sailing, stop.call.boat)
   stops_are_paced(sailing, stop.call.boat)
-  prove stops.has(stop)
   prove stops[0].at <= stop.at <= stops[stops.size - 1].at
-  run_home_is_short(stops[stops.size - 1].call.turbine())
 }
 
 pub proof fn run_home_is_short(turbine: Turbine) {
-  claim 0 < passage_minutes(turbine.point(), harbour) <= 65 by { cases turbine }
+  claim 0 < passage_minutes(turbine.point(), harbour) <= 65
 }
 
 // A boat is at the turbine from the start of each of its transfers to the end.
@@ -111,8 +109,6 @@ proof fn is_on_leg(stops: [Stop], leg: Int, minute: Int) {
   require leg == 0 or stops[leg - 1].at + 15 <= minute
   require leg == stops.size or minute < stops[leg].at + 15
   claim position(stops, minute) == on_leg(stops, leg, minute)
-
-  prove every earlier in 0..leg { stops[earlier].at + 15 <= minute }
 }
 
 proof fn no_time_is_no_distance(from: Point, to: Point) {

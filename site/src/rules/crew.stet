@@ -56,6 +56,8 @@ pub fn Roster.assign(edit self, person: Technician, team: Team?) {
 }
 
 pub fn Roster.members(self, team: Team?) -> List<Technician> {
+  claim result.size == Technician.all.count(person => @team_of(person) == team)
+
   Technician.all.filter(person => @team_of(person) == team)
 }
 

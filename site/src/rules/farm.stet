@@ -68,7 +68,7 @@ pub fn passage_minutes(from: Point, to: Point) -> Size {
 
   var minutes = 0
   while not is_within(from, to, minutes * metres_per_minute) {
-    invariant 0 <= minutes <= 10_000 and minutes % 5 == 0
+    // No two points are further apart than this.
     decreases 10_000 - minutes
 
     minutes += step

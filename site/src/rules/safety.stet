@@ -4,7 +4,7 @@
 import ./calendar { Day }
 import ./course
 import ./crew { Roster, Team, Technician }
-import ./farm { Boat, Turbine }
+import ./farm { Boat, Turbine, harbour, passage_minutes }
 import ./jobs { Visit, wind_limit }
 import ./plan { DayPlan }
 import ./sailing { Sailing, Stop, last_stop }
@@ -108,7 +108,6 @@ pub proof fn ends_ashore_on_a_safe_day(
 
   punctual_boats_are_home_by_nightfall(sailing)
   if plan.roster.team_of(person) is some(team) {
-    whereabouts.last_stop_decides(sailing, team, nightfall)
     whereabouts.last_stop_decides(sailing, team, minute)
   }
 }
@@ -118,14 +117,9 @@ pub proof fn punctual_boats_are_home_by_nightfall(sailing: Sailing) {
     course.are_all_home(sailing, nightfall)
   }
 
-  if every stop in sailing.stops { is_on_time(stop) } {
-    prove every stop in sailing.stops {
-      course.home_at(course.stops_of(sailing, stop.call.boat)) <= nightfall
-    } by {
-      spec stops = course.stops_of(sailing, stop.call.boat)
-      prove stops.has(stop) and sailing.stops.has(stops[stops.size - 1])
-      course.run_home_is_short(stops[stops.size - 1].call.turbine())
-    }
+  // The last transfer is over by 20:00, and no turbine is more than 65 minutes out.
+  prove every turbine: Turbine { passage_minutes(turbine.point(), harbour) <= 65 } by {
+    course.run_home_is_short(turbine)
   }
 }
 

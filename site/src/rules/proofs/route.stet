@@ -22,8 +22,6 @@ proof fn earlier_legs_are_over(waypoints: [Waypoint], stops: [Stop], leg: Size) 
   require threads(waypoints, stops) and course.is_paced(stops) and 0 < leg <= stops.size
   claim every i in 0..3 * leg { waypoints[i].minute <= stops[leg - 1].at + 15 }
 
-  prove has_leg(waypoints, stops, leg - 1)
-
   if leg > 1 { earlier_legs_are_over(waypoints, stops, leg - 1) }
 }
 
@@ -44,7 +42,6 @@ proof fn threaded_route_follows(route: Route, stops: [Stop]) {
   require threads(route.waypoints, stops) and course.is_paced(stops)
   claim follows(route, stops)
 
-  if not stops.is_empty() { prove has_leg(route.waypoints, stops, 0) }
   prove every minute: Int { agrees_at(route, stops, minute) } by {
     is_on_course(route, stops, minute)
   }

@@ -46,8 +46,9 @@ proof fn next_begins_where_latest_ended(sailing: Sailing, team: Team, minute: In
   }
 
   transfers_are_in_order(sailing, team)
-  if stops.find_where(stop => stop.call.visit.team == team and minute < stop.at + 15)
-      is some(index) {
+  upcoming = stops.find_where(stop => stop.call.visit.team == team and minute < stop.at + 15)
+  if upcoming is some(index) {
+    // The latest by the clock is also the last in the list, which Sailing's claim is about.
     prove latest_stop(stops, team, minute) == last_stop(stops[..index], team)
   }
 }
@@ -55,8 +56,6 @@ proof fn next_begins_where_latest_ended(sailing: Sailing, team: Team, minute: In
 proof fn is_latest_as_it_ends(sailing: Sailing, stop: Stop) {
   require sailing.stops.has(stop)
   claim latest_stop(sailing.stops, stop.call.visit.team, stop.at + 15) == stop
-
-  transfers_are_in_order(sailing, stop.call.visit.team)
 }
 
 proof fn nothing_changes_before_the_next(sailing: Sailing, team: Team, from: Int, to: Int) {
