@@ -3,7 +3,7 @@
 A web page for laying out a week of offshore turbine jobs around the two boats that drop off and collect each team, and for seeing where anyone could be stranded. It has no server, and saves in the browser. The farm, its crews, its limits and its week in April are all invented. It's written in Stet, whose pages are experimental, and it has been tried only in Chromium.
 
     stet run --watch    # serves the page, and needs Node 22.15 or later
-    stet test           # some tests need Chromium
+    stet test --scripts # some tests need Chromium
     stet prove
 
 ## Using it
@@ -29,27 +29,50 @@ Where the brief is silent, these were decided:
 - Either boat counts as help for a team aloft. A team can change boats only by way of a turbine.
 - The wave limits apply to transfers, and not to passages.
 - Changing an issued day lapses its approval, until the change is undone. An approval that a forecast has withdrawn never comes back, so the day has to be issued again, as a new revision. A day with no work can be issued too.
-- A day that isn't issued still has sheets, which are stamped "Not for sailing". A sheet always shows the current forecast.
-- Undo covers the plan, and not the forecast or the issuing of a day.
+- A day that isn't issued still has sheets, which are stamped "Not for sailing". A sheet always shows the current forecast. If it runs over a page, each page has its boat, day and stamp.
+- Undo covers the plan, and not the forecast or the issuing of a day. Starting over forgets every approval, and revisions count from 1 again.
 - Lost generation supposes that every visit goes ahead, even one that clashes. A turbine is stopped while it's worked on, and a fault lasts until its job has had all its hours. Two teams on a job both count.
 
 ## What's proved
 
-These hold for every plan and forecast. They're about the functions in site/src/rules, for calls that return. It isn't proved that those never panic.
+These hold for every plan and forecast. They're about the functions in site/src/rules, for calls that return. It isn't proved that those never panic, or that the page passes them the right values and draws their answers.
 
-- **Whereabouts.** A roll call puts each technician in their own place and in no other. However tangled the plan, each team begins a transfer where its last one left it, no team or boat is in two transfers at once, a boat is given its passage time between stops, and nobody is fetched before their job ends. Working out the place at a given minute from those stops is only tested, and so are the passage times.
-- **Issuing.** A day is issued exactly when its review finds no clash and no stranded team, and a refusal changes nothing. A day whose status is issued could be issued now, whatever has been edited, forecast or loaded since.
-- **What the review can't miss.** If it finds nothing, each team reaches each of its jobs on time and is fetched within 45 minutes of the end. It has two people and the skill. No transfer is in waves over that boat's limit. At each minute aloft, the wind is within the work's limit and a boat is within 6 km. Working out a boat's position, distances, and the weather between readings is only tested. So are the 12-hour limit, the last run home to the shore, and that a safe day is never refused.
-- **Forecasts.** A new one leaves the plan identical. Afterward, a day is issued exactly if it was before and could still be.
-- **Small things.** Moving a bar's hours keeps their length, two halves add up to the whole, and moving one technician moves nobody else. The page calls `start_over` only after a yes, which rests on Stet's experimental model of a page.
+- **Stops.** Each stop is for a visit that was placed, and is made by the boat that was chosen for it. However tangled the plan, each team begins a transfer where its last one left it, no team or boat is in two transfers at once, a boat has time to steam between stops, and nobody is fetched before their job ends. It's only tested that a boat makes every call that it can, in order and as soon as it can.
+- **Routes.** At every minute, a boat's route has it where its stops put it: in the harbour, standing by, steaming straight to the next, or alongside for a transfer. A passage takes its distance at 400 m a minute, rounded up to five minutes.
+- **Whereabouts.** A roll call has each technician in exactly one place, which is where their team's latest transfer left them. They're ashore only if they have no team or it has no stops, before their first boat sails, or once the boat that last fetched them is home. Their place changes only by a step on or off a boat that's alongside.
+- **Issuing.** Given its stops, a day can be issued exactly when all of these hold:
+  - Each team reaches each of its jobs on time and is fetched within 45 minutes of the end. It has two people and the skill.
+  - No transfer is in waves over that boat's limit, and no boat is out for over 12 hours.
+  - At each minute aloft, the wind is within the work's limit and a boat is within 6 km.
+  - Everyone is ashore by 21:05, which is the latest that those limits allow a boat to be home.
+
+  On such a day, the roll call has each job's technicians on its turbine for all its hours. The claims share the tables of wave and wind limits with the code, and also the weather between readings, so those are only tested.
+- **Approvals.** A refusal changes nothing. Issuing a day leaves the plan, the forecast and the other six days' approvals alone. Its revision is 1 the first time, the same if it's issued already, and otherwise one more than the last. A day whose status is issued could be issued now, whatever has been edited, forecast or loaded since. Through any run of edits, forecasts and issuing, a revision number never goes back or comes to stand for another plan, and one that's withdrawn is never valid again. That stops where the week is replaced, as by starting over. Its trip through JSON and the browser's storage is only tested.
+- **Forecasts.** A new one leaves the plan identical. Afterward, a day is issued exactly if it was before and could still be. The days in the warning beforehand are just the issued ones that it would break.
+- **Splitting.** A visit of an hour or more that's split to another day becomes two halves, to within five minutes, with its job, team, boats and start. Any other split changes nothing. Every job keeps its placed hours, and no other visit, job or team changes.
+- **Other edits.** No two visits share an id, and adding, revising or removing one leaves the others alone. Moving a bar's hours keeps their length, and moving one technician moves nobody else.
+- **Sheets.** A boat has a sheet exactly if it has a stop. The sheet has its times of sailing and berthing, and between them each stop's time and turbine, in order. Its other columns and its manifest are only tested.
+- **Starting over.** The page calls `start_over` only after a yes, which rests on Stet's experimental model of a page.
+
+## What's checked as it runs
+
+A saved week is checked as it's loaded. If it can't be read, has hours outside the working day, or has two visits with one id, the page says so and shows the example. An approval that its forecast doesn't allow is withdrawn.
 
 ## What's only tested
 
-Everything else, including lost generation, the suggested placings, the sheets, and all that's drawn. Generated days are compared with a separate plain model, for timing, waves, reach and trip length. They also check that people only step on or off a boat that's alongside, and end ashore unless they're stranded. Page tests work each screen and read back its figures and drawings. They include interrupted drags, two tabs, damaged storage and a phone's width. The printed layout has been looked at on screen, but has no test.
+Everything else, including lost generation, the suggested placings, which clash is named and how it's worded, and all that's drawn.
+
+- **Issuing** is compared with a separate plain model that has its own limits and works out its own stops. The generated days fall on any weekday, at any five minutes, with shuffled teams, every kind of work, and squalls that pass. A tally makes sure that they meet every reason for refusal.
+- **Approvals** are compared with a plain ledger, through generated edits, forecasts and reloads.
+- **Sheets** for generated days are read as a master would, ticking off the manifest against each head count.
+- **Printing.** test/printed_sheets.mjs prints the built page to PDF, on A4 and Letter, and reads back each page. It checks the page breaks, the stamps, that no row is lost, that the screen's controls are left off, and that dark mode changes no ink. It reads text, so it wouldn't see two things overlap.
+- **The page.** Tests work each screen and read back its figures and drawings. They include interrupted drags, two tabs, damaged storage and a phone's width.
 
 ## The code
 
-site/src/rules has the rules, with no vars or views. Start with sailing.stet, clashes.stet and week.stet. site/src/state has what the page remembers, and site/src/views draws it.
+site/src/rules has the rules, with no vars or views. Start with sailing.stet, clashes.stet and week.stet. safety.stet and course.stet say what those are proved against, and are never run. site/src/state has what the page remembers, and site/src/views draws it.
+
+Loading a week runs the review, so a change to the review's code or types counts as a change to saved data. `stet check` then takes minutes, until `stet accept` has recorded it.
 
 It uses Stet's look, data_table, sortable, undo, icons, dialog, toasts, tabs, menus, tooltips and shortcuts. These parts might have fitted, and were left:
 
