@@ -4,7 +4,7 @@ import random
 import ./clashes { review }
 import ./crew { Skill }
 import ./farm { Point }
-import ./helpers { Sketch, gale_after, monday }
+import ./helpers { Sketch, gale_after, monday, steady }
 import ./inventing { invent_forecast, invent_roster, invent_visit, staffed_plan }
 import ./weather { Weather }
 import ./week { Week }
@@ -190,4 +190,12 @@ test "the invented days meet every limit, and many are busy or sit out a squall"
   expect Skill.all.all(skill => safe.any(trial => trial.plan.visits[0].job.skill == skill))
   expect safe.count(trial => trial.plan.visits.size >= 4) >= 50
   expect safe.count(trial => trial.sits_out_a_squall) >= 10
+}
+
+// Invented days too seldom sit exactly on each of these.
+test "each kind of work may be done at its wind limit, and not above it" {
+  (skill, excess) = (each(Skill.all), each(0, 1))
+  trained = Technician.all.first_where(person => person.skills.has(skill)) else panic("nobody is")
+  day = monday([helpers.visit(trained.usual_team, :a1, "08:00", "12:00", skill: skill)])
+  expect review(day, steady(wind: u16(strongest_wind(skill) + excess))).is_sound() == (excess == 0)
 }
