@@ -57,3 +57,14 @@ test "a tab that missed a withdrawal can't undo it by editing, or by issuing the
   tab.click(css("#day-thursday"))
   expect tab.is_visible("Revision 1 was withdrawn by the Sunday 15:00 bulletin.")
 }
+
+test "a day that has been edited since its sheets went out is still warned of" {
+  tab = open_tab("/")
+  tab.click(css("#day-monday"))
+  tab.press_in(css("#bar-3"), "right")
+  tab.click(css("#forecast"))
+  expect tab.texts(css("dialog .danger")) == ["This would withdraw Monday."]
+  tab.click("Use the Sunday 18:00 bulletin")
+  expect tab.is_visible("Revision 1 was withdrawn by the Sunday 18:00 bulletin.")
+  expect tab.is_visible("Approval is withdrawn from Monday.")
+}
