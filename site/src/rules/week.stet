@@ -137,10 +137,23 @@ pub fn Week.change_plan(edit self, take plan: Plan) {
   @plan = plan
 }
 
+fn Week.is_withdrawn(self, day: Day) -> Bool { @status(day) is :withdrawn(_, _) }
+
+// The masters hold a day as it was issued, whatever has been done to it on the screen since.
+spec fn breaks_sheets(week: Week, day: Day, forecast: Forecast) -> Bool {
+  week.approvals[Int(day)] is some(approval)
+    and approval.withdrawn_by is none
+    and not review(approval.plan, forecast).is_sound()
+}
+
 pub fn Week.change_forecast(edit self, forecast: Forecast) {
   claim identical(@plan, old @plan) and @forecast == forecast
   claim every day: Day {
     @is_issued(day) == ((old self).is_issued(day) and @can_issue(day))
+  }
+
+  claim every day: Day {
+    @is_withdrawn(day) == ((old self).is_withdrawn(day) or breaks_sheets(old self, day, forecast))
   }
 
   claim every day: Day {
@@ -152,9 +165,7 @@ pub fn Week.change_forecast(edit self, forecast: Forecast) {
 }
 
 pub fn Week.days_withdrawn_by(self, forecast: Forecast) -> List<Day> {
-  claim every day: Day {
-    result.has(day) == (@is_issued(day) and not review(@plan.day(day), forecast).is_sound())
-  }
+  claim every day: Day { result.has(day) == breaks_sheets(self, day, forecast) }
 
   var after = copy self
   after.change_forecast(forecast)
