@@ -169,7 +169,7 @@ pub fn Week.days_withdrawn_by(self, forecast: Forecast) -> List<Day> {
 
   var after = copy self
   after.change_forecast(forecast)
-  Day.all.filter(day => @is_issued(day) and not after.is_issued(day))
+  Day.all.filter(day => after.is_withdrawn(day) and not @is_withdrawn(day))
 }
 
 pub data SavedWeek { plan: Plan, forecast: Forecast, approvals: Approvals }
