@@ -15,6 +15,19 @@ test "starting over asks first, and then brings the example back" {
   expect tab.is_disabled("Undo")
 }
 
+test "starting over doesn't make a withdrawn sheet valid again" {
+  tab = open_tab("/")
+  tab.click(css("#forecast"))
+  for button in ["Use the Sunday 18:00 bulletin", "Help", "Start over", "Replace my week"] {
+    tab.click(button)
+  }
+
+  expect tab.texts(css("#forecast, #day-monday .status"))
+    == ["Sunday 06:00 bulletin", "Issue again"]
+  tab.click("Issue Monday")
+  expect tab.is_visible("Issued as revision 2.")
+}
+
 test "a saved week that can't be read is owned up to" {
   tab = open_tab("/")
   notice = "The saved week couldn't be read, so this is the example."
