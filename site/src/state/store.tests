@@ -1,0 +1,57 @@
+import random
+import test_tabs { BrowserTab, css, open_tab }
+
+with test_tabs
+
+type Step = issue | nudge | undo | use_squall | use_calm | reload | start_over
+
+// Takes the step on Monday, if the page offers it.
+fn take_step(tab: BrowserTab, step: Step) {
+  match step {
+    :issue => if tab.is_visible("Issue Monday") and tab.is_enabled("Issue Monday") {
+      tab.click("Issue Monday")
+    }
+    :nudge => tab.press_in(css("#bar-3"), "right")
+    :undo => tab.press("ctrl+z")
+    :use_squall => use_bulletin(tab, "18:00")
+    :use_calm => use_bulletin(tab, "06:00")
+    :reload => tab.reload()
+    :start_over => for button in ["Help", "Start over", "Replace my week"] { tab.click(button) }
+  }
+
+  tab.click(css("#day-monday"))
+}
+
+fn use_bulletin(tab: BrowserTab, time: Str) {
+  tab.click(css("#forecast"))
+  button = "Use the Sunday {time} bulletin"
+  tab.click(if tab.is_visible(button) { button } else { "Close" })
+}
+
+// Week's methods are proved to keep this. It's tested here in case the page goes around them.
+test "a revision stands for one plan, and never comes back once it's withdrawn or replaced" {
+  set_time_limit(300s)
+  var rng = random.new(each(0..4))
+  tab = open_tab("/")
+  tab.click(css("#day-monday"))
+  var revision = 1, issued = tab.name_of(css("#bar-3")), is_withdrawn = false
+  for _ in 0..25 {
+    step = Step.all[rng.below(Step.all.size)]
+    take_step(tab, step)
+    shown = tab.name_of(css("#bar-3"))
+    if step == :issue and tab.is_visible("Issued as revision {revision + 1}.") {
+      (revision, issued, is_withdrawn) = (revision + 1, shown, false)
+    }
+
+    if step == :use_squall { is_withdrawn = true }
+    standing = if is_withdrawn {
+      "Revision {revision} was withdrawn by the Sunday 18:00 bulletin."
+    } else if shown == issued {
+      "Issued as revision {revision}."
+    } else {
+      "Changed since revision {revision}, so it's no longer approved."
+    }
+
+    expect tab.texts(css(".approval")) == [standing]
+  }
+}
