@@ -30,7 +30,7 @@ Where the brief is silent, these were decided:
 - The wave limits apply to transfers, and not to passages.
 - Changing an issued day lapses its approval, until the change is undone. An approval that a forecast has withdrawn never comes back, so the day has to be issued again, as a new revision. A day with no work can be issued too.
 - A day that isn't issued still has sheets, which are stamped "Not for sailing". A sheet always shows the current forecast. If it runs over a page, each page has its boat, day and stamp.
-- Undo covers the plan, and not the forecast or the issuing of a day. Starting over forgets every approval, and revisions count from 1 again.
+- Undo covers the plan, and not the forecast or the issuing of a day. Starting over is a change of plan and forecast like any other, so revision numbers carry on, but it can't be undone.
 - Lost generation supposes that every visit goes ahead, even one that clashes. A turbine is stopped while it's worked on, and a fault lasts until its job has had all its hours. Two teams on a job both count.
 
 ## What's proved
@@ -47,7 +47,7 @@ These hold for every plan and forecast. They're about the functions in site/src/
   - Everyone is ashore by 21:05, which is the latest that those limits allow a boat to be home.
 
   On such a day, the roll call has each job's technicians on its turbine for all its hours. The claims share the tables of wave and wind limits with the code, and also the weather between readings, so those are only tested.
-- **Approvals.** A refusal changes nothing. Issuing a day leaves the plan, the forecast and the other six days' approvals alone. Its revision is 1 the first time, the same if it's issued already, and otherwise one more than the last. A day whose status is issued could be issued now, whatever has been edited, forecast or loaded since. Through any run of edits, forecasts and issuing, a revision number never goes back or comes to stand for another plan, and one that's withdrawn is never valid again. That stops where the week is replaced, as by starting over. Its trip through JSON and the browser's storage is only tested.
+- **Approvals.** A refusal changes nothing. Issuing a day leaves the plan, the forecast and the other six days' approvals alone. Its revision is 1 the first time, the same if it's issued already, and otherwise one more than the last. A day whose status is issued could be issued now, whatever has been edited, forecast or loaded since. Through any run of edits, forecasts and issuing, a revision number never goes back or comes to stand for another plan, and one that's withdrawn is never valid again. It's only tested that the page changes the week in no other way, and that it survives JSON and the browser's storage.
 - **Forecasts.** A new one leaves the plan identical. Afterward, a day is issued exactly if it was before and could still be. It withdraws a day's latest revision exactly if that's unsafe as it was issued, even when the day has been edited since. The days in the warning beforehand are just those.
 - **Splitting.** A visit of an hour or more that's split to another day becomes two halves, to within five minutes, with its job, team, boats and start. Any other split changes nothing. Every job keeps its placed hours, and no other visit, job or team changes.
 - **Other edits.** No two visits share an id, and adding, revising or removing one leaves the others alone. Moving a bar's hours keeps their length, and moving one technician moves nobody else.

@@ -55,7 +55,13 @@ pub fn change_forecast(forecast: Forecast) -> List<Day> {
   })
 }
 
+// The approvals stay on record, since their sheets may still be aboard.
 pub fn start_over() {
-  @slot.set(example_week())
+  example = example_week()
+  @slot.change(saved => {
+    saved.change_plan(example.plan)
+    saved.change_forecast(example.forecast)
+  })
+
   @history.clear()
 }

@@ -57,7 +57,8 @@ view Limits() {
 action start_over() {
   skip if running
 
-  detail = "The example week replaces your plan, forecast and approvals. Kept plans stay."
+  detail = "The example replaces your plan and forecast. "
+    + "A day that this changes or breaks has to be issued again. Kept plans stay."
   if await dialog.confirm(
     "Start over?",
     detail: detail,
