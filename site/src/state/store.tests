@@ -55,3 +55,34 @@ test "a revision stands for one plan, and never comes back once it's withdrawn o
     expect tab.texts(css(".approval")) == [standing]
   }
 }
+
+// The tab isn't told of what's done in the other, as if it had been frozen meanwhile.
+fn behind_its_back(tab: BrowserTab, work: fn(BrowserTab)) {
+  other = open_tab("/", browser: "elsewhere")
+  work(other)
+  tab.store(:local, "week", other.stored(:local, "week"), is_heard: false)
+}
+
+test "a tab that missed an edit doesn't issue a day that it never showed" {
+  tab = open_tab("/")
+  tab.click(css("#day-thursday"))
+  behind_its_back(tab, other => {
+    other.click(css("#day-thursday"))
+    other.press_in(css("#bar-9"), "delete")
+  })
+
+  tab.click("Issue Thursday")
+  expect tab.texts(css("#day-thursday small, #day-thursday .status"))
+    == ["1 visit", "Ready to issue"]
+}
+
+test "a tab that missed a change of boat doesn't put the old one back" {
+  tab = open_tab("/")
+  behind_its_back(tab, other => {
+    other.click(css("#bar-5"))
+    other.type("Pickup by", "Fulmar")
+  })
+
+  tab.press_in(css("#bar-5"), "right")
+  expect tab.value("Pickup by") == "fulmar"
+}
