@@ -86,3 +86,54 @@ test "a tab that missed a change of boat doesn't put the old one back" {
   tab.press_in(css("#bar-5"), "right")
   expect tab.value("Pickup by") == "fulmar"
 }
+
+type Action =
+  | nudge
+  | remove
+  | move_day
+  | split
+  | place
+  | delete_job
+  | undo
+  | issue
+  | use_bulletin
+  | use_trial
+  | start_over
+
+fn act(tab: BrowserTab, action: Action) {
+  match action {
+    :nudge => tab.press_in(css("#bar-9"), "right")
+    :remove => tab.click("Remove visit")
+    :move_day => tab.type("Day", "Sun 18")
+    :split => for button in ["Split", "Half to Friday"] { tab.click(button) }
+    :place => tab.click("Place A1 Bolt torque check on Thursday")
+    :delete_job => for button in ["Jobs", "Delete A4 Gear oil change"] { tab.click(button) }
+    :undo => tab.click("Undo")
+    :issue => tab.click("Issue Thursday")
+    :use_bulletin => use_bulletin(tab, "15:00")
+    :use_trial => tab.click("Make it the forecast")
+    :start_over => for button in ["Help", "Start over", "Replace my week"] { tab.click(button) }
+  }
+}
+
+test "a tab that's out of date saves nothing, says only that, and catches up" {
+  set_time_limit(120s)
+  tab = open_tab("/")
+  tab.click(css("#day-thursday"))
+  tab.press_in(css("#bar-9"), "right")
+  tab.type("Try the weather early", "1")
+  missed = each(Step.nudge, Step.use_squall)
+  behind_its_back(tab, other => {
+    other.click(css("#day-monday"))
+    take_step(other, missed)
+  })
+
+  saved = tab.stored(:local, "week")
+  act(tab, each(Action.all))
+  expect tab.texts(css("[data-kind]"))
+    == ["Another tab has changed the week, so that wasn't done. Look it over, and try again."]
+  expect tab.stored(:local, "week") == saved
+  expect tab.texts(css("#day-monday .status"))
+    == [if missed == :nudge { "Issue again" } else { "Withdrawn" }]
+  expect tab.attribute(css("#day-thursday"), "aria-pressed") == "true"
+}
