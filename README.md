@@ -31,6 +31,7 @@ Where the brief is silent, these were decided:
 - Changing an issued day lapses its approval, until the change is undone. An approval that a forecast has withdrawn never comes back, so the day has to be issued again, as a new revision. A day with no work can be issued too.
 - A day that isn't issued still has sheets, which are stamped "Not for sailing". A sheet always shows the current forecast. If it runs over a page, each page has its boat, day and stamp.
 - Undo covers the plan, and not the forecast or the issuing of a day. Starting over is a change of plan and forecast like any other, so revision numbers carry on, but it can't be undone.
+- A tab that has missed another's change catches up when it's next used, and says so. What was asked of it isn't done. Any change in another tab empties this one's Undo.
 - Lost generation supposes that every visit goes ahead, even one that clashes. A turbine is stopped while it's worked on, and a fault lasts until its job has had all its hours. Two teams on a job both count.
 
 ## What's proved

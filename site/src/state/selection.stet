@@ -37,17 +37,17 @@ pub fn clear() { @picked = none }
 // Puts what's left of a job on a day, and selects it.
 pub fn place(job: Job, day: Day) {
   desk.open_day(day)
-  store.change_plan(plan => {
-    suggestion = suggest(plan.day(day), desk.forecast, job, plan.unplanned_minutes(job))
-    id = plan.add_visit(suggestion)
-    @picked = Pick { id, plan_then: plan }
+  var id = 0
+  is_placed = store.change_plan(plan => {
+    id = plan.add_visit(suggest(plan.day(day), desk.forecast, job, plan.unplanned_minutes(job)))
   })
+
+  if is_placed { @picked = Pick { id, plan_then: store.week.plan } }
 }
 
 // The page follows a visit that's moved to another day.
 pub fn revise(revised: Visit) {
-  store.change_plan(plan => plan.revise(revised))
-  desk.open_day(revised.day)
+  if store.change_plan(plan => plan.revise(revised)) { desk.open_day(revised.day) }
 }
 
 pub fn remove(id: Int) {

@@ -2,10 +2,12 @@
 // come in and a sheet that has gone out can't be taken back.
 import storage
 import extra/undo { History }
+import widgets/toasts
 import ../rules/calendar { Day }
 import ../rules/example { example_week }
 import ../rules/plan { Plan }
 import ../rules/weather { Forecast }
+import ../rules/week { Week }
 
 var history = History<Plan>.new(max_steps: 200)
 
@@ -17,51 +19,61 @@ pub live is_unreadable = @slot.is_unreadable
 pub live can_undo = @history.can_undo()
 pub live can_redo = @history.can_redo()
 
-pub fn change_plan(make_change: fn(edit Plan)) {
-  before = latest_plan()
+// Each change is decided from what's on the screen. So a tab that has missed another's save, as a
+// frozen one does, only catches up, and returns false.
+fn save(make_change: pure fn(edit Week)) -> ignorable Bool {
+  shown = copy @week
+  @slot.read_again()
+  if @week != shown {
+    toasts.show(
+      "Another tab has changed the week, so that wasn't done. Look it over, and try again.",
+      kind: :error,
+    )
+    return false
+  }
+
+  @slot.change(make_change)
+  true
+}
+
+fn save_plan(plan: Plan) -> ignorable Bool { save(saved => saved.change_plan(plan)) }
+
+// Returns false if the plan wasn't changed.
+pub fn change_plan(make_change: fn(edit Plan)) -> ignorable Bool {
+  before = copy @week.plan
   var plan = copy before
   make_change(edit plan)
-  if plan == before { return }
+  if plan == before or not save_plan(plan) { return false }
   @history.record(before)
-  save(plan)
+  true
 }
 
 pub fn undo() {
-  var plan = latest_plan()
-  if @history.undo(edit plan) { save(plan) }
+  var plan = copy @week.plan
+  if @history.undo(edit plan) { save_plan(plan) }
 }
 
 pub fn redo() {
-  var plan = latest_plan()
-  if @history.redo(edit plan) { save(plan) }
+  var plan = copy @week.plan
+  if @history.redo(edit plan) { save_plan(plan) }
 }
 
-fn latest_plan() -> Plan {
-  @slot.read_again()
-  @week.plan
+pub fn issue(day: Day) {
+  if save(saved => { _ = saved.issue(day) }) and not @week.is_issued(day) {
+    toasts.show("{day.label} has just changed, and can't be issued.", kind: :error)
+  }
 }
 
-fn save(plan: Plan) { @slot.change(saved => saved.change_plan(plan)) }
-
-// Returns false if the day is refused.
-pub fn issue(day: Day) -> Bool { @slot.change(saved => saved.issue(day)) }
-
-// Returns the days that were issued, and no longer are.
-pub fn change_forecast(forecast: Forecast) -> List<Day> {
-  @slot.change(saved => {
-    withdrawn = saved.days_withdrawn_by(forecast)
-    saved.change_forecast(forecast)
-    withdrawn
-  })
+pub fn change_forecast(forecast: Forecast) -> Bool {
+  save(saved => saved.change_forecast(forecast))
 }
 
 // The approvals stay on record, since their sheets may still be aboard.
-pub fn start_over() {
+pub fn start_over() -> Bool {
   example = example_week()
-  @slot.change(saved => {
+  @history.clear()
+  save(saved => {
     saved.change_plan(example.plan)
     saved.change_forecast(example.forecast)
   })
-
-  @history.clear()
 }

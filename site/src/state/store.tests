@@ -131,7 +131,7 @@ test "a tab that's out of date saves nothing, says only that, and catches up" {
   saved = tab.stored(:local, "week")
   act(tab, each(Action.all))
   expect tab.texts(css("[data-kind]"))
-    == ["Another tab has changed the week, so that wasn't done. Look it over, and try again."]
+    == ["Another tab has changed the week, so that wasn't done. Look it over, and try again. ×"]
   expect tab.stored(:local, "week") == saved
   expect tab.texts(css("#day-monday .status"))
     == [if missed == :nudge { "Issue again" } else { "Withdrawn" }]

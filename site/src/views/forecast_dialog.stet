@@ -58,7 +58,8 @@ pub view Withdrawals(forecast: Forecast) {
 }
 
 pub fn adopt(forecast: Forecast) {
-  withdrawn = store.change_forecast(forecast)
+  withdrawn = store.week.days_withdrawn_by(forecast)
+  if not store.change_forecast(forecast) { return }
   if withdrawn.is_empty() {
     toasts.show("The forecast has changed. No issued day was withdrawn.")
   } else {

@@ -47,9 +47,12 @@ test "a tab that missed a withdrawal can't undo it by editing, or by issuing the
 
   if each(true, false) {
     tab.click("Issue Thursday")
-    expect tab.is_visible("Thursday has just changed, and can't be issued.")
+    expect tab.is_visible(
+      "Another tab has changed the week, so that wasn't done. Look it over, and try again."
+    )
   } else {
-    tab.press_in(css("#bar-9"), "right")
+    // The first press only brings the tab up to date.
+    for _ in 0..2 { tab.press_in(css("#bar-9"), "right") }
     tab.click("Undo")
   }
 

@@ -65,7 +65,7 @@ action start_over() {
     accept: "Replace my week",
     is_destructive: true,
   ) {
-    store.start_over()
+    if not store.start_over() { return }
     selection.clear()
     trial.set_hours(0)
     desk.open_day(store.week.next_to_issue())

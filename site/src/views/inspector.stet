@@ -99,7 +99,7 @@ view TimeField(label: Str, minute: Int, least: Int, most: Int, on.pick: Int) {
 view SplitMenu(visit: Visit) {
   fn split(day: Day) {
     moved = visit.hours.halves().1.minutes()
-    store.change_plan(plan => plan.split(visit.id, day))
+    if not store.change_plan(plan => plan.split(visit.id, day)) { return }
     toasts.show("Moved {duration_text(moved)} of {visit.job.label()} to {day.label}.")
   }
 

@@ -28,8 +28,7 @@ pub view JobForm(on.close) {
       fault: @fault,
     }
 
-    store.change_plan(plan => plan.add_job(job))
-    on.close()
+    if store.change_plan(plan => plan.add_job(job)) { on.close() }
   }
 
   // A stray click outside mustn't throw away what has been typed.

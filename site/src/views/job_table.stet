@@ -99,6 +99,6 @@ view DayCell(row: Row, day: Day) {
 }
 
 fn delete(job: Job) {
-  store.change_plan(plan => plan.remove_job(job.id))
+  if not store.change_plan(plan => plan.remove_job(job.id)) { return }
   toasts.show("Deleted {job.label()} and its visits. Undo brings them back.")
 }

@@ -1,5 +1,4 @@
 // Whether the day can be issued, and all that stands in its way.
-import widgets/toasts
 import ../rules/wording { Problem, problems }
 import ../state/desk
 import ../state/selection
@@ -25,19 +24,17 @@ pub view Verdict() {
     </ul>
     <Problems found={@found}/>
     if not desk.week.is_issued(desk.day) {
-      <button class="primary" disabled={not desk.review.is_sound()} on.click={issue()}>
+      <button
+        class="primary"
+        disabled={not desk.review.is_sound()}
+        on.click={store.issue(desk.day)}
+      >
         "Issue {desk.day.label}"
       </button>
     } else if desk.screen != :sheets {
       <button on.click={desk.open_screen(:sheets)}>"See its sailing sheets"</button>
     }
   </section>
-}
-
-fn issue() {
-  if not store.issue(desk.day) {
-    toasts.show("{desk.day.label} has just changed, and can't be issued.", kind: :error)
-  }
 }
 
 view Approval() {
