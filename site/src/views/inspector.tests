@@ -75,3 +75,11 @@ test "Escape closes a visit, and Delete removes one" {
   tab.press_in(css("#bar-5"), "delete")
   expect tab.count(css(".bar")) == 4
 }
+
+test "a team that's given the day off isn't confused with one that's stranded" {
+  tab = open_gearbox()
+  tab.type("Pickup by", "No boat")
+  expect tab.texts(css(".knock-ons .warning")) == ["Alpha is stranded on B3."]
+  tab.type("Team", "Delta")
+  expect tab.texts(css(".knock-ons p"))[0] == "Alpha now stays ashore."
+}
