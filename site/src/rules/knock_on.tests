@@ -20,9 +20,8 @@ test "a team whose day now ends differently is told of as it really ends" (
     if ending.place == earlier.place and (ending.place != :ashore or ending == earlier) { continue }
     told = knock_ons(before, after).first_where(it => it.team == team) else panic("it's left out")
     match ending.place {
-      :on_turbine(turbine) =>
-        expect told.text == "is stranded on {turbine.label}" and told.waits_longer
-      _ if ending.span.from == 0 => expect told.text == "now stays ashore" and not told.waits_longer
+      :on_turbine(turbine) => expect told.text == "is stranded on {turbine.label}" and told.is_worse
+      _ if ending.span.from == 0 => expect told.text == "now stays ashore" and not told.is_worse
       _ => expect told.text.contains("is ashore at {time_text(ending.span.from)}")
     }
   }

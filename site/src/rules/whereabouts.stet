@@ -171,19 +171,26 @@ pub fn stays(sailing: Sailing, team: Team, hours: Span) -> List<Stay> {
   found
 }
 
+pub type Ending = never_sails | ashore_at(minute: Int) | stranded_on(Turbine)
+
 // A team waits on a turbine when its pickup is late. After its last pickup it waits aboard, for as
 // long as other calls keep the boat from going straight home.
-pub data Waiting { on_turbine: Int, aboard: Int = 0, ashore_at: Int? = none }
+pub data Waiting { on_turbine: Int, aboard: Int, ending: Ending }
 
 pub fn waiting(sailing: Sailing, team: Team) -> Waiting {
   stops = sailing.stops_of_team(team)
   on_turbine = stops.filter(stop => stop.call.transfer == :pickup).sum(stop => stop.minutes_late())
-  if stops.last() is some(last)
-      and last.call.transfer == :pickup
-      and Route(sailing, last.call.boat).trip() is some(trip) {
-    straight_home = last.end() + passage_minutes(last.call.turbine().point(), harbour)
-    return Waiting { on_turbine, aboard: trip.to - straight_home, ashore_at: trip.to }
+  last = stops.last() else return Waiting { on_turbine, aboard: 0, ending: :never_sails }
+  turbine = last.call.turbine()
+  if last.call.transfer == :drop_off {
+    return Waiting { on_turbine, aboard: 0, ending: :stranded_on(turbine) }
   }
 
-  Waiting { on_turbine }
+  home = trip_of(sailing, last).to
+  straight_home = last.end() + passage_minutes(turbine.point(), harbour)
+  Waiting { on_turbine, aboard: home - straight_home, ending: :ashore_at(home) }
+}
+
+fn trip_of(sailing: Sailing, stop: Stop) -> Span {
+  Route(sailing, stop.call.boat).trip() else panic("a boat that has a stop makes a trip")
 }

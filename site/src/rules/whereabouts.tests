@@ -25,13 +25,15 @@ test "a team with no pickup stays on its turbine" {
   sailing = sail([Visit { ..visit(:alpha, :a1, "08:00", "12:00"), pickup_boat: none }])
   expect diary(sailing, :alpha).last() == "08:00–21:00 On A1"
   expect stranding(sailing, :alpha)?.call.turbine() == :a1
-  expect waiting(sailing, :alpha).ashore_at is none
+  expect waiting(sailing, :alpha).ending == :stranded_on(:a1)
 }
 
 test "one team waits on its turbine, and the other aboard" {
   sailing = sail([visit(:alpha, :a1, "08:00", "12:00"), visit(:bravo, :b1, "09:00", "12:10")])
-  expect waiting(sailing, :alpha) == Waiting { on_turbine: 0, aboard: 30, ashore_at: at("13:30") }
-  expect waiting(sailing, :bravo) == Waiting { on_turbine: 15, aboard: 0, ashore_at: at("13:30") }
+  expect waiting(sailing, :alpha)
+    == Waiting { on_turbine: 0, aboard: 30, ending: :ashore_at(at("13:30")) }
+  expect waiting(sailing, :bravo)
+    == Waiting { on_turbine: 15, aboard: 0, ending: :ashore_at(at("13:30")) }
 }
 
 test "a roll call finds each technician once" (sketches: List<Sketch>, steps: u8) {

@@ -120,7 +120,7 @@ view KnockOns(before: Sailing) {
     <h2>"Since you picked it"</h2>
     if @effects.is_empty() { <p class="muted">"Nobody's wait has changed."</p> }
     for effect in @effects {
-      <p class.warning={effect.waits_longer}><b>{effect.team.label}</b>" {effect.text}."</p>
+      <p class.warning={effect.is_worse}><b>{effect.team.label}</b>" {effect.text}."</p>
     }
   </div>
 }
