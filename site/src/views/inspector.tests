@@ -83,3 +83,12 @@ test "a team that's given the day off isn't confused with one that's stranded" {
   tab.type("Team", "Delta")
   expect tab.texts(css(".knock-ons p"))[0] == "Alpha now stays ashore."
 }
+
+test "starting the gearbox inspection earlier says who has to sail early and sit aboard" {
+  tab = open_gearbox()
+  tab.type("Starts", "07:00")
+  tab.type("Finishes", "12:30")
+
+  // Kittiwake sails at 05:50 and not 06:45, and Charlie's drop-off is still at 07:30.
+  expect tab.texts(css(".knock-ons .warning")) == ["Charlie waits 55 min longer aboard."]
+}
