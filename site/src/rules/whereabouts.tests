@@ -36,6 +36,27 @@ test "one team waits on its turbine, and the other aboard" {
     == Waiting { on_turbine: 15, aboard: 0, ending: :ashore_at(at("13:30")) }
 }
 
+fn landing_of(place: Place) -> Point {
+  if place is :on_turbine(turbine) { turbine.point() } else { harbour }
+}
+
+test "every minute aboard is a wait, but for the team's own passage and drop-off" (
+  sketches: List<Sketch>,
+  team: Team,
+) {
+  sailing = sail(sketches.map(sketch => sketch.visit()))
+  day = stays(sailing, team, Span { from: 0, to: 2 * 1440 })
+  var idle = 0
+  for i, stay in day {
+    if stay.place is not :aboard(_) { continue }
+    (from, to) = (day[i - 1].place, day[i + 1].place)
+    idle += stay.span.minutes() - passage_minutes(landing_of(from), landing_of(to))
+    if to != :ashore { idle -= 15 }
+  }
+
+  expect waiting(sailing, team).aboard == idle
+}
+
 test "a roll call finds each technician once" (sketches: List<Sketch>, steps: u8) {
   sailing = sail(sketches.map(sketch => sketch.visit()))
   counted =
