@@ -25,7 +25,7 @@ A clash is a boat or a team that's needed in two places, a transfer in rough wat
 
 Where the brief is silent, these were decided:
 
-- A boat makes one trip a day, takes its calls in the order that they're due, and stands by where it last called. A drop-off has to be on time. A pickup may be 45 minutes late, which shows as a wait.
+- A boat makes one trip a day, takes its calls in the order that they're due, and stands by where it last called. A drop-off has to be on time. A pickup may be 45 minutes late, which shows as a wait. So does any time aboard beyond a team's own passages and transfers.
 - Either boat counts as help for a team aloft. A team can change boats only by way of a turbine.
 - The wave limits apply to transfers, and not to passages.
 - Changing an issued day lapses its approval, until the change is undone. An approval that a forecast has withdrawn never comes back, so the day has to be issued again, as a new revision. A day with no work can be issued too.

@@ -173,22 +173,28 @@ pub fn stays(sailing: Sailing, team: Team, hours: Span) -> List<Stay> {
 
 pub type Ending = never_sails | ashore_at(minute: Int) | stranded_on(Turbine)
 
-// A team waits on a turbine when its pickup is late. After its last pickup it waits aboard, for as
-// long as other calls keep the boat from going straight home.
+// A team waits on a turbine when its pickup is late. It waits aboard for as long as the boat isn't
+// taking it straight to its next job, or straight home.
 pub data Waiting { on_turbine: Int, aboard: Int, ending: Ending }
 
 pub fn waiting(sailing: Sailing, team: Team) -> Waiting {
   stops = sailing.stops_of_team(team)
   on_turbine = stops.filter(stop => stop.call.transfer == :pickup).sum(stop => stop.minutes_late())
   last = stops.last() else return Waiting { on_turbine, aboard: 0, ending: :never_sails }
-  turbine = last.call.turbine()
+  var aboard = 0, from = harbour, since = trip_of(sailing, stops[0]).from
+  for stop in stops {
+    to = stop.call.turbine().point()
+    if stop.call.transfer == :drop_off { aboard += stop.at - since - passage_minutes(from, to) }
+    (from, since) = (to, stop.end())
+  }
+
   if last.call.transfer == :drop_off {
-    return Waiting { on_turbine, aboard: 0, ending: :stranded_on(turbine) }
+    return Waiting { on_turbine, aboard, ending: :stranded_on(last.call.turbine()) }
   }
 
   home = trip_of(sailing, last).to
-  straight_home = last.end() + passage_minutes(turbine.point(), harbour)
-  Waiting { on_turbine, aboard: home - straight_home, ending: :ashore_at(home) }
+  aboard += home - since - passage_minutes(from, harbour)
+  Waiting { on_turbine, aboard, ending: :ashore_at(home) }
 }
 
 fn trip_of(sailing: Sailing, stop: Stop) -> Span {

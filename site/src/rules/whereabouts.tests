@@ -32,8 +32,10 @@ test "one team waits on its turbine, and the other aboard" {
   sailing = sail([visit(:alpha, :a1, "08:00", "12:00"), visit(:bravo, :b1, "09:00", "12:10")])
   expect waiting(sailing, :alpha)
     == Waiting { on_turbine: 0, aboard: 30, ending: :ashore_at(at("13:30")) }
+
+  // Bravo sails at 07:00, and takes until 08:45 to reach B1, which is 50 minutes out.
   expect waiting(sailing, :bravo)
-    == Waiting { on_turbine: 15, aboard: 0, ending: :ashore_at(at("13:30")) }
+    == Waiting { on_turbine: 15, aboard: 55, ending: :ashore_at(at("13:30")) }
 }
 
 fn landing_of(place: Place) -> Point {
