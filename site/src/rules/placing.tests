@@ -17,3 +17,9 @@ test "a suggestion waits for a busy team, even in a gale" {
     expect summary(suggest(busy, forecast, blade, 120)) == "Charlie Kittiwake 13:00–15:00"
   }
 }
+
+// Either boat would bring Alpha within reach, but Kittiwake is busy dropping it off at 07:45.
+test "a suggestion doesn't swap one clash for another" {
+  alone = monday([Visit { ..visit(:alpha, :a1, "08:00", "12:00"), pickup_boat: :fulmar }])
+  expect summary(suggest(alone, steady(), blade, 240)) == "Charlie Fulmar 08:00–12:00"
+}
