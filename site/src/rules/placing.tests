@@ -1,4 +1,6 @@
+import random
 import ./helpers { monday, steady, visit }
+import ./inventing { invent_forecast, invent_visit }
 
 const blade = visit(:charlie, :a2, "08:00", "09:00", skill: :rope_access).job
 
@@ -22,4 +24,20 @@ test "a suggestion waits for a busy team, even in a gale" {
 test "a suggestion doesn't swap one clash for another" {
   alone = monday([Visit { ..visit(:alpha, :a1, "08:00", "12:00"), pickup_boat: :fulmar }])
   expect summary(suggest(alone, steady(), blade, 240)) == "Charlie Fulmar 08:00–12:00"
+}
+
+test "a suggestion brings no new clash, if any of the choices brings none" (seed: Int) {
+  var rng = random.new(seed), visits = List<Visit>()
+  for _ in 0..=rng.below(4) { visits.push(invent_visit(edit rng, :monday, visits)) }
+  (forecast, job) = (invent_forecast(edit rng), invent_visit(edit rng, :monday, []).job)
+  already = review(monday(visits), forecast).clashes
+  has_harmless = candidates(monday(visits), job, 120).any(
+    option => review(monday(visits + [option]), forecast).clashes.all(clash => already.has(clash))
+  )
+  if not has_harmless { return }
+
+  chosen = suggest(monday(visits), forecast, job, 120)
+  for clash in review(monday(visits + [chosen]), forecast).clashes {
+    expect already.any(was => was.visit == clash.visit and was.cause.name == clash.cause.name)
+  }
 }
