@@ -1,6 +1,6 @@
 // Suggests a team, a boat and a time for work that hasn't been placed.
 import ./calendar { time_of }
-import ./clashes { review }
+import ./clashes { Clash, review }
 import ./crew { Team }
 import ./farm { Boat }
 import ./jobs { Hours, Job, Visit, earliest_start, latest_finish, shortest_visit }
@@ -15,24 +15,29 @@ const usual_start = time_of(8, 0)
 // Returns the first visit that adds no clash, or else the one that leaves the fewest.
 pub fn suggest(plan: DayPlan, forecast: Forecast, job: Job, minutes_left: Int) -> Visit {
   options = candidates(plan, job, minutes_left.clamp(shortest_visit, longest_suggestion))
-  already = trouble(plan, forecast)
+  already = review(plan, forecast).clashes
   var best = options[0], least = Int.max_value()
   var tried = copy plan
   for option in options {
     tried.visits.push(option)
-    count = trouble(tried, forecast)
+    found = review(tried, forecast).clashes
     tried.visits.pop()
-    if count <= already { return option }
+    if found.all(clash => count_like(clash, found) <= count_like(clash, already)) { return option }
+    count = trouble(found)
     if count < least { (best, least) = (option, count) }
   }
 
   best
 }
 
+// A clash that has only moved in time isn't a new one.
+fn count_like(clash: Clash, among: [Clash]) -> Int {
+  among.count(other => other.visit == clash.visit and other.cause.name == clash.cause.name)
+}
+
 // A visit that can't be made has just one clash, and hides any others that it would have had. So it
 // counts for more, or it would look like the best choice on a stormy day.
-fn trouble(plan: DayPlan, forecast: Forecast) -> Int {
-  found = review(plan, forecast).clashes
+fn trouble(found: [Clash]) -> Int {
   found.sum(clash => if clash.cause == :team_in_two_places { 10 } else { 1 })
 }
 
