@@ -59,3 +59,12 @@ test "the bars are to scale, and the figures follow a trial of the weather" {
   expect tab.texts(css("h1")) == ["Lost generation, if the weather is 6 h early"]
   expect cells(tab, 0)[1] == "1250.9 MWh"
 }
+
+test "kept plans that can't be read are owned up to" {
+  tab = open_tab("/")
+  tab.click("Lost generation")
+  notice = "The kept plans couldn't be read, so they're left out."
+  expect not tab.is_visible(notice)
+  tab.store(:local, "kept-plans", "not a shelf")
+  expect tab.is_visible(notice)
+}
