@@ -57,7 +57,7 @@ These hold for every plan and forecast. They're about the functions in site/src/
 
 ## What's checked as it runs
 
-A saved week is checked as it's loaded. If it can't be read, has hours outside the working day, or has two visits with one id, the page says so and shows the example. An approval that its forecast doesn't allow is withdrawn.
+A saved week is checked as it's loaded. If it can't be read, has hours outside the working day, or has two visits with one id, the page says so and shows the example. An approval that its forecast doesn't allow is withdrawn. If the kept plans can't be read, Lost generation says so.
 
 ## What's only tested
 

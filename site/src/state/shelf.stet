@@ -10,6 +10,7 @@ Shelf is Json
 live slot = storage.slot("kept-plans", Shelf {})
 
 pub live plans = @slot.value.plans
+pub live is_unreadable = @slot.is_unreadable
 pub live has_current = @plans.any(kept => kept.plan == store.week.plan)
 
 pub fn keep() {

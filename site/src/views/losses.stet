@@ -22,6 +22,9 @@ pub view LostGeneration() {
       </h1>
       <TrialSlider/>
     </header>
+    if shelf.is_unreadable {
+      <p class="alert warning">"The kept plans couldn't be read, so they're left out."</p>
+    }
     <PlanTable outcomes={@outcomes}/>
     <div class="title-row">
       <p>
