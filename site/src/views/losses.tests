@@ -68,3 +68,14 @@ test "kept plans that can't be read are owned up to" {
   tab.store(:local, "kept-plans", "not a shelf")
   expect tab.is_visible(notice)
 }
+
+test "switching to a kept plan doesn't lose the one that was being worked on" {
+  tab = open_tab("/")
+  for button in ["Lost generation", "Keep this plan to compare", "Planner"] { tab.click(button) }
+  tab.click(css("#bar-5"))
+  tab.type("Finishes", "13:30")
+  for button in ["Lost generation", "Switch to kept plan 1"] { tab.click(button) }
+  tab.reload()
+  tab.click("Lost generation")
+  expect cells(tab, 2)[..2] == ["Kept plan 2", "909.5 MWh"]
+}
