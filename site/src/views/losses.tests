@@ -79,3 +79,26 @@ test "switching to a kept plan doesn't lose the one that was being worked on" {
   tab.click("Lost generation")
   expect cells(tab, 2)[..2] == ["Kept plan 2", "909.5 MWh"]
 }
+
+test "any switch can be switched back after a reload, and a plan is only ever kept once" {
+  tab = open_tab("/")
+  for button in ["Lost generation", "Keep this plan to compare", "Planner"] { tab.click(button) }
+  match each("move", "remove", "place", "new job") {
+    "move" => tab.press_in(css("#bar-5"), "right")
+    "remove" => tab.press_in(css("#bar-5"), "delete")
+    "place" => tab.click("Place A1 Bolt torque check on Tuesday")
+    else => {
+      for button in ["Jobs", "New job"] { tab.click(button) }
+      tab.type("What needs doing", "Paint")
+      for button in ["Add the job", "Place A1 Paint on Friday"] { tab.click(button) }
+    }
+  }
+
+  worked_on = tab.stored(:local, "week")
+  for number in [1, 2, 1, 2] {
+    tab.reload()
+    for button in ["Lost generation", "Switch to kept plan {number}"] { tab.click(button) }
+    expect (tab.stored(:local, "week") == worked_on) == (number == 2)
+    expect tab.count(css("td"), showing: "Kept plan") == 2
+  }
+}
