@@ -11,7 +11,7 @@ A web page for laying out a week of offshore turbine jobs around the two boats t
 - **Planner.** Turbines are rows, jobs are bars and each boat is a line. Drag a bar or pull its end, or use the arrow keys. Try stretching Tuesday's gearbox inspection to 13:30, and see who waits. Select a bar to change its team, boats or day, or to split it. Point along the day for a roll call. When nothing is wrong, issue the day.
 - **Weather.** The slider tries the weather arriving early, and changes nothing. The bulletin at the top right changes the real forecast.
 - **Jobs** shows how each job is spread over the week, and adds new ones. **Crews** moves technicians between teams.
-- **Lost generation** compares the plan with copies that you've kept. **Sailing sheets** has a sheet to print for each boat.
+- **Lost generation** compares the plan with copies that you've kept, and keeps it too if you switch to one. **Sailing sheets** has a sheet to print for each boat.
 
 The Help button lists the limits and the keys, and can bring back the example week.
 

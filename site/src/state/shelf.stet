@@ -2,6 +2,7 @@
 import json { Json }
 import storage
 import ../rules/comparison { KeptPlan }
+import ../rules/plan { Plan }
 import ./store
 
 data Shelf { plans: List<KeptPlan> = [], last_number: Int = 0 }
@@ -11,19 +12,23 @@ live slot = storage.slot("kept-plans", Shelf {})
 
 pub live plans = @slot.value.plans
 pub live is_unreadable = @slot.is_unreadable
-pub live has_current = @plans.any(kept => kept.plan == store.week.plan)
+pub live has_current = has(store.week.plan)
 
-pub fn keep() {
-  plan = store.week.plan
+fn has(plan: Plan) -> Bool { @plans.any(kept => kept.plan.with_jobs(plan.jobs) == plan) }
+
+pub fn keep(plan: Plan) {
   @slot.change(shelf => {
     shelf.last_number += 1
     shelf.plans.push(KeptPlan { number: shelf.last_number, plan })
   })
 }
 
+// The plan that's left is kept too, since Undo doesn't outlast a reload.
 pub fn switch_to(number: Int) {
   kept = @plans.first_where(it => it.number == number) else return
-  store.change_plan(plan => plan = kept.plan.with_jobs(plan.jobs))
+  left = copy store.week.plan
+  is_switched = store.change_plan(plan => plan = kept.plan.with_jobs(plan.jobs))
+  if is_switched and not has(left) { keep(left) }
 }
 
 pub fn discard(number: Int) {

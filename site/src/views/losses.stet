@@ -30,7 +30,7 @@ pub view LostGeneration() {
       <p>
         "Each figure supposes that every visit goes ahead. Keep this plan, change it, and see the difference."
       </p>
-      <button class="primary" disabled={shelf.has_current} on.click={shelf.keep()}>
+      <button class="primary" disabled={shelf.has_current} on.click={shelf.keep(desk.week.plan)}>
         "Keep this plan to compare"
       </button>
     </div>
