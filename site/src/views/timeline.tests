@@ -1,4 +1,4 @@
-import test_tabs { css, open_tab }
+import test_tabs { becomes_true, css, open_tab, role }
 import ../reading { hours_of, line_of }
 
 with test_tabs
@@ -55,4 +55,19 @@ test "a day's card shows its own sea, and each boat's trip at its wave limit" {
     == true
   trip = ["x1", "x2", "y1"].filter_map(name => tab.attribute(css("#day-tuesday line.fulmar"), name))
   expect trip == ["{7 * 60 + 15}", "{19 * 60 + 5}", "{300 - 175}"]
+}
+
+test "the keyboard can scroll a narrow timeline, and learn just when the sea is too rough" {
+  tab = open_tab("/")
+  tab.resize(500, 900)
+  left = tab.bounding_box(css("#rows")).x
+  tab.press_in("Try the weather early", "tab")
+  tab.press("right")
+  expect becomes_true(5s, () => tab.bounding_box(css("#rows")).x < left)
+  expect tab.is_disabled("Undo")
+  tab.press("tab")
+  expect becomes_true(
+    5s,
+    () => tab.texts(role(:tooltip)) == ["Too rough for Kittiwake 15:33–21:00"],
+  )
 }
