@@ -85,3 +85,14 @@ test "random use never breaks the page" {
     tab.run_random_steps(25)
   }
 }
+
+// A transfer's time is on the sheets, a stay is in the roll call, and Crews has each team's people.
+const told_elsewhere = ".transfer, .stay, .labels .label"
+
+test "the keyboard can reach every tooltip whose words are nowhere else" {
+  tab = open_tab("/")
+  for screen in Screen.all {
+    tab.click(screen.label)
+    expect tab.texts(css("[data-tip]:not(button, [tabindex='0'], {told_elsewhere})")) == []
+  }
+}
