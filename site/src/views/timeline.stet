@@ -14,7 +14,7 @@ import ./visit_bar { VisitBar }
 import ./weather_bands { WaveBand, WindBand }
 
 pub view Timeline() {
-  <div class="scroller">
+  <div class="scroller" role="region" aria-label="Timeline" tabindex="0">
     <div class="timeline">
       <HourAxis/>
       <WaveBand/>

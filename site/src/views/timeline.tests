@@ -57,7 +57,7 @@ test "a day's card shows its own sea, and each boat's trip at its wave limit" {
   expect trip == ["{7 * 60 + 15}", "{19 * 60 + 5}", "{300 - 175}"]
 }
 
-test "the keyboard can scroll a narrow timeline, and learn just when the sea is too rough" {
+test "the keyboard can scroll a narrow timeline" {
   tab = open_tab("/")
   tab.resize(500, 900)
   left = tab.bounding_box(css("#rows")).x
@@ -65,6 +65,11 @@ test "the keyboard can scroll a narrow timeline, and learn just when the sea is 
   tab.press("right")
   expect becomes_true(5s, () => tab.bounding_box(css("#rows")).x < left)
   expect tab.is_disabled("Undo")
+}
+
+test "the keyboard can learn just when the sea is too rough" {
+  tab = open_tab("/")
+  tab.press_in("Try the weather early", "tab")
   tab.press("tab")
   expect becomes_true(
     5s,

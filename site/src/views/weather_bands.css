@@ -43,4 +43,5 @@ polyline {
   white-space: nowrap;
 }
 
+.rough:focus-visible { outline-offset: -2px; }
 .rough.fulmar { padding-bottom: 14px; }

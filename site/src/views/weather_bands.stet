@@ -58,6 +58,7 @@ view RoughHours(boat: Boat) {
     <Strip
       class="rough {boat.name}"
       span={span}
+      tabindex="0"
       data-tip="Too rough for {boat.label} {span.label()}"
     >
       "Too rough for {boat.label}"
