@@ -51,7 +51,7 @@ These hold for every plan and forecast. They're about the functions in site/src/
 - **Approvals.** A refusal changes nothing. Issuing a day leaves the plan, the forecast and the other six days' approvals alone. Its revision is 1 the first time, the same if it's issued already, and otherwise one more than the last. A day whose status is issued could be issued now, whatever has been edited, forecast or loaded since. Through any run of edits, forecasts and issuing, a revision number never goes back or comes to stand for another plan, and one that's withdrawn is never valid again. It's only tested that the page changes the week in no other way, and that it survives JSON and the browser's storage.
 - **Forecasts.** A new one leaves the plan identical. Afterward, a day is issued exactly if it was before and could still be. It withdraws a day's latest revision exactly if that's unsafe as it was issued, even when the day has been edited since. The days in the warning beforehand are just those.
 - **Splitting.** A visit of an hour or more that's split to another day becomes two halves, to within five minutes, with its job, team, boats and start. Any other split changes nothing. Every job keeps its placed hours, and no other visit, job or team changes.
-- **Other edits.** No two visits share an id, and adding, revising or removing one leaves the others alone. Moving a bar's hours keeps their length, and moving one technician moves nobody else.
+- **Other edits.** No two visits share an id, and adding, revising or removing one leaves the others alone. Moving a bar's hours keeps their length, and moving one technician moves nobody else, and changes no other day. A new job gets an id of its own, and deleting one takes just its own visits.
 - **Sheets.** A boat has a sheet exactly if it has a stop. The sheet has its times of sailing and berthing, and between them each stop's time and turbine, in order. Its other columns and its manifest are only tested.
 - **Starting over.** The page calls `start_over` only after a yes, which rests on Stet's experimental model of a page.
 

@@ -85,6 +85,7 @@ pub fn Plan.revise(edit self, revised: Visit) {
 }
 
 pub fn Plan.remove_visit(edit self, id: Int) {
+  claim @jobs == old @jobs and @rosters == old @rosters
   claim every visit: Visit {
     @visits.has(visit) == (old @visits.has(visit) and visit.id != id)
   }
@@ -128,10 +129,21 @@ spec fn is_half_of(whole: Visit, half: Visit, day: Day) -> Bool {
 
 // Gives the job an id of its own.
 pub fn Plan.add_job(edit self, job: Job) {
+  claim @visits == old @visits and @rosters == old @rosters
+  claim @jobs.last() is some(added)
+    and @jobs == old @jobs + [Job { ..job, id: added.id }]
+    and every other in old @jobs { other.id != added.id }
+
   @jobs.push(Job { ..job, id: (@jobs.map(other => other.id).max() else 0) + 1 })
 }
 
 pub fn Plan.remove_job(edit self, id: Int) {
+  claim @rosters == old @rosters
+  claim every job: Job { @jobs.has(job) == (old @jobs.has(job) and job.id != id) }
+  claim every visit: Visit {
+    @visits.has(visit) == (old @visits.has(visit) and visit.job.id != id)
+  }
+
   @jobs.retain(job => job.id != id)
   @visits.retain(visit => visit.job.id != id)
 }
@@ -142,5 +154,13 @@ pub fn Plan.with_jobs(self, jobs: [Job]) -> Plan {
 }
 
 pub fn Plan.assign(edit self, day: Day, person: Technician, team: Team?) {
+  claim @jobs == old @jobs and @visits == old @visits
+  claim every on: Day {
+    every who: Technician {
+      @rosters[Int(on)].team_of(who)
+        == if on == day and who == person { team } else { (old @rosters)[Int(on)].team_of(who) }
+    }
+  }
+
   @rosters[Int(day)].assign(person, team)
 }
