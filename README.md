@@ -38,7 +38,7 @@ Where the brief is silent, these were decided:
 
 These hold for every plan and forecast. They're about the functions in site/src/rules, for calls that return. It isn't proved that those never panic, or that the page passes them the right values and draws their answers.
 
-- **Stops.** Each stop is for a visit that was placed, and is made by the boat that was chosen for it. However tangled the plan, each team begins a transfer where its last one left it, no team or boat is in two transfers at once, a boat has time to steam between stops, and nobody is fetched before their job ends. It's only tested that a boat makes every call that it can, in order and as soon as it can.
+- **Stops.** Each stop is for a visit that was placed, and is made by the boat that was chosen for it. However tangled the plan, each team begins a transfer where its last one left it, no team or boat is in two transfers at once, a boat has time to steam between stops, and nobody is fetched before their job ends. Stops are worked out in the order that they're due, and each is as soon as the earlier ones allow. It's only tested that a boat makes every call that it can.
 - **Routes.** At every minute, a boat's route has it where its stops put it: in the harbour, standing by, steaming straight to the next, or alongside for a transfer. A passage takes its distance at 400 m a minute, rounded up to five minutes.
 - **Whereabouts.** A roll call has each technician in exactly one place, which is where their team's latest transfer left them. They're ashore only if they have no team or it has no stops, before their first boat sails, or once the boat that last fetched them is home. Their place changes only by a step on or off a boat that's alongside.
 - **Issuing.** Given its stops, a day can be issued exactly when all of these hold:
@@ -47,7 +47,7 @@ These hold for every plan and forecast. They're about the functions in site/src/
   - At each minute aloft, the wind is within the work's limit and a boat is within 6 km.
   - Everyone is ashore by 21:05, which is the latest that those limits allow a boat to be home.
 
-  On such a day, the roll call has each job's technicians on its turbine for all its hours. The claims share the tables of wave and wind limits with the code, and also the weather between readings, so those are only tested.
+  On such a day, the roll call has each job's technicians on its turbine for all its hours. The weather at any minute of a day is on the straight line between its hourly readings, rounded down. The claims share the tables of wave and wind limits with the code, so those are only tested.
 - **Approvals.** A refusal changes nothing. Issuing a day leaves the plan, the forecast and the other six days' approvals alone. Its revision is 1 the first time, the same if it's issued already, and otherwise one more than the last. A day whose status is issued could be issued now, whatever has been edited, forecast or loaded since. Through any run of edits, forecasts and issuing, a revision number never goes back or comes to stand for another plan, and one that's withdrawn is never valid again. It's only tested that the page changes the week in no other way, and that it survives JSON and the browser's storage.
 - **Forecasts.** A new one leaves the plan identical. Afterward, a day is issued exactly if it was before and could still be. It withdraws a day's latest revision exactly if that's unsafe as it was issued, even when the day has been edited since. The days in the warning beforehand are just those.
 - **Splitting.** A visit of an hour or more that's split to another day becomes two halves, to within five minutes, with its job, team, boats and start. Any other split changes nothing. Every job keeps its placed hours, and no other visit, job or team changes.

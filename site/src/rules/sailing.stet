@@ -65,12 +65,33 @@ spec fn leaves_time(earlier: Stop, call: Call, at: Int) -> Bool {
   }
 }
 
+spec fn is_prompt(made: [Stop], call: Call, at: Int) -> Bool {
+  at == call.due() or any stop in made { not leaves_time(stop, call, at - 1) }
+}
+
 // A call is left out if its team is somewhere else.
 pub fn Sailing.new(visits: [Visit]) -> Sailing {
   claim every stop in result.stops { visits.has(stop.call.visit) }
 
+  // Calls are made in the order that they're due, and none is later than it has to be.
+  claim every i in 1..result.stops.size {
+    result.stops[i - 1].call.due() <= result.stops[i].call.due()
+  }
+
+  claim every i, stop in result.stops { is_prompt(result.stops[..i], stop.call, stop.at) }
+
   var sailing = Sailing { stops: [] }
-  for call in calls_in_order(visits) { sailing.try_call(call) }
+  spec calls = calls_in_order(visits)
+  spec var tried = 0
+  for call in calls_in_order(visits) {
+    invariant every stop in sailing.stops {
+      tried > 0 and stop.call.due() <= calls[tried - 1].due()
+    }
+
+    sailing.try_call(call)
+    spec tried += 1
+  }
+
   sailing
 }
 
@@ -82,6 +103,9 @@ fn Sailing.try_call(edit self, call: Call) {
 
 fn calls_in_order(visits: [Visit]) -> List<Call> {
   claim every call in result { visits.has(call.visit) and is_by_chosen_boat(call) }
+  claim every i, later in result {
+    every earlier in result[..i] { earlier.due() <= later.due() }
+  }
 
   var calls = List<Call>()
   for visit in visits {
@@ -108,10 +132,12 @@ pub fn last_stop(stops: [Stop], team: Team) -> Stop? {
 
 fn soonest(made: [Stop], call: Call) -> Int {
   claim result >= call.due() and every stop in made { leaves_time(stop, call, result) }
+  claim is_prompt(made, call, result)
 
   var at = call.due()
   for i, stop in made {
     invariant at >= call.due() and every done in made[..i] { leaves_time(done, call, at) }
+    invariant is_prompt(made, call, at)
 
     if stop.call.boat == call.boat {
       at = max(

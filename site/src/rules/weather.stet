@@ -33,6 +33,21 @@ fn blend(earlier: Int, later: Int, minutes_past: Int) -> Int {
   (earlier * (60 - minutes_past) + later * minutes_past) / 60
 }
 
+// On the hour the weather is that hour's reading, and until the next it stays between the two.
+pub proof fn keeps_to_its_readings(forecast: Forecast, day: Day, hour: Int, past: Int) {
+  require 0 <= hour < 24 and 0 <= past < 60
+
+  spec from = forecast.readings[Int(day) * 24 + hour]
+  spec to = forecast.readings[Int(day) * 24 + hour + 1]
+  claim is_on_the_way(forecast.waves(day, hour * 60 + past), from.waves, to.waves, past)
+  claim is_on_the_way(forecast.wind(day, hour * 60 + past), from.wind, to.wind, past)
+}
+
+// It's on the straight line, rounded down.
+spec fn is_on_the_way(level: Int, from: Int, to: Int, minutes: Int) -> Bool {
+  min(from, to) <= level <= max(from, to) and 0 <= (to - from) * minutes - (level - from) * 60 < 60
+}
+
 // A peak counts both ends of its span, since a transfer has to be safe until it's over.
 fn peak(span: Span, level: fn(Int) -> Int) -> Int {
   var highest = level(span.from)
