@@ -65,6 +65,7 @@ Everything else, including lost generation, the suggested placings, which clash 
 
 - **Issuing** is compared with a separate plain model that has its own limits and works out its own stops. The generated days fall on any weekday, at any five minutes, with shuffled teams, every kind of work, and squalls that pass. A tally makes sure that they meet every reason for refusal.
 - **Approvals** are compared with a plain ledger, through generated edits, forecasts and reloads.
+- **Lost generation** is compared with a plain model, which shares its power curve.
 - **Sheets** for generated days are read as a master would, ticking off the manifest against each head count.
 - **Printing.** test/printed_sheets.mjs prints the built page to PDF, on A4 and Letter, and reads back each page. It checks the page breaks, the stamps, that no row is lost, that the screen's controls are left off, and that dark mode changes no ink. It reads text, so it wouldn't see two things overlap.
 - **The page.** Tests work each screen and read back its figures and drawings. They include interrupted drags, two tabs, damaged storage and a phone's width.

@@ -1,4 +1,6 @@
+import random
 import ./helpers { gale_after, plan_of, steady, visit }
+import ./inventing { invent_forecast, invent_visit }
 import ./jobs { Fault, Visit }
 
 // Each of these is for the same four-hour job.
@@ -45,4 +47,53 @@ test "the same work costs more on a windy day" {
   )
   expect costs.map(cost => energy_text(cost.total())) == ["4.0 MWh", "32.0 MWh"]
   expect costs[1].by_hour[31..33].map(energy_text) == ["0.0 MWh", "8.0 MWh"]
+}
+
+// Asks afresh at each minute who's on the turbine, and how much of each job is done.
+fn share_lost(plan: Plan, turbine: Turbine, minute: Int) -> F64 {
+  var share = 0.0
+  for job in plan.jobs {
+    if job.turbine != turbine { continue }
+    var worked = 0
+    for placed in plan.visits {
+      since = minute - Int(placed.day) * 1440 - placed.hours.from
+      if placed.job != job or since < 0 { continue }
+      if since < placed.hours.minutes() { return 1.0 }
+      worked += placed.hours.minutes()
+    }
+
+    if worked < job.minutes and job.fault == :stopped { return 1.0 }
+    if worked < job.minutes and job.fault == :derated { share = 0.5 }
+  }
+
+  share
+}
+
+test "each turbine's loss agrees with a plain model, for jobs that are split and share turbines" (
+  seed: Int,
+) {
+  var rng = random.new(seed), visits = List<Visit>()
+  forecast = invent_forecast(edit rng)
+  for id in 0..4 {
+    (turbine, fault) = (Turbine.all[rng.below(2)], Fault.all[rng.below(3)])
+    job = Job { ..repair(fault, :monday, "08:00", "12:00").job, id, turbine }
+    for _ in 0..=rng.below(3) {
+      day = Day.all[rng.below(7)]
+      visits.push(Visit { ..invent_visit(edit rng, day, visits), job })
+    }
+  }
+
+  plan = plan_of(visits)
+  found = losses(plan, forecast)
+  for turbine in Turbine.all[..3] {
+    var expected = 0.0
+    for minute in 0..7 * 1440 by 5 {
+      power = megawatts(forecast.wind(Day.all[minute / 1440], minute % 1440))
+      expected += power / 12.0 * share_lost(plan, turbine, minute)
+    }
+
+    expect (found.by_turbine[Int(turbine)] - expected).abs() < 1e-6
+  }
+
+  expect (found.by_hour.sum() - found.total()).abs() < 1e-6
 }
