@@ -6,6 +6,17 @@ A web page for laying out a week of offshore turbine jobs around the two boats t
     stet test --scripts # some tests need Chromium
     stet prove
 
+## Questions for the owner
+
+The brief doesn't settle these. The first three let a day be issued that could hurt someone, so they need answers before a release.
+
+1. **Is a boat any help in a sea that's too rough for a transfer?** It counts as help now. Under the 18:00 bulletin, remove Delta's Monday visit and keep Charlie on A3 until 16:30. That can be issued, though for over three hours Kittiwake couldn't take anyone off. If that were a clash, no team could sit out a squall.
+2. **Should the 12 hours limit people too?** It only limits boats. A team that goes out on one and home on the other can be away from 05:45 to 20:15, and nothing asks for rest between days.
+3. **May two teams work on one turbine at once?** They may now, even with one on high voltage and the other on ropes. It could be a clash.
+4. **Which of the pickups that are due together goes first?** It's the one that was placed first. So two days that look the same can get different verdicts: pickups at noon from A1, B1 and A2 clash, but not from A1, A2 and B1. The boat could take the nearest first.
+5. **Should a boat that a new revision leaves in harbour get a sheet that says so?** It gets none, so nothing on paper replaces its master's old one.
+6. **Is the browser's storage enough for the record of revisions?** If it's cleared, full or damaged, or the browser is killed just after a save, a number can be used again. A sheet could also carry the time that it was issued.
+
 ## Using it
 
 - **Planner.** Turbines are rows, jobs are bars and each boat is a line. Drag a bar or pull its end, or use the arrow keys. Try stretching Tuesday's gearbox inspection to 13:30, and see who waits. Select a bar to change its team, boats or day, or to split it. Point along the day for a roll call. When nothing is wrong, issue the day.
@@ -27,6 +38,7 @@ Where the brief is silent, these were decided:
 
 - A boat makes one trip a day, takes its calls in the order that they're due, and stands by where it last called. A drop-off has to be on time. A pickup may be 45 minutes late, which shows as a wait. So does any time aboard beyond a team's own passages and transfers.
 - Either boat counts as help for a team aloft. A team can change boats only by way of a turbine.
+- The timeline and its roll call run from 05:00 to 21:00, so they miss the last five minutes of a boat that's home at 21:05. On a day so tangled that it runs past midnight, the hours count on from 24:00.
 - The wave limits apply to transfers, and not to passages.
 - Changing an issued day lapses its approval, until the change is undone. An approval that a forecast has withdrawn never comes back, so the day has to be issued again, as a new revision. A day with no work can be issued too.
 - A day that isn't issued still has sheets, which are stamped "Not for sailing". A sheet always shows the current forecast. If it runs over a page, each page has its boat, day and stamp.
@@ -64,11 +76,12 @@ A saved week is checked as it's loaded. If it can't be read, has hours outside t
 Everything else, including lost generation, the suggested placings, which clash is named and how it's worded, and all that's drawn.
 
 - **Issuing** is compared with a separate plain model that has its own limits and works out its own stops. The generated days fall on any weekday, at any five minutes, with shuffled teams, every kind of work, and squalls that pass. A tally makes sure that they meet every reason for refusal.
-- **Approvals** are compared with a plain ledger, through generated edits, forecasts and reloads.
+- **Approvals** are compared with a plain ledger, through generated edits, forecasts and reloads. Random runs of the page's own buttons do the same for one day, with Undo and starting over.
+- **Who waits** aboard, and how each team's day ends, are compared with a roll call through the day.
 - **Lost generation** is compared with a plain model, which shares its power curve.
 - **Sheets** for generated days are read as a master would, ticking off the manifest against each head count.
 - **Printing.** test/printed_sheets.mjs prints the built page to PDF, on A4 and Letter, and reads back each page. It checks the page breaks, the stamps, that no row is lost, that the screen's controls are left off, and that dark mode changes no ink. It reads text, so it wouldn't see two things overlap.
-- **The page.** Tests work each screen and read back its figures and drawings. They include interrupted drags, two tabs, damaged storage and a phone's width.
+- **The page.** Tests work each screen and read back its figures and drawings. They include interrupted drags, two tabs, a tab that's out of date, damaged storage, the keyboard and a phone's width.
 
 ## The code
 
