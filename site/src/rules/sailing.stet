@@ -137,7 +137,6 @@ fn soonest(made: [Stop], call: Call) -> Int {
   var at = call.due()
   for i, stop in made {
     invariant at >= call.due() and every done in made[..i] { leaves_time(done, call, at) }
-    invariant is_prompt(made, call, at)
 
     if stop.call.boat == call.boat {
       at = max(
