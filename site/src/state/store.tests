@@ -137,3 +137,18 @@ test "a tab that's out of date saves nothing, says only that, and catches up" {
     == [if missed == :nudge { "Issue again" } else { "Withdrawn" }]
   expect tab.attribute(css("#day-thursday"), "aria-pressed") == "true"
 }
+
+test "a save that fails isn't taken for another tab's change" {
+  tab = open_tab("/")
+  tab.press_in(css("#bar-5"), "right")
+  for is_full in [true, true, false] {
+    tab.set_storage_full(is_full)
+    for button in ["Split", "Half to Friday"] { tab.click(button) }
+    if is_full {
+      expect tab.is_visible("Your changes couldn't be saved on this device.")
+    }
+  }
+
+  tab.reload()
+  expect tab.texts(css("#day-friday small")) == ["3 visits"]
+}
