@@ -66,6 +66,7 @@ spec fn leaves_time(earlier: Stop, call: Call, at: Int) -> Bool {
 }
 
 spec fn is_prompt(made: [Stop], call: Call, at: Int) -> Bool {
+  opaque
   at == call.due() or any stop in made { not leaves_time(stop, call, at - 1) }
 }
 
@@ -74,8 +75,10 @@ pub fn Sailing.new(visits: [Visit]) -> Sailing {
   claim every stop in result.stops { visits.has(stop.call.visit) }
 
   // Calls are made in the order that they're due, and none is later than it has to be.
-  claim every i in 1..result.stops.size {
-    result.stops[i - 1].call.due() <= result.stops[i].call.due()
+  claim every later in 0..result.stops.size {
+    every earlier in 0..later {
+      result.stops[earlier].call.due() <= result.stops[later].call.due()
+    }
   }
 
   claim every i, stop in result.stops { is_prompt(result.stops[..i], stop.call, stop.at) }
