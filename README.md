@@ -6,16 +6,16 @@ A web page for laying out a week of offshore turbine jobs around the two boats t
     stet test --scripts # some tests need Chromium
     stet prove
 
-## Questions for the owner
+## What the owner has decided
 
-The brief doesn't settle these. The first three let a day be issued that could hurt someone, so they need answers before a release.
+The brief doesn't settle these.
 
-1. **Is a boat any help in a sea that's too rough for a transfer?** It counts as help now. Under the 18:00 bulletin, remove Delta's Monday visit and keep Charlie on A3 until 16:30. That can be issued, though for over three hours Kittiwake couldn't take anyone off. If that were a clash, no team could sit out a squall.
-2. **Should the 12 hours limit people too?** It only limits boats. A team that goes out on one and home on the other can be away from 05:45 to 20:15, and nothing asks for rest between days.
-3. **May two teams work on one turbine at once?** They may now, even with one on high voltage and the other on ropes. It could be a clash.
-4. **Which of the pickups that are due together goes first?** It's the one that was placed first. So two days that look the same can get different verdicts: pickups at noon from A1, B1 and A2 clash, but not from A1, A2 and B1. The boat could take the nearest first.
-5. **Should a boat that a new revision leaves in harbour get a sheet that says so?** It gets none, so nothing on paper replaces its master's old one.
-6. **Is the browser's storage enough for the record of revisions?** If it's cleared, full or damaged, or the browser is killed just after a save, a number can be used again. A sheet could also carry the time that it was issued.
+1. **A boat is help only when it's within reach, and the waves are at or under its own limit.** Each unbroken spell in which a team aloft has a boat within reach, but none that's help, is a clash: "No way off in rough water". A visit that has a drop-off or pickup in rough water doesn't get this one too.
+2. **The 12 hours limit people too,** from when a team's first boat sails until the boat that last fetched it berths. More than 12 is a clash: "Team too long offshore". A stranded team doesn't get it, nor does one that goes out and home on the same boat, which "Too long at sea" covers. Nothing asks for rest between days.
+3. **High-voltage and rope-access work need the turbine to themselves.** Two visits to one turbine clash if their teams differ, their jobs differ, their working hours overlap, and either job needs one of those skills: "Unsafe to share a turbine". Hours that only touch don't overlap, and transfers and waits don't count.
+4. **Pickups that are due together go in the order they were placed.** Ending a job sooner puts its pickup first.
+5. **A boat with no stop is told to stay in harbour,** by a sheet of its own, while its day stands issued as revision 2 or later. Otherwise it has no sheet.
+6. **The browser's storage is enough for the record of revisions.** It has a limit: if it's cleared, full or damaged, or the browser is killed just after a save, a number can be used again.
 
 ## Using it
 
