@@ -36,3 +36,11 @@ test "a pickup goes before a drop-off that's due at the same minute" {
   log = log_of([visit(:alpha, :a2, "10:15", "11:00"), visit(:alpha, :a1, "08:00", "10:00")])
   expect log[1..3] == ["10:00 Kittiwake pickup Alpha A1", "10:20 Kittiwake drop_off Alpha A2"]
 }
+
+test "pickups that are due together go in the order they were placed, unless one ends sooner" {
+  (alpha, bravo) = (visit(:alpha, :a1, "08:00", "12:00"), visit(:bravo, :a2, "09:00", "12:00"))
+  expect log_of([alpha, bravo])[2] == "12:00 Kittiwake pickup Alpha A1"
+  expect log_of([bravo, alpha])[2] == "12:00 Kittiwake pickup Bravo A2"
+  expect log_of([alpha, visit(:bravo, :a2, "09:00", "11:55")])[2]
+    == "11:55 Kittiwake pickup Bravo A2"
+}

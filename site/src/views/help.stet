@@ -43,6 +43,9 @@ view Limits() {
 
   <ul>
     <li>"A boat makes its calls in the order they're due. Each takes {transfer_minutes} min."</li>
+    <li>
+      "Pickups that are due together go in the order they were placed. Ending a job sooner puts its pickup first."
+    </li>
     <li>"A drop-off must be on time. A pickup may be {longest_wait} min late."</li>
     <li>"Nobody crosses in waves above {seas.join(", or ")}."</li>
     <li>"The wind limits aloft, in m/s, are {winds.join(", ")}."</li>

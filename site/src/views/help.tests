@@ -1,0 +1,14 @@
+import test_tabs { css, open_tab }
+
+with test_tabs
+
+const rules: List<Text> = [
+  "Pickups that are due together go in the order they were placed.",
+  "Ending a job sooner puts its pickup first.",
+]
+
+test "Help gives the rules that the timeline doesn't show" {
+  tab = open_tab("/")
+  tab.click("Help")
+  expect rules.filter(rule => not tab.has_text(css("dialog"), rule)) == []
+}
