@@ -6,8 +6,11 @@ import ./plan { DayPlan, Plan }
 import ./weather { Forecast }
 
 // An approval is for a day exactly as it was issued. It lapses if the day is changed, and applies
-// again if the change is undone. Once a forecast has withdrawn it, it never applies again.
+// again if the change is undone. Once it has been withdrawn, it never applies again.
 pub data Approval { plan: DayPlan, revision: Int, withdrawn_by: Text? = none }
+
+// This is saved in place of a forecast's label, so that an older page keeps the withdrawal too.
+const current_rules = "current rules"
 
 fn Approval.holds_in(self, forecast: Forecast) -> Bool {
   @withdrawn_by is not none or review(@plan, forecast).is_sound()
@@ -19,14 +22,28 @@ fn rechecked(given: Approval?, forecast: Forecast) -> Approval? {
   Approval { ..approval, withdrawn_by: forecast.label() }
 }
 
+// Rough transfers and high wind have always been refused, so those mean that the saved forecast has
+// changed. Anything else is put down to the rules.
+fn reloaded(saved: Approval?, forecast: Forecast) -> Approval? {
+  approval = try saved
+  if approval.holds_in(forecast) { return approval }
+  is_forecast_to_blame = review(approval.plan, forecast).clashes
+    .any(clash => clash.cause is :rough_water(_, _) | :high_wind(_))
+  Approval {
+    ..approval,
+    withdrawn_by: if is_forecast_to_blame { forecast.label() } else { current_rules },
+  }
+}
+
 // Each day's latest approval, if it has ever had one.
 pub type Approvals = List<Approval?> where it.size == Day.all.size
 
+// A withdrawal has no forecast if it's today's rules that don't allow the day.
 pub type Status =
   | draft
   | issued(revision: Int)
   | changed(revision: Int)
-  | withdrawn(revision: Int, forecast: Text)
+  | withdrawn(revision: Int, forecast: Text?)
 
 pub type Week { pub readonly plan: Plan, pub readonly forecast: Forecast, approvals: Approvals }
   claim every given in @approvals {
@@ -84,6 +101,7 @@ pub fn Week.status(self, day: Day) -> Status {
   claim if result is :issued(_) { @can_issue(day) }
 
   approval = @approvals[Int(day)] else return :draft
+  if approval.withdrawn_by == current_rules { return :withdrawn(approval.revision, none) }
   if approval.withdrawn_by is some(forecast) { return :withdrawn(approval.revision, forecast) }
   if approval.plan == @plan.day(day) {
     :issued(approval.revision)
@@ -187,7 +205,7 @@ pub Week is StandIn {
       may_follow(saved.approvals[Int(day)], week.approvals[Int(day)])
     }
 
-    approvals = saved.approvals.map(approval => rechecked(approval, saved.forecast))
+    approvals = saved.approvals.map(approval => reloaded(approval, saved.forecast))
     Week { plan: saved.plan, forecast: saved.forecast, approvals }
   }
 }

@@ -47,6 +47,17 @@ test "a saved week reads back, but loses an approval that its forecast doesn't a
   expect doctored.plan == issued_week().plan
 }
 
+test "a saved approval that the rules don't allow is withdrawn for good, and no forecast is blamed" {
+  var week = json.decode<Week>(json.encode(issued_week()).replace("mechanical", "high_voltage"))
+  expect week.status(:monday) == :withdrawn(1, none)
+  week.change_forecast(gale_after(0))
+  week.change_forecast(steady())
+  week.change_plan(issued_week().plan)
+  week = json.decode<Week>(json.encode(week))
+  expect week.status(:monday) == :withdrawn(1, none)
+  expect week.issue(:monday) and week.status(:monday) == :issued(2)
+}
+
 // Each of three days has one visit, which finishes at noon or at four. A gale that starts at 14:00
 // on a day breaks that day's long visit, and any visit on a later day.
 type Busy = Size where it < 3

@@ -47,7 +47,11 @@ view Approval() {
       "Changed since revision {revision}, so it's no longer approved."
     </p>
     :withdrawn(revision, forecast) => <p class="approval danger" role="status">
-      "Revision {revision} was withdrawn by the {forecast}."
+      if forecast is some(label) {
+        "Revision {revision} was withdrawn by the {label}."
+      } else {
+        "Revision {revision} was withdrawn, since today's rules don't allow it."
+      }
     </p>
   }
 }
