@@ -1,5 +1,6 @@
 import test_tabs { css, open_tab }
-import ../reading { hours_of }
+import ../reading { hours_of, line_of }
+import ../staging { booked, open_day }
 
 with test_tabs
 
@@ -24,4 +25,39 @@ test "a sound day is issued, and stays so after a reload" {
   expect tab.texts(css("h1")) == ["Sailing sheets for Thursday"]
   tab.reload()
   expect tab.texts(css(".week .status"))[..4] == ["Issued", "1 clash", "No sailing", "Issued"]
+}
+
+const long_service = booked(:charlie, :a3, "08:30", "16:30", :kittiwake)
+
+test "a squall between the drop-off and the pickup withdraws the day" {
+  tab = open_day(:monday, [long_service])
+  tab.click("Issue Monday")
+  drawn = (tab.name_of(css(".bar")), line_of(tab, ".route.kittiwake"))
+  tab.click(css("#forecast"))
+  expect tab.texts(css("dialog .danger")) == ["This would withdraw Monday."]
+  tab.click("Use the Sunday 18:00 bulletin")
+  expect tab.is_visible("Revision 1 was withdrawn by the Sunday 18:00 bulletin.")
+  expect (tab.name_of(css(".bar")), line_of(tab, ".route.kittiwake")) == drawn
+  expect tab.texts(css(".problem > *")) == [
+    "No way off in rough water",
+    "Charlie is on A3 in waves too high for any boat within reach, 12:25–15:47.",
+  ]
+  expect hours_of(tab, ".visit .cut-off") == "12:25–15:47" and tab.is_disabled("Issue Monday")
+}
+
+test "a second boat is a way off until the waves pass its own limit" {
+  converter = booked(:bravo, :a2, "08:00", "16:00", :fulmar)
+  tab = open_day(:monday, [long_service, converter], bulletin: :evening)
+  expect tab.texts(css(".problem span")) == [
+    "Charlie is on A3 in waves too high for any boat within reach, 13:19–14:56.",
+    "Bravo is on A2 in waves too high for any boat within reach, 13:19–14:56.",
+  ]
+}
+
+test "a boat that could take the sea is a way off only if it's within reach" {
+  near = open_day(:saturday, [long_service, booked(:bravo, :a2, "08:30", "16:30", :fulmar)])
+  expect near.is_enabled("Issue Saturday")
+  far = open_day(:saturday, [long_service, booked(:bravo, :c1, "08:30", "16:30", :fulmar)])
+  expect far.texts(css(".problem span"))
+    == ["Charlie is on A3 in waves too high for any boat within reach, 11:24–15:01."]
 }

@@ -1,0 +1,28 @@
+// Opens the page on a week that has the example's jobs and crews, and just the visits given.
+import json
+import test_tabs { BrowserTab, css, open_tab }
+import ./rules/bulletins { Bulletin }
+import ./rules/calendar { Day }
+import ./rules/crew { Team }
+import ./rules/example { example_week }
+import ./rules/farm { Boat, Turbine }
+import ./rules/helpers { visit }
+import ./rules/jobs { Visit }
+import ./rules/plan { Plan }
+import ./rules/week { Week }
+
+// A visit for the example's job on this turbine.
+pub fn booked(team: Team, turbine: Turbine, from: Str, to: Str, boat: Boat) -> Visit {
+  job = example_week().plan.jobs.first_where(it => it.turbine == turbine) else panic("it has no job")
+  Visit { ..visit(team, turbine, from, to, boat: boat), job }
+}
+
+pub fn open_day(day: Day, visits: [Visit], bulletin: Bulletin = :morning) -> BrowserTab {
+  var plan = Plan(example_week().plan.jobs)
+  for placed in visits { _ = plan.add_visit(Visit { ..placed, day }) }
+
+  tab = open_tab("/")
+  tab.store(:local, "week", json.encode(Week(plan, bulletin.forecast())))
+  tab.click(css("#day-{day.name}"))
+  tab
+}
