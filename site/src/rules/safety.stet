@@ -73,6 +73,15 @@ pub spec fn has_boat_near(sailing: Sailing, turbine: Turbine, minute: Int) -> Bo
   }
 }
 
+// Some boat is near, and may make a transfer in these waves.
+pub spec fn has_help(sailing: Sailing, turbine: Turbine, minute: Int, waves: Int) -> Bool {
+  opaque
+  any boat: Boat {
+    waves <= boat.wave_limit
+      and is_near(course.position(course.stops_of(sailing, boat), minute), turbine)
+  }
+}
+
 pub spec fn is_near(position: (Int, Int), turbine: Turbine) -> Bool {
   (east, south) = (position.0 - turbine.east, position.1 - turbine.south)
   east * east + south * south <= 6000 * 6000
@@ -93,6 +102,22 @@ pub proof fn is_at_work_on_a_safe_day(
 
   if sailing.stop_for(visit, :drop_off) is some(drop_off) {
     is_on_its_turbine_while_it_works(sailing, drop_off, minute)
+  }
+}
+
+// On a safe day, whoever the roll call has on a turbine could be taken off at that very minute.
+pub proof fn can_be_taken_off_on_a_safe_day(
+  plan: DayPlan,
+  forecast: Forecast,
+  person: Technician,
+  minute: Int,
+) {
+  spec sailing = Sailing(plan.visits)
+
+  require is_safe_day(plan, sailing, forecast)
+
+  claim if true_place(sailing, plan.roster, person, minute) is :on_turbine(turbine) {
+    has_help(sailing, turbine, minute, forecast.waves(plan.day, minute))
   }
 }
 

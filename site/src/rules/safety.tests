@@ -20,6 +20,7 @@ type Ending =
   | skill
   | hands
   | reach
+  | no_way_off
   | trip
 
 type Log {
@@ -60,8 +61,12 @@ fn Log.worst(self, from: Int, to: Int, level: fn(Weather) -> Int) -> Int {
   worst
 }
 
+fn highest_sea(boat: Boat) -> Int {
+  if boat == :fulmar { 175 } else { 150 }
+}
+
 fn Log.is_too_rough(self, boat: Boat, begins: Int) -> Bool {
-  @worst(begins, begins + 15, it => Int(it.waves)) > if boat == :fulmar { 175 } else { 150 }
+  @worst(begins, begins + 15, it => Int(it.waves)) > highest_sea(boat)
 }
 
 table strongest_wind(skill: Skill) -> Int {
@@ -100,18 +105,19 @@ fn Log.pick_up(edit self, visit: Visit) {
   if @worst(from, to, it => Int(it.wind)) > strongest_wind(visit.job.skill) { fail Ending.wind }
 }
 
-fn Log.has_boat_near(self, point: Point, minute: Int) -> Bool {
-  for _, fixes in @fixes {
+fn Log.boats_near(self, point: Point, minute: Int) -> List<Boat> {
+  var near = List<Boat>()
+  for boat, fixes in @fixes {
     for i in 1..fixes.size {
       ((left, a), (came, b)) = (fixes[i - 1], fixes[i])
       if not (left <= minute < came) { continue }
       east = a.east + (b.east - a.east) * (minute - left) / (came - left)
       south = a.south + (b.south - a.south) * (minute - left) / (came - left)
-      if metres(Point { east, south }, point) <= 6000.0 { return true }
+      if metres(Point { east, south }, point) <= 6000.0 { near.push(boat) }
     }
   }
 
-  false
+  near
 }
 
 // Fails with the first thing that goes wrong.
@@ -134,7 +140,10 @@ fn Log.play(edit self) {
 
   for (point, from, to) in @watches {
     for minute in from..to {
-      if not @has_boat_near(point, minute) { fail Ending.reach }
+      near = @boats_near(point, minute)
+      sea = @worst(minute, minute, it => Int(it.waves))
+      if near.is_empty() { fail Ending.reach }
+      if near.all(boat => sea > highest_sea(boat)) { fail Ending.no_way_off }
     }
   }
 }
@@ -157,7 +166,7 @@ test "a day is sound exactly when it goes well" (sketches: List<Sketch>, calm_ho
   }
 }
 
-type Trial { plan: DayPlan, ending: Ending, was_issued: Bool, sits_out_a_squall: Bool }
+type Trial { plan: DayPlan, ending: Ending, was_issued: Bool, needs_other_boat: Bool }
 
 // Builds up a day in the same way, but on any weekday, with any teams, work and weather.
 fn trials(seed: Int) -> List<Trial> {
@@ -169,8 +178,9 @@ fn trials(seed: Int) -> List<Trial> {
     var week = Week(staffed_plan(kept + [visit], day, roster), forecast)
     log = Log { plan: DayPlan { day, visits: kept + [visit], roster }, forecast }
     ending = ending_of(log.plan, forecast)
-    sits_out_a_squall = log.worst(visit.hours.from, visit.hours.to, it => Int(it.waves)) > 175
-    found.push(Trial { plan: log.plan, ending, was_issued: week.issue(day), sits_out_a_squall })
+    needs_other_boat = log.worst(visit.hours.from, visit.hours.to, it => Int(it.waves))
+      > highest_sea(visit.drop_boat)
+    found.push(Trial { plan: log.plan, ending, was_issued: week.issue(day), needs_other_boat })
     if ending == :safe { kept.push(visit) }
   }
 
@@ -181,7 +191,7 @@ test "any day is issued exactly when it goes well" (seed: Int) {
   for trial in trials(seed) { expect trial.was_issued == (trial.ending == :safe) }
 }
 
-test "the invented days meet every limit, and many are busy or sit out a squall" {
+test "the invented days meet every limit, and many are busy or count on the other boat" {
   all = List.filled_by(100, trials).flat_map(it => it)
   safe = all.filter(trial => trial.ending == :safe)
   expect all.all(trial => trial.was_issued == (trial.ending == :safe))
@@ -189,7 +199,7 @@ test "the invented days meet every limit, and many are busy or sit out a squall"
   expect Day.all.all(day => safe.any(trial => trial.plan.day == day))
   expect Skill.all.all(skill => safe.any(trial => trial.plan.visits[0].job.skill == skill))
   expect safe.count(trial => trial.plan.visits.size >= 4) >= 50
-  expect safe.count(trial => trial.sits_out_a_squall) >= 10
+  expect safe.count(trial => trial.needs_other_boat) >= 10
 }
 
 // Invented days too seldom sit exactly on each of these.
