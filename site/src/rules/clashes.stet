@@ -24,9 +24,10 @@ pub type Cause =
   | missing_skill
   | short_handed
   | out_of_reach
+  | no_way_off
   | long_trip(stop: Stop, minutes: Int)
 
-pub fn Cause.is_weather(self) -> Bool { self is :rough_water(_, _) | :high_wind(_) }
+pub fn Cause.is_weather(self) -> Bool { self is :rough_water(_, _) | :high_wind(_) | :no_way_off }
 
 pub data Clash { visit: Visit, span: Span, cause: Cause }
 
@@ -52,11 +53,12 @@ pub fn review(plan: DayPlan, forecast: Forecast) -> Review {
   routes = routes_of(sailing)
   clashes = plan.visits.flat_map(visit => crew_clashes(visit, plan.roster))
     + plan.visits.flat_map(visit => clashes_aloft(visit, sailing, routes, forecast))
+    + plan.visits.flat_map(visit => way_off_clashes(visit, sailing, routes, plan.day, forecast))
     + sailing.stops.flat_map(stop => transfer_clashes(stop, plan.day, forecast))
     + routes.filter_map(route => trip_clash(route, sailing))
   stranded = strandings(sailing)
 
-  // Each of those four searches answers for one part of a safe day.
+  // Each of those searches answers for one part of a safe day.
   prove are_routes_of(routes, sailing)
   prove every visit in plan.visits { clashes_aloft(visit, sailing, routes, forecast) returns _ }
   prove every visit in plan.visits {
@@ -171,7 +173,40 @@ pub fn is_in_reach(routes: [Route], turbine: Turbine, minute: Int) -> Bool {
     if are_routes_of(routes, sailing) { result == safety.has_boat_near(sailing, turbine, minute) }
   }
 
-  routes.any(route => is_within(route.position(minute), turbine.point(), rescue_metres))
+  routes.any(route => can_reach(route, turbine, minute))
+}
+
+fn can_reach(route: Route, turbine: Turbine, minute: Int) -> Bool {
+  is_within(route.position(minute), turbine.point(), rescue_metres)
+}
+
+// A visit with a transfer in rough water has that clash in place of these.
+fn way_off_clashes(
+  visit: Visit,
+  sailing: Sailing,
+  routes: [Route],
+  day: Day,
+  forecast: Forecast,
+) -> List<Clash> {
+  span = time_aloft(sailing, visit) else return []
+  if sailing.stops.any(
+    stop => stop.call.visit == visit and rough_water_clash(stop, day, forecast) is not none
+  ) {
+    return []
+  }
+
+  spells = span.runs_where(
+    minute => is_cut_off(routes, visit.job.turbine, minute, forecast.waves(day, minute))
+  )
+  spells.map(spell => Clash { visit, span: spell, cause: :no_way_off })
+}
+
+// There's a boat within reach, but none that may make a transfer in these waves.
+fn is_cut_off(routes: [Route], turbine: Turbine, minute: Int, waves: Int) -> Bool {
+  routes.any(route => waves > route.boat.wave_limit and can_reach(route, turbine, minute))
+    and not routes.any(
+      route => waves <= route.boat.wave_limit and can_reach(route, turbine, minute)
+    )
 }
 
 // A job has to start when it's shown to, but a team can wait a while to be fetched.
@@ -191,12 +226,16 @@ fn transfer_clashes(stop: Stop, day: Day, forecast: Forecast) -> List<Clash> {
     found.push(Clash { visit, span, cause: :boat_in_two_places(stop) })
   }
 
-  waves = forecast.peak_waves(day, stop.span())
-  if waves > stop.call.boat.wave_limit {
-    found.push(Clash { visit, span: stop.span(), cause: :rough_water(stop, waves) })
-  }
-
+  if rough_water_clash(stop, day, forecast) is some(clash) { found.push(clash) }
   found
+}
+
+fn rough_water_clash(stop: Stop, day: Day, forecast: Forecast) -> Clash? {
+  claim (result is none) == safety.is_in_calm_water(stop, day, forecast)
+
+  waves = forecast.peak_waves(day, stop.span())
+  if waves <= stop.call.boat.wave_limit { return none }
+  Clash { visit: stop.call.visit, span: stop.span(), cause: :rough_water(stop, waves) }
 }
 
 fn trip_clash(route: Route, sailing: Sailing) -> Clash? {

@@ -9,6 +9,7 @@ fn kind(cause: Cause) -> Str {
     :missing_skill => "skill"
     :short_handed => "hands"
     :out_of_reach => "reach"
+    :no_way_off => "cut off"
     :long_trip(_, _) => "trip"
   }
 }
@@ -72,6 +73,38 @@ test "a team is out of reach while the only boat is on the far string" {
   // 6 km from A1 for the outer 4 of them.
   expect in_calm([near, far]) == ["reach A1 08:41–11:45"]
   expect in_calm([near, far, visit(:delta, :b2, "08:00", "12:00", boat: :fulmar)]) == []
+}
+
+// It's calm, apart from these hours of Monday.
+fn squalls(hours: [Size], waves: u16) -> Forecast {
+  var forecast = steady(waves: 100)
+  for hour in hours { forecast.readings[hour].waves = waves }
+  forecast
+}
+
+test "each spell with no way off is a clash, even if it lasts a minute" {
+  plan = monday([visit(:alpha, :a1, "08:00", "15:00")])
+  expect clashes_of(plan, squalls([10, 13], 150)) == []
+  expect clashes_of(plan, squalls([10, 13], 151))
+    == ["cut off A1 10:00–10:01", "cut off A1 13:00–13:01"]
+}
+
+test "a rough transfer takes the place of its own visit's spells, and not of another's" {
+  (alpha, bravo) = (visit(:alpha, :a1, "08:00", "15:00"), visit(:bravo, :a2, "09:00", "14:00"))
+  expect clashes_of(monday([alpha, bravo]), squalls([8, 11], 151))
+    == ["waves A1 07:45–08:00", "cut off A2 11:00–11:01"]
+  expect clashes_of(monday([alpha, bravo]), squalls([11, 15], 151))
+    == ["cut off A2 11:00–11:01", "waves A1 15:00–15:15"]
+}
+
+test "a team needs a way off while it waits to be fetched" {
+  plan = monday([visit(:alpha, :a1, "08:00", "11:40"), visit(:bravo, :b1, "09:00", "11:40")])
+  expect clashes_of(plan, squalls([12], 151)) == ["cut off B1 12:00–12:01"]
+}
+
+test "no minute is both out of reach and cut off" {
+  plan = monday([visit(:alpha, :a1, "08:00", "12:00"), visit(:bravo, :c1, "09:00", "11:00")])
+  expect clashes_of(plan, squalls([10], 151)) == ["reach A1 08:41–11:45", "cut off C1 10:00–10:01"]
 }
 
 test "a team can't do two jobs at once" {

@@ -22,6 +22,7 @@ pub spec fn is_safe_day(plan: DayPlan, sailing: Sailing, forecast: Forecast) -> 
 pub spec fn is_clear_of_clashes(plan: DayPlan, sailing: Sailing, forecast: Forecast) -> Bool {
   (every visit in plan.visits { is_well_crewed(visit, plan.roster) })
     and (every visit in plan.visits { is_safe_aloft(visit, sailing, forecast) })
+    and (every visit in plan.visits { has_way_off(visit, sailing, plan.day, forecast) })
     and (every stop in sailing.stops {
       is_on_time(stop) and is_in_calm_water(stop, plan.day, forecast)
     })
@@ -70,6 +71,15 @@ pub spec fn has_boat_near(sailing: Sailing, turbine: Turbine, minute: Int) -> Bo
   opaque
   any boat: Boat {
     is_near(course.position(course.stops_of(sailing, boat), minute), turbine)
+  }
+}
+
+pub spec fn has_way_off(visit: Visit, sailing: Sailing, day: Day, forecast: Forecast) -> Bool {
+  opaque
+  drop_off = sailing.stop_for(visit, :drop_off) else return true
+  until = sailing.stop_for(visit, :pickup)?.end() else visit.hours.to
+  every minute in drop_off.at..until {
+    has_help(sailing, visit.job.turbine, minute, forecast.waves(day, minute))
   }
 }
 

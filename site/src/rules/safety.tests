@@ -192,7 +192,7 @@ test "any day is issued exactly when it goes well" (seed: Int) {
 }
 
 test "the invented days meet every limit, and many are busy or count on the other boat" {
-  all = List.filled_by(100, trials).flat_map(it => it)
+  all = List.filled_by(500, trials).flat_map(it => it)
   safe = all.filter(trial => trial.ending == :safe)
   expect all.all(trial => trial.was_issued == (trial.ending == :safe))
   expect Ending.all.filter(ending => all.count(trial => trial.ending == ending) < 3) == []

@@ -36,6 +36,7 @@ fn headline(cause: Cause) -> Text {
     :missing_skill => "Skill missing"
     :short_handed => "Team too small"
     :out_of_reach => "No boat near enough to help"
+    :no_way_off => "No way off in rough water"
     :long_trip(_, _) => "Too long at sea"
   }
 }
@@ -56,6 +57,8 @@ fn detail(clash: Clash) -> Text {
     :short_handed => "{team} needs at least {min_team_size} people to work on {turbine}."
     :out_of_reach =>
       "{team} is on {turbine} with no boat within {rescue_minutes} min, {clash.span.label()}."
+    :no_way_off =>
+      "{team} is on {turbine} in waves too high for any boat within reach, {clash.span.label()}."
     :long_trip(stop, minutes) => "{stop.call.boat.label} is out for {duration_text(minutes)}. "
       + "The limit is {duration_text(longest_trip)}."
   }

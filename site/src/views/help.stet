@@ -53,6 +53,9 @@ view Limits() {
     <li>
       "Some boat must be within {rescue_minutes} min of anyone aloft. That covers its own string of turbines and the next."
     </li>
+    <li>
+      "Anyone aloft must always have a way off. A boat within reach is help only while the waves are at or under its own limit."
+    </li>
     <li>"A boat makes one trip a day, of at most {duration_text(longest_trip)}."</li>
   </ul>
 }

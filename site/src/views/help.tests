@@ -5,6 +5,7 @@ with test_tabs
 const rules: List<Text> = [
   "Pickups that are due together go in the order they were placed.",
   "Ending a job sooner puts its pickup first.",
+  "A boat within reach is help only while the waves are at or under its own limit.",
 ]
 
 test "Help gives the rules that the timeline doesn't show" {

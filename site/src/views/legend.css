@@ -17,4 +17,5 @@ span { display: flex; align-items: center; justify-content: center; width: 20px;
 .transfer { width: 14px; background: var(--muted-foreground); color: var(--card); }
 .waiting { background: var(--waiting-hatch); }
 .exposed { border-bottom: 2px solid var(--destructive); background: var(--danger-hatch); }
+.cut-off { border-bottom-style: dotted; }
 .early { height: 0; border-top: 2px dashed var(--warning-mark); }

@@ -12,6 +12,7 @@ pub view Legend() {
     <li><span class="transfer"><Icon name={icons.chevron_down}/></span>"Pickup"</li>
     <li><span class="waiting"></span>"Waiting for a boat"</li>
     <li><span class="exposed"></span>"Stranded or out of reach"</li>
+    <li><span class="exposed cut-off"></span>"No way off"</li>
     if trial.is_on {
       <li><span class="early"></span>"If the weather is early"</li>
     }

@@ -1,4 +1,6 @@
 import test_tabs { BrowserTab, css, open_tab }
+import ../reading { hours_of }
+import ../staging { booked, open_day }
 
 with test_tabs
 
@@ -37,4 +39,12 @@ test "a trial that's made the forecast withdraws the day, and isn't applied twic
   tab.click("Make it the forecast")
   expect tab.is_visible("Revision 1 was withdrawn by the Sunday 06:00 bulletin, 2 h early.")
   expect tab.is_visible("on time") and tab.texts(css(".checks li"))[0] == "1 clash"
+}
+
+test "a trial shows a squall that would leave a team with no way off" {
+  tab = open_day(:monday, [booked(:charlie, :a3, "07:00", "12:00", :kittiwake)], bulletin: :evening)
+  tab.type("Try the weather early", "4")
+  expect tab.texts(css("#trial .problem b")) == ["No way off in rough water"]
+  expect hours_of(tab, ".ring.early") == "08:25–11:47"
+  expect tab.texts(css("#day-monday .standing span")) == ["Ready to issue", "Breaks if early"]
 }

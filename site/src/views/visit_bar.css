@@ -78,7 +78,7 @@
 .wait-note { color: var(--warning); }
 .stranded { background: var(--danger-hatch); color: var(--destructive); }
 
-.ring, .unreached { z-index: 2; pointer-events: none; }
+.ring, .unreached, .cut-off { z-index: 2; pointer-events: none; }
 .ring { top: 3px; height: 24px; outline: 2px solid var(--destructive); outline-offset: 1px; }
 
 .ring.unmet {
@@ -91,9 +91,11 @@
 
 .ring.early { outline: 2px dashed var(--warning-mark); outline-offset: 3px; }
 
-.unreached {
+.unreached, .cut-off {
   top: 3px;
   height: 22px;
   border-bottom: 3px solid var(--destructive);
   background: var(--danger-hatch);
 }
+
+.cut-off { border-bottom-style: dotted; }

@@ -126,6 +126,7 @@ view Wait(pickup: Stop) {
 view ClashMark(clash: Clash) {
   match clash.cause {
     :out_of_reach => <Strip class="unreached" span={clash.span}/>
+    :no_way_off => <Strip class="cut-off" span={clash.span}/>
     :boat_in_two_places(stop) => {
       due = stop.call.due()
       <Strip class="ring unmet" span={Span { from: due, to: due + transfer_minutes }}>"!"</Strip>
