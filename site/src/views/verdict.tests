@@ -1,5 +1,6 @@
 import test_tabs { css, open_tab }
 import ../reading { hours_of, line_of }
+import ../rules/jobs { Visit }
 import ../staging { booked, open_day }
 
 with test_tabs
@@ -60,4 +61,26 @@ test "a boat that could take the sea is a way off only if it's within reach" {
   far = open_day(:saturday, [long_service, booked(:bravo, :c1, "08:30", "16:30", :fulmar)])
   expect far.texts(css(".problem span"))
     == ["Charlie is on A3 in waves too high for any boat within reach, 11:24–15:01."]
+}
+
+// Alpha sails at 05:40 on Kittiwake, and comes home on Fulmar.
+fn change_of_boats(alpha_ends: Str, charlie_ends: Str) -> List<Visit> {
+  [
+    Visit { ..booked(:alpha, :c3, "07:00", alpha_ends, :kittiwake), pickup_boat: :fulmar },
+    booked(:bravo, :c1, "07:30", "13:00", :kittiwake),
+    booked(:charlie, :c2, "12:00", charlie_ends, :fulmar),
+  ]
+}
+
+test "a team that changes boats may be out for twelve hours" {
+  expect open_day(:thursday, change_of_boats("16:20", "15:00")).is_enabled("Issue Thursday")
+}
+
+test "a team may be out no longer, whether its own job or another's keeps it" {
+  (alpha_ends, charlie_ends, time) =
+    each(("16:25", "15:00", "12 h 5 min"), ("15:00", "17:00", "12 h 35 min"))
+  tab = open_day(:thursday, change_of_boats(alpha_ends, charlie_ends))
+  expect tab.texts(css(".problem > *"))
+    == ["Team too long offshore", "Alpha is offshore for {time}. The limit is 12 h."]
+  expect tab.texts(css(".bar.clashing b")) == ["Alpha"] and tab.is_disabled("Issue Thursday")
 }
