@@ -131,6 +131,20 @@ pub proof fn can_be_taken_off_on_a_safe_day(
   }
 }
 
+// On a safe day, whoever the roll call has offshore is ashore 12 hours later, and stays there.
+pub proof fn is_ashore_within_twelve_hours_on_a_safe_day(
+  plan: DayPlan,
+  sailing: Sailing,
+  forecast: Forecast,
+  person: Technician,
+  minute: Int,
+  later: Int,
+) {
+  require is_safe_day(plan, sailing, forecast) and later >= minute + 12 * 60
+  require true_place(sailing, plan.roster, person, minute) != :ashore
+  claim true_place(sailing, plan.roster, person, later) == :ashore
+}
+
 pub proof fn ends_ashore_on_a_safe_day(
   plan: DayPlan,
   sailing: Sailing,

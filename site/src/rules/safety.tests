@@ -22,11 +22,13 @@ type Ending =
   | reach
   | no_way_off
   | trip
+  | long_day
 
 type Log {
   plan: DayPlan,
   forecast: Forecast,
   fixes: Map<Boat, List<(Int, Point)>> = Map(),
+  sailed_on: Map<Team, Boat> = Map(),
   aboard: Map<Team, Boat> = Map(),
   aloft: Set<Team> = Set(),
   watches: List<(Point, Int, Int)> = [],
@@ -83,6 +85,7 @@ fn Log.drop_off(edit self, visit: Visit) {
     fail Ending.team_elsewhere
   }
 
+  if not @sailed_on.has(visit.team) { @sailed_on[visit.team] = boat }
   @aloft.add(visit.team)
   begins = @send(boat, visit.job.turbine.point(), visit.hours.from - 15)
   if begins + 15 != visit.hours.from { fail Ending.late_drop_off }
@@ -133,9 +136,10 @@ fn Log.play(edit self) {
     }
   }
 
+  var home = Map<Boat, Int>()
   for boat in @fixes.keys() {
-    home = @send(boat, quay, 0)
-    if home - @fixes[boat][0].0 > 720 { fail Ending.trip }
+    home[boat] = @send(boat, quay, 0)
+    if home[boat] - @fixes[boat][0].0 > 720 { fail Ending.trip }
   }
 
   for (point, from, to) in @watches {
@@ -145,6 +149,10 @@ fn Log.play(edit self) {
       if near.is_empty() { fail Ending.reach }
       if near.all(boat => sea > highest_sea(boat)) { fail Ending.no_way_off }
     }
+  }
+
+  for team, boat in @sailed_on {
+    if home[@aboard[team]] - @fixes[boat][0].0 > 720 { fail Ending.long_day }
   }
 }
 
