@@ -7,13 +7,14 @@ import ./jobs { Visit, wind_limit }
 import ./plan { DayPlan }
 import ./route { Route, are_routes_of, follows, routes_of }
 import ./safety
-import ./sailing { Sailing, Stop, Transfer }
+import ./sailing { Sailing, Stop, Transfer, last_stop }
 import ./weather { Forecast }
-import ./whereabouts { place_by_stops, stranding }
+import ./whereabouts { place_by_stops, stranding, trip_of }
 
 // A team may be kept this many minutes on a turbine after its job has ended.
 pub const longest_wait = 45
 
+// This limits each boat, and each team.
 pub const longest_trip = 12 * 60
 
 pub type Cause =
@@ -26,6 +27,7 @@ pub type Cause =
   | out_of_reach
   | no_way_off
   | long_trip(stop: Stop, minutes: Int)
+  | long_offshore(minutes: Int)
 
 pub fn Cause.is_weather(self) -> Bool { self is :rough_water(_, _) | :high_wind(_) | :no_way_off }
 
@@ -56,6 +58,7 @@ pub fn review(plan: DayPlan, forecast: Forecast) -> Review {
     + plan.visits.flat_map(visit => way_off_clashes(visit, sailing, routes, plan.day, forecast))
     + sailing.stops.flat_map(stop => transfer_clashes(stop, plan.day, forecast))
     + routes.filter_map(route => trip_clash(route, sailing))
+    + Team.all.filter_map(team => offshore_clash(team, sailing))
   stranded = strandings(sailing)
 
   // Each of those searches answers for one part of a safe day.
@@ -247,4 +250,16 @@ fn trip_clash(route: Route, sailing: Sailing) -> Clash? {
   if trip.minutes() <= longest_trip { return none }
   last = try sailing.stops.last_where(stop => stop.call.boat == route.boat)
   Clash { visit: last.call.visit, span: last.span(), cause: :long_trip(last, trip.minutes()) }
+}
+
+// A team that goes out and home on one boat is covered by that boat's trip.
+fn offshore_clash(team: Team, sailing: Sailing) -> Clash? {
+  first = try sailing.stops.first_where(stop => stop.call.team() == team)
+  last = try last_stop(sailing.stops, team)
+  is_stranded = last.call.transfer == :drop_off
+  if is_stranded or first.call.boat == last.call.boat { return none }
+
+  minutes = trip_of(sailing, last).to - trip_of(sailing, first).from
+  if minutes <= longest_trip { return none }
+  Clash { visit: last.call.visit, span: last.span(), cause: :long_offshore(minutes) }
 }

@@ -1,4 +1,7 @@
+import random
 import ./helpers { gale_after, monday, steady, visit }
+import ./inventing { invent_visit }
+import ./whereabouts { stays }
 
 fn kind(cause: Cause) -> Str {
   match cause {
@@ -11,6 +14,7 @@ fn kind(cause: Cause) -> Str {
     :out_of_reach => "reach"
     :no_way_off => "cut off"
     :long_trip(_, _) => "trip"
+    :long_offshore(_) => "offshore"
   }
 }
 
@@ -116,6 +120,26 @@ test "a team can't do two jobs at once" {
 test "a boat may be out for twelve hours" {
   expect in_calm([visit(:alpha, :a1, "07:00", "17:00")]) == []
   expect in_calm([visit(:alpha, :a1, "07:00", "17:05")]) == ["trip A1 17:05–17:20"]
+}
+
+// Leaves out a team that's never ashore again, or that leaves and lands from the same boat.
+fn overtime_by_roll_call(sailing: Sailing, team: Team) -> List<Cause> {
+  diary = stays(sailing, team, Span { from: 0, to: 30 * 60 })
+  if diary.size == 1 or diary.last()?.place != :ashore { return [] }
+  (outward, homeward) = (diary[1], diary[diary.size - 2])
+  minutes = homeward.span.to - outward.span.from
+  if minutes > 720 and outward.place != homeward.place { [:long_offshore(minutes)] } else { [] }
+}
+
+test "on any tangled day, a team is too long offshore just when the roll call says" (seed: Int) {
+  var rng = random.new(seed), visits = List<Visit>()
+  for _ in 0..6 { visits.push(invent_visit(edit rng, :monday, visits)) }
+  found = review(monday(visits), steady())
+  for team in Team.all {
+    causes = found.clashes.filter(it => it.visit.team == team).map(it => it.cause)
+    expect causes.filter(it => it is :long_offshore(_))
+      == overtime_by_roll_call(found.sailing, team)
+  }
 }
 
 test "a day with no clashes isn't sound if it leaves someone out there" {

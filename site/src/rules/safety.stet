@@ -27,12 +27,23 @@ pub spec fn is_clear_of_clashes(plan: DayPlan, sailing: Sailing, forecast: Forec
       is_on_time(stop) and is_in_calm_water(stop, plan.day, forecast)
     })
     and (every boat: Boat { is_short_trip(sailing, boat) })
+    and (every team: Team { is_short_day(sailing, team) })
 }
 
 pub spec fn is_short_trip(sailing: Sailing, boat: Boat) -> Bool {
   opaque
   stops = course.stops_of(sailing, boat)
   stops.is_empty() or course.home_at(stops) - course.leaves_at(stops, 0) <= 12 * 60
+}
+
+// A stranded team has no time of coming home. Its day is unsafe because it doesn't end ashore.
+pub spec fn is_short_day(sailing: Sailing, team: Team) -> Bool {
+  opaque
+  first = sailing.stops.first_where(stop => stop.call.visit.team == team) else return true
+  last = sailing.stops.last_where(stop => stop.call.visit.team == team) else return true
+  sails_at = course.leaves_at(course.stops_of(sailing, first.call.boat), 0)
+  last.call.transfer == :drop_off
+    or course.home_at(course.stops_of(sailing, last.call.boat)) - sails_at <= 12 * 60
 }
 
 pub spec fn is_well_crewed(visit: Visit, roster: Roster) -> Bool {

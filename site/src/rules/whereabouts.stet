@@ -197,6 +197,6 @@ pub fn waiting(sailing: Sailing, team: Team) -> Waiting {
   Waiting { on_turbine, aboard, ending: :ashore_at(home) }
 }
 
-fn trip_of(sailing: Sailing, stop: Stop) -> Span {
+pub fn trip_of(sailing: Sailing, stop: Stop) -> Span {
   Route(sailing, stop.call.boat).trip() else panic("a boat that has a stop makes a trip")
 }

@@ -38,6 +38,7 @@ fn headline(cause: Cause) -> Text {
     :out_of_reach => "No boat near enough to help"
     :no_way_off => "No way off in rough water"
     :long_trip(_, _) => "Too long at sea"
+    :long_offshore(_) => "Team too long offshore"
   }
 }
 
@@ -60,6 +61,8 @@ fn detail(clash: Clash) -> Text {
     :no_way_off =>
       "{team} is on {turbine} in waves too high for any boat within reach, {clash.span.label()}."
     :long_trip(stop, minutes) => "{stop.call.boat.label} is out for {duration_text(minutes)}. "
+      + "The limit is {duration_text(longest_trip)}."
+    :long_offshore(minutes) => "{team} is offshore for {duration_text(minutes)}. "
       + "The limit is {duration_text(longest_trip)}."
   }
 }

@@ -57,6 +57,9 @@ view Limits() {
       "Anyone aloft must always have a way off. A boat within reach is help only while the waves are at or under its own limit."
     </li>
     <li>"A boat makes one trip a day, of at most {duration_text(longest_trip)}."</li>
+    <li>
+      "A team may be offshore for {duration_text(longest_trip)}, from when its first boat sails until the boat that last fetched it berths."
+    </li>
   </ul>
 }
 

@@ -6,6 +6,7 @@ const rules: List<Text> = [
   "Pickups that are due together go in the order they were placed.",
   "Ending a job sooner puts its pickup first.",
   "A boat within reach is help only while the waves are at or under its own limit.",
+  "A team may be offshore for 12 h, from when its first boat sails",
 ]
 
 test "Help gives the rules that the timeline doesn't show" {
