@@ -18,7 +18,8 @@ pub fn booked(team: Team, turbine: Turbine, from: Str, to: Str, boat: Boat) -> V
 }
 
 pub fn open_day(day: Day, visits: [Visit], bulletin: Bulletin = :morning) -> BrowserTab {
-  var plan = Plan(example_week().plan.jobs)
+  jobs = example_week().plan.jobs
+  var plan = Plan(jobs + visits.map(it => it.job).filter(job => not jobs.has(job)))
   for placed in visits { _ = plan.add_visit(Visit { ..placed, day }) }
 
   tab = open_tab("/")

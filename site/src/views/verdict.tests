@@ -1,6 +1,7 @@
 import test_tabs { css, open_tab }
 import ../reading { hours_of, line_of }
-import ../rules/jobs { Visit }
+import ../rules/crew { Skill }
+import ../rules/jobs { Job, Visit }
 import ../staging { booked, open_day }
 
 with test_tabs
@@ -83,4 +84,33 @@ test "a team may be out no longer, whether its own job or another's keeps it" {
   expect tab.texts(css(".problem > *"))
     == ["Team too long offshore", "Alpha is offshore for {time}. The limit is 12 h."]
   expect tab.texts(css(".bar.clashing b")) == ["Alpha"] and tab.is_disabled("Issue Thursday")
+}
+
+// The same visit, for a new job on that turbine.
+fn for_new_job(skill: Skill, like: Visit) -> Visit {
+  Visit { ..like, job: Job { ..like.job, id: 13, title: "New job", skill } }
+}
+
+const blade_repair = booked(:charlie, :c2, "08:30", "14:30", :fulmar)
+
+test "a team on ropes and one on high voltage can't share a turbine" {
+  cable_test = for_new_job(:high_voltage, booked(:bravo, :c2, "12:00", "15:00", :kittiwake))
+  tab = open_day(:thursday, [blade_repair, cable_test])
+  expect tab.texts(css(".problem > *")) == [
+    "Unsafe to share a turbine",
+    "Charlie and Bravo both work on C2, 12:00–14:30. High-voltage and rope-access work need the turbine to themselves.",
+  ]
+  expect tab.texts(css(".bar.clashing b")) == ["Charlie", "Bravo"]
+  expect tab.is_disabled("Issue Thursday")
+}
+
+test "one of them may start as the other ends" {
+  cable_test = for_new_job(:high_voltage, booked(:bravo, :c2, "14:30", "17:30", :kittiwake))
+  expect open_day(:thursday, [blade_repair, cable_test]).is_enabled("Issue Thursday")
+}
+
+test "other kinds of work may share a turbine" {
+  service = booked(:charlie, :a3, "08:30", "14:30", :fulmar)
+  leak = for_new_job(:hydraulics, booked(:delta, :a3, "12:00", "15:00", :kittiwake))
+  expect open_day(:thursday, [service, leak]).is_enabled("Issue Thursday")
 }
