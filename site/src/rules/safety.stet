@@ -156,6 +156,24 @@ pub proof fn is_ashore_within_twelve_hours_on_a_safe_day(
   claim true_place(sailing, plan.roster, person, later) == :ashore
 }
 
+// On a safe day, anyone who's at work beside a team on ropes or high voltage is on that same job.
+pub proof fn has_the_turbine_to_itself_on_a_safe_day(
+  plan: DayPlan,
+  sailing: Sailing,
+  forecast: Forecast,
+  visit: Visit,
+  minute: Int,
+) {
+  require is_safe_day(plan, sailing, forecast) and plan.visits.has(visit)
+  require visit.job.skill is :high_voltage | :rope_access
+  require visit.hours.from <= minute < visit.hours.to
+  claim every other in plan.visits {
+    if other.job.turbine == visit.job.turbine and other.hours.from <= minute < other.hours.to {
+      other.team == visit.team or other.job == visit.job
+    }
+  }
+}
+
 pub proof fn ends_ashore_on_a_safe_day(
   plan: DayPlan,
   sailing: Sailing,

@@ -23,6 +23,7 @@ type Ending =
   | no_way_off
   | trip
   | long_day
+  | shared_turbine
 
 type Log {
   plan: DayPlan,
@@ -123,6 +124,16 @@ fn Log.boats_near(self, point: Point, minute: Int) -> List<Boat> {
   near
 }
 
+fn Log.is_anyone_in_the_way(self, minute: Int) -> Bool {
+  at_work = @plan.visits.filter(visit => visit.hours.from <= minute < visit.hours.to)
+  for visit in at_work.filter(it => it.job.skill is :high_voltage | :rope_access) {
+    company = at_work.filter(it => it.job.turbine == visit.job.turbine and it.team != visit.team)
+    if company.any(it => it.job != visit.job) { return true }
+  }
+
+  false
+}
+
 // Fails with the first thing that goes wrong.
 fn Log.play(edit self) {
   visits = copy @plan.visits
@@ -153,6 +164,10 @@ fn Log.play(edit self) {
 
   for team, boat in @sailed_on {
     if home[@aboard[team]] - @fixes[boat][0].0 > 720 { fail Ending.long_day }
+  }
+
+  for minute in 0..1440 by 5 {
+    if @is_anyone_in_the_way(minute) { fail Ending.shared_turbine }
   }
 }
 
