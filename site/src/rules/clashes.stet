@@ -28,10 +28,15 @@ pub type Cause =
   | no_way_off
   | long_trip(stop: Stop, minutes: Int)
   | long_offshore(minutes: Int)
+  | shared_turbine(other: Visit)
 
 pub fn Cause.is_weather(self) -> Bool { self is :rough_water(_, _) | :high_wind(_) | :no_way_off }
 
 pub data Clash { visit: Visit, span: Span, cause: Cause }
+
+pub fn Clash.involves(self, visit: Visit) -> Bool {
+  @visit.id == visit.id or (@cause is :shared_turbine(other) and other.id == visit.id)
+}
 
 // How a day goes. `stranded` has the drop-off of each team that doesn't end ashore.
 pub data Review {
@@ -59,6 +64,7 @@ pub fn review(plan: DayPlan, forecast: Forecast) -> Review {
     + sailing.stops.flat_map(stop => transfer_clashes(stop, plan.day, forecast))
     + routes.filter_map(route => trip_clash(route, sailing))
     + Team.all.filter_map(team => offshore_clash(team, sailing))
+    + sharing_clashes(plan.visits)
   stranded = strandings(sailing)
 
   // Each of those searches answers for one part of a safe day.
@@ -262,4 +268,28 @@ fn offshore_clash(team: Team, sailing: Sailing) -> Clash? {
   minutes = trip_of(sailing, last).to - trip_of(sailing, first).from
   if minutes <= longest_trip { return none }
   Clash { visit: last.call.visit, span: last.span(), cause: :long_offshore(minutes) }
+}
+
+// Each pair has one clash, which goes to the visit that was placed later.
+fn sharing_clashes(visits: [Visit]) -> List<Clash> {
+  claim result.is_empty() == safety.are_kept_apart(visits)
+
+  var found = List<Clash>()
+  for i, visit in visits {
+    found.append(visits[..i].filter_map(other => sharing_clash(visit, other)))
+  }
+
+  found
+}
+
+fn sharing_clash(visit: Visit, other: Visit) -> Clash? {
+  if visit.job.turbine != other.job.turbine { return none }
+  if visit.team == other.team or visit.job == other.job { return none }
+  if not (visit.job.needs_turbine_to_itself() or other.job.needs_turbine_to_itself()) {
+    return none
+  }
+
+  (from, to) = (max(visit.hours.from, other.hours.from), min(visit.hours.to, other.hours.to))
+  if from >= to { return none }
+  Clash { visit, span: Span { from, to }, cause: :shared_turbine(other) }
 }

@@ -1,4 +1,5 @@
 import random
+import ./crew { Skill }
 import ./helpers { gale_after, monday, steady, visit }
 import ./inventing { invent_visit }
 import ./whereabouts { stays }
@@ -15,6 +16,7 @@ fn kind(cause: Cause) -> Str {
     :no_way_off => "cut off"
     :long_trip(_, _) => "trip"
     :long_offshore(_) => "offshore"
+    :shared_turbine(_) => "shared"
   }
 }
 
@@ -140,6 +142,29 @@ test "on any tangled day, a team is too long offshore just when the roll call sa
     expect causes.filter(it => it is :long_offshore(_))
       == overtime_by_roll_call(found.sailing, team)
   }
+}
+
+fn sharing(visits: [Visit]) -> List<Text> { in_calm(visits).filter(it => it.starts_with("shared")) }
+
+test "two jobs can't share a turbine if either needs ropes or high voltage" {
+  (first, second) = (each(Skill.all), each(Skill.all))
+  var bravo = visit(:bravo, :a1, "11:55", "14:00", skill: second)
+  bravo.job.id = 99
+  found = sharing([visit(:alpha, :a1, "08:00", "12:00", skill: first), bravo])
+  if [first, second].all(skill => skill is :mechanical | :gearbox | :hydraulics) {
+    expect found == []
+  } else {
+    expect found == ["shared A1 11:55–12:00"]
+  }
+}
+
+test "each pair that shares is one clash, unless it's one team or one job" {
+  ropes = visit(:charlie, :a1, "08:00", "12:00", skill: :rope_access)
+  same_job = visit(:delta, :a1, "09:00", "13:00", skill: :rope_access)
+  expect sharing([ropes, same_job]) == []
+  expect sharing([ropes, visit(:charlie, :a1, "10:00", "14:00")]) == []
+  expect sharing([ropes, visit(:alpha, :a1, "10:00", "14:00"), same_job])
+    == ["shared A1 10:00–12:00", "shared A1 10:00–13:00"]
 }
 
 test "a day with no clashes isn't sound if it leaves someone out there" {

@@ -35,6 +35,8 @@ pub data Job {
 
 pub fn Job.label(self) -> Text { "{@turbine.label} {@title}" }
 
+pub fn Job.needs_turbine_to_itself(self) -> Bool { @skill is :high_voltage | :rope_access }
+
 // When a team is at work. Its drop-off comes just before, and its pickup is due just after.
 pub data Hours { from: Int, to: Int }
   where earliest_start <= from < to <= latest_finish

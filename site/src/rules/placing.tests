@@ -20,6 +20,11 @@ test "a suggestion waits for a busy team, even in a gale" {
   }
 }
 
+test "a suggestion for ropes waits until the turbine is free" {
+  busy = monday([visit(:alpha, :a2, "07:00", "12:00")])
+  expect summary(suggest(busy, steady(), blade, 120)) == "Charlie Kittiwake 12:00–14:00"
+}
+
 // Either boat would bring Alpha within reach, but Kittiwake is busy dropping it off at 07:45.
 test "a suggestion doesn't swap one clash for another" {
   alone = monday([Visit { ..visit(:alpha, :a1, "08:00", "12:00"), pickup_boat: :fulmar }])

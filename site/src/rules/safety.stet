@@ -28,6 +28,7 @@ pub spec fn is_clear_of_clashes(plan: DayPlan, sailing: Sailing, forecast: Forec
     })
     and (every boat: Boat { is_short_trip(sailing, boat) })
     and (every team: Team { is_short_day(sailing, team) })
+    and are_kept_apart(plan.visits)
 }
 
 pub spec fn is_short_trip(sailing: Sailing, boat: Boat) -> Bool {
@@ -52,6 +53,20 @@ pub spec fn is_well_crewed(visit: Visit, roster: Roster) -> Bool {
   hands >= 2 and any person: Technician {
     roster.team_of(person) == visit.team and person.skills.has(visit.job.skill)
   }
+}
+
+pub spec fn are_kept_apart(visits: [Visit]) -> Bool {
+  opaque
+  every visit in visits { every other in visits { not intrudes_on(visit, other) } }
+}
+
+pub spec fn intrudes_on(visit: Visit, other: Visit) -> Bool {
+  other.job.skill is :high_voltage | :rope_access
+    and visit.job.turbine == other.job.turbine
+    and visit.team != other.team
+    and visit.job != other.job
+    and visit.hours.from < other.hours.to
+    and other.hours.from < visit.hours.to
 }
 
 pub spec fn is_on_time(stop: Stop) -> Bool {

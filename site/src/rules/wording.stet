@@ -39,6 +39,7 @@ fn headline(cause: Cause) -> Text {
     :no_way_off => "No way off in rough water"
     :long_trip(_, _) => "Too long at sea"
     :long_offshore(_) => "Team too long offshore"
+    :shared_turbine(_) => "Unsafe to share a turbine"
   }
 }
 
@@ -64,6 +65,9 @@ fn detail(clash: Clash) -> Text {
       + "The limit is {duration_text(longest_trip)}."
     :long_offshore(minutes) => "{team} is offshore for {duration_text(minutes)}. "
       + "The limit is {duration_text(longest_trip)}."
+    :shared_turbine(other) =>
+      "{other.team.label} and {team} both work on {turbine}, {clash.span.label()}. "
+        + "High-voltage and rope-access work need the turbine to themselves."
   }
 }
 

@@ -51,6 +51,9 @@ view Limits() {
     <li>"The wind limits aloft, in m/s, are {winds.join(", ")}."</li>
     <li>"A team needs {min_team_size} people, and one of them must have the job's skill."</li>
     <li>
+      "High-voltage and rope-access work need the turbine to themselves. During their working hours, no other team may work on another job there."
+    </li>
+    <li>
       "Some boat must be within {rescue_minutes} min of anyone aloft. That covers its own string of turbines and the next."
     </li>
     <li>

@@ -39,10 +39,10 @@ pub view VisitBar(visit: Visit, top: Int) {
     }
     <Work visit={visit} is_missed={@drop_off is none} on.press={@grip = value}/>
     for i, clash in desk.review.clashes key i {
-      if clash.visit.id == visit.id { <ClashMark clash={clash}/> }
+      if clash.involves(visit) { <ClashMark clash={clash}/> }
     }
     for i, clash in trial.clashes key i {
-      if clash.visit.id == visit.id { <Strip class="ring early" span={clash.span}/> }
+      if clash.involves(visit) { <Strip class="ring early" span={clash.span}/> }
     }
   </div>
 }
@@ -86,7 +86,7 @@ view Work(visit: Visit, is_missed: Bool, on.press: Grip) {
     <button
       class="plain bar"
       id="bar-{visit.id}"
-      class.clashing={desk.review.clashes.any(clash => clash.visit.id == visit.id)}
+      class.clashing={desk.review.clashes.any(clash => clash.involves(visit))}
       class.missed={is_missed}
       aria-label={summary}
       data-tip={if visit.hours.minutes() < roomy_minutes { summary } else { none }}
@@ -131,7 +131,7 @@ view ClashMark(clash: Clash) {
       due = stop.call.due()
       <Strip class="ring unmet" span={Span { from: due, to: due + transfer_minutes }}>"!"</Strip>
     }
-    :long_trip(_, _) | :long_offshore(_) => <Strip class="ring" span={clash.span}/>
+    :long_trip(_, _) | :long_offshore(_) | :shared_turbine(_) => <Strip class="ring" span={clash.span}/>
     :rough_water(stop, _) => {
       if stop.call.transfer == :pickup {
         <Strip class="stranded" span={Span { from: stop.end(), to: shown_hours.to }}>
