@@ -58,6 +58,17 @@ test "a saved approval that the rules don't allow is withdrawn for good, and no 
   expect week.issue(:monday) and week.status(:monday) == :issued(2)
 }
 
+// An older page let a team sit out a squall, so it's not the forecast that has changed.
+test "a saved approval with no way off is put down to the rules, and calm doesn't bring it back" {
+  var saved = issued_week().stand_in()
+  saved.forecast.readings[10].waves = 160
+  var week = json.decode<Week>(json.encode(saved))
+  expect week.status(:monday) == :withdrawn(1, none) and week.status(:tuesday) == :issued(1)
+  expect week.days_withdrawn_by(gale_after(0)) == [:tuesday]
+  week.change_forecast(steady())
+  expect json.decode<Week>(json.encode(week)).status(:monday) == :withdrawn(1, none)
+}
+
 // Each of three days has one visit, which finishes at noon or at four. A gale that starts at 14:00
 // on a day breaks that day's long visit, and any visit on a later day.
 type Busy = Size where it < 3

@@ -152,3 +152,35 @@ test "a save that fails isn't taken for another tab's change" {
   tab.reload()
   expect tab.texts(css("#day-friday small")) == ["3 visits"]
 }
+
+// An older page saved these. It had issued Monday, and a Thursday with ropes and high voltage on
+// C2.
+const old_week: Str = embed "old_save/week.json"
+const old_kept_plans: Str = embed "old_save/kept-plans.json"
+
+test "an older page's week opens as it was, but for the approval that today's rules don't allow" {
+  tab = open_tab("/")
+  tab.store(:local, "week", old_week)
+  tab.store(:local, "kept-plans", old_kept_plans)
+  withdrawal = "Revision 1 was withdrawn, since today's rules don't allow it."
+  for _ in 0..2 {
+    tab.reload()
+    tab.click(css("#day-monday"))
+    expect tab.texts(css(".approval")) == ["Issued as revision 1."]
+    tab.click(css("#day-thursday"))
+    expect tab.texts(css("#day-thursday .status, .approval")) == ["Withdrawn", withdrawal]
+    expect tab.texts(css(".week small"))[..4] == ["3 visits", "5 visits", "0 visits", "2 visits"]
+    expect tab.name_of(css("#bar-10")) == "C2 Blade repair, Charlie, 08:30–14:30"
+    expect tab.name_of(css("#bar-11")) == "C2 Cable test, Bravo, 12:00–15:00"
+  }
+
+  tab.click(css("#bar-11"))
+  tab.type("Starts", "14:30")
+  tab.reload()
+  tab.click(css("#day-thursday"))
+  expect tab.texts(css(".approval")) == [withdrawal]
+  tab.click("Issue Thursday")
+  expect tab.is_visible("Issued as revision 2.")
+  tab.click("Lost generation")
+  expect tab.has_text(css("main"), "Kept plan 1")
+}
