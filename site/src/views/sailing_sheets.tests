@@ -49,6 +49,44 @@ test "a sheet is stamped for sailing only while its day is issued" {
   expect tab.is_visible("No boat sails on Wednesday, so there are no sheets.")
 }
 
+const stay = "Stay in harbour. This replaces every earlier sheet for this day."
+
+fn remove_visits(tab: BrowserTab, ids: [Int]) {
+  tab.click("Planner")
+  for id in ids { tab.press_in(css("#bar-{id}"), "delete") }
+  tab.click("Sailing sheets")
+}
+
+test "a boat that a new revision leaves in harbour is told to stay there" {
+  tab = open_tab("/")
+  tab.click(css("#day-monday"))
+  remove_visits(tab, [3])
+  expect tab.texts(css(".paper h3, .stamp")) == ["Kittiwake", "Draft Not for sailing"]
+  tab.click("Issue Monday")
+  expect tab.texts(css(".paper h3, .stamp"))
+    == ["Kittiwake", "Issued Revision 2", "Fulmar", "Issued Revision 2"]
+  expect tab.texts(css(".paper.fulmar :is(h2, p, dd, table, footer span)")) == [
+    "Marram Bank Marine Coordination · Sailing sheet",
+    "Monday 12 April 2027",
+    "Issued Revision 2",
+    "Anders Holm",
+    "MFL7",
+    "Sunday 06:00 bulletin",
+    stay,
+    "Marine coordinator",
+    "Master",
+    "Date and time",
+  ]
+  expect tab.count(css(".paper"), showing: stay) == 1
+
+  remove_visits(tab, [1, 2])
+  expect tab.is_visible("No boat sails on Monday, so there are no sheets.")
+  tab.click("Issue Monday")
+  expect tab.texts(css(".stamp")) == ["Issued Revision 3", "Issued Revision 3"]
+  expect tab.count(css(".paper"), showing: stay) == 2 and tab.is_enabled("Print the sheets")
+  expect tab.count(css(".empty")) == 0
+}
+
 test "a late pickup is on the sheet at its real time, with the real forecast during a trial" {
   tab = open_tab("/")
   tab.click(css("#bar-5"))
