@@ -13,7 +13,8 @@ import ./rules/week { Week }
 
 // A visit for the example's job on this turbine.
 pub fn booked(team: Team, turbine: Turbine, from: Str, to: Str, boat: Boat) -> Visit {
-  job = example_week().plan.jobs.first_where(it => it.turbine == turbine) else panic("it has no job")
+  job = example_week().plan.jobs.first_where(it => it.turbine == turbine)
+    else panic("it has no job")
   Visit { ..visit(team, turbine, from, to, boat: boat), job }
 }
 

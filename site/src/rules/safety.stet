@@ -57,7 +57,9 @@ pub spec fn is_well_crewed(visit: Visit, roster: Roster) -> Bool {
 
 pub spec fn are_kept_apart(visits: [Visit]) -> Bool {
   opaque
-  every visit in visits { every other in visits { not intrudes_on(visit, other) } }
+  every visit in visits {
+    every other in visits { not intrudes_on(visit, other) }
+  }
 }
 
 pub spec fn intrudes_on(visit: Visit, other: Visit) -> Bool {
