@@ -8,6 +8,7 @@ import ./plan { DayPlan }
 import ./route { Route }
 import ./sailing { Sailing, Stop }
 import ./weather { Forecast }
+import ./week { Status }
 import ./whereabouts { people_at, stranding }
 
 // `aboard` counts the technicians once the movement is over, and the weather is the worst in it.
@@ -46,11 +47,18 @@ spec fn lists_each_stop(sheet: Sheet, stops: [Stop]) -> Bool {
 }
 
 // A boat that stays in the harbour has no sheet.
-pub fn sheets_for(plan: DayPlan, forecast: Forecast) -> List<Sheet> {
+pub fn sheets_for(plan: DayPlan, forecast: Forecast, status: Status) -> List<Sheet> {
   spec sailing = Sailing(plan.visits)
   claim every sheet in result { lists_each_stop(sheet, course.stops_of(sailing, sheet.boat)) }
   claim every boat: Boat {
     course.stops_of(sailing, boat).is_empty() or any sheet in result { sheet.boat == boat }
+  }
+
+  // No master is left holding an earlier revision, with nothing to replace it.
+  claim if status is :issued(revision) and revision > 1 {
+    every boat: Boat {
+      any sheet in result { sheet.boat == boat }
+    }
   }
 
   writer = Writer { plan, forecast, sailing: Sailing(plan.visits) }

@@ -29,7 +29,7 @@ fn lines_for(sheets: [Sheet], boat: Boat?, order: Str, place: Str) -> List<Movem
 
 test "each visit is on the sheets of the boats chosen for it, and nothing else is" (seed: Int) {
   plan = invent_sound_day(seed)
-  sheets = sheets_for(plan, steady())
+  sheets = sheets_for(plan, steady(), :draft)
   expect sheets.sum(sheet => sheet.movements.size - 2) == 2 * plan.visits.size
   for placed in plan.visits {
     (team, turbine, hours) = (placed.team.label, placed.job.turbine.label, placed.hours)
@@ -44,7 +44,7 @@ test "a master who ticks off the manifest gets each head count, and lands the ri
   seed: Int,
 ) {
   plan = invent_sound_day(seed)
-  for sheet in sheets_for(plan, steady()) {
+  for sheet in sheets_for(plan, steady(), :draft) {
     (boat, lines) = (sheet.boat.label, sheet.movements)
     var aboard = sheet.passengers.filter(it => it.outward == boat).map(it => it.name)
     expect (lines[0].order, lines[0].aboard) == ("Sail", aboard.size)
@@ -66,7 +66,7 @@ test "a master who ticks off the manifest gets each head count, and lands the ri
 
 test "a stranded team has no boat home" {
   stranded = Visit { ..visit(:alpha, :a1, "08:00", "12:00"), pickup_boat: none }
-  [sheet] = sheets_for(monday([stranded]), steady()) else panic("only one boat sails")
+  [sheet] = sheets_for(monday([stranded]), steady(), :draft) else panic("only one boat sails")
   expect sheet.passengers.map(it => it.homeward) == ["No boat", "No boat", "No boat"]
   expect sheet.movements.map(line => line.aboard) == [3, 0, 0]
 }
@@ -75,7 +75,8 @@ test "a line has its own day's worst weather, even if that's in the middle of th
   var forecast = steady()
   forecast.readings[4 * 24 + 12] = Weather { waves: 170, wind: 120 }
   plan = DayPlan { ..monday([visit(:alpha, :a1, "08:00", "11:55")]), day: :friday }
-  expect sheets_for(plan, forecast)[0].movements.map(line => (line.minute, line.waves, line.wind))
+  expect sheets_for(plan, forecast, :draft)[0].movements
+      .map(line => (line.minute, line.waves, line.wind))
     == [
       (at("07:00"), 50, 60), (at("07:45"), 50, 60), (at("11:55"), 170, 120), (at("12:55"), 60, 65),
     ]

@@ -10,7 +10,7 @@ import ./sheet_tables { Manifest, Movements }
 import ./verdict { Verdict }
 
 pub view SailingSheets() {
-  live papers = sheets_for(desk.day_plan, desk.forecast)
+  live papers = sheets_for(desk.day_plan, desk.forecast, desk.week.status(desk.day))
 
   <div class="with-aside">
     <section class="pile">
