@@ -19,7 +19,7 @@ function expectOn(page, texts) {
 }
 
 async function print(tab, size) {
-  await tab.until("document.querySelector('.paper td')");
+  await tab.until("document.querySelector('.paper td, .stand-down')");
   const { data } = await tab.send("Page.printToPDF", size);
   return pagesOf(Buffer.from(data, "base64"));
 }
@@ -74,6 +74,19 @@ const tests = {
     for (const page of pages) {
       expectOn(page, ["Withdrawn Not for sailing"]);
       assert.deepEqual(["Issued", ...unwanted].filter(text => shows(page, text)), []);
+    }
+  },
+
+  async "each boat that's told to stay in harbour has a page of its own"(tab, size) {
+    await openBusyMonday(tab, 0);
+    await tab.click("Issue Monday");
+    const pages = await print(tab, size);
+    assert.equal(pages.length, 2);
+    expectOn(pages[0], ["Kittiwake Monday 12 April 2027 Issued Revision 2", "Moira Flett"]);
+    expectOn(pages[1], ["Fulmar Monday 12 April 2027 Issued Revision 2", "Anders Holm"]);
+    for (const page of pages) {
+      expectOn(page, ["Stay in harbour. This replaces every earlier sheet for this day."]);
+      expectOn(page, ["Marine coordinator Master Date and time"]);
     }
   },
 

@@ -27,9 +27,10 @@ pub Movement is fields.Fields
 pub data Passenger { name: Text, team: Text, skills: Text, outward: Text, homeward: Text }
 pub Passenger is fields.Fields
 
+// A sheet with no trip tells its boat to stay in the harbour.
 pub data Sheet {
   key boat: Boat,
-  trip: Span,
+  trip: Span?,
   movements: List<Movement>,
   passengers: List<Passenger>,
 }
@@ -37,21 +38,27 @@ pub data Sheet {
 // Between sailing and berthing there's a line for each stop, with its time and its turbine.
 spec fn lists_each_stop(sheet: Sheet, stops: [Stop]) -> Bool {
   lines = sheet.movements
+  trip =
+    sheet.trip else return stops.is_empty() and lines.is_empty() and sheet.passengers.is_empty()
   not stops.is_empty()
     and lines.size == stops.size + 2
-    and lines[0].minute == sheet.trip.from == course.leaves_at(stops, 0)
-    and lines[stops.size + 1].minute == sheet.trip.to == course.home_at(stops)
+    and lines[0].minute == trip.from == course.leaves_at(stops, 0)
+    and lines[stops.size + 1].minute == trip.to == course.home_at(stops)
     and every i, stop in stops {
       lines[i + 1].minute == stop.at and lines[i + 1].place == stop.call.visit.job.turbine.label
     }
 }
 
-// A boat that stays in the harbour has no sheet.
+// A boat with no stop has a sheet only while its day stands issued as revision 2 or later.
 pub fn sheets_for(plan: DayPlan, forecast: Forecast, status: Status) -> List<Sheet> {
   spec sailing = Sailing(plan.visits)
   claim every sheet in result { lists_each_stop(sheet, course.stops_of(sailing, sheet.boat)) }
   claim every boat: Boat {
     course.stops_of(sailing, boat).is_empty() or any sheet in result { sheet.boat == boat }
+  }
+
+  claim if any sheet in result { sheet.trip is none } {
+    status is :issued(revision) and revision > 1
   }
 
   // No master is left holding an earlier revision, with nothing to replace it.
@@ -62,8 +69,14 @@ pub fn sheets_for(plan: DayPlan, forecast: Forecast, status: Status) -> List<She
   }
 
   writer = Writer { plan, forecast, sailing: Sailing(plan.visits) }
+  if status is :issued(revision) and revision >= 2 {
+    return Boat.all.map(boat => writer.sheet(boat) else stand_down(boat))
+  }
+
   Boat.all.filter_map(boat => writer.sheet(boat))
 }
+
+fn stand_down(boat: Boat) -> Sheet { Sheet { boat, trip: none, movements: [], passengers: [] } }
 
 type Writer { plan: DayPlan, forecast: Forecast, sailing: Sailing }
 

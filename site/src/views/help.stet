@@ -63,6 +63,9 @@ view Limits() {
     <li>
       "A team may be offshore for {duration_text(longest_trip)}, from when its first boat sails until the boat that last fetched it berths."
     </li>
+    <li>
+      "While a day is issued as revision 2 or later, a boat with no stop gets a sheet that tells it to stay in harbour."
+    </li>
   </ul>
 }
 

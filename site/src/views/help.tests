@@ -8,6 +8,7 @@ const rules: List<Text> = [
   "A boat within reach is help only while the waves are at or under its own limit.",
   "A team may be offshore for 12 h, from when its first boat sails",
   "High-voltage and rope-access work need the turbine to themselves.",
+  "a boat with no stop gets a sheet that tells it to stay in harbour.",
 ]
 
 test "Help gives the rules that the timeline doesn't show" {

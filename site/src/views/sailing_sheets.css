@@ -29,6 +29,8 @@ dl div { display: block; }
 dt { color: var(--muted-foreground); font-size: 11px; }
 dd { margin: 0; font-weight: 600; }
 
+.stand-down { padding-block: 20px; font-family: var(--font-heading); font-size: 20px; font-weight: 600; }
+
 footer { display: grid; grid-template-columns: repeat(3, 1fr); gap: 24px; margin-top: 28px; }
 
 footer span {

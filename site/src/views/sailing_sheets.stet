@@ -48,17 +48,23 @@ view Paper(sheet: Sheet) {
       <dl>
         <div><dt>"Master"</dt><dd>{boat.master}</dd></div>
         <div><dt>"Call sign"</dt><dd>{boat.call_sign}</dd></div>
-        <div><dt>"Sails"</dt><dd>{time_text(sheet.trip.from)}</dd></div>
-        <div><dt>"Home"</dt><dd>{time_text(sheet.trip.to)}</dd></div>
+        if sheet.trip is some(trip) {
+          <div><dt>"Sails"</dt><dd>{time_text(trip.from)}</dd></div>
+          <div><dt>"Home"</dt><dd>{time_text(trip.to)}</dd></div>
+        }
         <div><dt>"Forecast"</dt><dd>{desk.forecast.label()}</dd></div>
       </dl>
-      <section class="movements">
-        <h2>"1. Movements"</h2><Movements rows={sheet.movements}/>
-      </section>
-      <section class="manifest">
-        <h2>"2. Technicians carried"</h2><Manifest rows={sheet.passengers}/>
-      </section>
-      <StandingOrders boat={boat}/>
+      if sheet.trip is none {
+        <p class="stand-down">"Stay in harbour. This replaces every earlier sheet for this day."</p>
+      } else {
+        <section class="movements">
+          <h2>"1. Movements"</h2><Movements rows={sheet.movements}/>
+        </section>
+        <section class="manifest">
+          <h2>"2. Technicians carried"</h2><Manifest rows={sheet.passengers}/>
+        </section>
+        <StandingOrders boat={boat}/>
+      }
       <footer>
         <span>"Marine coordinator"</span><span>"Master"</span><span>"Date and time"</span>
       </footer>

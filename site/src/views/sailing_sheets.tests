@@ -87,6 +87,20 @@ test "a boat that a new revision leaves in harbour is told to stay there" {
   expect tab.count(css(".empty")) == 0
 }
 
+test "an idle boat has no sheet for a first revision, or for one that's withdrawn" {
+  tab = open_tab("/")
+  tab.click("Sailing sheets")
+  tab.click(css("#day-wednesday"))
+  tab.click("Issue Wednesday")
+  expect tab.count(css(".paper")) == 0
+  tab.click(css("#day-monday"))
+  remove_visits(tab, [3])
+  tab.click("Issue Monday")
+  tab.click(css("#forecast"))
+  tab.click("Use the Sunday 18:00 bulletin")
+  expect tab.texts(css(".paper h3, .stamp")) == ["Kittiwake", "Withdrawn Not for sailing"]
+}
+
 test "a late pickup is on the sheet at its real time, with the real forecast during a trial" {
   tab = open_tab("/")
   tab.click(css("#bar-5"))
