@@ -42,3 +42,14 @@ test "a form that's cancelled half filled adds nothing, and starts afresh" {
   tab.click("New job")
   expect tab.value("What needs doing") == ""
 }
+
+test "Monday's column has room for its hours, and is as wide as the rest" {
+  tab = open_tab("/")
+  tab.resize(1440, 900)
+  tab.click("Jobs")
+  expect not tab.overflows_horizontally(css("td, .share", text: "5 h 10 min"))
+  lefts = Day.all.map(day => tab.bounding_box("Place A1 Bolt torque check on {day.label}").x)
+  expect List
+    .filled_by(6, i => (lefts[i + 1] - lefts[i]).round())
+    .all(gap => gap == (lefts[6] - lefts[5]).round())
+}
