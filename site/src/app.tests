@@ -1,4 +1,6 @@
 import test_tabs { css, open_blank_tab, open_tab }
+import ./rules/calendar { Day }
+import ./staging { booked, open_day }
 
 with test_tabs
 
@@ -73,6 +75,18 @@ test "every screen fits a phone" {
   for screen in Screen.all {
     tab.click(screen.label)
     expect not tab.overflows_horizontally(css("html"))
+  }
+}
+
+test "no table cuts off a cell, with the longest of visits on any day" {
+  set_time_limit(120s)
+  tab = open_day(each(Day.all), [booked(:charlie, :a3, "07:00", "17:55", :kittiwake)])
+  for screen in [Screen.jobs, Screen.generation, Screen.sheets] {
+    tab.click(screen.label)
+    for width in [1440, 1024, 390] {
+      tab.resize(width, 900)
+      expect not tab.overflows_horizontally(css("td, .share"))
+    }
   }
 }
 
