@@ -27,7 +27,7 @@ fn columns() -> List<Column> {
     column("left", "To place"),
   ]
 
-  days = Day.all.map(day => column(day.name, day.short, width: 92, has_data: false))
+  days = Day.all.map(day => column(day.name, day.short, width: 100, has_data: false))
   about + days + [data_table.actions_column("Delete")]
 }
 
