@@ -1,4 +1,8 @@
+import json
 import test_tabs { BoundingBox, BrowserTab, css }
+import ../rules/helpers { steady }
+import ../rules/plan { Plan }
+import ../rules/week { Week }
 import ../staging { open_day }
 
 with test_tabs
@@ -20,4 +24,17 @@ test "both of the squall's labels are whole, with no line through them" {
   tab = open_day(:monday, [], bulletin: :evening)
   tab.resize(1440, 900)
   expect_legible_labels(tab, 2)
+}
+
+test "a spell's label can be read however short it is, and whenever it comes" {
+  set_time_limit(120s)
+  tab = open_day(:monday, [])
+  tab.resize(each(1440, 390), 900)
+  peak = u16(each(176, 300))
+  for hour in 5..=21 {
+    var forecast = steady()
+    forecast.readings[hour].waves = peak
+    tab.store(:local, "week", json.encode(Week(Plan([]), forecast)))
+    expect_legible_labels(tab, tab.count(css(".rough")))
+  }
 }
