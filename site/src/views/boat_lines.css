@@ -22,6 +22,6 @@ polyline {
   white-space: nowrap;
 }
 
-.quay.fulmar { top: 16px; height: 14px; }
+.quay.fulmar { top: 16px; height: 14px; background: var(--muted); }
 .sails { border-left: 1px solid; }
 .home { border-right: 1px solid; translate: -100% 0; }

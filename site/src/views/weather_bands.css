@@ -30,18 +30,25 @@ polyline {
   line-height: 13px;
 }
 
+/* A spell's edge stops above the captions, and its tint goes on behind them. */
 .rough {
-  inset-block: 0;
-  align-content: end;
-  overflow: hidden;
+  inset-block: 0 30px;
   border-left: 1px solid var(--boat);
   background: color-mix(in srgb, var(--destructive) 6%, transparent);
-  color: var(--boat);
-  font-size: 11px;
-  text-indent: 5px;
-  text-overflow: ellipsis;
-  white-space: nowrap;
 }
 
+.rough::after { content: ""; position: absolute; inset: 100% 0 -30px -1px; background: inherit; }
 .rough:focus-visible { outline-offset: -2px; }
-.rough.fulmar { padding-bottom: 14px; }
+
+/* A caption starts where its spell does, unless that would push it off the end of the day. */
+.caption { position: absolute; z-index: 1; inset: auto 0 1px; display: flex; pointer-events: none; }
+.caption.fulmar { bottom: 15px; }
+
+.caption span {
+  padding-inline: 4px;
+  background: var(--card);
+  color: var(--boat);
+  font-size: 11px;
+  line-height: 13px;
+  white-space: nowrap;
+}

@@ -59,10 +59,14 @@ view RoughHours(boat: Boat) {
       class="rough {boat.name}"
       span={span}
       tabindex="0"
+      role="img"
+      aria-label="Too rough for {boat.label}"
       data-tip="Too rough for {boat.label} {span.label()}"
-    >
-      "Too rough for {boat.label}"
-    </Strip>
+    />
+    <div class="caption {boat.name}">
+      <div style.width="{percent_across(span.from)}%"></div>
+      <span>"Too rough for {boat.label}"</span>
+    </div>
   }
 }
 
