@@ -53,3 +53,10 @@ test "Monday's column has room for its hours, and is as wide as the rest" {
     .filled_by(6, i => (lefts[i + 1] - lefts[i]).round())
     .all(gap => gap == (lefts[6] - lefts[5]).round())
 }
+
+test "on a phone, a job's hours leave room for the day's name" {
+  tab = open_tab("/")
+  tab.resize(each(390, 768), 900)
+  tab.click("Jobs")
+  expect tab.bounding_boxes(css(".share")).all(box => box.x > 100.0)
+}
