@@ -101,10 +101,6 @@ test "a team on ropes and one on high voltage can't share a turbine" {
     "Charlie and Bravo both work on C2, 12:00–14:30. High-voltage and rope-access work need the turbine to themselves.",
   ]
   expect tab.texts(css(".bar.clashing b")) == ["Charlie", "Bravo"]
-  for id in 1..=2 {
-    expect hours_of(tab, "[data-visit='{id}'] .ring") == "12:00–14:30"
-  }
-
   expect tab.is_disabled("Issue Thursday")
 }
 

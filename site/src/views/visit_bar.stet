@@ -39,10 +39,10 @@ pub view VisitBar(visit: Visit, top: Int) {
     }
     <Work visit={visit} is_missed={@drop_off is none} on.press={@grip = value}/>
     for i, clash in desk.review.clashes key i {
-      if clash.involves(visit) { <ClashMark clash={clash}/> }
+      if clash.visit.id == visit.id { <ClashMark clash={clash}/> }
     }
     for i, clash in trial.clashes key i {
-      if clash.involves(visit) { <Strip class="ring early" span={clash.span}/> }
+      if clash.visit.id == visit.id { <Strip class="ring early" span={clash.span}/> }
     }
   </div>
 }
@@ -131,10 +131,7 @@ view ClashMark(clash: Clash) {
       due = stop.call.due()
       <Strip class="ring unmet" span={Span { from: due, to: due + transfer_minutes }}>"!"</Strip>
     }
-    :long_trip(_, _) | :long_offshore(_) | :shared_turbine(_) => <Strip
-      class="ring"
-      span={clash.span}
-    />
+    :long_trip(_, _) | :long_offshore(_) => <Strip class="ring" span={clash.span}/>
     :rough_water(stop, _) => {
       if stop.call.transfer == :pickup {
         <Strip class="stranded" span={Span { from: stop.end(), to: shown_hours.to }}>
@@ -143,6 +140,6 @@ view ClashMark(clash: Clash) {
       }
       <Strip class="ring" span={clash.span}/>
     }
-    :team_in_two_places | :high_wind(_) | :missing_skill | :short_handed => {}
+    :team_in_two_places | :high_wind(_) | :missing_skill | :short_handed | :shared_turbine(_) => {}
   }
 }
