@@ -16,3 +16,10 @@ test "Help gives the rules that the timeline doesn't show" {
   tab.click("Help")
   expect rules.filter(rule => not tab.has_text(css("dialog"), rule)) == []
 }
+
+test "Help opens at its top, even if it's taller than the window" {
+  tab = open_tab("/")
+  tab.resize(each(1440, 390), 650)
+  tab.click("Help")
+  expect tab.bounding_box(css("dialog h3")).y > 0.0 and tab.is_focused("Close")
+}
