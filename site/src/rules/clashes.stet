@@ -58,51 +58,91 @@ pub fn review(plan: DayPlan, forecast: Forecast) -> Review {
 
   sailing = Sailing(plan.visits)
   routes = routes_of(sailing)
-  clashes = plan.visits.flat_map(visit => crew_clashes(visit, plan.roster))
-    + plan.visits.flat_map(visit => clashes_aloft(visit, sailing, routes, forecast))
-    + plan.visits.flat_map(visit => way_off_clashes(visit, sailing, routes, plan.day, forecast))
-    + sailing.stops.flat_map(stop => transfer_clashes(stop, plan.day, forecast))
-    + routes.filter_map(route => trip_clash(route, sailing))
-    + Team.all.filter_map(team => offshore_clash(team, sailing))
+  clashes = work_clashes(plan, sailing, routes, forecast)
+    + sea_clashes(plan, sailing, routes, forecast)
+    + overtime_clashes(sailing, routes)
     + sharing_clashes(plan.visits)
   stranded = strandings(sailing)
 
-  // Each of those searches answers for one part of a safe day.
   prove are_routes_of(routes, sailing)
-  prove every visit in plan.visits { clashes_aloft(visit, sailing, routes, forecast) returns _ }
-  prove every visit in plan.visits {
-    clashes_aloft(visit, sailing, routes, forecast).is_empty()
-      == safety.is_safe_aloft(visit, sailing, forecast)
-  }
-
-  prove every boat: Boat {
-    (trip_clash(routes[Int(boat)], sailing) is none) == safety.is_short_trip(sailing, boat)
-  }
-
-  prove if clashes.is_empty() {
-    every visit in plan.visits { safety.is_well_crewed(visit, plan.roster) }
-  }
-
-  prove if clashes.is_empty() {
-    every visit in plan.visits { safety.is_safe_aloft(visit, sailing, forecast) }
-  }
-
-  prove if clashes.is_empty() {
-    every stop in sailing.stops {
-      safety.is_on_time(stop) and safety.is_in_calm_water(stop, plan.day, forecast)
-    }
-  }
-
-  prove if clashes.is_empty() {
-    every boat: Boat { safety.is_short_trip(sailing, boat) }
-  }
-
   prove clashes.is_empty() == safety.is_clear_of_clashes(plan, sailing, forecast)
   proof safety.punctual_boats_are_home_by_nightfall(sailing)
   Review { sailing, routes, clashes: clashes.sorted_by(clash => clash.span.from), stranded }
 }
 
 pub fn Review.is_sound(self) -> Bool { @clashes.is_empty() and @stranded.is_empty() }
+
+fn work_clashes(
+  plan: DayPlan,
+  sailing: Sailing,
+  routes: [Route],
+  forecast: Forecast,
+) -> List<Clash> {
+  claim if are_routes_of(routes, sailing) {
+    result.is_empty() == safety.is_work_safe(plan, sailing, forecast)
+  }
+
+  of_crews = plan.visits.flat_map(visit => crew_clashes(visit, plan.roster))
+  aloft = plan.visits.flat_map(visit => clashes_aloft(visit, sailing, routes, forecast))
+  prove every visit in plan.visits { clashes_aloft(visit, sailing, routes, forecast) returns _ }
+  prove if are_routes_of(routes, sailing) {
+    aloft.is_empty()
+      == every visit in plan.visits { safety.is_safe_aloft(visit, sailing, forecast) }
+  }
+
+  of_crews + aloft
+}
+
+fn sea_clashes(
+  plan: DayPlan,
+  sailing: Sailing,
+  routes: [Route],
+  forecast: Forecast,
+) -> List<Clash> {
+  claim if are_routes_of(routes, sailing) and safety.is_work_safe(plan, sailing, forecast) {
+    result.is_empty() == safety.can_get_on_and_off(plan, sailing, forecast)
+  }
+
+  at_transfers = sailing.stops.flat_map(stop => transfer_clashes(stop, plan.day, forecast))
+  between =
+    plan.visits.flat_map(visit => way_off_clashes(visit, sailing, routes, plan.day, forecast))
+  prove every visit in plan.visits {
+    way_off_clashes(visit, sailing, routes, plan.day, forecast) returns _
+  }
+
+  prove at_transfers.is_empty() == every stop in sailing.stops {
+    safety.is_on_time(stop) and safety.is_in_calm_water(stop, plan.day, forecast)
+  }
+
+  prove if are_routes_of(routes, sailing)
+      and safety.is_work_safe(plan, sailing, forecast)
+      and at_transfers.is_empty() {
+    every visit in plan.visits {
+      way_off_clashes(visit, sailing, routes, plan.day, forecast).is_empty()
+        == safety.has_way_off(visit, sailing, plan.day, forecast)
+    }
+  }
+
+  at_transfers + between
+}
+
+fn overtime_clashes(sailing: Sailing, routes: [Route]) -> List<Clash> {
+  claim if are_routes_of(routes, sailing) { result.is_empty() == safety.is_within_hours(sailing) }
+
+  of_boats = routes.filter_map(route => trip_clash(route, sailing))
+  of_teams = Team.all.filter_map(team => offshore_clash(team, sailing))
+  prove if are_routes_of(routes, sailing) {
+    every boat: Boat {
+      (trip_clash(routes[Int(boat)], sailing) is none) == safety.is_short_trip(sailing, boat)
+    }
+  }
+
+  prove if are_routes_of(routes, sailing) {
+    of_boats.is_empty() == every boat: Boat { safety.is_short_trip(sailing, boat) }
+  }
+
+  of_boats + of_teams
+}
 
 fn strandings(sailing: Sailing) -> List<Stop> {
   claim if course.are_all_home(sailing, safety.nightfall) {
@@ -197,6 +237,12 @@ fn way_off_clashes(
   day: Day,
   forecast: Forecast,
 ) -> List<Clash> {
+  claim if are_routes_of(routes, sailing)
+      and safety.is_safe_aloft(visit, sailing, forecast)
+      and (every stop in sailing.stops { safety.is_in_calm_water(stop, day, forecast) }) {
+    result.is_empty() == safety.has_way_off(visit, sailing, day, forecast)
+  }
+
   span = time_aloft(sailing, visit) else return []
   if sailing.stops.any(
     stop => stop.call.visit == visit and rough_water_clash(stop, day, forecast) is not none
@@ -207,11 +253,42 @@ fn way_off_clashes(
   spells = span.runs_where(
     minute => is_cut_off(routes, visit.job.turbine, minute, forecast.waves(day, minute))
   )
+  prove every minute in span.from..span.to {
+    is_cut_off(routes, visit.job.turbine, minute, forecast.waves(day, minute)) returns _
+  }
+
+  prove if spells.is_empty() {
+    every minute in span.from..span.to {
+      not is_cut_off(routes, visit.job.turbine, minute, forecast.waves(day, minute))
+    }
+  }
+
+  prove if safety.is_safe_aloft(visit, sailing, forecast) {
+    every minute in span.from..span.to { safety.has_boat_near(sailing, visit.job.turbine, minute) }
+  }
+
+  prove if are_routes_of(routes, sailing) and not spells.is_empty() {
+    not safety.has_help(
+      sailing,
+      visit.job.turbine,
+      spells[0].from,
+      forecast.waves(day, spells[0].from),
+    )
+  }
+
   spells.map(spell => Clash { visit, span: spell, cause: :no_way_off })
 }
 
 // There's a boat within reach, but none that may make a transfer in these waves.
 fn is_cut_off(routes: [Route], turbine: Turbine, minute: Int, waves: Int) -> Bool {
+  claim every sailing: Sailing {
+    if are_routes_of(routes, sailing) {
+      result
+        == (safety.has_boat_near(sailing, turbine, minute)
+          and not safety.has_help(sailing, turbine, minute, waves))
+    }
+  }
+
   routes.any(route => waves > route.boat.wave_limit and can_reach(route, turbine, minute))
     and not routes.any(
       route => waves <= route.boat.wave_limit and can_reach(route, turbine, minute)
@@ -260,6 +337,10 @@ fn trip_clash(route: Route, sailing: Sailing) -> Clash? {
 
 // A team that goes out and home on one boat is covered by that boat's trip.
 fn offshore_clash(team: Team, sailing: Sailing) -> Clash? {
+  claim if every boat: Boat { safety.is_short_trip(sailing, boat) } {
+    (result is none) == safety.is_short_day(sailing, team)
+  }
+
   first = try sailing.stops.first_where(stop => stop.call.team() == team)
   last = try last_stop(sailing.stops, team)
   is_stranded = last.call.transfer == :drop_off

@@ -20,15 +20,29 @@ pub spec fn is_safe_day(plan: DayPlan, sailing: Sailing, forecast: Forecast) -> 
 }
 
 pub spec fn is_clear_of_clashes(plan: DayPlan, sailing: Sailing, forecast: Forecast) -> Bool {
+  is_work_safe(plan, sailing, forecast)
+    and can_get_on_and_off(plan, sailing, forecast)
+    and is_within_hours(sailing)
+    and are_kept_apart(plan.visits)
+}
+
+pub spec fn is_work_safe(plan: DayPlan, sailing: Sailing, forecast: Forecast) -> Bool {
+  opaque
   (every visit in plan.visits { is_well_crewed(visit, plan.roster) })
     and (every visit in plan.visits { is_safe_aloft(visit, sailing, forecast) })
-    and (every visit in plan.visits { has_way_off(visit, sailing, plan.day, forecast) })
-    and (every stop in sailing.stops {
-      is_on_time(stop) and is_in_calm_water(stop, plan.day, forecast)
-    })
-    and (every boat: Boat { is_short_trip(sailing, boat) })
+}
+
+pub spec fn can_get_on_and_off(plan: DayPlan, sailing: Sailing, forecast: Forecast) -> Bool {
+  opaque
+  (every stop in sailing.stops {
+    is_on_time(stop) and is_in_calm_water(stop, plan.day, forecast)
+  }) and (every visit in plan.visits { has_way_off(visit, sailing, plan.day, forecast) })
+}
+
+pub spec fn is_within_hours(sailing: Sailing) -> Bool {
+  opaque
+  (every boat: Boat { is_short_trip(sailing, boat) })
     and (every team: Team { is_short_day(sailing, team) })
-    and are_kept_apart(plan.visits)
 }
 
 pub spec fn is_short_trip(sailing: Sailing, boat: Boat) -> Bool {
@@ -157,6 +171,15 @@ pub proof fn can_be_taken_off_on_a_safe_day(
   claim if true_place(sailing, plan.roster, person, minute) is :on_turbine(turbine) {
     has_help(sailing, turbine, minute, forecast.waves(plan.day, minute))
   }
+
+  if plan.roster.team_of(person) is some(team)
+      and whereabouts.latest_stop(sailing.stops, team, minute) is some(latest)
+      and latest.call.transfer == :drop_off {
+    is_not_stranded_on_a_safe_day(plan, sailing, forecast, team)
+    is_fetched_from_each_job(sailing, latest.call.visit)
+    is_within_its_visit(plan.visits, latest, minute)
+    prove has_way_off(latest.call.visit, sailing, plan.day, forecast)
+  }
 }
 
 // On a safe day, whoever the roll call has offshore is ashore 12 hours later, and stays there.
@@ -171,6 +194,15 @@ pub proof fn is_ashore_within_twelve_hours_on_a_safe_day(
   require is_safe_day(plan, sailing, forecast) and later >= minute + 12 * 60
   require true_place(sailing, plan.roster, person, minute) != :ashore
   claim true_place(sailing, plan.roster, person, later) == :ashore
+
+  if plan.roster.team_of(person) is some(team) {
+    is_not_stranded_on_a_safe_day(plan, sailing, forecast, team)
+    prove is_short_day(sailing, team)
+    whereabouts.is_offshore_only_between_its_boats(sailing, team, minute)
+    if place_by_stops(sailing, team, later) != :ashore {
+      whereabouts.is_offshore_only_between_its_boats(sailing, team, later)
+    }
+  }
 }
 
 // On a safe day, anyone who's at work beside a team on ropes or high voltage is on that same job.
@@ -240,4 +272,29 @@ proof fn stays_until_fetched(sailing: Sailing, dropped: Size, count: Size) {
     or last_stop(sailing.stops[..count], visit.team) == sailing.stops[dropped]
 
   if count > dropped + 1 { stays_until_fetched(sailing, dropped, count - 1) }
+}
+
+proof fn is_not_stranded_on_a_safe_day(
+  plan: DayPlan,
+  sailing: Sailing,
+  forecast: Forecast,
+  team: Team,
+) {
+  require is_safe_day(plan, sailing, forecast)
+  claim last_stop(sailing.stops, team)?.call.transfer != :drop_off
+
+  punctual_boats_are_home_by_nightfall(sailing)
+  whereabouts.last_stop_decides(sailing, team, nightfall)
+}
+
+// While a drop-off is a team's latest transfer, that visit has begun and its pickup isn't over.
+proof fn is_within_its_visit(visits: [Visit], latest: Stop, minute: Int) {
+  spec sailing = Sailing(visits)
+  spec visit = latest.call.visit
+
+  require whereabouts.latest_stop(sailing.stops, visit.team, minute) == latest
+  require latest.call.transfer == :drop_off
+
+  claim sailing.stop_for(visit, :drop_off) is some(drop_off) and drop_off.at <= minute
+  claim if sailing.stop_for(visit, :pickup) is some(pickup) { minute < pickup.end() }
 }

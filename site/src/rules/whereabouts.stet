@@ -26,7 +26,7 @@ pub fn all_places() -> List<Place> {
     + [Place.ashore]
 }
 
-spec fn latest_stop(stops: [Stop], team: Team, minute: Int) -> Stop? {
+pub spec fn latest_stop(stops: [Stop], team: Team, minute: Int) -> Stop? {
   stops.last_where(stop => stop.call.visit.team == team and stop.at + 15 <= minute)
 }
 
@@ -81,6 +81,19 @@ pub proof fn is_on_its_turbine_while_it_works(sailing: Sailing, drop_off: Stop, 
   is_latest_as_it_ends(sailing, drop_off)
   next_begins_where_latest_ended(sailing, team, drop_off.at + 15)
   nothing_changes_before_the_next(sailing, team, drop_off.at + 15, minute)
+}
+
+// A team is offshore no sooner than its first boat sails, and no later than its last one berths.
+pub proof fn is_offshore_only_between_its_boats(sailing: Sailing, team: Team, minute: Int) {
+  require place_by_stops(sailing, team, minute) != :ashore
+  claim sailing.stops.first_where(stop => stop.call.visit.team == team) is some(first)
+    and course.leaves_at(course.stops_of(sailing, first.call.boat), 0) <= minute
+  claim sailing.stops.last_where(stop => stop.call.visit.team == team) is some(last)
+    and (last.call.transfer == :drop_off
+      or minute < course.home_at(course.stops_of(sailing, last.call.boat)))
+
+  boats_are_out_for_their_stops(sailing)
+  transfers_are_in_order(sailing, team)
 }
 
 spec fn is_alongside(sailing: Sailing, boat: Boat, point: Point, minute: Int) -> Bool {
