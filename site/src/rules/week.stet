@@ -205,6 +205,14 @@ pub Week is StandIn {
       may_follow(saved.approvals[Int(day)], week.approvals[Int(day)])
     }
 
+    // Every revision keeps its number, and an approval that's still safe is left as it was.
+    claim result is some(week) and every day: Day {
+      week.approvals[Int(day)]?.revision == saved.approvals[Int(day)]?.revision
+        and if saved.approvals[Int(day)] is some(approval) and approval.holds_in(saved.forecast) {
+          week.approvals[Int(day)] == approval
+        }
+    }
+
     approvals = saved.approvals.map(approval => reloaded(approval, saved.forecast))
     Week { plan: saved.plan, forecast: saved.forecast, approvals }
   }
