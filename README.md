@@ -31,16 +31,18 @@ The Help button lists the limits and the keys, and can bring back the example we
 1. Every technician is always ashore, aboard one boat or on one turbine.
 2. A day can be issued exactly when it has no clashes and everyone ends ashore.
 3. A changed forecast moves nothing that has been placed, and withdraws approval from the days that it breaks.
+4. On an issued day, everyone aloft always has a boat within reach that could take them off.
+5. On an issued day, nobody is offshore for over 12 hours.
 
-A clash is a boat or a team that's needed in two places, a transfer in rough water, too much wind for the work, a missing skill, a team of fewer than two, a team aloft with no boat within 15 minutes, or a trip of over 12 hours.
+A clash is a boat or a team that's needed in two places, a transfer in rough water, too much wind for the work, a missing skill, a team of fewer than two, a team aloft with no boat within 15 minutes or with no way off, a boat or a team that's out for over 12 hours, or a turbine that's unsafe to share.
 
 Where the brief is silent, these were decided:
 
 - A boat makes one trip a day, takes its calls in the order that they're due, and stands by where it last called. A drop-off has to be on time. A pickup may be 45 minutes late, which shows as a wait. So does any time aboard beyond a team's own passages and transfers.
-- Either boat counts as help for a team aloft. A team can change boats only by way of a turbine.
+- Either boat can be help for a team, which is aloft from the start of its drop-off to the end of its pickup. A team can change boats only by way of a turbine.
 - The timeline and its roll call run from 05:00 to 21:00, so they miss the last five minutes of a boat that's home at 21:05. On a day so tangled that it runs past midnight, the hours count on from 24:00.
-- The wave limits apply to transfers, and not to passages.
-- Changing an issued day lapses its approval, until the change is undone. An approval that a forecast has withdrawn never comes back, so the day has to be issued again, as a new revision. A day with no work can be issued too.
+- The wave limits apply to transfers and to being help, and not to passages.
+- Changing an issued day lapses its approval, until the change is undone. An approval that has been withdrawn never comes back, so the day has to be issued again, as a new revision. A day with no work can be issued too.
 - A day that isn't issued still has sheets, which are stamped "Not for sailing". A sheet always shows the current forecast. If it runs over a page, each page has its boat, day and stamp.
 - Undo covers the plan, and not the forecast or the issuing of a day. Starting over is a change of plan and forecast like any other, so revision numbers carry on, but it can't be undone.
 - A tab that has missed another's change catches up when it's next used, and says so. What was asked of it isn't done. Any change in another tab empties this one's Undo.
@@ -55,33 +57,34 @@ These hold for every plan and forecast. They're about the functions in site/src/
 - **Whereabouts.** A roll call has each technician in exactly one place, which is where their team's latest transfer left them. They're ashore only if they have no team or it has no stops, before their first boat sails, or once the boat that last fetched them is home. Their place changes only by a step on or off a boat that's alongside.
 - **Issuing.** Given its stops, a day can be issued exactly when all of these hold:
   - Each team reaches each of its jobs on time and is fetched within 45 minutes of the end. It has two people and the skill.
-  - No transfer is in waves over that boat's limit, and no boat is out for over 12 hours.
-  - At each minute aloft, the wind is within the work's limit and a boat is within 6 km.
+  - No transfer is in waves over that boat's limit, and no boat or team is out for over 12 hours.
+  - At each minute aloft, the wind is within the work's limit, and some boat is both within 6 km and within its own wave limit.
+  - No two teams work at once on different jobs on one turbine, if either job needs high voltage or ropes.
   - Everyone is ashore by 21:05, which is the latest that those limits allow a boat to be home.
 
-  On such a day, the roll call has each job's technicians on its turbine for all its hours. The weather at any minute of a day is on the straight line between its hourly readings, rounded down. The claims share the tables of wave and wind limits with the code, so those are only tested.
-- **Approvals.** A refusal changes nothing. Issuing a day leaves the plan, the forecast and the other six days' approvals alone. Its revision is 1 the first time, the same if it's issued already, and otherwise one more than the last. A day whose status is issued could be issued now, whatever has been edited, forecast or loaded since. Through any run of edits, forecasts and issuing, a revision number never goes back or comes to stand for another plan, and one that's withdrawn is never valid again. It's only tested that the page changes the week in no other way, and that it survives JSON and the browser's storage.
+  On such a day, the roll call has each job's technicians on its turbine for all its hours. Whoever it has on a turbine has such a boat at that minute, and whoever it has offshore is ashore for good 12 hours later. The weather at any minute of a day is on the straight line between its hourly readings, rounded down. The claims share the tables of wave and wind limits with the code, so those are only tested.
+- **Approvals.** A refusal changes nothing. Issuing a day leaves the plan, the forecast and the other six days' approvals alone. Its revision is 1 the first time, the same if it's issued already, and otherwise one more than the last. A day whose status is issued could be issued now, whatever has been edited, forecast or loaded since. Through any run of edits, forecasts and issuing, a revision number never goes back or comes to stand for another plan, and one that's withdrawn is never valid again. Loading keeps each revision number, and each approval that's still safe. It's only tested that the page changes the week in no other way, and that it survives JSON and the browser's storage.
 - **Forecasts.** A new one leaves the plan identical. Afterward, a day is issued exactly if it was before and could still be. It withdraws a day's latest revision exactly if that's unsafe as it was issued, even when the day has been edited since. The days in the warning beforehand are just those.
 - **Splitting.** A visit of an hour or more that's split to another day becomes two halves, to within five minutes, with its job, team, boats and start. Any other split changes nothing. Every job keeps its placed hours, and no other visit, job or team changes.
 - **Other edits.** No two visits share an id, and adding, revising or removing one leaves the others alone. Moving a bar's hours keeps their length, and moving one technician moves nobody else, and changes no other day. A new job gets an id of its own, and deleting one takes just its own visits.
-- **Sheets.** A boat has a sheet exactly if it has a stop. The sheet has its times of sailing and berthing, and between them each stop's time and turbine, in order. Its other columns and its manifest are only tested.
+- **Sheets.** A boat that has a stop has a sheet, with its times of sailing and berthing, and between them each stop's time and turbine, in order. Its other columns and its manifest are only tested. A boat with no stop has a sheet exactly if the day is issued as revision 2 or later, and that has no movements or passengers.
 - **Starting over.** The page calls `start_over` only after a yes, which rests on Stet's experimental model of a page.
 
 ## What's checked as it runs
 
-A saved week is checked as it's loaded. If it can't be read, has hours outside the working day, or has two visits with one id, the page says so and shows the example. An approval that its forecast doesn't allow is withdrawn. If the kept plans can't be read, Lost generation says so.
+A saved week is checked as it's loaded. If it can't be read, has hours outside the working day, or has two visits with one id, the page says so and shows the example. An approval for a day that couldn't be issued now is withdrawn for good, and the page says that today's rules don't allow it. It names the forecast only for a rough transfer or too much wind, which no version of the page has allowed. If the kept plans can't be read, Lost generation says so.
 
 ## What's only tested
 
-Everything else, including lost generation, the suggested placings, which clash is named and how it's worded, and all that's drawn.
+Everything else, including lost generation, the suggested placings, which clash is named, its times and its wording, what a withdrawal is put down to, and all that's drawn.
 
 - **Issuing** is compared with a separate plain model that has its own limits and works out its own stops. The generated days fall on any weekday, at any five minutes, with shuffled teams, every kind of work, and squalls that pass. A tally makes sure that they meet every reason for refusal.
 - **Approvals** are compared with a plain ledger, through generated edits, forecasts and reloads. Random runs of the page's own buttons do the same for one day, with Undo and starting over.
-- **Who waits** aboard, and how each team's day ends, are compared with a roll call through the day.
+- **Who waits** aboard, how each team's day ends, and who's too long offshore, are compared with a roll call through the day.
 - **Lost generation** is compared with a plain model, which shares its power curve.
 - **Sheets** for generated days are read as a master would, ticking off the manifest against each head count.
 - **Printing.** test/printed_sheets.mjs prints the built page to PDF, on A4 and Letter, and reads back each page. It checks the page breaks, the stamps, that no row is lost, that the screen's controls are left off, and that dark mode changes no ink. It reads text, so it wouldn't see two things overlap.
-- **The page.** Tests work each screen and read back its figures and drawings. They include interrupted drags, two tabs, a tab that's out of date, damaged storage, the keyboard and a phone's width.
+- **The page.** Tests work each screen and read back its figures and drawings. They include interrupted drags, two tabs, a tab that's out of date, damaged storage, a week that an older page saved, the keyboard and a phone's width. They measure that no table cell or label of rough water is cut off.
 
 ## The code
 
