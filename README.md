@@ -33,8 +33,19 @@ The Help button lists the limits and the keys, and can bring back the example we
 3. A changed forecast moves nothing that has been placed, and withdraws approval from the days that it breaks.
 4. On an issued day, everyone aloft always has a boat within reach that could take them off.
 5. On an issued day, nobody is offshore for over 12 hours.
+6. A closed day's record never changes, and its date never comes back.
+7. Closing a day changes no other day, except to remove a finished job's visits.
+8. A day with visits never stands issued unless the forecast covers it.
 
-A clash is a boat or a team that's needed in two places, a transfer in rough water, too much wind for the work, a missing skill, a team of fewer than two, a team aloft with no boat within 15 minutes or with no way off, a boat or a team that's out for over 12 hours, or a turbine that's unsafe to share.
+A clash is a boat or a team that's needed in two places, a transfer in rough water, too much wind for the work, a missing skill, a team of fewer than two, a team aloft with no boat within 15 minutes or with no way off, a boat or a team that's out for over 12 hours, a turbine that's unsafe to share, or visits on a day with no forecast.
+
+**Closing.** Only the first day shown can be closed, whatever its status. The form asks what each job visited that day still needs: none, or 30 minutes to 24 hours in steps of five. On an issued day it offers the job's work less that day's hours, which is none if nothing remains and otherwise at least 30 minutes. On any other it offers the whole. Her figure becomes the job's work, and a job that needs none goes, with its later visits, from the plan and from the kept plans. The day goes to the Log, and the next date joins the end as an empty draft with the usual crews. Closing can't be undone, and empties Undo.
+
+**Her forecast** is a name and 2 to 400 lines such as `2027-04-19 06:00, 1.1, 7`, with commas or tabs. Times are whole hours, each 1 to 6 after the last, and clocks never change. Waves are 0 to 20 m and wind 0 to 60 m/s, rounded up to 0.01 and 0.1. Hours between lines are on the straight line, rounded down. One bad line refuses it all, as does having no hour on the days shown. Any forecast replaces everything from its first hour on, and leaves the earlier hours. The bulletins run from 12 April 00:00 to 19 April 00:00, and are offered until Sunday 18 is closed.
+
+**A day is covered** if every hour has a reading, including both midnights. Otherwise it draws and prints no weather, lost generation leaves it out, and if it has visits, "No forecast" replaces its weather clashes. Trying the weather early never changes which hours have readings: where the later one is missing, it takes the last before that.
+
+**Starting over** keeps the dates, the Log and the revision numbers. It restores the example's jobs, the 06:00 bulletin, and the example's visits on the dates that are still shown.
 
 Where the brief is silent, these were decided:
 
