@@ -184,3 +184,24 @@ test "an older page's week opens as it was, but for the approval that today's ru
   tab.click("Lost generation")
   expect tab.has_text(css("main"), "Kept plan 1")
 }
+
+// The page saved these while it knew only one week, and named each day by its weekday.
+const undated_week: Str = embed "undated_save/week.json"
+const undated_kept_plans: Str = embed "undated_save/kept-plans.json"
+
+test "a week that was saved before days could be closed opens as 12 to 18 April, unchanged" {
+  tab = open_tab("/")
+  tab.store(:local, "week", undated_week)
+  tab.store(:local, "kept-plans", undated_kept_plans)
+  tab.reload()
+  expect tab.texts(css(".week b"))
+    == ["Mon 12", "Tue 13", "Wed 14", "Thu 15", "Fri 16", "Sat 17", "Sun 18"]
+  expect tab.texts(css(".week small"))[..4] == ["3 visits", "5 visits", "0 visits", "2 visits"]
+  expect tab.texts(css("#forecast, .week .status"))[..5]
+    == ["Sunday 12:00 bulletin", "Issued", "3 clashes", "No sailing", "Ready to issue"]
+  tab.click(css("#day-monday"))
+  expect tab.texts(css("h1, .approval")) == ["Monday 12 April 2027", "Issued as revision 2."]
+  expect tab.name_of(css("#bar-1")) == "A2 Converter fault, Bravo, 08:00–11:45"
+  tab.click("Lost generation")
+  expect tab.texts(css("td b")) == ["1621.7 MWh", "1175.8 MWh", "2319.9 MWh"]
+}
