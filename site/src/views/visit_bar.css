@@ -52,6 +52,7 @@
 }
 
 .transfer {
+  z-index: 1;
   display: flex;
   align-items: center;
   justify-content: center;
@@ -76,7 +77,10 @@
 }
 
 .wait-note { color: var(--warning); }
-.stranded { background: var(--danger-hatch); color: var(--destructive); }
+.stranded { padding-left: 3px; background: var(--danger-hatch); color: var(--destructive); }
+
+/* The words hide any boat's line that passes behind them, but never another visit's transfer. */
+.stranded span { padding: 2px 3px; background: var(--card); }
 
 .ring, .unreached, .cut-off { z-index: 2; pointer-events: none; }
 .ring { top: 3px; height: 24px; outline: 2px solid var(--destructive); outline-offset: 1px; }

@@ -34,7 +34,7 @@ pub view VisitBar(visit: Visit, top: Int) {
       <TransferMark stop={stop} on.press={@grip = :finish}/>
     } else if @drop_off is not none {
       <Strip class="stranded" span={Span { from: visit.hours.to, to: shown_hours.to }}>
-        "Stranded: no pickup"
+        <span>"Stranded: no pickup"</span>
       </Strip>
     }
     <Work visit={visit} is_missed={@drop_off is none} on.press={@grip = value}/>
@@ -135,7 +135,7 @@ view ClashMark(clash: Clash) {
     :rough_water(stop, _) => {
       if stop.call.transfer == :pickup {
         <Strip class="stranded" span={Span { from: stop.end(), to: shown_hours.to }}>
-          "Could be stranded"
+          <span>"Could be stranded"</span>
         </Strip>
       }
       <Strip class="ring" span={clash.span}/>
