@@ -280,7 +280,7 @@ fn way_off_clashes(
 }
 
 // There's a boat within reach, but none that may make a transfer in these waves.
-fn is_cut_off(routes: [Route], turbine: Turbine, minute: Int, waves: Int) -> Bool {
+pub fn is_cut_off(routes: [Route], turbine: Turbine, minute: Int, waves: Int) -> Bool {
   claim every sailing: Sailing {
     if are_routes_of(routes, sailing) {
       result

@@ -1,5 +1,5 @@
 // The farm from above at the cursor's minute, with a circle as far as each boat can help.
-import ../rules/clashes { is_in_reach }
+import ../rules/clashes { is_cut_off, is_in_reach }
 import ../rules/crew { Team }
 import ../rules/farm { Turbine, harbour_name, rescue_metres, rescue_minutes }
 import ../rules/route { Route }
@@ -30,11 +30,17 @@ pub view FarmChart() {
   <small>"A boat can reach anyone in its circle within {rescue_minutes} min."</small>
 }
 
+fn has_way_off(turbine: Turbine, minute: Int) -> Bool {
+  routes = desk.review.routes
+  is_in_reach(routes, turbine, minute)
+    and not is_cut_off(routes, turbine, minute, desk.forecast.waves(desk.day, minute))
+}
+
 view TurbineMark(turbine: Turbine) {
   live is_manned = Team.all.any(
     team => place_of_team(desk.review.sailing, team, cursor.minute) == :on_turbine(turbine)
   )
-  live is_alone = @is_manned and not is_in_reach(desk.review.routes, turbine, cursor.minute)
+  live is_alone = @is_manned and not has_way_off(turbine, cursor.minute)
 
   <g
     class="turbine"
