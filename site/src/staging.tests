@@ -6,7 +6,7 @@ import ./rules/calendar { Day }
 import ./rules/crew { Team }
 import ./rules/example { example_week }
 import ./rules/farm { Boat, Turbine }
-import ./rules/helpers { visit }
+import ./rules/helpers { four_hour_job, visit }
 import ./rules/jobs { Visit }
 import ./rules/plan { Plan }
 import ./rules/week { Week }
@@ -15,12 +15,13 @@ import ./rules/week { Week }
 pub fn booked(team: Team, turbine: Turbine, from: Str, to: Str, boat: Boat) -> Visit {
   job = example_week().plan.jobs.first_where(it => it.turbine == turbine)
     else panic("it has no job")
-  Visit { ..visit(team, turbine, from, to, boat: boat), job }
+  Visit { ..visit(team, turbine, from, to, boat: boat), job: job.brief() }
 }
 
 pub fn open_day(day: Day, visits: [Visit], bulletin: Bulletin = :morning) -> BrowserTab {
   jobs = example_week().plan.jobs
-  var plan = Plan(jobs + visits.map(it => it.job).filter(job => not jobs.has(job)))
+  added = visits.map(it => four_hour_job(it.job)).filter(job => jobs.all(it => it.id != job.id))
+  var plan = Plan(jobs + added)
   for placed in visits { _ = plan.add_visit(Visit { ..placed, day }) }
 
   tab = open_tab("/")

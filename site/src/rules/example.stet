@@ -37,7 +37,7 @@ fn Order.job(self) -> Job {
 // Times are written as on a sailing sheet, so 830 is half past eight.
 fn booking(day: Day, order: Order, team: Team, boat: Boat, from: Int, to: Int) -> Visit {
   hours = Hours { from: time_of(from / 100, from % 100), to: time_of(to / 100, to % 100) }
-  Visit { id: 0, job: order.job(), day, hours, team, drop_boat: boat, pickup_boat: boat }
+  Visit { id: 0, job: order.job().brief(), day, hours, team, drop_boat: boat, pickup_boat: boat }
 }
 
 const bookings: List<Visit> = [

@@ -1,12 +1,12 @@
 import random
-import ./helpers { gale_after, plan_of, steady, visit }
+import ./helpers { four_hour_job, gale_after, plan_of, steady, visit }
 import ./inventing { invent_forecast, invent_visit }
-import ./jobs { Fault, Visit }
+import ./jobs { Brief, Fault, Visit }
 
 // Each of these is for the same four-hour job.
 fn repair(fault: Fault, day: Day, from: Str, to: Str) -> Visit {
   plain = visit(:alpha, :a2, from, to)
-  Visit { ..plain, day, job: Job { ..plain.job, fault } }
+  Visit { ..plain, day, job: Brief { ..plain.job, fault } }
 }
 
 // At full power, a stopped turbine loses 8 MWh an hour.
@@ -31,12 +31,12 @@ test "a split job is done when its later part is, in whatever order they were pl
 test "a job that has nothing left to place gets finished, even by two teams at once" {
   half = repair(:stopped, :monday, "08:00", "10:00")
   both = [half, Visit { ..half, team: :bravo }]
-  expect plan_of(both).unplanned_minutes(half.job) == 0
+  expect plan_of(both).unplanned_minutes(four_hour_job(half.job)) == 0
   expect lost(both) == "80.0 MWh"
 }
 
 test "two faults on a turbine lose no more than the worse" {
-  job = repair(:derated, :monday, "08:00", "10:00").job
+  job = four_hour_job(repair(:derated, :monday, "08:00", "10:00").job)
   found = losses(Plan([job, Job { ..job, id: 7 }]), steady(wind: 120))
   expect energy_text(found.by_turbine[1]) == "672.0 MWh"
 }
@@ -57,7 +57,7 @@ fn share_lost(plan: Plan, turbine: Turbine, minute: Int) -> F64 {
     var worked = 0
     for placed in plan.visits {
       since = minute - Int(placed.day) * 1440 - placed.hours.from
-      if placed.job != job or since < 0 { continue }
+      if placed.job != job.brief() or since < 0 { continue }
       if since < placed.hours.minutes() { return 1.0 }
       worked += placed.hours.minutes()
     }
@@ -76,7 +76,7 @@ test "each turbine's loss agrees with a plain model, for jobs that are split and
   forecast = invent_forecast(edit rng)
   for id in 0..4 {
     (turbine, fault) = (Turbine.all[rng.below(2)], Fault.all[rng.below(3)])
-    job = Job { ..repair(fault, :monday, "08:00", "12:00").job, id, turbine }
+    job = Brief { ..repair(fault, :monday, "08:00", "12:00").job, id, turbine }
     for _ in 0..=rng.below(3) {
       day = Day.all[rng.below(7)]
       visits.push(Visit { ..invent_visit(edit rng, day, visits), job })

@@ -1,7 +1,7 @@
 // Short ways to write the plans and the weather that tests need.
 import ./crew { Roster, Skill, Team }
 import ./farm { Boat, Turbine }
-import ./jobs { Hours, Job, Visit }
+import ./jobs { Brief, Hours, Job, Visit }
 import ./plan { DayPlan, Plan }
 import ./weather { Forecast, Weather }
 
@@ -11,7 +11,7 @@ pub fn at(time: Str) -> Int {
   (hour.to_int() else panic("bad hour")) * 60 + (minute.to_int() else panic("bad minute"))
 }
 
-// A Monday visit for a four-hour job, with the same boat both ways.
+// A Monday visit, with the same boat both ways.
 pub fn visit(
   team: Team,
   turbine: Turbine,
@@ -20,15 +20,21 @@ pub fn visit(
   boat: Boat = :kittiwake,
   skill: Skill = :mechanical,
 ) -> Visit {
-  job = Job { id: Int(turbine), title: "Service", turbine, skill, minutes: 240, fault: :running }
+  job = Brief { id: Int(turbine), title: "Service", turbine, skill, fault: :running }
   hours = Hours { from: at(from), to: at(to) }
   Visit { id: 0, job, day: :monday, hours, team, drop_boat: boat, pickup_boat: boat }
+}
+
+pub fn four_hour_job(brief: Brief) -> Job {
+  Brief { id, title, turbine, skill, fault } = brief
+  Job { id, title, turbine, skill, minutes: 240, fault }
 }
 
 pub fn plan_of(visits: [Visit]) -> Plan {
   var jobs = List<Job>()
   for placed in visits {
-    if not jobs.has(placed.job) { jobs.push(placed.job) }
+    job = four_hour_job(placed.job)
+    if not jobs.has(job) { jobs.push(job) }
   }
 
   var built = Plan(jobs)

@@ -1,4 +1,5 @@
 // The work that the farm needs, and the visits in which it's done.
+import json { Json }
 import ./calendar { Day, Span, step, time_of }
 import ./crew { Skill, Team }
 import ./farm { Boat, Turbine }
@@ -33,9 +34,21 @@ pub data Job {
   fault: Fault,
 }
 
-pub fn Job.label(self) -> Text { "{@turbine.label} {@title}" }
+// All of a job but how much work it needs, which is the only part that ever changes.
+pub data Brief { id: Int, title: Text, turbine: Turbine, skill: Skill, fault: Fault }
 
-pub fn Job.needs_turbine_to_itself(self) -> Bool { @skill is :high_voltage | :rope_access }
+// An older page saved a copy of the whole job in each visit.
+pub Brief is Json { removed = ["minutes"] }
+
+pub fn Job.brief(self) -> Brief {
+  Brief { id: @id, title: @title, turbine: @turbine, skill: @skill, fault: @fault }
+}
+
+pub fn Job.label(self) -> Text { @brief().label() }
+
+pub fn Brief.label(self) -> Text { "{@turbine.label} {@title}" }
+
+pub fn Brief.needs_turbine_to_itself(self) -> Bool { @skill is :high_voltage | :rope_access }
 
 // When a team is at work. Its drop-off comes just before, and its pickup is due just after.
 pub data Hours { from: Int, to: Int }
@@ -80,11 +93,12 @@ pub fn Hours.halves(self) -> (Hours, Hours) {
   (Hours { from: @from, to: @to - shorter }, Hours { from: @from, to: @from + shorter })
 }
 
-// One bar on the timeline. A job never changes, so a visit holds the job itself, and can be
-// understood without the rest of the plan. If no boat is to pick the team up, it's stranded.
+// One bar on the timeline. It holds its job's brief, so it can be understood without the rest of
+// the plan, and stays the same when the job's work changes. If no boat is to pick the team up, it's
+// stranded.
 pub data Visit {
   key id: Int,
-  job: Job,
+  job: Brief,
   day: Day,
   hours: Hours,
   team: Team,

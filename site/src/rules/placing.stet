@@ -3,7 +3,7 @@ import ./calendar { time_of }
 import ./clashes { Clash, review }
 import ./crew { Team }
 import ./farm { Boat }
-import ./jobs { Hours, Job, Visit, earliest_start, latest_finish, shortest_visit }
+import ./jobs { Brief, Hours, Visit, earliest_start, latest_finish, shortest_visit }
 import ./plan { DayPlan }
 import ./weather { Forecast }
 
@@ -13,7 +13,7 @@ const longest_suggestion = 6 * 60
 const usual_start = time_of(8, 0)
 
 // Returns the first visit that adds no clash, or else the one that leaves the fewest.
-pub fn suggest(plan: DayPlan, forecast: Forecast, job: Job, minutes_left: Int) -> Visit {
+pub fn suggest(plan: DayPlan, forecast: Forecast, job: Brief, minutes_left: Int) -> Visit {
   options = candidates(plan, job, minutes_left.clamp(shortest_visit, longest_suggestion))
   already = review(plan, forecast).clashes
   var best = options[0], least = Int.max_value()
@@ -41,7 +41,7 @@ fn trouble(found: [Clash]) -> Int {
   found.sum(clash => if clash.cause == :team_in_two_places { 10 } else { 1 })
 }
 
-fn candidates(plan: DayPlan, job: Job, minutes: Int) -> List<Visit> {
+fn candidates(plan: DayPlan, job: Brief, minutes: Int) -> List<Visit> {
   var teams = Team.all.filter(team => plan.roster.has_skill(team, job.skill))
   if teams.is_empty() { teams = Team.all }
 

@@ -37,6 +37,8 @@ pub fn Plan.day(self, day: Day) -> DayPlan {
 
 pub fn Plan.visit(self, id: Int) -> Visit? { @visits.first_where(visit => visit.id == id) }
 
+pub fn Plan.job(self, id: Int) -> Job? { @jobs.first_where(job => job.id == id) }
+
 pub fn Plan.visits_for(self, job: Job) -> List<Visit> {
   @visits.filter(visit => visit.job.id == job.id)
 }
@@ -150,7 +152,8 @@ pub fn Plan.remove_job(edit self, id: Int) {
 
 // The same arrangements for another list of jobs, without the visits for any that aren't on it.
 pub fn Plan.with_jobs(self, jobs: [Job]) -> Plan {
-  Plan { jobs, visits: @visits.filter(visit => jobs.has(visit.job)), rosters: @rosters }
+  briefs = jobs.map(job => job.brief())
+  Plan { jobs, visits: @visits.filter(visit => briefs.has(visit.job)), rosters: @rosters }
 }
 
 pub fn Plan.assign(edit self, day: Day, person: Technician, team: Team?) {

@@ -37,7 +37,7 @@ test "a split leaves the job's other visits alone, even on the day that it moves
     Visit { ..whole, id: 2, hours: whole.hours.finishing_at(at("09:35")) },
     Visit { ..whole, id: 3, day: :friday, hours: whole.hours.finishing_at(at("09:30")) },
   ]
-  expect plan.planned_minutes(whole.job) == 185
+  expect plan.planned_minutes(plan.jobs[0]) == 185
 }
 
 // The review would take the first one's drop-off for the second's, and find no clash.
@@ -46,4 +46,11 @@ test "a saved plan is refused if it has the same visit twice" {
   saved = json.encode(plan_of([morning, morning]))
   expect json.try_decode<Plan>(saved) == plan_of([morning, morning])
   expect json.try_decode<Plan>(saved.replace(`"id":2`, `"id":1`)) is none
+}
+
+test "a day is the same day when its job needs more work, but not when it's another job" {
+  plan = plan_of([visit(:alpha, :a1, "08:00", "12:00")])
+  longer = plan.with_jobs([Job { ..plan.jobs[0], minutes: 300 }])
+  expect longer.day(:monday) == plan.day(:monday) and longer.unplanned_minutes(longer.jobs[0]) == 60
+  expect plan.with_jobs([Job { ..plan.jobs[0], title: "Paint" }]).visits == []
 }

@@ -39,7 +39,8 @@ pub fn place(job: Job, day: Day) {
   desk.open_day(day)
   var id = 0
   is_placed = store.change_plan(plan => {
-    id = plan.add_visit(suggest(plan.day(day), desk.forecast, job, plan.unplanned_minutes(job)))
+    left = plan.unplanned_minutes(job)
+    id = plan.add_visit(suggest(plan.day(day), desk.forecast, job.brief(), left))
   })
 
   if is_placed { @picked = Pick { id, plan_then: store.week.plan } }

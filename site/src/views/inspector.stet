@@ -13,7 +13,7 @@ import ../state/selection { revise }
 import ../state/store
 
 pub view Inspector(visit: Visit) {
-  job = visit.job
+  job = desk.week.plan.job(visit.job.id) else return
   planned = desk.week.plan.planned_minutes(job)
 
   <section class="panel" id="inspector" aria-label="Selected visit">

@@ -1,7 +1,7 @@
 import test_tabs { css, open_tab }
 import ../reading { hours_of, line_of }
 import ../rules/crew { Skill }
-import ../rules/jobs { Job, Visit }
+import ../rules/jobs { Brief, Visit }
 import ../staging { booked, open_day }
 
 with test_tabs
@@ -88,7 +88,7 @@ test "a team may be out no longer, whether its own job or another's keeps it" {
 
 // The same visit, for a new job on that turbine.
 fn for_new_job(skill: Skill, like: Visit) -> Visit {
-  Visit { ..like, job: Job { ..like.job, id: 13, title: "New job", skill } }
+  Visit { ..like, job: Brief { ..like.job, id: 13, title: "New job", skill } }
 }
 
 const blade_repair = booked(:charlie, :c2, "08:30", "14:30", :fulmar)
