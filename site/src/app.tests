@@ -1,5 +1,5 @@
 import test_tabs { css, open_blank_tab, open_tab }
-import ./rules/calendar { Day }
+import ./rules/helpers { opening_week }
 import ./staging { booked, open_day }
 
 with test_tabs
@@ -81,7 +81,7 @@ test "every screen fits a phone" {
 // On a phone, a Delete button hangs out of its cell into the margin, where all of it shows.
 test "no table cuts off a cell, with the longest of visits on any day" {
   set_time_limit(120s)
-  tab = open_day(each(Day.all), [booked(:charlie, :a3, "07:00", "17:55", :kittiwake)])
+  tab = open_day(each(opening_week), [booked(:charlie, :a3, "07:00", "17:55", :kittiwake)])
   for screen in [Screen.jobs, Screen.generation, Screen.sheets] {
     tab.click(screen.label)
     for width in [1440, 1024, 390] {

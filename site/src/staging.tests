@@ -26,6 +26,6 @@ pub fn open_day(day: Day, visits: [Visit], bulletin: Bulletin = :morning) -> Bro
 
   tab = open_tab("/")
   tab.store(:local, "week", json.encode(Week(plan, bulletin.forecast())))
-  tab.click(css("#day-{day.name}"))
+  tab.click(css("#day-{day.weekday().name}"))
   tab
 }

@@ -1,5 +1,5 @@
 // The invented forecasts. Each is a quiet sea with a few weather systems passing over it.
-import ./calendar { Day }
+import ./calendar { Weekday }
 import ./weather { Forecast, Weather, hours_per_week }
 
 pub table Bulletin | label: Str              | outlook: Str {
@@ -11,7 +11,7 @@ pub table Bulletin | label: Str              | outlook: Str {
 
 // A system adds `metres` of sea and `speed` of wind at its peak, and fades to nothing `reach` hours
 // to either side.
-data System { day: Day, hour: Int, reach: F64, metres: F64, speed: F64 }
+data System { day: Weekday, hour: Int, reach: F64, metres: F64, speed: F64 }
 
 const weekend: List<System> = [
   System { day: :friday, hour: 14, reach: 14.0, metres: 0.5, speed: 7.0 },

@@ -1,27 +1,67 @@
-// The week that's being planned. A time of day is a count of minutes since midnight.
+// The days that are being planned. A time of day is a count of minutes since midnight.
+import time
 
 pub const minutes_per_day = 1440
 
 // Work is placed, and boats are timed, in steps of this many minutes.
 pub const step = 5
 
-pub table Day | label: Str  | short: Str | date: Int {
-  monday      | "Monday"    | "Mon"      | 12
-  tuesday     | "Tuesday"   | "Tue"      | 13
-  wednesday   | "Wednesday" | "Wed"      | 14
-  thursday    | "Thursday"  | "Thu"      | 15
-  friday      | "Friday"    | "Fri"      | 16
-  saturday    | "Saturday"  | "Sat"      | 17
-  sunday      | "Sunday"    | "Sun"      | 18
+pub const days_shown = 7
+
+pub table Weekday | label: Str  | short: Str {
+  monday          | "Monday"    | "Mon"
+  tuesday         | "Tuesday"   | "Tue"
+  wednesday       | "Wednesday" | "Wed"
+  thursday        | "Thursday"  | "Thu"
+  friday          | "Friday"    | "Fri"
+  saturday        | "Saturday"  | "Sat"
+  sunday          | "Sunday"    | "Sun"
 }
 
-pub fn Day.full_date(self) -> Text { "{@label} {@date} April 2027" }
+// A date, as the number of days since the planner's first, which is a Monday.
+pub data Day { key number: Size }
 
-// Counts from the midnight that begins Monday.
-pub fn Day.minute_of_week(self, minute: Int) -> Int { Int(self) * minutes_per_day + minute }
+pub const opening_day = Day { number: 0 }
+pub const opening_date = time.Date { year: 2027, month: 4, day: 12 }
+
+// A day is saved as its date. An older page knew only the opening week, and saved the weekday.
+pub Day is Shown, FromText {
+  fn text(self) -> Text { "{@date()}" }
+
+  fn read(text: Str) -> Day? {
+    if Weekday.from_name(text) is some(weekday) { return weekday.in_opening_week() }
+    Day { number: try Size.of(time.days_between(opening_date, try time.Date.parse(text))) }
+  }
+}
+
+pub fn Weekday.in_opening_week(self) -> Day { Day { number: Int(self) } }
+
+pub fn Day.plus(self, days: Size) -> Day { Day { number: @number + days } }
+
+// This day and the six after it.
+pub fn Day.week(self) -> List<Day> { List.filled_by(days_shown, i => @plus(i)) }
+
+fn Day.date(self) -> time.Date {
+  opening_date.plus_days(@number) else panic("the day is after the year 9999")
+}
+
+pub fn Day.weekday(self) -> Weekday { Weekday.all[@number % 7] }
+
+// No two of the days shown have the same weekday, so that's enough to name one.
+pub fn Day.label(self) -> Text { @weekday().label }
+
+pub fn Day.short_date(self) -> Text { "{@weekday().short} {@date().day}" }
+
+pub fn Day.full_date(self) -> Text {
+  date = @date()
+  "{@label()} {date.day} {time.month_names[date.month - 1]} {date.year}"
+}
+
+// Counts from the midnight that begins the opening day.
+pub fn Day.minute_since_opening(self, minute: Int) -> Int { @number * minutes_per_day + minute }
 
 pub fn days_text(days: [Day]) -> Text {
-  var names = days.map(day => day.label)
+  var names = days.map(day => day.label())
   last = names.pop() else return ""
   if names.is_empty() { last } else { "{names.join(", ")} and {last}" }
 }

@@ -1,6 +1,6 @@
 import random
 import ./crew { Skill }
-import ./helpers { gale_after, monday, steady, visit }
+import ./helpers { gale_after, mon, monday, steady, visit }
 import ./inventing { invent_visit }
 import ./whereabouts { stays }
 
@@ -135,7 +135,7 @@ fn overtime_by_roll_call(sailing: Sailing, team: Team) -> List<Cause> {
 
 test "on any tangled day, a team is too long offshore just when the roll call says" (seed: Int) {
   var rng = random.new(seed), visits = List<Visit>()
-  for _ in 0..6 { visits.push(invent_visit(edit rng, :monday, visits)) }
+  for _ in 0..6 { visits.push(invent_visit(edit rng, mon, visits)) }
   found = review(monday(visits), steady())
   for team in Team.all {
     causes = found.clashes.filter(it => it.visit.team == team).map(it => it.cause)

@@ -27,10 +27,10 @@ pub fn compare(current: Plan, kept: [KeptPlan], forecast: Forecast) -> List<Outc
     outcomes.push(outcome(:kept(other.number), other.plan.with_jobs(current.jobs), forecast))
   }
 
-  outcomes + [outcome(:no_work, Plan(current.jobs), forecast)]
+  outcomes + [outcome(:no_work, Plan(current.jobs, first_day: current.first_day), forecast)]
 }
 
 fn outcome(choice: Choice, plan: Plan, forecast: Forecast) -> Outcome {
-  unsound_days = Day.all.filter(day => not review(plan.day(day), forecast).is_sound())
+  unsound_days = plan.days().filter(day => not review(plan.day(day), forecast).is_sound())
   Outcome { choice, losses: losses(plan, forecast), unsound_days }
 }

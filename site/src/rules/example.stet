@@ -1,7 +1,7 @@
 // The week that a first visit shows. Monday is issued, Tuesday has a clash to solve, and some work
 // hasn't been placed yet.
 import ./bulletins { Bulletin }
-import ./calendar { Day, time_of }
+import ./calendar { Weekday, time_of }
 import ./crew { Skill, Team }
 import ./farm { Boat, Turbine }
 import ./jobs { Fault, Hours, Job, Visit }
@@ -35,7 +35,8 @@ fn Order.job(self) -> Job {
 }
 
 // Times are written as on a sailing sheet, so 830 is half past eight.
-fn booking(day: Day, order: Order, team: Team, boat: Boat, from: Int, to: Int) -> Visit {
+fn booking(weekday: Weekday, order: Order, team: Team, boat: Boat, from: Int, to: Int) -> Visit {
+  day = weekday.in_opening_week()
   hours = Hours { from: time_of(from / 100, from % 100), to: time_of(to / 100, to % 100) }
   Visit { id: 0, job: order.job().brief(), day, hours, team, drop_boat: boat, pickup_boat: boat }
 }
@@ -58,6 +59,6 @@ pub fn example_week() -> Week {
   for visit in bookings { _ = plan.add_visit(visit) }
 
   var week = Week(plan, Bulletin.morning.forecast())
-  if not week.issue(:monday) { panic("the example's Monday has a clash") }
+  if not week.issue(plan.first_day) { panic("the example's Monday has a clash") }
   week
 }

@@ -1,19 +1,20 @@
 import ./clashes { review }
+import ./helpers { opening_week, tue }
 import ./wording { describe }
 
 test "the example's only trouble is a late pickup on Tuesday" {
   week = example_week()
-  expect Day.all.filter(day => not week.can_issue(day)) == [:tuesday]
-  found = review(week.plan.day(:tuesday), week.forecast)
+  expect opening_week.filter(day => not week.can_issue(day)) == [tue]
+  found = review(week.plan.day(tue), week.forecast)
   expect found.clashes.size == 1 and found.clashes[0].cause is :rough_water(_, _)
 }
 
 fn clashes_under(bulletin: Bulletin) -> List<Text> {
   plan = example_week().plan
-  Day.all
+  opening_week
     .flat_map(day => review(plan.day(day), bulletin.forecast()).clashes)
     .map(
-      it => "{it.visit.day.short} {it.visit.job.turbine.label} {it.span.label()} {describe(it).headline}"
+      it => "{it.visit.day.weekday().short} {it.visit.job.turbine.label} {it.span.label()} {describe(it).headline}"
     )
 }
 

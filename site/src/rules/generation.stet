@@ -20,9 +20,9 @@ fn megawatts(wind: Int) -> F64 {
 }
 
 // What one healthy turbine would make in each slot, in megawatt hours.
-fn output_by_slot(forecast: Forecast) -> List<F64> {
+fn output_by_slot(days: [Day], forecast: Forecast) -> List<F64> {
   var output = List<F64>()
-  for day in Day.all {
+  for day in days {
     for minute in 0..minutes_per_day by step {
       output.push(megawatts(forecast.wind(day, minute)) / F64(slots_per_hour))
     }
@@ -36,7 +36,7 @@ fn teams_by_slot(plan: Plan, job: Job) -> List<Int> {
   var teams = List.filled(slot_count, 0)
   for visit in plan.visits_for(job) {
     for minute in visit.hours.from..visit.hours.to by step {
-      teams[visit.day.minute_of_week(minute) / step] += 1
+      teams[(plan.position_of(visit.day) * minutes_per_day + minute) / step] += 1
     }
   }
 
@@ -67,7 +67,7 @@ pub data Losses { by_turbine: List<F64>, by_hour: List<F64> }
 pub fn Losses.total(self) -> F64 { @by_turbine.sum() }
 
 pub fn losses(plan: Plan, forecast: Forecast) -> Losses {
-  output = output_by_slot(forecast)
+  output = output_by_slot(plan.days(), forecast)
   var by_turbine = List.filled(Turbine.all.size, 0.0), by_hour = List.filled(hours_per_week, 0.0)
   for turbine in Turbine.all {
     for slot, percent in percent_lost_by_slot(plan, turbine) {

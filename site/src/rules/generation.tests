@@ -1,5 +1,5 @@
 import random
-import ./helpers { four_hour_job, gale_after, plan_of, steady, visit }
+import ./helpers { four_hour_job, gale_after, mon, opening_week, plan_of, steady, tue, visit }
 import ./inventing { invent_forecast, invent_visit }
 import ./jobs { Brief, Fault, Visit }
 
@@ -17,32 +17,32 @@ fn lost(visits: [Visit]) -> Text {
 expect [29, 60, 120, 250, 251].map(megawatts) == [0.0, 1.0, 8.0, 8.0, 0.0]
 
 test "a turbine loses while it's worked on, and from a fault until the job is done" {
-  expect lost([repair(:running, :monday, "08:00", "12:00")]) == "32.0 MWh"
-  expect lost([repair(:derated, :monday, "08:00", "12:00")]) == "64.0 MWh"
-  expect lost([repair(:stopped, :monday, "08:00", "12:00")]) == "96.0 MWh"
-  expect lost([repair(:stopped, :monday, "08:00", "11:55")]) == "1344.0 MWh"
+  expect lost([repair(:running, mon, "08:00", "12:00")]) == "32.0 MWh"
+  expect lost([repair(:derated, mon, "08:00", "12:00")]) == "64.0 MWh"
+  expect lost([repair(:stopped, mon, "08:00", "12:00")]) == "96.0 MWh"
+  expect lost([repair(:stopped, mon, "08:00", "11:55")]) == "1344.0 MWh"
 }
 
 test "a split job is done when its later part is, in whatever order they were placed" {
-  later = repair(:stopped, :tuesday, "08:00", "10:00")
-  expect lost([later, repair(:stopped, :monday, "08:00", "10:00")]) == "272.0 MWh"
+  later = repair(:stopped, tue, "08:00", "10:00")
+  expect lost([later, repair(:stopped, mon, "08:00", "10:00")]) == "272.0 MWh"
 }
 
 test "a job that has nothing left to place gets finished, even by two teams at once" {
-  half = repair(:stopped, :monday, "08:00", "10:00")
+  half = repair(:stopped, mon, "08:00", "10:00")
   both = [half, Visit { ..half, team: :bravo }]
   expect plan_of(both).unplanned_minutes(four_hour_job(half.job)) == 0
   expect lost(both) == "80.0 MWh"
 }
 
 test "two faults on a turbine lose no more than the worse" {
-  job = four_hour_job(repair(:derated, :monday, "08:00", "10:00").job)
+  job = four_hour_job(repair(:derated, mon, "08:00", "10:00").job)
   found = losses(Plan([job, Job { ..job, id: 7 }]), steady(wind: 120))
   expect energy_text(found.by_turbine[1]) == "672.0 MWh"
 }
 
 test "the same work costs more on a windy day" {
-  costs = [Day.monday, :tuesday].map(
+  costs = [mon, tue].map(
     day => losses(plan_of([repair(:running, day, "08:00", "12:00")]), gale_after(20))
   )
   expect costs.map(cost => energy_text(cost.total())) == ["4.0 MWh", "32.0 MWh"]
@@ -56,7 +56,7 @@ fn share_lost(plan: Plan, turbine: Turbine, minute: Int) -> F64 {
     if job.turbine != turbine { continue }
     var worked = 0
     for placed in plan.visits {
-      since = minute - Int(placed.day) * 1440 - placed.hours.from
+      since = minute - placed.day.number * 1440 - placed.hours.from
       if placed.job != job.brief() or since < 0 { continue }
       if since < placed.hours.minutes() { return 1.0 }
       worked += placed.hours.minutes()
@@ -76,9 +76,9 @@ test "each turbine's loss agrees with a plain model, for jobs that are split and
   forecast = invent_forecast(edit rng)
   for id in 0..4 {
     (turbine, fault) = (Turbine.all[rng.below(2)], Fault.all[rng.below(3)])
-    job = Brief { ..repair(fault, :monday, "08:00", "12:00").job, id, turbine }
+    job = Brief { ..repair(fault, mon, "08:00", "12:00").job, id, turbine }
     for _ in 0..=rng.below(3) {
-      day = Day.all[rng.below(7)]
+      day = opening_week[rng.below(7)]
       visits.push(Visit { ..invent_visit(edit rng, day, visits), job })
     }
   }
@@ -88,7 +88,7 @@ test "each turbine's loss agrees with a plain model, for jobs that are split and
   for turbine in Turbine.all[..3] {
     var expected = 0.0
     for minute in 0..7 * 1440 by 5 {
-      power = megawatts(forecast.wind(Day.all[minute / 1440], minute % 1440))
+      power = megawatts(forecast.wind(opening_week[minute / 1440], minute % 1440))
       expected += power / 12.0 * share_lost(plan, turbine, minute)
     }
 

@@ -1,9 +1,20 @@
 // Short ways to write the plans and the weather that tests need.
+import ./calendar { Day, opening_day }
 import ./crew { Roster, Skill, Team }
 import ./farm { Boat, Turbine }
 import ./jobs { Brief, Hours, Job, Visit }
 import ./plan { DayPlan, Plan }
 import ./weather { Forecast, Weather }
+
+// The days from 12 to 18 April.
+pub const opening_week = opening_day.week()
+pub const mon = Day { number: 0 }
+pub const tue = Day { number: 1 }
+pub const wed = Day { number: 2 }
+pub const thu = Day { number: 3 }
+pub const fri = Day { number: 4 }
+pub const sat = Day { number: 5 }
+pub const sun = Day { number: 6 }
 
 // Reads a time such as "08:30".
 pub fn at(time: Str) -> Int {
@@ -22,7 +33,7 @@ pub fn visit(
 ) -> Visit {
   job = Brief { id: Int(turbine), title: "Service", turbine, skill, fault: :running }
   hours = Hours { from: at(from), to: at(to) }
-  Visit { id: 0, job, day: :monday, hours, team, drop_boat: boat, pickup_boat: boat }
+  Visit { id: 0, job, day: mon, hours, team, drop_boat: boat, pickup_boat: boat }
 }
 
 pub fn four_hour_job(brief: Brief) -> Job {
@@ -42,7 +53,7 @@ pub fn plan_of(visits: [Visit]) -> Plan {
   built
 }
 
-pub fn monday(visits: [Visit]) -> DayPlan { plan_of(visits).day(:monday) }
+pub fn monday(visits: [Visit]) -> DayPlan { plan_of(visits).day(mon) }
 
 type Quarter = Int where 0 <= it <= 30
 type Quarters = Int where 2 <= it <= 18

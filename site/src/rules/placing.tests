@@ -1,5 +1,5 @@
 import random
-import ./helpers { monday, steady, visit }
+import ./helpers { mon, monday, steady, visit }
 import ./inventing { invent_forecast, invent_visit }
 
 const blade = visit(:charlie, :a2, "08:00", "09:00", skill: :rope_access).job
@@ -33,8 +33,8 @@ test "a suggestion doesn't swap one clash for another" {
 
 test "a suggestion brings no new clash, if any of the choices brings none" (seed: Int) {
   var rng = random.new(seed), visits = List<Visit>()
-  for _ in 0..=rng.below(4) { visits.push(invent_visit(edit rng, :monday, visits)) }
-  (forecast, job) = (invent_forecast(edit rng), invent_visit(edit rng, :monday, []).job)
+  for _ in 0..=rng.below(4) { visits.push(invent_visit(edit rng, mon, visits)) }
+  (forecast, job) = (invent_forecast(edit rng), invent_visit(edit rng, mon, []).job)
   already = review(monday(visits), forecast).clashes
   has_harmless = candidates(monday(visits), job, 120).any(
     option => review(monday(visits + [option]), forecast).clashes.all(clash => already.has(clash))

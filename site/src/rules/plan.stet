@@ -1,38 +1,54 @@
 // Everything that the coordinator has placed. A plan may have any number of clashes, since finding
 // them is the point.
 import json { Json }
-import ./calendar { Day }
+import ./calendar { Day, days_shown, opening_day }
 import ./crew { Roster, Team, Technician }
 import ./farm { Turbine }
 import ./jobs { Fault, Job, Visit }
 
+// There's a roster for each of the days shown, in order.
 pub type Plan {
+  pub readonly first_day: Day = opening_day,
   pub readonly jobs: List<Job>,
   pub readonly visits: List<Visit>,
   pub readonly rosters: List<Roster>,
-} where rosters.size == Day.all.size
+} where rosters.size == days_shown
+  claim every visit in @visits { 0 <= visit.day.number - @first_day.number < days_shown }
   // Every edit finds its visit by id, so it would reach the wrong one if two shared an id.
   // allow(slow-guard): four teams make some dozens of visits in a week.
   claim every later in 0..@visits.size {
     every earlier in 0..later { @visits[earlier].id != @visits[later].id }
   }
+  claim every method { @first_day == (old self).first_day }
 
 pub Plan is Json
 
 // All that decides how one day goes, apart from the weather.
 pub data DayPlan { day: Day, visits: List<Visit>, roster: Roster }
 
-pub fn Plan.new(take jobs: List<Job>) -> Plan {
-  Plan { jobs, visits: [], rosters: List.filled(Day.all.size, Roster.usual()) }
+pub fn Plan.new(take jobs: List<Job>, first_day: Day = opening_day) -> Plan {
+  Plan { first_day, jobs, visits: [], rosters: List.filled(days_shown, Roster.usual()) }
+}
+
+pub fn Plan.days(self) -> List<Day> { @first_day.week() }
+
+// How many days this one comes after the first that's shown.
+pub fn Plan.position_of(self, day: Day) -> Int { day.number - @first_day.number }
+
+pub fn Plan.shows(self, day: Day) -> Bool { 0 <= @position_of(day) < days_shown }
+
+// A day that isn't shown has no visits, and the usual crews.
+pub fn Plan.roster(self, day: Day) -> Roster {
+  if @shows(day) { @rosters[@position_of(day)] } else { Roster.usual() }
 }
 
 pub fn Plan.day(self, day: Day) -> DayPlan {
-  claim result.day == day and result.roster == @rosters[Int(day)]
+  claim result.day == day and result.roster == @roster(day)
   claim every visit: Visit {
     result.visits.has(visit) == (@visits.has(visit) and visit.day == day)
   }
 
-  DayPlan { day, visits: @visits.filter(visit => visit.day == day), roster: @rosters[Int(day)] }
+  DayPlan { day, visits: @visits.filter(visit => visit.day == day), roster: @roster(day) }
 }
 
 pub fn Plan.visit(self, id: Int) -> Visit? { @visits.first_where(visit => visit.id == id) }
@@ -62,11 +78,14 @@ pub fn Plan.fault_at_dawn(self, turbine: Turbine, day: Day) -> Fault {
 }
 
 fn Plan.minutes_before(self, job: Job, day: Day) -> Int {
-  @visits_for(job).filter(visit => Int(visit.day) < Int(day)).sum(visit => visit.hours.minutes())
+  @visits_for(job)
+    .filter(visit => visit.day.number < day.number)
+    .sum(visit => visit.hours.minutes())
 }
 
 // Gives the visit an id of its own, and returns that.
 pub fn Plan.add_visit(edit self, visit: Visit) -> Int {
+  require @shows(visit.day)
   claim every other in old @visits { other.id != result }
   claim @visits == old @visits + [Visit { ..visit, id: result }]
   claim @jobs == old @jobs and @rosters == old @rosters
@@ -78,6 +97,7 @@ pub fn Plan.add_visit(edit self, visit: Visit) -> Int {
 
 // Replaces the visit that has this one's id, unless it has been removed.
 pub fn Plan.revise(edit self, revised: Visit) {
+  require @shows(revised.day)
   claim @jobs == old @jobs and @rosters == old @rosters and @visits.size == old @visits.size
   claim every i, was in old @visits {
     @visits[i] == if was.id == revised.id { revised } else { was }
@@ -97,6 +117,8 @@ pub fn Plan.remove_visit(edit self, id: Int) {
 
 // Moves half of a visit's work to another day, unless the visit is too short to split.
 pub fn Plan.split(edit self, id: Int, day: Day) {
+  require @shows(day)
+
   // No job gains or loses a minute, and nothing else changes.
   claim every job: Job {
     placed_minutes(@visits, job) == placed_minutes(old @visits, job)
@@ -153,17 +175,18 @@ pub fn Plan.remove_job(edit self, id: Int) {
 // The same arrangements for another list of jobs, without the visits for any that aren't on it.
 pub fn Plan.with_jobs(self, jobs: [Job]) -> Plan {
   briefs = jobs.map(job => job.brief())
-  Plan { jobs, visits: @visits.filter(visit => briefs.has(visit.job)), rosters: @rosters }
+  Plan { ..self, jobs, visits: @visits.filter(visit => briefs.has(visit.job)) }
 }
 
 pub fn Plan.assign(edit self, day: Day, person: Technician, team: Team?) {
+  require @shows(day)
   claim @jobs == old @jobs and @visits == old @visits
   claim every on: Day {
     every who: Technician {
-      @rosters[Int(on)].team_of(who)
-        == if on == day and who == person { team } else { (old @rosters)[Int(on)].team_of(who) }
+      @roster(on).team_of(who)
+        == if on == day and who == person { team } else { (old self).roster(on).team_of(who) }
     }
   }
 
-  @rosters[Int(day)].assign(person, team)
+  @rosters[@position_of(day)].assign(person, team)
 }

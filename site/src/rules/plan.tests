@@ -1,20 +1,20 @@
 import json
-import ./helpers { at, plan_of, visit }
+import ./helpers { at, fri, mon, plan_of, sun, thu, visit }
 
 test "a split moves half the work to another day, and loses none" {
   var plan = plan_of([visit(:alpha, :a1, "08:00", "11:00")])
-  plan.split(1, :thursday)
-  expect plan.day(:monday).visits.map(it => it.hours.span().label()) == ["08:00–09:30"]
-  expect plan.day(:thursday).visits.map(it => (it.id, it.hours.minutes())) == [(2, 90)]
+  plan.split(1, thu)
+  expect plan.day(mon).visits.map(it => it.hours.span().label()) == ["08:00–09:30"]
+  expect plan.day(thu).visits.map(it => (it.id, it.hours.minutes())) == [(2, 90)]
   expect plan.unplanned_minutes(plan.jobs[0]) == 60
 }
 
 test "a visit isn't split if it's too short, gone, or already on that day" {
   before = plan_of([visit(:alpha, :a1, "08:00", "08:55"), visit(:bravo, :a2, "09:00", "12:00")])
   var plan = copy before
-  plan.split(1, :friday)
-  plan.split(2, :monday)
-  plan.split(9, :friday)
+  plan.split(1, fri)
+  plan.split(2, mon)
+  plan.split(9, fri)
   expect plan == before
 }
 
@@ -29,13 +29,13 @@ test "a visit that has been removed isn't brought back by a revision" {
 
 test "a split leaves the job's other visits alone, even on the day that it moves work to" {
   whole = Visit { ..visit(:bravo, :a1, "09:00", "10:05", boat: :fulmar), pickup_boat: none }
-  before = plan_of([Visit { ..visit(:alpha, :a1, "08:00", "10:00"), day: :friday }, whole])
+  before = plan_of([Visit { ..visit(:alpha, :a1, "08:00", "10:00"), day: fri }, whole])
   var plan = copy before
-  plan.split(2, :friday)
+  plan.split(2, fri)
   expect plan.visits == [
     before.visits[0],
     Visit { ..whole, id: 2, hours: whole.hours.finishing_at(at("09:35")) },
-    Visit { ..whole, id: 3, day: :friday, hours: whole.hours.finishing_at(at("09:30")) },
+    Visit { ..whole, id: 3, day: fri, hours: whole.hours.finishing_at(at("09:30")) },
   ]
   expect plan.planned_minutes(plan.jobs[0]) == 185
 }
@@ -51,6 +51,12 @@ test "a saved plan is refused if it has the same visit twice" {
 test "a day is the same day when its job needs more work, but not when it's another job" {
   plan = plan_of([visit(:alpha, :a1, "08:00", "12:00")])
   longer = plan.with_jobs([Job { ..plan.jobs[0], minutes: 300 }])
-  expect longer.day(:monday) == plan.day(:monday) and longer.unplanned_minutes(longer.jobs[0]) == 60
+  expect longer.day(mon) == plan.day(mon) and longer.unplanned_minutes(longer.jobs[0]) == 60
   expect plan.with_jobs([Job { ..plan.jobs[0], title: "Paint" }]).visits == []
+}
+
+test "a saved plan is refused if it has a visit on a day that it doesn't show" {
+  saved = json.encode(plan_of([Visit { ..visit(:alpha, :a1, "08:00", "12:00"), day: sun }]))
+  expect json.try_decode<Plan>(saved) is not none
+  expect json.try_decode<Plan>(saved.replace("2027-04-18", "2027-04-19")) is none
 }

@@ -4,7 +4,7 @@ import random
 import ./clashes { review }
 import ./crew { Skill }
 import ./farm { Point }
-import ./helpers { Sketch, gale_after, monday, steady }
+import ./helpers { Sketch, gale_after, monday, opening_week, steady }
 import ./inventing { invent_forecast, invent_roster, invent_visit, staffed_plan }
 import ./weather { Weather }
 import ./week { Week }
@@ -56,7 +56,7 @@ fn Log.send(edit self, boat: Boat, to: Point, due: Int) -> Int {
 fn Log.worst(self, from: Int, to: Int, level: fn(Weather) -> Int) -> Int {
   var worst = 0
   for minute in from..=to {
-    hour = Int(@plan.day) * 24 + minute / 60
+    hour = @plan.day.number * 24 + minute / 60
     (was, next) = (level(@forecast.readings[hour]), level(@forecast.readings[hour + 1]))
     worst = max(worst, was + ((next - was) * (minute % 60)).floor_div(60))
   }
@@ -194,7 +194,7 @@ type Trial { plan: DayPlan, ending: Ending, was_issued: Bool, needs_other_boat: 
 // Builds up a day in the same way, but on any weekday, with any teams, work and weather.
 fn trials(seed: Int) -> List<Trial> {
   var rng = random.new(seed), kept = List<Visit>(), found = List<Trial>()
-  day = Day.all[rng.below(7)]
+  day = opening_week[rng.below(7)]
   (roster, forecast) = (invent_roster(edit rng), invent_forecast(edit rng))
   for _ in 0..30 {
     visit = invent_visit(edit rng, day, kept)
@@ -219,7 +219,7 @@ test "the invented days meet every limit, and many are busy or count on the othe
   safe = all.filter(trial => trial.ending == :safe)
   expect all.all(trial => trial.was_issued == (trial.ending == :safe))
   expect Ending.all.filter(ending => all.count(trial => trial.ending == ending) < 3) == []
-  expect Day.all.all(day => safe.any(trial => trial.plan.day == day))
+  expect opening_week.all(day => safe.any(trial => trial.plan.day == day))
   expect Skill.all.all(skill => safe.any(trial => trial.plan.visits[0].job.skill == skill))
   expect safe.count(trial => trial.plan.visits.size >= 4) >= 50
   expect safe.count(trial => trial.needs_other_boat) >= 10

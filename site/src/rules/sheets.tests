@@ -1,15 +1,14 @@
 // Reads the sheets as a master would, and compares them with the plan and with each other.
 import random
-import ./calendar { Day }
 import ./clashes { review }
-import ./helpers { at, monday, steady, visit }
+import ./helpers { at, fri, monday, opening_week, steady, visit }
 import ./inventing { invent_roster, invent_visit, staffed_plan }
 import ./jobs { Visit }
 import ./weather { Weather }
 
 fn invent_sound_day(seed: Int) -> DayPlan {
   var rng = random.new(seed)
-  day = Day.all[rng.below(7)]
+  day = opening_week[rng.below(7)]
   var plan = DayPlan { day, visits: [], roster: invent_roster(edit rng) }
   for _ in 0..30 {
     visits = plan.visits + [invent_visit(edit rng, day, plan.visits)]
@@ -74,7 +73,7 @@ test "a stranded team has no boat home" {
 test "a line has its own day's worst weather, even if that's in the middle of the transfer" {
   var forecast = steady()
   forecast.readings[4 * 24 + 12] = Weather { waves: 170, wind: 120 }
-  plan = DayPlan { ..monday([visit(:alpha, :a1, "08:00", "11:55")]), day: :friday }
+  plan = DayPlan { ..monday([visit(:alpha, :a1, "08:00", "11:55")]), day: fri }
   expect sheets_for(plan, forecast, :draft)[0].movements
       .map(line => (line.minute, line.waves, line.wind))
     == [

@@ -19,12 +19,12 @@ pub fn Forecast.label(self) -> Text {
 fn Forecast.at_hour(self, hour: Int) -> Weather { @readings[hour.clamp(0, hours_per_week)] }
 
 pub fn Forecast.waves(self, day: Day, minute: Int) -> Int {
-  hour = day.minute_of_week(minute) / 60
+  hour = day.minute_since_opening(minute) / 60
   blend(@at_hour(hour).waves, @at_hour(hour + 1).waves, minute % 60)
 }
 
 pub fn Forecast.wind(self, day: Day, minute: Int) -> Int {
-  hour = day.minute_of_week(minute) / 60
+  hour = day.minute_since_opening(minute) / 60
   blend(@at_hour(hour).wind, @at_hour(hour + 1).wind, minute % 60)
 }
 
@@ -35,10 +35,10 @@ fn blend(earlier: Int, later: Int, minutes_past: Int) -> Int {
 
 // On the hour the weather is that hour's reading, and until the next it stays between the two.
 pub proof fn keeps_to_its_readings(forecast: Forecast, day: Day, hour: Int, past: Int) {
-  require 0 <= hour < 24 and 0 <= past < 60
+  require day.number < 7 and 0 <= hour < 24 and 0 <= past < 60
 
-  spec from = forecast.readings[Int(day) * 24 + hour]
-  spec to = forecast.readings[Int(day) * 24 + hour + 1]
+  spec from = forecast.readings[day.number * 24 + hour]
+  spec to = forecast.readings[day.number * 24 + hour + 1]
   claim is_on_the_way(forecast.waves(day, hour * 60 + past), from.waves, to.waves, past)
   claim is_on_the_way(forecast.wind(day, hour * 60 + past), from.wind, to.wind, past)
 }

@@ -1,4 +1,5 @@
 import ./calendar { time_of }
+import ./helpers { mon, sun, tue }
 
 // The sea rises by 6 cm an hour all week, and the wind peaks at noon on Monday.
 fn rising() -> Forecast {
@@ -11,21 +12,21 @@ fn rising() -> Forecast {
 }
 
 test "the weather is blended between readings" {
-  expect rising().waves(:monday, time_of(10, 30)) == 63
-  expect rising().waves(:tuesday, 0) == 144
-  expect rising().wind(:monday, time_of(12, 15)) == 105
+  expect rising().waves(mon, time_of(10, 30)) == 63
+  expect rising().waves(tue, 0) == 144
+  expect rising().wind(mon, time_of(12, 15)) == 105
 }
 
 test "a peak may be in the middle of a span, or at its very end" {
   span = Span { from: time_of(10, 0), to: time_of(14, 0) }
-  expect rising().peak_wind(:monday, span) == 120
-  expect rising().peak_waves(:monday, span) == 84
+  expect rising().peak_wind(mon, span) == 120
+  expect rising().peak_waves(mon, span) == 84
 }
 
 test "early weather is the same weather sooner, and the last reading holds" {
   early = rising().earlier(3)
-  expect early.waves(:monday, time_of(23, 0)) == rising().waves(:tuesday, time_of(2, 0))
-  expect early.waves(:sunday, time_of(23, 0)) == 168 * 6
+  expect early.waves(mon, time_of(23, 0)) == rising().waves(tue, time_of(2, 0))
+  expect early.waves(sun, time_of(23, 0)) == 168 * 6
   expect early.earlier(2).label() == "Test, 5 h early"
 }
 

@@ -1,6 +1,6 @@
 // A plan, its forecast, and which of its days have been issued.
 import json { Json }
-import ./calendar { Day }
+import ./calendar { Day, days_shown }
 import ./clashes { review }
 import ./plan { DayPlan, Plan }
 import ./weather { Forecast }
@@ -35,8 +35,8 @@ fn reloaded(saved: Approval?, forecast: Forecast) -> Approval? {
   }
 }
 
-// Each day's latest approval, if it has ever had one.
-pub type Approvals = List<Approval?> where it.size == Day.all.size
+// The latest approval of each day that's shown, if it has ever had one.
+pub type Approvals = List<Approval?> where it.size == days_shown
 
 // A withdrawal has no forecast if it's today's rules that don't allow the day.
 pub type Status =
@@ -54,9 +54,7 @@ pub type Week { pub readonly plan: Plan, pub readonly forecast: Forecast, approv
 // A revision number never goes back, or comes to stand for another plan. Once it's withdrawn, it
 // stays so.
 spec fn keeps_its_word(earlier: Week, later: Week) -> Bool {
-  every day: Day {
-    may_follow(earlier.approvals[Int(day)], later.approvals[Int(day)])
-  }
+  every day: Day { may_follow(earlier.approval(day), later.approval(day)) }
 }
 
 spec fn may_follow(earlier: Approval?, later: Approval?) -> Bool {
@@ -91,16 +89,22 @@ pub proof fn revision_names_one_plan(earlier: Week, later: Week, day: Day) {
 pub fn Week.new(take plan: Plan, take forecast: Forecast) -> Week {
   claim every day: Day { result.status(day) == :draft }
 
-  Week { plan, forecast, approvals: List.filled(Day.all.size, none) }
+  Week { plan, forecast, approvals: List.filled(days_shown, none) }
 }
 
-pub fn Week.can_issue(self, day: Day) -> Bool { review(@plan.day(day), @forecast).is_sound() }
+fn Week.approval(self, day: Day) -> Approval? {
+  if @plan.shows(day) { @approvals[@plan.position_of(day)] } else { none }
+}
+
+pub fn Week.can_issue(self, day: Day) -> Bool {
+  @plan.shows(day) and review(@plan.day(day), @forecast).is_sound()
+}
 
 pub fn Week.status(self, day: Day) -> Status {
   // Whatever has happened since, a day that shows as issued could be issued now.
   claim if result is :issued(_) { @can_issue(day) }
 
-  approval = @approvals[Int(day)] else return :draft
+  approval = @approval(day) else return :draft
   if approval.withdrawn_by == current_rules { return :withdrawn(approval.revision, none) }
   if approval.withdrawn_by is some(forecast) { return :withdrawn(approval.revision, forecast) }
   if approval.plan == @plan.day(day) {
@@ -112,10 +116,10 @@ pub fn Week.status(self, day: Day) -> Status {
 
 pub fn Week.is_issued(self, day: Day) -> Bool { @status(day) is :issued(_) }
 
-// The first day that has work and hasn't been issued, or else Monday.
+// The first day that has work and hasn't been issued, or else the first of all.
 pub fn Week.next_to_issue(self) -> Day {
-  Day.all.first_where(day => not @is_issued(day) and not @plan.day(day).visits.is_empty())
-    else :monday
+  @plan.days().first_where(day => not @is_issued(day) and not @plan.day(day).visits.is_empty())
+    else @plan.first_day
 }
 
 spec fn revision_to_issue(status: Status) -> Int {
@@ -129,7 +133,7 @@ spec fn revision_to_issue(status: Status) -> Int {
 // Returns false if the day is refused. Issuing it twice doesn't make a new revision.
 pub fn Week.issue(edit self, day: Day) -> Bool {
   spec found = review(old @plan.day(day), old @forecast)
-  claim result == (found.clashes.is_empty() and found.stranded.is_empty())
+  claim result == (@plan.shows(day) and found.clashes.is_empty() and found.stranded.is_empty())
   claim if result { @is_issued(day) } else { identical(self, old self) }
   claim @plan == old @plan and @forecast == old @forecast
   claim if result {
@@ -137,19 +141,20 @@ pub fn Week.issue(edit self, day: Day) -> Bool {
   }
 
   claim every other: Day {
-    if other != day { @approvals[Int(other)] == old @approvals[Int(other)] }
+    if other != day { @approval(other) == (old self).approval(other) }
   }
 
   if not @can_issue(day) { return false }
   if not @is_issued(day) {
-    revision = (@approvals[Int(day)]?.revision else 0) + 1
-    @approvals[Int(day)] = Approval { plan: @plan.day(day), revision }
+    revision = (@approval(day)?.revision else 0) + 1
+    @approvals[@plan.position_of(day)] = Approval { plan: @plan.day(day), revision }
   }
 
   true
 }
 
 pub fn Week.change_plan(edit self, take plan: Plan) {
+  require plan.first_day == @plan.first_day
   claim @plan == plan and @forecast == old @forecast and @approvals == old @approvals
 
   @plan = plan
@@ -159,7 +164,7 @@ fn Week.is_withdrawn(self, day: Day) -> Bool { @status(day) is :withdrawn(_, _) 
 
 // The masters hold a day as it was issued, whatever has been done to it on the screen since.
 spec fn breaks_sheets(week: Week, day: Day, forecast: Forecast) -> Bool {
-  week.approvals[Int(day)] is some(approval)
+  week.approval(day) is some(approval)
     and approval.withdrawn_by is none
     and not review(approval.plan, forecast).is_sound()
 }
@@ -175,7 +180,7 @@ pub fn Week.change_forecast(edit self, forecast: Forecast) {
   }
 
   claim every day: Day {
-    @approvals[Int(day)]?.revision == old @approvals[Int(day)]?.revision
+    @approval(day)?.revision == (old self).approval(day)?.revision
   }
 
   @approvals = @approvals.map(approval => rechecked(approval, forecast))
@@ -187,7 +192,7 @@ pub fn Week.days_withdrawn_by(self, forecast: Forecast) -> List<Day> {
 
   var after = copy self
   after.change_forecast(forecast)
-  Day.all.filter(day => after.is_withdrawn(day) and not @is_withdrawn(day))
+  @plan.days().filter(day => after.is_withdrawn(day) and not @is_withdrawn(day))
 }
 
 pub data SavedWeek { plan: Plan, forecast: Forecast, approvals: Approvals }
@@ -201,15 +206,15 @@ pub Week is StandIn {
   }
 
   fn from_stand_in(take saved: SavedWeek) -> Week? {
-    claim result is some(week) and week.plan == saved.plan and every day: Day {
-      may_follow(saved.approvals[Int(day)], week.approvals[Int(day)])
-    }
+    claim result is some(week)
+      and week.plan == saved.plan
+      and every i in 0..days_shown { may_follow(saved.approvals[i], week.approvals[i]) }
 
     // Every revision keeps its number, and an approval that's still safe is left as it was.
-    claim result is some(week) and every day: Day {
-      week.approvals[Int(day)]?.revision == saved.approvals[Int(day)]?.revision
-        and if saved.approvals[Int(day)] is some(approval) and approval.holds_in(saved.forecast) {
-          week.approvals[Int(day)] == approval
+    claim result is some(week) and every i in 0..days_shown {
+      week.approvals[i]?.revision == saved.approvals[i]?.revision
+        and if saved.approvals[i] is some(approval) and approval.holds_in(saved.forecast) {
+          week.approvals[i] == approval
         }
     }
 

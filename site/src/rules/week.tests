@@ -1,34 +1,34 @@
 import json
-import ./helpers { gale_after, plan_of, steady, visit }
+import ./helpers { gale_after, mon, opening_week, plan_of, steady, tue, visit }
 import ./jobs { Visit }
 
 // Monday and Tuesday each have a morning's work, and have been issued.
 fn issued_week() -> Week {
   morning = visit(:alpha, :a1, "08:00", "12:00")
-  var week = Week(plan_of([morning, Visit { ..morning, day: :tuesday }]), steady())
-  if not (week.issue(:monday) and week.issue(:tuesday)) { panic("the days should be sound") }
+  var week = Week(plan_of([morning, Visit { ..morning, day: tue }]), steady())
+  if not (week.issue(mon) and week.issue(tue)) { panic("the days should be sound") }
   week
 }
 
 test "a forecast withdraws just the days that it breaks, until they're issued again" {
   var week = issued_week()
   week.change_forecast(gale_after(20))
-  expect week.status(:monday) == :issued(1)
-  expect week.status(:tuesday) == :withdrawn(1, "Gale")
-  expect not week.issue(:tuesday)
+  expect week.status(mon) == :issued(1)
+  expect week.status(tue) == :withdrawn(1, "Gale")
+  expect not week.issue(tue)
   week.change_forecast(steady())
-  expect week.status(:tuesday) == :withdrawn(1, "Gale")
-  expect week.issue(:tuesday) and week.issue(:tuesday)
-  expect week.status(:tuesday) == :issued(2)
+  expect week.status(tue) == :withdrawn(1, "Gale")
+  expect week.issue(tue) and week.issue(tue)
+  expect week.status(tue) == :issued(2)
 }
 
 test "a change to an issued day's crew lapses its approval, until it's put back" {
   var week = issued_week(), changed = week.plan
-  changed.assign(:monday, :callum, none)
+  changed.assign(mon, :callum, none)
   week.change_plan(changed)
-  expect week.status(:monday) == :changed(1) and week.is_issued(:tuesday)
+  expect week.status(mon) == :changed(1) and week.is_issued(tue)
   week.change_plan(issued_week().plan)
-  expect week.status(:monday) == :issued(1)
+  expect week.status(mon) == :issued(1)
 }
 
 test "putting a day back doesn't revive an approval that the weather has broken meanwhile" {
@@ -36,26 +36,26 @@ test "putting a day back doesn't revive an approval that the weather has broken 
   week.change_plan(plan_of([]))
   week.change_forecast(gale_after(20))
   week.change_plan(issued_week().plan)
-  expect week.is_issued(:monday) and not week.is_issued(:tuesday)
+  expect week.is_issued(mon) and not week.is_issued(tue)
 }
 
 test "a saved week reads back, but loses an approval that its forecast doesn't allow" {
   saved = json.encode(issued_week())
   expect json.try_decode<Week>(saved) == issued_week()
   doctored = json.decode<Week>(saved.replace(`"waves":50`, `"waves":250`))
-  expect doctored.status(:monday) == :withdrawn(1, "Steady")
+  expect doctored.status(mon) == :withdrawn(1, "Steady")
   expect doctored.plan == issued_week().plan
 }
 
 test "a saved approval that the rules don't allow is withdrawn for good, and no forecast is blamed" {
   var week = json.decode<Week>(json.encode(issued_week()).replace("mechanical", "high_voltage"))
-  expect week.status(:monday) == :withdrawn(1, none)
+  expect week.status(mon) == :withdrawn(1, none)
   week.change_forecast(gale_after(0))
   week.change_forecast(steady())
   week.change_plan(issued_week().plan)
   week = json.decode<Week>(json.encode(week))
-  expect week.status(:monday) == :withdrawn(1, none)
-  expect week.issue(:monday) and week.status(:monday) == :issued(2)
+  expect week.status(mon) == :withdrawn(1, none)
+  expect week.issue(mon) and week.status(mon) == :issued(2)
 }
 
 // An older page let a team sit out a squall, so it's not the forecast that has changed.
@@ -63,10 +63,10 @@ test "a saved approval with no way off is put down to the rules, and calm doesn'
   var saved = issued_week().stand_in()
   saved.forecast.readings[10].waves = 160
   var week = json.decode<Week>(json.encode(saved))
-  expect week.status(:monday) == :withdrawn(1, none) and week.status(:tuesday) == :issued(1)
-  expect week.days_withdrawn_by(gale_after(0)) == [:tuesday]
+  expect week.status(mon) == :withdrawn(1, none) and week.status(tue) == :issued(1)
+  expect week.days_withdrawn_by(gale_after(0)) == [tue]
   week.change_forecast(steady())
-  expect json.decode<Week>(json.encode(week)).status(:monday) == :withdrawn(1, none)
+  expect json.decode<Week>(json.encode(week)).status(mon) == :withdrawn(1, none)
 }
 
 // Each of three days has one visit, which finishes at noon or at four. A gale that starts at 14:00
@@ -90,7 +90,7 @@ fn Ledger.status(self) -> Status {
 fn plan_for(ledgers: [Ledger]) -> Plan {
   plan_of(List.filled_by(ledgers.size, day => Visit {
     ..visit(:alpha, :a1, "08:00", if ledgers[day].is_long { "16:00" } else { "12:00" }),
-    day: Day.all[day],
+    day: opening_week[day],
   }))
 }
 
@@ -108,7 +108,7 @@ test "approvals agree with a plain ledger, through edits, forecasts and reloads"
       :issue(day) => {
         was = copy ledgers[day]
         is_safe = not is_broken(day, was.is_long, gale_day)
-        expect week.issue(Day.all[day]) == is_safe
+        expect week.issue(opening_week[day]) == is_safe
         if is_safe and was.status() is not :issued(_) {
           ledgers[day] = Ledger {
             is_long: was.is_long,
@@ -135,6 +135,6 @@ test "approvals agree with a plain ledger, through edits, forecasts and reloads"
       :reload => week = json.decode<Week>(json.encode(week))
     }
 
-    expect Day.all[..3].map(day => week.status(day)) == ledgers.map(ledger => ledger.status())
+    expect opening_week[..3].map(day => week.status(day)) == ledgers.map(ledger => ledger.status())
   }
 }

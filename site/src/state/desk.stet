@@ -18,6 +18,7 @@ pub var day = store.week.next_to_issue()
 
 // Views read this week and not the store's, so that everything follows a drag.
 pub live week = with_drag(store.week)
+pub live days = store.week.plan.days()
 pub live forecast = store.week.forecast
 pub live day_plan = @week.plan.day(@day)
 pub live review = clashes.review(@day_plan, @forecast)

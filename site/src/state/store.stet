@@ -60,7 +60,7 @@ pub fn redo() {
 
 pub fn issue(day: Day) {
   if save(saved => { _ = saved.issue(day) }) and not @week.is_issued(day) {
-    toasts.show("{day.label} has just changed, and can't be issued.", kind: :error)
+    toasts.show("{day.label()} has just changed, and can't be issued.", kind: :error)
   }
 }
 

@@ -31,10 +31,10 @@ view PlaceButton(job: Job) {
   // The next job's button moves under the pointer, where a double click would press it too.
   <button
     class="small"
-    aria-label="Place {job.label()} on {desk.day.label}"
+    aria-label="Place {job.label()} on {desk.day.label()}"
     on.click={if event.click_count < 2 { selection.place(job, desk.day) }}
   >
     <Icon name={icons.plus}/>
-    {desk.day.short}
+    {desk.day.weekday().short}
   </button>
 }

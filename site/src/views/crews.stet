@@ -16,7 +16,7 @@ pub view Crews() {
 
   <div class="pile">
     <header class="title-row">
-      <h1>"Crews for {desk.day.label}"</h1>
+      <h1>"Crews for {desk.day.label()}"</h1>
       <p>"Drag a technician to another team. Their skills go with them, for this day only."</p>
     </header>
     <div class="board">

@@ -67,8 +67,11 @@ view WhenFields(visit: Visit) {
 
   <label>
     "Day"
-    <select value={visit.day} on.change={revise(Visit { ..visit, day: value })}>
-      for day in Day.all { <option value={day.name}>"{day.short} {day.date}"</option> }
+    <select
+      value={visit.day.number}
+      on.change={revise(Visit { ..visit, day: Day { number: value } })}
+    >
+      for day in desk.days { <option value={day.number}>{day.short_date()}</option> }
     </select>
   </label>
   <TimeField
@@ -100,14 +103,14 @@ view SplitMenu(visit: Visit) {
   fn split(day: Day) {
     moved = visit.hours.halves().1.minutes()
     if not store.change_plan(plan => plan.split(visit.id, day)) { return }
-    toasts.show("Moved {duration_text(moved)} of {visit.job.label()} to {day.label}.")
+    toasts.show("Moved {duration_text(moved)} of {visit.job.label()} to {day.label()}.")
   }
 
   <menus.Menu disabled={not visit.hours.can_split()}>
     view label() { <Icon name={icons.scissors}/>"Split" }
-    for day in Day.all {
+    for day in desk.days {
       if day != visit.day {
-        <menus.MenuItem on.click={split(day)}>"Half to {day.label}"</menus.MenuItem>
+        <menus.MenuItem on.click={split(day)}>"Half to {day.label()}"</menus.MenuItem>
       }
     }
   </menus.Menu>

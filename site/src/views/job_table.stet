@@ -18,7 +18,7 @@ fn rows(plan: Plan) -> List<Row> {
   plan.jobs.map(job => Row { job, name: job.label(), left: plan.unplanned_minutes(job) })
 }
 
-fn columns() -> List<Column> {
+fn columns(shown: [Day]) -> List<Column> {
   about: List<Column> = [
     column("name", "Job"),
     column("job.skill", "Skill"),
@@ -27,14 +27,18 @@ fn columns() -> List<Column> {
     column("left", "To place"),
   ]
 
-  days = Day.all.map(day => column(day.name, day.short, width: 100, has_data: false))
+  days = shown.map(day => column("{day}", day.weekday().short, width: 100, has_data: false))
   about + days + [data_table.actions_column("Delete")]
 }
 
 pub view JobTable() {
   var is_adding = false
-  live table =
-    data_table.table(rows(desk.week.plan), row => "{row.job.id}", columns(), default_sort: "name")
+  live table = data_table.table(
+    rows(desk.week.plan),
+    row => "{row.job.id}",
+    columns(desk.days),
+    default_sort: "name",
+  )
 
   <div class="pile">
     <header class="title-row">
@@ -71,7 +75,7 @@ view Cell(row: Row, field: Str) {
     >
       <Icon name={icons.trash_2}/>
     </button>
-    else => if Day.from_name(field) is some(day) { <DayCell row={row} day={day}/> }
+    else => if Day.read(field) is some(day) { <DayCell row={row} day={day}/> }
   }
 }
 
@@ -90,7 +94,7 @@ view DayCell(row: Row, day: Day) {
   if @visits.is_empty() and row.left > 0 {
     <button
       class="ghost icon small"
-      aria-label="Place {row.name} on {day.label}"
+      aria-label="Place {row.name} on {day.label()}"
       on.click={selection.place(row.job, day)}
     >
       <Icon name={icons.plus}/>

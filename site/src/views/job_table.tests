@@ -1,4 +1,5 @@
 import test_tabs { css, open_tab }
+import ../rules/helpers { opening_week }
 
 with test_tabs
 
@@ -48,7 +49,7 @@ test "Monday's column has room for its hours, and is as wide as the rest" {
   tab.resize(1440, 900)
   tab.click("Jobs")
   expect not tab.overflows_horizontally(css("td, .share", text: "5 h 10 min"))
-  lefts = Day.all.map(day => tab.bounding_box("Place A1 Bolt torque check on {day.label}").x)
+  lefts = opening_week.map(day => tab.bounding_box("Place A1 Bolt torque check on {day.label()}").x)
   expect List
     .filled_by(6, i => (lefts[i + 1] - lefts[i]).round())
     .all(gap => gap == (lefts[6] - lefts[5]).round())

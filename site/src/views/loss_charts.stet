@@ -1,9 +1,9 @@
 // When and where the generation is lost.
-import ../rules/calendar { Day }
 import ../rules/comparison { Outcome }
 import ../rules/farm { Turbine }
 import ../rules/generation { Losses }
 import ../rules/weather { hours_per_week }
+import ../state/desk
 
 // The chart counts hours across, and hundredths of `most` down.
 fn running_total(losses: Losses, most: F64) -> Text {
@@ -55,7 +55,7 @@ pub view RunningTotals(outcomes: [Outcome]) {
       }
     </div>
     <div class="days">
-      for day in Day.all { <span>{day.short}</span> }
+      for day in desk.days { <span>{day.weekday().short}</span> }
     </div>
   </section>
 }

@@ -1,6 +1,6 @@
 import test_tabs { css, open_tab }
 import ../reading { hours_of, point_at }
-import ../rules/helpers { at }
+import ../rules/helpers { at, mon }
 import ../staging { booked, open_day }
 
 with test_tabs
@@ -38,7 +38,7 @@ test "a team that the boats have left behind is marked on its bar and on the cha
 }
 
 test "a turbine is red for just as long as its team has no way off" {
-  tab = open_day(:monday, [booked(:charlie, :a3, "08:30", "16:30", :kittiwake)], bulletin: :evening)
+  tab = open_day(mon, [booked(:charlie, :a3, "08:30", "16:30", :kittiwake)], bulletin: :evening)
   expect hours_of(tab, ".visit .cut-off") == "12:25–15:47"
   for (time, red) in [("12:20", ""), ("12:25", "A3"), ("15:45", "A3"), ("15:50", "")] {
     tab.type("Time of the roll call", "{at(time)}")

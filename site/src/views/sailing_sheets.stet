@@ -15,14 +15,14 @@ pub view SailingSheets() {
   <div class="with-aside">
     <section class="pile">
       <header class="title-row screen-only">
-        <h1>"Sailing sheets for {desk.day.label}"</h1>
+        <h1>"Sailing sheets for {desk.day.label()}"</h1>
         <button disabled={@papers.is_empty()} on.click={Window.print()}>
           <Icon name={icons.printer}/>
           if desk.week.is_issued(desk.day) { "Print the sheets" } else { "Print a draft" }
         </button>
       </header>
       if @papers.is_empty() {
-        <p class="empty panel">"No boat sails on {desk.day.label}, so there are no sheets."</p>
+        <p class="empty panel">"No boat sails on {desk.day.label()}, so there are no sheets."</p>
       }
       for sheet in @papers { <Paper sheet={sheet}/> }
     </section>

@@ -26,7 +26,7 @@ pub view TrialPanel() {
   <section class="panel trial" id="trial">
     <h2>"If the weather is {trial.hours} h early"</h2>
     if trial.clashes.is_empty() {
-      <p>"{desk.day.label} would be within every weather limit."</p>
+      <p>"{desk.day.label()} would be within every weather limit."</p>
     }
     <Problems found={trial.clashes.map(describe)}/>
     <div class="row">

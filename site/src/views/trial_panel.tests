@@ -1,5 +1,6 @@
 import test_tabs { BrowserTab, css, open_tab }
 import ../reading { hours_of }
+import ../rules/helpers { mon }
 import ../staging { booked, open_day }
 
 with test_tabs
@@ -42,7 +43,7 @@ test "a trial that's made the forecast withdraws the day, and isn't applied twic
 }
 
 test "a trial shows a squall that would leave a team with no way off" {
-  tab = open_day(:monday, [booked(:charlie, :a3, "07:00", "12:00", :kittiwake)], bulletin: :evening)
+  tab = open_day(mon, [booked(:charlie, :a3, "07:00", "12:00", :kittiwake)], bulletin: :evening)
   tab.type("Try the weather early", "4")
   expect tab.texts(css("#trial .problem b")) == ["No way off in rough water"]
   expect hours_of(tab, ".ring.early") == "08:25–11:47"

@@ -29,7 +29,7 @@ pub view Verdict() {
         disabled={not desk.review.is_sound()}
         on.click={store.issue(desk.day)}
       >
-        "Issue {desk.day.label}"
+        "Issue {desk.day.label()}"
       </button>
     } else if desk.screen != :sheets {
       <button on.click={desk.open_screen(:sheets)}>"See its sailing sheets"</button>

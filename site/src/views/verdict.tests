@@ -1,6 +1,7 @@
 import test_tabs { css, open_tab }
 import ../reading { hours_of, line_of }
 import ../rules/crew { Skill }
+import ../rules/helpers { mon, sat, thu }
 import ../rules/jobs { Brief, Visit }
 import ../staging { booked, open_day }
 
@@ -32,7 +33,7 @@ test "a sound day is issued, and stays so after a reload" {
 const long_service = booked(:charlie, :a3, "08:30", "16:30", :kittiwake)
 
 test "a squall between the drop-off and the pickup withdraws the day" {
-  tab = open_day(:monday, [long_service])
+  tab = open_day(mon, [long_service])
   tab.click("Issue Monday")
   drawn = (tab.name_of(css(".bar")), line_of(tab, ".route.kittiwake"))
   tab.click(css("#forecast"))
@@ -49,7 +50,7 @@ test "a squall between the drop-off and the pickup withdraws the day" {
 
 test "a second boat is a way off until the waves pass its own limit" {
   converter = booked(:bravo, :a2, "08:00", "16:00", :fulmar)
-  tab = open_day(:monday, [long_service, converter], bulletin: :evening)
+  tab = open_day(mon, [long_service, converter], bulletin: :evening)
   expect tab.texts(css(".problem span")) == [
     "Charlie is on A3 in waves too high for any boat within reach, 13:19–14:56.",
     "Bravo is on A2 in waves too high for any boat within reach, 13:19–14:56.",
@@ -57,9 +58,9 @@ test "a second boat is a way off until the waves pass its own limit" {
 }
 
 test "a boat that could take the sea is a way off only if it's within reach" {
-  near = open_day(:saturday, [long_service, booked(:bravo, :a2, "08:30", "16:30", :fulmar)])
+  near = open_day(sat, [long_service, booked(:bravo, :a2, "08:30", "16:30", :fulmar)])
   expect near.is_enabled("Issue Saturday")
-  far = open_day(:saturday, [long_service, booked(:bravo, :c1, "08:30", "16:30", :fulmar)])
+  far = open_day(sat, [long_service, booked(:bravo, :c1, "08:30", "16:30", :fulmar)])
   expect far.texts(css(".problem span"))
     == ["Charlie is on A3 in waves too high for any boat within reach, 11:24–15:01."]
 }
@@ -74,13 +75,13 @@ fn change_of_boats(alpha_ends: Str, charlie_ends: Str) -> List<Visit> {
 }
 
 test "a team that changes boats may be out for twelve hours" {
-  expect open_day(:thursday, change_of_boats("16:20", "15:00")).is_enabled("Issue Thursday")
+  expect open_day(thu, change_of_boats("16:20", "15:00")).is_enabled("Issue Thursday")
 }
 
 test "a team may be out no longer, whether its own job or another's keeps it" {
   (alpha_ends, charlie_ends, time) =
     each(("16:25", "15:00", "12 h 5 min"), ("15:00", "17:00", "12 h 35 min"))
-  tab = open_day(:thursday, change_of_boats(alpha_ends, charlie_ends))
+  tab = open_day(thu, change_of_boats(alpha_ends, charlie_ends))
   expect tab.texts(css(".problem > *"))
     == ["Team too long offshore", "Alpha is offshore for {time}. The limit is 12 h."]
   expect tab.texts(css(".bar.clashing b")) == ["Alpha"] and tab.is_disabled("Issue Thursday")
@@ -95,7 +96,7 @@ const blade_repair = booked(:charlie, :c2, "08:30", "14:30", :fulmar)
 
 test "a team on ropes and one on high voltage can't share a turbine" {
   cable_test = for_new_job(:high_voltage, booked(:bravo, :c2, "12:00", "15:00", :kittiwake))
-  tab = open_day(:thursday, [blade_repair, cable_test])
+  tab = open_day(thu, [blade_repair, cable_test])
   expect tab.texts(css(".problem > *")) == [
     "Unsafe to share a turbine",
     "Charlie and Bravo both work on C2, 12:00–14:30. High-voltage and rope-access work need the turbine to themselves.",
@@ -106,11 +107,11 @@ test "a team on ropes and one on high voltage can't share a turbine" {
 
 test "one of them may start as the other ends" {
   cable_test = for_new_job(:high_voltage, booked(:bravo, :c2, "14:30", "17:30", :kittiwake))
-  expect open_day(:thursday, [blade_repair, cable_test]).is_enabled("Issue Thursday")
+  expect open_day(thu, [blade_repair, cable_test]).is_enabled("Issue Thursday")
 }
 
 test "other kinds of work may share a turbine" {
   service = booked(:charlie, :a3, "08:30", "14:30", :fulmar)
   leak = for_new_job(:hydraulics, booked(:delta, :a3, "12:00", "15:00", :kittiwake))
-  expect open_day(:thursday, [service, leak]).is_enabled("Issue Thursday")
+  expect open_day(thu, [service, leak]).is_enabled("Issue Thursday")
 }

@@ -1,6 +1,6 @@
 import json
 import test_tabs { BoundingBox, BrowserTab, css }
-import ../rules/helpers { steady }
+import ../rules/helpers { mon, steady }
 import ../rules/plan { Plan }
 import ../rules/week { Week }
 import ../staging { open_day }
@@ -21,14 +21,14 @@ fn expect_legible_labels(tab: BrowserTab, count: Int) {
 }
 
 test "both of the squall's labels are whole, with no line through them" {
-  tab = open_day(:monday, [], bulletin: :evening)
+  tab = open_day(mon, [], bulletin: :evening)
   tab.resize(1440, 900)
   expect_legible_labels(tab, 2)
 }
 
 test "a spell's label can be read however short it is, and whenever it comes" {
   set_time_limit(120s)
-  tab = open_day(:monday, [])
+  tab = open_day(mon, [])
   tab.resize(each(1440, 390), 900)
   peak = u16(each(176, 300))
   for hour in 5..=21 {

@@ -9,7 +9,7 @@ import ../state/trial
 
 pub view WeekStrip() {
   <nav class="week" aria-label="Days">
-    for day in Day.all { <DayCard day={day}/> }
+    for day in desk.days { <DayCard day={day}/> }
   </nav>
 }
 
@@ -21,12 +21,12 @@ view DayCard(day: Day) {
 
   <button
     class="plain day"
-    id="day-{day.name}"
+    id="day-{day.weekday().name}"
     aria-pressed={day == desk.day}
     on.click={desk.open_day(day)}
   >
     <span class="heading">
-      <b>"{day.short} {day.date}"</b>
+      <b>{day.short_date()}</b>
       <small>{@plan.visits.size.with_noun("visit", "visits")}</small>
     </span>
     <span class="standing">
