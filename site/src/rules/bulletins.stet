@@ -59,6 +59,6 @@ pub fn Bulletin.forecast(self) -> Forecast {
   systems = @systems()
   Forecast {
     source: @label,
-    readings: List.filled_by(hours_per_week + 1, hour => reading(systems, hour)),
+    readings: List.filled_by(hours_per_week + 1, hour => some(reading(systems, hour))),
   }
 }

@@ -57,7 +57,9 @@ pub fn Day.full_date(self) -> Text {
   "{@label()} {date.day} {time.month_names[date.month - 1]} {date.year}"
 }
 
-// Counts from the midnight that begins the opening day.
+// These two count from the midnight that begins the opening day.
+pub fn Day.first_hour(self) -> Int { @number * 24 }
+
 pub fn Day.minute_since_opening(self, minute: Int) -> Int { @number * minutes_per_day + minute }
 
 pub fn days_text(days: [Day]) -> Text {

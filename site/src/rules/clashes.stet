@@ -1,5 +1,5 @@
 // Finds everything that's wrong with a day.
-import ./calendar { Day, Span }
+import ./calendar { Day, Span, minutes_per_day }
 import ./course
 import ./crew { Roster, Team, min_team_size }
 import ./farm { Boat, Turbine, is_within, rescue_metres }
@@ -29,13 +29,18 @@ pub type Cause =
   | long_trip(stop: Stop, minutes: Int)
   | long_offshore(minutes: Int)
   | shared_turbine(other: Visit)
+  | no_forecast
 
 pub fn Cause.is_weather(self) -> Bool { self is :rough_water(_, _) | :high_wind(_) | :no_way_off }
 
 pub data Clash { visit: Visit, span: Span, cause: Cause }
 
 pub fn Clash.involves(self, visit: Visit) -> Bool {
-  @visit.id == visit.id or (@cause is :shared_turbine(other) and other.id == visit.id)
+  match @cause {
+    :no_forecast => true
+    :shared_turbine(other) => @visit.id == visit.id or other.id == visit.id
+    else => @visit.id == visit.id
+  }
 }
 
 // How a day goes. `stranded` has the drop-off of each team that doesn't end ashore.
@@ -58,10 +63,11 @@ pub fn review(plan: DayPlan, forecast: Forecast) -> Review {
 
   sailing = Sailing(plan.visits)
   routes = routes_of(sailing)
-  clashes = work_clashes(plan, sailing, routes, forecast)
+  found = work_clashes(plan, sailing, routes, forecast)
     + sea_clashes(plan, sailing, routes, forecast)
     + overtime_clashes(sailing, routes)
     + sharing_clashes(plan.visits)
+  clashes = allowing_for_cover(found, plan, forecast)
   stranded = strandings(sailing)
 
   prove are_routes_of(routes, sailing)
@@ -71,6 +77,19 @@ pub fn review(plan: DayPlan, forecast: Forecast) -> Review {
 }
 
 pub fn Review.is_sound(self) -> Bool { @clashes.is_empty() and @stranded.is_empty() }
+
+// If the day isn't covered, one clash replaces all those of the weather. It's about the whole day,
+// and goes to the visit that was placed first.
+fn allowing_for_cover(found: [Clash], plan: DayPlan, forecast: Forecast) -> List<Clash> {
+  claim result.is_empty() == (found.is_empty() and safety.has_forecast(plan, forecast))
+  claim safety.has_forecast(plan, forecast)
+    or every clash in result { not clash.cause.is_weather() }
+
+  if plan.visits.is_empty() or forecast.covers(plan.day) { return found }
+  all_day = Span { from: 0, to: minutes_per_day }
+  found.filter(clash => not clash.cause.is_weather())
+    + [Clash { visit: plan.visits[0], span: all_day, cause: :no_forecast }]
+}
 
 fn work_clashes(
   plan: DayPlan,

@@ -1,7 +1,8 @@
 import random
 import ./crew { Skill }
-import ./helpers { gale_after, mon, monday, steady, visit }
+import ./helpers { gale_after, lacking, mon, monday, steady, visit }
 import ./inventing { invent_visit }
+import ./weather { Weather }
 import ./whereabouts { stays }
 
 fn kind(cause: Cause) -> Str {
@@ -17,6 +18,7 @@ fn kind(cause: Cause) -> Str {
     :long_trip(_, _) => "trip"
     :long_offshore(_) => "offshore"
     :shared_turbine(_) => "shared"
+    :no_forecast => "unknown"
   }
 }
 
@@ -84,7 +86,7 @@ test "a team is out of reach while the only boat is on the far string" {
 // It's calm, apart from these hours of Monday.
 fn squalls(hours: [Size], waves: u16) -> Forecast {
   var forecast = steady(waves: 100)
-  for hour in hours { forecast.readings[hour].waves = waves }
+  for hour in hours { forecast.readings[hour] = Weather { waves, wind: 60 } }
   forecast
 }
 
@@ -177,4 +179,23 @@ test "a day with no clashes isn't sound if it leaves someone out there" {
   )
   expect found.clashes.is_empty() and not found.is_sound()
   expect found.stranded.map(stop => stop.call.team()) == [:alpha]
+}
+
+test "on a day that isn't covered, one clash replaces the weather's, and the others stay" {
+  plan = monday([
+    visit(:alpha, :a1, "08:00", "12:00"),
+    visit(:bravo, :a2, "09:00", "13:00", skill: :gearbox),
+  ])
+  gale = steady(waves: 300, wind: 200)
+  expect clashes_of(plan, gale).size == 7
+  expect clashes_of(plan, lacking([each(0, 3, 24)], gale))
+    == ["unknown A1 00:00–24:00", "skill A2 09:00–13:00"]
+  expect clashes_of(plan, lacking([25], gale)) == clashes_of(plan, gale)
+}
+
+test "a squall isn't a clash on a day that isn't covered, and a day with no visits has none" {
+  forecast = lacking([24], squalls([10], 151))
+  expect clashes_of(monday([visit(:alpha, :a1, "08:00", "15:00")]), forecast)
+    == ["unknown A1 00:00–24:00"]
+  expect review(monday([]), forecast).is_sound()
 }

@@ -78,12 +78,18 @@ pub fn Sketch.visit(self) -> Visit {
 }
 
 pub fn steady(waves: u16 = 50, wind: u16 = 60) -> Forecast {
-  Forecast { source: "Steady", readings: List.filled(169, Weather { waves, wind }) }
+  Forecast { source: "Steady", readings: List.filled(169, some(Weather { waves, wind })) }
 }
 
 // Calm until this hour of the week, and a gale from an hour later.
 pub fn gale_after(calm_until: Int) -> Forecast {
   (calm, gale) = (Weather { waves: 50, wind: 60 }, Weather { waves: 350, wind: 140 })
-  readings = List.filled_by(169, hour => if hour <= calm_until { calm } else { gale })
+  readings = List.filled_by(169, hour => some(if hour <= calm_until { calm } else { gale }))
   Forecast { source: "Gale", readings }
+}
+
+// The same forecast, with no reading at these hours.
+pub fn lacking(hours: [Int], take forecast: Forecast) -> Forecast {
+  for hour in hours { forecast.readings[hour] = none }
+  forecast
 }

@@ -30,7 +30,7 @@ pub fn invent_forecast(edit rng: Rng) -> Forecast {
     if rng.chance(0.15) { reading.wind = one_of(edit rng, winds) }
   }
 
-  Forecast { source: "Squalls", readings }
+  Forecast { source: "Squalls", readings: readings.map(reading => some(reading)) }
 }
 
 // It often finishes along with one of the `others`, so that pickups queue for a boat.

@@ -20,10 +20,18 @@ pub spec fn is_safe_day(plan: DayPlan, sailing: Sailing, forecast: Forecast) -> 
 }
 
 pub spec fn is_clear_of_clashes(plan: DayPlan, sailing: Sailing, forecast: Forecast) -> Bool {
-  is_work_safe(plan, sailing, forecast)
+  has_forecast(plan, forecast)
+    and is_work_safe(plan, sailing, forecast)
     and can_get_on_and_off(plan, sailing, forecast)
     and is_within_hours(sailing)
     and are_kept_apart(plan.visits)
+}
+
+// Nobody is sent out on a day that has an hour of unknown weather.
+pub spec fn has_forecast(plan: DayPlan, forecast: Forecast) -> Bool {
+  opaque
+  plan.visits.is_empty()
+    or every hour in 0..=24 { forecast.reading(plan.day.number * 24 + hour) is not none }
 }
 
 pub spec fn is_work_safe(plan: DayPlan, sailing: Sailing, forecast: Forecast) -> Bool {

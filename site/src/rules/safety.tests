@@ -4,7 +4,7 @@ import random
 import ./clashes { review }
 import ./crew { Skill }
 import ./farm { Point }
-import ./helpers { Sketch, gale_after, monday, opening_week, steady }
+import ./helpers { Sketch, gale_after, lacking, monday, opening_week, steady }
 import ./inventing { invent_forecast, invent_roster, invent_visit, staffed_plan }
 import ./weather { Weather }
 import ./week { Week }
@@ -24,6 +24,7 @@ type Ending =
   | trip
   | long_day
   | shared_turbine
+  | no_forecast
 
 type Log {
   plan: DayPlan,
@@ -57,7 +58,9 @@ fn Log.worst(self, from: Int, to: Int, level: fn(Weather) -> Int) -> Int {
   var worst = 0
   for minute in from..=to {
     hour = @plan.day.number * 24 + minute / 60
-    (was, next) = (level(@forecast.readings[hour]), level(@forecast.readings[hour + 1]))
+    (some(before), some(after)) =
+      (@forecast.readings[hour], @forecast.readings[hour + 1]) else continue
+    (was, next) = (level(before), level(after))
     worst = max(worst, was + ((next - was) * (minute % 60)).floor_div(60))
   }
 
@@ -137,6 +140,11 @@ fn Log.is_anyone_in_the_way(self, minute: Int) -> Bool {
 // Fails with the first thing that goes wrong.
 fn Log.play(edit self) {
   visits = copy @plan.visits
+  midnight = @plan.day.number * 24
+  if not visits.is_empty() and @forecast.readings[midnight..midnight + 25].has(none) {
+    fail Ending.no_forecast
+  }
+
   for minute in 0..1440 by 5 {
     for visit in visits {
       if visit.hours.to == minute { @pick_up(visit) }
@@ -195,7 +203,8 @@ type Trial { plan: DayPlan, ending: Ending, was_issued: Bool, needs_other_boat: 
 fn trials(seed: Int) -> List<Trial> {
   var rng = random.new(seed), kept = List<Visit>(), found = List<Trial>()
   day = opening_week[rng.below(7)]
-  (roster, forecast) = (invent_roster(edit rng), invent_forecast(edit rng))
+  (roster, whole) = (invent_roster(edit rng), invent_forecast(edit rng))
+  forecast = lacking(if seed % 4 == 0 { [(seed / 4).floor_mod(169)] } else { [] }, whole)
   for _ in 0..30 {
     visit = invent_visit(edit rng, day, kept)
     var week = Week(staffed_plan(kept + [visit], day, roster), forecast)

@@ -1,4 +1,4 @@
-// A forecast of waves and wind for the whole week.
+// A forecast of waves and wind, hour by hour.
 import ./calendar { Day, Span }
 
 pub const hours_per_week = 168
@@ -7,16 +7,39 @@ pub const hours_per_week = 168
 // per second.
 pub data Weather { waves: u16, wind: u16 }
 
-// There's a reading for each hour from Monday's midnight, and one more to close the week.
-pub data Forecast { source: Text, hours_early: Size = 0, readings: List<Weather> }
-  where readings.size == hours_per_week + 1
+// Hours count from the midnight that begins the opening day, and `readings` has one entry for each
+// from `first_hour` on. An entry is none if it's between one forecast's end and the next's start.
+pub data Forecast {
+  source: Text,
+  hours_early: Size = 0,
+  first_hour: Int = 0,
+  readings: List<Weather?>,
+}
 
 pub fn Forecast.label(self) -> Text {
   if @hours_early == 0 { @source } else { "{@source}, {@hours_early} h early" }
 }
 
-// Past either end of the week, the weather stays as it was there.
-fn Forecast.at_hour(self, hour: Int) -> Weather { @readings[hour.clamp(0, hours_per_week)] }
+pub fn Forecast.reading(self, hour: Int) -> Weather? { try @readings.get(hour - @first_hour) }
+
+pub fn Forecast.covers(self, day: Day) -> Bool {
+  claim result == every hour in 0..=24 { @reading(day.number * 24 + hour) is not none }
+
+  for hour in day.first_hour()..=day.first_hour() + 24 {
+    if @reading(hour) is none { return false }
+  }
+
+  true
+}
+
+// An hour with no reading takes the last before it. If there's none, its day isn't covered, and so
+// is never judged or drawn by this answer.
+fn Forecast.at_hour(self, hour: Int) -> Weather {
+  if @reading(hour) is some(weather) { return weather }
+  so_far = @readings[..(hour - @first_hour).clamp(0, @readings.size)]
+  if so_far.last_where(reading => reading is not none) is some(some(last)) { return last }
+  Weather { waves: 0, wind: 0 }
+}
 
 pub fn Forecast.waves(self, day: Day, minute: Int) -> Int {
   hour = day.minute_since_opening(minute) / 60
@@ -35,12 +58,12 @@ fn blend(earlier: Int, later: Int, minutes_past: Int) -> Int {
 
 // On the hour the weather is that hour's reading, and until the next it stays between the two.
 pub proof fn keeps_to_its_readings(forecast: Forecast, day: Day, hour: Int, past: Int) {
-  require day.number < 7 and 0 <= hour < 24 and 0 <= past < 60
+  require forecast.covers(day) and 0 <= hour < 24 and 0 <= past < 60
 
-  spec from = forecast.readings[day.number * 24 + hour]
-  spec to = forecast.readings[day.number * 24 + hour + 1]
-  claim is_on_the_way(forecast.waves(day, hour * 60 + past), from.waves, to.waves, past)
-  claim is_on_the_way(forecast.wind(day, hour * 60 + past), from.wind, to.wind, past)
+  claim forecast.reading(day.number * 24 + hour) is some(from)
+    and forecast.reading(day.number * 24 + hour + 1) is some(to)
+    and is_on_the_way(forecast.waves(day, hour * 60 + past), from.waves, to.waves, past)
+    and is_on_the_way(forecast.wind(day, hour * 60 + past), from.wind, to.wind, past)
 }
 
 // It's on the straight line, rounded down.
@@ -76,8 +99,16 @@ pub fn Forecast.hours_over(self, limit: Int, day: Day, hours: Span) -> List<Span
 
 // The same weather, arriving this many hours sooner.
 pub fn Forecast.earlier(self, hours: Size) -> Forecast {
-  readings = List.filled_by(hours_per_week + 1, hour => @at_hour(hour + hours))
-  Forecast { source: @source, hours_early: @hours_early + hours, readings }
+  claim every hour: Int { (result.reading(hour) is none) == (@reading(hour) is none) }
+  claim every hour: Int {
+    if @reading(hour) is not none and @reading(hour + hours) is some(later) {
+      result.reading(hour) == later
+    }
+  }
+
+  readings =
+    List.filled_by(@readings.size, i => @readings[i].map(_ => @at_hour(@first_hour + i + hours)))
+  Forecast { ..self, hours_early: @hours_early + hours, readings }
 }
 
 pub fn waves_text(centimetres: Int) -> Text { "{(F64(centimetres) / 100.0).to_fixed(2)} m" }

@@ -1,5 +1,5 @@
 import ./calendar { time_of }
-import ./helpers { mon, sun, tue }
+import ./helpers { fri, lacking, mon, opening_week, sun, tue }
 
 // The sea rises by 6 cm an hour all week, and the wind peaks at noon on Monday.
 fn rising() -> Forecast {
@@ -8,7 +8,7 @@ fn rising() -> Forecast {
     wind: if hour == 12 { 120 } else { 60 },
   })
 
-  Forecast { source: "Test", readings }
+  Forecast { source: "Test", readings: readings.map(reading => some(reading)) }
 }
 
 test "the weather is blended between readings" {
@@ -28,6 +28,19 @@ test "early weather is the same weather sooner, and the last reading holds" {
   expect early.waves(mon, time_of(23, 0)) == rising().waves(tue, time_of(2, 0))
   expect early.waves(sun, time_of(23, 0)) == 168 * 6
   expect early.earlier(2).label() == "Test, 5 h early"
+}
+
+test "a day is covered only if it has every hour, and both midnights" {
+  expect opening_week.all(day => rising().covers(day)) and not rising().covers(sun.plus(1))
+  expect opening_week.filter(day => not lacking([24, 100], rising()).covers(day)) == [mon, tue, fri]
+  late = Forecast { ..rising(), first_hour: 1 }
+  expect not late.covers(mon) and late.waves(tue, 0) == 23 * 6
+}
+
+test "early weather has the same hours, and takes the last reading before one that's missing" {
+  early = lacking([12, 13], rising()).earlier(2)
+  expect [9, 10, 11, 12, 13, 14, 167, 169].map(hour => early.reading(hour)?.waves)
+    == [66, 66, 66, none, none, 96, 1008, none]
 }
 
 expect waves_text(151) == "1.51 m" and wind_text(120) == "12.0 m/s"

@@ -22,13 +22,13 @@ fn rechecked(given: Approval?, forecast: Forecast) -> Approval? {
   Approval { ..approval, withdrawn_by: forecast.label() }
 }
 
-// Rough transfers and high wind have always been refused, so those mean that the saved forecast has
-// changed. Anything else is put down to the rules.
+// No page has issued a day with a rough transfer, high wind or no forecast, so those mean that the
+// saved forecast has changed. Anything else is put down to the rules.
 fn reloaded(saved: Approval?, forecast: Forecast) -> Approval? {
   approval = try saved
   if approval.holds_in(forecast) { return approval }
   is_forecast_to_blame = review(approval.plan, forecast).clashes
-    .any(clash => clash.cause is :rough_water(_, _) | :high_wind(_))
+    .any(clash => clash.cause is :rough_water(_, _) | :high_wind(_) | :no_forecast)
   Approval {
     ..approval,
     withdrawn_by: if is_forecast_to_blame { forecast.label() } else { current_rules },
@@ -103,6 +103,9 @@ pub fn Week.can_issue(self, day: Day) -> Bool {
 pub fn Week.status(self, day: Day) -> Status {
   // Whatever has happened since, a day that shows as issued could be issued now.
   claim if result is :issued(_) { @can_issue(day) }
+  claim if result is :issued(_) and (any visit in @plan.visits { visit.day == day }) {
+    @forecast.covers(day)
+  }
 
   approval = @approval(day) else return :draft
   if approval.withdrawn_by == current_rules { return :withdrawn(approval.revision, none) }

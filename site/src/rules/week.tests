@@ -1,6 +1,7 @@
 import json
-import ./helpers { gale_after, mon, opening_week, plan_of, steady, tue, visit }
+import ./helpers { gale_after, lacking, mon, opening_week, plan_of, steady, tue, visit, wed }
 import ./jobs { Visit }
+import ./weather { Weather }
 
 // Monday and Tuesday each have a morning's work, and have been issued.
 fn issued_week() -> Week {
@@ -61,12 +62,22 @@ test "a saved approval that the rules don't allow is withdrawn for good, and no 
 // An older page let a team sit out a squall, so it's not the forecast that has changed.
 test "a saved approval with no way off is put down to the rules, and calm doesn't bring it back" {
   var saved = issued_week().stand_in()
-  saved.forecast.readings[10].waves = 160
+  saved.forecast.readings[10] = Weather { waves: 160, wind: 60 }
   var week = json.decode<Week>(json.encode(saved))
   expect week.status(mon) == :withdrawn(1, none) and week.status(tue) == :issued(1)
   expect week.days_withdrawn_by(gale_after(0)) == [tue]
   week.change_forecast(steady())
   expect json.decode<Week>(json.encode(week)).status(mon) == :withdrawn(1, none)
+}
+
+test "a saved approval with visits is withdrawn if its day isn't covered, and one with none isn't" {
+  var week = issued_week()
+  expect week.issue(wed)
+  saved = SavedWeek { ..week.stand_in(), forecast: lacking([48], steady()) }
+  week = json.decode<Week>(json.encode(saved))
+  expect [mon, tue, wed].map(day => week.status(day))
+    == [:issued(1), :withdrawn(1, "Steady"), :issued(1)]
+  expect not week.issue(tue)
 }
 
 // Each of three days has one visit, which finishes at noon or at four. A gale that starts at 14:00

@@ -40,6 +40,7 @@ fn headline(cause: Cause) -> Text {
     :long_trip(_, _) => "Too long at sea"
     :long_offshore(_) => "Team too long offshore"
     :shared_turbine(_) => "Unsafe to share a turbine"
+    :no_forecast => "No forecast"
   }
 }
 
@@ -68,6 +69,8 @@ fn detail(clash: Clash) -> Text {
     :shared_turbine(other) =>
       "{other.team.label} and {team} both work on {turbine}, {clash.span.label()}. "
         + "High-voltage and rope-access work need the turbine to themselves."
+    :no_forecast =>
+      "The forecast doesn't cover all of {visit.day.label()}, so its weather can't be checked."
   }
 }
 

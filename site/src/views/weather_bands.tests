@@ -2,6 +2,7 @@ import json
 import test_tabs { BoundingBox, BrowserTab, css }
 import ../rules/helpers { mon, steady }
 import ../rules/plan { Plan }
+import ../rules/weather { Weather }
 import ../rules/week { Week }
 import ../staging { open_day }
 
@@ -33,7 +34,7 @@ test "a spell's label can be read however short it is, and whenever it comes" {
   peak = u16(each(176, 300))
   for hour in 5..=21 {
     var forecast = steady()
-    forecast.readings[hour].waves = peak
+    forecast.readings[hour] = Weather { waves: peak, wind: 60 }
     tab.store(:local, "week", json.encode(Week(Plan([]), forecast)))
     expect_legible_labels(tab, tab.count(css(".rough")))
   }
