@@ -9,6 +9,7 @@ import ./rules/farm { Boat, Turbine }
 import ./rules/helpers { four_hour_job, visit }
 import ./rules/jobs { Visit }
 import ./rules/plan { Plan }
+import ./rules/weather { Forecast }
 import ./rules/week { Week }
 
 // A visit for the example's job on this turbine.
@@ -27,5 +28,12 @@ pub fn open_day(day: Day, visits: [Visit], bulletin: Bulletin = :morning) -> Bro
   tab = open_tab("/")
   tab.store(:local, "week", json.encode(Week(plan, bulletin.forecast())))
   tab.click(css("#day-{day.weekday().name}"))
+  tab
+}
+
+// Opens the page on the example's plan, with nothing issued.
+pub fn open_under(forecast: Forecast) -> BrowserTab {
+  tab = open_tab("/")
+  tab.store(:local, "week", json.encode(Week(example_week().plan, forecast)))
   tab
 }

@@ -50,11 +50,13 @@ pub fn Day.weekday(self) -> Weekday { Weekday.all[@number % 7] }
 // No two of the days shown have the same weekday, so that's enough to name one.
 pub fn Day.label(self) -> Text { @weekday().label }
 
+pub fn Day.dated_label(self) -> Text { "{@label()} {@date().day}" }
+
 pub fn Day.short_date(self) -> Text { "{@weekday().short} {@date().day}" }
 
 pub fn Day.full_date(self) -> Text {
   date = @date()
-  "{@label()} {date.day} {time.month_names[date.month - 1]} {date.year}"
+  "{@dated_label()} {time.month_names[date.month - 1]} {date.year}"
 }
 
 // These two count from the midnight that begins the opening day.
@@ -62,8 +64,11 @@ pub fn Day.first_hour(self) -> Int { @number * 24 }
 
 pub fn Day.minute_since_opening(self, minute: Int) -> Int { @number * minutes_per_day + minute }
 
-pub fn days_text(days: [Day]) -> Text {
-  var names = days.map(day => day.label())
+pub fn days_text(days: [Day]) -> Text { listed(days.map(day => day.label())) }
+
+pub fn dates_text(days: [Day]) -> Text { listed(days.map(day => day.dated_label())) }
+
+fn listed(take names: List<Text>) -> Text {
   last = names.pop() else return ""
   if names.is_empty() { last } else { "{names.join(", ")} and {last}" }
 }

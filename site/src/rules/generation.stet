@@ -1,5 +1,6 @@
-// The energy that the farm loses over the week, if every visit goes ahead as it's placed. A turbine
-// is stopped while it's worked on, and a fault holds it back until that job has had all its hours.
+// The energy that the farm loses over the days shown, if every visit goes ahead as it's placed. A
+// turbine is stopped while it's worked on, and a fault holds it back until that job has had all its
+// hours.
 import ./calendar { Day, minutes_per_day, step }
 import ./farm { Turbine }
 import ./jobs { Job }
@@ -19,10 +20,16 @@ fn megawatts(wind: Int) -> F64 {
   rated_megawatts * share * share * share
 }
 
-// What one healthy turbine would make in each slot, in megawatt hours.
+// What one healthy turbine would make in each slot, in megawatt hours. A day that isn't covered
+// counts for nothing, though its work still goes toward finishing each job.
 fn output_by_slot(days: [Day], forecast: Forecast) -> List<F64> {
   var output = List<F64>()
   for day in days {
+    if not forecast.covers(day) {
+      output.grow_by(minutes_per_day / step, 0.0)
+      continue
+    }
+
     for minute in 0..minutes_per_day by step {
       output.push(megawatts(forecast.wind(day, minute)) / F64(slots_per_hour))
     }

@@ -1,5 +1,7 @@
 import random
-import ./helpers { four_hour_job, gale_after, mon, opening_week, plan_of, steady, tue, visit }
+import ./helpers {
+  four_hour_job, gale_after, lacking, mon, opening_week, plan_of, steady, tue, visit,
+}
 import ./inventing { invent_forecast, invent_visit }
 import ./jobs { Brief, Fault, Visit }
 
@@ -47,6 +49,12 @@ test "the same work costs more on a windy day" {
   )
   expect costs.map(cost => energy_text(cost.total())) == ["4.0 MWh", "32.0 MWh"]
   expect costs[1].by_hour[31..33].map(energy_text) == ["0.0 MWh", "8.0 MWh"]
+}
+
+test "a day that isn't covered loses nothing, though its work gets done" {
+  forecast = lacking([30], steady(wind: 120))
+  found = losses(plan_of([repair(:stopped, tue, "08:00", "12:00")]), forecast)
+  expect energy_text(found.total()) == "192.0 MWh" and found.by_hour[24..].sum() == 0.0
 }
 
 // Asks afresh at each minute who's on the turbine, and how much of each job is done.

@@ -12,14 +12,15 @@ import ./week { Status }
 import ./whereabouts { people_at, stranding }
 
 // `aboard` counts the technicians once the movement is over, and the weather is the worst in it.
+// A day that the forecast doesn't cover has none.
 pub data Movement {
   minute: Int,
   place: Text,
   order: Text,
   note: Text,
   aboard: Int,
-  waves: Int,
-  wind: Int,
+  waves: Int?,
+  wind: Int?,
 }
 
 pub Movement is fields.Fields
@@ -124,14 +125,15 @@ fn Writer.movement(
   order: Str,
   note: Str = "",
 ) -> Movement {
+  is_covered = @forecast.covers(@plan.day)
   Movement {
     minute: span.from,
     place,
     order,
     note,
     aboard: people_at(@sailing, @plan.roster, :aboard(boat), span.to).size,
-    waves: @forecast.peak_waves(@plan.day, span),
-    wind: @forecast.peak_wind(@plan.day, span),
+    waves: if is_covered { @forecast.peak_waves(@plan.day, span) } else { none },
+    wind: if is_covered { @forecast.peak_wind(@plan.day, span) } else { none },
   }
 }
 

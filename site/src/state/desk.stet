@@ -20,6 +20,7 @@ pub var day = store.week.next_to_issue()
 pub live week = with_drag(store.week)
 pub live days = store.week.plan.days()
 pub live forecast = store.week.forecast
+pub live is_covered = @forecast.covers(@day)
 pub live day_plan = @week.plan.day(@day)
 pub live review = clashes.review(@day_plan, @forecast)
 

@@ -32,8 +32,9 @@ pub view FarmChart() {
 
 fn has_way_off(turbine: Turbine, minute: Int) -> Bool {
   routes = desk.review.routes
-  is_in_reach(routes, turbine, minute)
-    and not is_cut_off(routes, turbine, minute, desk.forecast.waves(desk.day, minute))
+  is_too_rough =
+    desk.is_covered and is_cut_off(routes, turbine, minute, desk.forecast.waves(desk.day, minute))
+  is_in_reach(routes, turbine, minute) and not is_too_rough
 }
 
 view TurbineMark(turbine: Turbine) {

@@ -2,7 +2,7 @@
 import fields
 import extra/data_table { column }
 import widgets/dialog
-import ../rules/calendar { days_text }
+import ../rules/calendar { dates_text, days_text }
 import ../rules/comparison { Choice, Outcome, compare }
 import ../rules/generation { energy_text }
 import ../state/desk
@@ -13,6 +13,7 @@ import ./trial_panel { TrialSlider }
 
 pub view LostGeneration() {
   live outcomes = compare(desk.week.plan, shelf.plans, trial.forecast)
+  live left_out = desk.days.filter(day => not desk.forecast.covers(day))
 
   <div class="pile">
     <header class="title-row">
@@ -24,6 +25,11 @@ pub view LostGeneration() {
     </header>
     if shelf.is_unreadable {
       <p class="alert warning">"The kept plans couldn't be read, so they're left out."</p>
+    }
+    if not @left_out.is_empty() {
+      <p class="alert" id="left-out">
+        "This leaves out {dates_text(@left_out)}, which the forecast doesn't cover."
+      </p>
     }
     <PlanTable outcomes={@outcomes}/>
     <div class="title-row">

@@ -1,5 +1,7 @@
 // The figures here were worked out separately, from the bulletin's formula and the example's times.
 import test_tabs { BrowserTab, css, open_tab }
+import ../rules/helpers { lacking, steady }
+import ../staging { open_under }
 
 with test_tabs
 
@@ -101,4 +103,17 @@ test "any switch can be switched back after a reload, and a plan is only ever ke
     expect (tab.stored(:local, "week") == worked_on) == (number == 2)
     expect tab.count(css("td"), showing: "Kept plan") == 2
   }
+}
+
+test "the days that aren't covered are left out, and named" {
+  tab = open_under(lacking([24, 150], steady(wind: 120)))
+  tab.click("Lost generation")
+  expect tab.texts(css("#left-out"))
+    == ["This leaves out Monday 12, Tuesday 13 and Sunday 18, which the forecast doesn't cover."]
+
+  // Left alone, three turbines are stopped and four are at half power, for four days at 8 MW.
+  expect cells(tab, 1)[1] == "{5 * 8 * 96}.0 MWh"
+  whole = open_under(steady())
+  whole.click("Lost generation")
+  expect whole.count(css("#left-out")) == 0
 }

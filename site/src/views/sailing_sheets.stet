@@ -52,7 +52,12 @@ view Paper(sheet: Sheet) {
           <div><dt>"Sails"</dt><dd>{time_text(trip.from)}</dd></div>
           <div><dt>"Home"</dt><dd>{time_text(trip.to)}</dd></div>
         }
-        <div><dt>"Forecast"</dt><dd>{desk.forecast.label()}</dd></div>
+        <div>
+          <dt>"Forecast"</dt>
+          <dd>
+            if desk.is_covered { {desk.forecast.label()} } else { "No forecast covers this day" }
+          </dd>
+        </div>
       </dl>
       if sheet.trip is none {
         <p class="stand-down">"Stay in harbour. This replaces every earlier sheet for this day."</p>

@@ -1,4 +1,6 @@
 import test_tabs { BrowserTab, css, open_tab }
+import ../rules/helpers { lacking, steady }
+import ../staging { open_under }
 
 with test_tabs
 
@@ -127,4 +129,14 @@ test "a long job title pushes no column off the paper" {
   tab.set_printing(true)
   expect tab.has_text(css(".paper.kittiwake .movements"), title)
   expect tab.bounding_boxes(css(".paper td")).all(box => box.x + box.width <= 672.0)
+}
+
+test "a sheet for a day that isn't covered has no weather, and says so" {
+  tab = open_under(lacking([48], steady()))
+  tab.click("Sailing sheets")
+  for number in [5, 6] {
+    expect column(tab, ".paper.kittiwake .movements", number) == "– | – | – | – | – | –"
+  }
+
+  expect tab.texts(css(".paper.kittiwake dd")).last() == "No forecast covers this day"
 }

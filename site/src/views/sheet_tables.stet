@@ -4,6 +4,8 @@ import ../rules/calendar { time_text }
 import ../rules/sheets { Movement, Passenger }
 import ../rules/weather { waves_text, wind_text }
 
+const unknown = "–"
+
 fn fixed(field: Str, label: Str) -> Column { data_table.column(field, label, sortable: false) }
 
 // A table that isn't paged draws only the rows in view, and a sheet needs them all.
@@ -25,8 +27,8 @@ pub view Movements(rows: List<Movement>) {
       match field {
         "minute" => <b>{time_text(row.minute)}</b>
         "order" => <span>{row.order}" "<span class="muted">{row.note}</span></span>
-        "waves" => "{waves_text(row.waves)}"
-        "wind" => "{wind_text(row.wind)}"
+        "waves" => "{row.waves.map(waves_text) else unknown}"
+        "wind" => "{row.wind.map(wind_text) else unknown}"
         else => "{@table.cell_text(row, field)}"
       }
     }

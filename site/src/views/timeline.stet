@@ -11,14 +11,18 @@ import ./row_layout { RowLayout, row_height }
 import ./scale { percent_across, shown_hours }
 import ./team_lanes { TeamLanes }
 import ./visit_bar { VisitBar }
-import ./weather_bands { WaveBand, WindBand }
+import ./weather_bands { NoWeatherBand, WaveBand, WindBand }
 
 pub view Timeline() {
   <div class="scroller" role="region" aria-label="Timeline" tabindex="0">
     <div class="timeline">
       <HourAxis/>
-      <WaveBand/>
-      <WindBand/>
+      if desk.is_covered {
+        <WaveBand/>
+        <WindBand/>
+      } else {
+        <NoWeatherBand/>
+      }
       <TurbineRows/>
       <TeamLanes/>
     </div>

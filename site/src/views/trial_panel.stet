@@ -25,7 +25,9 @@ pub view TrialSlider() {
 pub view TrialPanel() {
   <section class="panel trial" id="trial">
     <h2>"If the weather is {trial.hours} h early"</h2>
-    if trial.clashes.is_empty() {
+    if not desk.is_covered {
+      <p>"{desk.day.label()} has no forecast to try."</p>
+    } else if trial.clashes.is_empty() {
       <p>"{desk.day.label()} would be within every weather limit."</p>
     }
     <Problems found={trial.clashes.map(describe)}/>

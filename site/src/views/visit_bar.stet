@@ -140,6 +140,11 @@ view ClashMark(clash: Clash) {
       }
       <Strip class="ring" span={clash.span}/>
     }
-    :team_in_two_places | :high_wind(_) | :missing_skill | :short_handed | :shared_turbine(_) | :no_forecast => {}
+    :team_in_two_places
+      | :high_wind(_)
+      | :missing_skill
+      | :short_handed
+      | :shared_turbine(_)
+      | :no_forecast => {}
   }
 }

@@ -52,3 +52,15 @@ polyline {
   line-height: 13px;
   white-space: nowrap;
 }
+
+.unknown {
+  position: absolute;
+  top: 50%;
+  left: 12px;
+  margin: 0;
+  padding: 2px 6px;
+  translate: 0 -50%;
+  background: var(--card);
+  color: var(--muted-foreground);
+  font-size: 13px;
+}

@@ -90,6 +90,16 @@ pub view WindBand() {
   </Band>
 }
 
+// It's as tall as the two that it stands in for, so the rows don't jump from one day to the next.
+pub view NoWeatherBand() {
+  <Band id="no-weather" style.height="{Gauge.waves.height + 1 + Gauge.wind.height}px">
+    view labels() { <div class="title"><b>"Weather"</b></div> }
+    <p class="unknown">
+      "No forecast covers this day. Add one with the forecast button at the top."
+    </p>
+  </Band>
+}
+
 view Title(gauge: Gauge) {
   <div class="title"><b>{gauge.label}</b>" "<small class="wide-only">{gauge.unit}</small></div>
 }

@@ -1,10 +1,10 @@
 import json
 import test_tabs { BoundingBox, BrowserTab, css }
-import ../rules/helpers { mon, steady }
+import ../rules/helpers { lacking, mon, steady }
 import ../rules/plan { Plan }
 import ../rules/weather { Weather }
 import ../rules/week { Week }
-import ../staging { open_day }
+import ../staging { open_day, open_under }
 
 with test_tabs
 
@@ -38,4 +38,22 @@ test "a spell's label can be read however short it is, and whenever it comes" {
     tab.store(:local, "week", json.encode(Week(Plan([]), forecast)))
     expect_legible_labels(tab, tab.count(css(".rough")))
   }
+}
+
+test "a day that isn't covered draws no weather, even in a trial, and says so" {
+  tab = open_under(lacking([27], steady(waves: 300)))
+  tab.type("Try the weather early", "3")
+  weather =
+    css(".reading, .rough, polyline.forecast, polyline.early, .ring.early, .stranded, .alone")
+  expect tab.count(weather) == 0 and tab.count(css("#day-tuesday svg")) == 0
+  expect tab.has_text(css("#no-weather"), "No forecast covers this day.")
+  expect tab.texts(css(".day:has(.no-swell) b, .no-swell")) == ["Tue 13", "No forecast"]
+  expect tab.texts(css("#trial p")) == ["Tuesday has no forecast to try."]
+  expect tab.texts(css(".problem > *")) == [
+    "No forecast",
+    "The forecast doesn't cover all of Tuesday, so its weather can't be checked.",
+  ]
+  expect tab.count(css(".bar.clashing")) == 5 and tab.is_disabled("Issue Tuesday")
+  tab.click(css("#day-monday"))
+  expect tab.count(weather) > 30 and tab.count(css("#no-weather")) == 0
 }

@@ -43,3 +43,12 @@ small { color: var(--muted-foreground); font-size: 11px; }
 svg { display: block; width: 100%; height: 28px; margin-top: auto; }
 polygon { fill: var(--primary-text); opacity: 0.13; }
 line { stroke: var(--boat); stroke-width: 1.5; vector-effect: non-scaling-stroke; }
+
+.no-swell {
+  height: 28px;
+  margin-top: auto;
+  padding-inline: 10px;
+  color: var(--muted-foreground);
+  font-size: 11px;
+  line-height: 28px;
+}

@@ -16,6 +16,7 @@ pub view WeekStrip() {
 view DayCard(day: Day) {
   live plan = desk.week.plan.day(day)
   live found = review(@plan, desk.forecast)
+  live is_covered = desk.forecast.covers(day)
   live would_break =
     trial.is_on and @found.is_sound() and not review(@plan, trial.forecast).is_sound()
 
@@ -33,7 +34,11 @@ view DayCard(day: Day) {
       <Standing status={desk.week.status(day)} found={@found}/>
       if @would_break { <span class="warning would-break">"Breaks if early"</span> }
     </span>
-    <Swell day={day} found={@found}/>
+    if @is_covered {
+      <Swell day={day} found={@found}/>
+    } else {
+      <span class="no-swell">"No forecast"</span>
+    }
   </button>
 }
 
