@@ -93,3 +93,9 @@ pub fn lacking(hours: [Int], take forecast: Forecast) -> Forecast {
   for hour in hours { forecast.readings[hour] = none }
   forecast
 }
+
+// A steady forecast for just these hours, counting both ends.
+pub fn spell(first_hour: Int, last_hour: Int, waves: u16 = 50) -> Forecast {
+  readings = List.filled(last_hour - first_hour + 1, some(Weather { waves, wind: 60 }))
+  Forecast { source: "Spell", first_hour, readings }
+}

@@ -97,6 +97,23 @@ pub fn Forecast.hours_over(self, limit: Int, day: Day, hours: Span) -> List<Span
   hours.runs_where(minute => @waves(day, minute) > limit)
 }
 
+// The newer one replaces everything from its first hour on. The earlier hours stay, back to the
+// start of `first_day`, since nothing reads those of a day that's closed.
+pub fn Forecast.replaced_by(self, newer: Forecast, first_day: Day) -> Forecast {
+  claim result.source == newer.source and result.hours_early == newer.hours_early
+  claim every hour: Int {
+    if hour >= first_day.number * 24 {
+      result.reading(hour)
+        == if hour < newer.first_hour { @reading(hour) } else { newer.reading(hour) }
+    }
+  }
+
+  first_hour = first_day.first_hour()
+  if newer.first_hour <= first_hour { return newer }
+  kept = List.filled_by(newer.first_hour - first_hour, i => @reading(first_hour + i))
+  Forecast { ..newer, first_hour, readings: kept + newer.readings }
+}
+
 // The same weather, arriving this many hours sooner.
 pub fn Forecast.earlier(self, hours: Size) -> Forecast {
   claim every hour: Int { (result.reading(hour) is none) == (@reading(hour) is none) }

@@ -1,5 +1,5 @@
 import ./calendar { time_of }
-import ./helpers { fri, lacking, mon, opening_week, sun, tue }
+import ./helpers { fri, lacking, mon, opening_week, spell, sun, tue }
 
 // The sea rises by 6 cm an hour all week, and the wind peaks at noon on Monday.
 fn rising() -> Forecast {
@@ -41,6 +41,19 @@ test "early weather has the same hours, and takes the last reading before one th
   early = lacking([12, 13], rising()).earlier(2)
   expect [9, 10, 11, 12, 13, 14, 167, 169].map(hour => early.reading(hour)?.waves)
     == [66, 66, 66, none, none, 96, 1008, none]
+}
+
+test "a newer forecast replaces everything from its first hour on, and can leave a gap" {
+  short = rising().replaced_by(spell(10, 20, waves: 7), mon)
+  expect [0, 9, 10, 20, 21].map(hour => short.reading(hour)?.waves) == [0, 54, 7, 7, none]
+  later = short.replaced_by(spell(30, 400, waves: 8), mon)
+  expect [9, 20, 21, 29, 30, 400, 401].map(hour => later.reading(hour)?.waves)
+    == [54, 7, none, none, 8, 8, none]
+  expect later.label() == "Spell" and later.replaced_by(rising(), tue) == rising()
+}
+
+test "the hours of days that have gone don't pile up" {
+  expect rising().replaced_by(spell(160, 170), sun).readings.size == 27
 }
 
 expect waves_text(151) == "1.51 m" and wind_text(120) == "12.0 m/s"

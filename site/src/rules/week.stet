@@ -172,29 +172,32 @@ spec fn breaks_sheets(week: Week, day: Day, forecast: Forecast) -> Bool {
     and not review(approval.plan, forecast).is_sound()
 }
 
-pub fn Week.change_forecast(edit self, forecast: Forecast) {
-  claim identical(@plan, old @plan) and @forecast == forecast
+pub fn Week.change_forecast(edit self, newer: Forecast) {
+  claim identical(@plan, old @plan)
+  claim @forecast == (old @forecast).replaced_by(newer, @plan.first_day)
   claim every day: Day {
     @is_issued(day) == ((old self).is_issued(day) and @can_issue(day))
   }
 
   claim every day: Day {
-    @is_withdrawn(day) == ((old self).is_withdrawn(day) or breaks_sheets(old self, day, forecast))
+    @is_withdrawn(day) == ((old self).is_withdrawn(day) or breaks_sheets(old self, day, @forecast))
   }
 
   claim every day: Day {
     @approval(day)?.revision == (old self).approval(day)?.revision
   }
 
+  forecast = @forecast.replaced_by(newer, @plan.first_day)
   @approvals = @approvals.map(approval => rechecked(approval, forecast))
   @forecast = forecast
 }
 
-pub fn Week.days_withdrawn_by(self, forecast: Forecast) -> List<Day> {
+pub fn Week.days_withdrawn_by(self, newer: Forecast) -> List<Day> {
+  spec forecast = @forecast.replaced_by(newer, @plan.first_day)
   claim every day: Day { result.has(day) == breaks_sheets(self, day, forecast) }
 
   var after = copy self
-  after.change_forecast(forecast)
+  after.change_forecast(newer)
   @plan.days().filter(day => after.is_withdrawn(day) and not @is_withdrawn(day))
 }
 

@@ -1,5 +1,5 @@
 import json
-import ./helpers { gale_after, lacking, mon, opening_week, plan_of, steady, tue, visit, wed }
+import ./helpers { gale_after, lacking, mon, opening_week, plan_of, spell, steady, tue, visit, wed }
 import ./jobs { Visit }
 import ./weather { Weather }
 
@@ -21,6 +21,14 @@ test "a forecast withdraws just the days that it breaks, until they're issued ag
   expect week.status(tue) == :withdrawn(1, "Gale")
   expect week.issue(tue) and week.issue(tue)
   expect week.status(tue) == :issued(2)
+}
+
+test "a forecast that starts late leaves the earlier days, and one that ends early withdraws the later" {
+  var week = issued_week()
+  expect week.days_withdrawn_by(spell(30, 48)) == []
+  expect week.days_withdrawn_by(spell(30, 47)) == [tue]
+  week.change_forecast(spell(30, 47))
+  expect (week.status(mon), week.status(tue)) == (:issued(1), :withdrawn(1, "Spell"))
 }
 
 test "a change to an issued day's crew lapses its approval, until it's put back" {
