@@ -37,3 +37,10 @@ pub fn open_under(forecast: Forecast) -> BrowserTab {
   tab.store(:local, "week", json.encode(Week(example_week().plan, forecast)))
   tab
 }
+
+// Fills in the form for her own forecast, and leaves it open.
+pub fn paste_forecast(tab: BrowserTab, name: Str, lines: [Text]) {
+  tab.click(css("#forecast"))
+  tab.type("Forecast name", name)
+  tab.type("Forecast lines", lines.join("\n"))
+}

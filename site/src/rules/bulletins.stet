@@ -1,5 +1,5 @@
 // The invented forecasts. Each is a quiet sea with a few weather systems passing over it.
-import ./calendar { Weekday }
+import ./calendar { Day, Weekday }
 import ./weather { Forecast, Weather, hours_per_week }
 
 pub table Bulletin | label: Str              | outlook: Str {
@@ -7,6 +7,11 @@ pub table Bulletin | label: Str              | outlook: Str {
   noon             | "Sunday 12:00 bulletin" | "The gale is quicker, and is here by Tuesday lunchtime."
   afternoon        | "Sunday 15:00 bulletin" | "The gale is slower, and its swell runs into Thursday."
   evening          | "Sunday 18:00 bulletin" | "The gale passes to the north, but a squall crosses on Monday."
+}
+
+// They're for the opening week, and are offered until its last day is closed.
+pub fn bulletins_on_offer(first_day: Day) -> List<Bulletin> {
+  if first_day.first_hour() < hours_per_week { Bulletin.all } else { [] }
 }
 
 // A system adds `metres` of sea and `speed` of wind at its peak, and fades to nothing `reach` hours

@@ -1,5 +1,5 @@
 import ./calendar { Day, Span, time_of }
-import ./helpers { mon, opening_week, sat, thu, tue, wed }
+import ./helpers { mon, opening_week, sat, sun, thu, tue, wed }
 
 // The days on which the sea is over 1.5 m at some time from 08:00 to 15:00.
 fn rough_days(bulletin: Bulletin) -> List<Day> {
@@ -13,3 +13,5 @@ test "each bulletin's weather is what its outlook says" {
   expect rough_days(:afternoon) == [wed, thu, sat]
   expect rough_days(:evening) == [mon, sat]
 }
+
+expect bulletins_on_offer(sun).size == 4 and bulletins_on_offer(sun.plus(1)) == []

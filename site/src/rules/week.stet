@@ -7,9 +7,10 @@ import ./weather { Forecast }
 
 // An approval is for a day exactly as it was issued. It lapses if the day is changed, and applies
 // again if the change is undone. Once it has been withdrawn, it never applies again.
-pub data Approval { plan: DayPlan, revision: Int, withdrawn_by: Text? = none }
+pub data Approval { plan: DayPlan, revision: Int, withdrawn_by: Text? = none, is_forecast_to_blame: Bool = false }
 
-// This is saved in place of a forecast's label, so that an older page keeps the withdrawal too.
+// This is saved in place of a forecast's label. A forecast of her own could have the same name, and
+// `is_forecast_to_blame` tells the two apart.
 const current_rules = "current rules"
 
 fn Approval.holds_in(self, forecast: Forecast) -> Bool {
@@ -19,7 +20,7 @@ fn Approval.holds_in(self, forecast: Forecast) -> Bool {
 fn rechecked(given: Approval?, forecast: Forecast) -> Approval? {
   approval = try given
   if approval.holds_in(forecast) { return approval }
-  Approval { ..approval, withdrawn_by: forecast.label() }
+  Approval { ..approval, withdrawn_by: forecast.label(), is_forecast_to_blame: true }
 }
 
 // No page has issued a day with a rough transfer, high wind or no forecast, so those mean that the
@@ -32,6 +33,7 @@ fn reloaded(saved: Approval?, forecast: Forecast) -> Approval? {
   Approval {
     ..approval,
     withdrawn_by: if is_forecast_to_blame { forecast.label() } else { current_rules },
+    is_forecast_to_blame,
   }
 }
 
@@ -108,7 +110,7 @@ pub fn Week.status(self, day: Day) -> Status {
   }
 
   approval = @approval(day) else return :draft
-  if approval.withdrawn_by == current_rules { return :withdrawn(approval.revision, none) }
+  if approval.withdrawn_by == current_rules and not approval.is_forecast_to_blame { return :withdrawn(approval.revision, none) }
   if approval.withdrawn_by is some(forecast) { return :withdrawn(approval.revision, forecast) }
   if approval.plan == @plan.day(day) {
     :issued(approval.revision)

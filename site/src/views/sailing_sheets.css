@@ -27,7 +27,7 @@ h3 { margin: 6px 0 2px; font-family: var(--font-heading); font-size: 32px; line-
 dl { display: flex; flex-wrap: wrap; justify-content: space-between; gap: 10px 24px; margin: 0; }
 dl div { display: block; }
 dt { color: var(--muted-foreground); font-size: 11px; }
-dd { margin: 0; font-weight: 600; }
+dd { margin: 0; font-weight: 600; overflow-wrap: anywhere; }
 
 .stand-down { padding-block: 20px; font-family: var(--font-heading); font-size: 20px; font-weight: 600; }
 

@@ -18,7 +18,7 @@ pub view Toolbar() {
       on.click={@is_choosing_forecast = true}
     >
       <Icon name={icons.waves}/>
-      {store.week.forecast.label()}
+      <span class="source">{store.week.forecast.label()}</span>
       <Icon name={icons.chevron_down}/>
     </button>
     <button

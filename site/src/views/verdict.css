@@ -1,4 +1,4 @@
-.approval { font-weight: 600; }
+.approval { font-weight: 600; overflow-wrap: anywhere; }
 
 .checks { display: flex; flex-wrap: wrap; gap: 2px 16px; margin: 0; padding: 0; list-style: none; }
 
