@@ -25,6 +25,9 @@ pub table wind_limit(skill: Skill) -> Int {
 
 pub type WorkMinutes = Size where it >= shortest_visit and it % step == 0
 
+// This is the most that a form lets her ask for.
+pub const longest_job = 24 * 60
+
 pub data Job {
   key id: Int,
   title: Text,
@@ -49,6 +52,17 @@ pub fn Job.label(self) -> Text { @brief().label() }
 pub fn Brief.label(self) -> Text { "{@turbine.label} {@title}" }
 
 pub fn Brief.needs_turbine_to_itself(self) -> Bool { @skill is :high_voltage | :rope_access }
+
+// The work that a job still needs once a day is over, which is none if it's finished.
+pub data Need { job: Brief, minutes: WorkMinutes? }
+
+pub fn Brief.need_among(self, needs: [Need]) -> Need? {
+  needs.first_where(need => need.job == self)
+}
+
+pub fn Brief.is_finished_by(self, needs: [Need]) -> Bool {
+  @need_among(needs) is some(need) and need.minutes is none
+}
 
 // When a team is at work. Its drop-off comes just before, and its pickup is due just after.
 pub data Hours { from: Int, to: Int }

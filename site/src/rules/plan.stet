@@ -4,7 +4,7 @@ import json { Json }
 import ./calendar { Day, days_shown, opening_day }
 import ./crew { Roster, Team, Technician }
 import ./farm { Turbine }
-import ./jobs { Fault, Job, Visit }
+import ./jobs { Fault, Job, Need, Visit, WorkMinutes, shortest_visit }
 
 // There's a roster for each of the days shown, in order.
 pub type Plan {
@@ -176,6 +176,50 @@ pub fn Plan.remove_job(edit self, id: Int) {
 pub fn Plan.with_jobs(self, jobs: [Job]) -> Plan {
   briefs = jobs.map(job => job.brief())
   Plan { ..self, jobs, visits: @visits.filter(visit => briefs.has(visit.job)) }
+}
+
+// A guess at what each job that's visited on the first day will still need after it.
+pub fn Plan.likely_needs(self, is_issued: Bool) -> List<Need> {
+  visits = @day(@first_day).visits
+  @jobs.filter(job => visits.any(visit => visit.job == job.brief())).map(job => {
+    done = if is_issued {
+      visits.filter(visit => visit.job == job.brief()).sum(visit => visit.hours.minutes())
+    } else {
+      0
+    }
+
+    Need { job: job.brief(), minutes: work_left(job.minutes, done) }
+  })
+}
+
+fn work_left(whole: WorkMinutes, done: Int) -> WorkMinutes? {
+  if done >= whole { none } else { max(shortest_visit, whole - done) }
+}
+
+// The first day leaves and the next date joins. Each job takes the work that it still needs, or
+// goes with its visits.
+pub fn Plan.after_closing(self, needs: [Need]) -> Plan {
+  claim result.first_day.number == @first_day.number + 1
+  claim every day: Day {
+    if day != @first_day {
+      result.roster(day) == @roster(day)
+        and result.day(day).visits
+          == @day(day).visits.filter(visit => not visit.job.is_finished_by(needs))
+    }
+  }
+
+  open = @jobs.filter(job => not job.brief().is_finished_by(needs))
+  Plan {
+    first_day: @first_day.plus(1),
+    jobs: open.map(job => Job {
+      ..job,
+      minutes: job.brief().need_among(needs)?.minutes else job.minutes,
+    }),
+    visits: @visits.filter(
+      visit => visit.day != @first_day and not visit.job.is_finished_by(needs)
+    ),
+    rosters: @rosters[1..] + [Roster.usual()],
+  }
 }
 
 pub fn Plan.assign(edit self, day: Day, person: Technician, team: Team?) {

@@ -1,13 +1,19 @@
-// A plan, its forecast, and which of its days have been issued.
+// A plan, its forecast, which of its days have been issued, and the log of those that are closed.
 import json { Json }
-import ./calendar { Day, days_shown }
+import ./calendar { Day, days_shown, opening_day }
 import ./clashes { review }
+import ./jobs { Need, Visit }
 import ./plan { DayPlan, Plan }
 import ./weather { Forecast }
 
 // An approval is for a day exactly as it was issued. It lapses if the day is changed, and applies
 // again if the change is undone. Once it has been withdrawn, it never applies again.
-pub data Approval { plan: DayPlan, revision: Int, withdrawn_by: Text? = none, is_forecast_to_blame: Bool = false }
+pub data Approval {
+  plan: DayPlan,
+  revision: Int,
+  withdrawn_by: Text? = none,
+  is_forecast_to_blame: Bool = false,
+}
 
 // This is saved in place of a forecast's label. A forecast of her own could have the same name, and
 // `is_forecast_to_blame` tells the two apart.
@@ -47,16 +53,41 @@ pub type Status =
   | changed(revision: Int)
   | withdrawn(revision: Int, forecast: Text?)
 
-pub type Week { pub readonly plan: Plan, pub readonly forecast: Forecast, approvals: Approvals }
+// A day as it stood when it was closed, and what each job that it visited still needed.
+pub data ClosedDay { day: Day, status: Status, visits: List<Visit>, needs: List<Need> }
+
+// The log has each date before the first that's shown, once and in order.
+fn leads_up_to(log: [ClosedDay], first_day: Day) -> Bool {
+  claim result
+    == (log.size == first_day.number and every i, closed in log { closed.day.number == i })
+
+  for i, closed in log {
+    if closed.day.number != i { return false }
+  }
+
+  log.size == first_day.number
+}
+
+pub type Week {
+  pub readonly plan: Plan,
+  pub readonly forecast: Forecast,
+  approvals: Approvals,
+  pub readonly log: List<ClosedDay>,
+}
+  claim leads_up_to(@log, @plan.first_day)
   claim every given in @approvals {
     if given is some(approval) { approval.holds_in(@forecast) }
   }
   claim every method { keeps_its_word(old self, self) }
 
 // A revision number never goes back, or comes to stand for another plan. Once it's withdrawn, it
-// stays so.
+// stays so. All that holds until its day is closed, and the log is only ever added to.
 spec fn keeps_its_word(earlier: Week, later: Week) -> Bool {
-  every day: Day { may_follow(earlier.approval(day), later.approval(day)) }
+  earlier.log.size <= later.log.size
+    and (every i, closed in earlier.log { later.log[i] == closed })
+    and every day: Day {
+      day.number < later.log.size or may_follow(earlier.approval(day), later.approval(day))
+    }
 }
 
 spec fn may_follow(earlier: Approval?, later: Approval?) -> Bool {
@@ -88,10 +119,24 @@ pub proof fn revision_names_one_plan(earlier: Week, later: Week, day: Day) {
   }
 }
 
+// A closed day keeps its one record, and can never be shown, visited or issued again.
+pub proof fn closed_day_never_returns(earlier: Week, later: Week, index: Size) {
+  require keeps_its_word(earlier, later) and index < earlier.log.size
+
+  spec closed = earlier.log[index]
+  claim every i, other in later.log { (other.day == closed.day) == (i == index) }
+  claim later.log[index] == closed
+  claim not later.plan.shows(closed.day)
+    and not later.can_issue(closed.day)
+    and not later.is_issued(closed.day)
+  claim every visit in later.plan.visits { visit.day != closed.day }
+}
+
 pub fn Week.new(take plan: Plan, take forecast: Forecast) -> Week {
+  require plan.first_day == opening_day
   claim every day: Day { result.status(day) == :draft }
 
-  Week { plan, forecast, approvals: List.filled(days_shown, none) }
+  Week { plan, forecast, approvals: List.filled(days_shown, none), log: [] }
 }
 
 fn Week.approval(self, day: Day) -> Approval? {
@@ -110,7 +155,10 @@ pub fn Week.status(self, day: Day) -> Status {
   }
 
   approval = @approval(day) else return :draft
-  if approval.withdrawn_by == current_rules and not approval.is_forecast_to_blame { return :withdrawn(approval.revision, none) }
+  if approval.withdrawn_by == current_rules and not approval.is_forecast_to_blame {
+    return :withdrawn(approval.revision, none)
+  }
+
   if approval.withdrawn_by is some(forecast) { return :withdrawn(approval.revision, forecast) }
   if approval.plan == @plan.day(day) {
     :issued(approval.revision)
@@ -203,31 +251,97 @@ pub fn Week.days_withdrawn_by(self, newer: Forecast) -> List<Day> {
   @plan.days().filter(day => after.is_withdrawn(day) and not @is_withdrawn(day))
 }
 
-pub data SavedWeek { plan: Plan, forecast: Forecast, approvals: Approvals }
+// What the form for closing the first day offers.
+pub fn Week.offered_needs(self) -> List<Need> { @plan.likely_needs(@is_issued(@plan.first_day)) }
+
+// The later days that would lose a visit, if the first were closed with these needs.
+pub fn Week.days_changed_by(self, needs: [Need]) -> List<Day> {
+  claim every day: Day {
+    result.has(day)
+      == (day != @plan.first_day
+        and any visit in @plan.visits { visit.day == day and visit.job.is_finished_by(needs) })
+  }
+
+  @plan.days().filter(
+    day => day != @plan.first_day
+      and @plan.visits.any(visit => visit.day == day and visit.job.is_finished_by(needs))
+  )
+}
+
+// Returns false unless it's the first day, and `needs` has just the jobs that the form asks about.
+pub fn Week.close(edit self, day: Day, needs: [Need]) -> Bool {
+  spec was = old self
+  claim result
+    == (day == was.plan.first_day
+      and needs.map(need => need.job) == was.offered_needs().map(need => need.job))
+  claim if not result { identical(self, was) }
+  claim if result {
+    @plan == was.plan.after_closing(needs)
+      and @forecast == was.forecast
+      and @log.size == was.log.size + 1
+      and @log[was.log.size]
+        == ClosedDay { day, status: was.status(day), visits: was.plan.day(day).visits, needs }
+  }
+
+  claim every other: Day {
+    if other != day { @approval(other) == was.approval(other) }
+  }
+
+  // A day that has no finished job's visit is just as it was, whatever work the jobs now need.
+  claim every other: Day {
+    if other != day
+        and every visit in was.plan.day(other).visits { not visit.job.is_finished_by(needs) } {
+      @plan.day(other) == was.plan.day(other) and @status(other) == was.status(other)
+    }
+  }
+
+  if day != @plan.first_day { return false }
+  if needs.map(need => need.job) != @offered_needs().map(need => need.job) { return false }
+
+  closed = ClosedDay { day, status: @status(day), visits: @plan.day(day).visits, needs }
+  @plan = @plan.after_closing(needs)
+  @approvals = @approvals[1..] + [none]
+  @log.push(closed)
+  true
+}
+
+pub data SavedWeek {
+  plan: Plan,
+  forecast: Forecast,
+  approvals: Approvals,
+  log: List<ClosedDay> = [],
+}
+
 pub SavedWeek is Json
 
 // A saved approval is checked again as it's loaded, since it may have been edited by hand, or given
 // under limits that have been tightened since.
 pub Week is StandIn {
   fn stand_in(self) -> SavedWeek {
-    SavedWeek { plan: @plan, forecast: @forecast, approvals: @approvals }
+    SavedWeek { plan: @plan, forecast: @forecast, approvals: @approvals, log: @log }
   }
 
   fn from_stand_in(take saved: SavedWeek) -> Week? {
-    claim result is some(week)
-      and week.plan == saved.plan
-      and every i in 0..days_shown { may_follow(saved.approvals[i], week.approvals[i]) }
-
-    // Every revision keeps its number, and an approval that's still safe is left as it was.
-    claim result is some(week) and every i in 0..days_shown {
-      week.approvals[i]?.revision == saved.approvals[i]?.revision
-        and if saved.approvals[i] is some(approval) and approval.holds_in(saved.forecast) {
-          week.approvals[i] == approval
-        }
+    claim (result is not none) == leads_up_to(saved.log, saved.plan.first_day)
+    claim if result is some(week) {
+      week.plan == saved.plan
+        and week.log == saved.log
+        and every i in 0..days_shown { may_follow(saved.approvals[i], week.approvals[i]) }
     }
 
+    // Every revision keeps its number, and an approval that's still safe is left as it was.
+    claim if result is some(week) {
+      every i in 0..days_shown {
+        week.approvals[i]?.revision == saved.approvals[i]?.revision
+          and if saved.approvals[i] is some(approval) and approval.holds_in(saved.forecast) {
+            week.approvals[i] == approval
+          }
+      }
+    }
+
+    if not leads_up_to(saved.log, saved.plan.first_day) { return none }
     approvals = saved.approvals.map(approval => reloaded(approval, saved.forecast))
-    Week { plan: saved.plan, forecast: saved.forecast, approvals }
+    Week { plan: saved.plan, forecast: saved.forecast, approvals, log: saved.log }
   }
 }
 

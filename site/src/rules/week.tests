@@ -1,5 +1,8 @@
 import json
-import ./helpers { gale_after, lacking, mon, opening_week, plan_of, spell, steady, tue, visit, wed }
+import ./crew { Roster }
+import ./helpers {
+  gale_after, lacking, mon, opening_week, plan_of, spell, steady, sun, tue, visit, wed,
+}
 import ./jobs { Visit }
 import ./weather { Weather }
 
@@ -86,6 +89,64 @@ test "a saved approval with visits is withdrawn if its day isn't covered, and on
   expect [mon, tue, wed].map(day => week.status(day))
     == [:issued(1), :withdrawn(1, "Steady"), :issued(1)]
   expect not week.issue(tue)
+}
+
+test "the form offers what an issued day leaves of a job, and at least half an hour" {
+  (until, left): (Text, Int?) =
+    each(("11:00", 60), ("11:30", 30), ("11:55", 30), ("12:00", none), ("13:00", none))
+  (half, rest) =
+    (visit(:alpha, :a1, "08:00", "10:00"), visit(:bravo, :a1, "10:00", until, boat: :fulmar))
+  later = Visit { ..visit(:alpha, :a2, "08:00", "12:00"), day: tue }
+  var week = Week(plan_of([half, rest, later, Visit { ..half, day: wed }]), steady())
+  expect week.offered_needs() == [Need { job: half.job, minutes: 240 }]
+  expect week.issue(mon)
+  [offer] = week.offered_needs() else panic("one job is visited")
+  expect (offer.minutes else 0) == (left else 0)
+}
+
+test "only the first day can be closed, once, and with an answer for each job that it visited" {
+  var week = issued_week()
+  needs = week.offered_needs()
+  expect not week.close(tue, needs)
+    and not week.close(mon, [])
+    and not week.close(mon, needs + needs)
+  expect week == issued_week()
+  expect week.close(mon, needs) and not week.close(mon, []) and not week.issue(mon)
+  expect week.log.map(closed => (closed.day, closed.status)) == [(mon, Status.issued(1))]
+}
+
+test "a job's new work changes no later day, but finishing it lapses one that it was to visit" {
+  var week = issued_week(), finished = issued_week()
+  job = week.plan.jobs[0].brief()
+  expect week.days_changed_by([Need { job, minutes: 35 }]) == []
+  expect week.close(mon, [Need { job, minutes: 35 }]) and week.plan.jobs[0].minutes == 35
+  expect week.status(tue) == :issued(1) and week.plan.day(tue) == issued_week().plan.day(tue)
+
+  expect finished.days_changed_by([Need { job, minutes: none }]) == [tue]
+  expect finished.close(mon, [Need { job, minutes: none }])
+  expect finished.status(tue) == :changed(1)
+    and finished.plan.jobs == []
+    and finished.plan.visits == []
+}
+
+test "crews stay with their dates, and next Monday has none of this Monday's" {
+  var week = issued_week(), plan = week.plan
+  plan.assign(mon, :callum, none)
+  plan.assign(sun, :erin, :alpha)
+  week.change_plan(plan)
+  expect week.close(mon, week.offered_needs())
+  expect week.plan.days().filter(day => week.plan.roster(day) != Roster.usual()) == [sun]
+  expect week.status(sun.plus(1)) == :draft and week.plan.day(sun.plus(1)).visits == []
+}
+
+test "a saved week keeps its log, and is refused if that doesn't lead up to its first day" {
+  var week = issued_week()
+  week.change_forecast(gale_after(20))
+  for day in [mon, tue] { expect week.close(day, week.offered_needs()) }
+  expect json.try_decode<Week>(json.encode(week)) == week
+  for log in [week.log[..1].map(it => it), week.log.reversed()] {
+    expect json.try_decode<Week>(json.encode(SavedWeek { ..week.stand_in(), log })) is none
+  }
 }
 
 // Each of three days has one visit, which finishes at noon or at four. A gale that starts at 14:00

@@ -4,10 +4,8 @@ import widgets/dialog
 import ../rules/calendar { duration_text }
 import ../rules/crew { Skill }
 import ../rules/farm { Turbine }
-import ../rules/jobs { Fault, Job, WorkMinutes, shortest_visit }
+import ../rules/jobs { Fault, Job, WorkMinutes, longest_job, shortest_visit }
 import ../state/store
-
-const longest_job = 24 * 60
 
 pub view JobForm(on.close) {
   var title = ""
