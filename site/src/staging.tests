@@ -44,3 +44,17 @@ pub fn paste_forecast(tab: BrowserTab, name: Str, lines: [Text]) {
   tab.type("Forecast name", name)
   tab.type("Forecast lines", lines.join("\n"))
 }
+
+// Ends the cooling pump swap before the sea gets up, which clears the example's Tuesday.
+pub fn issue_tuesday(tab: BrowserTab) {
+  tab.click("Planner")
+  tab.click(css("#day-tuesday"))
+  tab.click(css("#bar-8"))
+  tab.type("Finishes", "16:45")
+  tab.click("Issue Tuesday")
+}
+
+pub fn close_as_offered(tab: BrowserTab) {
+  tab.click(css("#close-day"))
+  tab.click("Close the day")
+}

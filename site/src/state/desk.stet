@@ -14,7 +14,14 @@ pub table Screen | label: Str {
 }
 
 pub var screen = Screen.planner
-pub var day = store.week.next_to_issue()
+var chosen_day = store.week.next_to_issue()
+
+// The day that was chosen may have been closed since, here or in another tab.
+pub live day = if store.week.plan.shows(@chosen_day) {
+  @chosen_day
+} else {
+  store.week.plan.first_day
+}
 
 // Views read this week and not the store's, so that everything follows a drag.
 pub live week = with_drag(store.week)
@@ -33,7 +40,7 @@ fn with_drag(take shown: Week) -> Week {
 
 pub fn open_day(chosen: Day) {
   drag.cancel()
-  @day = chosen
+  @chosen_day = chosen
 }
 
 pub fn open_screen(chosen: Screen) {

@@ -5,6 +5,7 @@ import extra/undo { History }
 import widgets/toasts
 import ../rules/calendar { Day }
 import ../rules/example { example_week }
+import ../rules/jobs { Need }
 import ../rules/plan { Plan }
 import ../rules/weather { Forecast }
 import ../rules/week { Week }
@@ -66,6 +67,28 @@ pub fn issue(day: Day) {
 
 pub fn change_forecast(forecast: Forecast) -> Bool {
   save(saved => saved.change_forecast(forecast))
+}
+
+// `seen` is the week that the form was filled in from. Without it, a form that's open in two tabs
+// would close two days.
+pub fn close_day(seen: Week, needs: [Need]) -> Bool {
+  day = seen.plan.first_day
+  if @week != seen {
+    toasts.show(
+      "The week has changed since that form was opened, so nothing was done. Look it over, and try again.",
+      kind: :error,
+    )
+    return false
+  }
+
+  if not save(saved => if not saved.close(day, needs) {
+    panic("the form asked about other jobs")
+  }) {
+    return false
+  }
+
+  @history.clear()
+  true
 }
 
 // The approvals stay on record, since their sheets may still be aboard.

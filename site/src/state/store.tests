@@ -1,5 +1,6 @@
 import random
 import test_tabs { BrowserTab, css, open_tab }
+import ../staging { close_as_offered, paste_forecast }
 
 with test_tabs
 
@@ -99,6 +100,8 @@ type Action =
   | use_bulletin
   | use_trial
   | start_over
+  | use_own_forecast
+  | close_day
 
 fn act(tab: BrowserTab, action: Action) {
   match action {
@@ -112,12 +115,17 @@ fn act(tab: BrowserTab, action: Action) {
     :issue => tab.click("Issue Thursday")
     :use_bulletin => use_bulletin(tab, "15:00")
     :use_trial => tab.click("Make it the forecast")
+    :use_own_forecast => {
+      paste_forecast(tab, "Site", ["2027-04-15 00:00, 1, 8", "2027-04-15 06:00, 1, 8"])
+      tab.click("Use this forecast")
+    }
+    :close_day => close_as_offered(tab)
     :start_over => for button in ["Help", "Start over", "Replace my week"] { tab.click(button) }
   }
 }
 
 test "a tab that's out of date saves nothing, says only that, and catches up" {
-  set_time_limit(120s)
+  set_time_limit(300s)
   tab = open_tab("/")
   tab.click(css("#day-thursday"))
   tab.press_in(css("#bar-9"), "right")

@@ -10,7 +10,11 @@ import ./own_forecast { OwnForecast }
 pub view ForecastDialog(on.close) {
   live offered = bulletins_on_offer(store.week.plan.first_day)
 
-  <dialog.Dialog aria-label="Change the forecast" class.two-ways={not @offered.is_empty()} on.close={on.close()}>
+  <dialog.Dialog
+    aria-label="Change the forecast"
+    class.two-ways={not @offered.is_empty()}
+    on.close={on.close()}
+  >
     <div class="stack">
       <h3>"Change the forecast"</h3>
       <p class="muted">
