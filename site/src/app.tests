@@ -1,6 +1,6 @@
 import test_tabs { css, open_blank_tab, open_tab }
 import ./rules/helpers { opening_week }
-import ./staging { booked, open_day }
+import ./staging { booked, close_as_offered, issue_tuesday, open_day }
 
 with test_tabs
 
@@ -28,6 +28,22 @@ test "starting over doesn't make a withdrawn sheet valid again" {
     == ["Sunday 06:00 bulletin", "Issue again"]
   tab.click("Issue Monday")
   expect tab.is_visible("Issued as revision 2.")
+}
+
+test "starting over keeps the dates and revisions, and brings back the visits that are still ahead" {
+  tab = open_tab("/")
+  issue_tuesday(tab)
+  tab.click(css("#day-thursday"))
+  tab.click("Issue Thursday")
+  close_as_offered(tab)
+  for button in ["Help", "Start over", "Replace my week"] { tab.click(button) }
+  expect tab.texts(css("h1, .approval"))
+    == ["Tuesday 13 April 2027", "Changed since revision 1, so it's no longer approved."]
+  expect tab.texts(css(".week small")).map(text => "{text.cut(' ').0}").join(" ") == "5 0 2 0 0 0 0"
+  expect tab.texts(css("#day-thursday .status, #day-monday b")) == ["Issued", "Mon 19"]
+  tab.click("Jobs")
+  expect tab.count(css("td .name")) == 12
+  expect tab.texts(css("td"))[2 * 13 + 3..2 * 13 + 5] == ["11 h", "5 h 10 min"]
 }
 
 test "a saved week that can't be read is owned up to" {

@@ -4,8 +4,24 @@ import ./clashes { review }
 import ./generation { Losses, losses }
 import ./plan { Plan }
 import ./weather { Forecast }
+import ./week { Week }
 
 pub data KeptPlan { key number: Int, plan: Plan }
+
+// A plan is saved as it was kept, and is put through each closing since then as it's read. So it
+// can't miss one, as it could if closing a day took a second save.
+pub fn KeptPlan.caught_up_with(self, week: Week) -> KeptPlan {
+  claim result.number == @number and result.plan.first_day == week.plan.first_day
+  claim every visit in result.plan.visits { @plan.visits.has(visit) }
+
+  var plan = copy @plan
+  for closed in week.log {
+    if closed.day == plan.first_day { plan = plan.after_closing(closed.needs) }
+  }
+
+  // It's ahead of the week only if that was lost, and has gone back to the example.
+  KeptPlan { number: @number, plan: plan.starting_on(week.plan.first_day) }
+}
 
 pub type Choice = current | kept(number: Int) | no_work
 

@@ -178,6 +178,25 @@ pub fn Plan.with_jobs(self, jobs: [Job]) -> Plan {
   Plan { ..self, jobs, visits: @visits.filter(visit => briefs.has(visit.job)) }
 }
 
+// The same arrangements for the seven days from this one, each on the date that it had.
+pub fn Plan.starting_on(self, first_day: Day) -> Plan {
+  claim result.first_day == first_day and result.jobs == @jobs
+  claim every visit: Visit {
+    result.visits.has(visit) == (@visits.has(visit) and result.shows(visit.day))
+  }
+
+  claim every day: Day {
+    if result.shows(day) { result.roster(day) == @roster(day) }
+  }
+
+  Plan {
+    first_day,
+    jobs: @jobs,
+    visits: @visits.filter(visit => 0 <= visit.day.number - first_day.number < days_shown),
+    rosters: first_day.week().map(day => @roster(day)),
+  }
+}
+
 // A guess at what each job that's visited on the first day will still need after it.
 pub fn Plan.likely_needs(self, is_issued: Bool) -> List<Need> {
   visits = @day(@first_day).visits

@@ -10,7 +10,7 @@ Shelf is Json
 
 live slot = storage.slot("kept-plans", Shelf {})
 
-pub live plans = @slot.value.plans
+pub live plans = @slot.value.plans.map(kept => kept.caught_up_with(store.week))
 pub live is_unreadable = @slot.is_unreadable
 pub live has_current = has(store.week.plan)
 

@@ -91,12 +91,12 @@ pub fn close_day(seen: Week, needs: [Need]) -> Bool {
   true
 }
 
-// The approvals stay on record, since their sheets may still be aboard.
+// The dates and the log stay. So do the approvals, since their sheets may still be aboard.
 pub fn start_over() -> Bool {
   example = example_week()
   @history.clear()
   save(saved => {
-    saved.change_plan(example.plan)
+    saved.change_plan(example.plan.starting_on(saved.plan.first_day))
     saved.change_forecast(example.forecast)
   })
 }

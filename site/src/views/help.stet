@@ -72,8 +72,8 @@ view Limits() {
 action start_over() {
   skip if running
 
-  detail = "The example replaces your plan and forecast. "
-    + "A day that this changes or breaks has to be issued again. Kept plans stay."
+  detail = "The example replaces your plan and forecast, with its visits on the dates still shown. "
+    + "A day that this changes or breaks has to be issued again. The dates, the Log and kept plans stay."
   if await dialog.confirm(
     "Start over?",
     detail: detail,

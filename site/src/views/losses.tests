@@ -1,7 +1,7 @@
 // The figures here were worked out separately, from the bulletin's formula and the example's times.
 import test_tabs { BrowserTab, css, open_tab }
 import ../rules/helpers { lacking, steady }
-import ../staging { open_under }
+import ../staging { close_as_offered, issue_tuesday, open_under }
 
 with test_tabs
 
@@ -116,4 +116,18 @@ test "the days that aren't covered are left out, and named" {
   whole = open_under(steady())
   whole.click("Lost generation")
   expect whole.count(css("#left-out")) == 0
+}
+
+test "a kept plan loses the closed day, and keeps its other visits on their dates" {
+  tab = open_tab("/")
+  for button in ["Lost generation", "Keep this plan to compare"] { tab.click(button) }
+  issue_tuesday(tab)
+  close_as_offered(tab)
+  tab.reload()
+  for button in ["Lost generation", "Switch to kept plan 1", "Planner"] { tab.click(button) }
+  tab.click(css("#day-tuesday"))
+  expect tab.name_of(css("#bar-8")) == "C3 Cooling pump swap, Delta, 13:15–17:45"
+  expect tab.texts(css(".week small")).map(text => "{text.cut(' ').0}").join(" ") == "5 0 2 0 0 0 0"
+  tab.click(css("#bar-4"))
+  expect tab.is_visible("Mechanical. 5 h 50 min placed of 5 h 50 min.")
 }
