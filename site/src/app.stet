@@ -9,6 +9,7 @@ import ./state/desk { Screen }
 import ./state/store
 import ./views/crews { Crews }
 import ./views/job_table { JobTable }
+import ./views/log_table { LogTable }
 import ./views/losses { LostGeneration }
 import ./views/planner { Planner }
 import ./views/sailing_sheets { SailingSheets }
@@ -52,6 +53,7 @@ view Page() {
           :crews => <Crews/>
           :generation => <LostGeneration/>
           :sheets => <SailingSheets/>
+          :log => <LogTable/>
         }
       </tabs.Panel>
     </main>

@@ -83,3 +83,8 @@ fn lateness(stop: Stop) -> Text {
       + "The limit is {duration_text(longest_wait)}."
   }
 }
+
+pub fn withdrawal_text(revision: Int, forecast: Text?) -> Text {
+  label = forecast else return "Revision {revision} was withdrawn, since today's rules don't allow it."
+  "Revision {revision} was withdrawn by the {label}."
+}

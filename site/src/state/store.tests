@@ -212,4 +212,6 @@ test "a week that was saved before days could be closed opens as 12 to 18 April,
   expect tab.name_of(css("#bar-1")) == "A2 Converter fault, Bravo, 08:00–11:45"
   tab.click("Lost generation")
   expect tab.texts(css("td b")) == ["1621.7 MWh", "1175.8 MWh", "2319.9 MWh"]
+  tab.click("Log")
+  expect tab.is_visible("No day has been closed yet.")
 }

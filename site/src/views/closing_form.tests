@@ -155,6 +155,8 @@ test "a form that's confirmed in two tabs closes one day, whether or not the sec
   expect second.stored(:local, "week") == saved
   expect second.texts(css(".week b")) == from_tuesday and second.count(css("dialog")) == 0
   expect second.texts(css("[data-kind]")).map(text => text.contains("Look it over")) == [true]
+  second.click("Log")
+  expect second.texts(css(".date")) == ["Monday 12 April 2027"]
 }
 
 test "a form that another tab's forecast has made out of date closes nothing" {
@@ -170,7 +172,7 @@ test "every screen goes on when another tab closes the day that's open" {
   (first, second) = (open_tab("/"), open_tab("/"))
   second.click(css("#day-monday"))
   second.press_in(css("#bar-1"), "right")
-  second.click(each("Planner", "Jobs", "Crews", "Lost generation", "Sailing sheets"))
+  second.click(each("Planner", "Jobs", "Crews", "Lost generation", "Sailing sheets", "Log"))
   close_as_offered(first)
   expect second.attribute(css("#day-tuesday"), "aria-pressed") == "true"
   expect second.is_disabled("Undo") and second.count(css("h1")) == 1

@@ -1,5 +1,5 @@
 // Whether the day can be issued, and all that stands in its way.
-import ../rules/wording { Problem, problems }
+import ../rules/wording { Problem, problems, withdrawal_text }
 import ../state/desk
 import ../state/selection
 import ../state/store
@@ -47,11 +47,7 @@ view Approval() {
       "Changed since revision {revision}, so it's no longer approved."
     </p>
     :withdrawn(revision, forecast) => <p class="approval danger" role="status">
-      if forecast is some(label) {
-        "Revision {revision} was withdrawn by the {label}."
-      } else {
-        "Revision {revision} was withdrawn, since today's rules don't allow it."
-      }
+      {withdrawal_text(revision, forecast)}
     </p>
   }
 }
