@@ -24,7 +24,7 @@
   }
 }
 
-@media (640px <= width < 1180px) {
+@media (640px <= width < 1360px) {
   .name span { display: none; }
 }
 

@@ -85,6 +85,7 @@ fn lateness(stop: Stop) -> Text {
 }
 
 pub fn withdrawal_text(revision: Int, forecast: Text?) -> Text {
-  label = forecast else return "Revision {revision} was withdrawn, since today's rules don't allow it."
+  label =
+    forecast else return "Revision {revision} was withdrawn, since today's rules don't allow it."
   "Revision {revision} was withdrawn by the {label}."
 }

@@ -11,7 +11,7 @@ pub table Screen | label: Str {
   crews          | "Crews"
   generation     | "Lost generation"
   sheets         | "Sailing sheets"
-  log | "Log"
+  log            | "Log"
 }
 
 pub var screen = Screen.planner

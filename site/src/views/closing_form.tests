@@ -177,3 +177,10 @@ test "every screen goes on when another tab closes the day that's open" {
   expect second.attribute(css("#day-tuesday"), "aria-pressed") == "true"
   expect second.is_disabled("Undo") and second.count(css("h1")) == 1
 }
+
+test "on a laptop, the button that closes a day shares a row with the tabs" {
+  tab = open_tab("/")
+  tab.resize(each(1200, 1366), 800)
+  tabs = tab.bounding_box(css("[role=tablist]"))
+  expect tab.bounding_box("Close Monday").y < tabs.y + tabs.height / 2.0
+}

@@ -1,4 +1,5 @@
 .charts { display: grid; grid-template-columns: minmax(0, 3fr) minmax(0, 2fr); gap: 10px; }
+#left-out { margin: 0; }
 .buttons { display: flex; gap: 4px; }
 
 @media (width < 900px) {

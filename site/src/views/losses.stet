@@ -27,7 +27,7 @@ pub view LostGeneration() {
       <p class="alert warning">"The kept plans couldn't be read, so they're left out."</p>
     }
     if not @left_out.is_empty() {
-      <p class="alert" id="left-out">
+      <p class="alert warning" id="left-out">
         "This leaves out {dates_text(@left_out)}, which the forecast doesn't cover."
       </p>
     }
