@@ -6,6 +6,7 @@ import ../rules/clashes { longest_trip, longest_wait }
 import ../rules/crew { Skill, min_team_size }
 import ../rules/farm { Boat, rescue_minutes, transfer_minutes }
 import ../rules/jobs { wind_limit }
+import ../rules/pasting { example_line, fewest_lines, most_hours_apart, most_lines }
 import ../rules/weather { waves_text }
 import ../state/commands
 import ../state/desk
@@ -18,6 +19,8 @@ pub view Help(on.close) {
     <div class="stack">
       <h3>"Limits and keys"</h3>
       <Limits/>
+      <h2>"From day to day"</h2>
+      <Routine/>
       <h2>"Keys"</h2>
       <p>"On a bar, ← and → move it, Shift with them stretches it, and Delete removes it."</p>
       <shortcuts.Sheet commands={commands.available}/>
@@ -47,6 +50,9 @@ view Limits() {
       "Pickups that are due together go in the order they were placed. Ending a job sooner puts its pickup first."
     </li>
     <li>"A drop-off must be on time. A pickup may be {longest_wait} min late."</li>
+    <li>
+      "A day with visits needs a reading for every hour, including both midnights. A day without them shows no weather, and is left out of lost generation."
+    </li>
     <li>"Nobody crosses in waves above {seas.join(", or ")}."</li>
     <li>"The wind limits aloft, in m/s, are {winds.join(", ")}."</li>
     <li>"A team needs {min_team_size} people, and one of them must have the job's skill."</li>
@@ -65,6 +71,28 @@ view Limits() {
     </li>
     <li>
       "While a day is issued as revision 2 or later, a boat with no stop gets a sheet that tells it to stay in harbour."
+    </li>
+  </ul>
+}
+
+view Routine() {
+  <ul>
+    <li>
+      "Close the first day when it's over, and say how much work each of its jobs still needs. A job that needs none goes, with its later visits."
+    </li>
+    <li>
+      "The closed day goes to the Log, and the next date joins the end. Closing can't be undone, and empties Undo."
+    </li>
+    <li>
+      "To use your own forecast, press the forecast's name, and paste {fewest_lines} to {most_lines} lines such as "
+      <code>{example_line}</code>
+      ". They give whole hours, 1 to {most_hours_apart} apart, with waves in metres and wind in m/s, which are rounded up."
+    </li>
+    <li>
+      "Any forecast replaces everything from its first hour on, so hours after its last have no reading. The bulletins are offered until Sunday 18 April is closed."
+    </li>
+    <li>
+      "Starting over brings back the example, but keeps the dates, the Log and the revision numbers."
     </li>
   </ul>
 }

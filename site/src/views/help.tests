@@ -9,6 +9,12 @@ const rules: List<Text> = [
   "A team may be offshore for 12 h, from when its first boat sails",
   "High-voltage and rope-access work need the turbine to themselves.",
   "a boat with no stop gets a sheet that tells it to stay in harbour.",
+  "A day with visits needs a reading for every hour, including both midnights.",
+  "A job that needs none goes, with its later visits.",
+  "Closing can't be undone, and empties Undo.",
+  "paste 2 to 400 lines such as 2027-04-19 06:00, 1.1, 7. They give whole hours, 1 to 6 apart",
+  "Any forecast replaces everything from its first hour on",
+  "keeps the dates, the Log and the revision numbers.",
 ]
 
 test "Help gives the rules that the timeline doesn't show" {
