@@ -8,5 +8,5 @@ li, .standing { overflow-wrap: anywhere; }
 
 /* On a phone a row is a card, and each of its parts needs the whole width. */
 @media (width <= 48rem) {
-  .tabular :global(td) { grid-column: 1 / -1; }
+  .tabular :global(td) { flex-basis: 100%; }
 }

@@ -111,5 +111,6 @@ test "no record is cut off, at any width" {
   for width in [1440, 800, 390] {
     tab.resize(width, 900)
     expect not tab.overflows_horizontally(css("html, td"))
+    expect tab.bounding_boxes(css(".visits")).all(box => box.width > 200.0)
   }
 }
