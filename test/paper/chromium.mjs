@@ -1,7 +1,8 @@
 // Opens the built site in a headless Chromium, and drives it over the DevTools pipe.
 import { spawn } from "node:child_process";
 import { once } from "node:events";
-import { existsSync, mkdtempSync, readFile, rmSync } from "node:fs";
+import { existsSync, mkdtempSync, readFile } from "node:fs";
+import { rm } from "node:fs/promises";
 import { createServer } from "node:http";
 import { tmpdir } from "node:os";
 import { delimiter, extname, join } from "node:path";
@@ -102,6 +103,7 @@ export async function withTab(site, use) {
     browser.kill();
     await exited;
     server.close();
-    rmSync(profile, { recursive: true, force: true, maxRetries: 10 });
+    // Chromium's helpers may still be writing there, and rmSync's retries wouldn't see new files.
+    await rm(profile, { recursive: true, force: true, maxRetries: 10 });
   }
 }
