@@ -1,4 +1,5 @@
 import json
+import random { Rng }
 import ./crew { Roster }
 import ./helpers {
   gale_after, lacking, mon, opening_week, plan_of, spell, steady, sun, tue, visit, wed,
@@ -216,5 +217,124 @@ test "approvals agree with a plain ledger, through edits, forecasts and reloads"
     }
 
     expect opening_week[..3].map(day => week.status(day)) == ledgers.map(ledger => ledger.status())
+  }
+}
+
+// A plain diary by date, which nothing ever leaves. Each job has its own turbine and team, and is
+// visited at most once a day, so only the weather can stop a day from being issued.
+type Diary {
+  today: Int = 0,
+  work: Map<Int, Int> = Map(),
+  visited: Set<(Int, Int)> = Set(),
+  waves: Map<Int, Int> = Map(),
+  issued: Map<Int, (Int, List<Int>)> = Map(),
+  torn_up: Set<Int> = Set(),
+  log: List<(Status, List<Int>)> = [],
+}
+
+const chores: List<Visit> = [
+  visit(:alpha, :a1, "08:00", "10:00"),
+  visit(:bravo, :a2, "09:00", "12:55"),
+  visit(:charlie, :a3, "10:00", "15:00"),
+]
+
+fn Diary.jobs_on(self, date: Int) -> List<Int> {
+  [0, 1, 2].filter(job => @visited.has((date, job)))
+}
+
+fn Diary.allows(self, date: Int, jobs: [Int]) -> Bool {
+  hours = List.filled_by(25, hour => @waves.get(date * 24 + hour) else -1)
+  jobs.is_empty() or (not hours.has(-1) and hours[12] <= 150)
+}
+
+fn Diary.status(self, date: Int) -> Status {
+  (revision, jobs) = @issued.get(date) else return :draft
+  if @torn_up.has(date) { return :withdrawn(revision, "Spell") }
+  if jobs == @jobs_on(date) { :issued(revision) } else { :changed(revision) }
+}
+
+fn Diary.issue(edit self, date: Int) -> Bool {
+  if not @allows(date, @jobs_on(date)) { return false }
+  if @status(date) is not :issued(_) {
+    @issued[date] = ((@issued.get(date)?.0 else 0) + 1, @jobs_on(date))
+    @torn_up.swap_remove(date)
+  }
+
+  true
+}
+
+fn Diary.hear(edit self, from: Int, to: Int, waves: Int) {
+  @waves.retain((hour, _) => hour < from)
+  for hour in from..=to { @waves[hour] = waves }
+  for date, (_, jobs) in copy @issued {
+    if not @allows(date, jobs) { @torn_up.add(date) }
+  }
+}
+
+// No work is 0 minutes here.
+fn Diary.offer(self, job: Int) -> Int {
+  left = @work[job] - chores[job].hours.minutes()
+  if @status(@today) is not :issued(_) { @work[job] } else if left <= 0 { 0 } else { max(left, 30) }
+}
+
+fn Diary.close(edit self, needs: [Need]) {
+  @log.push((@status(@today), @jobs_on(@today)))
+  @today += 1
+  for need in needs {
+    @work[need.job.id] = need.minutes else 0
+    if need.minutes is not none { continue }
+    for date in @today..@today + 7 { @visited.swap_remove((date, need.job.id)) }
+  }
+}
+
+fn ids_of(visits: [Visit]) -> List<Int> { visits.map(it => it.job.id) }
+
+fn take_turn(edit week: Week, edit diary: Diary, edit rng: Rng) {
+  day = Day { number: diary.today + if rng.chance(0.3) { 0 } else { rng.below(7) } }
+  match rng.below(10) {
+    0..=2 => {
+      job = rng.below(3)
+      if diary.work[job] == 0 or diary.visited.has((day.number, job)) { return }
+      diary.visited.add((day.number, job))
+      var plan = copy week.plan
+      _ = plan.add_visit(Visit { ..chores[job], day })
+      week.change_plan(plan)
+    }
+    3..=5 => expect week.issue(day) == diary.issue(day.number)
+    6 => {
+      from = day.number * 24 + rng.below(2)
+      (to, waves) =
+        (from + 22 + 24 * rng.below(12) + rng.below(3), if rng.chance(0.2) { 200 } else { 50 })
+      week.change_forecast(spell(from, to, waves: u16(waves)))
+      diary.hear(from, to, waves)
+    }
+    7 => week = json.decode<Week>(json.encode(week))
+    else => {
+      var needs = week.offered_needs()
+      expect needs.map(need => (need.job.id, Int(need.minutes else 0)))
+        == diary.jobs_on(diary.today).map(job => (job, diary.offer(job)))
+      for edit need in needs {
+        if rng.chance(0.7) { need.minutes = 30 + 5 * rng.below(283) }
+      }
+
+      expect week.close(Day { number: diary.today }, needs)
+      diary.close(needs)
+    }
+  }
+}
+
+test "the days roll on as a plain diary says, through edits, forecasts, closings and reloads" (
+  seed: Int,
+) {
+  var rng = random.new(seed), diary = Diary { work: Map.of([0, 1, 2], job => (job, 240)) }
+  var week = Week(Plan(plan_of(chores).jobs), spell(0, 168))
+  diary.hear(0, 168, 50)
+  for _ in 0..80 {
+    take_turn(edit week, edit diary, edit rng)
+    expect week.plan.days()
+        .map(day => (week.status(day), ids_of(week.plan.day(day).visits).sorted()))
+      == List.filled_by(7, i => (diary.status(diary.today + i), diary.jobs_on(diary.today + i)))
+    expect week.log.map(closed => (closed.status, ids_of(closed.visits).sorted())) == diary.log
+    expect [0, 1, 2].all(job => (week.plan.job(job)?.minutes else 0) == diary.work[job])
   }
 }
