@@ -18,8 +18,11 @@ pub table Weekday | label: Str  | short: Str {
   sunday          | "Sunday"    | "Sun"
 }
 
+// The range runs past the year 9999, and rules out overflow.
+pub type DayCount = Int where 0 <= it <= 3_000_000
+
 // A date, as the number of days since the planner's first, which is a Monday.
-pub data Day { key number: Size }
+pub data Day { key number: DayCount }
 
 pub const opening_day = Day { number: 0 }
 pub const opening_date = time.Date { year: 2027, month: 4, day: 12 }
@@ -30,7 +33,7 @@ pub Day is Shown, FromText {
 
   fn read(text: Str) -> Day? {
     if Weekday.from_name(text) is some(weekday) { return weekday.in_opening_week() }
-    Day { number: try Size.of(time.days_between(opening_date, try time.Date.parse(text))) }
+    Day { number: try DayCount.of(time.days_between(opening_date, try time.Date.parse(text))) }
   }
 }
 
@@ -59,10 +62,8 @@ pub fn Day.full_date(self) -> Text {
   "{@dated_label()} {time.month_names[date.month - 1]} {date.year}"
 }
 
-// These two count from the midnight that begins the opening day.
+// Counts from the midnight that begins the opening day.
 pub fn Day.first_hour(self) -> Int { @number * 24 }
-
-pub fn Day.minute_since_opening(self, minute: Int) -> Int { @number * minutes_per_day + minute }
 
 pub fn days_text(days: [Day]) -> Text { listed(days.map(day => day.label())) }
 

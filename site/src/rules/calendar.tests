@@ -3,7 +3,7 @@ import ./helpers { fri, mon, sun, wed }
 
 expect time_text(time_of(7, 5)) == "07:05"
 expect [45, 60, 135].map(duration_text) == ["45 min", "1 h", "2 h 15 min"]
-expect wed.minute_since_opening(30) == 2910
+expect wed.first_hour() == 48
 expect days_text([mon, fri, sun]) == "Monday, Friday and Sunday"
 
 test "runs are split at gaps, and cut off at the span's ends" {

@@ -57,10 +57,18 @@ pub fn Brief.needs_turbine_to_itself(self) -> Bool { @skill is :high_voltage | :
 pub data Need { job: Brief, minutes: WorkMinutes? }
 
 pub fn Brief.need_among(self, needs: [Need]) -> Need? {
+  claim match result {
+    some(found) => needs.has(found) and found.job == self
+    none => every need in needs { need.job != self }
+  }
+
   needs.first_where(need => need.job == self)
 }
 
 pub fn Brief.is_finished_by(self, needs: [Need]) -> Bool {
+  // No job is taken for finished unless she said so.
+  claim if result { needs.has(Need { job: self, minutes: none }) }
+
   @need_among(needs) is some(need) and need.minutes is none
 }
 

@@ -13,12 +13,14 @@ pub type Plan {
   pub readonly visits: List<Visit>,
   pub readonly rosters: List<Roster>,
 } where rosters.size == days_shown
+  // No visit is left on a day that has been closed, where she couldn't see it.
   claim every visit in @visits { 0 <= visit.day.number - @first_day.number < days_shown }
   // Every edit finds its visit by id, so it would reach the wrong one if two shared an id.
   // allow(slow-guard): four teams make some dozens of visits in a week.
   claim every later in 0..@visits.size {
     every earlier in 0..later { @visits[earlier].id != @visits[later].id }
   }
+  // No edit moves the dates.
   claim every method { @first_day == (old self).first_day }
 
 pub Plan is Json
@@ -227,17 +229,54 @@ pub fn Plan.after_closing(self, needs: [Need]) -> Plan {
     }
   }
 
+  // No job joins the list, and one leaves it only if it needs no more work.
+  claim every job in result.jobs {
+    not job.brief().is_finished_by(needs) and any was in @jobs { was.brief() == job.brief() }
+  }
+
+  claim every was in @jobs {
+    match was.brief().need_among(needs) {
+      some(need) => if need.minutes is some(minutes) { result.jobs.has(Job { ..was, minutes }) }
+      none => result.jobs.has(was)
+    }
+  }
+
   open = @jobs.filter(job => not job.brief().is_finished_by(needs))
+  visits = @visits.filter(visit => visit.day != @first_day and not visit.job.is_finished_by(needs))
+  prove every day: Day {
+    if day != @first_day {
+      visits.filter(visit => visit.day == day) == @visits
+        .filter(visit => visit.day == day)
+        .filter(visit => not visit.job.is_finished_by(needs))
+    }
+  } by {
+    later_day_keeps_its_order(@visits, @first_day, day, needs)
+  }
+
   Plan {
     first_day: @first_day.plus(1),
     jobs: open.map(job => Job {
       ..job,
       minutes: job.brief().need_among(needs)?.minutes else job.minutes,
     }),
-    visits: @visits.filter(
-      visit => visit.day != @first_day and not visit.job.is_finished_by(needs)
-    ),
+    visits,
     rosters: @rosters[1..] + [Roster.usual()],
+  }
+}
+
+// The order matters, since pickups that are due together go in the order they were placed.
+proof fn later_day_keeps_its_order(visits: [Visit], closed: Day, day: Day, needs: [Need]) {
+  claim if day != closed {
+    visits
+        .filter(visit => visit.day != closed and not visit.job.is_finished_by(needs))
+        .filter(visit => visit.day == day)
+      == visits
+        .filter(visit => visit.day == day)
+        .filter(visit => not visit.job.is_finished_by(needs))
+  }
+
+  if not visits.is_empty() {
+    later_day_keeps_its_order(visits[..visits.size - 1], closed, day, needs)
   }
 }
 

@@ -7,12 +7,16 @@ pub const hours_per_week = 168
 // per second.
 pub data Weather { waves: u16, wind: u16 }
 
-// Hours count from the midnight that begins the opening day, and `readings` has one entry for each
-// from `first_hour` on. An entry is none if it's between one forecast's end and the next's start.
+// From the midnight that begins the opening day. The range holds every year that has four digits,
+// and rules out overflow.
+pub type Hour = Int where -100_000_000 <= it <= 100_000_000
+
+// `readings` has an entry for each hour from the first. An entry is none if it's between one
+// forecast's end and the next's start.
 pub data Forecast {
   source: Text,
   hours_early: Size = 0,
-  first_hour: Int = 0,
+  first_hour: Hour = 0,
   readings: List<Weather?>,
 }
 
@@ -20,7 +24,13 @@ pub fn Forecast.label(self) -> Text {
   if @hours_early == 0 { @source } else { "{@source}, {@hours_early} h early" }
 }
 
-pub fn Forecast.reading(self, hour: Int) -> Weather? { try @readings.get(hour - @first_hour) }
+pub fn Forecast.reading(self, hour: Int) -> Weather? {
+  if @first_hour <= hour < @first_hour + @readings.size {
+    @readings[hour - @first_hour]
+  } else {
+    none
+  }
+}
 
 pub fn Forecast.covers(self, day: Day) -> Bool {
   claim result == every hour in 0..=24 { @reading(day.number * 24 + hour) is not none }
@@ -35,19 +45,29 @@ pub fn Forecast.covers(self, day: Day) -> Bool {
 // An hour with no reading takes the last before it. If there's none, its day isn't covered, and so
 // is never judged or drawn by this answer.
 fn Forecast.at_hour(self, hour: Int) -> Weather {
+  claim if @reading(hour) is some(weather) { result == weather }
+  claim never panics
+  claim terminates
+
   if @reading(hour) is some(weather) { return weather }
-  so_far = @readings[..(hour - @first_hour).clamp(0, @readings.size)]
+  so_far = @readings[..hour.clamp(@first_hour, @first_hour + @readings.size) - @first_hour]
   if so_far.last_where(reading => reading is not none) is some(some(last)) { return last }
   Weather { waves: 0, wind: 0 }
 }
 
 pub fn Forecast.waves(self, day: Day, minute: Int) -> Int {
-  hour = day.minute_since_opening(minute) / 60
+  claim never panics
+  claim terminates
+
+  hour = day.first_hour() + minute / 60
   blend(@at_hour(hour).waves, @at_hour(hour + 1).waves, minute % 60)
 }
 
 pub fn Forecast.wind(self, day: Day, minute: Int) -> Int {
-  hour = day.minute_since_opening(minute) / 60
+  claim never panics
+  claim terminates
+
+  hour = day.first_hour() + minute / 60
   blend(@at_hour(hour).wind, @at_hour(hour + 1).wind, minute % 60)
 }
 
@@ -117,7 +137,7 @@ pub fn Forecast.replaced_by(self, newer: Forecast, first_day: Day) -> Forecast {
 // The same weather, arriving this many hours sooner.
 pub fn Forecast.earlier(self, hours: Size) -> Forecast {
   claim every hour: Int { (result.reading(hour) is none) == (@reading(hour) is none) }
-  claim every hour: Int {
+  claim every hour in @first_hour..@first_hour + @readings.size {
     if @reading(hour) is not none and @reading(hour + hours) is some(later) {
       result.reading(hour) == later
     }
