@@ -146,6 +146,18 @@ test "a tab that's out of date saves nothing, says only that, and catches up" {
   expect tab.attribute(css("#day-thursday"), "aria-pressed") == "true"
 }
 
+test "a tab that missed a closing can't bring the day back by an undo, an edit or starting over" {
+  set_time_limit(120s)
+  tab = open_tab("/")
+  tab.click(css("#day-monday"))
+  tab.press_in(css("#bar-3"), "right")
+  behind_its_back(tab, close_as_offered)
+  saved = tab.stored(:local, "week")
+  take_step(tab, each(Step.undo, Step.nudge, Step.issue, Step.start_over))
+  expect tab.stored(:local, "week") == saved and tab.is_disabled("Undo") and tab.is_disabled("Redo")
+  expect tab.texts(css("h1")) == ["Monday 19 April 2027"]
+}
+
 test "a save that fails isn't taken for another tab's change" {
   tab = open_tab("/")
   tab.press_in(css("#bar-5"), "right")
