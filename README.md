@@ -1,10 +1,15 @@
 # Offshore Crew Day Planner
 
-A web page for laying out a week of offshore turbine jobs around the two boats that drop off and collect each team, and for seeing where anyone could be stranded. It has no server, and saves in the browser. The farm, its crews, its limits and its week in April are all invented. It's written in Stet, whose pages are experimental, and it has been tried only in Chromium.
+A web page for laying out the next seven days of offshore turbine jobs around the two boats that drop off and collect each team, and for seeing where anyone could be stranded. It has no server, and saves in the browser. The farm, its crews, its limits and its opening week, from 12 April 2027, are all invented. It's written in Stet, whose pages are experimental, and it has been tried only in Chromium.
 
     stet run --watch    # serves the page, and needs Node 22.15 or later
     stet test --scripts # some tests need Chromium
     stet prove
+
+## Open questions
+
+- **Is the midnight that ends the seventh day "on the days shown"?** Here it isn't, so while 12–18 April are shown, a forecast that begins at 00:00 on the 19th is refused. It's taken once Monday 12 is closed.
+- **Should the Log be kept anywhere else?** It's in the browser's storage with the week, so if that's cleared or damaged, the Log goes and the page is back at 12 April. At five visits a day it grows by 0.6 MB a year, of about 5 MB, and nothing trims it.
 
 ## What the owner has decided
 
@@ -20,11 +25,12 @@ The brief doesn't settle these.
 ## Using it
 
 - **Planner.** Turbines are rows, jobs are bars and each boat is a line. Drag a bar or pull its end, or use the arrow keys. Try stretching Tuesday's gearbox inspection to 13:30, and see who waits. Select a bar to change its team, boats or day, or to split it. Point along the day for a roll call. When nothing is wrong, issue the day.
-- **Weather.** The slider tries the weather arriving early, and changes nothing. The bulletin at the top right changes the real forecast.
+- **Weather.** The slider tries the weather arriving early, and changes nothing. The forecast's name, at the top right, changes the real one, to a bulletin or to lines that you paste.
+- **Close Monday,** or whichever day is first, is beside it. It asks what each job still needs, and rolls the days on. **Log** lists the closed days, newest first.
 - **Jobs** shows how each job is spread over the week, and adds new ones. **Crews** moves technicians between teams.
 - **Lost generation** compares the plan with copies that you've kept, and keeps it too if you switch to one. **Sailing sheets** has a sheet to print for each boat.
 
-The Help button lists the limits and the keys, and can bring back the example week.
+The Help button lists the limits and the keys, and can bring back the example.
 
 ## The rules that it keeps
 
@@ -55,6 +61,11 @@ Where the brief is silent, these were decided:
 - The wave limits apply to transfers and to being help, and not to passages.
 - Changing an issued day lapses its approval, until the change is undone. An approval that has been withdrawn never comes back, so the day has to be issued again, as a new revision. A day with no work can be issued too.
 - A day that isn't issued still has sheets, which are stamped "Not for sailing". A sheet always shows the current forecast. If it runs over a page, each page has its boat, day and stamp.
+- A pasted time may also be written 6:00 or 06:00:00, and commas and tabs may be mixed. A reading that's over its limit before rounding is refused. Blank lines don't count toward the 400. Her text stays until it's used or the page is reloaded.
+- Every sheet for a covered day names the latest forecast, even if that day's hours came from an earlier one.
+- A day with no visits can be issued without a forecast. Work on a day that isn't covered still counts toward finishing its job.
+- The form for closing does nothing if the week has changed since it was opened, as by another tab.
+- The roll call's turbine is red whenever its team has no boat that could take it off. That includes the minutes of a rough transfer, whose clash takes the place of "No way off".
 - Undo covers the plan, and not the forecast or the issuing of a day. Starting over is a change of plan and forecast like any other, so revision numbers carry on, but it can't be undone.
 - A tab that has missed another's change catches up when it's next used, and says so. What was asked of it isn't done. Any change in another tab empties this one's Undo.
 - Lost generation supposes that every visit goes ahead, even one that clashes. A turbine is stopped while it's worked on, and a fault lasts until its job has had all its hours. Two teams on a job both count.
@@ -67,15 +78,18 @@ These hold for every plan and forecast. They're about the functions in site/src/
 - **Routes.** At every minute, a boat's route has it where its stops put it: in the harbour, standing by, steaming straight to the next, or alongside for a transfer. A passage takes its distance at 400 m a minute, rounded up to five minutes.
 - **Whereabouts.** A roll call has each technician in exactly one place, which is where their team's latest transfer left them. They're ashore only if they have no team or it has no stops, before their first boat sails, or once the boat that last fetched them is home. Their place changes only by a step on or off a boat that's alongside.
 - **Issuing.** Given its stops, a day can be issued exactly when all of these hold:
+  - It's one of the days shown, and if it has visits, each of its 25 hours has a reading.
   - Each team reaches each of its jobs on time and is fetched within 45 minutes of the end. It has two people and the skill.
   - No transfer is in waves over that boat's limit, and no boat or team is out for over 12 hours.
   - At each minute aloft, the wind is within the work's limit, and some boat is both within 6 km and within its own wave limit.
   - No two teams work at once on different jobs on one turbine, if either job needs high voltage or ropes.
   - Everyone is ashore by 21:05, which is the latest that those limits allow a boat to be home.
 
-  On such a day, the roll call has each job's technicians on its turbine for all its hours. Whoever it has on a turbine has such a boat at that minute, and whoever it has offshore is ashore for good 12 hours later. The weather at any minute of a day is on the straight line between its hourly readings, rounded down. The claims share the tables of wave and wind limits with the code, so those are only tested.
-- **Approvals.** A refusal changes nothing. Issuing a day leaves the plan, the forecast and the other six days' approvals alone. Its revision is 1 the first time, the same if it's issued already, and otherwise one more than the last. A day whose status is issued could be issued now, whatever has been edited, forecast or loaded since. Through any run of edits, forecasts and issuing, a revision number never goes back or comes to stand for another plan, and one that's withdrawn is never valid again. Loading keeps each revision number, and each approval that's still safe. It's only tested that the page changes the week in no other way, and that it survives JSON and the browser's storage.
-- **Forecasts.** A new one leaves the plan identical. Afterward, a day is issued exactly if it was before and could still be. It withdraws a day's latest revision exactly if that's unsafe as it was issued, even when the day has been edited since. The days in the warning beforehand are just those.
+  On such a day, the roll call has each job's technicians on its turbine for all its hours. Whoever it has on a turbine has such a boat at that minute, and whoever it has offshore is ashore for good 12 hours later. The weather at any minute of a covered day is on the straight line between its hourly readings, rounded down. The claims share the tables of wave and wind limits with the code, so those are only tested.
+- **Approvals.** A refusal changes nothing. Issuing a day leaves the plan, the forecast and the other six days' approvals alone. Its revision is 1 the first time, the same if it's issued already, and otherwise one more than the last. A day whose status is issued could be issued now, whatever has been edited, forecast, closed or loaded since, so if it has visits it's covered. Until a day is closed, through any run of edits, forecasts, issuing and closing, its revision number never goes back or comes to stand for another plan. One that's withdrawn is never valid again. Loading keeps each revision number, and each approval that's still safe. It's only tested that the page changes the week in no other way, and that it survives JSON and the browser's storage.
+- **Closing.** A day is closed exactly if it's the first, and there's an answer for each job that the form lists. A refusal changes nothing. The record has the day's status and visits as they stood, and her answers. Through any later run of changes, and through loading, that record stays the same and is the only one for its date, which is never shown, visited or issued again. The dates move on by one, and the forecast is left alone. Every other day keeps its crews, its revision, and its visits in their order, less those of the jobs that she said need none. One that loses no visit keeps its status, and those that do lose one are just the days that the form names. A job that needs none leaves the list, another that she answered for takes her figure, and the rest are unchanged. Which jobs the form lists, and what it offers, are only tested.
+- **Kept plans** are compared on the days shown, and gain no visit by a closing. Which visits they keep is only tested.
+- **Forecasts.** From the first day shown, each hour has the new forecast's reading, or lack of one, unless it's before that forecast's first hour, when it keeps the old. Trying the weather early leaves just the same hours with readings, and each takes the later reading if there is one. What it takes otherwise, and the reading of pasted lines, are only tested. A new forecast leaves the plan identical. Afterward, a day is issued exactly if it was before and could still be. It withdraws a day's latest revision exactly if that's unsafe as it was issued, even when the day has been edited since. The days in the warning beforehand are just those.
 - **Splitting.** A visit of an hour or more that's split to another day becomes two halves, to within five minutes, with its job, team, boats and start. Any other split changes nothing. Every job keeps its placed hours, and no other visit, job or team changes.
 - **Other edits.** No two visits share an id, and adding, revising or removing one leaves the others alone. Moving a bar's hours keeps their length, and moving one technician moves nobody else, and changes no other day. A new job gets an id of its own, and deleting one takes just its own visits.
 - **Sheets.** A boat that has a stop has a sheet, with its times of sailing and berthing, and between them each stop's time and turbine, in order. Its other columns and its manifest are only tested. A boat with no stop has a sheet exactly if the day is issued as revision 2 or later, and that has no movements or passengers.
@@ -83,23 +97,27 @@ These hold for every plan and forecast. They're about the functions in site/src/
 
 ## What's checked as it runs
 
-A saved week is checked as it's loaded. If it can't be read, has hours outside the working day, or has two visits with one id, the page says so and shows the example. An approval for a day that couldn't be issued now is withdrawn for good, and the page says that today's rules don't allow it. It names the forecast only for a rough transfer or too much wind, which no version of the page has allowed. If the kept plans can't be read, Lost generation says so.
+A saved week is checked as it's loaded. If it can't be read, has hours outside the working day, has two visits with one id or a visit on a day that isn't shown, or has a Log that doesn't lead up to its first day, the page says so and shows the example. An approval for a day that couldn't be issued now is withdrawn for good, and the page says that today's rules don't allow it. It names the forecast only for a rough transfer, too much wind or a day that isn't covered, which no version of the page has allowed. If the kept plans can't be read, Lost generation says so.
+
+A week that was saved before days could be closed opens as 12–18 April. That older page can't read what this one saves, so reload any tab that still has it open.
 
 ## What's only tested
 
 Everything else, including lost generation, the suggested placings, which clash is named, its times and its wording, what a withdrawal is put down to, and all that's drawn.
 
-- **Issuing** is compared with a separate plain model that has its own limits and works out its own stops. The generated days fall on any weekday, at any five minutes, with shuffled teams, every kind of work, and squalls that pass. A tally makes sure that they meet every reason for refusal.
+- **Issuing** is compared with a separate plain model that has its own limits and works out its own stops. The generated days fall on any weekday, at any five minutes, with shuffled teams, every kind of work, squalls that pass, and missing hours. A tally makes sure that they meet every reason for refusal.
 - **Approvals** are compared with a plain ledger, through generated edits, forecasts and reloads. Random runs of the page's own buttons do the same for one day, with Undo and starting over.
+- **Rolling days** are compared with a plain diary, through generated visits, issuing, short and late forecasts, closings and reloads.
+- **Pasted lines** that are generated give back their own readings and the line between them. Rounding is tried on every thousandth of a metre.
 - **Who waits** aboard, how each team's day ends, and who's too long offshore, are compared with a roll call through the day.
 - **Lost generation** is compared with a plain model, which shares its power curve.
 - **Sheets** for generated days are read as a master would, ticking off the manifest against each head count.
 - **Printing.** test/printed_sheets.mjs prints the built page to PDF, on A4 and Letter, and reads back each page. It checks the page breaks, the stamps, that no row is lost, that the screen's controls are left off, and that dark mode changes no ink. It reads text, so it wouldn't see two things overlap.
-- **The page.** Tests work each screen and read back its figures and drawings. They include interrupted drags, two tabs, a tab that's out of date, damaged storage, a week that an older page saved, the keyboard and a phone's width. They measure that no table cell or label of rough water is cut off.
+- **The page.** Tests work each screen and read back its figures and drawings. They include interrupted drags, two tabs, a tab that's out of date, damaged storage, two weeks that older pages saved, the keyboard and a phone's width. They measure that no table cell or label of rough water is cut off. test/stranded_warnings.mjs compares pictures, to see that no boat's line shows through "Could be stranded".
 
 ## The code
 
-site/src/rules has the rules, with no vars or views. Start with sailing.stet, clashes.stet and week.stet. safety.stet and course.stet say what those are proved against, and are never run. site/src/state has what the page remembers, and site/src/views draws it.
+site/src/rules has the rules, with no vars or views. Start with sailing.stet, clashes.stet and week.stet. A day is a date, and a plan says which seven it shows. safety.stet and course.stet say what those are proved against, and are never run. site/src/state has what the page remembers, and site/src/views draws it.
 
 Loading a week runs the review, so a change to the review's code or types counts as a change to saved data. `stet check` then takes minutes, until `stet accept` has recorded it.
 
