@@ -8,8 +8,7 @@ A web page for laying out the next seven days of offshore turbine jobs around th
 
 ## Open questions
 
-- **Is the midnight that ends the seventh day "on the days shown"?** Here it isn't, so while 12–18 April are shown, a forecast that begins at 00:00 on the 19th is refused. It's taken once Monday 12 is closed.
-- **Should the Log be kept anywhere else?** It's in the browser's storage with the week, so if that's cleared or damaged, the Log goes and the page is back at 12 April. At five visits a day it grows by 0.6 MB a year, of about 5 MB, and nothing trims it.
+- **Should undoing a forecast give back the approvals that it withdrew?** Here it doesn't, since the masters may have been told to tear up those sheets. So after a slip is undone, the days that it withdrew have to be issued again, as new revisions.
 
 ## What the owner has decided
 
@@ -21,11 +20,13 @@ The brief doesn't settle these.
 4. **Pickups that are due together go in the order they were placed.** Ending a job sooner puts its pickup first.
 5. **A boat with no stop is told to stay in harbour,** by a sheet of its own, while its day stands issued as revision 2 or later. Otherwise it has no sheet.
 6. **The browser's storage is enough for the record of revisions.** It has a limit: if it's cleared, full or damaged, or the browser is killed just after a save, a number can be used again.
+7. **The midnight that ends the seventh day isn't on the days shown.** So while 12–18 April are shown, a forecast that begins at 00:00 on the 19th is refused. It's taken once Monday 12 is closed.
+8. **The browser's storage is enough for the Log.** It has a limit: the storage holds about 5 MB, the Log grows by 0.6 MB a year at five visits a day, and nothing trims it. If the storage is cleared or damaged, the Log goes and the page is back at 12 April.
 
 ## Using it
 
 - **Planner.** Turbines are rows, jobs are bars and each boat is a line. Drag a bar or pull its end, or use the arrow keys. Try stretching Tuesday's gearbox inspection to 13:30, and see who waits. Select a bar to change its team, boats or day, or to split it. Point along the day for a roll call. When nothing is wrong, issue the day.
-- **Weather.** The slider tries the weather arriving early, and changes nothing. The forecast's name, at the top right, changes the real one, to a bulletin or to lines that you paste.
+- **Weather.** The slider tries the weather arriving early, and changes nothing. The forecast's name, at the top right, changes the real one, to a bulletin or to lines that you paste. Undo takes that back, as it does an edit.
 - **Close Monday,** or whichever day is first, is beside it. It asks what each job still needs, and rolls the days on. **Log** lists the closed days, newest first.
 - **Jobs** shows how each job is spread over the week, and adds new ones. **Crews** moves technicians between teams.
 - **Lost generation** compares the plan with copies that you've kept, and keeps it too if you switch to one. **Sailing sheets** has a sheet to print for each boat.
@@ -42,6 +43,8 @@ The Help button lists the limits and the keys, and can bring back the example.
 6. A closed day's record never changes, and its date never comes back.
 7. Closing a day changes no other day, except to remove a finished job's visits.
 8. A day with visits never stands issued unless the forecast covers it.
+9. Undoing a forecast gives back exactly the name and readings from before it, and redoing it those from after.
+10. Each Undo takes back one change, newest first, whether to the plan or to the forecast.
 
 A clash is a boat or a team that's needed in two places, a transfer in rough water, too much wind for the work, a missing skill, a team of fewer than two, a team aloft with no boat within 15 minutes or with no way off, a boat or a team that's out for over 12 hours, a turbine that's unsafe to share, or visits on a day with no forecast.
 
@@ -49,7 +52,9 @@ A clash is a boat or a team that's needed in two places, a transfer in rough wat
 
 **Her forecast** is a name and 2 to 400 lines such as `2027-04-19 06:00, 1.1, 7`, with commas or tabs. Times are whole hours, each 1 to 6 after the last, and clocks never change. Waves are 0 to 20 m and wind 0 to 60 m/s, rounded up to 0.01 and 0.1. Hours between lines are on the straight line, rounded down. One bad line refuses it all, as does having no hour on the days shown. Any forecast replaces everything from its first hour on, and leaves the earlier hours. The bulletins run from 12 April 00:00 to 19 April 00:00, and are offered until Sunday 18 is closed.
 
-**A day is covered** if every hour has a reading, including both midnights. Otherwise it draws and prints no weather, lost generation leaves it out, and if it has visits, "No forecast" replaces its weather clashes. Trying the weather early never changes which hours have readings: where the later one is missing, it takes the last before that.
+**A day is covered** if every hour has a reading, including both midnights. Otherwise it draws and prints no weather, lost generation leaves it out, and if it has visits, "No forecast" replaces its weather clashes. That clash and the empty weather band name the day's first hour that has no reading. Trying the weather early never changes which hours have readings: where the later one is missing, it takes the last before that.
+
+**Undo** covers her last 200 changes, and not the issuing of a day. Using a forecast is one change, whether it's a bulletin, her own lines or "Make it the forecast". It takes its turn among the edits to the plan, and empties Redo as they do. A refused forecast, one that changes nothing, and moving the slider add no step, and leave Redo alone. When Undo or Redo brings back a forecast, a message names it, and it's saved. Closing a day, starting over, a reload and any change in another tab empty both.
 
 **Starting over** keeps the dates, the Log and the revision numbers. It restores the example's jobs, the 06:00 bulletin, and the example's visits on the dates that are still shown.
 
@@ -66,8 +71,10 @@ Where the brief is silent, these were decided:
 - A day with no visits can be issued without a forecast. Work on a day that isn't covered still counts toward finishing its job.
 - The form for closing does nothing if the week has changed since it was opened, as by another tab.
 - The roll call's turbine is red whenever its team has no boat that could take it off. That includes the minutes of a rough transfer, whose clash takes the place of "No way off".
-- Undo covers the plan, and not the forecast or the issuing of a day. Starting over is a change of plan and forecast like any other, so revision numbers carry on, but it can't be undone.
-- A tab that has missed another's change catches up when it's next used, and says so. What was asked of it isn't done. Any change in another tab empties this one's Undo.
+- A forecast that Undo or Redo brings back withdraws the days that it breaks, like any other. There's no warning beforehand, and a message names them afterward.
+- A forecast changes nothing if it leaves the same name, and the same reading or lack of one for each hour from the first day shown on. Hours of closed days don't count, and those after the seventh day do.
+- Starting over is a change of plan and forecast like any other, so revision numbers carry on, but it can't be undone.
+- A tab that has missed another's change catches up when it's next used, and says so. What was asked of it isn't done.
 - Lost generation supposes that every visit goes ahead, even one that clashes. A turbine is stopped while it's worked on, and a fault lasts until its job has had all its hours. Two teams on a job both count.
 
 ## What's proved
