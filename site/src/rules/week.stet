@@ -237,7 +237,24 @@ pub fn Week.change_forecast(edit self, newer: Forecast) {
     @approval(day)?.revision == (old self).approval(day)?.revision
   }
 
-  forecast = @forecast.replaced_by(newer, @plan.first_day)
+  @set_forecast(@forecast.replaced_by(newer, @plan.first_day))
+}
+
+// Unlike `change_forecast`, this keeps no hour of the one in use, so it can bring an old one back.
+pub fn Week.set_forecast(edit self, take forecast: Forecast) {
+  claim identical(@plan, old @plan) and @forecast == forecast
+  claim every day: Day {
+    @is_issued(day) == ((old self).is_issued(day) and @can_issue(day))
+  }
+
+  claim every day: Day {
+    @is_withdrawn(day) == ((old self).is_withdrawn(day) or breaks_sheets(old self, day, forecast))
+  }
+
+  claim every day: Day {
+    @approval(day)?.revision == (old self).approval(day)?.revision
+  }
+
   @approvals = @approvals.map(approval => rechecked(approval, forecast))
   @forecast = forecast
 }

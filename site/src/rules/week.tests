@@ -35,6 +35,15 @@ test "a forecast that starts late leaves the earlier days, and one that ends ear
   expect (week.status(mon), week.status(tue)) == (:issued(1), :withdrawn(1, "Spell"))
 }
 
+test "a forecast that's put back keeps no hour of the other, and gives no approval back" {
+  var week = issued_week()
+  week.set_forecast(spell(24, 48))
+  expect week.forecast == spell(24, 48)
+  expect (week.status(mon), week.status(tue)) == (:withdrawn(1, "Spell"), :issued(1))
+  week.set_forecast(steady())
+  expect (week.status(mon), week.status(tue)) == (:withdrawn(1, "Spell"), :issued(1))
+}
+
 test "a change to an issued day's crew lapses its approval, until it's put back" {
   var week = issued_week(), changed = week.plan
   changed.assign(mon, :callum, none)
