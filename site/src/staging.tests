@@ -45,6 +45,14 @@ pub fn paste_forecast(tab: BrowserTab, name: Str, lines: [Text]) {
   tab.type("Forecast lines", lines.join("\n"))
 }
 
+pub fn use_own_forecast(tab: BrowserTab, name: Str, lines: [Text]) {
+  paste_forecast(tab, name, lines)
+  tab.click("Use this forecast")
+}
+
+// Two lines that were pasted by mistake, and end the forecast early on Tuesday.
+pub const slip: List<Text> = ["2027-04-13 00:00, 1, 8", "2027-04-13 06:00, 1, 8"]
+
 // Ends the cooling pump swap before the sea gets up, which clears the example's Tuesday.
 pub fn issue_tuesday(tab: BrowserTab) {
   tab.click("Planner")

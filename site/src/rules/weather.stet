@@ -134,6 +134,16 @@ pub fn Forecast.replaced_by(self, newer: Forecast, first_day: Day) -> Forecast {
   Forecast { ..newer, first_hour, readings: kept + newer.readings }
 }
 
+// Whether the two have the same name and readings, leaving out the hours of days that are closed.
+pub fn Forecast.reads_as(self, other: Forecast, first_day: Day) -> Bool {
+  end = max(@first_hour + @readings.size, other.first_hour + other.readings.size)
+  for hour in first_day.first_hour()..end {
+    if @reading(hour) != other.reading(hour) { return false }
+  }
+
+  @label() == other.label()
+}
+
 // The same weather, arriving this many hours sooner.
 pub fn Forecast.earlier(self, hours: Size) -> Forecast {
   claim every hour: Int { (result.reading(hour) is none) == (@reading(hour) is none) }

@@ -56,4 +56,23 @@ test "the hours of days that have gone don't pile up" {
   expect rising().replaced_by(spell(160, 170), sun).readings.size == 27
 }
 
+test "two forecasts read the same unless the name differs, or an hour from the first day on" {
+  usual = spell(0, 200)
+  for other in [spell(24, 200), lacking([23], usual)] {
+    expect usual.reads_as(other, tue) and not usual.reads_as(other, mon)
+  }
+
+  for other in [
+    spell(25, 200),
+    spell(0, 199),
+    spell(0, 201),
+    spell(0, 200, waves: 51),
+    lacking([100], usual),
+    usual.earlier(1),
+    Forecast { ..usual, source: "Other" },
+  ] {
+    expect not usual.reads_as(other, tue) and not other.reads_as(usual, tue)
+  }
+}
+
 expect waves_text(151) == "1.51 m" and wind_text(120) == "12.0 m/s"

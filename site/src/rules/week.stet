@@ -213,7 +213,7 @@ pub fn Week.change_plan(edit self, take plan: Plan) {
   @plan = plan
 }
 
-fn Week.is_withdrawn(self, day: Day) -> Bool { @status(day) is :withdrawn(_, _) }
+pub fn Week.is_withdrawn(self, day: Day) -> Bool { @status(day) is :withdrawn(_, _) }
 
 // The masters hold a day as it was issued, whatever has been done to it on the screen since.
 spec fn breaks_sheets(week: Week, day: Day, forecast: Forecast) -> Bool {

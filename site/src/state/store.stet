@@ -1,16 +1,16 @@
-// The week, as it's saved in the browser. Undo covers the plan alone, since a forecast that has
-// come in and a sheet that has gone out can't be taken back.
+// The week, as it's saved in the browser. Undo covers its plan and its forecast.
 import storage
 import extra/undo { History }
 import widgets/toasts
-import ../rules/calendar { Day }
+import ../rules/calendar { Day, days_text }
 import ../rules/example { example_week }
 import ../rules/jobs { Need }
 import ../rules/plan { Plan }
+import ../rules/undoing { Version, record, restore, version_of }
 import ../rules/weather { Forecast }
 import ../rules/week { Week }
 
-var history = History<Plan>.new(max_steps: 200)
+var history = History<Version>.new(max_steps: 200)
 
 // After another tab's change, an undo here would erase that tab's work.
 live slot = storage.slot("week", example_week(), on.outside_change: @history.clear())
@@ -37,26 +37,42 @@ fn save(make_change: pure fn(edit Week)) -> ignorable Bool {
   true
 }
 
-fn save_plan(plan: Plan) -> ignorable Bool { save(saved => saved.change_plan(plan)) }
-
-// Returns false if the plan wasn't changed.
-pub fn change_plan(make_change: fn(edit Plan)) -> ignorable Bool {
-  before = copy @week.plan
-  var plan = copy before
-  make_change(edit plan)
-  if plan == before or not save_plan(plan) { return false }
-  @history.record(before)
+// Saves a change as one step of Undo.
+fn save_step(make_change: pure fn(edit Week)) -> Bool {
+  before = version_of(@week)
+  if not save(make_change) { return false }
+  record(edit @history, before, version_of(@week))
   true
 }
 
-pub fn undo() {
+// Returns false if the plan wasn't changed.
+pub fn change_plan(make_change: fn(edit Plan)) -> ignorable Bool {
   var plan = copy @week.plan
-  if @history.undo(edit plan) { save_plan(plan) }
+  make_change(edit plan)
+  plan != @week.plan and save_step(saved => saved.change_plan(plan))
+}
+
+pub fn undo() {
+  var version = version_of(@week)
+  if @history.undo(edit version) { bring_back(version) }
 }
 
 pub fn redo() {
-  var plan = copy @week.plan
-  if @history.redo(edit plan) { save_plan(plan) }
+  var version = version_of(@week)
+  if @history.redo(edit version) { bring_back(version) }
+}
+
+fn bring_back(version: Version) {
+  is_same_forecast = version.has_forecast_of(version_of(@week))
+  standing = @week.plan.days().filter(day => not @week.is_withdrawn(day))
+  if not save(saved => restore(edit saved, version)) or is_same_forecast { return }
+  toasts.show("The forecast is now “{@week.forecast.label()}”.")
+  withdrawn = standing.filter(day => @week.is_withdrawn(day))
+  if not withdrawn.is_empty() { tell_of_withdrawals(withdrawn) }
+}
+
+pub fn tell_of_withdrawals(days: [Day]) {
+  toasts.show("Approval is withdrawn from {days_text(days)}.", kind: :warning)
 }
 
 pub fn issue(day: Day) {
@@ -66,7 +82,7 @@ pub fn issue(day: Day) {
 }
 
 pub fn change_forecast(forecast: Forecast) -> Bool {
-  save(saved => saved.change_forecast(forecast))
+  save_step(saved => saved.change_forecast(forecast))
 }
 
 // `seen` is the week that the form was filled in from. Without it, a form that's open in two tabs

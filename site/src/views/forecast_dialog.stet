@@ -63,7 +63,7 @@ view Choice(bulletin: Bulletin, on.adopt) {
   </li>
 }
 
-// Warns of the approvals that a forecast would withdraw, since that can't be undone.
+// Warns of the approvals that a forecast would withdraw, since Undo doesn't give them back.
 pub view Withdrawals(forecast: Forecast) {
   live days = store.week.days_withdrawn_by(forecast)
 
@@ -79,7 +79,7 @@ pub fn adopt(forecast: Forecast) -> ignorable Bool {
   if withdrawn.is_empty() {
     toasts.show("The forecast has changed. No issued day was withdrawn.")
   } else {
-    toasts.show("Approval is withdrawn from {days_text(withdrawn)}.", kind: :warning)
+    store.tell_of_withdrawals(withdrawn)
   }
 
   true

@@ -18,7 +18,7 @@ test "a new forecast moves nothing, and withdraws the day that it warned of" {
   expect (tab.texts(css(".bar")), line_of(tab, ".route.kittiwake")) == drawn
   expect tab.texts(css(".week .status"))[..4]
     == ["Withdrawn", "Ready to issue", "No sailing", "Issued"]
-  expect tab.is_disabled("Issue Monday") and tab.is_disabled("Undo")
+  expect tab.is_disabled("Issue Monday") and tab.is_enabled("Undo")
 }
 
 test "going back to the old forecast doesn't give an approval back" {

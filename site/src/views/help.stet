@@ -92,6 +92,12 @@ view Routine() {
       "Any forecast replaces everything from its first hour on, so hours after its last have no reading. The bulletins are offered until Sunday 18 April is closed."
     </li>
     <li>
+      "Using a forecast is one step of Undo, in its turn among your edits. Undo brings back the forecast from just before, and Redo uses the newer one again."
+    </li>
+    <li>
+      "A forecast that's brought back withdraws any day that it breaks. Undo never gives an approval back once it's withdrawn, so issue that day again."
+    </li>
+    <li>
       "Starting over brings back the example, but keeps the dates, the Log and the revision numbers."
     </li>
   </ul>

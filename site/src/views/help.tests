@@ -14,6 +14,8 @@ const rules: List<Text> = [
   "Closing can't be undone, and empties Undo.",
   "paste 2 to 400 lines such as 2027-04-19 06:00, 1.1, 7. They give whole hours, 1 to 6 apart",
   "Any forecast replaces everything from its first hour on",
+  "Using a forecast is one step of Undo, in its turn among your edits.",
+  "Undo never gives an approval back once it's withdrawn",
   "keeps the dates, the Log and the revision numbers.",
 ]
 
