@@ -24,6 +24,9 @@
 
 h1 { margin: 0; font-size: 22px; letter-spacing: 0; }
 
+/* A message may name her forecast, which can be one long word. */
+[data-kind] { overflow-wrap: anywhere; }
+
 dialog h3 { font-family: var(--font-heading); font-size: 20px; }
 
 h2 {

@@ -1,6 +1,7 @@
 // Undo and Redo, as they take back forecasts.
 import test_tabs { BrowserTab, css, open_tab, wait }
-import ../staging { slip, use_own_forecast }
+import ../state/desk { Screen }
+import ../staging { close_as_offered, slip, use_own_forecast }
 
 with test_tabs
 
@@ -112,4 +113,142 @@ test "Undo doesn't give back an approval that the forecast withdrew" {
     == ["Issue again", "Revision 1 was withdrawn by the Slip."]
   tab.click("Issue Thursday")
   expect tab.is_visible("Issued as revision 2.")
+}
+
+// Lines for every six hours of April, from one day and hour.
+fn six_hourly(day: Int, hour: Int, count: Size, readings: Str) -> List<Text> {
+  List.filled_by(count, i => {
+    hours = hour + 6 * i
+    "2027-04-{day + hours / 24} {(hours % 24).zero_pad(2)}:00, {readings}"
+  })
+}
+
+test "Undo gives back each hour's reading, and each hour's lack of one" {
+  set_time_limit(120s)
+  tab = open_tab("/")
+  close_as_offered(tab)
+  expect (standing(tab), uncovered(tab)) == ((morning, "900.0 MWh"), "Mon 19")
+  use_own_forecast(tab, "First", six_hourly(19, 0, 5, "1, 8"))
+  expect (standing(tab), uncovered(tab)) == (("First", "1013.4 MWh"), "")
+  use_own_forecast(tab, "Second", six_hourly(13, 12, 7, "1.2, 10"))
+  expect standing(tab) == ("Second", "440.3 MWh")
+  expect uncovered(tab) == "Thu 15, Fri 16, Sat 17, Sun 18, Mon 19"
+  tab.click("Undo")
+  expect (standing(tab), uncovered(tab)) == (("First", "1013.4 MWh"), "")
+  tab.click("Undo")
+  expect (standing(tab), uncovered(tab)) == ((morning, "900.0 MWh"), "Mon 19")
+  expect on_offer(tab) == ["Redo"]
+}
+
+test "a trial is a step only once it's made the forecast" {
+  tab = open_tab("/")
+  tab.type("Try the weather early", "3")
+  expect on_offer(tab) == []
+  tab.click("Make it the forecast")
+  expect standing(tab) == ("{morning}, 3 h early", "1167.6 MWh")
+  tab.type("Try the weather early", "2")
+  tab.click("Make it the forecast")
+  expect standing(tab) == ("{morning}, 5 h early", "1223.2 MWh")
+  tab.click("Undo")
+  expect standing(tab) == ("{morning}, 3 h early", "1167.6 MWh")
+  tab.click("Undo")
+  expect standing(tab) == (morning, "1107.4 MWh")
+  tab.type("Try the weather early", "1")
+  expect on_offer(tab) == ["Redo"]
+}
+
+test "a new forecast empties Redo, but one that's refused or changes nothing is no step" {
+  tab = open_tab("/")
+  use_bulletin(tab, "12:00")
+  expect standing(tab) == ("Sunday 12:00 bulletin", "1175.8 MWh")
+  tab.click("Undo")
+  use_own_forecast(tab, "Slip", slip[..1])
+  expect tab.is_visible("A forecast needs at least 2 lines.")
+  tab.click("Close")
+  expect on_offer(tab) == ["Redo"]
+  for _ in 0..2 {
+    use_own_forecast(tab, "Slip", slip)
+    expect on_offer(tab) == ["Undo"]
+  }
+
+  tab.click("Undo")
+  expect standing(tab) == (morning, "1107.4 MWh") and on_offer(tab) == ["Redo"]
+}
+
+// Using it again drops Monday's hours from what's saved, which she can't see.
+test "the same forecast changes nothing after a closing either, and leaves Redo alone" {
+  tab = open_tab("/")
+  use_own_forecast(tab, "Slip", slip)
+  close_as_offered(tab)
+  tab.press_in(css("#bar-5"), "right")
+  tab.click("Undo")
+  use_own_forecast(tab, "Slip", slip)
+  expect on_offer(tab) == ["Redo"]
+  expect messages_of(tab, () => tab.click("Redo")) == [] and on_offer(tab) == ["Undo"]
+}
+
+test "closing a day and starting over each empty Undo of its forecasts" {
+  tab = open_tab("/")
+  use_bulletin(tab, "15:00")
+  close_as_offered(tab)
+  expect on_offer(tab) == [] and tab.texts(css("#forecast")) == ["Sunday 15:00 bulletin"]
+  use_bulletin(tab, "12:00")
+  expect on_offer(tab) == ["Undo"]
+  for button in ["Help", "Start over", "Replace my week"] { tab.click(button) }
+  expect on_offer(tab) == [] and tab.texts(css("#forecast")) == [morning]
+}
+
+// A button that has just been greyed out still has the focus, and mustn't swallow the keys.
+test "the buttons and the keys work on every screen, and after each other" {
+  set_time_limit(120s)
+  tab = open_tab("/")
+  tab.resize(1440, 900)
+  for screen in Screen.all {
+    tab.click(screen.label)
+    use_own_forecast(tab, "Slip", slip)
+    for by_keys in [true, false, true] {
+      step(tab, "Undo", by_keys)
+      expect tab.texts(css("#forecast")) == [morning]
+      step(tab, "Redo", by_keys)
+      expect tab.texts(css("#forecast")) == ["Slip"]
+    }
+
+    tab.click("Undo")
+  }
+}
+
+test "the keys work straight after a trial is made the forecast, and from the slider" {
+  tab = open_tab("/")
+  tab.type("Try the weather early", "3")
+  tab.click("Make it the forecast")
+  tab.press("ctrl+z")
+  expect tab.texts(css("#forecast")) == [morning]
+  tab.press_in("Try the weather early", "ctrl+shift+z")
+  expect tab.texts(css("#forecast")) == ["{morning}, 3 h early"]
+}
+
+test "a tab can't undo its forecast over another tab's change, whether or not it heard of that" {
+  is_heard = each(true, false)
+  tab = open_tab("/")
+  use_bulletin(tab, "12:00")
+  other = open_tab("/", browser: "elsewhere")
+  use_bulletin(other, "15:00")
+  saved = other.stored(:local, "week")
+  tab.store(:local, "week", saved, is_heard: is_heard)
+  refusal = "Another tab has changed the week, so that wasn't done. Look it over, and try again."
+  expect messages_of(tab, () => tab.press("ctrl+z")) == if is_heard { [] } else { [refusal] }
+  expect tab.stored(:local, "week") == saved and on_offer(tab) == []
+  expect tab.texts(css("#forecast")) == ["Sunday 15:00 bulletin"]
+}
+
+test "the message for a long name fits a phone" {
+  set_time_limit(120s)
+  tab = open_tab("/")
+  tab.resize(390, 800)
+  use_own_forecast(tab, "W".repeat(120), slip)
+  tab.click("Undo")
+  expect messages_of(tab, () => tab.click("Redo")).size == 1
+  box = tab.bounding_box(css("[data-kind]"))
+  expect 0.0 <= box.x and box.x + box.width <= 390.0
+  expect not tab.overflows_horizontally(css("[data-kind]"))
 }
