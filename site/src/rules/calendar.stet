@@ -57,13 +57,18 @@ pub fn Day.dated_label(self) -> Text { "{@label()} {@date().day}" }
 
 pub fn Day.short_date(self) -> Text { "{@weekday().short} {@date().day}" }
 
-pub fn Day.full_date(self) -> Text {
-  date = @date()
-  "{@dated_label()} {time.month_names[date.month - 1]} {date.year}"
-}
+fn Day.with_month(self) -> Text { "{@dated_label()} {time.month_names[@date().month - 1]}" }
+
+pub fn Day.full_date(self) -> Text { "{@with_month()} {@date().year}" }
 
 // Counts from the midnight that begins the opening day.
 pub fn Day.first_hour(self) -> Int { @number * 24 }
+
+// Names an hour that's counted in that way, as in "Wednesday 14 April 00:00".
+pub fn hour_text(hour: Int) -> Text {
+  day = Day { number: hour / 24 }
+  "{day.with_month()} {time_text(time_of(hour % 24, 0))}"
+}
 
 pub fn days_text(days: [Day]) -> Text { listed(days.map(day => day.label())) }
 

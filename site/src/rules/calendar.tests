@@ -4,6 +4,10 @@ import ./helpers { fri, mon, sun, wed }
 expect time_text(time_of(7, 5)) == "07:05"
 expect [45, 60, 135].map(duration_text) == ["45 min", "1 h", "2 h 15 min"]
 expect wed.first_hour() == 48
+
+expect [0, 47, 19 * 24].map(hour_text)
+  == ["Monday 12 April 00:00", "Tuesday 13 April 23:00", "Saturday 1 May 00:00"]
+
 expect days_text([mon, fri, sun]) == "Monday, Friday and Sunday"
 
 test "runs are split at gaps, and cut off at the span's ends" {

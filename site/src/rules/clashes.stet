@@ -29,7 +29,7 @@ pub type Cause =
   | long_trip(stop: Stop, minutes: Int)
   | long_offshore(minutes: Int)
   | shared_turbine(other: Visit)
-  | no_forecast
+  | no_forecast(first_missing_hour: Int)
 
 pub fn Cause.is_weather(self) -> Bool { self is :rough_water(_, _) | :high_wind(_) | :no_way_off }
 
@@ -37,7 +37,7 @@ pub data Clash { visit: Visit, span: Span, cause: Cause }
 
 pub fn Clash.involves(self, visit: Visit) -> Bool {
   match @cause {
-    :no_forecast => true
+    :no_forecast(_) => true
     :shared_turbine(other) => @visit.id == visit.id or other.id == visit.id
     else => @visit.id == visit.id
   }
@@ -85,10 +85,11 @@ fn allowing_for_cover(found: [Clash], plan: DayPlan, forecast: Forecast) -> List
   claim safety.has_forecast(plan, forecast)
     or every clash in result { not clash.cause.is_weather() }
 
-  if plan.visits.is_empty() or forecast.covers(plan.day) { return found }
+  if plan.visits.is_empty() { return found }
+  missing = forecast.first_missing_hour(plan.day) else return found
   all_day = Span { from: 0, to: minutes_per_day }
   found.filter(clash => not clash.cause.is_weather())
-    + [Clash { visit: plan.visits[0], span: all_day, cause: :no_forecast }]
+    + [Clash { visit: plan.visits[0], span: all_day, cause: :no_forecast(missing) }]
 }
 
 fn work_clashes(

@@ -18,7 +18,7 @@ fn kind(cause: Cause) -> Str {
     :long_trip(_, _) => "trip"
     :long_offshore(_) => "offshore"
     :shared_turbine(_) => "shared"
-    :no_forecast => "unknown"
+    :no_forecast(_) => "unknown"
   }
 }
 

@@ -35,11 +35,24 @@ pub fn Forecast.reading(self, hour: Int) -> Weather? {
 pub fn Forecast.covers(self, day: Day) -> Bool {
   claim result == every hour in 0..=24 { @reading(day.number * 24 + hour) is not none }
 
-  for hour in day.first_hour()..=day.first_hour() + 24 {
-    if @reading(hour) is none { return false }
+  @first_missing_hour(day) is none
+}
+
+// A day needs both its midnights, so this may be the first hour of the next.
+pub fn Forecast.first_missing_hour(self, day: Day) -> Int? {
+  spec midnight = day.number * 24
+  claim (result is none) == every hour in 0..=24 { @reading(midnight + hour) is not none }
+  claim if result is some(missing) {
+    midnight <= missing <= midnight + 24
+      and @reading(missing) is none
+      and every hour in midnight..missing { @reading(hour) is not none }
   }
 
-  true
+  for hour in day.first_hour()..=day.first_hour() + 24 {
+    if @reading(hour) is none { return hour }
+  }
+
+  none
 }
 
 // An hour with no reading takes the last before it. If there's none, its day isn't covered, and so

@@ -37,6 +37,12 @@ test "a day is covered only if it has every hour, and both midnights" {
   expect not late.covers(mon) and late.waves(tue, 0) == 23 * 6
 }
 
+test "a day's first missing hour may be either midnight" {
+  gappy = lacking([48, 100, 103], rising())
+  expect opening_week.map(day => gappy.first_missing_hour(day))
+    == [none, 48, 48, none, 100, none, none]
+}
+
 test "early weather has the same hours, and takes the last reading before one that's missing" {
   early = lacking([12, 13], rising()).earlier(2)
   expect [9, 10, 11, 12, 13, 14, 167, 169].map(hour => early.reading(hour)?.waves)

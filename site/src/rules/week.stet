@@ -35,7 +35,7 @@ fn reloaded(saved: Approval?, forecast: Forecast) -> Approval? {
   approval = try saved
   if approval.holds_in(forecast) { return approval }
   is_forecast_to_blame = review(approval.plan, forecast).clashes
-    .any(clash => clash.cause is :rough_water(_, _) | :high_wind(_) | :no_forecast)
+    .any(clash => clash.cause is :rough_water(_, _) | :high_wind(_) | :no_forecast(_))
   Approval {
     ..approval,
     withdrawn_by: if is_forecast_to_blame { forecast.label() } else { current_rules },

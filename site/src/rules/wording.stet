@@ -1,5 +1,5 @@
 // What's wrong with a day, in the coordinator's words.
-import ./calendar { duration_text, time_text }
+import ./calendar { duration_text, hour_text, time_text }
 import ./clashes { Cause, Clash, Review, longest_trip, longest_wait }
 import ./crew { min_team_size }
 import ./farm { rescue_minutes }
@@ -40,7 +40,7 @@ fn headline(cause: Cause) -> Text {
     :long_trip(_, _) => "Too long at sea"
     :long_offshore(_) => "Team too long offshore"
     :shared_turbine(_) => "Unsafe to share a turbine"
-    :no_forecast => "No forecast"
+    :no_forecast(_) => "No forecast"
   }
 }
 
@@ -69,8 +69,9 @@ fn detail(clash: Clash) -> Text {
     :shared_turbine(other) =>
       "{other.team.label} and {team} both work on {turbine}, {clash.span.label()}. "
         + "High-voltage and rope-access work need the turbine to themselves."
-    :no_forecast =>
-      "The forecast doesn't cover all of {visit.day.label()}, so its weather can't be checked."
+    :no_forecast(hour) =>
+      "The forecast doesn't cover all of {visit.day.label()}, so its weather can't be checked. "
+        + missing_hour_text(hour)
   }
 }
 
@@ -82,6 +83,10 @@ fn lateness(stop: Stop) -> Text {
     :pickup => "{team} waits {duration_text(stop.minutes_late())} on {turbine} for {boat}. "
       + "The limit is {duration_text(longest_wait)}."
   }
+}
+
+pub fn missing_hour_text(hour: Int) -> Text {
+  "The first hour with no reading is {hour_text(hour)}."
 }
 
 pub fn withdrawal_text(revision: Int, forecast: Text?) -> Text {

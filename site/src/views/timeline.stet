@@ -17,11 +17,11 @@ pub view Timeline() {
   <div class="scroller" role="region" aria-label="Timeline" tabindex="0">
     <div class="timeline">
       <HourAxis/>
-      if desk.is_covered {
+      if desk.forecast.first_missing_hour(desk.day) is some(hour) {
+        <NoWeatherBand first_missing_hour={hour}/>
+      } else {
         <WaveBand/>
         <WindBand/>
-      } else {
-        <NoWeatherBand/>
       }
       <TurbineRows/>
       <TeamLanes/>

@@ -145,6 +145,6 @@ view ClashMark(clash: Clash) {
       | :missing_skill
       | :short_handed
       | :shared_turbine(_)
-      | :no_forecast => {}
+      | :no_forecast(_) => {}
   }
 }

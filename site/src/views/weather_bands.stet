@@ -3,6 +3,7 @@ import ../rules/calendar { Day }
 import ../rules/farm { Boat }
 import ../rules/jobs { wind_limit }
 import ../rules/weather { Forecast, waves_text }
+import ../rules/wording { missing_hour_text }
 import ../state/desk
 import ../state/store
 import ../state/trial
@@ -91,11 +92,12 @@ pub view WindBand() {
 }
 
 // It's as tall as the two that it stands in for, so the rows don't jump from one day to the next.
-pub view NoWeatherBand() {
+pub view NoWeatherBand(first_missing_hour: Int) {
   <Band id="no-weather" style.height="{Gauge.waves.height + 1 + Gauge.wind.height}px">
     view labels() { <div class="title"><b>"Weather"</b></div> }
     <p class="unknown">
-      "No forecast covers this day. Add one with the forecast button at the top."
+      "No forecast covers this day. {missing_hour_text(first_missing_hour)}"<br/>
+      "Add a forecast with the button at the top."
     </p>
   </Band>
 }

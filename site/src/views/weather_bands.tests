@@ -1,10 +1,10 @@
 import json
-import test_tabs { BoundingBox, BrowserTab, css }
+import test_tabs { BoundingBox, BrowserTab, css, open_tab }
 import ../rules/helpers { lacking, mon, steady }
 import ../rules/plan { Plan }
 import ../rules/weather { Weather }
 import ../rules/week { Week }
-import ../staging { open_day, open_under }
+import ../staging { open_day, open_under, slip, use_own_forecast }
 
 with test_tabs
 
@@ -51,9 +51,27 @@ test "a day that isn't covered draws no weather, even in a trial, and says so" {
   expect tab.texts(css("#trial p")) == ["Tuesday has no forecast to try."]
   expect tab.texts(css(".problem > *")) == [
     "No forecast",
-    "The forecast doesn't cover all of Tuesday, so its weather can't be checked.",
+    "The forecast doesn't cover all of Tuesday, so its weather can't be checked. "
+      + "The first hour with no reading is Tuesday 13 April 03:00.",
   ]
   expect tab.count(css(".bar.clashing")) == 5 and tab.is_disabled("Issue Tuesday")
   tab.click(css("#day-monday"))
   expect tab.count(weather) > 30 and tab.count(css("#no-weather")) == 0
+}
+
+test "the clash and the empty band name the day's first hour that has no reading" {
+  tab = open_tab("/")
+  all_tuesday = List.filled_by(24, hour => "2027-04-13 {hour.zero_pad(2)}:00, 1, 8")
+  for (lines, day, missing) in [
+    (all_tuesday, "tuesday", "Wednesday 14 April 00:00"),
+    (all_tuesday, "thursday", "Thursday 15 April 00:00"),
+    (slip, "tuesday", "Tuesday 13 April 07:00"),
+  ] {
+    use_own_forecast(tab, "Site", lines)
+    tab.click(css("#day-{day}"))
+    expect tab.texts(css(".problem b")) == ["No forecast"]
+    for place in [".problem", "#no-weather"] {
+      expect tab.has_text(css(place), "The first hour with no reading is {missing}.")
+    }
+  }
 }
