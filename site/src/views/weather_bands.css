@@ -20,11 +20,14 @@ polyline {
   opacity: 0.55;
 }
 
+/* A storm's curve passes behind its figures. */
 .reading {
   position: absolute;
   z-index: 1;
   top: 2px;
+  padding-inline: 4px;
   translate: -50% 0;
+  background: var(--card);
   color: var(--muted-foreground);
   font-size: 10px;
   line-height: 13px;
