@@ -60,6 +60,7 @@ polyline {
   position: absolute;
   top: 50%;
   left: 12px;
+  max-width: calc(100vw - var(--label-width) - 48px);
   margin: 0;
   padding: 2px 6px;
   translate: 0 -50%;

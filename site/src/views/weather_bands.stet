@@ -96,8 +96,8 @@ pub view NoWeatherBand(first_missing_hour: Int) {
   <Band id="no-weather" style.height="{Gauge.waves.height + 1 + Gauge.wind.height}px">
     view labels() { <div class="title"><b>"Weather"</b></div> }
     <p class="unknown">
-      "No forecast covers this day. {missing_hour_text(first_missing_hour)}"<br/>
-      "Add a forecast with the button at the top."
+      "No forecast covers this day. Add one with the forecast button at the top."<br/>
+      {missing_hour_text(first_missing_hour)}
     </p>
   </Band>
 }

@@ -75,3 +75,12 @@ test "the clash and the empty band name the day's first hour that has no reading
     }
   }
 }
+
+test "a phone shows all that the empty band says, without scrolling" {
+  set_time_limit(120s)
+  tab = open_under(lacking([48], steady()))
+  tab.resize(390, 800)
+  (words, band) = (tab.bounding_box(css(".unknown")), tab.bounding_box(css("#no-weather")))
+  window = tab.bounding_box(css(".scroller"))
+  expect words.x + words.width <= window.x + window.width and words.height <= band.height
+}
