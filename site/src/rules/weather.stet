@@ -149,6 +149,11 @@ pub fn Forecast.replaced_by(self, newer: Forecast, first_day: Day) -> Forecast {
 
 // Whether the two have the same name and readings, leaving out the hours of days that are closed.
 pub fn Forecast.reads_as(self, other: Forecast, first_day: Day) -> Bool {
+  claim result
+    == (@label() == other.label() and every hour: Int {
+      hour < first_day.number * 24 or @reading(hour) == other.reading(hour)
+    })
+
   end = max(@first_hour + @readings.size, other.first_hour + other.readings.size)
   for hour in first_day.first_hour()..end {
     if @reading(hour) != other.reading(hour) { return false }
