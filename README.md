@@ -70,6 +70,7 @@ Where the brief is silent, these were decided:
 - Every sheet for a covered day names the latest forecast, even if that day's hours came from an earlier one.
 - A day with no visits can be issued without a forecast. Work on a day that isn't covered still counts toward finishing its job.
 - The form for closing does nothing if the week has changed since it was opened, as by another tab.
+- A curve of waves or wind passes behind its figures, and leaves the top of its band above 3.2 m or 25 m/s.
 - The roll call's turbine is red whenever its team has no boat that could take it off. That includes the minutes of a rough transfer, whose clash takes the place of "No way off".
 - A forecast that Undo or Redo brings back withdraws the days that it breaks, like any other. There's no warning beforehand, and a message names them afterward.
 - A forecast changes nothing if it leaves the same name, and the same reading or lack of one for each hour from the first day shown on. Hours of closed days don't count, and those after the seventh day do.
@@ -96,7 +97,8 @@ These hold for every plan and forecast. They're about the functions in site/src/
 - **Approvals.** A refusal changes nothing. Issuing a day leaves the plan, the forecast and the other six days' approvals alone. Its revision is 1 the first time, the same if it's issued already, and otherwise one more than the last. A day whose status is issued could be issued now, whatever has been edited, forecast, closed or loaded since, so if it has visits it's covered. Until a day is closed, through any run of edits, forecasts, issuing and closing, its revision number never goes back or comes to stand for another plan. One that's withdrawn is never valid again. Loading keeps each revision number, and each approval that's still safe. It's only tested that the page changes the week in no other way, and that it survives JSON and the browser's storage.
 - **Closing.** A day is closed exactly if it's the first, and there's an answer for each job that the form lists. A refusal changes nothing. The record has the day's status and visits as they stood, and her answers. Through any later run of changes, and through loading, that record stays the same and is the only one for its date, which is never shown, visited or issued again. The dates move on by one, and the forecast is left alone. Every other day keeps its crews, its revision, and its visits in their order, less those of the jobs that she said need none. One that loses no visit keeps its status, and those that do lose one are just the days that the form names. A job that needs none leaves the list, another that she answered for takes her figure, and the rest are unchanged. Which jobs the form lists, and what it offers, are only tested.
 - **Kept plans** are compared on the days shown, and gain no visit by a closing. Which visits they keep is only tested.
-- **Forecasts.** From the first day shown, each hour has the new forecast's reading, or lack of one, unless it's before that forecast's first hour, when it keeps the old. Trying the weather early leaves just the same hours with readings, and each takes the later reading if there is one. What it takes otherwise, and the reading of pasted lines, are only tested. A new forecast leaves the plan identical. Afterward, a day is issued exactly if it was before and could still be. It withdraws a day's latest revision exactly if that's unsafe as it was issued, even when the day has been edited since. The days in the warning beforehand are just those.
+- **Forecasts.** From the first day shown, each hour has the new forecast's reading, or lack of one, unless it's before that forecast's first hour, when it keeps the old. Trying the weather early leaves just the same hours with readings, and each takes the later reading if there is one. What it takes otherwise, and the reading of pasted lines, are only tested. A new forecast leaves the plan identical. Afterward, a day is issued exactly if it was before and could still be. It withdraws a day's latest revision exactly if that's unsafe as it was issued, even when the day has been edited since. The days in the warning beforehand are just those. The hour that's found for a day that isn't covered is its first with no reading. That the clash and the band print it is only tested.
+- **Undo.** Using a forecast, undoing it and redoing it gives exactly the forecast from before and then the one from after, and leaves the plan alone. After any two changes, to the plan or the forecast, two Undos go back through them, newest first, and two Redos come forward again. Each of those changes empties Redo, and what changes nothing leaves Undo and Redo as they were. Bringing a forecast back gives no withdrawn approval back, and a day is then issued exactly if it was before and could still be. Longer runs are only tested. So is that the page takes these steps, empties Undo when it should, and names the right forecast and days.
 - **Splitting.** A visit of an hour or more that's split to another day becomes two halves, to within five minutes, with its job, team, boats and start. Any other split changes nothing. Every job keeps its placed hours, and no other visit, job or team changes.
 - **Other edits.** No two visits share an id, and adding, revising or removing one leaves the others alone. Moving a bar's hours keeps their length, and moving one technician moves nobody else, and changes no other day. A new job gets an id of its own, and deleting one takes just its own visits.
 - **Sheets.** A boat that has a stop has a sheet, with its times of sailing and berthing, and between them each stop's time and turbine, in order. Its other columns and its manifest are only tested. A boat with no stop has a sheet exactly if the day is issued as revision 2 or later, and that has no movements or passengers.
@@ -114,13 +116,14 @@ Everything else, including lost generation, the suggested placings, which clash 
 
 - **Issuing** is compared with a separate plain model that has its own limits and works out its own stops. The generated days fall on any weekday, at any five minutes, with shuffled teams, every kind of work, squalls that pass, and missing hours. A tally makes sure that they meet every reason for refusal.
 - **Approvals** are compared with a plain ledger, through generated edits, forecasts and reloads. Random runs of the page's own buttons do the same for one day, with Undo and starting over.
+- **Undo and Redo** are compared with a plain list of what has been saved, through random runs of the page's own edits, forecasts, issuing and a closing.
 - **Rolling days** are compared with a plain diary, through generated visits, issuing, short and late forecasts, closings and reloads.
 - **Pasted lines** that are generated give back their own readings and the line between them. Rounding is tried on every thousandth of a metre.
 - **Who waits** aboard, how each team's day ends, and who's too long offshore, are compared with a roll call through the day.
 - **Lost generation** is compared with a plain model, which shares its power curve.
 - **Sheets** for generated days are read as a master would, ticking off the manifest against each head count.
 - **Printing.** test/printed_sheets.mjs prints the built page to PDF, on A4 and Letter, and reads back each page. It checks the page breaks, the stamps, that no row is lost, that the screen's controls are left off, and that dark mode changes no ink. It reads text, so it wouldn't see two things overlap.
-- **The page.** Tests work each screen and read back its figures and drawings. They include interrupted drags, two tabs, a tab that's out of date, damaged storage, two weeks that older pages saved, the keyboard and a phone's width. They measure that no table cell or label of rough water is cut off. test/stranded_warnings.mjs compares pictures, to see that no boat's line shows through "Could be stranded".
+- **The page.** Tests work each screen and read back its figures and drawings. They include interrupted drags, two tabs, a tab that's out of date, damaged storage, two weeks that older pages saved, the keyboard and a phone's width. They measure that no table cell or label of rough water is cut off. test/stranded_warnings.mjs compares pictures, to see that no boat's line shows through "Could be stranded", and test/storm_figures.mjs does the same for a storm's curves and their figures.
 
 ## The code
 
