@@ -80,29 +80,39 @@ Where the brief is silent, these were decided:
 
 ## What's proved
 
-These hold for every plan and forecast. They're about the functions in site/src/rules, for calls that return. It isn't proved that those never panic, or that the page passes them the right values and draws their answers.
+These hold for every plan and forecast. They're about the functions in site/src/rules, for calls that return, and it isn't proved that those never panic. The page around them is only tested: that it calls them with the right values, changes the week in no other way, saves it, and shows their answers. That includes each message, and the stamp on a sheet. If a save fails, a reload goes back to the last week that was saved, even if one of its approvals has been withdrawn since.
 
-- **Stops.** Each stop is for a visit that was placed, and is made by the boat that was chosen for it. However tangled the plan, each team begins a transfer where its last one left it, no team or boat is in two transfers at once, a boat has time to steam between stops, and nobody is fetched before their job ends. Stops are worked out in the order that they're due, and each is as soon as the earlier ones allow. It's only tested that a boat makes every call that it can.
+A *stop* is a boat's call at a turbine, to drop off or pick up one team. Its *transfer* takes 15 minutes.
+
+- **Stops.** Each stop is for a visit that was placed, and is made by the boat that was chosen for it. However tangled the plan, each team begins a transfer where its last one left it, no team or boat is in two transfers at once, a boat has time to steam between stops, and nobody is fetched before their job ends. Stops are worked out in the order that they're due, and each is as soon as the earlier ones allow. It's only tested that no stop is left out when it could be made, and the rules below take the stops as given.
 - **Routes.** At every minute, a boat's route has it where its stops put it: in the harbour, standing by, steaming straight to the next, or alongside for a transfer. A passage takes its distance at 400 m a minute, rounded up to five minutes.
-- **Whereabouts.** A roll call has each technician in exactly one place, which is where their team's latest transfer left them. They're ashore only if they have no team or it has no stops, before their first boat sails, or once the boat that last fetched them is home. Their place changes only by a step on or off a boat that's alongside.
-- **Issuing.** Given its stops, a day can be issued exactly when all of these hold:
-  - It's one of the days shown, and if it has visits, each of its 25 hours has a reading.
-  - Each team reaches each of its jobs on time and is fetched within 45 minutes of the end. It has two people and the skill.
+- **Whereabouts.** A roll call has each technician in exactly one place, which is where their team's latest transfer left them. If their team has stops, they're ashore only before its first boat sails, and once the boat that last fetched it is home. Their place changes only by a step on or off a boat that's alongside.
+- **Issuing.** A day can be issued exactly when all of these hold:
+  - It's one of the days shown. If it has visits, each hour has a reading, including both midnights.
+  - Each team reaches each of its jobs on time and is fetched within 45 minutes of the end. It has at least two people, and one has the skill.
   - No transfer is in waves over that boat's limit, and no boat or team is out for over 12 hours.
   - At each minute aloft, the wind is within the work's limit, and some boat is both within 6 km and within its own wave limit.
   - No two teams work at once on different jobs on one turbine, if either job needs high voltage or ropes.
   - Everyone is ashore by 21:05, which is the latest that those limits allow a boat to be home.
 
-  On such a day, the roll call has each job's technicians on its turbine for all its hours. Whoever it has on a turbine has such a boat at that minute, and whoever it has offshore is ashore for good 12 hours later. The weather at any minute of a covered day is on the straight line between its hourly readings, rounded down. The claims share the tables of wave and wind limits with the code, so those are only tested.
-- **Approvals.** A refusal changes nothing. Issuing a day leaves the plan, the forecast and the other six days' approvals alone. Its revision is 1 the first time, the same if it's issued already, and otherwise one more than the last. A day whose status is issued could be issued now, whatever has been edited, forecast, closed or loaded since, so if it has visits it's covered. Until a day is closed, through any run of edits, forecasts, issuing and closing, its revision number never goes back or comes to stand for another plan. One that's withdrawn is never valid again. Loading keeps each revision number, and each approval that's still safe. It's only tested that the page changes the week in no other way, and that it survives JSON and the browser's storage.
-- **Closing.** A day is closed exactly if it's the first, and there's an answer for each job that the form lists. A refusal changes nothing. The record has the day's status and visits as they stood, and her answers. Through any later run of changes, and through loading, that record stays the same and is the only one for its date, which is never shown, visited or issued again. The dates move on by one, and the forecast is left alone. Every other day keeps its crews, its revision, and its visits in their order, less those of the jobs that she said need none. One that loses no visit keeps its status, and those that do lose one are just the days that the form names. A job that needs none leaves the list, another that she answered for takes her figure, and the rest are unchanged. Which jobs the form lists, and what it offers, are only tested.
-- **Kept plans** are compared on the days shown, and gain no visit by a closing. Which visits they keep is only tested.
-- **Forecasts.** From the first day shown, each hour has the new forecast's reading, or lack of one, unless it's before that forecast's first hour, when it keeps the old. Trying the weather early leaves just the same hours with readings, and each takes the later reading if there is one. What it takes otherwise, and the reading of pasted lines, are only tested. A new forecast leaves the plan identical. Afterward, a day is issued exactly if it was before and could still be. It withdraws a day's latest revision exactly if that's unsafe as it was issued, even when the day has been edited since. The days in the warning beforehand are just those. The hour that's found for a day that isn't covered is its first with no reading. That the clash and the band print it is only tested.
-- **Undo.** Using a forecast, undoing it and redoing it gives exactly the forecast from before and then the one from after, and leaves the plan alone. After any two changes, to the plan or the forecast, two Undos go back through them, newest first, and two Redos come forward again. Each of those changes empties Redo, and what changes nothing leaves Undo and Redo as they were. Bringing a forecast back gives no withdrawn approval back, and a day is then issued exactly if it was before and could still be. Longer runs are only tested. So is that the page takes these steps, empties Undo when it should, and names the right forecast and days.
-- **Splitting.** A visit of an hour or more that's split to another day becomes two halves, to within five minutes, with its job, team, boats and start. Any other split changes nothing. Every job keeps its placed hours, and no other visit, job or team changes.
-- **Other edits.** No two visits share an id, and adding, revising or removing one leaves the others alone. Moving a bar's hours keeps their length, and moving one technician moves nobody else, and changes no other day. A new job gets an id of its own, and deleting one takes just its own visits.
-- **Sheets.** A boat that has a stop has a sheet, with its times of sailing and berthing, and between them each stop's time and turbine, in order. Its other columns and its manifest are only tested. A boat with no stop has a sheet exactly if the day is issued as revision 2 or later, and that has no movements or passengers.
-- **Starting over.** The page calls `start_over` only after a yes, which rests on Stet's experimental model of a page.
+  Between hourly readings, the weather is on the straight line, rounded down. The figures for the wave and wind limits are only tested.
+- **On a day that can be issued,** each job's technicians are on its turbine for all its hours. Anyone on a turbine has a boat within reach that could take them off. Anyone offshore is ashore for good within 12 hours.
+- **Approvals.** A day that stands issued could be issued now, whatever has been edited, forecast, closed or loaded since. Until the day is closed, its revision number never goes back or comes to stand for another plan, and a withdrawn revision is never valid again. Issuing gives revision 1 the first time, the same one if the day stands issued, and otherwise the next. It changes nothing else, and a refusal changes nothing at all. Loading keeps each revision number, and each approval that's still safe.
+- **Closing.** Only the first day can be closed, and it's refused only if the answers don't match the jobs on the form. A refusal changes nothing. The dates move on by one, and the forecast is left alone. Which jobs the form lists, and what it offers, are only tested.
+  - The Log records the day's status and visits as they stood, and her answers. That record never changes, and its date is never shown, visited, issued or recorded again.
+  - A job leaves the list, or loses its later visits, only if she said that it needs no more work. That it does then go is only tested. A job that needs more takes her figure, and the rest are unchanged.
+  - Every other day keeps its crews, its revision, and its other visits in their order. The form names just the days that lose a visit, and the rest keep their status.
+- **Kept plans** move on to the days shown, and gain no visit by a closing. It isn't proved that they keep their visits, and they do leave out those for any job that's no longer on the list, as after starting over.
+- **Forecasts.** On the days shown and after, a new forecast replaces every hour from its first on, and leaves the earlier hours. Reading the pasted lines is only tested.
+  - It leaves the plan identical. Afterward, a day stands issued exactly if it did before and could still be issued.
+  - It withdraws a revision exactly if the day, as it was issued, is now unsafe, even if the day has been edited since. The warning beforehand names just those days.
+  - When the weather is tried early, the same hours have readings, and each takes the later hour's if that has one. What it takes otherwise is only tested.
+  - The missing hour that's named for a day is its first with no reading.
+- **Undo.** Undoing a forecast that has just been used gives back exactly the one from before, and Redo the one from after. After any two changes, two Undos go back through them, newest first, and two Redos come forward again. A change empties Redo, and what changes nothing leaves Undo and Redo alone. Neither gives back a withdrawn approval. When one brings back a forecast, a day stands issued exactly if it did before and could still be issued. It's only tested that the plan comes through each step whole, that longer runs work, and that Undo is emptied when it should be.
+- **Splitting.** A visit of an hour or more that's split to another day becomes two halves, to within five minutes. Both have its job, team, boats and start. Any other split changes nothing. Every job keeps its placed hours, and no other visit, job or team changes.
+- **Other edits.** Adding, changing or removing a visit leaves the others alone. Moving a bar keeps its length. Moving a technician moves nobody else, and changes no other day. Each visit and each new job has an id of its own, and deleting a job takes just its own visits.
+- **Sheets.** A boat that has a stop has a sheet, with its times of sailing and berthing, and between them each stop's time and turbine, in order. Which team is dropped off or picked up, the head counts, the weather and the list of technicians are only tested. A boat with no stop has a sheet exactly if the day is issued as revision 2 or later, and that sheet has no movements or passengers.
+- **Starting over** happens only after a yes, which rests on Stet's experimental model of a page. What it replaces and what it keeps are only tested.
 
 ## What's checked as it runs
 
