@@ -6,22 +6,23 @@ A web page for laying out the next seven days of offshore turbine jobs around th
     stet test --scripts # some tests need Chromium
     stet prove
 
-## Open questions
-
-- **Should undoing a forecast give back the approvals that it withdrew?** Here it doesn't, since the masters may have been told to tear up those sheets. So after a slip is undone, the days that it withdrew have to be issued again, as new revisions.
-
 ## What the owner has decided
 
 The brief doesn't settle these.
 
 1. **A boat is help only when it's within reach, and the waves are at or under its own limit.** Each unbroken spell in which a team aloft has a boat within reach, but none that's help, is a clash: "No way off in rough water". A visit that has a drop-off or pickup in rough water doesn't get this one too.
-2. **The 12 hours limit people too,** from when a team's first boat sails until the boat that last fetched it berths. More than 12 is a clash: "Team too long offshore". A stranded team doesn't get it, nor does one that goes out and home on the same boat, which "Too long at sea" covers. Nothing asks for rest between days.
+2. **The 12 hours limit people too,** from when a team's first boat sails until the boat that last fetched it berths. More than 12 is a clash: "Team too long offshore". A stranded team doesn't get it, nor does one that goes out and home on the same boat, which "Too long at sea" covers.
 3. **High-voltage and rope-access work need the turbine to themselves.** Two visits to one turbine clash if their teams differ, their jobs differ, their working hours overlap, and either job needs one of those skills: "Unsafe to share a turbine". Hours that only touch don't overlap, and transfers and waits don't count.
 4. **Pickups that are due together go in the order they were placed.** Ending a job sooner puts its pickup first.
 5. **A boat with no stop is told to stay in harbour,** by a sheet of its own, while its day stands issued as revision 2 or later. Otherwise it has no sheet.
 6. **The browser's storage is enough for the record of revisions.** It has a limit: if it's cleared, full or damaged, or the browser is killed just after a save, a number can be used again.
 7. **The midnight that ends the seventh day isn't on the days shown.** So while 12–18 April are shown, a forecast that begins at 00:00 on the 19th is refused. It's taken once Monday 12 is closed.
 8. **The browser's storage is enough for the Log.** It has a limit: the storage holds about 5 MB, the Log grows by 0.6 MB a year at five visits a day, and nothing trims it. If the storage is cleared or damaged, the Log goes and the page is back at 12 April.
+9. **Undo never gives back a withdrawn approval.** So after a slip is undone, the days that it withdrew have to be issued again, as new revisions. A forecast that Undo or Redo brings back withdraws the days that it breaks, like any other, and a message names them only afterward.
+10. **Two boats may call at one turbine together, and nothing asks for rest between days.** Neither is a clash, and nothing points them out.
+11. **After a failed save, a reload goes back to the last saved week,** even if one of its approvals has been withdrawn since.
+12. **A sheet names the latest forecast,** even if its day's hours came from an earlier one.
+13. **Weather that's made early fills its last hours from the last reading,** and nothing marks those hours.
 
 ## Using it
 
@@ -67,12 +68,10 @@ Where the brief is silent, these were decided:
 - Changing an issued day lapses its approval, until the change is undone. An approval that has been withdrawn never comes back, so the day has to be issued again, as a new revision. A day with no work can be issued too.
 - A day that isn't issued still has sheets, which are stamped "Not for sailing". A sheet always shows the current forecast. If it runs over a page, each page has its boat, day and stamp.
 - A pasted time may also be written 6:00 or 06:00:00, and commas and tabs may be mixed. A reading that's over its limit before rounding is refused. Blank lines don't count toward the 400. Her text stays until it's used or the page is reloaded.
-- Every sheet for a covered day names the latest forecast, even if that day's hours came from an earlier one.
 - A day with no visits can be issued without a forecast. Work on a day that isn't covered still counts toward finishing its job.
 - The form for closing does nothing if the week has changed since it was opened, as by another tab.
 - A curve of waves or wind passes behind its figures, and leaves the top of its band above 3.2 m or 25 m/s.
 - The roll call's turbine is red whenever its team has no boat that could take it off. That includes the minutes of a rough transfer, whose clash takes the place of "No way off".
-- A forecast that Undo or Redo brings back withdraws the days that it breaks, like any other. There's no warning beforehand, and a message names them afterward.
 - A forecast changes nothing if it leaves the same name, and the same reading or lack of one for each hour from the first day shown on. Hours of closed days don't count, and those after the seventh day do.
 - Starting over is a change of plan and forecast like any other, so revision numbers carry on, but it can't be undone.
 - A tab that has missed another's change catches up when it's next used, and says so. What was asked of it isn't done.
@@ -80,7 +79,7 @@ Where the brief is silent, these were decided:
 
 ## What's proved
 
-These hold for every plan and forecast. They're about the functions in site/src/rules, for calls that return, and it isn't proved that those never panic. The page around them is only tested: that it calls them with the right values, changes the week in no other way, saves it, and shows their answers. That includes each message, and the stamp on a sheet. If a save fails, a reload goes back to the last week that was saved, even if one of its approvals has been withdrawn since.
+These hold for every plan and forecast. They're about the functions in site/src/rules, for calls that return, and it isn't proved that those never panic. The page around them is only tested: that it calls them with the right values, changes the week in no other way, saves it, and shows their answers. That includes each message, and the stamp on a sheet.
 
 A *stop* is a boat's call at a turbine, to drop off or pick up one team. Its *transfer* takes 15 minutes.
 
