@@ -1,5 +1,7 @@
+import random
 import test_tabs { becomes_true, css, open_blank_tab, open_tab }
 import ../reading { hours_of, line_of, point_at, pull }
+import ../rules/helpers { at }
 
 with test_tabs
 
@@ -42,6 +44,45 @@ test "Escape cancels a drag, and a press that goes nowhere is no step" {
   pull(tab, "B3", "10:00", "10:01")
   tab.pointer_up()
   expect hours_of(tab, gearbox) == "08:30–12:30" and tab.is_disabled("Undo")
+}
+
+// Where the gearbox inspection can be held, and how far each end follows the pointer from there.
+table Handle | time: Str | start_follows: Int | finish_follows: Int {
+  drop_off   | "08:22"   | 1                  | 0
+  left_end   | "08:33"   | 1                  | 0
+  middle     | "10:30"   | 1                  | 1
+  right_end  | "12:27"   | 0                  | 1
+  pickup     | "12:38"   | 0                  | 1
+}
+
+const window_widths = [700, 1024, 1280, 1425, 1440, 1905, 1920]
+
+// The window changes size during each press, which shifts and stretches the timeline.
+test "a bar follows the pointer's own travel of 4 px or more along the hours, and nothing else" {
+  set_time_limit(300s)
+  handle = each(Handle.all)
+  var rng = random.new(Int(handle))
+  tab = open_tab("/")
+  for right in [0, -3, 3, rng.below(7) - 3, -4, 4, 5 + rng.below(45), -5 - rng.below(45)] {
+    tab.resize(window_widths[rng.below(window_widths.size)], 950)
+    rows = tab.bounding_box(css("#rows"))
+    x = (rows.x + F64(at(handle.time) - 300) * rows.width / 960.0).round()
+    y = tab.bounding_box(css(gearbox)).y + 11.0
+    tab.point_at(css("html"), x, y)
+    tab.pointer_down()
+    tab.resize(window_widths[rng.below(window_widths.size)], 950)
+    tab.point_at(css("html"), x + F64(right), y + F64(rng.below(401) - 200))
+    tab.pointer_up()
+
+    minutes = if right.abs() < 4 { 0.0 } else { F64(right) * 960.0 / rows.width }
+    shift = 5 * (minutes.round() / 5.0).round().to_int_clamped(-99, 99)
+    (from, to) =
+      (at("08:30") + shift * handle.start_follows, at("12:30") + shift * handle.finish_follows)
+    expect tab.name_of(css(".bar[aria-pressed=true]"))
+      == "B3 Gearbox inspection, Alpha, {time_text(from)}–{time_text(to)}"
+    expect tab.is_enabled("Undo") == (shift != 0)
+    for press in ["ctrl+z", "escape"] { tab.press(press) }
+  }
 }
 
 test "a drag goes on when the drop-off that's held vanishes" {
