@@ -46,8 +46,11 @@ The Help button lists the limits and the keys, and can bring back the example.
 8. A day with visits never stands issued unless the forecast covers it.
 9. Undoing a forecast gives back exactly the name and readings from before it, and redoing it those from after.
 10. Each Undo takes back one change, newest first, whether to the plan or to the forecast.
+11. Selecting a visit never changes the plan.
 
 A clash is a boat or a team that's needed in two places, a transfer in rough water, too much wind for the work, a missing skill, a team of fewer than two, a team aloft with no boat within 15 minutes or with no way off, a boat or a team that's out for over 12 hours, a turbine that's unsafe to share, or visits on a day with no forecast.
+
+**Dragging.** Only the pointer's own travel along the hours moves a bar or its end, and not the page's shifting or scrolling under it. A press that strays under 4 px sideways, however far up or down, only selects.
 
 **Closing.** Only the first day shown can be closed, whatever its status. The form asks what each job visited that day still needs: none, or 30 minutes to 24 hours in steps of five. On an issued day it offers the job's work less that day's hours, which is none if nothing remains and otherwise at least 30 minutes. On any other it offers the whole. Her figure becomes the job's work, and a job that needs none goes, with its later visits, from the plan and from the kept plans. The day goes to the Log, and the next date joins the end as an empty draft with the usual crews. Closing can't be undone, and empties Undo.
 
@@ -132,6 +135,7 @@ Everything else, including lost generation, the suggested placings, which clash 
 - **Lost generation** is compared with a plain model, which shares its power curve.
 - **Sheets** for generated days are read as a master would, ticking off the manifest against each head count.
 - **Printing.** test/printed_sheets.mjs prints the built page to PDF, on A4 and Letter, and reads back each page. It checks the page breaks, the stamps, that no row is lost, that the screen's controls are left off, and that dark mode changes no ink. It reads text, so it wouldn't see two things overlap.
+- **Clicks and drags** are tried on each part of a bar, while the window changes size. test/slipped_clicks.mjs tries them with a scroll bar that takes up room.
 - **The page.** Tests work each screen and read back its figures and drawings. They include interrupted drags, two tabs, a tab that's out of date, damaged storage, two weeks that older pages saved, the keyboard and a phone's width. They measure that no table cell or label of rough water is cut off. test/stranded_warnings.mjs compares pictures, to see that no boat's line shows through "Could be stranded", and test/storm_figures.mjs does the same for a storm's curves and their figures.
 
 ## The code

@@ -1,12 +1,18 @@
 // A bar that's being dragged. The page shows its new hours at once, but they aren't saved until
 // it's let go, so a drag that's interrupted leaves nothing behind.
+import ../rules/calendar { minutes_per_day }
 import ../rules/jobs { Hours, Visit }
 import ../rules/plan { Plan }
 import ./store
 
 pub type Grip = start | middle | finish
 
-data Hold { visit: Visit, grip: Grip, pointer: Int, grabbed_at: Int }
+// A press is only a click until it has strayed this many pixels sideways.
+const least_travel = 4.0
+
+// The place is in the window, and the scale is the timeline's when it was pressed. So the bar stays
+// put if the timeline shifts or stretches, as it does when selecting brings up a scroll bar.
+data Hold { visit: Visit, grip: Grip, pointer: Int, window_x: F64, minutes_per_pixel: F64 }
 
 var hold: Hold? = none
 var new_hours: Hours? = none
@@ -28,14 +34,18 @@ pub fn shifted(hours: Hours, grip: Grip, minutes: Int) -> Hours {
   }
 }
 
-pub fn grab(visit: Visit, grip: Grip, pointer: Int, minute: Int) {
-  @hold = Hold { visit, grip, pointer, grabbed_at: minute }
+pub fn grab(visit: Visit, grip: Grip, pointer: Int, window_x: F64, minutes_per_pixel: F64) {
+  @hold = Hold { visit, grip, pointer, window_x, minutes_per_pixel }
   @new_hours = none
 }
 
-pub fn move(pointer: Int, minute: Int) {
+pub fn move(pointer: Int, window_x: F64) {
   if @hold is some(hold) and hold.pointer == pointer {
-    hours = shifted(hold.visit.hours, hold.grip, minute - hold.grabbed_at)
+    travel = window_x - hold.window_x
+    if @new_hours is none and travel.abs() < least_travel { return }
+    minutes =
+      (travel * hold.minutes_per_pixel).round().to_int_clamped(-minutes_per_day, minutes_per_day)
+    hours = shifted(hold.visit.hours, hold.grip, minutes)
     if @new_hours != hours { @new_hours = hours }
   }
 }

@@ -7,11 +7,15 @@ pub fn percent_across(minute: Int) -> F64 {
   F64(minute - shown_hours.from) * 100.0 / F64(shown_hours.minutes())
 }
 
-// For an event on an element that's as wide as the hours shown.
+// These two are for an event on an element that's as wide as the hours shown.
+pub fn minutes_per_pixel(pointer: PointerEvent) -> F64 {
+  F64(shown_hours.minutes()) / max(pointer.width, 1.0)
+}
+
 pub fn minute_under(pointer: PointerEvent) -> Int {
   width = shown_hours.minutes()
-  across = pointer.x / max(pointer.width, 1.0)
-  shown_hours.from + (across * F64(width)).round().to_int_clamped(-width, 2 * width)
+  shown_hours.from
+    + (pointer.x * minutes_per_pixel(pointer)).round().to_int_clamped(-width, 2 * width)
 }
 
 // A box that covers a span of time.

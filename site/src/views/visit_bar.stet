@@ -10,7 +10,7 @@ import ../state/drag { Grip }
 import ../state/selection
 import ../state/store
 import ../state/trial
-import ./scale { Strip, minute_under, shown_hours }
+import ./scale { Strip, minutes_per_pixel, shown_hours }
 
 // The drag is followed here and not by the part that's held, since a drop-off or a pickup vanishes
 // when it's dragged to where it can't be made.
@@ -24,7 +24,7 @@ pub view VisitBar(visit: Visit, top: Int) {
     data-visit={visit.id}
     style.top="{top}px"
     on.pointerdown={grab(visit, @grip, event)}
-    on.pointermove={drag.move(event.id, minute_under(event))}
+    on.pointermove={drag.move(event.id, event.client_x)}
     on.pointerup={drag.release(event.id)}
     on.pointercancel={drag.cancel()}
   >
@@ -50,7 +50,7 @@ pub view VisitBar(visit: Visit, top: Int) {
 fn grab(visit: Visit, grip: Grip, pointer: PointerEvent) {
   if pointer.button != 0 { return }
   selection.select(visit.id)
-  drag.grab(visit, grip, pointer.id, minute_under(pointer))
+  drag.grab(visit, grip, pointer.id, pointer.client_x, minutes_per_pixel(pointer))
 }
 
 // A press this many pixels from either end of a bar stretches it.

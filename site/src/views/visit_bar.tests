@@ -85,6 +85,16 @@ test "a bar follows the pointer's own travel of 4 px or more along the hours, an
   }
 }
 
+test "a press that has become a drag stays one, however near it comes back" {
+  tab = open_tab("/")
+  pull(tab, "B3", "10:00", "11:00")
+  point_at(tab, "B3", "10:03")
+  expect hours_of(tab, gearbox) == "08:35–12:35"
+  point_at(tab, "B3", "10:00")
+  tab.pointer_up()
+  expect hours_of(tab, gearbox) == "08:30–12:30" and tab.is_disabled("Undo")
+}
+
 test "a drag goes on when the drop-off that's held vanishes" {
   tab = open_tab("/")
   pull(tab, "C3", "13:07", "11:07")
