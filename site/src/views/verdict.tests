@@ -1,9 +1,13 @@
-import test_tabs { css, open_tab }
+import json
+import test_tabs { BrowserTab, css, open_tab }
 import ../reading { hours_of, line_of }
 import ../rules/crew { Skill }
+import ../rules/example { example_week }
 import ../rules/helpers { mon, sat, thu }
 import ../rules/jobs { Brief, Visit }
-import ../staging { booked, open_day }
+import ../rules/pasting { read_forecast }
+import ../rules/week { SavedWeek }
+import ../staging { booked, open_day, paste_forecast, use_own_forecast }
 
 with test_tabs
 
@@ -114,4 +118,78 @@ test "other kinds of work may share a turbine" {
   service = booked(:charlie, :a3, "08:30", "14:30", :fulmar)
   leak = for_new_job(:hydraulics, booked(:delta, :a3, "12:00", "15:00", :kittiwake))
   expect open_day(thu, [service, leak]).is_enabled("Issue Thursday")
+}
+
+// Monday's lines, from each hour's waves. Kittiwake is out 07:00–14:40, and Fulmar 07:55–15:05.
+fn monday_lines(waves: [(Int, Str)]) -> List<Text> {
+  waves.map(
+    ((hour, metres)) => "2027-04-{12 + hour / 24} {(hour % 24).zero_pad(2)}:00, {metres}, 8"
+  )
+}
+
+const calm_until_two = monday_lines([(0, "1"), (6, "1"), (12, "1"), (14, "1")])
+const sea = calm_until_two + monday_lines([(15, "3.9"), (18, "5"), (24, "5")])
+
+// How Monday stands, and then its clashes.
+fn monday_verdict(tab: BrowserTab) -> List<Text> {
+  tab.click(css("#day-monday"))
+  tab.texts(css(".approval, #verdict .problem > *"))
+}
+
+fn too_rough(boat: Str, time: Str) -> List<Text> {
+  ["Too rough to be at sea", "{boat} is at sea in waves over the limit of 2.50 m, from {time}."]
+}
+
+const still_issued: List<Text> = ["Issued as revision 1."]
+const withdrawn_by_sea: List<Text> = ["Revision 1 was withdrawn by the Sea."]
+
+test "a sea that gets up after the last pickups withdraws the day, with a clash for each boat" {
+  tab = open_tab("/")
+  paste_forecast(tab, "Sea", sea)
+  expect tab.texts(css("#own-forecast .danger")) == ["This would withdraw Monday."]
+  tab.click("Use this forecast")
+  expect monday_verdict(tab)
+    == withdrawn_by_sea + too_rough("Kittiwake", "14:32") + too_rough("Fulmar", "14:32")
+  expect tab.is_disabled("Issue Monday")
+}
+
+test "a day that isn't covered has no clash for its sea" {
+  tab = open_tab("/")
+  use_own_forecast(tab, "Sea", sea[..sea.size - 1])
+  tab.click(css("#day-monday"))
+  expect tab.texts(css(".problem b")) == ["No forecast"]
+}
+
+test "a boat may berth in 2.50 m, and no more" {
+  (at_four, verdict) =
+    each(("2.61", still_issued), ("2.62", withdrawn_by_sea + too_rough("Fulmar", "15:05")))
+  tab = open_tab("/")
+  rising = monday_lines([(15, "2.5"), (16, at_four), (18, "5"), (24, "5")])
+  use_own_forecast(tab, "Sea", calm_until_two + rising)
+  expect monday_verdict(tab) == verdict
+}
+
+test "a boat may sail in 2.50 m, and no more" {
+  (at_seven, verdict) =
+    each(("2.5", still_issued), ("2.51", withdrawn_by_sea + too_rough("Kittiwake", "07:00")))
+  tab = open_tab("/")
+  falling =
+    monday_lines([(0, "4"), (6, "4"), (7, at_seven), (8, "1"), (12, "1"), (18, "1"), (24, "1")])
+  use_own_forecast(tab, "Sea", falling)
+  expect monday_verdict(tab) == verdict
+}
+
+test "an approval that an older page kept in such a sea is put down to today's rules" {
+  saved = SavedWeek {
+    ..example_week().stand_in(),
+    forecast: read_forecast("Sea", sea.join("\n"), mon),
+  }
+
+  tab = open_tab("/")
+  tab.click(css("#day-monday"))
+  drawn = tab.texts(css(".week small, .bar"))
+  tab.store(:local, "week", json.encode(saved))
+  tab.reload()
+  expect monday_verdict(tab)[0] == "Revision 1 was withdrawn, since today's rules don't allow it."
+  expect tab.texts(css(".week small, .bar")) == drawn
 }
