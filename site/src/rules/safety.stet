@@ -213,6 +213,32 @@ pub proof fn is_ashore_within_twelve_hours_on_a_safe_day(
   }
 }
 
+// On a safe day, whenever the waves are over 2.50 m, each boat is in the harbour.
+pub proof fn is_in_harbour_in_a_heavy_sea_on_a_safe_day(
+  plan: DayPlan,
+  sailing: Sailing,
+  forecast: Forecast,
+  boat: Boat,
+  minute: Int,
+) {
+  require is_safe_day(plan, sailing, forecast) and forecast.waves(plan.day, minute) > 250
+  claim course.position(course.stops_of(sailing, boat), minute) == (0, 0)
+}
+
+// On a safe day, whenever the waves are over 2.50 m, the roll call has everyone ashore.
+pub proof fn is_ashore_in_a_heavy_sea_on_a_safe_day(
+  plan: DayPlan,
+  forecast: Forecast,
+  person: Technician,
+  minute: Int,
+) {
+  spec sailing = Sailing(plan.visits)
+
+  require is_safe_day(plan, sailing, forecast) and forecast.waves(plan.day, minute) > 250
+
+  claim true_place(sailing, plan.roster, person, minute) == :ashore
+}
+
 // On a safe day, anyone who's at work beside a team on ropes or high voltage is on that same job.
 pub proof fn has_the_turbine_to_itself_on_a_safe_day(
   plan: DayPlan,

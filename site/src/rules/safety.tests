@@ -21,6 +21,7 @@ type Ending =
   | hands
   | reach
   | no_way_off
+  | heavy_sea
   | trip
   | long_day
   | shared_turbine
@@ -159,6 +160,7 @@ fn Log.play(edit self) {
   for boat in @fixes.keys() {
     home[boat] = @send(boat, quay, 0)
     if home[boat] - @fixes[boat][0].0 > 720 { fail Ending.trip }
+    if @worst(@fixes[boat][0].0, home[boat], it => Int(it.waves)) > 250 { fail Ending.heavy_sea }
   }
 
   for (point, from, to) in @watches {
