@@ -47,8 +47,11 @@ The Help button lists the limits and the keys, and can bring back the example.
 9. Undoing a forecast gives back exactly the name and readings from before it, and redoing it those from after.
 10. Each Undo takes back one change, newest first, whether to the plan or to the forecast.
 11. Selecting a visit never changes the plan.
+12. On an issued day, no boat is ever at sea in waves over 2.50 m.
 
-A clash is a boat or a team that's needed in two places, a transfer in rough water, too much wind for the work, a missing skill, a team of fewer than two, a team aloft with no boat within 15 minutes or with no way off, a boat or a team that's out for over 12 hours, a turbine that's unsafe to share, or visits on a day with no forecast.
+A clash is a boat or a team that's needed in two places, a transfer in rough water, a boat at sea in waves over 2.50 m, too much wind for the work, a missing skill, a team of fewer than two, a team aloft with no boat within 15 minutes or with no way off, a boat or a team that's out for over 12 hours, a turbine that's unsafe to share, or visits on a day with no forecast.
+
+**"Too rough to be at sea"** is a clash when the waves are over 2.50 m at any minute from a boat's sailing to its berthing, both included. There's one for each such boat, besides any other clashes, and it names the boat, the first such minute and the limit. It's one of the weather clashes.
 
 **Dragging.** Only the pointer's own travel along the hours moves a bar or its end, and not the page's shifting or scrolling under it. A press that strays under 4 px sideways, however far up or down, only selects.
 
@@ -67,7 +70,8 @@ Where the brief is silent, these were decided:
 - A boat makes one trip a day, takes its calls in the order that they're due, and stands by where it last called. A drop-off has to be on time. A pickup may be 45 minutes late, which shows as a wait. So does any time aboard beyond a team's own passages and transfers.
 - Either boat can be help for a team, which is aloft from the start of its drop-off to the end of its pickup. A team can change boats only by way of a turbine.
 - The timeline and its roll call run from 05:00 to 21:00, so they miss the last five minutes of a boat that's home at 21:05. On a day so tangled that it runs past midnight, the hours count on from 24:00.
-- The wave limits apply to transfers and to being help, and not to passages.
+- A boat's own wave limit applies to transfers and to being help, and not to passages.
+- "Too rough to be at sea" is marked on the visit that the boat is making for, or on the run home the last that it called at. A ring covers its first unbroken spell.
 - Changing an issued day lapses its approval, until the change is undone. An approval that has been withdrawn never comes back, so the day has to be issued again, as a new revision. A day with no work can be issued too.
 - A day that isn't issued still has sheets, which are stamped "Not for sailing". A sheet always shows the current forecast. If it runs over a page, each page has its boat, day and stamp.
 - A pasted time may also be written 6:00 or 06:00:00, and commas and tabs may be mixed. A reading that's over its limit before rounding is refused. Blank lines don't count toward the 400. Her text stays until it's used or the page is reloaded.
@@ -93,12 +97,13 @@ A *stop* is a boat's call at a turbine, to drop off or pick up one team. Its *tr
   - It's one of the days shown. If it has visits, each hour has a reading, including both midnights.
   - Each team reaches each of its jobs on time and is fetched within 45 minutes of the end. It has at least two people, and one has the skill.
   - No transfer is in waves over that boat's limit, and no boat or team is out for over 12 hours.
+  - The waves are at most 2.50 m at each minute from a boat's sailing to its berthing, both included.
   - At each minute aloft, the wind is within the work's limit, and some boat is both within 6 km and within its own wave limit.
   - No two teams work at once on different jobs on one turbine, if either job needs high voltage or ropes.
   - Everyone is ashore by 21:05, which is the latest that those limits allow a boat to be home.
 
-  Between hourly readings, the weather is on the straight line, rounded down. The figures for the wave and wind limits are only tested.
-- **On a day that can be issued,** each job's technicians are on its turbine for all its hours. Anyone on a turbine has a boat within reach that could take them off. Anyone offshore is ashore for good within 12 hours.
+  Between hourly readings, the weather is on the straight line, rounded down. The figures for the wind limits, and for each boat's own wave limit, are only tested.
+- **On a day that can be issued,** each job's technicians are on its turbine for all its hours. Anyone on a turbine has a boat within reach that could take them off. Anyone offshore is ashore for good within 12 hours. Whenever the waves are over 2.50 m, both boats are in the harbour and everyone is ashore.
 - **Approvals.** A day that stands issued could be issued now, whatever has been edited, forecast, closed or loaded since. Until the day is closed, its revision number never goes back or comes to stand for another plan, and a withdrawn revision is never valid again. Issuing gives revision 1 the first time, the same one if the day stands issued, and otherwise the next. It changes nothing else, and a refusal changes nothing at all. Loading keeps each revision number, and each approval that's still safe.
 - **Closing.** Only the first day can be closed, and it's refused only if the answers don't match the jobs on the form. A refusal changes nothing. The dates move on by one, and the forecast is left alone. Which jobs the form lists, and what it offers, are only tested.
   - The Log records the day's status and visits as they stood, and her answers. That record never changes, and its date is never shown, visited, issued or recorded again.

@@ -17,6 +17,9 @@ pub const longest_wait = 45
 // This limits each boat, and each team.
 pub const longest_trip = 12 * 60
 
+// No boat may be at sea in waves higher than this, in centimetres.
+pub const sea_limit = 250
+
 pub type Cause =
   | boat_in_two_places(Stop)
   | team_in_two_places
@@ -26,12 +29,15 @@ pub type Cause =
   | short_handed
   | out_of_reach
   | no_way_off
+  | heavy_sea(Boat)
   | long_trip(stop: Stop, minutes: Int)
   | long_offshore(minutes: Int)
   | shared_turbine(other: Visit)
   | no_forecast(first_missing_hour: Int)
 
-pub fn Cause.is_weather(self) -> Bool { self is :rough_water(_, _) | :high_wind(_) | :no_way_off }
+pub fn Cause.is_weather(self) -> Bool {
+  self is :rough_water(_, _) | :high_wind(_) | :no_way_off | :heavy_sea(_)
+}
 
 pub data Clash { visit: Visit, span: Span, cause: Cause }
 
@@ -65,6 +71,7 @@ pub fn review(plan: DayPlan, forecast: Forecast) -> Review {
   routes = routes_of(sailing)
   found = work_clashes(plan, sailing, routes, forecast)
     + sea_clashes(plan, sailing, routes, forecast)
+    + heavy_sea_clashes(sailing, routes, plan.day, forecast)
     + overtime_clashes(sailing, routes)
     + sharing_clashes(plan.visits)
   clashes = allowing_for_cover(found, plan, forecast)
@@ -144,6 +151,19 @@ fn sea_clashes(
   }
 
   at_transfers + between
+}
+
+fn heavy_sea_clashes(
+  sailing: Sailing,
+  routes: [Route],
+  day: Day,
+  forecast: Forecast,
+) -> List<Clash> {
+  claim if are_routes_of(routes, sailing) {
+    result.is_empty() == safety.keeps_out_of_heavy_seas(sailing, day, forecast)
+  }
+
+  routes.filter_map(route => heavy_sea_clash(route, sailing, day, forecast))
 }
 
 fn overtime_clashes(sailing: Sailing, routes: [Route]) -> List<Clash> {
@@ -342,6 +362,21 @@ fn rough_water_clash(stop: Stop, day: Day, forecast: Forecast) -> Clash? {
   waves = forecast.peak_waves(day, stop.span())
   if waves <= stop.call.boat.wave_limit { return none }
   Clash { visit: stop.call.visit, span: stop.span(), cause: :rough_water(stop, waves) }
+}
+
+// A boat has one clash, for its first spell. It goes to the visit that the boat is then making for,
+// or on the run home to the last that it called at.
+fn heavy_sea_clash(route: Route, sailing: Sailing, day: Day, forecast: Forecast) -> Clash? {
+  claim if follows(route, course.stops_of(sailing, route.boat)) {
+    (result is none) == safety.is_bearable_trip(sailing, route.boat, day, forecast)
+  }
+
+  trip = try route.trip()
+  until_berthed = Span { from: trip.from, to: trip.to + 1 }
+  spell = try forecast.hours_over(sea_limit, day, until_berthed).first()
+  stops = sailing.stops_of_boat(route.boat)
+  stop = stops.first_where(it => spell.from <= it.end()) else try stops.last()
+  Clash { visit: stop.call.visit, span: spell, cause: :heavy_sea(route.boat) }
 }
 
 fn trip_clash(route: Route, sailing: Sailing) -> Clash? {

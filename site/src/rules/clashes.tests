@@ -15,6 +15,7 @@ fn kind(cause: Cause) -> Str {
     :short_handed => "hands"
     :out_of_reach => "reach"
     :no_way_off => "cut off"
+    :heavy_sea(_) => "sea"
     :long_trip(_, _) => "trip"
     :long_offshore(_) => "offshore"
     :shared_turbine(_) => "shared"
@@ -53,9 +54,9 @@ test "each boat has its own wave limit, which it may reach" {
 
 test "a pickup is judged when it happens, and not when it was due" {
   bravo = visit(:bravo, :a2, "09:00", "12:00")
-  expect clashes_of(monday([bravo]), gale_after(12)) == []
+  expect clashes_of(monday([bravo]), gale_after(12)) == ["sea A2 12:41–13:01"]
   expect clashes_of(monday([visit(:alpha, :a1, "08:00", "12:00"), bravo]), gale_after(12))
-    == ["waves A2 12:20–12:35"]
+    == ["waves A2 12:20–12:35", "sea A2 12:41–13:21"]
 }
 
 test "the wind limit depends on the work" {
@@ -113,6 +114,36 @@ test "a team needs a way off while it waits to be fetched" {
 test "no minute is both out of reach and cut off" {
   plan = monday([visit(:alpha, :a1, "08:00", "12:00"), visit(:bravo, :c1, "09:00", "11:00")])
   expect clashes_of(plan, squalls([10], 151)) == ["reach A1 08:41–11:45", "cut off C1 10:00–10:01"]
+}
+
+fn heavy_seas(visits: [Visit], forecast: Forecast) -> List<Text> {
+  clashes_of(monday(visits), forecast).filter(it => it.starts_with("sea"))
+}
+
+// Kittiwake sails at 07:00, calls at A1, A2, A2 and A1, and berths at 16:00.
+test "a boat has one clash for a heavy sea, which goes to the visit that it's making for or has left" {
+  visits: List<Visit> = [visit(:alpha, :a1, "08:00", "15:00"), visit(:bravo, :a2, "09:00", "14:00")]
+  expect heavy_seas(visits, squalls([6, 17], 251)) == []
+  expect heavy_seas(visits, squalls([7, 11, 16], 250)) == []
+  expect heavy_seas(visits, squalls([7, 11, 16], 251)) == ["sea A1 07:00–07:01"]
+  expect heavy_seas(visits, squalls([11, 16], 251)) == ["sea A2 11:00–11:01"]
+  expect heavy_seas(visits, squalls([16], 251)) == ["sea A1 16:00–16:01"]
+}
+
+test "on any tangled day, each boat's heavy sea is from the first such minute of its trip" (
+  seed: Int,
+) {
+  var rng = random.new(seed), visits = List<Visit>()
+  for _ in 0..=rng.below(6) { visits.push(invent_visit(edit rng, mon, visits)) }
+  forecast = squalls(List.filled_by(3, _ => rng.below(24)), u16(249 + rng.below(40)))
+  found = review(monday(visits), forecast)
+  for route in found.routes {
+    minutes = List.filled_by(30 * 60, minute => minute)
+    out = minutes.filter(minute => route.is_at_sea(minute) or route.is_at_sea(minute - 1))
+    first = out.first_where(minute => forecast.waves(mon, minute) > 250)
+    named = found.clashes.filter(it => it.cause == :heavy_sea(route.boat)).map(it => it.span.from)
+    expect named.size <= 1 and named.first() == first
+  }
 }
 
 test "a team can't do two jobs at once" {
@@ -187,7 +218,7 @@ test "on a day that isn't covered, one clash replaces the weather's, and the oth
     visit(:bravo, :a2, "09:00", "13:00", skill: :gearbox),
   ])
   gale = steady(waves: 300, wind: 200)
-  expect clashes_of(plan, gale).size == 7
+  expect clashes_of(plan, gale).size == 8
   expect clashes_of(plan, lacking([each(0, 3, 24)], gale))
     == ["unknown A1 00:00–24:00", "skill A2 09:00–13:00"]
   expect clashes_of(plan, lacking([25], gale)) == clashes_of(plan, gale)

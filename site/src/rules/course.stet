@@ -123,3 +123,12 @@ pub proof fn starts_and_ends_in_harbour(sailing: Sailing, boat: Boat) {
 
   stops_are_paced(sailing, boat)
 }
+
+pub proof fn is_in_harbour_outside_its_trip(sailing: Sailing, boat: Boat, minute: Int) {
+  spec stops = stops_of(sailing, boat)
+  claim if stops.is_empty() or minute < leaves_at(stops, 0) or minute > home_at(stops) {
+    position(stops, minute) == (0, 0)
+  }
+
+  stops_are_paced(sailing, boat)
+}

@@ -22,8 +22,9 @@ pub fn invent_roster(edit rng: Rng) -> Roster {
 
 // A calm week with squalls of an hour or two, most of which peak at a limit or just over it.
 pub fn invent_forecast(edit rng: Rng) -> Forecast {
+  worst = u16(one_of(edit rng, [230, 250, 251]))
   (seas, winds): (List<u16>, List<u16>) =
-    ([150, 151, 175, 176, 230, 250, 251], [100, 101, 120, 121, 150, 151, 180, 181, 240])
+    ([150, 151, 175, 176, worst], [100, 101, 120, 121, 150, 151, 180, 181, 240])
   var readings = List.filled(169, Weather { waves: 90, wind: 70 })
   for edit reading in readings {
     if rng.chance(0.3) { reading.waves = one_of(edit rng, seas) }

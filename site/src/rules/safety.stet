@@ -23,6 +23,7 @@ pub spec fn is_clear_of_clashes(plan: DayPlan, sailing: Sailing, forecast: Forec
   has_forecast(plan, forecast)
     and is_work_safe(plan, sailing, forecast)
     and can_get_on_and_off(plan, sailing, forecast)
+    and keeps_out_of_heavy_seas(sailing, plan.day, forecast)
     and is_within_hours(sailing)
     and are_kept_apart(plan.visits)
 }
@@ -45,6 +46,19 @@ pub spec fn can_get_on_and_off(plan: DayPlan, sailing: Sailing, forecast: Foreca
   (every stop in sailing.stops {
     is_on_time(stop) and is_in_calm_water(stop, plan.day, forecast)
   }) and (every visit in plan.visits { has_way_off(visit, sailing, plan.day, forecast) })
+}
+
+pub spec fn keeps_out_of_heavy_seas(sailing: Sailing, day: Day, forecast: Forecast) -> Bool {
+  opaque
+  every boat: Boat { is_bearable_trip(sailing, boat, day, forecast) }
+}
+
+pub spec fn is_bearable_trip(sailing: Sailing, boat: Boat, day: Day, forecast: Forecast) -> Bool {
+  opaque
+  stops = course.stops_of(sailing, boat)
+  stops.is_empty() or every minute in course.leaves_at(stops, 0)..=course.home_at(stops) {
+    forecast.waves(day, minute) <= 250
+  }
 }
 
 pub spec fn is_within_hours(sailing: Sailing) -> Bool {
@@ -223,6 +237,10 @@ pub proof fn is_in_harbour_in_a_heavy_sea_on_a_safe_day(
 ) {
   require is_safe_day(plan, sailing, forecast) and forecast.waves(plan.day, minute) > 250
   claim course.position(course.stops_of(sailing, boat), minute) == (0, 0)
+
+  prove is_bearable_trip(sailing, boat, plan.day, forecast)
+
+  course.is_in_harbour_outside_its_trip(sailing, boat, minute)
 }
 
 // On a safe day, whenever the waves are over 2.50 m, the roll call has everyone ashore.
@@ -237,6 +255,13 @@ pub proof fn is_ashore_in_a_heavy_sea_on_a_safe_day(
   require is_safe_day(plan, sailing, forecast) and forecast.waves(plan.day, minute) > 250
 
   claim true_place(sailing, plan.roster, person, minute) == :ashore
+
+  can_be_taken_off_on_a_safe_day(plan, forecast, person, minute)
+  if plan.roster.team_of(person) is some(team)
+      and place_by_stops(sailing, team, minute) is :aboard(boat) {
+    prove is_bearable_trip(sailing, boat, plan.day, forecast)
+    whereabouts.is_aboard_only_during_the_trip(sailing, team, boat, minute)
+  }
 }
 
 // On a safe day, anyone who's at work beside a team on ropes or high voltage is on that same job.

@@ -96,6 +96,16 @@ pub proof fn is_offshore_only_between_its_boats(sailing: Sailing, team: Team, mi
   transfers_are_in_order(sailing, team)
 }
 
+pub proof fn is_aboard_only_during_the_trip(sailing: Sailing, team: Team, boat: Boat, minute: Int) {
+  require place_by_stops(sailing, team, minute) == :aboard(boat)
+
+  spec stops = course.stops_of(sailing, boat)
+  claim not stops.is_empty() and course.leaves_at(stops, 0) <= minute < course.home_at(stops)
+
+  boats_are_out_for_their_stops(sailing)
+  next_begins_where_latest_ended(sailing, team, minute)
+}
+
 spec fn is_alongside(sailing: Sailing, boat: Boat, point: Point, minute: Int) -> Bool {
   course.position(course.stops_of(sailing, boat), minute) == (point.east, point.south)
 }

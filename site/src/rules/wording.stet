@@ -1,6 +1,6 @@
 // What's wrong with a day, in the coordinator's words.
 import ./calendar { duration_text, hour_text, time_text }
-import ./clashes { Cause, Clash, Review, longest_trip, longest_wait }
+import ./clashes { Cause, Clash, Review, longest_trip, longest_wait, sea_limit }
 import ./crew { min_team_size }
 import ./farm { rescue_minutes }
 import ./jobs { Visit, wind_limit }
@@ -37,6 +37,7 @@ fn headline(cause: Cause) -> Text {
     :short_handed => "Team too small"
     :out_of_reach => "No boat near enough to help"
     :no_way_off => "No way off in rough water"
+    :heavy_sea(_) => "Too rough to be at sea"
     :long_trip(_, _) => "Too long at sea"
     :long_offshore(_) => "Team too long offshore"
     :shared_turbine(_) => "Unsafe to share a turbine"
@@ -62,6 +63,8 @@ fn detail(clash: Clash) -> Text {
       "{team} is on {turbine} with no boat within {rescue_minutes} min, {clash.span.label()}."
     :no_way_off =>
       "{team} is on {turbine} in waves too high for any boat within reach, {clash.span.label()}."
+    :heavy_sea(boat) => "{boat.label} is at sea in waves over the {waves_text(sea_limit)} limit, "
+      + "from {time_text(clash.span.from)}."
     :long_trip(stop, minutes) => "{stop.call.boat.label} is out for {duration_text(minutes)}. "
       + "The limit is {duration_text(longest_trip)}."
     :long_offshore(minutes) => "{team} is offshore for {duration_text(minutes)}. "

@@ -2,7 +2,7 @@
 import widgets/dialog
 import widgets/shortcuts
 import ../rules/calendar { duration_text }
-import ../rules/clashes { longest_trip, longest_wait }
+import ../rules/clashes { longest_trip, longest_wait, sea_limit }
 import ../rules/crew { Skill, min_team_size }
 import ../rules/farm { Boat, rescue_minutes, transfer_minutes }
 import ../rules/jobs { wind_limit }
@@ -54,6 +54,9 @@ view Limits() {
       "A day with visits needs a reading for every hour, including both midnights. A day without them shows no weather, and is left out of lost generation."
     </li>
     <li>"Nobody crosses in waves above {seas.join(", or ")}."</li>
+    <li>
+      "No boat may be at sea in waves above {waves_text(sea_limit)}, at any minute from its sailing to its berthing."
+    </li>
     <li>"The wind limits aloft, in m/s, are {winds.join(", ")}."</li>
     <li>"A team needs {min_team_size} people, and one of them must have the job's skill."</li>
     <li>

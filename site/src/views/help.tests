@@ -6,6 +6,7 @@ const rules: List<Text> = [
   "Pickups that are due together go in the order they were placed.",
   "Ending a job sooner puts its pickup first.",
   "A boat within reach is help only while the waves are at or under its own limit.",
+  "No boat may be at sea in waves above 2.50 m, at any minute from its sailing to its berthing.",
   "A team may be offshore for 12 h, from when its first boat sails",
   "High-voltage and rope-access work need the turbine to themselves.",
   "a boat with no stop gets a sheet that tells it to stay in harbour.",

@@ -1,7 +1,7 @@
 import test_tabs { BrowserTab, css, open_tab }
 import ../reading { hours_of }
-import ../rules/helpers { mon }
-import ../staging { booked, open_day }
+import ../rules/helpers { gale_after, mon }
+import ../staging { booked, open_day, open_under }
 
 with test_tabs
 
@@ -47,5 +47,15 @@ test "a trial shows a squall that would leave a team with no way off" {
   tab.type("Try the weather early", "4")
   expect tab.texts(css("#trial .problem b")) == ["No way off in rough water"]
   expect hours_of(tab, ".ring.early") == "08:25–11:47"
+  expect tab.texts(css("#day-monday .standing span")) == ["Ready to issue", "Breaks if early"]
+}
+
+test "a trial shows a sea that would catch a boat on its way home" {
+  tab = open_under(gale_after(15))
+  tab.click(css("#day-monday"))
+  tab.type("Try the weather early", "1")
+  expect tab.texts(css("#trial .problem span"))
+    == ["Fulmar is at sea in waves over the 2.50 m limit, from 14:41."]
+  expect hours_of(tab, ".ring.early") == "14:41–15:06"
   expect tab.texts(css("#day-monday .standing span")) == ["Ready to issue", "Breaks if early"]
 }

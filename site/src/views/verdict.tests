@@ -137,7 +137,7 @@ fn monday_verdict(tab: BrowserTab) -> List<Text> {
 }
 
 fn too_rough(boat: Str, time: Str) -> List<Text> {
-  ["Too rough to be at sea", "{boat} is at sea in waves over the limit of 2.50 m, from {time}."]
+  ["Too rough to be at sea", "{boat} is at sea in waves over the 2.50 m limit, from {time}."]
 }
 
 const still_issued: List<Text> = ["Issued as revision 1."]

@@ -131,7 +131,7 @@ view ClashMark(clash: Clash) {
       due = stop.call.due()
       <Strip class="ring unmet" span={Span { from: due, to: due + transfer_minutes }}>"!"</Strip>
     }
-    :long_trip(_, _) | :long_offshore(_) => <Strip class="ring" span={clash.span}/>
+    :heavy_sea(_) | :long_trip(_, _) | :long_offshore(_) => <Strip class="ring" span={clash.span}/>
     :rough_water(stop, _) => {
       if stop.call.transfer == :pickup {
         <Strip class="stranded" span={Span { from: stop.end(), to: shown_hours.to }}>
