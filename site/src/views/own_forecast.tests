@@ -1,6 +1,9 @@
+import json
 import test_tabs { BrowserTab, css, open_tab, role }
 import ../reading { line_of }
-import ../staging { paste_forecast }
+import ../rules/weather { Weather }
+import ../rules/week { Week }
+import ../staging { paste_forecast, use_own_forecast }
 
 with test_tabs
 
@@ -80,6 +83,21 @@ test "a bad line refuses everything, gives its number, and keeps her text" {
     lines.insert(0, "")
     expect_refusal(tab, "Site", lines, "Line 4: ")
   }
+}
+
+const tabbed_second_line = "2027-04-12 06:00\t1.5\t8"
+
+test "a line that has both commas and tabs is refused, so a decimal comma isn't misread" {
+  first = each("2027-04-12 00:00\t1,5", "2027-04-12 00:00\t1,5\t", "2027-04-12 00:00, 1.5\t8")
+  expect_refusal(issue_thursday(), "Site", [first, tabbed_second_line], "Line 1: ")
+}
+
+test "lines may differ in their separators, and a tab at either end is only space" {
+  first = each("2027-04-12 00:00\t1.5\t8", "\t2027-04-12 00:00, 1.5, 8\t")
+  tab = open_tab("/")
+  use_own_forecast(tab, "Site", [first, tabbed_second_line])
+  saved = json.decode<Week>(tab.stored(:local, "week") else panic("nothing has been saved"))
+  expect saved.forecast.readings == List.filled(7, some(Weather { waves: 150, wind: 80 }))
 }
 
 test "one line, a blank name and last year's dates are refused too" {
