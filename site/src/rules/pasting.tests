@@ -47,6 +47,27 @@ test "lines may be written as a spreadsheet or an e-mail has them" {
     == [(100, 80), (200, 90)]
 }
 
+// Every run of up to three commas, tabs and spaces.
+fn gaps() -> List<Text> {
+  marks: List<Text> = ["", ",", "\t", " "]
+  Set.of(marks.flat_map(a => marks.flat_map(b => marks.map(c => a + b + c)))).keys()
+}
+
+test "a line is taken exactly when its parts have one comma each between them, or one tab each" {
+  edge = each("", " ", "\t")
+  for before_waves in gaps() {
+    for before_wind in gaps() {
+      line = "{edge}2027-04-12 13:00{before_waves}1{before_wind}5{edge}"
+      marks = [before_waves, before_wind].map(gap => gap.replace(" ", ""))
+      if marks == [",", ","] or marks == ["\t", "\t"] {
+        expect levels(pasted(["2027-04-12 12:00, 1, 8", line])) == [(100, 80), (100, 50)]
+      } else {
+        expect said_of(line).starts_with("Line 2: ")
+      }
+    }
+  }
+}
+
 test "a bad line is told why" {
   parts = "it needs a date and hour, the waves and the wind, separated by commas or tabs"
   (line, why) = each(
