@@ -23,6 +23,7 @@ The brief doesn't settle these.
 11. **After a failed save, a reload goes back to the last saved week,** even if one of its approvals has been withdrawn since.
 12. **A sheet names the latest forecast,** even if its day's hours came from an earlier one.
 13. **Weather that's made early fills its last hours from the last reading,** and nothing marks those hours.
+14. **Commas alone can't reveal a decimal comma.** `2027-04-12 00:00, 1,5`, with its wind left out, is read as 1 m of waves and 5 m/s of wind. After a tab, `1,5` is refused.
 
 ## Using it
 
@@ -57,7 +58,7 @@ A clash is a boat or a team that's needed in two places, a transfer in rough wat
 
 **Closing.** Only the first day shown can be closed, whatever its status. The form asks what each job visited that day still needs: none, or 30 minutes to 24 hours in steps of five. On an issued day it offers the job's work less that day's hours, which is none if nothing remains and otherwise at least 30 minutes. On any other it offers the whole. Her figure becomes the job's work, and a job that needs none goes, with its later visits, from the plan and from the kept plans. The day goes to the Log, and the next date joins the end as an empty draft with the usual crews. Closing can't be undone, and empties Undo.
 
-**Her forecast** is a name and 2 to 400 lines such as `2027-04-19 06:00, 1.1, 7`, with commas or tabs. Times are whole hours, each 1 to 6 after the last, and clocks never change. Waves are 0 to 20 m and wind 0 to 60 m/s, rounded up to 0.01 and 0.1. Hours between lines are on the straight line, rounded down. One bad line refuses it all, as does having no hour on the days shown. Any forecast replaces everything from its first hour on, and leaves the earlier hours. The bulletins run from 12 April 00:00 to 19 April 00:00, and are offered until Sunday 18 is closed.
+**Her forecast** is a name and 2 to 400 lines such as `2027-04-19 06:00, 1.1, 7`. A line's three parts are separated by commas alone or tabs alone, though different lines may differ, and space at a line's ends is ignored. Times are whole hours, each 1 to 6 after the last, and clocks never change. Waves are 0 to 20 m and wind 0 to 60 m/s, rounded up to 0.01 and 0.1. Hours between lines are on the straight line, rounded down. One bad line refuses it all, as does having no hour on the days shown. Any forecast replaces everything from its first hour on, and leaves the earlier hours. The bulletins run from 12 April 00:00 to 19 April 00:00, and are offered until Sunday 18 is closed.
 
 **A day is covered** if every hour has a reading, including both midnights. Otherwise it draws and prints no weather, lost generation leaves it out, and if it has visits, "No forecast" replaces its weather clashes. That clash and the empty weather band name the day's first hour that has no reading. Trying the weather early never changes which hours have readings: where the later one is missing, it takes the last before that.
 
@@ -74,7 +75,7 @@ Where the brief is silent, these were decided:
 - "Too rough to be at sea" is marked on the visit that the boat is making for, or on the run home the last that it called at. A ring covers its first unbroken spell.
 - Changing an issued day lapses its approval, until the change is undone. An approval that has been withdrawn never comes back, so the day has to be issued again, as a new revision. A day with no work can be issued too.
 - A day that isn't issued still has sheets, which are stamped "Not for sailing". A sheet always shows the current forecast. If it runs over a page, each page has its boat, day and stamp.
-- A pasted time may also be written 6:00 or 06:00:00, and commas and tabs may be mixed. A reading that's over its limit before rounding is refused. Blank lines don't count toward the 400. Her text stays until it's used or the page is reloaded.
+- A pasted time may also be written 6:00 or 06:00:00. A tab beside a comma isn't space, so that line is refused. A reading that's over its limit before rounding is refused. Blank lines don't count toward the 400. Her text stays until it's used or the page is reloaded.
 - A day with no visits can be issued without a forecast. Work on a day that isn't covered still counts toward finishing its job.
 - The form for closing does nothing if the week has changed since it was opened, as by another tab.
 - A curve of waves or wind passes behind its figures, and leaves the top of its band above 3.2 m or 25 m/s.
@@ -135,7 +136,7 @@ Everything else, including lost generation, the suggested placings, which clash 
 - **Approvals** are compared with a plain ledger, through generated edits, forecasts and reloads. Random runs of the page's own buttons do the same for one day, with Undo and starting over.
 - **Undo and Redo** are compared with a plain list of what has been saved, through random runs of the page's own edits, forecasts, issuing and a closing.
 - **Rolling days** are compared with a plain diary, through generated visits, issuing, short and late forecasts, closings and reloads.
-- **Pasted lines** that are generated give back their own readings and the line between them. Rounding is tried on every thousandth of a metre.
+- **Pasted lines** that are generated give back their own readings and the line between them. Rounding is tried on every thousandth of a metre, and separators on every run of up to three commas, tabs and spaces.
 - **Who waits** aboard, how each team's day ends, and who's too long offshore, are compared with a roll call through the day.
 - **Lost generation** is compared with a plain model, which shares its power curve.
 - **Sheets** for generated days are read as a master would, ticking off the manifest against each head count.

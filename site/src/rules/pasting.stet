@@ -17,6 +17,7 @@ pub table Measure | label: Str | unit: Str | most: Int | places: Size {
 }
 
 pub type Flaw =
+  | commas_and_tabs
   | not_three_parts
   | bad_date
   | bad_time
@@ -81,14 +82,11 @@ fn read_line(written: Str, hour_before: Int?) -> Line fails Flaw {
   }
 }
 
-// A tab that's next to a comma, or at either end of the line, is only space.
-fn parts_of(written: Str) -> List<Text> {
-  var parts = List<Text>()
-  for between_commas in written.split(',') {
-    for part in unicode.trim(between_commas).split('\t') { parts.push(unicode.trim(part)) }
-  }
-
-  parts
+// A comma among tabs may be a decimal comma, and would make one reading pass for two.
+fn parts_of(written: Str) -> List<Text> fails Flaw {
+  line = unicode.trim(written)
+  if line.has(',') and line.has('\t') { fail Flaw.commas_and_tabs }
+  line.replace("\t", ",").split(',').list().map(part => unicode.trim(part))
 }
 
 fn read_hour(when: Str) -> Int fails Flaw {
@@ -153,6 +151,7 @@ pub fn Refusal.text(self) -> Text {
 
 fn Flaw.text(self) -> Text {
   match self {
+    :commas_and_tabs => "its parts must be separated by commas alone or tabs alone, and a decimal needs a point, as in 1.5"
     :not_three_parts =>
       "it needs a date and hour, the waves and the wind, separated by commas or tabs"
     :bad_date => "it doesn't begin with a real date, written like 2027-04-19"

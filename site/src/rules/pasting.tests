@@ -40,8 +40,8 @@ test "lines may be written as a spreadsheet or an e-mail has them" {
   line = each(
     "2027-04-12 07:00\t2\t9",
     "2027-04-12 07:00,2,9\r",
-    " 2027-04-12  7:00 ,\t2,\t9\t",
-    "2027-04-12 07:00:00,\u{a0}2\t9",
+    " 2027-04-12  7:00 , 2, 9\t",
+    "2027-04-12 07:00:00\t\u{a0}2\t9",
   )
   expect levels(pasted(["", "2027-04-12 06:00, 1, 8", " \t\u{a0}", line, ""]))
     == [(100, 80), (200, 90)]
@@ -70,9 +70,12 @@ test "a line is taken exactly when its parts have one comma each between them, o
 
 test "a bad line is told why" {
   parts = "it needs a date and hour, the waves and the wind, separated by commas or tabs"
+  mixed = "its parts must be separated by commas alone or tabs alone, and a decimal needs a point, as in 1.5"
   (line, why) = each(
     ("2027-04-12 13:00, 1", parts),
-    ("2027-04-12 13:00\t1,5\t8", parts),
+    ("2027-04-12 13:00, 1,5, 8", parts),
+    ("2027-04-12 13:00\t1,5\t8", mixed),
+    ("2027-04-12 13:00,\t1,\t8", mixed),
     ("2027-04-31 13:00, 1, 8", "it doesn't begin with a real date, written like 2027-04-19"),
     ("2027-04-12, 1, 8", "the date needs a time after it, from 00:00 to 23:00"),
     ("2027-04-12 24:00, 1, 8", "the date needs a time after it, from 00:00 to 23:00"),

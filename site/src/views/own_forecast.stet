@@ -39,7 +39,7 @@ pub view OwnForecast(on.adopt) {
       value={edit @typed_lines}
     ></textarea>
     <small id="lines-hint" class="muted">
-      "Each line has a date and hour, the waves in metres and the wind in m/s, with commas or tabs between. "
+      "Each line has a date and hour, the waves in metres and the wind in m/s, with commas alone or tabs alone between. "
       "Lines may be up to {most_hours_apart} hours apart. They replace everything from the first hour on."
     </small>
     if @refusal is some(refused) { <p class="alert danger" role="alert">{refused.text()}</p> }
