@@ -1,4 +1,4 @@
-import test_tabs { css, open_tab }
+import test_tabs { BrowserTab, css, open_tab }
 
 with test_tabs
 
@@ -31,4 +31,49 @@ test "Help opens at its top, even if it's taller than the window" {
   tab.resize(each(1440, 390), 650)
   tab.click("Help")
   expect tab.bounding_box(css("dialog h3")).y > 0.0 and tab.is_focused("Close")
+}
+
+fn keep_plan(tab: BrowserTab) {
+  for button in ["Lost generation", "Keep this plan to compare"] { tab.click(button) }
+}
+
+// It's on A1.
+fn add_job(tab: BrowserTab, title: Str) {
+  for button in ["Jobs", "New job"] { tab.click(button) }
+  tab.type("What needs doing", title)
+  tab.click("Add the job")
+}
+
+// Presses "Start over", and returns what the question says after the part that never changes.
+fn ask_to_start_over(tab: BrowserTab) -> Text {
+  for button in ["Help", "Start over"] { tab.click(button) }
+  tab.texts(css("dialog p")).join(" ").cut_text("has to be issued again. ").1
+    else panic("it didn't ask")
+}
+
+fn all_saved(tab: BrowserTab) -> List<Text?> {
+  ["week", "kept-plans"].map(name => tab.stored(:local, name))
+}
+
+const all_stay = "The dates, the Log and kept plans stay."
+
+test "starting over says that her job goes, and which kept plan loses its visit" {
+  set_time_limit(120s)
+  tab = open_tab("/")
+  keep_plan(tab)
+  expect ask_to_start_over(tab) == all_stay
+  tab.click("Cancel")
+  add_job(tab, "Lift repair")
+  tab.click("Place A1 Lift repair on Thursday")
+  keep_plan(tab)
+
+  saved = all_saved(tab)
+  expect ask_to_start_over(tab)
+    == "The job that you added goes. Kept plan 2 loses 1 visit. The dates and the Log stay."
+  tab.click("Cancel")
+  expect all_saved(tab) == saved and tab.is_enabled("Undo")
+  for button in ["Help", "Start over", "Replace my week"] { tab.click(button) }
+  cells = tab.texts(css("td"))
+  expect cells[5..8] + cells[10..13]
+    == ["Kept plan 1", "1107.4 MWh", "The same", "Kept plan 2", "1107.4 MWh", "The same"]
 }
