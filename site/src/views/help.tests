@@ -1,4 +1,10 @@
+import json
+import random { Rng }
 import test_tabs { BrowserTab, css, open_tab }
+import ../rules/jobs { Visit }
+import ../rules/plan { Plan }
+import ../rules/week { Week }
+import ../staging { close_as_offered }
 
 with test_tabs
 
@@ -34,7 +40,8 @@ test "Help opens at its top, even if it's taller than the window" {
 }
 
 fn keep_plan(tab: BrowserTab) {
-  for button in ["Lost generation", "Keep this plan to compare"] { tab.click(button) }
+  tab.click("Lost generation")
+  if tab.is_enabled("Keep this plan to compare") { tab.click("Keep this plan to compare") }
 }
 
 // It's on A1.
@@ -76,4 +83,78 @@ test "starting over says that her job goes, and which kept plan loses its visit"
   cells = tab.texts(css("td"))
   expect cells[5..8] + cells[10..13]
     == ["Kept plan 1", "1107.4 MWh", "The same", "Kept plan 2", "1107.4 MWh", "The same"]
+}
+
+fn saved_plan(tab: BrowserTab) -> Plan {
+  json.decode<Week>(tab.stored(:local, "week") else panic("nothing has been saved")).plan
+}
+
+// The visits that she'd get by switching to each kept plan, in a copy of her browser.
+fn kept_visits(tab: BrowserTab) -> List<List<Visit>> {
+  other = open_tab("/", browser: "elsewhere")
+  other.click("Lost generation")
+  tab.click("Lost generation")
+  List.filled_by(tab.count(css("td"), showing: "Kept plan"), i => {
+    for name in ["week", "kept-plans"] { other.store(:local, name, tab.stored(:local, name)) }
+    other.click("Switch to kept plan {i + 1}")
+    saved_plan(other).visits
+  })
+}
+
+// A deleted job's id may go to the next that's added, and may be one of the example's.
+fn take_turn(tab: BrowserTab, turn: Int, edit rng: Rng) {
+  plan = saved_plan(tab)
+  job = plan.jobs[plan.jobs.size - 1 - rng.below(3)]
+  match rng.below(8) {
+    0..=1 => {
+      add_job(tab, "Mine {turn}")
+      tab.click("Place A1 Mine {turn} on {plan.days()[rng.below(7)].label()}")
+    }
+    2 => for button in ["Jobs", "Delete {job.label()}"] { tab.click(button) }
+    3 => close_as_offered(tab)
+    else => keep_plan(tab)
+  }
+}
+
+test "whatever she has done, starting over takes just the jobs and kept visits that it says" {
+  set_time_limit(300s)
+  var rng = random.new(each(0..6))
+  tab = open_tab("/")
+  for button in ["Jobs", "Delete C4 Yaw brake leak"] { tab.click(button) }
+  for turn in 0..10 { take_turn(tab, turn, edit rng) }
+  (jobs, before) = (saved_plan(tab).jobs, kept_visits(tab))
+  question = ask_to_start_over(tab)
+  tab.click("Replace my week")
+  (jobs_left, after) = (saved_plan(tab).jobs, kept_visits(tab))
+
+  expect question.contains("that you added")
+    == jobs.any(job => jobs_left.all(left => left.title != job.title))
+  lost = List.filled_by(before.size, i => before[i].count(visit => not after[i].has(visit)))
+  for i, count in lost {
+    expect question.contains("Kept plan {i + 1} ") == (count > 0)
+    expect count == 0 or question.contains("Kept plan {i + 1} loses {count} visit")
+  }
+
+  expect question.contains("kept plans stay") == lost.all(count => count == 0)
+}
+
+test "a plan that another tab keeps is never taken from without her being told" {
+  set_time_limit(120s)
+  (is_heard, is_while_asking) = (each(true, false), each(true, false))
+  tab = open_tab("/")
+  add_job(tab, "Lift repair")
+  tab.click("Place A1 Lift repair on Thursday")
+  other = open_tab("/", browser: "elsewhere")
+  other.store(:local, "week", tab.stored(:local, "week"))
+  keep_plan(other)
+
+  if is_while_asking { expect ask_to_start_over(tab).ends_with(all_stay) }
+  tab.store(:local, "kept-plans", other.stored(:local, "kept-plans"), is_heard: is_heard)
+  if is_while_asking {
+    tab.click("Replace my week")
+    expect all_saved(tab) == all_saved(other) and tab.is_enabled("Undo")
+    expect tab.has_text(css("[data-kind]"), "so nothing was done")
+  }
+
+  expect ask_to_start_over(tab).contains("Kept plan 1 loses 1 visit.")
 }
