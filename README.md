@@ -49,6 +49,7 @@ The Help button lists the limits and the keys, and can bring back the example.
 10. Each Undo takes back one change, newest first, whether to the plan or to the forecast.
 11. Selecting a visit never changes the plan.
 12. On an issued day, no boat is ever at sea in waves over 2.50 m.
+13. Starting over takes no visit from a kept plan without saying so first.
 
 A clash is a boat or a team that's needed in two places, a transfer in rough water, a boat at sea in waves over 2.50 m, too much wind for the work, a missing skill, a team of fewer than two, a team aloft with no boat within 15 minutes or with no way off, a boat or a team that's out for over 12 hours, a turbine that's unsafe to share, or visits on a day with no forecast.
 
@@ -64,7 +65,7 @@ A clash is a boat or a team that's needed in two places, a transfer in rough wat
 
 **Undo** covers her last 200 changes, and not the issuing of a day. Using a forecast is one change, whether it's a bulletin, her own lines or "Make it the forecast". It takes its turn among the edits to the plan, and empties Redo as they do. A refused forecast, one that changes nothing, and moving the slider add no step, and leave Redo alone. When Undo or Redo brings back a forecast, a message names it, and it's saved. Closing a day, starting over, a reload and any change in another tab empty both.
 
-**Starting over** keeps the dates, the Log and the revision numbers. It restores the example's jobs, the 06:00 bulletin, and the example's visits on the dates that are still shown.
+**Starting over** keeps the dates, the Log and the revision numbers. It restores the example's jobs, the 06:00 bulletin, and the example's visits on the dates that are still shown. Jobs that she added go, and so do their visits in kept plans. Its question says that such jobs go, if there are any. It names each kept plan that would lose visits, and how many, and promises that kept plans stay only if none would.
 
 Where the brief is silent, these were decided:
 
@@ -81,7 +82,7 @@ Where the brief is silent, these were decided:
 - A curve of waves or wind passes behind its figures, and leaves the top of its band above 3.2 m or 25 m/s.
 - The roll call's turbine is red whenever its team has no boat that could take it off. That includes the minutes of a rough transfer, whose clash takes the place of "No way off".
 - A forecast changes nothing if it leaves the same name, and the same reading or lack of one for each hour from the first day shown on. Hours of closed days don't count, and those after the seventh day do.
-- Starting over is a change of plan and forecast like any other, so revision numbers carry on, but it can't be undone.
+- Starting over is a change of plan and forecast like any other, so revision numbers carry on, but it can't be undone. It does nothing if its question has stopped being true by the time she agrees, as when another tab keeps a plan. A visit whose job she has already deleted isn't counted as lost.
 - A tab that has missed another's change catches up when it's next used, and says so. What was asked of it isn't done.
 - Lost generation supposes that every visit goes ahead, even one that clashes. A turbine is stopped while it's worked on, and a fault lasts until its job has had all its hours. Two teams on a job both count.
 
@@ -120,7 +121,7 @@ A *stop* is a boat's call at a turbine, to drop off or pick up one team. Its *tr
 - **Splitting.** A visit of an hour or more that's split to another day becomes two halves, to within five minutes. Both have its job, team, boats and start. Any other split changes nothing. Every job keeps its placed hours, and no other visit, job or team changes.
 - **Other edits.** Adding, changing or removing a visit leaves the others alone. Moving a bar keeps its length. Moving a technician moves nobody else, and changes no other day. Each visit and each new job has an id of its own, and deleting a job takes just its own visits.
 - **Sheets.** A boat that has a stop has a sheet, with its times of sailing and berthing, and between them each stop's time and turbine, in order. Which team is dropped off or picked up, the head counts, the weather and the list of technicians are only tested. A boat with no stop has a sheet exactly if the day is issued as revision 2 or later, and that sheet has no movements or passengers.
-- **Starting over** happens only after a yes, which rests on Stet's experimental model of a page. What it replaces and what it keeps are only tested.
+- **Starting over** happens only after a yes, which rests on Stet's experimental model of a page. The list that its question is made from has exactly the kept plans that would lose a visit beside the example's jobs, each with how many it would lose. Which visits a kept plan shows, the count of her jobs, the wording, and what starting over replaces and keeps are only tested.
 
 ## What's checked as it runs
 
@@ -136,6 +137,7 @@ Everything else, including lost generation, the suggested placings, which clash 
 - **Approvals** are compared with a plain ledger, through generated edits, forecasts and reloads. Random runs of the page's own buttons do the same for one day, with Undo and starting over.
 - **Undo and Redo** are compared with a plain list of what has been saved, through random runs of the page's own edits, forecasts, issuing and a closing.
 - **Rolling days** are compared with a plain diary, through generated visits, issuing, short and late forecasts, closings and reloads.
+- **The question before starting over** is compared with what each kept plan holds before and after, through random runs that add and delete jobs, keep plans and close days.
 - **Pasted lines** that are generated give back their own readings and the line between them. Rounding is tried on every thousandth of a metre, and separators on every run of up to three commas, tabs and spaces.
 - **Who waits** aboard, how each team's day ends, and who's too long offshore, are compared with a roll call through the day.
 - **Lost generation** is compared with a plain model, which shares its power curve.

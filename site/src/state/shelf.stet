@@ -2,7 +2,9 @@
 import json { Json }
 import storage
 import ../rules/comparison { KeptPlan }
+import ../rules/example { example_week }
 import ../rules/plan { Plan }
+import ../rules/starting_over { Forfeit, forfeit_of }
 import ./store
 
 data Shelf { plans: List<KeptPlan> = [], last_number: Int = 0 }
@@ -33,4 +35,10 @@ pub fn switch_to(number: Int) {
 
 pub fn discard(number: Int) {
   @slot.change(shelf => shelf.plans.retain(kept => kept.number != number))
+}
+
+// What starting over would take. It reads the plans afresh, in case this tab has missed one.
+pub fn forfeit_now() -> Forfeit {
+  @slot.read_again()
+  forfeit_of(@plans, store.week.plan.jobs, example_week().plan.jobs)
 }

@@ -1,6 +1,7 @@
 // The limits that a day is held to, the keys, and a way to start again.
 import widgets/dialog
 import widgets/shortcuts
+import widgets/toasts
 import ../rules/calendar { duration_text }
 import ../rules/clashes { longest_trip, longest_wait, sea_limit }
 import ../rules/crew { Skill, min_team_size }
@@ -11,6 +12,7 @@ import ../rules/weather { waves_text }
 import ../state/commands
 import ../state/desk
 import ../state/selection
+import ../state/shelf
 import ../state/store
 import ../state/trial
 
@@ -109,14 +111,23 @@ view Routine() {
 action start_over() {
   skip if running
 
+  forfeit = shelf.forfeit_now()
   detail = "The example replaces your plan and forecast, with its visits on the dates still shown. "
-    + "A day that this changes or breaks has to be issued again. The dates, the Log and kept plans stay."
+    + "A day that this changes or breaks has to be issued again. {forfeit.text()}"
   if await dialog.confirm(
     "Start over?",
     detail: detail,
     accept: "Replace my week",
     is_destructive: true,
   ) {
+    if shelf.forfeit_now() != forfeit {
+      toasts.show(
+        "Your jobs or kept plans have changed since that was asked, so nothing was done. Look them over, and try again.",
+        kind: :error,
+      )
+      return
+    }
+
     if not store.start_over() { return }
     selection.clear()
     trial.set_hours(0)

@@ -158,3 +158,14 @@ test "a plan that another tab keeps is never taken from without her being told" 
 
   expect ask_to_start_over(tab).contains("Kept plan 1 loses 1 visit.")
 }
+
+test "a kept plan that couldn't be saved is still named, and asking doesn't lose it" {
+  tab = open_tab("/")
+  add_job(tab, "Lift repair")
+  tab.click("Place A1 Lift repair on Thursday")
+  tab.set_storage_full(true)
+  keep_plan(tab)
+  expect ask_to_start_over(tab).contains("Kept plan 1 loses 1 visit.")
+  tab.click("Cancel")
+  expect tab.count(css("td"), showing: "Kept plan") == 1
+}
