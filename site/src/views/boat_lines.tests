@@ -1,6 +1,11 @@
+import random
 import test_tabs { BrowserTab, css }
-import ../rules/helpers { fri }
+import ../rules/crew { Team }
+import ../rules/farm { Boat, Turbine }
+import ../rules/helpers { at, fri }
 import ../rules/jobs { Visit }
+import ../rules/route { routes_of }
+import ../rules/sailing { Sailing }
 import ../staging { booked, open_day }
 
 with test_tabs
@@ -32,5 +37,43 @@ test "a short trip's times can be read, early or late, and beside another boat's
   )
   tab = open_day(fri, [visit])
   expect tab.texts(css(".quay")) == labels
+  expect_readable_labels(tab)
+}
+
+// The visits are all at once, so that with several the boats' calls queue up, even past 21:00.
+test "any trips have their boats' names and both times whole, with none over another" {
+  set_time_limit(300s)
+  (from, to) = each(("07:00", "07:30"), ("07:00", "19:00"), ("12:00", "13:00"), ("18:30", "19:00"))
+  count = each(1, 2, 4)
+  var rng = random.new(count + at(from) + at(to)), visits = List<Visit>()
+  for team in Team.all[..count] {
+    (turbine, boat) = (Turbine.all[rng.below(12)], Boat.all[rng.below(2)])
+    pickup_boat = Boat.all.get(rng.below(3))
+    visits.push(Visit { ..booked(team, turbine, from, to, boat), pickup_boat })
+  }
+
+  tab = open_day(fri, visits)
+  expect tab.texts(css(".quay")) == routes_of(Sailing(visits)).flat_map(labels_of)
+  expect_readable_labels(tab)
+}
+
+fn labels_of(route: Route) -> List<Text> {
+  trip = route.trip() else return []
+  ["{route.boat.label} sails {time_text(trip.from)}", "home {time_text(trip.to)}"]
+}
+
+// Kittiwake's drop-offs queue up, so Fulmar's one pickup is hours late.
+test "a trip that begins after the timeline ends has its labels too" {
+  set_time_limit(120s)
+  var visits = List<Visit>()
+  for i in 0..8 {
+    turbine = if i % 2 == 0 { Turbine.a1 } else { Turbine.c4 }
+    (from, to) = if i < 4 { ("17:00", "17:30") } else { ("18:30", "19:00") }
+    visits.push(booked(Team.all[i % 4], turbine, from, to, :kittiwake))
+  }
+
+  visits[7].pickup_boat = :fulmar
+  tab = open_day(fri, visits)
+  expect tab.texts(css(".quay"))[2] > "Fulmar sails 21:00"
   expect_readable_labels(tab)
 }
