@@ -79,6 +79,7 @@ Where the brief is silent, these were decided:
 - A pasted time may also be written 6:00 or 06:00:00. A tab beside a comma isn't space, so that line is refused. A reading that's over its limit before rounding is refused. Blank lines don't count toward the 400. Her text stays until it's used or the page is reloaded.
 - A day with no visits can be issued without a forecast. Work on a day that isn't covered still counts toward finishing its job.
 - The form for closing does nothing if the week has changed since it was opened, as by another tab.
+- Each boat's name and both its times are always whole. If its trip is too short for them, they run on past its tick for berthing, or start sooner at the end of the day.
 - A curve of waves or wind passes behind its figures, and leaves the top of its band above 3.2 m or 25 m/s.
 - The roll call's turbine is red whenever its team has no boat that could take it off. That includes the minutes of a rough transfer, whose clash takes the place of "No way off".
 - A forecast changes nothing if it leaves the same name, and the same reading or lack of one for each hour from the first day shown on. Hours of closed days don't count, and those after the seventh day do.
@@ -144,7 +145,7 @@ Everything else, including lost generation, the suggested placings, which clash 
 - **Sheets** for generated days are read as a master would, ticking off the manifest against each head count.
 - **Printing.** test/printed_sheets.mjs prints the built page to PDF, on A4 and Letter, and reads back each page. It checks the page breaks, the stamps, that no row is lost, that the screen's controls are left off, and that dark mode changes no ink. It reads text, so it wouldn't see two things overlap.
 - **Clicks and drags** are tried on each part of a bar, while the window changes size. test/slipped_clicks.mjs tries them with a scroll bar that takes up room.
-- **The page.** Tests work each screen and read back its figures and drawings. They include interrupted drags, two tabs, a tab that's out of date, damaged storage, two weeks that older pages saved, the keyboard and a phone's width. They measure that no table cell or label of rough water is cut off. test/stranded_warnings.mjs compares pictures, to see that no boat's line shows through "Could be stranded", and test/storm_figures.mjs does the same for a storm's curves and their figures.
+- **The page.** Tests work each screen and read back its figures and drawings. They include interrupted drags, two tabs, a tab that's out of date, damaged storage, two weeks that older pages saved, the keyboard and a phone's width. They measure that no table cell or label of rough water is cut off, and that the boats' times are whole and apart. test/stranded_warnings.mjs compares pictures, to see that no boat's line shows through "Could be stranded", and test/storm_figures.mjs does the same for a storm's curves and their figures.
 
 ## The code
 

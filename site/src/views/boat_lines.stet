@@ -1,5 +1,6 @@
 // Each boat is a line from the harbour, through its stops, and home again.
-import ../rules/calendar { time_text }
+import ../rules/calendar { Span, time_text }
+import ../rules/farm { Boat }
 import ../rules/route { Route }
 import ./row_layout { RowLayout }
 import ./scale { Drawing, percent_across }
@@ -24,12 +25,20 @@ pub view BoatLines(routes: [Route], earlier: [Route], layout: RowLayout) {
     }
   </Drawing>
   for route in routes {
-    trip = route.trip() else continue
-    <span class="quay sails {route.boat.name}" style.left="{percent_across(trip.from)}%">
-      "{route.boat.label} sails {time_text(trip.from)}"
-    </span>
-    <span class="quay home {route.boat.name}" style.left="{min(100.0, percent_across(trip.to))}%">
-      "home {time_text(trip.to)}"
-    </span>
+    if route.trip() is some(trip) { <TripTimes boat={route.boat} trip={trip}/> }
   }
+}
+
+// In the harbour's row, a boat has a tick and a label for its sailing, and for its berthing.
+view TripTimes(boat: Boat, trip: Span) {
+  (from, to) = (min(100.0, percent_across(trip.from)), min(100.0, percent_across(trip.to)))
+
+  <div class="trip-times {boat.name}">
+    <div class="ticks" style.left="{from}%" style.width="{to - from}%"></div>
+    <div style.width="{from}%"></div>
+    <div class="ends" style.width="{to - from}%">
+      <span class="quay sails {boat.name}">"{boat.label} sails {time_text(trip.from)}"</span>
+      <span class="quay home {boat.name}">"home {time_text(trip.to)}"</span>
+    </div>
+  </div>
 }

@@ -1,5 +1,6 @@
 import random
-import test_tabs { BrowserTab, css }
+import test_tabs { BrowserTab, css, open_tab }
+import ../reading { hours_of }
 import ../rules/crew { Team }
 import ../rules/farm { Boat, Turbine }
 import ../rules/helpers { at, fri }
@@ -22,6 +23,15 @@ fn expect_readable_labels(tab: BrowserTab) {
       expect boxes[..i].filter(other => other.overlaps(box)) == []
     }
   }
+}
+
+test "a trip that has room has a label at each of its ticks" {
+  tab = open_tab("/")
+  expect hours_of(tab, ".kittiwake .ticks") == "06:45–14:35"
+  ticks = tab.bounding_box(css(".kittiwake .ticks"))
+  [sails, home] = tab.bounding_boxes(css(".quay.kittiwake")) else panic("a trip has two labels")
+  expect (sails.x - ticks.x).round() == 1.0
+  expect (ticks.x + ticks.width - home.x - home.width).round() == 1.0
 }
 
 test "a short trip's times can be read, early or late, and beside another boat's" {
