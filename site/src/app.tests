@@ -127,3 +127,24 @@ test "the keyboard can reach every tooltip whose words are nowhere else" {
     expect tab.texts(css("[data-tip]:not(button, [tabindex='0'], {told_elsewhere})")) == []
   }
 }
+
+// README.md's example takes these steps.
+test "Tuesday goes from a clash to an issued day and its sheets" {
+  tab = open_tab("/")
+  tab.click(css("#bar-8"))
+  tab.type("Finishes", "17:25")
+  expect tab.texts(css(".problem span"))
+    == ["Delta would cross at C3 at 17:25 in 1.76 m waves. Fulmar's limit is 1.75 m."]
+  tab.type("Finishes", "17:20")
+  expect tab.texts(css(".checks li, .problem")) == ["No clashes", "Everyone ends ashore"]
+  tab.click("Issue Tuesday")
+  expect tab.is_visible("Issued as revision 1.")
+
+  tab.click("See its sailing sheets")
+  expect tab.texts(css(".paper h3, .stamp"))
+    == ["Kittiwake", "Issued Revision 1", "Fulmar", "Issued Revision 1"]
+  expect tab.texts(css(".paper.fulmar :is(dt, dd)"))[4..8] == ["Sails", "07:15", "Home", "18:40"]
+  expect tab.texts(css(".paper.fulmar .movements tr:nth-last-child(2) td"))[..5]
+    == ["17:20", "C3", "Pick up Delta", "6", "1.75 m"]
+  expect tab.is_enabled("Print the sheets")
+}

@@ -1,5 +1,5 @@
-// Works the timeline, and reads its drawings back, by times and places.
-import test_tabs { BrowserTab, css }
+// Reads the page back. The timeline is worked and read by times and places.
+import test_tabs { BrowserTab, css, wait }
 import ./rules/helpers { at }
 
 fn clock(minute: Int) -> Text { "{(minute / 60).zero_pad(2)}:{(minute % 60).zero_pad(2)}" }
@@ -49,4 +49,11 @@ pub fn pull(tab: BrowserTab, row: Str, from: Str, to: Str) {
   point_at(tab, row, from)
   tab.pointer_down()
   point_at(tab, row, to)
+}
+
+// The messages that an action adds, newest first.
+pub fn messages_of(tab: BrowserTab, act: fn()) -> List<Text> {
+  wait(10s)
+  act()
+  tab.texts(css("[data-kind]")).map(text => text.replace(" ×", ""))
 }

@@ -15,3 +15,11 @@ test "the work that's left is listed, and placed on the open day without a clash
   expect tab.is_visible("All of the week's work has been placed.")
   expect tab.count(css(".bar")) == 5 and tab.is_enabled("Issue Sunday")
 }
+
+test "a double click places one visit" {
+  tab = open_tab("/")
+  tab.resize(1440, 900)
+  tab.click(css("#day-friday"))
+  tab.double_click("Place A1 Bolt torque check on Friday")
+  expect tab.texts(css("#day-friday small")) == ["1 visit"]
+}

@@ -1,5 +1,5 @@
 import test_tabs { css, open_tab }
-import ../reading { line_of }
+import ../reading { line_of, messages_of }
 
 with test_tabs
 
@@ -70,4 +70,22 @@ test "a day that has been edited since its sheets went out is still warned of" {
   tab.click("Use the Sunday 18:00 bulletin")
   expect tab.is_visible("Revision 1 was withdrawn by the Sunday 18:00 bulletin.")
   expect tab.is_visible("Approval is withdrawn from Monday.")
+}
+
+test "a forecast that withdraws nothing says only that" {
+  tab = open_tab("/")
+  tab.click(css("#forecast"))
+  expect messages_of(tab, () => tab.click("Use the Sunday 12:00 bulletin"))
+    == ["The forecast has changed. No issued day was withdrawn."]
+}
+
+test "a day is named when it's withdrawn, even if that can't be saved, and never again" {
+  tab = open_tab("/")
+  tab.set_storage_full(each(false, true))
+  tab.click(css("#forecast"))
+  expect messages_of(tab, () => tab.click("Use the Sunday 18:00 bulletin"))
+    .has("Approval is withdrawn from Monday.")
+  tab.click(css("#forecast"))
+  expect messages_of(tab, () => tab.click("Use the Sunday 12:00 bulletin"))
+    .has("The forecast has changed. No issued day was withdrawn.")
 }

@@ -169,3 +169,21 @@ test "a kept plan that couldn't be saved is still named, and asking doesn't lose
   tab.click("Cancel")
   expect tab.count(css("td"), showing: "Kept plan") == 1
 }
+
+// The open day, the selected visit if there is one, and the trial.
+fn desk_of(tab: BrowserTab) -> List<Text> { tab.texts(css("h1, #inspector h3, .slider output")) }
+
+test "starting over clears the open day, the selection and the trial, and cancelling leaves them" {
+  tab = open_tab("/")
+  tab.click(css("#day-thursday"))
+  tab.click(css("#bar-9"))
+  tab.type("Try the weather early", "3")
+  expect ask_to_start_over(tab) == all_stay
+  tab.click("Cancel")
+  expect desk_of(tab) == ["Thursday 15 April 2027", "3 h early", "A4 Gear oil change"]
+
+  for button in ["Help", "Start over", "Replace my week"] { tab.click(button) }
+  expect desk_of(tab) == ["Tuesday 13 April 2027", "on time"]
+  tab.click(css("#day-thursday"))
+  expect desk_of(tab) == ["Thursday 15 April 2027", "on time"]
+}

@@ -1,4 +1,5 @@
 import test_tabs { css, open_tab }
+import ../reading { messages_of }
 import ../rules/helpers { opening_week }
 
 with test_tabs
@@ -60,4 +61,17 @@ test "on a phone, a job's hours leave room for the day's name" {
   tab.resize(each(390, 768), 900)
   tab.click("Jobs")
   expect tab.bounding_boxes(css(".share")).all(box => box.x > 100.0)
+}
+
+test "a double click deletes one job, though the next takes its row" {
+  tab = open_tab("/")
+  tab.resize(1440, 900)
+  tab.click(css("#day-friday"))
+  tab.click("Place A1 Bolt torque check on Friday")
+  tab.click("Jobs")
+  names = tab.texts(css("td .name"))
+  expect messages_of(tab, () => tab.double_click("Delete A1 Bolt torque check"))
+    == ["Deleted A1 Bolt torque check and its visits. Undo brings them back."]
+  expect names.size == 12 and tab.texts(css("td .name")) == names[1..]
+  expect tab.texts(css("#day-friday small")) == ["0 visits"]
 }

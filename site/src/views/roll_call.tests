@@ -1,7 +1,7 @@
 import test_tabs { css, open_tab }
 import ../reading { hours_of, point_at }
 import ../rules/helpers { at, mon }
-import ../staging { booked, open_day }
+import ../staging { booked, open_day, use_own_forecast }
 
 with test_tabs
 
@@ -41,6 +41,30 @@ test "a turbine is red for just as long as its team has no way off" {
   tab = open_day(mon, [booked(:charlie, :a3, "08:30", "16:30", :kittiwake)], bulletin: :evening)
   expect hours_of(tab, ".visit .cut-off") == "12:25–15:47"
   for (time, red) in [("12:20", ""), ("12:25", "A3"), ("15:45", "A3"), ("15:50", "")] {
+    tab.type("Time of the roll call", "{at(time)}")
+    expect tab.texts(css(".alone text")).join(" ") == red
+  }
+}
+
+test "a turbine is red through a rough pickup, though that's its team's only clash" {
+  tab = open_tab("/")
+  expect tab.texts(css(".problem b")) == ["Pickup in rough water"]
+  for (time, red) in [("17:35", ""), ("17:40", "C3"), ("17:55", "C3"), ("18:00", "")] {
+    tab.type("Time of the roll call", "{at(time)}")
+    expect tab.texts(css(".alone text")).join(" ") == red
+    expect tab.texts(css(".manned text")).join(" ") == if time == "18:00" { "" } else { "C3" }
+  }
+}
+
+// Kittiwake is over 6 km from A1 only between 08:41 and 11:45, and the sea is too high for it all
+// day.
+test "on a day that isn't covered, a turbine is red only while no boat is near" {
+  tab = open_day(mon, [
+    booked(:alpha, :a1, "08:00", "12:00", :kittiwake),
+    booked(:bravo, :c1, "09:00", "11:00", :kittiwake),
+  ])
+  use_own_forecast(tab, "Short", ["2027-04-12 06:00, 2, 8", "2027-04-12 12:00, 2, 8"])
+  for (time, red) in [("08:40", ""), ("10:00", "A1"), ("11:45", "")] {
     tab.type("Time of the roll call", "{at(time)}")
     expect tab.texts(css(".alone text")).join(" ") == red
   }

@@ -1,5 +1,6 @@
 // Undo and Redo, as they take back forecasts.
-import test_tabs { BrowserTab, css, open_tab, wait }
+import test_tabs { BrowserTab, css, open_tab }
+import ../reading { messages_of }
 import ../state/desk { Screen }
 import ../staging { close_as_offered, slip, use_own_forecast }
 
@@ -24,13 +25,6 @@ fn uncovered(tab: BrowserTab) -> Text { tab.texts(css(".day:has(.no-swell) b")).
 
 fn on_offer(tab: BrowserTab) -> List<Text> {
   ["Undo", "Redo"].filter(button => tab.is_enabled(button)).map(button => "{button}")
-}
-
-// The messages that an action adds, newest first.
-fn messages_of(tab: BrowserTab, act: fn()) -> List<Text> {
-  wait(10s)
-  act()
-  tab.texts(css("[data-kind]")).map(text => text.replace(" ×", ""))
 }
 
 test "Undo takes back a slip, and the result is saved" {
@@ -251,4 +245,21 @@ test "the message for a long name fits a phone" {
   box = tab.bounding_box(css("[data-kind]"))
   expect 0.0 <= box.x and box.x + box.width <= 390.0
   expect not tab.overflows_horizontally(css("[data-kind]"))
+}
+
+test "Undo reaches back exactly 200 changes" {
+  set_time_limit(300s)
+  tab = open_tab("/")
+  tab.press_in(css("#bar-5"), "right")
+  tab.focus(css("#bar-6"))
+  for _ in 0..100 {
+    for press in ["left", "right"] { tab.press(press) }
+  }
+
+  for _ in 0..199 { tab.press("ctrl+z") }
+  expect tab.name_of(css("#bar-6")) == "C1 Transformer test, Bravo, 08:25–11:55"
+  tab.click("Undo")
+  expect tab.is_disabled("Undo")
+  expect tab.name_of(css("#bar-6")) == "C1 Transformer test, Bravo, 08:30–12:00"
+  expect tab.name_of(css("#bar-5")) == "B3 Gearbox inspection, Alpha, 08:35–12:35"
 }

@@ -1,13 +1,13 @@
 import json
 import test_tabs { BrowserTab, css, open_tab }
-import ../reading { hours_of, line_of }
+import ../reading { hours_of, line_of, messages_of }
 import ../rules/crew { Skill }
 import ../rules/example { example_week }
 import ../rules/helpers { mon, sat, thu }
 import ../rules/jobs { Brief, Visit }
 import ../rules/pasting { read_forecast }
 import ../rules/week { SavedWeek }
-import ../staging { booked, open_day, paste_forecast, use_own_forecast }
+import ../staging { booked, close_as_offered, open_day, paste_forecast, use_own_forecast }
 
 with test_tabs
 
@@ -192,4 +192,37 @@ test "an approval that an older page kept in such a sea is put down to today's r
   tab.reload()
   expect monday_verdict(tab)[0] == "Revision 1 was withdrawn, since today's rules don't allow it."
   expect tab.texts(css(".week small, .bar")) == drawn
+}
+
+test "the Log tells a forecast named “current rules” from the rules themselves" {
+  is_saved_as_issued = each(false, true)
+  tab = open_tab("/")
+  if is_saved_as_issued {
+    forecast = read_forecast("current rules", sea.join("\n"), mon)
+    tab.store(:local, "week", json.encode(SavedWeek { ..example_week().stand_in(), forecast }))
+  } else {
+    use_own_forecast(tab, "current rules", sea)
+  }
+
+  tab.reload()
+  close_as_offered(tab)
+  tab.reload()
+  tab.click("Log")
+  expect tab.texts(css("td .standing")) == [
+    if is_saved_as_issued {
+      "Revision 1 was withdrawn, since today's rules don't allow it."
+    } else {
+      "Revision 1 was withdrawn by the current rules."
+    },
+  ]
+}
+
+test "one warning and one message name all the days that a forecast withdraws" {
+  tab = open_tab("/")
+  tab.click(css("#day-thursday"))
+  tab.click("Issue Thursday")
+  paste_forecast(tab, "current rules", sea)
+  expect tab.texts(css("#own-forecast .danger")) == ["This would withdraw Monday and Thursday."]
+  expect messages_of(tab, () => tab.click("Use this forecast"))
+    == ["Approval is withdrawn from Monday and Thursday."]
 }

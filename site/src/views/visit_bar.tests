@@ -146,3 +146,21 @@ test "the keys still work after another tab removes a bar that's held" {
   first.press_in(css("#bar-6"), "left")
   expect first.name_of(css("#bar-6")).ends_with("08:25–11:55")
 }
+
+test "Ctrl+Z undoes nothing while a bar is held" {
+  tab = open_tab("/")
+  tab.press_in(css("#bar-6"), "left")
+  pull(tab, "B3", "10:00", "11:00")
+  tab.press("ctrl+z")
+  tab.pointer_up()
+  expect tab.name_of(css("#bar-6")) == "C1 Transformer test, Bravo, 08:25–11:55"
+  expect tab.name_of(css("#bar-5")) == "B3 Gearbox inspection, Alpha, 09:30–13:30"
+}
+
+test "Ctrl with an arrow doesn't move a bar, and Backspace removes it" {
+  tab = open_tab("/")
+  tab.press_in(css("#bar-5"), "ctrl+right")
+  expect hours_of(tab, gearbox) == "08:30–12:30" and tab.is_disabled("Undo")
+  tab.press_in(css("#bar-5"), "backspace")
+  expect tab.count(css("#bar-5")) == 0 and tab.count(css(".bar")) == 4
+}
