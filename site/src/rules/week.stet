@@ -1,47 +1,11 @@
 // A plan, its forecast, which of its days have been issued, and the log of those that are closed.
 import json { Json }
+import ./approval { Approval, may_follow, rechecked, reloaded }
 import ./calendar { Day, days_shown, opening_day }
 import ./clashes { review }
 import ./jobs { Need, Visit }
-import ./plan { DayPlan, Plan }
+import ./plan { Plan }
 import ./weather { Forecast }
-
-// An approval is for a day exactly as it was issued. It lapses if the day is changed, and applies
-// again if the change is undone. Once it has been withdrawn, it never applies again.
-pub data Approval {
-  plan: DayPlan,
-  revision: Int,
-  withdrawn_by: Text? = none,
-  is_forecast_to_blame: Bool = false,
-}
-
-// This is saved in place of a forecast's label. A forecast of her own could have the same name, and
-// `is_forecast_to_blame` tells the two apart.
-const current_rules = "current rules"
-
-fn Approval.holds_in(self, forecast: Forecast) -> Bool {
-  @withdrawn_by is not none or review(@plan, forecast).is_sound()
-}
-
-fn rechecked(given: Approval?, forecast: Forecast) -> Approval? {
-  approval = try given
-  if approval.holds_in(forecast) { return approval }
-  Approval { ..approval, withdrawn_by: forecast.label(), is_forecast_to_blame: true }
-}
-
-// No page has issued a day with a rough transfer, high wind or no forecast, so those mean that the
-// saved forecast has changed. Anything else is put down to the rules.
-fn reloaded(saved: Approval?, forecast: Forecast) -> Approval? {
-  approval = try saved
-  if approval.holds_in(forecast) { return approval }
-  is_forecast_to_blame = review(approval.plan, forecast).clashes
-    .any(clash => clash.cause is :rough_water(_, _) | :high_wind(_) | :no_forecast(_))
-  Approval {
-    ..approval,
-    withdrawn_by: if is_forecast_to_blame { forecast.label() } else { current_rules },
-    is_forecast_to_blame,
-  }
-}
 
 // The latest approval of each day that's shown, if it has ever had one.
 pub type Approvals = List<Approval?> where it.size == days_shown
@@ -88,13 +52,6 @@ spec fn keeps_its_word(earlier: Week, later: Week) -> Bool {
     and every day: Day {
       day.number < later.log.size or may_follow(earlier.approval(day), later.approval(day))
     }
-}
-
-spec fn may_follow(earlier: Approval?, later: Approval?) -> Bool {
-  was = earlier else return true
-  now = later else return false
-  if now.revision != was.revision { return now.revision > was.revision }
-  now.plan == was.plan and (was.withdrawn_by is none or now.withdrawn_by == was.withdrawn_by)
 }
 
 // What holds of each change holds of any run of them.
@@ -155,11 +112,10 @@ pub fn Week.status(self, day: Day) -> Status {
   }
 
   approval = @approval(day) else return :draft
-  if approval.withdrawn_by == current_rules and not approval.is_forecast_to_blame {
-    return :withdrawn(approval.revision, none)
+  if approval.is_withdrawn() {
+    return :withdrawn(approval.revision, approval.blamed_forecast())
   }
 
-  if approval.withdrawn_by is some(forecast) { return :withdrawn(approval.revision, forecast) }
   if approval.plan == @plan.day(day) {
     :issued(approval.revision)
   } else {
@@ -200,7 +156,7 @@ pub fn Week.issue(edit self, day: Day) -> Bool {
   if not @can_issue(day) { return false }
   if not @is_issued(day) {
     revision = (@approval(day)?.revision else 0) + 1
-    @approvals[@plan.position_of(day)] = Approval { plan: @plan.day(day), revision }
+    @approvals[@plan.position_of(day)] = Approval(@plan.day(day), revision)
   }
 
   true
@@ -218,7 +174,7 @@ pub fn Week.is_withdrawn(self, day: Day) -> Bool { @status(day) is :withdrawn(_,
 // The masters hold a day as it was issued, whatever has been done to it on the screen since.
 spec fn breaks_sheets(week: Week, day: Day, forecast: Forecast) -> Bool {
   week.approval(day) is some(approval)
-    and approval.withdrawn_by is none
+    and not approval.is_withdrawn()
     and not review(approval.plan, forecast).is_sound()
 }
 
