@@ -50,8 +50,8 @@ pub fn restore(edit week: Week, version: Version) {
 
   week.change_plan(version.plan)
 
-  // Setting a forecast reviews each approved day, which undoing an edit has no need of.
-  if version.forecast != week.forecast { week.set_forecast(version.forecast) }
+  // Replacing the forecast reviews each approved day, which undoing an edit has no need of.
+  if version.forecast != week.forecast { week.replace_whole_forecast(version.forecast) }
 }
 
 // Undoing a forecast gives back all of the one before it, and redoing it all of the one after.
@@ -73,7 +73,7 @@ fn undone_and_redone(
   newer: Forecast,
 ) -> (Version, Version) {
   before = version_of(week)
-  week.change_forecast(newer)
+  week.replace_rest_of_forecast(newer)
   var version = version_of(week)
   record(edit history, before, version)
   history.undo(edit version)

@@ -178,7 +178,8 @@ spec fn breaks_sheets(week: Week, day: Day, forecast: Forecast) -> Bool {
     and not review(approval.plan, forecast).is_sound()
 }
 
-pub fn Week.change_forecast(edit self, newer: Forecast) {
+// The hours before the newer one's first are kept.
+pub fn Week.replace_rest_of_forecast(edit self, newer: Forecast) {
   claim identical(@plan, old @plan)
   claim @forecast == (old @forecast).replaced_by(newer, @plan.first_day)
   claim every day: Day {
@@ -193,11 +194,11 @@ pub fn Week.change_forecast(edit self, newer: Forecast) {
     @approval(day)?.revision == (old self).approval(day)?.revision
   }
 
-  @set_forecast(@forecast.replaced_by(newer, @plan.first_day))
+  @replace_whole_forecast(@forecast.replaced_by(newer, @plan.first_day))
 }
 
-// Unlike `change_forecast`, this keeps no hour of the one in use, so it can bring an old one back.
-pub fn Week.set_forecast(edit self, take forecast: Forecast) {
+// This keeps no hour of the one in use, so it can bring an old one back.
+pub fn Week.replace_whole_forecast(edit self, take forecast: Forecast) {
   claim identical(@plan, old @plan) and @forecast == forecast
   claim every day: Day {
     @is_issued(day) == ((old self).is_issued(day) and @can_issue(day))
@@ -220,7 +221,7 @@ pub fn Week.days_withdrawn_by(self, newer: Forecast) -> List<Day> {
   claim every day: Day { result.has(day) == breaks_sheets(self, day, forecast) }
 
   var after = copy self
-  after.change_forecast(newer)
+  after.replace_rest_of_forecast(newer)
   @plan.days().filter(day => after.is_withdrawn(day) and not @is_withdrawn(day))
 }
 

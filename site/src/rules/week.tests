@@ -17,11 +17,11 @@ fn issued_week() -> Week {
 
 test "a forecast withdraws just the days that it breaks, until they're issued again" {
   var week = issued_week()
-  week.change_forecast(gale_after(20))
+  week.replace_rest_of_forecast(gale_after(20))
   expect week.status(mon) == :issued(1)
   expect week.status(tue) == :withdrawn(1, "Gale")
   expect not week.issue(tue)
-  week.change_forecast(steady())
+  week.replace_rest_of_forecast(steady())
   expect week.status(tue) == :withdrawn(1, "Gale")
   expect week.issue(tue) and week.issue(tue)
   expect week.status(tue) == :issued(2)
@@ -31,16 +31,16 @@ test "a forecast that starts late leaves the earlier days, and one that ends ear
   var week = issued_week()
   expect week.days_withdrawn_by(spell(30, 48)) == []
   expect week.days_withdrawn_by(spell(30, 47)) == [tue]
-  week.change_forecast(spell(30, 47))
+  week.replace_rest_of_forecast(spell(30, 47))
   expect (week.status(mon), week.status(tue)) == (:issued(1), :withdrawn(1, "Spell"))
 }
 
 test "a forecast that's put back keeps no hour of the other, and gives no approval back" {
   var week = issued_week()
-  week.set_forecast(spell(24, 48))
+  week.replace_whole_forecast(spell(24, 48))
   expect week.forecast == spell(24, 48)
   expect (week.status(mon), week.status(tue)) == (:withdrawn(1, "Spell"), :issued(1))
-  week.set_forecast(steady())
+  week.replace_whole_forecast(steady())
   expect (week.status(mon), week.status(tue)) == (:withdrawn(1, "Spell"), :issued(1))
 }
 
@@ -56,7 +56,7 @@ test "a change to an issued day's crew lapses its approval, until it's put back"
 test "putting a day back doesn't revive an approval that the weather has broken meanwhile" {
   var week = issued_week()
   week.change_plan(plan_of([]))
-  week.change_forecast(gale_after(20))
+  week.replace_rest_of_forecast(gale_after(20))
   week.change_plan(issued_week().plan)
   expect week.is_issued(mon) and not week.is_issued(tue)
 }
@@ -72,8 +72,8 @@ test "a saved week reads back, but loses an approval that its forecast doesn't a
 test "a saved approval that the rules don't allow is withdrawn for good, and no forecast is blamed" {
   var week = json.decode<Week>(json.encode(issued_week()).replace("mechanical", "high_voltage"))
   expect week.status(mon) == :withdrawn(1, none)
-  week.change_forecast(gale_after(0))
-  week.change_forecast(steady())
+  week.replace_rest_of_forecast(gale_after(0))
+  week.replace_rest_of_forecast(steady())
   week.change_plan(issued_week().plan)
   week = json.decode<Week>(json.encode(week))
   expect week.status(mon) == :withdrawn(1, none)
@@ -87,7 +87,7 @@ test "a saved approval with no way off is put down to the rules, and calm doesn'
   var week = json.decode<Week>(json.encode(saved))
   expect week.status(mon) == :withdrawn(1, none) and week.status(tue) == :issued(1)
   expect week.days_withdrawn_by(gale_after(0)) == [tue]
-  week.change_forecast(steady())
+  week.replace_rest_of_forecast(steady())
   expect json.decode<Week>(json.encode(week)).status(mon) == :withdrawn(1, none)
 }
 
@@ -151,7 +151,7 @@ test "crews stay with their dates, and next Monday has none of this Monday's" {
 
 test "a saved week keeps its log, and is refused if that doesn't lead up to its first day" {
   var week = issued_week()
-  week.change_forecast(gale_after(20))
+  week.replace_rest_of_forecast(gale_after(20))
   for day in [mon, tue] { expect week.close(day, week.offered_needs()) }
   expect json.try_decode<Week>(json.encode(week)) == week
   for log in [week.log[..1].map(it => it), week.log.reversed()] {
@@ -213,14 +213,14 @@ test "approvals agree with a plain ledger, through edits, forecasts and reloads"
       }
       :gale_from(first) => {
         gale_day = first
-        week.change_forecast(gale_after(first * 24 + 14))
+        week.replace_rest_of_forecast(gale_after(first * 24 + 14))
         for day in 0..3 {
           if is_broken(day, ledgers[day].was_long, gale_day) { ledgers[day].is_void = true }
         }
       }
       :calm => {
         gale_day = 7
-        week.change_forecast(steady())
+        week.replace_rest_of_forecast(steady())
       }
       :reload => week = json.decode<Week>(json.encode(week))
     }
@@ -314,7 +314,7 @@ fn take_turn(edit week: Week, edit diary: Diary, edit rng: Rng) {
       from = day.number * 24 + rng.below(2)
       (to, waves) =
         (from + 22 + 24 * rng.below(12) + rng.below(3), if rng.chance(0.2) { 200 } else { 50 })
-      week.change_forecast(spell(from, to, waves: u16(waves)))
+      week.replace_rest_of_forecast(spell(from, to, waves: u16(waves)))
       diary.hear(from, to, waves)
     }
     7 => week = json.decode<Week>(json.encode(week))

@@ -82,7 +82,7 @@ pub fn issue(day: Day) {
 }
 
 pub fn change_forecast(forecast: Forecast) -> Bool {
-  save_step(saved => saved.change_forecast(forecast))
+  save_step(saved => saved.replace_rest_of_forecast(forecast))
 }
 
 // `seen` is the week that the form was filled in from. Without it, a form that's open in two tabs
@@ -113,6 +113,6 @@ pub fn start_over() -> Bool {
   @history.clear()
   save(saved => {
     saved.change_plan(example.plan.starting_on(saved.plan.first_day))
-    saved.change_forecast(example.forecast)
+    saved.replace_rest_of_forecast(example.forecast)
   })
 }
