@@ -2,9 +2,10 @@
 import ./calendar { Day, Span, minutes_per_day }
 import ./course
 import ./crew { Roster, Team, min_team_size }
-import ./farm { Boat, Turbine, is_within, rescue_metres }
+import ./farm { Boat }
 import ./jobs { Visit, wind_limit }
 import ./plan { DayPlan }
+import ./rescue { is_cut_off, is_in_reach }
 import ./route { Route, are_routes_of, follows, routes_of }
 import ./safety
 import ./sailing { Sailing, Stop, Transfer, last_stop }
@@ -256,19 +257,6 @@ fn clashes_aloft(
   found
 }
 
-// In an emergency the nearest boat goes, whichever one the team came on.
-pub fn is_in_reach(routes: [Route], turbine: Turbine, minute: Int) -> Bool {
-  claim every sailing: Sailing {
-    if are_routes_of(routes, sailing) { result == safety.has_boat_near(sailing, turbine, minute) }
-  }
-
-  routes.any(route => can_reach(route, turbine, minute))
-}
-
-fn can_reach(route: Route, turbine: Turbine, minute: Int) -> Bool {
-  is_within(route.position(minute), turbine.point(), rescue_metres)
-}
-
 // A visit with a transfer in rough water has that clash in place of these.
 fn way_off_clashes(
   visit: Visit,
@@ -317,22 +305,6 @@ fn way_off_clashes(
   }
 
   spells.map(spell => Clash { visit, span: spell, cause: :no_way_off })
-}
-
-// There's a boat within reach, but none that may make a transfer in these waves.
-pub fn is_cut_off(routes: [Route], turbine: Turbine, minute: Int, waves: Int) -> Bool {
-  claim every sailing: Sailing {
-    if are_routes_of(routes, sailing) {
-      result
-        == (safety.has_boat_near(sailing, turbine, minute)
-          and not safety.has_help(sailing, turbine, minute, waves))
-    }
-  }
-
-  routes.any(route => waves > route.boat.wave_limit and can_reach(route, turbine, minute))
-    and not routes.any(
-      route => waves <= route.boat.wave_limit and can_reach(route, turbine, minute)
-    )
 }
 
 // A job has to start when it's shown to, but a team can wait a while to be fetched.

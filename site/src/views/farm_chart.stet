@@ -1,7 +1,7 @@
 // The farm from above at the cursor's minute, with a circle as far as each boat can help.
-import ../rules/clashes { is_cut_off, is_in_reach }
 import ../rules/crew { Team }
 import ../rules/farm { Turbine, harbour_name, rescue_metres, rescue_minutes }
+import ../rules/rescue { can_be_taken_off }
 import ../rules/route { Route }
 import ../rules/whereabouts { place_of_team }
 import ../state/cursor
@@ -30,18 +30,12 @@ pub view FarmChart() {
   <small>"A boat can reach anyone in its circle within {rescue_minutes} min."</small>
 }
 
-fn has_way_off(turbine: Turbine, minute: Int) -> Bool {
-  routes = desk.review.routes
-  is_too_rough =
-    desk.is_covered and is_cut_off(routes, turbine, minute, desk.forecast.waves(desk.day, minute))
-  is_in_reach(routes, turbine, minute) and not is_too_rough
-}
-
 view TurbineMark(turbine: Turbine) {
   live is_manned = Team.all.any(
     team => place_of_team(desk.review.sailing, team, cursor.minute) == :on_turbine(turbine)
   )
-  live is_alone = @is_manned and not has_way_off(turbine, cursor.minute)
+  live is_alone = @is_manned
+    and not can_be_taken_off(desk.review.routes, turbine, desk.day, cursor.minute, desk.forecast)
 
   <g
     class="turbine"
