@@ -125,9 +125,9 @@ pub fn Forecast.peak_wind(self, day: Day, span: Span) -> Int {
   peak(span, minute => @wind(day, minute))
 }
 
-// The parts of `hours` in which the sea is higher than `limit`.
-pub fn Forecast.hours_over(self, limit: Int, day: Day, hours: Span) -> List<Span> {
-  hours.runs_where(minute => @waves(day, minute) > limit)
+// The unbroken runs of minutes, within `span`, in which the waves are higher than `limit`.
+pub fn Forecast.spells_over(self, limit: Int, day: Day, span: Span) -> List<Span> {
+  span.runs_where(minute => @waves(day, minute) > limit)
 }
 
 // The newer one replaces everything from its first hour on. The earlier hours stay, back to the

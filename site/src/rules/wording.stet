@@ -1,6 +1,6 @@
 // What's wrong with a day, in the coordinator's words.
 import ./calendar { duration_text, hour_text, time_text }
-import ./clashes { Cause, Clash, Review, longest_trip, longest_wait, sea_limit }
+import ./clashes { Cause, Clash, Review, longest_time_offshore, longest_wait, sea_limit }
 import ./crew { min_team_size }
 import ./farm { rescue_minutes }
 import ./jobs { Visit, wind_limit }
@@ -66,9 +66,9 @@ fn detail(clash: Clash) -> Text {
     :heavy_sea(boat) => "{boat.label} is at sea in waves over the {waves_text(sea_limit)} limit, "
       + "from {time_text(clash.span.from)}."
     :long_trip(stop, minutes) => "{stop.call.boat.label} is out for {duration_text(minutes)}. "
-      + "The limit is {duration_text(longest_trip)}."
+      + "The limit is {duration_text(longest_time_offshore)}."
     :long_offshore(minutes) => "{team} is offshore for {duration_text(minutes)}. "
-      + "The limit is {duration_text(longest_trip)}."
+      + "The limit is {duration_text(longest_time_offshore)}."
     :shared_turbine(other) =>
       "{other.team.label} and {team} both work on {turbine}, {clash.span.label()}. "
         + "High-voltage and rope-access work need the turbine to themselves."

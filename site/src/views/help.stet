@@ -3,7 +3,7 @@ import widgets/dialog
 import widgets/shortcuts
 import widgets/toasts
 import ../rules/calendar { duration_text }
-import ../rules/clashes { longest_trip, longest_wait, sea_limit }
+import ../rules/clashes { longest_time_offshore, longest_wait, sea_limit }
 import ../rules/crew { Skill, min_team_size }
 import ../rules/farm { Boat, rescue_minutes, transfer_minutes }
 import ../rules/jobs { wind_limit }
@@ -70,9 +70,9 @@ view Limits() {
     <li>
       "Anyone aloft must always have a way off. A boat within reach is help only while the waves are at or under its own limit."
     </li>
-    <li>"A boat makes one trip a day, of at most {duration_text(longest_trip)}."</li>
+    <li>"A boat makes one trip a day, of at most {duration_text(longest_time_offshore)}."</li>
     <li>
-      "A team may be offshore for {duration_text(longest_trip)}, from when its first boat sails until the boat that last fetched it berths."
+      "A team may be offshore for {duration_text(longest_time_offshore)}, from when its first boat sails until the boat that last fetched it berths."
     </li>
     <li>
       "While a day is issued as revision 2 or later, a boat with no stop gets a sheet that tells it to stay in harbour."

@@ -1,7 +1,7 @@
 // The open day's sailing sheets, one to a boat. Each starts a printed page.
 import icons { Icon }
 import ../rules/calendar { duration_text, time_text }
-import ../rules/clashes { longest_trip }
+import ../rules/clashes { longest_time_offshore }
 import ../rules/farm { Boat, farm_name, rescue_minutes }
 import ../rules/sheets { Sheet, sheets_for }
 import ../rules/weather { waves_text }
@@ -92,7 +92,7 @@ view StandingOrders(boat: Boat) {
       "Make no transfer in waves above {waves_text(boat.wave_limit)}. "
       "Stand by at each turbine until it's time to leave for the next. "
       "One boat must be within {rescue_minutes} minutes of every team aloft. "
-      "Be home within {longest_trip / 60} hours of sailing. "
+      "Be home within {longest_time_offshore / 60} hours of sailing. "
       "Report the number aboard after each movement. The master may refuse any transfer."
     </p>
   </section>

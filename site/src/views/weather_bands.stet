@@ -53,7 +53,7 @@ pub view WaveBand() {
 }
 
 view RoughHours(boat: Boat) {
-  live spans = desk.forecast.hours_over(boat.wave_limit, desk.day, shown_hours)
+  live spans = desk.forecast.spells_over(boat.wave_limit, desk.day, shown_hours)
 
   for i, span in @spans key i {
     <Strip
