@@ -13,6 +13,8 @@ import ./sailing { Sailing, Stop, Transfer, last_stop }
 import ./weather { Forecast }
 import ./whereabouts { place_by_stops, stranding, trip_of }
 
+part proofs/clashes
+
 // A team may be kept this many minutes on a turbine after its job has ended.
 pub const longest_wait = 45
 
@@ -247,29 +249,7 @@ fn way_off_clashes(
   spells = span.runs_where(
     minute => is_cut_off(routes, visit.job.turbine, minute, forecast.waves(day, minute))
   )
-  prove every minute in span.from..span.to {
-    is_cut_off(routes, visit.job.turbine, minute, forecast.waves(day, minute)) returns _
-  }
-
-  prove if spells.is_empty() {
-    every minute in span.from..span.to {
-      not is_cut_off(routes, visit.job.turbine, minute, forecast.waves(day, minute))
-    }
-  }
-
-  prove if safety.is_safe_aloft(visit, sailing, forecast) {
-    every minute in span.from..span.to { safety.has_boat_near(sailing, visit.job.turbine, minute) }
-  }
-
-  prove if are_routes_of(routes, sailing) and not spells.is_empty() {
-    not safety.has_help(
-      sailing,
-      visit.job.turbine,
-      spells[0].from,
-      forecast.waves(day, spells[0].from),
-    )
-  }
-
+  proof spells_are_when_help_is_lacking(visit, sailing, routes, day, forecast, span, spells)
   spells.map(spell => Clash { visit, span: spell, cause: :no_way_off })
 }
 
