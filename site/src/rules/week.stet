@@ -222,7 +222,15 @@ pub fn Week.days_withdrawn_by(self, newer: Forecast) -> List<Day> {
 
   var after = copy self
   after.replace_rest_of_forecast(newer)
-  @plan.days().filter(day => after.is_withdrawn(day) and not @is_withdrawn(day))
+  after.days_withdrawn_since(self)
+}
+
+pub fn Week.days_withdrawn_since(self, earlier: Week) -> List<Day> {
+  claim every day: Day {
+    result.has(day) == (@is_withdrawn(day) and not earlier.is_withdrawn(day))
+  }
+
+  @plan.days().filter(day => @is_withdrawn(day) and not earlier.is_withdrawn(day))
 }
 
 // What the form for closing the first day offers.

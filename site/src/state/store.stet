@@ -63,26 +63,36 @@ pub fn redo() {
 }
 
 fn bring_back(version: Version) {
-  is_same_forecast = version.has_forecast_of(version_of(@week))
-  standing = @week.plan.days().filter(day => not @week.is_withdrawn(day))
+  before = copy @week
+  is_same_forecast = version.has_forecast_of(version_of(before))
   if not save(saved => restore(edit saved, version)) or is_same_forecast { return }
   toasts.show("The forecast is now “{@week.forecast.label()}”.")
-  withdrawn = standing.filter(day => @week.is_withdrawn(day))
-  if not withdrawn.is_empty() { tell_of_withdrawals(withdrawn) }
+  tell_of_withdrawals(before)
 }
 
-pub fn tell_of_withdrawals(days: [Day]) {
+// Returns false if it was refused.
+pub fn use_forecast(forecast: Forecast) -> ignorable Bool {
+  before = copy @week
+  if not save_step(saved => saved.replace_rest_of_forecast(forecast)) { return false }
+  if not tell_of_withdrawals(before) {
+    toasts.show("The forecast has changed. No issued day was withdrawn.")
+  }
+
+  true
+}
+
+// Names the days that have been withdrawn since `before`. Returns false if there are none.
+fn tell_of_withdrawals(before: Week) -> ignorable Bool {
+  days = @week.days_withdrawn_since(before)
+  if days.is_empty() { return false }
   toasts.show("Approval is withdrawn from {days_text(days)}.", kind: :warning)
+  true
 }
 
 pub fn issue(day: Day) {
   if save(saved => { _ = saved.issue(day) }) and not @week.is_issued(day) {
     toasts.show("{day.label()} has just changed, and can't be issued.", kind: :error)
   }
-}
-
-pub fn change_forecast(forecast: Forecast) -> Bool {
-  save_step(saved => saved.replace_rest_of_forecast(forecast))
 }
 
 // `seen` is the week that the form was filled in from. Without it, a form that's open in two tabs

@@ -2,6 +2,7 @@
 // withdraws a day or stops one from being issued.
 import ../rules/clashes { review }
 import ./desk
+import ./store
 
 pub const most_hours = 12
 
@@ -18,3 +19,8 @@ pub live clashes = if @is_on {
 }
 
 pub fn set_hours(early: Size) { @hours = min(early, most_hours) }
+
+pub fn make_it_the_forecast() {
+  store.use_forecast(@forecast)
+  @hours = 0
+}

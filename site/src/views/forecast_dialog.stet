@@ -1,11 +1,9 @@
 // Choosing the forecast that the week is judged by.
 import widgets/dialog
-import widgets/toasts
 import ../rules/bulletins { Bulletin, bulletins_on_offer }
-import ../rules/calendar { days_text }
-import ../rules/weather { Forecast }
 import ../state/store
 import ./own_forecast { OwnForecast }
+import ./withdrawals { Withdrawals }
 
 pub view ForecastDialog(on.close) {
   live offered = bulletins_on_offer(store.week.plan.first_day)
@@ -25,11 +23,11 @@ pub view ForecastDialog(on.close) {
           <section>
             <h2>"A bulletin"</h2>
             <ul class="list">
-              for bulletin in @offered { <Choice bulletin={bulletin} on.adopt={on.close()}/> }
+              for bulletin in @offered { <Choice bulletin={bulletin} on.use={on.close()}/> }
             </ul>
           </section>
         }
-        <section><h2>"Your own"</h2><OwnForecast on.adopt={on.close()}/></section>
+        <section><h2>"Your own"</h2><OwnForecast on.use={on.close()}/></section>
       </div>
       <div class="row">
         <button class="ghost end" autofocus on.click={on.close()}>"Close"</button>
@@ -38,7 +36,7 @@ pub view ForecastDialog(on.close) {
   </dialog.Dialog>
 }
 
-view Choice(bulletin: Bulletin, on.adopt) {
+view Choice(bulletin: Bulletin, on.use) {
   live forecast = bulletin.forecast()
 
   <li>
@@ -53,34 +51,12 @@ view Choice(bulletin: Bulletin, on.adopt) {
       <button
         aria-label="Use the {bulletin.label}"
         on.click={
-          adopt(@forecast)
-          on.adopt()
+          store.use_forecast(@forecast)
+          on.use()
         }
       >
         "Use"
       </button>
     }
   </li>
-}
-
-// Warns of the approvals that a forecast would withdraw, since Undo doesn't give them back.
-pub view Withdrawals(forecast: Forecast) {
-  live days = store.week.days_withdrawn_by(forecast)
-
-  if not @days.is_empty() {
-    <small><span class="danger">"This would withdraw {days_text(@days)}."</span></small>
-  }
-}
-
-// Returns false if the forecast wasn't changed.
-pub fn adopt(forecast: Forecast) -> ignorable Bool {
-  withdrawn = store.week.days_withdrawn_by(forecast)
-  if not store.change_forecast(forecast) { return false }
-  if withdrawn.is_empty() {
-    toasts.show("The forecast has changed. No issued day was withdrawn.")
-  } else {
-    store.tell_of_withdrawals(withdrawn)
-  }
-
-  true
 }

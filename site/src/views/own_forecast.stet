@@ -2,7 +2,7 @@
 import ../rules/pasting { Refusal, example_line, most_hours_apart, read_forecast, read_readings }
 import ../rules/weather { Forecast }
 import ../state/store
-import ./forecast_dialog { Withdrawals, adopt }
+import ./withdrawals { Withdrawals }
 
 // These outlast the dialog, so a stray click outside doesn't throw away what has been typed.
 var typed_name = ""
@@ -12,7 +12,7 @@ fn readings_if_good(text: Str) -> Forecast? {
   read_readings(text, store.week.plan.first_day) catch _ { return none }
 }
 
-pub view OwnForecast(on.adopt) {
+pub view OwnForecast(on.use) {
   var refusal: Refusal? = none
   live readings = readings_if_good(@typed_lines)
 
@@ -22,9 +22,9 @@ pub view OwnForecast(on.adopt) {
       return
     }
 
-    if not adopt(forecast) { return }
+    if not store.use_forecast(forecast) { return }
     (@typed_name, @typed_lines) = ("", "")
-    on.adopt()
+    on.use()
   }
 
   <form id="own-forecast" on.submit={use_it()} on.input={@refusal = none}>

@@ -2,8 +2,8 @@
 import ../rules/wording { describe }
 import ../state/desk
 import ../state/trial
-import ./forecast_dialog { Withdrawals, adopt }
 import ./verdict { Problems }
+import ./withdrawals { Withdrawals }
 
 pub view TrialSlider() {
   <div class="slider" class.warning={trial.is_on}>
@@ -32,14 +32,9 @@ pub view TrialPanel() {
     }
     <Problems found={trial.clashes.map(describe)}/>
     <div class="row">
-      <button on.click={adopt_trial()}>"Make it the forecast"</button>
+      <button on.click={trial.make_it_the_forecast()}>"Make it the forecast"</button>
       <button class="ghost end" on.click={trial.set_hours(0)}>"End the trial"</button>
     </div>
     <Withdrawals forecast={trial.forecast}/>
   </section>
-}
-
-fn adopt_trial() {
-  adopt(trial.forecast)
-  trial.set_hours(0)
 }

@@ -1,0 +1,1 @@
+small { white-space: normal; }
