@@ -36,8 +36,12 @@ fn lost_from(kept: KeptPlan, jobs: [Job], fresh_jobs: [Job]) -> LostVisits? {
   if count == 0 { none } else { LostVisits { kept_plan: kept.number, count } }
 }
 
+// All that the question says under its title.
 pub fn Forfeit.text(self) -> Text {
-  var text = match @added_jobs {
+  var text =
+    "The example replaces your plan and forecast, with its visits on the dates still shown. "
+      + "A day that this changes or breaks has to be issued again. "
+  text += match @added_jobs {
     0 => ""
     1 => "The job that you added goes. "
     else => "The {@added_jobs} jobs that you added go. "

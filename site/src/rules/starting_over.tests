@@ -14,9 +14,15 @@ fn with_own_job(take plan: Plan, title: Str, visits: Int) -> Plan {
   plan
 }
 
+const always_said =
+  "The example replaces your plan and forecast, with its visits on the dates still shown. "
+    + "A day that this changes or breaks has to be issued again. "
+
+// What the question says after that.
 fn told(current: Plan, kept: [Plan]) -> Text {
   shelf = List.filled_by(kept.size, i => KeptPlan { number: i + 1, plan: kept[i] })
-  forfeit_of(shelf, current.jobs, opening.jobs).text()
+  forfeit_of(shelf, current.jobs, opening.jobs).text().strip_prefix(always_said)
+    else panic("the question begins in other words")
 }
 
 test "her jobs are counted, and so are the visits that each kept plan loses" {

@@ -1,7 +1,6 @@
 // The limits that a day is held to, the keys, and a way to start again.
 import widgets/dialog
 import widgets/shortcuts
-import widgets/toasts
 import ../rules/calendar { duration_text }
 import ../rules/clashes { longest_time_offshore, longest_wait, sea_limit }
 import ../rules/crew { Skill, min_team_size }
@@ -10,11 +9,7 @@ import ../rules/jobs { wind_limit }
 import ../rules/pasting { example_line, fewest_lines, most_hours_apart, most_lines }
 import ../rules/weather { waves_text }
 import ../state/commands
-import ../state/desk
-import ../state/selection
-import ../state/shelf
-import ../state/store
-import ../state/trial
+import ../state/fresh_start
 
 pub view Help(on.close) {
   <dialog.Dialog aria-label="Limits and keys" on.close={on.close()}>
@@ -31,7 +26,7 @@ pub view Help(on.close) {
           class="ghost"
           on.click={
             on.close()
-            start_over()
+            fresh_start.offer()
           }
         >
           "Start over"
@@ -106,31 +101,4 @@ view Routine() {
       "Starting over brings back the example, but keeps the dates, the Log and the revision numbers."
     </li>
   </ul>
-}
-
-action start_over() {
-  skip if running
-
-  forfeit = shelf.forfeit_now()
-  detail = "The example replaces your plan and forecast, with its visits on the dates still shown. "
-    + "A day that this changes or breaks has to be issued again. {forfeit.text()}"
-  if await dialog.confirm(
-    "Start over?",
-    detail: detail,
-    accept: "Replace my week",
-    is_destructive: true,
-  ) {
-    if shelf.forfeit_now() != forfeit {
-      toasts.show(
-        "Your jobs or kept plans have changed since that was asked, so nothing was done. Look them over, and try again.",
-        kind: :error,
-      )
-      return
-    }
-
-    if not store.start_over() { return }
-    selection.clear()
-    trial.set_hours(0)
-    desk.open_day(store.week.next_to_issue())
-  }
 }
