@@ -1,6 +1,7 @@
-import test_tabs { css, open_blank_tab, open_tab }
+import test_tabs { css, open_tab }
 import ./rules/helpers { opening_week }
-import ./staging { booked, close_as_offered, issue_tuesday, open_day }
+import ./staging { booked, open_day }
+import ./steps { close_as_offered, issue_thursday, issue_tuesday, start_over, use_bulletin }
 
 with test_tabs
 
@@ -19,11 +20,8 @@ test "starting over asks first, and then brings the example back" {
 
 test "starting over doesn't make a withdrawn sheet valid again" {
   tab = open_tab("/")
-  tab.click(css("#forecast"))
-  for button in ["Use the Sunday 18:00 bulletin", "Help", "Start over", "Replace my week"] {
-    tab.click(button)
-  }
-
+  use_bulletin(tab, "18:00")
+  start_over(tab)
   expect tab.texts(css("#forecast, #day-monday .status"))
     == ["Sunday 06:00 bulletin", "Issue again"]
   tab.click("Issue Monday")
@@ -33,10 +31,9 @@ test "starting over doesn't make a withdrawn sheet valid again" {
 test "starting over keeps the dates and revisions, and brings back the visits that are still ahead" {
   tab = open_tab("/")
   issue_tuesday(tab)
-  tab.click(css("#day-thursday"))
-  tab.click("Issue Thursday")
+  issue_thursday(tab)
   close_as_offered(tab)
-  for button in ["Help", "Start over", "Replace my week"] { tab.click(button) }
+  start_over(tab)
   expect tab.texts(css("h1, .approval"))
     == ["Tuesday 13 April 2027", "Changed since revision 1, so it's no longer approved."]
   expect tab.texts(css(".week small")).map(text => "{text.cut(' ').0}").join(" ") == "5 0 2 0 0 0 0"

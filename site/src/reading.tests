@@ -1,6 +1,8 @@
 // Reads the page back. The timeline is worked and read by times and places.
+import json
 import test_tabs { BrowserTab, css, wait }
 import ./rules/helpers { at }
+import ./rules/week { Week }
 
 fn clock(minute: Int) -> Text { "{(minute / 60).zero_pad(2)}:{(minute % 60).zero_pad(2)}" }
 
@@ -56,4 +58,8 @@ pub fn messages_of(tab: BrowserTab, act: fn()) -> List<Text> {
   wait(10s)
   act()
   tab.texts(css("[data-kind]")).map(text => text.replace(" ×", ""))
+}
+
+pub fn saved_week(tab: BrowserTab) -> Week {
+  json.decode<Week>(tab.stored(:local, "week") else panic("nothing has been saved"))
 }

@@ -37,32 +37,3 @@ pub fn open_under(forecast: Forecast) -> BrowserTab {
   tab.store(:local, "week", json.encode(Week(example_week().plan, forecast)))
   tab
 }
-
-// Fills in the form for her own forecast, and leaves it open.
-pub fn paste_forecast(tab: BrowserTab, name: Str, lines: [Text]) {
-  tab.click(css("#forecast"))
-  tab.type("Forecast name", name)
-  tab.type("Forecast lines", lines.join("\n"))
-}
-
-pub fn use_own_forecast(tab: BrowserTab, name: Str, lines: [Text]) {
-  paste_forecast(tab, name, lines)
-  tab.click("Use this forecast")
-}
-
-// Two lines that were pasted by mistake, and end the forecast early on Tuesday.
-pub const slip: List<Text> = ["2027-04-13 00:00, 1, 8", "2027-04-13 06:00, 1, 8"]
-
-// Ends the cooling pump swap before the sea gets up, which clears the example's Tuesday.
-pub fn issue_tuesday(tab: BrowserTab) {
-  tab.click("Planner")
-  tab.click(css("#day-tuesday"))
-  tab.click(css("#bar-8"))
-  tab.type("Finishes", "16:45")
-  tab.click("Issue Tuesday")
-}
-
-pub fn close_as_offered(tab: BrowserTab) {
-  tab.click(css("#close-day"))
-  tab.click("Close the day")
-}

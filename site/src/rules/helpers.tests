@@ -1,6 +1,6 @@
 // Short ways to write the plans and the weather that tests need.
 import ./calendar { Day, opening_day }
-import ./crew { Roster, Skill, Team }
+import ./crew { Skill, Team }
 import ./farm { Boat, Turbine }
 import ./jobs { Brief, Hours, Job, Visit }
 import ./plan { DayPlan, Plan }

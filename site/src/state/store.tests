@@ -1,8 +1,10 @@
-import json
 import random { Rng }
 import test_tabs { BrowserTab, css, open_tab }
+import ../reading { saved_week }
 import ../rules/weather { Weather }
-import ../staging { close_as_offered, paste_forecast, use_own_forecast }
+import ../steps {
+  be_under_bulletin, close_as_offered, issue_thursday, use_bulletin, use_own_forecast,
+}
 
 with test_tabs
 
@@ -16,19 +18,13 @@ fn take_step(tab: BrowserTab, step: Step) {
     }
     :nudge => tab.press_in(css("#bar-3"), "right")
     :undo => tab.press("ctrl+z")
-    :use_squall => use_bulletin(tab, "18:00")
-    :use_calm => use_bulletin(tab, "06:00")
+    :use_squall => be_under_bulletin(tab, "18:00")
+    :use_calm => be_under_bulletin(tab, "06:00")
     :reload => tab.reload()
-    :start_over => for button in ["Help", "Start over", "Replace my week"] { tab.click(button) }
+    :start_over => steps.start_over(tab)
   }
 
   tab.click(css("#day-monday"))
-}
-
-fn use_bulletin(tab: BrowserTab, time: Str) {
-  tab.click(css("#forecast"))
-  button = "Use the Sunday {time} bulletin"
-  tab.click(if tab.is_visible(button) { button } else { "Close" })
 }
 
 // Week's methods are proved to keep this. It's tested here in case the page goes around them.
@@ -63,7 +59,7 @@ test "a revision stands for one plan, and never comes back once it's withdrawn o
 data Sight { plan: Plan, name: Text, readings: List<Weather?> }
 
 fn saved_sight(tab: BrowserTab) -> Sight {
-  saved = json.decode<Week>(tab.stored(:local, "week") else panic("nothing has been saved"))
+  saved = saved_week(tab)
   from = saved.plan.first_day.first_hour()
   readings = List.filled_by(14 * 24, hour => saved.forecast.reading(from + hour))
   Sight { plan: saved.plan, name: saved.forecast.label(), readings }
@@ -73,7 +69,7 @@ fn saved_sight(tab: BrowserTab) -> Sight {
 fn make_some_change(tab: BrowserTab, edit rng: Rng) {
   match rng.below(8) {
     0..=1 => tab.press_in(css("#bar-9"), if rng.chance(0.5) { "left" } else { "right" })
-    2 => use_bulletin(tab, if rng.chance(0.5) { "06:00" } else { "15:00" })
+    2 => be_under_bulletin(tab, if rng.chance(0.5) { "06:00" } else { "15:00" })
     3..=5 => {
       day = if rng.chance(0.7) { 16 } else { 18 }
       use_own_forecast(tab, "Site", ["2027-04-{day} 00:00, 1, 8", "2027-04-{day} 06:00, 2, 9"])
@@ -92,8 +88,7 @@ test "Undo and Redo walk a plain list of all that she has seen, one change at a 
   set_time_limit(300s)
   var rng = random.new(each(0..3))
   tab = open_tab("/")
-  tab.click(css("#day-thursday"))
-  tab.click("Issue Thursday")
+  issue_thursday(tab)
   var seen: List<Sight> = [saved_sight(tab)], at = 0
   for turn in 0..40 {
     if turn == 15 {
@@ -188,12 +183,10 @@ fn act(tab: BrowserTab, action: Action) {
     :issue => tab.click("Issue Thursday")
     :use_bulletin => use_bulletin(tab, "15:00")
     :use_trial => tab.click("Make it the forecast")
-    :use_own_forecast => {
-      paste_forecast(tab, "Site", ["2027-04-15 00:00, 1, 8", "2027-04-15 06:00, 1, 8"])
-      tab.click("Use this forecast")
-    }
+    :use_own_forecast =>
+      use_own_forecast(tab, "Site", ["2027-04-15 00:00, 1, 8", "2027-04-15 06:00, 1, 8"])
     :close_day => close_as_offered(tab)
-    :start_over => for button in ["Help", "Start over", "Replace my week"] { tab.click(button) }
+    :start_over => steps.start_over(tab)
   }
 }
 

@@ -1,5 +1,5 @@
 import test_tabs { BrowserTab, css, open_tab }
-import ../staging { close_as_offered, issue_tuesday, paste_forecast }
+import ../steps { close_as_offered, issue_tuesday, use_bulletin, use_own_forecast }
 
 with test_tabs
 
@@ -83,8 +83,7 @@ test "the form takes off the day's hours only while it stands issued" {
   expect offers(tab) == ["240", "660", "300"]
   tab.click("Issue Monday")
   expect offers(tab) == ["30", "350", ""]
-  tab.click(css("#forecast"))
-  tab.click("Use the Sunday 18:00 bulletin")
+  use_bulletin(tab, "18:00")
   expect offers(tab) == ["240", "660", "300"]
   close_as_offered(tab)
   expect tab.texts(css("h1")) == ["Tuesday 13 April 2027"]
@@ -121,8 +120,7 @@ test "next Monday can be issued once she has a forecast for it, whose later hour
   expect ["Drop-off by", "Pickup by"].map(field => tab.value(field)) == ["kittiwake", "kittiwake"]
   expect tab.texts(css(".problem b")) == ["No forecast"]
 
-  paste_forecast(tab, "Monday 15:00 site forecast", site_forecast)
-  tab.click("Use this forecast")
+  use_own_forecast(tab, "Monday 15:00 site forecast", site_forecast)
   expect card(tab, "tuesday") == ["Tue 13", "5 visits", "Issued"]
   tab.click("Issue Monday")
   tab.click("Sailing sheets")
@@ -162,8 +160,7 @@ test "a form that's confirmed in two tabs closes one day, whether or not the sec
 test "a form that another tab's forecast has made out of date closes nothing" {
   (first, second) = (open_tab("/"), open_tab("/"))
   first.click("Close Monday")
-  second.click(css("#forecast"))
-  second.click("Use the Sunday 18:00 bulletin")
+  use_bulletin(second, "18:00")
   first.click("Close the day")
   expect card(first, "monday") == ["Mon 12", "3 visits", "Withdrawn"]
 }

@@ -1,18 +1,18 @@
 import test_tabs { css, open_tab }
 import ../reading { line_of, messages_of }
+import ../steps { issue_thursday, pick_bulletin, use_bulletin }
 
 with test_tabs
 
 test "a new forecast moves nothing, and withdraws the day that it warned of" {
   tab = open_tab("/")
-  tab.click(css("#day-thursday"))
-  tab.click("Issue Thursday")
+  issue_thursday(tab)
   tab.click(css("#day-monday"))
   drawn = (tab.texts(css(".bar")), line_of(tab, ".route.kittiwake"))
   tab.click(css("#forecast"))
   expect tab.texts(css("dialog .danger"))
     == ["This would withdraw Thursday.", "This would withdraw Monday."]
-  tab.click("Use the Sunday 18:00 bulletin")
+  pick_bulletin(tab, "18:00")
   expect tab.is_visible("Approval is withdrawn from Monday.")
   expect tab.is_visible("Revision 1 was withdrawn by the Sunday 18:00 bulletin.")
   expect (tab.texts(css(".bar")), line_of(tab, ".route.kittiwake")) == drawn
@@ -23,11 +23,7 @@ test "a new forecast moves nothing, and withdraws the day that it warned of" {
 
 test "going back to the old forecast doesn't give an approval back" {
   tab = open_tab("/")
-  for time in ["18:00", "06:00"] {
-    tab.click(css("#forecast"))
-    tab.click("Use the Sunday {time} bulletin")
-  }
-
+  for time in ["18:00", "06:00"] { use_bulletin(tab, time) }
   tab.reload()
   expect tab.texts(css("#day-monday .status")) == ["Issue again"]
   tab.click("Issue Monday")
@@ -38,10 +34,8 @@ test "a tab that missed a withdrawal can't undo it by editing, or by issuing the
   tab = open_tab("/")
   tab.click(css("#day-thursday"))
   other = open_tab("/", browser: "elsewhere")
-  other.click(css("#day-thursday"))
-  other.click("Issue Thursday")
-  other.click(css("#forecast"))
-  other.click("Use the Sunday 15:00 bulletin")
+  issue_thursday(other)
+  use_bulletin(other, "15:00")
   tab.store(:local, "week", other.stored(:local, "week"), is_heard: false)
   expect tab.is_enabled("Issue Thursday")
 
@@ -67,25 +61,22 @@ test "a day that has been edited since its sheets went out is still warned of" {
   tab.press_in(css("#bar-3"), "right")
   tab.click(css("#forecast"))
   expect tab.texts(css("dialog .danger")) == ["This would withdraw Monday."]
-  tab.click("Use the Sunday 18:00 bulletin")
+  pick_bulletin(tab, "18:00")
   expect tab.is_visible("Revision 1 was withdrawn by the Sunday 18:00 bulletin.")
   expect tab.is_visible("Approval is withdrawn from Monday.")
 }
 
 test "a forecast that withdraws nothing says only that" {
   tab = open_tab("/")
-  tab.click(css("#forecast"))
-  expect messages_of(tab, () => tab.click("Use the Sunday 12:00 bulletin"))
+  expect messages_of(tab, () => use_bulletin(tab, "12:00"))
     == ["The forecast has changed. No issued day was withdrawn."]
 }
 
 test "a day is named when it's withdrawn, even if that can't be saved, and never again" {
   tab = open_tab("/")
   tab.set_storage_full(each(false, true))
-  tab.click(css("#forecast"))
-  expect messages_of(tab, () => tab.click("Use the Sunday 18:00 bulletin"))
+  expect messages_of(tab, () => use_bulletin(tab, "18:00"))
     .has("Approval is withdrawn from Monday.")
-  tab.click(css("#forecast"))
-  expect messages_of(tab, () => tab.click("Use the Sunday 12:00 bulletin"))
+  expect messages_of(tab, () => use_bulletin(tab, "12:00"))
     .has("The forecast has changed. No issued day was withdrawn.")
 }

@@ -1,10 +1,8 @@
-import json
 import random { Rng }
 import test_tabs { BrowserTab, css, open_tab }
+import ../reading { saved_week }
 import ../rules/jobs { Visit }
-import ../rules/plan { Plan }
-import ../rules/week { Week }
-import ../staging { close_as_offered }
+import ../steps { close_as_offered, start_over }
 
 with test_tabs
 
@@ -79,14 +77,10 @@ test "starting over says that her job goes, and which kept plan loses its visit"
     == "The job that you added goes. Kept plan 2 loses 1 visit. The dates and the Log stay."
   tab.click("Cancel")
   expect all_saved(tab) == saved and tab.is_enabled("Undo")
-  for button in ["Help", "Start over", "Replace my week"] { tab.click(button) }
+  start_over(tab)
   cells = tab.texts(css("td"))
   expect cells[5..8] + cells[10..13]
     == ["Kept plan 1", "1107.4 MWh", "The same", "Kept plan 2", "1107.4 MWh", "The same"]
-}
-
-fn saved_plan(tab: BrowserTab) -> Plan {
-  json.decode<Week>(tab.stored(:local, "week") else panic("nothing has been saved")).plan
 }
 
 // The visits that she'd get by switching to each kept plan, in a copy of her browser.
@@ -97,13 +91,13 @@ fn kept_visits(tab: BrowserTab) -> List<List<Visit>> {
   List.filled_by(tab.count(css("td"), showing: "Kept plan"), i => {
     for name in ["week", "kept-plans"] { other.store(:local, name, tab.stored(:local, name)) }
     other.click("Switch to kept plan {i + 1}")
-    saved_plan(other).visits
+    saved_week(other).plan.visits
   })
 }
 
 // A deleted job's id may go to the next that's added, and may be one of the example's.
 fn take_turn(tab: BrowserTab, turn: Int, edit rng: Rng) {
-  plan = saved_plan(tab)
+  plan = saved_week(tab).plan
   job = plan.jobs[plan.jobs.size - 1 - rng.below(3)]
   match rng.below(8) {
     0..=1 => {
@@ -122,10 +116,10 @@ test "whatever she has done, starting over takes just the jobs and kept visits t
   tab = open_tab("/")
   for button in ["Jobs", "Delete C4 Yaw brake leak"] { tab.click(button) }
   for turn in 0..10 { take_turn(tab, turn, edit rng) }
-  (jobs, before) = (saved_plan(tab).jobs, kept_visits(tab))
+  (jobs, before) = (saved_week(tab).plan.jobs, kept_visits(tab))
   question = ask_to_start_over(tab)
   tab.click("Replace my week")
-  (jobs_left, after) = (saved_plan(tab).jobs, kept_visits(tab))
+  (jobs_left, after) = (saved_week(tab).plan.jobs, kept_visits(tab))
 
   expect question.contains("that you added")
     == jobs.any(job => jobs_left.all(left => left.title != job.title))
@@ -182,7 +176,7 @@ test "starting over clears the open day, the selection and the trial, and cancel
   tab.click("Cancel")
   expect desk_of(tab) == ["Thursday 15 April 2027", "3 h early", "A4 Gear oil change"]
 
-  for button in ["Help", "Start over", "Replace my week"] { tab.click(button) }
+  start_over(tab)
   expect desk_of(tab) == ["Tuesday 13 April 2027", "on time"]
   tab.click(css("#day-thursday"))
   expect desk_of(tab) == ["Thursday 15 April 2027", "on time"]

@@ -1,7 +1,7 @@
 import json
 import test_tabs { BrowserTab, css, open_tab }
 import ../rules/example { example_week }
-import ../staging { close_as_offered }
+import ../steps { close_as_offered, start_over, use_bulletin }
 
 with test_tabs
 
@@ -38,10 +38,9 @@ test "a record outlasts its job, a new forecast and starting over" {
   expect record.has(mondays_visits[0]) and record.has("A2 Converter fault: 1 h 30 min")
   for button in ["Jobs", "Delete A2 Converter fault"] { tab.click(button) }
   expect newest(tab) == record
-  tab.click(css("#forecast"))
-  tab.click("Use the Sunday 18:00 bulletin")
+  use_bulletin(tab, "18:00")
   expect newest(tab) == record
-  for button in ["Help", "Start over", "Replace my week"] { tab.click(button) }
+  start_over(tab)
   expect newest(tab) == record
 }
 
@@ -53,8 +52,7 @@ test "a day that had lapsed, or been withdrawn, is logged so" {
   tab.type("Finishes", "11:45")
   if is_withdrawn {
     tab.click("Issue Monday")
-    tab.click(css("#forecast"))
-    tab.click("Use the Sunday 18:00 bulletin")
+    use_bulletin(tab, "18:00")
   }
 
   close_as_offered(tab)
@@ -75,10 +73,7 @@ test "nineteen days on it's May, with no bulletins, and starting over doesn't go
   expect tab.count(css("dialog li")) == 0 and tab.is_visible("Use this forecast")
   tab.click("Close")
   for is_afresh in [false, true] {
-    if is_afresh {
-      for button in ["Help", "Start over", "Replace my week"] { tab.click(button) }
-    }
-
+    if is_afresh { start_over(tab) }
     expect newest(tab) == ["Friday 30 April 2027", "A draft, never issued.", "No visits", "–"]
     expect tab.count(css(".date")) == 19
       and tab.texts(css(".date")).last() == "Monday 12 April 2027"

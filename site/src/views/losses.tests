@@ -1,7 +1,8 @@
 // The figures here were worked out separately, from the bulletin's formula and the example's times.
 import test_tabs { BrowserTab, css, open_tab }
 import ../rules/helpers { lacking, steady }
-import ../staging { close_as_offered, issue_tuesday, open_under }
+import ../staging { open_under }
+import ../steps { close_as_offered, issue_tuesday }
 
 with test_tabs
 

@@ -1,9 +1,7 @@
-import json
-import test_tabs { BrowserTab, css, open_tab, role }
-import ../reading { line_of }
+import test_tabs { BrowserTab, css, open_tab }
+import ../reading { line_of, saved_week }
 import ../rules/weather { Weather }
-import ../rules/week { Week }
-import ../staging { paste_forecast, use_own_forecast }
+import ../steps { issue_thursday, paste_forecast, pick_bulletin, use_own_forecast }
 
 with test_tabs
 
@@ -13,15 +11,14 @@ const times: List<Text> = [
 
 const seven_lines: List<Text> = times.map(time => "2027-04-{time}\t1\t8")
 
-fn issue_thursday() -> BrowserTab {
+fn open_with_thursday_issued() -> BrowserTab {
   tab = open_tab("/")
-  tab.click(css("#day-thursday"))
-  tab.click("Issue Thursday")
+  issue_thursday(tab)
   tab
 }
 
 test "a short forecast keeps the hours before it, and withdraws the day that it warned of" {
-  tab = issue_thursday()
+  tab = open_with_thursday_issued()
   drawn = (tab.texts(css(".bar")), line_of(tab, ".route.kittiwake"))
   paste_forecast(tab, "site forecast", seven_lines)
   expect tab.texts(css("#own-forecast .danger")) == ["This would withdraw Thursday."]
@@ -47,7 +44,8 @@ test "a short forecast keeps the hours before it, and withdraws the day that it 
 
   tab.click(css("#forecast"))
   expect (tab.value("Forecast name"), tab.value("Forecast lines")) == ("", "")
-  for button in ["Use the Sunday 06:00 bulletin", "Planner"] { tab.click(button) }
+  pick_bulletin(tab, "06:00")
+  tab.click("Planner")
   tab.click(css("#day-thursday"))
   expect tab.texts(css("#day-thursday .status, .checks li"))[..2] == ["Issue again", "No clashes"]
   tab.click("Issue Thursday")
@@ -56,8 +54,7 @@ test "a short forecast keeps the hours before it, and withdraws the day that it 
 
 fn expect_refusal(tab: BrowserTab, name: Str, lines: [Text], saying: Str) {
   saved = tab.stored(:local, "week")
-  paste_forecast(tab, name, lines)
-  tab.click("Use this forecast")
+  use_own_forecast(tab, name, lines)
   expect tab.texts(css("#own-forecast [role=alert]")).map(text => text.starts_with(saying))
     == [true]
   expect (tab.value("Forecast name"), tab.value("Forecast lines")) == (name, lines.join("\n"))
@@ -67,7 +64,7 @@ fn expect_refusal(tab: BrowserTab, name: Str, lines: [Text], saying: Str) {
 
 test "a bad line refuses everything, gives its number, and keeps her text" {
   set_time_limit(120s)
-  tab = issue_thursday()
+  tab = open_with_thursday_issued()
   for third in [
     "2027-04-13 00:30\t1\t8",
     "2027-04-12 18:00\t1\t8",
@@ -89,19 +86,18 @@ const tabbed_second_line = "2027-04-12 06:00\t1.5\t8"
 
 test "a line that has both commas and tabs is refused, so a decimal comma isn't misread" {
   first = each("2027-04-12 00:00\t1,5", "2027-04-12 00:00\t1,5\t", "2027-04-12 00:00, 1.5\t8")
-  expect_refusal(issue_thursday(), "Site", [first, tabbed_second_line], "Line 1: ")
+  expect_refusal(open_with_thursday_issued(), "Site", [first, tabbed_second_line], "Line 1: ")
 }
 
 test "lines may differ in their separators, and a tab at either end is only space" {
   first = each("2027-04-12 00:00\t1.5\t8", "\t2027-04-12 00:00, 1.5, 8\t")
   tab = open_tab("/")
   use_own_forecast(tab, "Site", [first, tabbed_second_line])
-  saved = json.decode<Week>(tab.stored(:local, "week") else panic("nothing has been saved"))
-  expect saved.forecast.readings == List.filled(7, some(Weather { waves: 150, wind: 80 }))
+  expect saved_week(tab).forecast.readings == List.filled(7, some(Weather { waves: 150, wind: 80 }))
 }
 
 test "one line, a blank name and last year's dates are refused too" {
-  tab = issue_thursday()
+  tab = open_with_thursday_issued()
   expect_refusal(tab, "Site", seven_lines[..1], "A forecast needs at least 2 lines.")
   expect_refusal(tab, "   ", seven_lines, "Give the forecast a name.")
   expect_refusal(
@@ -126,21 +122,20 @@ test "her text outlasts the dialog, and a refusal goes once she starts to mend i
 
 test "no name makes her forecast pass for a bulletin, or for the rules" {
   name = each("Sunday 06:00 bulletin", "current rules")
-  tab = issue_thursday()
-  paste_forecast(tab, name, seven_lines)
-  tab.click("Use this forecast")
+  tab = open_with_thursday_issued()
+  use_own_forecast(tab, name, seven_lines)
   tab.reload()
   tab.click(css("#day-thursday"))
   expect tab.is_visible("Revision 1 was withdrawn by the {name}.")
   tab.click(css("#forecast"))
   expect not tab.is_visible("In use")
-  tab.click("Use the Sunday 06:00 bulletin")
+  pick_bulletin(tab, "06:00")
   tab.click(css("#forecast"))
   expect tab.is_visible("In use")
 }
 
 test "a long name pushes nothing off a phone" {
-  tab = issue_thursday()
+  tab = open_with_thursday_issued()
   tab.resize(390, 800)
   paste_forecast(tab, "W".repeat(120), seven_lines)
   expect not tab.overflows_horizontally(css("dialog"))

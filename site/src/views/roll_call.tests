@@ -1,7 +1,8 @@
 import test_tabs { css, open_tab }
 import ../reading { hours_of, point_at }
 import ../rules/helpers { at, mon }
-import ../staging { booked, open_day, use_own_forecast }
+import ../staging { booked, open_day }
+import ../steps { use_own_forecast }
 
 with test_tabs
 

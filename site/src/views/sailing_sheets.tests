@@ -1,6 +1,7 @@
 import test_tabs { BrowserTab, css, open_tab }
 import ../rules/helpers { lacking, steady }
 import ../staging { open_under }
+import ../steps { use_bulletin }
 
 with test_tabs
 
@@ -44,8 +45,7 @@ test "a sheet is stamped for sailing only while its day is issued" {
   expect tab.texts(css(".stamp")) == ["Draft Not for sailing", "Draft Not for sailing"]
   tab.click("Issue Thursday")
   expect tab.texts(css(".stamp"))[0] == "Issued Revision 1" and tab.is_enabled("Print the sheets")
-  tab.click(css("#forecast"))
-  tab.click("Use the Sunday 15:00 bulletin")
+  use_bulletin(tab, "15:00")
   expect tab.texts(css(".stamp"))[0] == "Withdrawn Not for sailing"
   tab.click(css("#day-wednesday"))
   expect tab.is_visible("No boat sails on Wednesday, so there are no sheets.")
@@ -98,8 +98,7 @@ test "an idle boat has no sheet for a first revision, or for one that's withdraw
   tab.click(css("#day-monday"))
   remove_visits(tab, [3])
   tab.click("Issue Monday")
-  tab.click(css("#forecast"))
-  tab.click("Use the Sunday 18:00 bulletin")
+  use_bulletin(tab, "18:00")
   expect tab.texts(css(".paper h3, .stamp")) == ["Kittiwake", "Withdrawn Not for sailing"]
 }
 

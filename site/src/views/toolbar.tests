@@ -2,16 +2,13 @@
 import test_tabs { BrowserTab, css, open_tab }
 import ../reading { messages_of }
 import ../state/desk { Screen }
-import ../staging { close_as_offered, slip, use_own_forecast }
+import ../steps {
+  close_as_offered, issue_thursday, slip, start_over, use_bulletin, use_own_forecast,
+}
 
 with test_tabs
 
 const morning = "Sunday 06:00 bulletin"
-
-fn use_bulletin(tab: BrowserTab, time: Str) {
-  tab.click(css("#forecast"))
-  tab.click("Use the Sunday {time} bulletin")
-}
 
 // The forecast's name and the lost generation. It leaves the page on the Planner.
 fn standing(tab: BrowserTab) -> (Text, Text) {
@@ -99,8 +96,7 @@ test "Undo withdraws a day that the older forecast breaks, and says so" {
 
 test "Undo doesn't give back an approval that the forecast withdrew" {
   tab = open_tab("/")
-  tab.click(css("#day-thursday"))
-  tab.click("Issue Thursday")
+  issue_thursday(tab)
   use_own_forecast(tab, "Slip", slip)
   expect messages_of(tab, () => tab.click("Undo")) == ["The forecast is now “{morning}”."]
   expect tab.texts(css("#day-thursday .status, .approval"))
@@ -188,7 +184,7 @@ test "closing a day and starting over each empty Undo of its forecasts" {
   expect on_offer(tab) == [] and tab.texts(css("#forecast")) == ["Sunday 15:00 bulletin"]
   use_bulletin(tab, "12:00")
   expect on_offer(tab) == ["Undo"]
-  for button in ["Help", "Start over", "Replace my week"] { tab.click(button) }
+  start_over(tab)
   expect on_offer(tab) == [] and tab.texts(css("#forecast")) == [morning]
 }
 

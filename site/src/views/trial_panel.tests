@@ -2,21 +2,20 @@ import test_tabs { BrowserTab, css, open_tab }
 import ../reading { hours_of }
 import ../rules/helpers { gale_after, mon }
 import ../staging { booked, open_day, open_under }
+import ../steps { issue_tuesday }
 
 with test_tabs
 
 // Tuesday's last pickups end at 13:50 for Kittiwake and 15:15 for Fulmar. The sea passes their
 // limits at 15:33 and 17:39.
-fn issue_tuesday() -> BrowserTab {
+fn open_with_tuesday_issued() -> BrowserTab {
   tab = open_tab("/")
-  tab.click(css("#bar-8"))
-  tab.type("Finishes", "15:00")
-  tab.click("Issue Tuesday")
+  issue_tuesday(tab, pump_finishes: "15:00")
   tab
 }
 
 test "a trial shows which pickups would be caught, and withdraws nothing" {
-  tab = issue_tuesday()
+  tab = open_with_tuesday_issued()
   tab.type("Try the weather early", "1")
   expect tab.is_visible("Tuesday would be within every weather limit.")
   expect not tab.is_visible("Breaks if early")
@@ -34,7 +33,7 @@ test "a trial shows which pickups would be caught, and withdraws nothing" {
 }
 
 test "a trial that's made the forecast withdraws the day, and isn't applied twice" {
-  tab = issue_tuesday()
+  tab = open_with_tuesday_issued()
   tab.type("Try the weather early", "2")
   expect tab.is_visible("This would withdraw Tuesday.")
   tab.click("Make it the forecast")

@@ -7,7 +7,10 @@ import ../rules/helpers { mon, sat, thu }
 import ../rules/jobs { Brief, Visit }
 import ../rules/pasting { read_forecast }
 import ../rules/week { SavedWeek }
-import ../staging { booked, close_as_offered, open_day, paste_forecast, use_own_forecast }
+import ../staging { booked, open_day }
+import ../steps {
+  close_as_offered, issue_thursday, paste_forecast, pick_bulletin, use_own_forecast,
+}
 
 with test_tabs
 
@@ -25,8 +28,7 @@ test "a sound day is issued, and stays so after a reload" {
   tab = open_tab("/")
   expect tab.texts(css(".week .status"))[..4]
     == ["Issued", "1 clash", "No sailing", "Ready to issue"]
-  tab.click(css("#day-thursday"))
-  tab.click("Issue Thursday")
+  issue_thursday(tab)
   expect tab.is_visible("Issued as revision 1.") and not tab.is_visible("Issue Thursday")
   tab.click("See its sailing sheets")
   expect tab.texts(css("h1")) == ["Sailing sheets for Thursday"]
@@ -42,7 +44,7 @@ test "a squall between the drop-off and the pickup withdraws the day" {
   drawn = (tab.name_of(css(".bar")), line_of(tab, ".route.kittiwake"))
   tab.click(css("#forecast"))
   expect tab.texts(css("dialog .danger")) == ["This would withdraw Monday."]
-  tab.click("Use the Sunday 18:00 bulletin")
+  pick_bulletin(tab, "18:00")
   expect tab.is_visible("Revision 1 was withdrawn by the Sunday 18:00 bulletin.")
   expect (tab.name_of(css(".bar")), line_of(tab, ".route.kittiwake")) == drawn
   expect tab.texts(css(".problem > *")) == [
@@ -219,8 +221,7 @@ test "the Log tells a forecast named “current rules” from the rules themselv
 
 test "one warning and one message name all the days that a forecast withdraws" {
   tab = open_tab("/")
-  tab.click(css("#day-thursday"))
-  tab.click("Issue Thursday")
+  issue_thursday(tab)
   paste_forecast(tab, "current rules", sea)
   expect tab.texts(css("#own-forecast .danger")) == ["This would withdraw Monday and Thursday."]
   expect messages_of(tab, () => tab.click("Use this forecast"))

@@ -4,7 +4,8 @@ import ../rules/helpers { lacking, mon, steady }
 import ../rules/plan { Plan }
 import ../rules/weather { Weather }
 import ../rules/week { Week }
-import ../staging { open_day, open_under, slip, use_own_forecast }
+import ../staging { open_day, open_under }
+import ../steps { slip, use_own_forecast }
 
 with test_tabs
 
