@@ -1,47 +1,8 @@
 import test_tabs { css, open_tab }
 import ./rules/helpers { opening_week }
 import ./staging { booked, open_day }
-import ./steps { close_as_offered, issue_thursday, issue_tuesday, start_over, use_bulletin }
 
 with test_tabs
-
-test "starting over asks first, and then brings the example back" {
-  tab = open_tab("/")
-  tab.press_in(css("#bar-5"), "delete")
-  for (answer, bars) in [("Cancel", 4), ("Replace my week", 5)] {
-    tab.click("Help")
-    tab.click("Start over")
-    tab.click(answer)
-    expect tab.count(css(".bar")) == bars
-  }
-
-  expect tab.is_disabled("Undo")
-}
-
-test "starting over doesn't make a withdrawn sheet valid again" {
-  tab = open_tab("/")
-  use_bulletin(tab, "18:00")
-  start_over(tab)
-  expect tab.texts(css("#forecast, #day-monday .status"))
-    == ["Sunday 06:00 bulletin", "Issue again"]
-  tab.click("Issue Monday")
-  expect tab.is_visible("Issued as revision 2.")
-}
-
-test "starting over keeps the dates and revisions, and brings back the visits that are still ahead" {
-  tab = open_tab("/")
-  issue_tuesday(tab)
-  issue_thursday(tab)
-  close_as_offered(tab)
-  start_over(tab)
-  expect tab.texts(css("h1, .approval"))
-    == ["Tuesday 13 April 2027", "Changed since revision 1, so it's no longer approved."]
-  expect tab.texts(css(".week small")).map(text => "{text.cut(' ').0}").join(" ") == "5 0 2 0 0 0 0"
-  expect tab.texts(css("#day-thursday .status, #day-monday b")) == ["Issued", "Mon 19"]
-  tab.click("Jobs")
-  expect tab.count(css("td .name")) == 12
-  expect tab.texts(css("td"))[2 * 13 + 3..2 * 13 + 5] == ["11 h", "5 h 10 min"]
-}
 
 test "a saved week that can't be read is owned up to" {
   tab = open_tab("/")

@@ -63,3 +63,7 @@ pub fn messages_of(tab: BrowserTab, act: fn()) -> List<Text> {
 pub fn saved_week(tab: BrowserTab) -> Week {
   json.decode<Week>(tab.stored(:local, "week") else panic("nothing has been saved"))
 }
+
+pub fn all_saved(tab: BrowserTab) -> List<Text?> {
+  ["week", "kept-plans"].map(name => tab.stored(:local, name))
+}

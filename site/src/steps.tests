@@ -51,3 +51,41 @@ pub fn close_as_offered(tab: BrowserTab) {
 pub fn start_over(tab: BrowserTab) {
   for button in ["Help", "Start over", "Replace my week"] { tab.click(button) }
 }
+
+// Presses "Start over", and returns what the question says after the part that never changes.
+pub fn ask_to_start_over(tab: BrowserTab) -> Text {
+  for button in ["Help", "Start over"] { tab.click(button) }
+  tab.texts(css("dialog p")).join(" ").cut_text("has to be issued again. ").1
+    else panic("it didn't ask")
+}
+
+pub fn keep_plan(tab: BrowserTab) {
+  tab.click("Lost generation")
+  if tab.is_enabled("Keep this plan to compare") { tab.click("Keep this plan to compare") }
+}
+
+// It's on A1.
+pub fn add_job(tab: BrowserTab, title: Str) {
+  for button in ["Jobs", "New job"] { tab.click(button) }
+  tab.type("What needs doing", title)
+  tab.click("Add the job")
+}
+
+pub type Step = issue | nudge | undo | use_squall | use_calm | reload | start_over
+
+// Takes the step on Monday, if the page offers it.
+pub fn take_step(tab: BrowserTab, step: Step) {
+  match step {
+    :issue => if tab.is_visible("Issue Monday") and tab.is_enabled("Issue Monday") {
+      tab.click("Issue Monday")
+    }
+    :nudge => tab.press_in(css("#bar-3"), "right")
+    :undo => tab.press("ctrl+z")
+    :use_squall => be_under_bulletin(tab, "18:00")
+    :use_calm => be_under_bulletin(tab, "06:00")
+    :reload => tab.reload()
+    :start_over => start_over(tab)
+  }
+
+  tab.click(css("#day-monday"))
+}

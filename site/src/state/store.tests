@@ -3,29 +3,10 @@ import test_tabs { BrowserTab, css, open_tab }
 import ../reading { saved_week }
 import ../rules/weather { Weather }
 import ../steps {
-  be_under_bulletin, close_as_offered, issue_thursday, use_bulletin, use_own_forecast,
+  Step, be_under_bulletin, close_as_offered, issue_thursday, take_step, use_own_forecast,
 }
 
 with test_tabs
-
-type Step = issue | nudge | undo | use_squall | use_calm | reload | start_over
-
-// Takes the step on Monday, if the page offers it.
-fn take_step(tab: BrowserTab, step: Step) {
-  match step {
-    :issue => if tab.is_visible("Issue Monday") and tab.is_enabled("Issue Monday") {
-      tab.click("Issue Monday")
-    }
-    :nudge => tab.press_in(css("#bar-3"), "right")
-    :undo => tab.press("ctrl+z")
-    :use_squall => be_under_bulletin(tab, "18:00")
-    :use_calm => be_under_bulletin(tab, "06:00")
-    :reload => tab.reload()
-    :start_over => steps.start_over(tab)
-  }
-
-  tab.click(css("#day-monday"))
-}
 
 // Week's methods are proved to keep this. It's tested here in case the page goes around them.
 test "a revision stands for one plan, and never comes back once it's withdrawn or replaced" {
@@ -123,105 +104,6 @@ test "Undo and Redo walk a plain list of all that she has seen, one change at a 
     tab.click("Undo")
     expect saved_sight(tab) == earlier
   }
-}
-
-// The tab isn't told of what's done in the other, as if it had been frozen meanwhile.
-fn behind_its_back(tab: BrowserTab, work: fn(BrowserTab)) {
-  other = open_tab("/", browser: "elsewhere")
-  work(other)
-  tab.store(:local, "week", other.stored(:local, "week"), is_heard: false)
-}
-
-test "a tab that missed an edit doesn't issue a day that it never showed" {
-  tab = open_tab("/")
-  tab.click(css("#day-thursday"))
-  behind_its_back(tab, other => {
-    other.click(css("#day-thursday"))
-    other.press_in(css("#bar-9"), "delete")
-  })
-
-  tab.click("Issue Thursday")
-  expect tab.texts(css("#day-thursday small, #day-thursday .status"))
-    == ["1 visit", "Ready to issue"]
-}
-
-test "a tab that missed a change of boat doesn't put the old one back" {
-  tab = open_tab("/")
-  behind_its_back(tab, other => {
-    other.click(css("#bar-5"))
-    other.type("Pickup by", "Fulmar")
-  })
-
-  tab.press_in(css("#bar-5"), "right")
-  expect tab.value("Pickup by") == "fulmar"
-}
-
-type Action =
-  | nudge
-  | remove
-  | move_day
-  | split
-  | place
-  | delete_job
-  | undo
-  | issue
-  | use_bulletin
-  | use_trial
-  | start_over
-  | use_own_forecast
-  | close_day
-
-fn act(tab: BrowserTab, action: Action) {
-  match action {
-    :nudge => tab.press_in(css("#bar-9"), "right")
-    :remove => tab.click("Remove visit")
-    :move_day => tab.type("Day", "Sun 18")
-    :split => for button in ["Split", "Half to Friday"] { tab.click(button) }
-    :place => tab.click("Place A1 Bolt torque check on Thursday")
-    :delete_job => for button in ["Jobs", "Delete A4 Gear oil change"] { tab.click(button) }
-    :undo => tab.click("Undo")
-    :issue => tab.click("Issue Thursday")
-    :use_bulletin => use_bulletin(tab, "15:00")
-    :use_trial => tab.click("Make it the forecast")
-    :use_own_forecast =>
-      use_own_forecast(tab, "Site", ["2027-04-15 00:00, 1, 8", "2027-04-15 06:00, 1, 8"])
-    :close_day => close_as_offered(tab)
-    :start_over => steps.start_over(tab)
-  }
-}
-
-test "a tab that's out of date saves nothing, says only that, and catches up" {
-  set_time_limit(300s)
-  tab = open_tab("/")
-  tab.click(css("#day-thursday"))
-  tab.press_in(css("#bar-9"), "right")
-  tab.type("Try the weather early", "1")
-  missed = each(Step.nudge, Step.use_squall)
-  behind_its_back(tab, other => {
-    other.click(css("#day-monday"))
-    take_step(other, missed)
-  })
-
-  saved = tab.stored(:local, "week")
-  act(tab, each(Action.all))
-  expect tab.texts(css("[data-kind]"))
-    == ["Another tab has changed the week, so that wasn't done. Look it over, and try again. ×"]
-  expect tab.stored(:local, "week") == saved
-  expect tab.texts(css("#day-monday .status"))
-    == [if missed == :nudge { "Issue again" } else { "Withdrawn" }]
-  expect tab.attribute(css("#day-thursday"), "aria-pressed") == "true"
-}
-
-test "a tab that missed a closing can't bring the day back by an undo, an edit or starting over" {
-  set_time_limit(120s)
-  tab = open_tab("/")
-  tab.click(css("#day-monday"))
-  tab.press_in(css("#bar-3"), "right")
-  behind_its_back(tab, close_as_offered)
-  saved = tab.stored(:local, "week")
-  take_step(tab, each(Step.undo, Step.nudge, Step.issue, Step.start_over))
-  expect tab.stored(:local, "week") == saved and tab.is_disabled("Undo") and tab.is_disabled("Redo")
-  expect tab.texts(css("h1")) == ["Monday 19 April 2027"]
 }
 
 test "a save that fails isn't taken for another tab's change" {

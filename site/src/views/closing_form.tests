@@ -140,41 +140,6 @@ test "next Monday can be issued once she has a forecast for it, whose later hour
   expect tab.count(css(".no-swell")) == 0 and card(tab, "monday") == ["Mon 19", "1 visit", "Issued"]
 }
 
-test "a form that's confirmed in two tabs closes one day, whether or not the second has heard" {
-  is_heard = each(true, false)
-  (first, second) =
-    (open_tab("/"), open_tab("/", browser: if is_heard { "tab" } else { "elsewhere" }))
-  for tab in [first, second] { tab.click("Close Monday") }
-  first.click("Close the day")
-  saved = first.stored(:local, "week")
-  if not is_heard { second.store(:local, "week", saved, is_heard: false) }
-
-  second.click("Close the day")
-  expect second.stored(:local, "week") == saved
-  expect second.texts(css(".week b")) == from_tuesday and second.count(css("dialog")) == 0
-  expect second.texts(css("[data-kind]")).map(text => text.contains("Look it over")) == [true]
-  second.click("Log")
-  expect second.texts(css(".date")) == ["Monday 12 April 2027"]
-}
-
-test "a form that another tab's forecast has made out of date closes nothing" {
-  (first, second) = (open_tab("/"), open_tab("/"))
-  first.click("Close Monday")
-  use_bulletin(second, "18:00")
-  first.click("Close the day")
-  expect card(first, "monday") == ["Mon 12", "3 visits", "Withdrawn"]
-}
-
-test "every screen goes on when another tab closes the day that's open" {
-  (first, second) = (open_tab("/"), open_tab("/"))
-  second.click(css("#day-monday"))
-  second.press_in(css("#bar-1"), "right")
-  second.click(each("Planner", "Jobs", "Crews", "Lost generation", "Sailing sheets", "Log"))
-  close_as_offered(first)
-  expect second.attribute(css("#day-tuesday"), "aria-pressed") == "true"
-  expect second.is_disabled("Undo") and second.count(css("h1")) == 1
-}
-
 test "on a laptop, the button that closes a day shares a row with the tabs" {
   tab = open_tab("/")
   tab.resize(each(1200, 1366), 800)

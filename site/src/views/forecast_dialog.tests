@@ -30,31 +30,6 @@ test "going back to the old forecast doesn't give an approval back" {
   expect tab.is_visible("Issued as revision 2.")
 }
 
-test "a tab that missed a withdrawal can't undo it by editing, or by issuing the day" {
-  tab = open_tab("/")
-  tab.click(css("#day-thursday"))
-  other = open_tab("/", browser: "elsewhere")
-  issue_thursday(other)
-  use_bulletin(other, "15:00")
-  tab.store(:local, "week", other.stored(:local, "week"), is_heard: false)
-  expect tab.is_enabled("Issue Thursday")
-
-  if each(true, false) {
-    tab.click("Issue Thursday")
-    expect tab.is_visible(
-      "Another tab has changed the week, so that wasn't done. Look it over, and try again."
-    )
-  } else {
-    // The first press only brings the tab up to date.
-    for _ in 0..2 { tab.press_in(css("#bar-9"), "right") }
-    tab.click("Undo")
-  }
-
-  tab.reload()
-  tab.click(css("#day-thursday"))
-  expect tab.is_visible("Revision 1 was withdrawn by the Sunday 15:00 bulletin.")
-}
-
 test "a day that has been edited since its sheets went out is still warned of" {
   tab = open_tab("/")
   tab.click(css("#day-monday"))

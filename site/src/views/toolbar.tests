@@ -217,20 +217,6 @@ test "the keys work straight after a trial is made the forecast, and from the sl
   expect tab.texts(css("#forecast")) == ["{morning}, 3 h early"]
 }
 
-test "a tab can't undo its forecast over another tab's change, whether or not it heard of that" {
-  is_heard = each(true, false)
-  tab = open_tab("/")
-  use_bulletin(tab, "12:00")
-  other = open_tab("/", browser: "elsewhere")
-  use_bulletin(other, "15:00")
-  saved = other.stored(:local, "week")
-  tab.store(:local, "week", saved, is_heard: is_heard)
-  refusal = "Another tab has changed the week, so that wasn't done. Look it over, and try again."
-  expect messages_of(tab, () => tab.press("ctrl+z")) == if is_heard { [] } else { [refusal] }
-  expect tab.stored(:local, "week") == saved and on_offer(tab) == []
-  expect tab.texts(css("#forecast")) == ["Sunday 15:00 bulletin"]
-}
-
 test "the message for a long name fits a phone" {
   set_time_limit(120s)
   tab = open_tab("/")

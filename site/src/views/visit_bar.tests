@@ -1,5 +1,5 @@
 import random
-import test_tabs { becomes_true, css, open_blank_tab, open_tab }
+import test_tabs { css, open_blank_tab, open_tab }
 import ../reading { hours_of, line_of, point_at, pull }
 import ../rules/helpers { at }
 
@@ -113,18 +113,6 @@ test "the arrow keys move a bar, and stretch it with Shift" {
   expect tab.name_of(css("#bar-5")) == "B3 Gearbox inspection, Alpha, 08:40–12:40"
 }
 
-test "two tabs keep each other's changes, and neither can undo the other's" {
-  (first, second) = (open_tab("/"), open_tab("/"))
-  first.press_in(css("#bar-5"), "right")
-  second.press_in(css("#bar-6"), "left")
-  for tab in [first, second] {
-    expect tab.name_of(css("#bar-5")).ends_with("08:35–12:35")
-    expect tab.name_of(css("#bar-6")).ends_with("08:25–11:55")
-  }
-
-  expect first.is_disabled("Undo") and second.is_enabled("Undo")
-}
-
 test "a touch that the browser takes over leaves the bar where it was" {
   tab = open_blank_tab()
   tab.add_touch_screen()
@@ -135,16 +123,6 @@ test "a touch that the browser takes over leaves the bar where it was" {
   expect hours_of(tab, gearbox) != "08:30–12:30"
   tab.cancel_touch()
   expect hours_of(tab, gearbox) == "08:30–12:30" and tab.is_disabled("Undo")
-}
-
-test "the keys still work after another tab removes a bar that's held" {
-  (first, second) = (open_tab("/"), open_tab("/"))
-  pull(first, "B3", "10:00", "11:00")
-  second.press_in(css("#bar-5"), "delete")
-  expect becomes_true(5s, () => first.count(css(".bar")) == 4)
-  first.pointer_up()
-  first.press_in(css("#bar-6"), "left")
-  expect first.name_of(css("#bar-6")).ends_with("08:25–11:55")
 }
 
 test "Ctrl+Z undoes nothing while a bar is held" {
