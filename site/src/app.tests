@@ -4,33 +4,6 @@ import ./staging { booked, open_day }
 
 with test_tabs
 
-test "a saved week that can't be read is owned up to" {
-  tab = open_tab("/")
-  notice = "The saved week couldn't be read, so this is the example."
-  expect not tab.is_visible(notice)
-  tab.store(:local, "week", "not a week")
-  tab.reload()
-  expect tab.is_visible(notice)
-}
-
-test "whatever the page saves, some screen says so if it's damaged" {
-  tab = open_tab("/")
-  tab.press_in(css("#bar-5"), "right")
-  for button in ["Lost generation", "Keep this plan to compare"] { tab.click(button) }
-  keys = tab.stored_keys(:local)
-  expect keys.size >= 2
-  for name in keys {
-    saved = tab.stored(:local, name)
-    tab.store(:local, name, saved?.first_bytes(100))
-    expect Screen.all.any(screen => {
-      tab.click(screen.label)
-      tab.count(css(".alert"), showing: "couldn't be read") == 1
-    })
-
-    tab.store(:local, name, saved)
-  }
-}
-
 test "every screen copes with a week that has no jobs" {
   tab = open_tab("/")
   tab.click("Jobs")

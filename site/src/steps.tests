@@ -29,6 +29,17 @@ pub fn use_own_forecast(tab: BrowserTab, name: Str, lines: [Text]) {
 // Two lines that were pasted by mistake, and end the forecast early on Tuesday.
 pub const slip: List<Text> = ["2027-04-13 00:00, 1, 8", "2027-04-13 06:00, 1, 8"]
 
+// A storm that gets up after Monday's last pickups, while its boats are still out.
+pub const rising_sea: List<Text> = [
+  "2027-04-12 00:00, 1, 8",
+  "2027-04-12 06:00, 1, 8",
+  "2027-04-12 12:00, 1, 8",
+  "2027-04-12 14:00, 1, 8",
+  "2027-04-12 15:00, 3.9, 8",
+  "2027-04-12 18:00, 5, 8",
+  "2027-04-13 00:00, 5, 8",
+]
+
 // Ends the cooling pump swap before the sea gets up, which clears the example's Tuesday.
 pub fn issue_tuesday(tab: BrowserTab, pump_finishes: Str = "16:45") {
   tab.click("Planner")

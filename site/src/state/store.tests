@@ -1,10 +1,7 @@
-import random { Rng }
-import test_tabs { BrowserTab, css, open_tab }
-import ../reading { saved_week }
-import ../rules/weather { Weather }
-import ../steps {
-  Step, be_under_bulletin, close_as_offered, issue_thursday, take_step, use_own_forecast,
-}
+import random
+import test_tabs { css, open_tab }
+import ../steps { Step, take_step }
+import ./desk { Screen }
 
 with test_tabs
 
@@ -36,73 +33,30 @@ test "a revision stands for one plan, and never comes back once it's withdrawn o
   }
 }
 
-// All that Undo is to give back: the plan, the forecast's name, and a fortnight of its hours.
-data Sight { plan: Plan, name: Text, readings: List<Weather?> }
-
-fn saved_sight(tab: BrowserTab) -> Sight {
-  saved = saved_week(tab)
-  from = saved.plan.first_day.first_hour()
-  readings = List.filled_by(14 * 24, hour => saved.forecast.reading(from + hour))
-  Sight { plan: saved.plan, name: saved.forecast.label(), readings }
-}
-
-// There are few enough forecasts that one is often used twice running.
-fn make_some_change(tab: BrowserTab, edit rng: Rng) {
-  match rng.below(8) {
-    0..=1 => tab.press_in(css("#bar-9"), if rng.chance(0.5) { "left" } else { "right" })
-    2 => be_under_bulletin(tab, if rng.chance(0.5) { "06:00" } else { "15:00" })
-    3..=5 => {
-      day = if rng.chance(0.7) { 16 } else { 18 }
-      use_own_forecast(tab, "Site", ["2027-04-{day} 00:00, 1, 8", "2027-04-{day} 06:00, 2, 9"])
-    }
-    6 => {
-      tab.type("Try the weather early", "1")
-      tab.click("Make it the forecast")
-    }
-    else => if tab.is_visible("Issue Thursday") and tab.is_enabled("Issue Thursday") {
-      tab.click("Issue Thursday")
-    }
-  }
-}
-
-test "Undo and Redo walk a plain list of all that she has seen, one change at a time" {
-  set_time_limit(300s)
-  var rng = random.new(each(0..3))
+test "a saved week that can't be read is owned up to" {
   tab = open_tab("/")
-  issue_thursday(tab)
-  var seen: List<Sight> = [saved_sight(tab)], at = 0
-  for turn in 0..40 {
-    if turn == 15 {
-      close_as_offered(tab)
-      tab.click(css("#day-thursday"))
-      (seen, at) = ([saved_sight(tab)], 0)
-    }
+  notice = "The saved week couldn't be read, so this is the example."
+  expect not tab.is_visible(notice)
+  tab.store(:local, "week", "not a week")
+  tab.reload()
+  expect tab.is_visible(notice)
+}
 
-    match rng.below(10) {
-      0..=2 => {
-        tab.press("ctrl+z")
-        at = max(0, at - 1)
-      }
-      3..=4 => {
-        tab.press("ctrl+shift+z")
-        at = min(seen.size - 1, at + 1)
-      }
-      else => {
-        make_some_change(tab, edit rng)
-        if saved_sight(tab) != seen[at] {
-          at += 1
-          seen = seen[..at] + [saved_sight(tab)]
-        }
-      }
-    }
+test "whatever the page saves, some screen says so if it's damaged" {
+  tab = open_tab("/")
+  tab.press_in(css("#bar-5"), "right")
+  for button in ["Lost generation", "Keep this plan to compare"] { tab.click(button) }
+  keys = tab.stored_keys(:local)
+  expect keys.size >= 2
+  for name in keys {
+    saved = tab.stored(:local, name)
+    tab.store(:local, name, saved?.first_bytes(100))
+    expect Screen.all.any(screen => {
+      tab.click(screen.label)
+      tab.count(css(".alert"), showing: "couldn't be read") == 1
+    })
 
-    expect saved_sight(tab) == seen[at] and tab.texts(css("#forecast")) == [seen[at].name]
-    expect (tab.is_enabled("Undo"), tab.is_enabled("Redo")) == (at > 0, at < seen.size - 1)
-  }
-
-  for earlier in reverse seen[..at] {
-    tab.click("Undo")
-    expect saved_sight(tab) == earlier
+    tab.store(:local, name, saved)
   }
 }
 
@@ -121,15 +75,15 @@ test "a save that fails isn't taken for another tab's change" {
   expect tab.texts(css("#day-friday small")) == ["3 visits"]
 }
 
-// An older page saved these. It had issued Monday, and a Thursday with ropes and high voltage on
-// C2.
-const old_week: Str = embed "old_save/week.json"
-const old_kept_plans: Str = embed "old_save/kept-plans.json"
+// Older pages saved the weeks in old_saves. They knew only one week, and named each day by its
+// weekday. This one has Monday issued, and a Thursday with ropes and high voltage on C2.
+const shared_turbine_week: Str = embed "old_saves/shared_turbine/week.json"
+const shared_turbine_plans: Str = embed "old_saves/shared_turbine/kept-plans.json"
 
 test "an older page's week opens as it was, but for the approval that today's rules don't allow" {
   tab = open_tab("/")
-  tab.store(:local, "week", old_week)
-  tab.store(:local, "kept-plans", old_kept_plans)
+  tab.store(:local, "week", shared_turbine_week)
+  tab.store(:local, "kept-plans", shared_turbine_plans)
   withdrawal = "Revision 1 was withdrawn, since today's rules don't allow it."
   for _ in 0..2 {
     tab.reload()
@@ -153,14 +107,14 @@ test "an older page's week opens as it was, but for the approval that today's ru
   expect tab.has_text(css("main"), "Kept plan 1")
 }
 
-// The page saved these while it knew only one week, and named each day by its weekday.
-const undated_week: Str = embed "undated_save/week.json"
-const undated_kept_plans: Str = embed "undated_save/kept-plans.json"
+// This one has Monday issued as revision 2, under the 12:00 bulletin.
+const reissued_monday_week: Str = embed "old_saves/reissued_monday/week.json"
+const reissued_monday_plans: Str = embed "old_saves/reissued_monday/kept-plans.json"
 
 test "a week that was saved before days could be closed opens as 12 to 18 April, unchanged" {
   tab = open_tab("/")
-  tab.store(:local, "week", undated_week)
-  tab.store(:local, "kept-plans", undated_kept_plans)
+  tab.store(:local, "week", reissued_monday_week)
+  tab.store(:local, "kept-plans", reissued_monday_plans)
   tab.reload()
   expect tab.texts(css(".week b"))
     == ["Mon 12", "Tue 13", "Wed 14", "Thu 15", "Fri 16", "Sat 17", "Sun 18"]

@@ -1,7 +1,10 @@
 import json
 import test_tabs { BrowserTab, css, open_tab }
 import ../rules/example { example_week }
-import ../steps { close_as_offered, start_over, use_bulletin }
+import ../rules/helpers { mon }
+import ../rules/pasting { read_forecast }
+import ../rules/week { SavedWeek }
+import ../steps { close_as_offered, rising_sea, start_over, use_bulletin, use_own_forecast }
 
 with test_tabs
 
@@ -62,6 +65,29 @@ test "a day that had lapsed, or been withdrawn, is logged so" {
     } else {
       "Changed since revision 1, and not issued again."
     }
+}
+
+test "the Log tells a forecast named “current rules” from the rules themselves" {
+  is_saved_as_issued = each(false, true)
+  tab = open_tab("/")
+  if is_saved_as_issued {
+    forecast = read_forecast("current rules", rising_sea.join("\n"), mon)
+    tab.store(:local, "week", json.encode(SavedWeek { ..example_week().stand_in(), forecast }))
+  } else {
+    use_own_forecast(tab, "current rules", rising_sea)
+  }
+
+  tab.reload()
+  close_as_offered(tab)
+  tab.reload()
+  tab.click("Log")
+  expect tab.texts(css("td .standing")) == [
+    if is_saved_as_issued {
+      "Revision 1 was withdrawn, since today's rules don't allow it."
+    } else {
+      "Revision 1 was withdrawn by the current rules."
+    },
+  ]
 }
 
 test "nineteen days on it's May, with no bulletins, and starting over doesn't go back" {

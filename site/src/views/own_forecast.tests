@@ -1,7 +1,7 @@
 import test_tabs { BrowserTab, css, open_tab }
-import ../reading { line_of, saved_week }
+import ../reading { line_of, messages_of, saved_week }
 import ../rules/weather { Weather }
-import ../steps { issue_thursday, paste_forecast, pick_bulletin, use_own_forecast }
+import ../steps { issue_thursday, paste_forecast, pick_bulletin, rising_sea, use_own_forecast }
 
 with test_tabs
 
@@ -50,6 +50,14 @@ test "a short forecast keeps the hours before it, and withdraws the day that it 
   expect tab.texts(css("#day-thursday .status, .checks li"))[..2] == ["Issue again", "No clashes"]
   tab.click("Issue Thursday")
   expect tab.is_visible("Issued as revision 2.")
+}
+
+test "one warning and one message name all the days that a forecast withdraws" {
+  tab = open_with_thursday_issued()
+  paste_forecast(tab, "current rules", rising_sea)
+  expect tab.texts(css("#own-forecast .danger")) == ["This would withdraw Monday and Thursday."]
+  expect messages_of(tab, () => tab.click("Use this forecast"))
+    == ["Approval is withdrawn from Monday and Thursday."]
 }
 
 fn expect_refusal(tab: BrowserTab, name: Str, lines: [Text], saying: Str) {

@@ -1,6 +1,6 @@
 import json
 import test_tabs { BrowserTab, css, open_tab }
-import ../reading { hours_of, line_of, messages_of }
+import ../reading { hours_of, line_of }
 import ../rules/crew { Skill }
 import ../rules/example { example_week }
 import ../rules/helpers { mon, sat, thu }
@@ -8,9 +8,7 @@ import ../rules/jobs { Brief, Visit }
 import ../rules/pasting { read_forecast }
 import ../rules/week { SavedWeek }
 import ../staging { booked, open_day }
-import ../steps {
-  close_as_offered, issue_thursday, paste_forecast, pick_bulletin, use_own_forecast,
-}
+import ../steps { issue_thursday, paste_forecast, pick_bulletin, rising_sea, use_own_forecast }
 
 with test_tabs
 
@@ -130,7 +128,6 @@ fn monday_lines(waves: [(Int, Str)]) -> List<Text> {
 }
 
 const calm_until_two = monday_lines([(0, "1"), (6, "1"), (12, "1"), (14, "1")])
-const sea = calm_until_two + monday_lines([(15, "3.9"), (18, "5"), (24, "5")])
 
 // How Monday stands, and then its clashes.
 fn monday_verdict(tab: BrowserTab) -> List<Text> {
@@ -147,7 +144,7 @@ const withdrawn_by_sea: List<Text> = ["Revision 1 was withdrawn by the Sea."]
 
 test "a sea that gets up after the last pickups withdraws the day, with a clash for each boat" {
   tab = open_tab("/")
-  paste_forecast(tab, "Sea", sea)
+  paste_forecast(tab, "Sea", rising_sea)
   expect tab.texts(css("#own-forecast .danger")) == ["This would withdraw Monday."]
   tab.click("Use this forecast")
   expect monday_verdict(tab)
@@ -157,7 +154,7 @@ test "a sea that gets up after the last pickups withdraws the day, with a clash 
 
 test "a day that isn't covered has no clash for its sea" {
   tab = open_tab("/")
-  use_own_forecast(tab, "Sea", sea[..sea.size - 1])
+  use_own_forecast(tab, "Sea", rising_sea[..rising_sea.size - 1])
   tab.click(css("#day-monday"))
   expect tab.texts(css(".problem b")) == ["No forecast"]
 }
@@ -184,7 +181,7 @@ test "a boat may sail in 2.50 m, and no more" {
 test "an approval that an older page kept in such a sea is put down to today's rules" {
   saved = SavedWeek {
     ..example_week().stand_in(),
-    forecast: read_forecast("Sea", sea.join("\n"), mon),
+    forecast: read_forecast("Sea", rising_sea.join("\n"), mon),
   }
 
   tab = open_tab("/")
@@ -194,36 +191,4 @@ test "an approval that an older page kept in such a sea is put down to today's r
   tab.reload()
   expect monday_verdict(tab)[0] == "Revision 1 was withdrawn, since today's rules don't allow it."
   expect tab.texts(css(".week small, .bar")) == drawn
-}
-
-test "the Log tells a forecast named “current rules” from the rules themselves" {
-  is_saved_as_issued = each(false, true)
-  tab = open_tab("/")
-  if is_saved_as_issued {
-    forecast = read_forecast("current rules", sea.join("\n"), mon)
-    tab.store(:local, "week", json.encode(SavedWeek { ..example_week().stand_in(), forecast }))
-  } else {
-    use_own_forecast(tab, "current rules", sea)
-  }
-
-  tab.reload()
-  close_as_offered(tab)
-  tab.reload()
-  tab.click("Log")
-  expect tab.texts(css("td .standing")) == [
-    if is_saved_as_issued {
-      "Revision 1 was withdrawn, since today's rules don't allow it."
-    } else {
-      "Revision 1 was withdrawn by the current rules."
-    },
-  ]
-}
-
-test "one warning and one message name all the days that a forecast withdraws" {
-  tab = open_tab("/")
-  issue_thursday(tab)
-  paste_forecast(tab, "current rules", sea)
-  expect tab.texts(css("#own-forecast .danger")) == ["This would withdraw Monday and Thursday."]
-  expect messages_of(tab, () => tab.click("Use this forecast"))
-    == ["Approval is withdrawn from Monday and Thursday."]
 }

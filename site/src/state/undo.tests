@@ -1,10 +1,14 @@
-// Undo and Redo, as they take back forecasts.
+// Undo and Redo, of edits and of forecasts.
+import random { Rng }
 import test_tabs { BrowserTab, css, open_tab }
-import ../reading { messages_of }
-import ../state/desk { Screen }
+import ../reading { messages_of, saved_week }
+import ../rules/plan { Plan }
+import ../rules/weather { Weather }
 import ../steps {
-  close_as_offered, issue_thursday, slip, start_over, use_bulletin, use_own_forecast,
+  be_under_bulletin, close_as_offered, issue_thursday, slip, start_over, use_bulletin,
+  use_own_forecast,
 }
+import ./desk { Screen }
 
 with test_tabs
 
@@ -244,4 +248,74 @@ test "Undo reaches back exactly 200 changes" {
   expect tab.is_disabled("Undo")
   expect tab.name_of(css("#bar-6")) == "C1 Transformer test, Bravo, 08:30–12:00"
   expect tab.name_of(css("#bar-5")) == "B3 Gearbox inspection, Alpha, 08:35–12:35"
+}
+
+// All that Undo is to give back: the plan, the forecast's name, and a fortnight of its hours.
+data Sight { plan: Plan, name: Text, readings: List<Weather?> }
+
+fn saved_sight(tab: BrowserTab) -> Sight {
+  saved = saved_week(tab)
+  from = saved.plan.first_day.first_hour()
+  readings = List.filled_by(14 * 24, hour => saved.forecast.reading(from + hour))
+  Sight { plan: saved.plan, name: saved.forecast.label(), readings }
+}
+
+// There are few enough forecasts that one is often used twice running.
+fn make_some_change(tab: BrowserTab, edit rng: Rng) {
+  match rng.below(8) {
+    0..=1 => tab.press_in(css("#bar-9"), if rng.chance(0.5) { "left" } else { "right" })
+    2 => be_under_bulletin(tab, if rng.chance(0.5) { "06:00" } else { "15:00" })
+    3..=5 => {
+      day = if rng.chance(0.7) { 16 } else { 18 }
+      use_own_forecast(tab, "Site", ["2027-04-{day} 00:00, 1, 8", "2027-04-{day} 06:00, 2, 9"])
+    }
+    6 => {
+      tab.type("Try the weather early", "1")
+      tab.click("Make it the forecast")
+    }
+    else => if tab.is_visible("Issue Thursday") and tab.is_enabled("Issue Thursday") {
+      tab.click("Issue Thursday")
+    }
+  }
+}
+
+test "Undo and Redo walk a plain list of all that she has seen, one change at a time" {
+  set_time_limit(300s)
+  var rng = random.new(each(0..3))
+  tab = open_tab("/")
+  issue_thursday(tab)
+  var seen: List<Sight> = [saved_sight(tab)], at = 0
+  for turn in 0..40 {
+    if turn == 15 {
+      close_as_offered(tab)
+      tab.click(css("#day-thursday"))
+      (seen, at) = ([saved_sight(tab)], 0)
+    }
+
+    match rng.below(10) {
+      0..=2 => {
+        tab.press("ctrl+z")
+        at = max(0, at - 1)
+      }
+      3..=4 => {
+        tab.press("ctrl+shift+z")
+        at = min(seen.size - 1, at + 1)
+      }
+      else => {
+        make_some_change(tab, edit rng)
+        if saved_sight(tab) != seen[at] {
+          at += 1
+          seen = seen[..at] + [saved_sight(tab)]
+        }
+      }
+    }
+
+    expect saved_sight(tab) == seen[at] and tab.texts(css("#forecast")) == [seen[at].name]
+    expect (tab.is_enabled("Undo"), tab.is_enabled("Redo")) == (at > 0, at < seen.size - 1)
+  }
+
+  for earlier in reverse seen[..at] {
+    tab.click("Undo")
+    expect saved_sight(tab) == earlier
+  }
 }
