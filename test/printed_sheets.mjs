@@ -2,8 +2,8 @@
 // Prints the sailing sheets to PDF, and reads back each page. A page test can turn on the print
 // styles, but doesn't split the page into sheets of paper.
 import assert from "node:assert/strict";
-import { withTab } from "./paper/chromium.mjs";
-import { pagesOf } from "./paper/pdf.mjs";
+import { withTab } from "./helpers/chromium.mjs";
+import { pagesOf } from "./helpers/pdf.mjs";
 
 const paperSizes = {
   A4: { paperWidth: 8.27, paperHeight: 11.69 },

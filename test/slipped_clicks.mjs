@@ -2,7 +2,7 @@
 // Clicks and drags bars in a window where selecting one brings up the page's scroll bar, which
 // shifts the timeline under the pointer. A page test's scroll bars take up no room.
 import assert from "node:assert/strict";
-import { withTab } from "./paper/chromium.mjs";
+import { withTab } from "./helpers/chromium.mjs";
 
 const pitchRamLeak = "#bar-3", converterDropOff = "[data-visit='1'] .transfer";
 
@@ -10,20 +10,10 @@ const element = selector => `document.querySelector(${JSON.stringify(selector)})
 const boxOf = (tab, selector) => tab.run(`${element(selector)}.getBoundingClientRect().toJSON()`);
 const scrollBarWidth = tab => tab.run("innerWidth - document.documentElement.clientWidth");
 
-function settle(tab) {
-  const expression = "new Promise(done => requestAnimationFrame(() => requestAnimationFrame(done)))";
-  return tab.send("Runtime.evaluate", { expression, awaitPromise: true });
-}
-
-async function click(tab, button) {
-  await tab.click(button);
-  await settle(tab);
-}
-
 async function openMonday(tab, width, height) {
-  await tab.send("Emulation.setDeviceMetricsOverride", { width, height, deviceScaleFactor: 1, mobile: false });
+  await tab.resize(width, height);
   await tab.load();
-  await click(tab, "day-monday");
+  await tab.click("day-monday");
 }
 
 // Presses the middle of an element, moves by so many pixels, and lets go.
@@ -33,7 +23,7 @@ async function pull(tab, selector, right, down) {
   const to = { x: from.x + right, y: from.y + down };
   for (const [type, point] of [["mousePressed", from], ["mouseMoved", to], ["mouseReleased", to]]) {
     await tab.send("Input.dispatchMouseEvent", { type, ...point, button: "left", clickCount: 1 });
-    await settle(tab);
+    await tab.settle();
   }
 }
 
@@ -58,7 +48,7 @@ await withTab(process.env.SITE, async tab => {
   await openMonday(tab, 1920, 950);
   await pull(tab, converterDropOff, 0, 1);
   assert.deepEqual(await outcome(tab), ["A2 Converter fault, Bravo, 08:00–12:00", "Issued", false]);
-  await click(tab, "Lost generation");
+  await tab.click("Lost generation");
   assert.equal(await tab.run(`${element("td b")}.textContent`), "1107.4 MWh");
 
   await openMonday(tab, 1440, 900);
@@ -68,6 +58,6 @@ await withTab(process.env.SITE, async tab => {
   await openMonday(tab, 1920, 950);
   await pull(tab, pitchRamLeak, (await boxOf(tab, "#rows")).width / 16, 0);
   assert.deepEqual(await outcome(tab), ["B1 Pitch ram leak, Delta, 10:00–15:00", "Issue again", true]);
-  await click(tab, "Undo");
+  await tab.click("Undo");
   assert.deepEqual(await outcome(tab), untouched);
 });

@@ -69,6 +69,17 @@ async function openTab(send, url) {
       throw new Error(`This never came true: ${condition}`);
     },
 
+    // Waits until the page has drawn what was last done to it.
+    async settle() {
+      const expression = "new Promise(done => requestAnimationFrame(() => requestAnimationFrame(done)))";
+      await tab.send("Runtime.evaluate", { expression, awaitPromise: true });
+    },
+
+    async resize(width, height) {
+      const screen = { width, height, deviceScaleFactor: 1, mobile: false };
+      await tab.send("Emulation.setDeviceMetricsOverride", screen);
+    },
+
     async load() {
       await tab.run("window.isStale = true");
       await tab.send("Page.navigate", { url });
@@ -81,13 +92,14 @@ async function openTab(send, url) {
         [it.id, it.ariaLabel, it.textContent.trim()].includes(${JSON.stringify(name)}))`;
       await tab.until(button);
       await tab.run(`${button}.click()`);
+      await tab.settle();
     },
   };
   return tab;
 }
 
 export async function withTab(site, use) {
-  const program = findChromium(), profile = mkdtempSync(join(tmpdir(), "paper-"));
+  const program = findChromium(), profile = mkdtempSync(join(tmpdir(), "chromium-"));
   const flags = ["--headless", "--remote-debugging-pipe", "--disable-background-networking"];
   // Chromium won't start its sandbox for root.
   if (process.getuid?.() === 0) flags.push("--no-sandbox");
